@@ -1,0 +1,60 @@
+// The vessels of a cellar, and the things that can be done with them.
+import time { Date }
+import ./origin { Origin }
+import ./units { Liters, Volume }
+
+pub type VesselId = Int
+
+pub table VesselKind | title: Str | plural: Str | usual_capacity: Volume {
+  tank               | "Tank"     | "Tanks"     | 5000
+  barrel             | "Barrel"   | "Barrels"   | 225
+  tinaja             | "Tinaja"   | "Tinajas"   | 600
+  keg                | "Keg"      | "Kegs"      | 50
+}
+
+pub data Vessel { key id: VesselId, name: Text, kind: VesselKind, capacity: Volume }
+
+pub table BottleSize | title: Str | liters: Volume {
+  half               | "375 mL"   | 0.375
+  standard           | "750 mL"   | 0.75
+  magnum             | "1.5 L"    | 1.5
+}
+
+pub data Bottling { name: Text, size: BottleSize }
+
+pub type Work =
+  | pressing(origin: Origin, into: VesselId)
+  | transfer(from: VesselId, into: VesselId)
+  | top_up(from: VesselId, into: VesselId)
+  | loss(from: VesselId)
+  | bottling(from: VesselId, bottling: Bottling)
+
+pub data Entry { key id: Int, date: Date, work: Work, liters: Volume, note: Text = "" }
+
+// The vessel that wine is drawn from.
+pub fn Entry.source(self) -> VesselId? {
+  match @work {
+    :pressing(_, _) => none
+    :transfer(from, _) | :top_up(from, _) | :loss(from) | :bottling(from, _) => from
+  }
+}
+
+// The vessel that wine is poured into.
+pub fn Entry.destination(self) -> VesselId? {
+  match @work {
+    :pressing(_, into) | :transfer(_, into) | :top_up(_, into) => into
+    :loss(_) | :bottling(_, _) => none
+  }
+}
+
+// How many milliliters an entry adds to a vessel, which is negative if it takes some away.
+pub spec fn gain(entry: Entry, vessel: VesselId) -> Int {
+  poured = if entry.destination() == vessel { entry.liters.units } else { 0 }
+  drawn = if entry.source() == vessel { entry.liters.units } else { 0 }
+  poured - drawn
+}
+
+// The milliliters that a vessel holds after these entries.
+pub spec fn held_after(entries: [Entry], vessel: VesselId) -> Int {
+  entries.sum(entry => gain(entry, vessel))
+}

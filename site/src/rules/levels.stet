@@ -1,0 +1,114 @@
+// How much wine is where. This is the one place that decides whether an entry is possible.
+import ./entry { Entry, Vessel, VesselId, gain, held_after }
+import ./units { Level, Liters }
+
+pub type Levels {
+  held: Map<VesselId, Level> = Map(),
+  pub readonly pressed: Liters = 0,
+  pub readonly bottled: Liters = 0,
+  pub readonly lost: Liters = 0,
+}
+  // Every liter that was pressed is in a vessel, in bottles or written off as a loss.
+  claim @pressed.units == @held.values().sum(level => level.units) + @bottled.units + @lost.units
+
+pub type Problem =
+  | too_little(vessel: VesselId, held: Liters)
+  | too_full(vessel: VesselId, room: Liters)
+  | nothing_to_top_up(vessel: VesselId)
+  | same_vessel
+
+pub data Refusal { entry: Entry, problem: Problem }
+
+pub fn Levels.new() -> Levels { Levels {} }
+
+pub fn Levels.of(self, vessel: VesselId) -> Level { @held.get(vessel) else 0 }
+
+pub fn Levels.in_vessels(self) -> Liters {
+  claim result + @bottled + @lost == @pressed
+
+  Liters.units(@held.values().sum(level => level.units))
+}
+
+// A vessel that isn't in the cellar has no room, so nothing can be poured into it.
+pub fn capacity_of(vessels: [Vessel], id: VesselId) -> Level {
+  vessels.first_where(vessel => vessel.id == id)?.capacity else 0
+}
+
+fn Levels.problem_with(self, entry: Entry, vessels: [Vessel]) -> Problem? {
+  if entry.source() == entry.destination() { return :same_vessel }
+  if entry.source() is some(from) and entry.liters > @of(from) {
+    return :too_little(from, @of(from))
+  }
+
+  into = try entry.destination()
+  if entry.work is :top_up(_, _) and @of(into) == 0 { return :nothing_to_top_up(into) }
+  room = capacity_of(vessels, into) - @of(into)
+  if entry.liters > room { :too_full(into, room) } else { none }
+}
+
+pub fn Levels.apply(edit self, entry: Entry, vessels: [Vessel]) {
+  spec has_wine = if entry.source() is some(from) { entry.liters <= (old self).of(from) }
+  spec has_room = if entry.destination() is some(into) {
+    (old self).of(into) + entry.liters <= capacity_of(vessels, into)
+  }
+
+  spec tops_up_wine = if entry.work is :top_up(_, into) { (old self).of(into) > 0 }
+  claim succeeds
+    == (has_wine and has_room and tops_up_wine and entry.source() != entry.destination())
+  claim if fails { identical(self, old self) }
+  claim if succeeds {
+    every vessel: VesselId {
+      @of(vessel).units == (old self).of(vessel).units + gain(entry, vessel)
+    }
+  }
+
+  if @problem_with(entry, vessels) is some(problem) { fail Refusal { entry, problem } }
+  if entry.source() is some(from) { @held[from] = @of(from) - entry.liters }
+  if entry.destination() is some(into) { @held.get_or_insert(into, 0) += entry.liters }
+  match entry.work {
+    :pressing(_, _) => @pressed += entry.liters
+    :bottling(_, _) => @bottled += entry.liters
+    :loss(_) => @lost += entry.liters
+    :transfer(_, _) | :top_up(_, _) => {}
+  }
+}
+
+// No entry takes more than its vessel held at that time.
+pub spec fn never_overdraws(entries: [Entry]) -> Bool {
+  every at, entry in entries {
+    if entry.source() is some(from) { entry.liters.units <= held_after(entries[..at], from) }
+  }
+}
+
+// No entry pours in more than its vessel had room for at that time.
+pub spec fn never_overflows(entries: [Entry], vessels: [Vessel]) -> Bool {
+  every at, entry in entries {
+    if entry.destination() is some(into) {
+      held_after(entries[..at], into) + entry.liters.units <= capacity_of(vessels, into).units
+    }
+  }
+}
+
+// Starts from an empty cellar, and fails at the first entry that's impossible.
+pub fn Levels.after(entries: [Entry], vessels: [Vessel]) -> Levels {
+  claim if succeeds {
+    never_overdraws(entries) and never_overflows(entries, vessels)
+  }
+
+  claim if succeeds {
+    every vessel: VesselId { result.of(vessel).units == held_after(entries, vessel) }
+  }
+
+  claim if succeeds {
+    result.pressed.units
+        == entries.sum(it => if it.work is :pressing(_, _) { it.liters.units } else { 0 })
+      and result.bottled.units
+        == entries.sum(it => if it.work is :bottling(_, _) { it.liters.units } else { 0 })
+      and result.lost.units
+        == entries.sum(it => if it.work is :loss(_) { it.liters.units } else { 0 })
+  }
+
+  var levels = Levels()
+  for entry in entries { levels.apply(entry, vessels) }
+  levels
+}
