@@ -20,7 +20,10 @@ pub table BottleSize | title: Str | liters: Volume {
   magnum             | "1.5 L"    | 1.5
 }
 
-pub data Bottling { name: Text, size: BottleSize }
+// How many whole bottles this much wine fills.
+pub fn BottleSize.count_in(self, liters: Liters) -> Int { liters.units / @liters.units }
+
+pub data Bottling { name: Text, size: BottleSize, label_id: Int? = none }
 
 pub type Work =
   | pressing(origin: Origin, into: VesselId)
@@ -30,6 +33,8 @@ pub type Work =
   | bottling(from: VesselId, bottling: Bottling)
 
 pub data Entry { key id: Int, date: Date, work: Work, liters: Volume, note: Text = "" }
+  where if work is :bottling(_, bottling) { liters.units % bottling.size.liters.units == 0 },
+    "A bottling fills whole bottles."
 
 // The vessel that wine is drawn from.
 pub fn Entry.source(self) -> VesselId? {

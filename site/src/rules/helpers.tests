@@ -1,5 +1,6 @@
 // A small cellar for the tests of the rules.
 import time { Date }
+import ./book { Book, Records }
 import ./entry { Bottling, Entry, Vessel, Work }
 import ./origin { Origin }
 import ./units { Volume }
@@ -28,4 +29,10 @@ pub fn daily(jobs: [(Work, Volume)]) -> List<Entry> {
     work: jobs[i].0,
     liters: jobs[i].1,
   })
+}
+
+pub fn book_of(jobs: [(Work, Volume)]) -> Book {
+  Book.of(Records { vessels, entries: daily(jobs) }) catch _ {
+    panic("the test's entries are impossible")
+  }
 }

@@ -24,7 +24,8 @@ test "every liter is in a vessel, bottled or lost" {
 test "a vessel can be drained, but not by a milliliter more" {
   work = each(Work.transfer(tank, vat), Work.loss(tank), Work.bottling(tank, reserva))
   expect first_problem([(:pressing(syrah, tank), 300), (work, 300)]) is none
-  expect first_problem([(:pressing(syrah, tank), 300), (work, 300.001)]) == :too_little(tank, 300)
+  expect first_problem([(:pressing(syrah, tank), 299.999), (work, 300)])
+    == :too_little(tank, 299.999)
 }
 
 test "wine that arrives later can't be drawn now" {
