@@ -13,3 +13,5 @@ pub type Volume = Liters where 0 < it <= max_volume, "Enter from 0.001 to 100,00
 
 pub type Hundredths = Decimal(2)
 pub type Percent = Hundredths where 0 <= it <= 100, "Enter from 0 to 100 percent."
+
+pub fn to_float(liters: Liters) -> F64 { F64(liters.units) / 1000.0 }

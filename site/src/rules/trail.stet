@@ -1,0 +1,75 @@
+// Follows all the wine that passed through one stop, back to its fields and on to its bottles.
+// These liters are floats. They're only shown, and no entry or claim is judged by them.
+import ./history { History }
+import ./units { to_float }
+
+// How many liters of the followed wine each flow carried. It's zero for a flow off the trail.
+pub data Trail { carried: List<F64> }
+
+pub table Direction | title: Str {
+  back              | "Back to the vines"
+  both              | "Both ways"
+  forward           | "On to the bottles"
+}
+
+pub fn Trail.of_everything(history: History) -> Trail {
+  Trail { carried: history.flows.map(flow => to_float(flow.liters)) }
+}
+
+pub fn Trail.through(history: History, stop: Size, direction: Direction) -> Trail {
+  var trail = Trail { carried: List.filled(history.flows.size, 0.0) }
+  if direction != :forward { trail.follow_back(history, stop) }
+  if direction != :back { trail.follow_forward(history, stop) }
+  trail
+}
+
+// Wine is well mixed, so a flow that takes a third of a stop takes a third of the followed wine.
+fn Trail.follow_forward(edit self, history: History, start: Size) {
+  var present = List.filled(history.stops.size, 0.0)
+  for at, flow in history.flows {
+    fraction = to_float(flow.liters) / to_float(flow.source_level)
+    liters = if flow.from == start { to_float(flow.liters) } else { present[flow.from] * fraction }
+    present[flow.from] -= liters
+    if flow.to is some(to) { present[to] += liters }
+    @carried[at] += liters
+  }
+}
+
+// In the same way, a flow that made up a third of a stop brought a third of the followed wine.
+fn Trail.follow_back(edit self, history: History, start: Size) {
+  var present = List.filled(history.stops.size, 0.0)
+  for at, flow in reverse history.flows {
+    to = flow.to else continue
+    fraction = to_float(flow.liters) / to_float(flow.destination_level)
+    liters = if to == start { to_float(flow.liters) } else { present[to] * fraction }
+    present[to] -= liters
+    present[flow.from] += liters
+    @carried[at] += liters
+  }
+}
+
+// Where the wine that entered a stop is now. `places` pairs a stop with its liters, largest first.
+pub data Whereabouts { entered: F64, places: List<(Size, F64)>, lost: F64 }
+
+// Anything less is float error, or too little to show as a milliliter.
+const least_liters = 0.0005
+
+pub fn whereabouts(history: History, start: Size) -> Whereabouts {
+  trail = Trail.through(history, start, :forward)
+  var present = List.filled(history.stops.size, 0.0), lost = 0.0
+  for at, flow in history.flows {
+    present[flow.from] -= trail.carried[at]
+    if flow.to is some(to) { present[to] += trail.carried[at] } else { lost += trail.carried[at] }
+  }
+
+  gone = -present[start]
+  present[start] = to_float(history.stops[start].held())
+
+  var places = List<(Size, F64)>()
+  for stop, liters in present {
+    if liters >= least_liters { places.push((stop, liters)) }
+  }
+
+  places.sort_with((a, b) => a.1 > b.1)
+  Whereabouts { entered: gone + present[start], places, lost }
+}

@@ -1,0 +1,137 @@
+import big { Nat }
+import ./entry { Work }
+import ./helpers { barrel, book_of, daily, pais, reserva, syrah, tank, vat }
+import ./levels { Levels }
+import ./origin { Fruit }
+import ./share { natural }
+import ./units { Liters, Volume }
+
+const just_syrah = Fruit { facet: :grape, names: ["Syrah"] }
+
+fn is_near(a: F64, b: F64) -> Bool { (a - b).abs() < 0.01 }
+
+// The stops are the Syrah, the tank, the vat, the País, the tank again and the bottles.
+fn split_then_blended() -> History {
+  History.of(book_of([
+    (:pressing(syrah, tank), 400),
+    (:transfer(tank, vat), 100),
+    (:pressing(pais, tank), 100),
+    (:loss(tank), 100),
+    (:bottling(tank, reserva), 150),
+  ]))
+}
+
+test "wine isn't traced to fruit that arrived after it left" {
+  expect Trail.through(split_then_blended(), 2, :back).carried == [100.0, 100.0, 0.0, 0.0, 0.0, 0.0]
+  expect Trail.through(split_then_blended(), 3, :forward).carried
+    == [0.0, 0.0, 0.0, 100.0, 25.0, 37.5]
+}
+
+test "a harvest is found in each place that has some of it" {
+  expect whereabouts(split_then_blended(), 0)
+    == Whereabouts { entered: 400.0, places: [(4, 112.5), (5, 112.5), (2, 100.0)], lost: 75.0 }
+}
+
+type Choice = Int where 0 <= it < 3
+type Job = press_syrah | press_pais | transfer | top_up | lose | bottle
+data Attempt { job: Job, from: Choice, into: Choice, bottles: u8 }
+
+// Keeps those of the attempts that are possible.
+fn possible_jobs(attempts: [Attempt]) -> List<(Work, Volume)> {
+  var jobs: List<(Work, Volume)> = [(:pressing(syrah, tank), 500), (:pressing(pais, vat), 333.333)]
+  for attempt in attempts {
+    if jobs.size == 30 { break }
+    (from, into) = ([tank, vat, barrel][attempt.from], [tank, vat, barrel][attempt.into])
+    work: Work = match attempt.job {
+      :press_syrah => :pressing(syrah, into)
+      :press_pais => :pressing(pais, into)
+      :transfer => :transfer(from, into)
+      :top_up => :top_up(from, into)
+      :lose => :loss(from)
+      :bottle => :bottling(from, reserva)
+    }
+
+    jobs.push((work, Liters.units(750 * (Int(attempt.bottles) + 1))))
+    _ = Levels.after(daily(jobs), helpers.vessels) catch _ { _ = jobs.pop() }
+  }
+
+  jobs
+}
+
+// A plain model, which keeps the amounts of Syrah and País in each vessel. Before each draw it
+// makes its unit of volume smaller, so that every division is exact.
+fn model_amounts(jobs: [(Work, Volume)]) -> List<List<Nat>> {
+  var amounts = List.filled(4, List.filled(2, Nat.zero())), levels = [0; 4], unit = natural(1)
+  for entry in daily(jobs) {
+    milliliters = entry.liters.units
+    var moved = List.filled(2, Nat.zero())
+    if entry.work is :pressing(origin, _) {
+      moved[if origin == syrah { 0 } else { 1 }] = unit.mul(natural(milliliters))
+    }
+
+    if entry.source() is some(from) {
+      moved = amounts[from].map(amount => amount.mul(natural(milliliters)))
+      unit = unit.mul(natural(levels[from]))
+      for vessel in 0..4 {
+        scale = natural(levels[from] - if vessel == from { milliliters } else { 0 })
+        amounts[vessel] = amounts[vessel].map(amount => amount.mul(scale))
+      }
+
+      levels[from] -= milliliters
+    }
+
+    if entry.destination() is some(into) {
+      for grape in 0..2 {
+        amounts[into][grape] = amounts[into][grape].add(moved[grape])
+      }
+
+      levels[into] += milliliters
+    }
+  }
+
+  amounts
+}
+
+test "every vessel's mixture is exactly the plain model's" (attempts: List<Attempt>) {
+  jobs = possible_jobs(attempts)
+  (book, expected, last_day) = (book_of(jobs), model_amounts(jobs), helpers.april(30))
+  history = History.of(book)
+  for vessel in [tank, vat, barrel] {
+    stop = history.stop_in(vessel, last_day) else continue
+    share = stop.latest().blend.share(just_syrah)
+    whole = expected[vessel][0].add(expected[vessel][1])
+    expect share.part.mul(whole) == expected[vessel][0].mul(share.whole)
+    expect stop.held() == book.levels_on(last_day).of(vessel)
+  }
+}
+
+test "following a harvest forward agrees with the mixture wherever it ends" (
+  attempts: List<Attempt>,
+) {
+  history = History.of(book_of(possible_jobs(attempts)))
+  found = whereabouts(history, 0)
+  var total = found.lost
+  for (at, liters) in found.places {
+    end = history.stops[at].latest()
+    expect is_near(liters, to_float(end.held) * end.blend.share(just_syrah).fraction())
+    total += liters
+  }
+
+  expect is_near(total, found.entered)
+}
+
+test "following bottles back agrees with their mixture" (attempts: List<Attempt>) {
+  history = History.of(book_of(possible_jobs(attempts)))
+  for position, stop in history.stops {
+    if stop.place is not :bottles(_) { continue }
+    var from_syrah = 0.0
+    for at, liters in Trail.through(history, position, :back).carried {
+      if history.flows[at].from == 0 { from_syrah += liters }
+    }
+
+    expect is_near(
+      from_syrah,
+      to_float(stop.held()) * stop.latest().blend.share(just_syrah).fraction(),
+    )
+  }
+}
