@@ -1,0 +1,88 @@
+// The whole cellar at a glance, now or on any earlier day.
+import icons { Icon }
+import locale
+import time { Date }
+import ../layout
+import ../parts/colors { Legend }
+import ../rules/levels { Levels }
+import ../store
+import ../words
+import ./vessels { Vessels }
+
+pub view CellarScreen(edit day: Date? = none) at "/" in layout.Layout {
+  live days = Set.of(store.book.entries.map(entry => entry.date)).keys()
+  live shown_day = @day else @days.last()
+
+  <title>"What Is in This Barrel"</title>
+  <header>
+    <hgroup>
+      <h1>"The cellar"</h1>
+      <p>"Pick a vessel or a bottling to follow its wine from the vines to the glass."</p>
+    </hgroup>
+    <Balance levels={if @shown_day is some(date) { store.book.levels_on(date) } else { Levels() }}/>
+  </header>
+  if @days.size > 1 { <Timeline days={@days} day={edit @day}/> }
+  <section class="panel" aria-label="Vessels">
+    <header><Legend/></header>
+    <Vessels day={@shown_day}/>
+  </section>
+}
+
+view Balance(levels: Levels) {
+  <dl class="balance" aria-label="Every liter accounted for">
+    <div><dt>"Pressed"</dt><dd>{words.liters(levels.pressed)}</dd></div>
+    <div><dt>"In vessels"</dt><dd>{words.liters(levels.in_vessels())}</dd></div>
+    <div><dt>"Bottled"</dt><dd>{words.liters(levels.bottled)}</dd></div>
+    <div><dt>"Lost"</dt><dd>{words.liters(levels.lost)}</dd></div>
+  </dl>
+}
+
+// Steps through the days that have entries. `day` is none for the latest of them.
+view Timeline(days: List<Date>, edit day: Date?) {
+  live last = days.size - 1
+  live shown = @day else days[@last]
+  live jobs = store.book.entries.filter(entry => entry.date == @shown)
+
+  fn go_to(position: Int) {
+    @day = if position < @last { days.get(position) } else { none }
+  }
+
+  action replay() {
+    restart if running
+
+    for position in 0..days.size {
+      go_to(position)
+      await sleep(900ms)
+    }
+  }
+
+  <div class="timeline">
+    <button on.click={if replay.running { replay.stop() } else { replay() }}>
+      if replay.running {
+        <Icon name={icons.square}/>"Stop"
+      } else {
+        <Icon name={icons.play}/>"Replay"
+      }
+    </button>
+    <input
+      type="range"
+      aria-label="Day"
+      aria-valuetext={locale.date(@shown)}
+      min="0"
+      max={@last}
+      value={days.count(date => date < @shown)}
+      on.input={
+        replay.stop()
+        go_to(value)
+      }
+    />
+    <p>
+      <strong>{locale.date(@shown)}</strong>
+      if @jobs.first() is some(first) {
+        <small>
+          "A {words.job(store.book, first)}" if @jobs.size > 1 { ", and {@jobs.size - 1} more" }
+        </small>
+      }
+    </p>
+  </div>
+}

@@ -1,0 +1,45 @@
+// The vessels, each filled as it was at the end of a day.
+import time { Date }
+import ../parts/colors
+import ../parts/vessel_art { VesselArt }
+import ../rules/entry { Vessel }
+import ../rules/units { to_float }
+import ../store
+import ../words
+
+// `day` is none while the book has no entries.
+pub view Vessels(day: Date?) {
+  if store.book.vessels.is_empty() {
+    <p class="empty">
+      "The cellar has no vessels yet. Add one, and then record a pressing into it."
+    </p>
+  }
+  <ul class="vessels">
+    for vessel in store.book.vessels.sorted_by(it => Int(it.kind)) {
+      <VesselTile vessel={vessel} day={day}/>
+    }
+  </ul>
+}
+
+view VesselTile(vessel: Vessel, day: Date?) {
+  live stop = if day is some(date) { store.history.stop_in(vessel.id, date) } else { none }
+  live step = if day is some(date) and @stop is some(stop) { stop.on(date) } else { none }
+  live held = @step?.held else 0
+
+  <li class={vessel.kind.name}>
+    <div class="picture">
+      <VesselArt
+        kind={vessel.kind}
+        blend={@step?.blend}
+        fullness={to_float(@held) / to_float(vessel.capacity)}
+      />
+    </div>
+    <strong>{vessel.name}</strong>
+    if @step is some(step) and step.held > 0 {
+      <span class="level">{words.liters(step.held)}</span>
+      <small>{words.main_portion(step.blend, colors.facet)}</small>
+    } else {
+      <span class="level muted">"Empty"</span>
+    }
+  </li>
+}

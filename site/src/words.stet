@@ -1,0 +1,44 @@
+// How figures and records are put into words.
+import locale
+import ./rules/blend { Blend }
+import ./rules/book { Book }
+import ./rules/entry { Entry, VesselId }
+import ./rules/mixture { portions }
+import ./rules/origin { Facet, Origin }
+import ./rules/share { Share }
+import ./rules/units { Liters }
+
+pub fn liters(amount: Liters) -> Text { "{locale.number(amount)} L" }
+
+pub fn percent(share: Share) -> Text {
+  shown = share.percent()
+  if shown == 0 and not share.part.is_zero() { return "<{locale.number(0.01)}%" }
+  "{locale.number(shown)}%"
+}
+
+// A wine's largest portion, as in "92.72% Carménère".
+pub fn main_portion(blend: Blend, facet: Facet) -> Text {
+  all = portions(blend, facet)
+  "{percent(all[0].share)} {if facet == :year { "from " } else { "" }}{all[0].name}"
+}
+
+pub fn harvest(origin: Origin) -> Text { "{origin.field} {origin.grape} {origin.year}" }
+
+pub fn vessel_name(book: Book, id: VesselId) -> Text {
+  book.vessel(id)?.name else "A removed vessel"
+}
+
+// An entry as a phrase, as in "transfer of 225 L from Tank 1 to Barrel 2".
+pub fn job(book: Book, entry: Entry) -> Text {
+  amount = liters(entry.liters)
+  match entry.work {
+    :pressing(origin, into) =>
+      "pressing of {amount} of {origin.grape} into {vessel_name(book, into)}"
+    :transfer(from, into) =>
+      "transfer of {amount} from {vessel_name(book, from)} to {vessel_name(book, into)}"
+    :top_up(from, into) =>
+      "top-up of {vessel_name(book, into)} with {amount} from {vessel_name(book, from)}"
+    :loss(from) => "loss of {amount} from {vessel_name(book, from)}"
+    :bottling(from, _) => "bottling of {amount} from {vessel_name(book, from)}"
+  }
+}
