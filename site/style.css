@@ -49,6 +49,17 @@ main > header, .panel > header {
   background: var(--card);
 }
 
+.panels {
+  display: grid;
+  grid-template-columns: repeat(auto-fit, minmax(min(20rem, 100%), 1fr));
+  align-items: start;
+  gap: 1.25rem;
+}
+
+/* A link that makes its whole tile clickable. */
+.covering { color: inherit; text-decoration: none }
+.covering::after { content: ""; position: absolute; inset: 0 }
+
 /* The colors of grapes, years and fields. Neighbors differ in lightness as well as in hue. */
 .tone-0 { --tone: #d9743a }
 .tone-1 { --tone: light-dark(#47336e, #8069b8) }

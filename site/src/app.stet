@@ -2,6 +2,7 @@
 import calls { CallError }
 import ./cellar/screen
 import ./layout { Layout }
+import ./trace/stop_screen
 
 view NotFound(error: CallError) at else in Layout {
   <title>"Not found"</title>

@@ -2,9 +2,10 @@
 import locale
 import ./rules/blend { Blend }
 import ./rules/book { Book }
-import ./rules/entry { Entry, VesselId }
+import ./rules/entry { BottleSize, Entry, VesselId }
+import ./rules/history { Place }
 import ./rules/mixture { portions }
-import ./rules/origin { Facet, Origin }
+import ./rules/origin { Facet, Fruit, Origin }
 import ./rules/share { Share }
 import ./rules/units { Liters }
 
@@ -42,3 +43,24 @@ pub fn job(book: Book, entry: Entry) -> Text {
     :bottling(from, _) => "bottling of {amount} from {vessel_name(book, from)}"
   }
 }
+
+// For liters that were followed through blends, and so aren't round figures.
+pub fn rough_liters(amount: F64) -> Text {
+  if 0.0 < amount < 0.05 { return "<{locale.number(0.1)} L" }
+  "{locale.number(amount, max_decimals: 1)} L"
+}
+
+pub fn place(of: Place) -> Text {
+  match of {
+    :harvest(origin) => harvest(origin)
+    :vessel(vessel) => vessel.name
+    :bottles(bottling) => bottling.name
+  }
+}
+
+pub fn bottles(size: BottleSize, amount: Liters) -> Text {
+  count = size.count_in(amount)
+  "{locale.number(count)} {if count == 1 { "bottle" } else { "bottles" }} of {size.title}"
+}
+
+pub fn fruit(of: Fruit) -> Text { of.names.join(" + ") }

@@ -7,6 +7,7 @@ import ../parts/colors { Legend }
 import ../rules/levels { Levels }
 import ../store
 import ../words
+import ./bottlings { Bottlings }
 import ./vessels { Vessels }
 
 pub view CellarScreen(edit day: Date? = none) at "/" in layout.Layout {
@@ -26,6 +27,7 @@ pub view CellarScreen(edit day: Date? = none) at "/" in layout.Layout {
     <header><Legend/></header>
     <Vessels day={@shown_day}/>
   </section>
+  if @shown_day is some(date) { <Bottlings day={date}/> }
 }
 
 view Balance(levels: Levels) {

@@ -21,6 +21,7 @@ li {
   overflow-wrap: anywhere;
 }
 
+li:has(a):hover { background: var(--paper) }
 .picture { width: 6.4rem; margin-bottom: 0.45rem }
 small { font-size: 0.75rem; color: var(--muted-foreground) }
 

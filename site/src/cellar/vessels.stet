@@ -34,7 +34,24 @@ view VesselTile(vessel: Vessel, day: Date?) {
         fullness={to_float(@held) / to_float(vessel.capacity)}
       />
     </div>
-    <strong>{vessel.name}</strong>
+    <strong>
+      if @stop is some(stop) and day is some(date) {
+        <a
+          class="covering"
+          href={
+            if date < stop.latest().date {
+              "/stops/{stop.id}?day={date}"
+            } else {
+              "/stops/{stop.id}"
+            }
+          }
+        >
+          {vessel.name}
+        </a>
+      } else {
+        {vessel.name}
+      }
+    </strong>
     if @step is some(step) and step.held > 0 {
       <span class="level">{words.liters(step.held)}</span>
       <small>{words.main_portion(step.blend, colors.facet)}</small>

@@ -29,3 +29,12 @@ pub fn Label.holds_for(self, blend: Blend) -> Bool {
 
   @claims.all(stated => stated.holds_for(blend))
 }
+
+// The label that a wine comes nearest to, by how many points it falls short in all.
+pub fn nearest(labels: [Label], blend: Blend) -> Label? {
+  labels.min_by(
+    label => label.claims.sum(
+      stated => max(0, stated.minimum.units - blend.share(stated.fruit).percent().units)
+    )
+  )
+}
