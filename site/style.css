@@ -17,7 +17,7 @@ body, .shell { background: var(--paper) }
 
 .brand { font: 600 1.2rem var(--font-heading); color: var(--primary-text) }
 h1 { font-size: 2.1rem; font-weight: 500; overflow-wrap: anywhere }
-h2 { font-size: 1.3rem; font-weight: 500 }
+h2 { font: 500 1.4rem / 1.2 var(--font-heading) }
 
 main {
   display: grid;

@@ -2,6 +2,7 @@
 import calls { CallError }
 import ./cellar/screen
 import ./layout { Layout }
+import ./trace/map_screen
 import ./trace/stop_screen
 
 view NotFound(error: CallError) at else in Layout {

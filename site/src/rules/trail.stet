@@ -4,7 +4,7 @@ import ./history { History }
 import ./units { to_float }
 
 // How many liters of the followed wine each flow carried. It's zero for a flow off the trail.
-pub data Trail { carried: List<F64> }
+pub data Trail { carried: List<F64>, start: Size? = none }
 
 pub table Direction | title: Str {
   back              | "Back to the vines"
@@ -17,7 +17,7 @@ pub fn Trail.of_everything(history: History) -> Trail {
 }
 
 pub fn Trail.through(history: History, stop: Size, direction: Direction) -> Trail {
-  var trail = Trail { carried: List.filled(history.flows.size, 0.0) }
+  var trail = Trail { carried: List.filled(history.flows.size, 0.0), start: stop }
   if direction != :forward { trail.follow_back(history, stop) }
   if direction != :back { trail.follow_forward(history, stop) }
   trail
@@ -46,6 +46,18 @@ fn Trail.follow_back(edit self, history: History, start: Size) {
     present[flow.from] += liters
     @carried[at] += liters
   }
+}
+
+// How many liters of the followed wine passed through each stop.
+pub fn Trail.liters_by_stop(self, history: History) -> List<F64> {
+  var totals = List.filled(history.stops.size, 0.0)
+  for at, flow in history.flows {
+    if history.stops[flow.from].place is :harvest(_) { totals[flow.from] += @carried[at] }
+    to = flow.to else continue
+    totals[to] += if to == @start { to_float(flow.liters) } else { @carried[at] }
+  }
+
+  totals
 }
 
 // Where the wine that entered a stop is now. `places` pairs a stop with its liters, largest first.

@@ -8,9 +8,6 @@ const least_column_gap = 70.0
 const row_gap = 8.0
 const margin = 10.0
 
-// The fullest column's bands add up to this height.
-const band_height = 230.0
-
 // A five-liter top-up has to be visible beside a whole tank.
 const least_thickness = 1.5
 
@@ -43,6 +40,9 @@ type Grid { slots: List<Slot>, routes: List<List<Size>> = [], column_count: Int 
 // The links mustn't form a cycle, and each has to join two of the nodes.
 pub fn lay_out(nodes: [Node], links: [Link]) -> Diagram {
   var grid = Grid.of(nodes, links)
+
+  // The fullest column's bands add up to this, so a busy picture gets more room than a simple one.
+  band_height = 80.0 + 8.0 * F64(nodes.size)
   scale = band_height / grid.tallest(slot => slot.amount)
   thicknesses = links.map(link => max(link.amount * scale, least_thickness))
   grid.set_heights(scale, thicknesses)

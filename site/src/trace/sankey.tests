@@ -23,7 +23,7 @@ test "ribbons are as thick as their amounts, and a final node goes last" {
     Link { from: 0, to: 3, amount: 25.0 },
   ]
   diagram = lay_out(nodes, links)
-  expect diagram.ribbons.map(ribbon => ribbon.thickness.to_fixed(1)) == ["172.5", "172.5", "57.5"]
+  expect diagram.ribbons.map(ribbon => ribbon.thickness.to_fixed(1)) == ["84.0", "84.0", "28.0"]
   expect diagram.band(3).x == diagram.band(2).x
 }
 

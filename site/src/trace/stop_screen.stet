@@ -4,17 +4,19 @@ import locale
 import time { Date }
 import ../cellar/bottlings { Bottle }
 import ../layout { Layout }
+import ../parts/colors { Legend }
 import ../parts/mixture_bar { Mixture }
 import ../parts/verdicts { LabelReport }
 import ../parts/vessel_art { VesselArt }
 import ../rules/blend { Blend }
 import ../rules/history { Step, Stop }
 import ../rules/label { nearest }
-import ../rules/trail { whereabouts }
+import ../rules/trail { Direction, Trail, whereabouts }
 import ../rules/units { to_float }
 import ../store
 import ../words
 import ./diary { Diary }
+import ./trail_map { TrailMap }
 
 pub view StopScreen(id: Text, day: Date? = none) at "/stops/{id}" in Layout {
   if store.history.position_of(id) is some(position) {
@@ -34,6 +36,7 @@ pub view StopScreen(id: Text, day: Date? = none) at "/stops/{id}" in Layout {
       }
       <Mixture blend={step.blend}/>
     </section>
+    <Journey position={position} has_two_ways={stop.place is :vessel(_)}/>
     <div class="panels">
       <Labels stop={stop} blend={step.blend}/>
       if stop.place is not :bottles(_) { <WhereItIs position={position}/> }
@@ -78,6 +81,33 @@ fn summary(stop: Stop, step: Step) -> Text {
       "{verb} {words.liters(step.held)} of {words.liters(vessel.capacity)}, in a lot begun on {began}"
     }
   }
+}
+
+view Journey(position: Size, has_two_ways: Bool) {
+  var direction = Direction.both
+
+  <section class="panel" aria-label="Journey">
+    <header>
+      <Legend/>
+      if has_two_ways {
+        <div class="segmented" role="group" aria-label="Follow the wine">
+          for choice in Direction.all {
+            <button
+              class="small"
+              aria-pressed={choice == @direction}
+              on.click={@direction = choice}
+            >
+              {choice.title}
+            </button>
+          }
+        </div>
+      }
+    </header>
+    <TrailMap trail={Trail.through(store.history, position, @direction)}/>
+    <small class="muted">
+      "The liters count only wine that passed through the outlined stop. Pick another to follow that."
+    </small>
+  </section>
 }
 
 view Labels(stop: Stop, blend: Blend) {

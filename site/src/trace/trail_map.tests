@@ -1,0 +1,50 @@
+import test_tabs { css, open_tab }
+
+with test_tabs
+
+test "a bottling's map has just its own sources, with the liters that each gave" {
+  tab = open_tab("/")
+  tab.click("Tinto del Patio 2025")
+  expect tab.texts(css(".map .name")) == [
+    "Doña Elvira 2025",
+    "Tinaja 1",
+    "La Ladera 2025",
+    "Tank 5",
+    "Cerro Alto 2025",
+    "Tank 3",
+    "Tank 4",
+    "Tinto del Patio 2025",
+  ]
+  expect tab.texts(css(".map .detail")).map(text => Text(text.cut(' ').0))
+    == ["420", "420", "360", "360", "120", "120", "900", "900"]
+  expect tab.count(css(".river")) == 7
+  expect tab.count(css(`.river[data-tip="360 L from Tank 5 to Tank 4"] .tone-1`)) == 1
+}
+
+test "a vessel's wine can be followed one way at a time" {
+  tab = open_tab("/")
+  tab.click("Barrel 2")
+  tab.click("On to the bottles")
+
+  // 1,800 of Tank 6's 2,220 liters were bottled, and so that much of this barrel's 225.
+  expect tab.texts(css(".map .detail"))
+    == ["230.5 L · Jun 3, 2025", "225 L · Jun 9, 2026", "182.4 L · in bottles"]
+  tab.click("Back to the vines")
+  expect tab.texts(css(".map .name")) == [
+    "La Ladera 2025", "Tank 5", "El Espino 2025", "Tank 1", "Los Boldos 2025", "Barrel 2",
+    "Topping keg",
+  ]
+}
+
+test "a stop on the whole map opens, and keeps the chosen colors" {
+  tab = open_tab("/map")
+  tab.click("Year")
+  keg = css(".map .name", text: "Topping keg")
+
+  // Asking for its size moves the test to a real browser, where the stop has to be drawn.
+  expect tab.bounding_box(keg).width > 0.0
+  tab.click(keg)
+  expect tab.texts(css("h1")) == ["Topping keg"]
+  expect tab.texts(css(".map [aria-current] .name")) == ["Topping keg"]
+  expect tab.attribute("Year", "aria-pressed") == "true"
+}
