@@ -28,3 +28,9 @@ pub fn pressed_names(book: Book, facet: Facet) -> List<Text> {
 
   names
 }
+
+// Those, and then any that only a label names.
+pub fn known_names(book: Book, facet: Facet) -> List<Text> {
+  claims = book.labels.flat_map(label => label.claims).filter(stated => stated.fruit.facet == facet)
+  Set.of(pressed_names(book, facet) + claims.flat_map(stated => stated.fruit.names)).keys()
+}

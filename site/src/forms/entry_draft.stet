@@ -1,0 +1,147 @@
+// An entry while it's being typed. It keeps the fields of every kind, so changing kind loses none.
+import time { Date }
+import ../rules/book { Book }
+import ../rules/entry { BottleSize, Bottling, Entry, VesselId, Work }
+import ../rules/levels { Levels, capacity_of }
+import ../rules/mixture { known_names }
+import ../rules/origin { Origin }
+import ../rules/units { Volume, max_volume }
+import ./typed { Mistake, known_spelling, needed, tidy_name }
+
+pub table Kind | title: Str | draws: Bool | pours: Bool {
+  pressing     | "Pressing" | false       | true
+  transfer     | "Transfer" | true        | true
+  top_up       | "Top-up"   | true        | true
+  loss         | "Loss"     | true        | false
+  bottling     | "Bottling" | true        | false
+}
+
+pub fn Kind.of(work: Work) -> Kind {
+  match work {
+    :pressing(_, _) => :pressing
+    :transfer(_, _) => :transfer
+    :top_up(_, _) => :top_up
+    :loss(_) => :loss
+    :bottling(_, _) => :bottling
+  }
+}
+
+pub data EntryDraft {
+  id: Int,
+  kind: Kind,
+  date: Date?,
+  // How many of the day's other entries come first, or none for all of them.
+  turn: Size? = none,
+  from: VesselId? = none,
+  into: VesselId? = none,
+  liters: Volume? = none,
+  note: Text = "",
+  grape: Text = "",
+  field: Text = "",
+  // None stands for the year of the date.
+  year: Int? = none,
+  name: Text = "",
+  size: BottleSize = :standard,
+  bottles: Int? = none,
+  label_id: Int? = none,
+}
+
+pub fn EntryDraft.of(entry: Entry, book: Book) -> EntryDraft {
+  draft = EntryDraft {
+    id: entry.id,
+    kind: Kind.of(entry.work),
+    date: entry.date,
+    turn: book.entries.filter(other => other.date == entry.date).find(entry),
+    from: entry.source(),
+    into: entry.destination(),
+    liters: entry.liters,
+    note: entry.note,
+  }
+
+  match entry.work {
+    :pressing(Origin { grape, year, field }, _) => EntryDraft { ..draft, grape, year, field }
+    :bottling(_, Bottling { name, size, label_id }) => EntryDraft {
+      ..draft,
+      name,
+      size,
+      label_id,
+      bottles: size.count_in(entry.liters),
+    }
+    else => draft
+  }
+}
+
+pub fn EntryDraft.others_that_day(self, book: Book) -> List<Entry> {
+  book.entries.filter(other => other.id != @id and other.date == @date)
+}
+
+pub fn EntryDraft.turn_in(self, book: Book) -> Size {
+  count = @others_that_day(book).size
+  min(@turn else count, count)
+}
+
+// The levels just before this entry. There are none if it has no date, or has been moved past an
+// entry that needs it.
+pub fn EntryDraft.levels_before(self, book: Book) -> Levels? {
+  date = try @date
+  earlier_days = book.entries.filter(other => other.id != @id and other.date < date)
+  Levels.after(earlier_days + @others_that_day(book)[..@turn_in(book)], book.vessels) catch _ {
+    return none
+  }
+}
+
+// The most that the source has and the destination can take, or none if that's nothing.
+pub fn EntryDraft.most_possible(self, book: Book, levels: Levels) -> Volume? {
+  held = if @kind.draws { levels.of(try @from) } else { max_volume }
+  if @kind == :bottling { return Volume.of(@size.liters * @size.count_in(held)) }
+  if not @kind.pours { return Volume.of(held) }
+  into = try @into
+  Volume.of(min(held, capacity_of(book.vessels, into) - levels.of(into)))
+}
+
+// Fails with the first Mistake. Whether the entry is possible is for the book to say.
+pub fn EntryDraft.to_entry(self, book: Book) -> Entry {
+  date = needed(@date, "Enter the date.")
+  work: Work = match @kind {
+    :pressing => :pressing(@origin(book, date), @destination())
+    :transfer => :transfer(@source(), @destination())
+    :top_up => :top_up(@source(), @destination())
+    :loss => :loss(@source())
+    :bottling => :bottling(@source(), @bottling())
+  }
+
+  Entry { id: @id, date, work, liters: @volume(), note: @note.trim() }
+}
+
+fn EntryDraft.source(self) -> VesselId { needed(@from, "Choose the vessel that it came from.") }
+
+fn EntryDraft.destination(self) -> VesselId {
+  needed(@into, "Choose the vessel that it went into.")
+}
+
+fn EntryDraft.origin(self, book: Book, date: Date) -> Origin {
+  field = known_spelling(needed(tidy_name(@field), "Name the field."), known_names(book, :field))
+  grape = known_spelling(needed(tidy_name(@grape), "Name the grape."), known_names(book, :grape))
+  year = @year else date.year
+  if not 1000 <= year <= date.year {
+    fail Mistake { message: "Enter the harvest year in full. It can't be after the pressing." }
+  }
+
+  Origin { grape, year, field }
+}
+
+fn EntryDraft.bottling(self) -> Bottling {
+  Bottling {
+    name: needed(tidy_name(@name), "Name the bottling."),
+    size: @size,
+    label_id: @label_id,
+  }
+}
+
+fn EntryDraft.volume(self) -> Volume {
+  if @kind != :bottling { return needed(@liters, "Enter the liters.") }
+  count = needed(@bottles, "Enter the number of bottles.")
+  if count < 1 { fail Mistake { message: "Enter at least one bottle." } }
+  if count > @size.count_in(max_volume) { fail Mistake { message: "No vessel holds that many." } }
+  @size.liters * count
+}
