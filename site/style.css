@@ -56,6 +56,13 @@ main > header, .panel > header {
   gap: 1.25rem;
 }
 
+dialog.editor { width: min(38rem, 100%) }
+
+/* A row of fields in a form. */
+.fields { display: flex; flex-wrap: wrap; align-items: end; gap: 0.75rem }
+.fields > label { flex: 1 1 9rem; min-width: 0 }
+.fields > label :is(input, select) { width: 100%; min-width: 0 }
+
 /* A link that makes its whole tile clickable. */
 .covering { color: inherit; text-decoration: none }
 .covering::after { content: ""; position: absolute; inset: 0 }

@@ -1,8 +1,11 @@
 // The frame round every screen.
 import icons { Icon }
 import router
+import widgets/toasts
 import widgets/tooltips
+import ./forms/entry_form
 import ./parts/vessel_art { Outlines }
+import ./store
 
 pub view Layout(children: view()) {
   <div class="shell">
@@ -12,10 +15,45 @@ pub view Layout(children: view()) {
         <NavLink href="/" icon={icons.warehouse}>"Cellar"</NavLink>
         <NavLink href="/map" icon={icons.waypoints}>"Map"</NavLink>
       </nav>
+      <Tools/>
     </header>
     <main>children()</main>
     <Outlines/>
+    <entry_form.EntryDialog/>
+    <toasts.ToastList/>
     <tooltips.Tooltips/>
+  </div>
+}
+
+view Tools() {
+  fn record() {
+    entry_form.open(
+      entry_form.new_draft(if store.book.entries.is_empty() { :pressing } else { :transfer })
+    )
+  }
+
+  <div class="row tools">
+    <button
+      class="ghost icon"
+      aria-label="Undo"
+      data-tip="Undo"
+      disabled={not store.can_undo}
+      on.click={store.undo_change()}
+    >
+      <Icon name={icons.undo_2}/>
+    </button>
+    <button
+      class="ghost icon"
+      aria-label="Redo"
+      data-tip="Redo"
+      disabled={not store.can_redo}
+      on.click={store.redo_change()}
+    >
+      <Icon name={icons.redo_2}/>
+    </button>
+    <button class="primary" disabled={store.book.vessels.is_empty()} on.click={record()}>
+      <Icon name={icons.plus}/>"Record"
+    </button>
   </div>
 }
 

@@ -1,9 +1,41 @@
 // The book that's saved in this browser, and what's worked out from it.
 import storage
+import extra/undo
+import ./rules/book { Book }
 import ./rules/history { History }
 import ./sample { sample_book }
 
-live saved = storage.slot("cellar-book", sample_book(), area: :unsent)
+var versions = undo.History<Book>.new(max_steps: 100)
+
+// Undo forgets its steps when another tab saves, since it would erase that tab's work.
+live saved =
+  storage.slot("cellar-book", sample_book(), area: :unsent, on.outside_change: @versions.clear())
 
 pub live book = @saved.value
 pub live history = History.of(@book)
+pub live can_undo = @versions.can_undo()
+pub live can_redo = @versions.can_redo()
+
+// Every change goes through here. One that fails saves nothing.
+pub fn change<E>(make_change: pure fn(edit Book) fails E) fails E {
+  before = @saved.change(newest => {
+    was = copy newest
+    make_change(edit newest)
+    was
+  })
+
+  if before != @book { @versions.record(before) }
+}
+
+pub fn undo_change() {
+  var version = copy @book
+  if @versions.undo(edit version) { @saved.set(version) }
+}
+
+pub fn redo_change() {
+  var version = copy @book
+  if @versions.redo(edit version) { @saved.set(version) }
+}
+
+// Ids are random, so that two tabs don't give out the same one.
+pub fn new_id() -> Int { Random.below(1 << 48) }

@@ -4,6 +4,7 @@ import ./rules/blend { Blend }
 import ./rules/book { Book }
 import ./rules/entry { BottleSize, Entry, VesselId }
 import ./rules/history { Place }
+import ./rules/levels { Refusal }
 import ./rules/mixture { portions }
 import ./rules/origin { Facet, Fruit, Origin }
 import ./rules/share { Share }
@@ -64,3 +65,30 @@ pub fn bottles(size: BottleSize, amount: Liters) -> Text {
 }
 
 pub fn fruit(of: Fruit) -> Text { of.names.join(" + ") }
+
+// Why a change was refused. `own_id` is the entry that was being saved, if there was one.
+pub fn refusal(book: Book, refused: Refusal, own_id: Int? = none) -> Text {
+  is_own = refused.entry.id == own_id
+  (held, had, was) = if is_own {
+    ("held", "had", "was")
+  } else {
+    ("would hold", "would have", "would be")
+  }
+
+  reason = match refused.problem {
+    :too_little(id, level) if level == 0 => "{vessel_name(book, id)} {was} empty at that time."
+    :too_little(id, level) => "{vessel_name(book, id)} {held} only {liters(level)} at that time."
+    :too_full(id, room) if room == 0 => "{vessel_name(book, id)} {was} full at that time."
+    :too_full(id, room) => "{vessel_name(book, id)} {had} room for only {liters(room)}."
+    :nothing_to_top_up(id) => "{vessel_name(book, id)} {was} empty, with nothing to top up."
+    :same_vessel => "Choose two different vessels."
+  }
+
+  if not is_own {
+    "That would make the {job(book, refused.entry)} on {locale.date(refused.entry.date)} impossible. {reason}"
+  } else if refused.problem is :too_full(_, _) and refused.entry.work is :top_up(_, _) {
+    "{reason} If some has evaporated, record that as a loss first."
+  } else {
+    reason
+  }
+}

@@ -1,0 +1,204 @@
+// The form that records an entry, or corrects one.
+import locale
+import text_search
+import widgets/combobox
+import widgets/toasts
+import ../rules/entry { BottleSize, VesselId }
+import ../rules/levels { Levels, Refusal }
+import ../rules/mixture { known_names }
+import ../rules/origin { Facet }
+import ../store
+import ../words
+import ./entry_draft { EntryDraft, Kind }
+import ./form_dialog { FormDialog }
+import ./typed { Mistake }
+
+var opened: EntryDraft? = none
+
+pub fn new_draft(kind: Kind) -> EntryDraft {
+  EntryDraft { id: store.new_id(), kind, date: locale.local_date(Clock.now()) }
+}
+
+pub fn open(draft: EntryDraft) { @opened = draft }
+
+pub view EntryDialog() {
+  if @opened is some(draft) { <EntryForm key={draft.id} start={draft}/> }
+}
+
+view EntryForm(start: EntryDraft) {
+  var draft = start
+  var problem: Text? = none
+  live is_new = not store.book.entries.any(entry => entry.id == start.id)
+
+  // The levels follow only the entry's timing, so that the book isn't added up at every key.
+  live timing = EntryDraft { ..start, date: @draft.date, turn: @draft.turn }
+  live levels = @timing.levels_before(store.book)
+
+  task forget_problem {
+    restart on @draft
+
+    @problem = none
+  }
+
+  fn save() {
+    record(@draft) catch failure {
+      @problem = match failure {
+        Mistake(mistake) => mistake.message
+        Refusal(refused) => words.refusal(store.book, refused, own_id: start.id)
+      }
+    }
+  }
+
+  <FormDialog
+    title={if @is_new { "Record cellar work" } else { "Correct this entry" }}
+    problem={@problem}
+    on.save={save()}
+    on.close={@opened = none}
+  >
+    <div class="segmented" role="group" aria-label="Kind of work">
+      for kind in Kind.all {
+        <button
+          type="button"
+          aria-pressed={kind == @draft.kind}
+          autofocus={kind == start.kind}
+          on.click={@draft.kind = kind}
+        >
+          {kind.title}
+        </button>
+      }
+    </div>
+    <WhenFields draft={edit @draft}/>
+    if @draft.kind == :pressing { <OriginFields draft={edit @draft}/> }
+    <div class="fields">
+      if @draft.kind.draws {
+        <VesselField title="From" levels={@levels} id={edit @draft.from}/>
+      }
+      if @draft.kind.pours {
+        <VesselField title="Into" levels={@levels} id={edit @draft.into}/>
+      }
+    </div>
+    if @draft.kind == :bottling { <BottlingFields draft={edit @draft}/> }
+    <AmountFields levels={@levels} draft={edit @draft}/>
+    <label>"Note" <input placeholder="Optional" value={edit @draft.note}/></label>
+  </FormDialog>
+}
+
+fn record(draft: EntryDraft) {
+  (entry, turn) = (draft.to_entry(store.book), draft.turn_in(store.book))
+  store.change(book => book.put_entry(entry, turn))
+  @opened = none
+  toasts.show("Saved the {words.job(store.book, entry)}.", kind: :success)
+}
+
+view WhenFields(edit draft: EntryDraft) {
+  live others = @draft.others_that_day(store.book)
+
+  <div class="fields">
+    <label>
+      "Date" <input type="date" value={edit @draft.date} on.input={@draft.turn = none}/>
+    </label>
+    if not @others.is_empty() {
+      <label>
+        "Order that day"
+        <select value={@draft.turn_in(store.book)} on.change={@draft.turn = value}>
+          <option value="0">"First"</option>
+          for at, other in @others {
+            <option value="{at + 1}">"After the {words.job(store.book, other)}"</option>
+          }
+        </select>
+      </label>
+    }
+  </div>
+}
+
+view OriginFields(edit draft: EntryDraft) {
+  <div class="fields">
+    <NameField facet={:field} name={edit @draft.field}/>
+    <NameField facet={:grape} name={edit @draft.grape}/>
+    <label>
+      "Harvest year"
+      <input
+        inputmode="numeric"
+        placeholder={@draft.date.map(date => "{date.year}")}
+        value={edit @draft.year}
+      />
+    </label>
+  </div>
+}
+
+view NameField(facet: Facet, edit name: Text) {
+  live offered = known_names(store.book, facet).filter(known => text_search.contains(known, @name))
+
+  <label>
+    {facet.title}
+    <combobox.Combobox
+      text={@name}
+      options={@offered}
+      no_options=""
+      on.input={@name = value}
+      on.pick={@name = value}
+    >
+      view row(known) { {known} }
+    </combobox.Combobox>
+  </label>
+}
+
+view VesselField(title: Str, levels: Levels?, edit id: VesselId?) {
+  <label>
+    {title}
+    <select value={edit @id}>
+      <option value="">"Choose a vessel"</option>
+      for vessel in store.book.vessels {
+        <option value="{vessel.id}">
+          {vessel.name}
+          if levels is some(then) {
+            " ({locale.number(then.of(vessel.id))} of {words.liters(vessel.capacity)})"
+          }
+        </option>
+      }
+    </select>
+  </label>
+}
+
+view BottlingFields(edit draft: EntryDraft) {
+  <div class="fields">
+    <label>"Name of the bottling" <input value={edit @draft.name}/></label>
+    <label>
+      "Label"
+      <select value={edit @draft.label_id}>
+        <option value="">"None yet"</option>
+        for label in store.book.labels { <option value="{label.id}">{label.name}</option> }
+      </select>
+    </label>
+  </div>
+}
+
+view AmountFields(levels: Levels?, edit draft: EntryDraft) {
+  live most = if levels is some(then) { @draft.most_possible(store.book, then) } else { none }
+
+  fn use_most() {
+    liters = @most else return
+    if @draft.kind == :bottling {
+      @draft.bottles = @draft.size.count_in(liters)
+    } else {
+      @draft.liters = liters
+    }
+  }
+
+  <div class="fields">
+    if @draft.kind == :bottling {
+      <label>
+        "Size"
+        <select value={edit @draft.size}>
+          for size in BottleSize.all { <option value={size.name}>{size.title}</option> }
+        </select>
+      </label>
+      <label>"Bottles" <input inputmode="numeric" value={edit @draft.bottles}/></label>
+    } else {
+      <label>"Liters" <input inputmode="decimal" value={edit @draft.liters}/></label>
+    }
+    <button type="button" disabled={@most is none} on.click={use_most()}>
+      "As much as possible"
+    </button>
+  </div>
+}

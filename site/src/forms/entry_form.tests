@@ -1,0 +1,101 @@
+import test_tabs { css, open_tab }
+import ../steps { balance, fill, problem, sample_balance }
+
+with test_tabs
+
+test "a wine is pressed, blended and bottled, and is still there after a reload" {
+  tab = open_tab("/")
+  steps.record(tab, "Pressing", [
+    ("Field", "El Bajo"), ("Grape", "carmenere"), ("Into", "17"), ("Liters", "300"),
+  ])
+  steps.record(tab, "Transfer", [("From", "1"), ("Into", "17"), ("Liters", "100")])
+  steps.record(tab, "Loss", [("From", "17"), ("Liters", "10")])
+  steps.record(tab, "Top-up", [("From", "31"), ("Into", "17"), ("Liters", "10")])
+  steps.record(tab, "Bottling", [
+    ("From", "17"),
+    ("Name of the bottling", "Joven"),
+    ("Bottles", "400"),
+  ])
+  tab.reload()
+  expect balance(tab) == ["11,020 L", "6,280 L", "4,350 L", "390 L"]
+  tab.click("Joven")
+  expect tab.texts(css(".by-grape li")) == ["Carménère 97.5%", "Syrah 2.5%"]
+  expect tab.texts(css(".by-year li")) == ["2027 73.12%", "2025 26.87%"]
+}
+
+test "a mistake is explained, and the form keeps what was typed" {
+  tab = open_tab("/")
+  steps.record(tab, "Transfer", [("From", "5"), ("Liters", "75.5")])
+  expect problem(tab) == "Choose the vessel that it went into."
+  for (into, expected) in [
+    ("5", "Choose two different vessels."),
+    ("12", "Tank 5 held only 75 L at that time."),
+  ] {
+    fill(tab, [("Into", into)])
+    expect problem(tab) == ""
+    tab.click("Save")
+    expect problem(tab) == expected
+  }
+
+  tab.click("As much as possible")
+  tab.click("Save")
+  expect tab.texts(css(".tank .level"))[4] == "Empty"
+    and tab.texts(css(".barrel .level"))[1] == "75 L"
+}
+
+test "a backdated loss can't take wine that a later entry used" {
+  tab = open_tab("/")
+  steps.record(tab, "Loss", [("Date", "2025-07-01"), ("From", "1"), ("Liters", "316")])
+  expect problem(tab)
+    == "That would make the transfer of 1,500 L from Tank 1 to Tank 6 on Jun 9, 2026 impossible."
+      + " Tank 1 would hold only 1,499 L at that time."
+  tab.click("Cancel")
+  expect balance(tab) == sample_balance and tab.is_disabled("Undo")
+}
+
+test "an entry can be put before others of its day" {
+  tab = open_tab("/")
+  steps.record(tab, "Top-up", [
+    ("Date", "2026-11-17"), ("Order that day", "2"), ("From", "31"), ("Into", "15"),
+    ("Liters", "7"),
+  ])
+  expect problem(tab).starts_with("Barrel 5 was full at that time. If some has evaporated")
+  fill(tab, [("Order that day", "3")])
+  tab.click("Save")
+  expect tab.texts(css(".barrel .level"))[4] == "225 L"
+}
+
+test "a form that was abandoned starts afresh, and a double click saves once" {
+  tab = open_tab("/")
+  tab.click("Record")
+  fill(tab, [("Liters", "99")])
+  tab.press("escape")
+  tab.click("Record")
+  expect tab.value("Liters") == ""
+  tab.click("Loss")
+  fill(tab, [("From", "1"), ("Liters", "5")])
+  tab.double_click("Save")
+  tab.visit("/")
+  expect balance(tab)[3] == "385 L"
+}
+
+test "an entry can be undone and redone" {
+  tab = open_tab("/")
+  steps.record(tab, "Loss", [("From", "1"), ("Liters", "5")])
+  tab.click("Undo")
+  expect balance(tab) == sample_balance
+  tab.click("Redo")
+  expect balance(tab)[3] == "385 L"
+}
+
+test "two tabs can't both draw the same wine, or undo each other's work" {
+  (first, second) = (open_tab("/"), open_tab("/"))
+  steps.record(first, "Loss", [("From", "5"), ("Liters", "5")])
+  first.click("Record")
+  fill(first, [("From", "5"), ("Into", "12"), ("Liters", "70")])
+  steps.record(second, "Loss", [("From", "5"), ("Liters", "30")])
+  first.click("Save")
+  expect problem(first) == "Tank 5 held only 40 L at that time."
+  first.click("Cancel")
+  expect first.is_disabled("Undo") and balance(first)[3] == "415 L"
+}

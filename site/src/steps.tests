@@ -1,0 +1,21 @@
+// Steps and questions that the page tests share.
+import test_tabs { BrowserTab, css }
+
+// The sample's liters: pressed, in vessels, bottled and lost.
+pub const sample_balance: List<Text> = ["10,720 L", "6,290 L", "4,050 L", "380 L"]
+
+pub fn balance(tab: BrowserTab) -> List<Text> { tab.texts(css(".balance dd")) }
+
+pub fn problem(tab: BrowserTab) -> Text { tab.texts(css("form [role=alert]")).join(" ") }
+
+// A vessel is chosen by its id. In the sample, Tank 1 is 1, Barrel 1 is 11 and the keg is 31.
+pub fn fill(tab: BrowserTab, fields: [(Str, Str)]) {
+  for (label, text) in fields { tab.type(test_tabs.role(:field, label), text) }
+}
+
+pub fn record(tab: BrowserTab, kind: Str, fields: [(Str, Str)]) {
+  tab.click("Record")
+  tab.click(css("dialog button", text: kind))
+  fill(tab, fields)
+  tab.click("Save")
+}
