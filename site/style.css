@@ -56,7 +56,7 @@ main > header, .panel > header {
   gap: 1.25rem;
 }
 
-dialog.editor { width: min(38rem, 100%) }
+dialog.editor { width: min(38rem, 100%); text-align: start }
 
 /* A row of fields in a form. */
 .fields { display: flex; flex-wrap: wrap; align-items: end; gap: 0.75rem }
@@ -64,7 +64,7 @@ dialog.editor { width: min(38rem, 100%) }
 .fields > label :is(input, select) { width: 100%; min-width: 0 }
 
 /* A link that makes its whole tile clickable. */
-.covering { color: inherit; text-decoration: none }
+.covering { position: static; color: inherit; font: inherit; text-decoration: none }
 .covering::after { content: ""; position: absolute; inset: 0 }
 
 /* The colors of grapes, years and fields. Neighbors differ in lightness as well as in hue. */

@@ -2,7 +2,8 @@
 import icons { Icon }
 import locale
 import time { Date }
-import ../layout
+import ../forms/vessel_form { VesselForm }
+import ../layout { Layout }
 import ../parts/colors { Legend }
 import ../rules/levels { Levels }
 import ../store
@@ -10,7 +11,8 @@ import ../words
 import ./bottlings { Bottlings }
 import ./vessels { Vessels }
 
-pub view CellarScreen(edit day: Date? = none) at "/" in layout.Layout {
+pub view CellarScreen(edit day: Date? = none) at "/" in Layout {
+  var is_adding = false
   live days = Set.of(store.book.entries.map(entry => entry.date)).keys()
   live shown_day = @day else @days.last()
 
@@ -24,10 +26,18 @@ pub view CellarScreen(edit day: Date? = none) at "/" in layout.Layout {
   </header>
   if @days.size > 1 { <Timeline days={@days} day={edit @day}/> }
   <section class="panel" aria-label="Vessels">
-    <header><Legend/></header>
+    <header>
+      <Legend/>
+      <button class="ghost" on.click={@is_adding = true}>
+        <Icon name={icons.plus}/>"Add a vessel"
+      </button>
+    </header>
     <Vessels day={@shown_day}/>
   </section>
   if @shown_day is some(date) { <Bottlings day={date}/> }
+  if @is_adding {
+    <VesselForm key="new" saved={none} on.close={@is_adding = false}/>
+  }
 }
 
 view Balance(levels: Levels) {

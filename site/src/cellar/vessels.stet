@@ -1,5 +1,6 @@
 // The vessels, each filled as it was at the end of a day.
 import time { Date }
+import ../forms/vessel_form { VesselForm }
 import ../parts/colors
 import ../parts/vessel_art { VesselArt }
 import ../rules/entry { Vessel }
@@ -22,6 +23,7 @@ pub view Vessels(day: Date?) {
 }
 
 view VesselTile(vessel: Vessel, day: Date?) {
+  var is_editing = false
   live stop = if day is some(date) { store.history.stop_in(vessel.id, date) } else { none }
   live step = if day is some(date) and @stop is some(stop) { stop.on(date) } else { none }
   live held = @step?.held else 0
@@ -49,7 +51,7 @@ view VesselTile(vessel: Vessel, day: Date?) {
           {vessel.name}
         </a>
       } else {
-        {vessel.name}
+        <button class="plain covering" on.click={@is_editing = true}>{vessel.name}</button>
       }
     </strong>
     if @step is some(step) and step.held > 0 {
@@ -57,6 +59,9 @@ view VesselTile(vessel: Vessel, day: Date?) {
       <small>{words.main_portion(step.blend, colors.facet)}</small>
     } else {
       <span class="level muted">"Empty"</span>
+    }
+    if @is_editing {
+      <VesselForm saved={vessel} on.close={@is_editing = false}/>
     }
   </li>
 }

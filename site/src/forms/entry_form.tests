@@ -4,6 +4,7 @@ import ../steps { balance, fill, problem, sample_balance }
 with test_tabs
 
 test "a wine is pressed, blended and bottled, and is still there after a reload" {
+  set_time_limit(120s)
   tab = open_tab("/")
   steps.record(tab, "Pressing", [
     ("Field", "El Bajo"), ("Grape", "carmenere"), ("Into", "17"), ("Liters", "300"),

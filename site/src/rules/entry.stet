@@ -5,11 +5,11 @@ import ./units { Liters, Volume }
 
 pub type VesselId = Int
 
-pub table VesselKind | title: Str | plural: Str | usual_capacity: Volume {
-  tank               | "Tank"     | "Tanks"     | 5000
-  barrel             | "Barrel"   | "Barrels"   | 225
-  tinaja             | "Tinaja"   | "Tinajas"   | 600
-  keg                | "Keg"      | "Kegs"      | 50
+pub table VesselKind | title: Str | usual_capacity: Volume {
+  tank               | "Tank"     | 5000
+  barrel             | "Barrel"   | 225
+  tinaja             | "Tinaja"   | 600
+  keg                | "Keg"      | 50
 }
 
 pub data Vessel { key id: VesselId, name: Text, kind: VesselKind, capacity: Volume }

@@ -51,6 +51,12 @@ pub fn History.stop_in(self, vessel: VesselId, day: Date) -> Stop? {
   @stops.last_where(stop => stop.is_in(vessel) and stop.steps[0].date <= day)
 }
 
+// The stop that took over this one's wine, when more was poured into its vessel.
+pub fn History.next_lot(self, stop: Stop) -> Stop? {
+  flow = @flows[stop.latest().flow]
+  if flow.has_stayed { @stops[try flow.to] } else { none }
+}
+
 pub fn History.of(book: Book) -> History {
   var history = History {}, cellar = Cellar()
   for entry in book.entries {

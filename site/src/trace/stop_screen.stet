@@ -17,6 +17,7 @@ import ../store
 import ../words
 import ./diary { Diary }
 import ./trail_map { TrailMap }
+import ./vessel_buttons { VesselButtons }
 
 pub view StopScreen(id: Text, day: Date? = none) at "/stops/{id}" in Layout {
   if store.history.position_of(id) is some(position) {
@@ -31,6 +32,14 @@ pub view StopScreen(id: Text, day: Date? = none) at "/stops/{id}" in Layout {
           <span>
             "This is the wine as it was on {locale.date(day else step.date)}. "
             <a href="/stops/{id}">"Show the latest"</a>
+          </span>
+        </p>
+      }
+      if store.history.next_lot(stop) is some(next) {
+        <p class="alert">
+          <span>
+            "More wine was poured in on {locale.date(next.steps[0].date)}. "
+            <a href="/stops/{next.id}">"Show the new lot"</a>
           </span>
         </p>
       }
@@ -64,6 +73,9 @@ view Heading(stop: Stop, step: Step) {
       }
     </div>
     <hgroup><h1>{words.place(stop.place)}</h1><p>{summary(stop, step)}</p></hgroup>
+    if stop.place is :vessel(vessel) {
+      <VesselButtons vessel={vessel} has_wine={stop.held() > 0}/>
+    }
   </header>
 }
 

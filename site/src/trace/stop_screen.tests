@@ -51,6 +51,13 @@ test "a vessel that's picked on an earlier day shows its wine as it was then" {
   expect tab.texts(css(".whereabouts .number")) == ["225 L", "15.5 L"]
 }
 
+test "a lot that more was poured into leads on to the new one" {
+  tab = open_tab("/stops/lot-3")
+  tab.click("Show the new lot")
+  expect tab.is_visible("Holds 426.5 L of 2,000 L, in a lot begun on Aug 11, 2026")
+  expect tab.texts(css(".diary .number")) == ["+1,010 L", "+500 L", "+266.5 L", "−1,350 L"]
+}
+
 test "a link to a wine that has gone says so" {
   expect open_tab("/stops/lot-999").is_visible("That wine isn't in the book")
 }

@@ -1,0 +1,83 @@
+// The form that adds a vessel, or changes one.
+import ../rules/entry { Vessel, VesselKind }
+import ../rules/levels { Refusal }
+import ../rules/units { Volume }
+import ../store
+import ../words
+import ./form_dialog { FormDialog }
+import ./typed { Mistake, is_same_name, needed, tidy_name }
+
+// `saved` is none for a new vessel.
+pub view VesselForm(saved: Vessel?, on.close) {
+  var id = saved?.id else store.new_id()
+  var name: Text = saved?.name else ""
+  var kind = saved?.kind else VesselKind.barrel
+  var capacity: Volume? = saved?.capacity
+  var problem: Text? = none
+
+  fn put() {
+    tidied = needed(tidy_name(@name), "Name the vessel.")
+    if store.book.vessels.any(other => other.id != @id and is_same_name(other.name, tidied)) {
+      fail Mistake { message: "Another vessel has that name." }
+    }
+
+    vessel = Vessel {
+      id: @id,
+      name: tidied,
+      kind: @kind,
+      capacity: @capacity else @kind.usual_capacity,
+    }
+
+    store.change(book => book.put_vessel(vessel))
+    on.close()
+  }
+
+  fn save() {
+    put() catch failure {
+      @problem = match failure {
+        Mistake(mistake) => mistake.message
+        Refusal(refused) => words.refusal(store.book, refused)
+      }
+    }
+  }
+
+  fn remove() {
+    removed = @id
+    store.change(book => book.remove_vessel(removed)) catch _ {
+      @problem = "This vessel has entries, so it can't be removed."
+      return
+    }
+
+    on.close()
+  }
+
+  <FormDialog
+    title={if saved is none { "Add a vessel" } else { "Edit this vessel" }}
+    problem={@problem}
+    on.save={save()}
+    on.close={on.close()}
+  >
+    view other_buttons() {
+      if saved is not none and not store.book.uses_vessel(@id) {
+        <button type="button" class="danger" on.click={remove()}>"Remove"</button>
+      }
+    }
+    <label>"Name" <input value={edit @name}/></label>
+    <div class="fields">
+      <label>
+        "Kind"
+        <select value={edit @kind}>
+          for choice in VesselKind.all { <option value={choice.name}>{choice.title}</option> }
+        </select>
+      </label>
+      <label>
+        "Capacity in liters"
+        <input
+          inputmode="decimal"
+          placeholder="{@kind.usual_capacity.to_int(:down)}"
+          value={edit @capacity}
+        />
+      </label>
+    </div>
+  </FormDialog>
+}

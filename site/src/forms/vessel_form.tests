@@ -1,0 +1,47 @@
+import test_tabs { css, open_tab }
+import ../steps { fill, problem }
+
+with test_tabs
+
+test "a new vessel needs a name of its own, and can be removed until it's used" {
+  tab = open_tab("/")
+  tab.click("Add a vessel")
+  tab.click("Save")
+  expect problem(tab) == "Name the vessel."
+  fill(tab, [("Name", "tank  1")])
+  tab.click("Save")
+  expect problem(tab) == "Another vessel has that name."
+  fill(tab, [("Name", "El Huevo"), ("Kind", "tank")])
+  tab.click("Save")
+  expect tab.texts(css(".tank strong")).last() == "El Huevo"
+  tab.click("El Huevo")
+  expect tab.value("Capacity in liters").to_float() == 5000.0
+  tab.click("Remove")
+  expect tab.texts(css(".tank strong")).last() == "Tank 6"
+}
+
+test "a vessel in use can be renamed, but not shrunk below what it has held" {
+  tab = open_tab("/")
+  tab.click("Tank 5")
+  tab.click("Edit vessel")
+  expect not tab.is_visible("Remove")
+  fill(tab, [("Name", "El Chico"), ("Capacity in liters", "819")])
+  tab.click("Save")
+  expect problem(tab)
+    .ends_with("on Mar 28, 2025 impossible. Tank 5 would have room for only 819 L.")
+  fill(tab, [("Capacity in liters", "820")])
+  tab.click("Save")
+  expect tab.texts(css("h1")) == ["El Chico"]
+  expect tab.is_visible("Holds 75 L of 820 L, in a lot begun on Mar 28, 2025")
+}
+
+test "a barrel can be topped up from its own screen" {
+  tab = open_tab("/")
+  tab.click("Barrel 5")
+  tab.click("Work on this wine")
+  tab.click("Top-up")
+  fill(tab, [("From", "31")])
+  tab.click("As much as possible")
+  tab.click("Save")
+  expect tab.texts(css(".by-grape li")) == ["Carménère 96.88%", "Syrah 3.11%"]
+}
