@@ -1,5 +1,6 @@
 // A wine lot browser, which follows blends, splits and top-ups back to the vineyard.
 import calls { CallError }
+import ./book/book_screen
 import ./cellar/screen
 import ./layout { Layout }
 import ./trace/map_screen

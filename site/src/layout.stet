@@ -1,6 +1,7 @@
 // The frame round every screen.
 import icons { Icon }
 import router
+import widgets/dialog
 import widgets/toasts
 import widgets/tooltips
 import ./forms/entry_form
@@ -14,12 +15,22 @@ pub view Layout(children: view()) {
       <nav>
         <NavLink href="/" icon={icons.warehouse}>"Cellar"</NavLink>
         <NavLink href="/map" icon={icons.waypoints}>"Map"</NavLink>
+        <NavLink href="/book" icon={icons.book_open}>"Book"</NavLink>
       </nav>
       <Tools/>
     </header>
-    <main>children()</main>
+    <main>
+      if store.is_unreadable {
+        <p class="alert danger" role="alert">
+          "The book that's saved in this browser couldn't be read, so this is the sample. "
+          "If you have a copy, open it from the Book screen."
+        </p>
+      }
+      children()
+    </main>
     <Outlines/>
     <entry_form.EntryDialog/>
+    <dialog.ConfirmDialog/>
     <toasts.ToastList/>
     <tooltips.Tooltips/>
   </div>

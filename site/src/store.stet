@@ -13,6 +13,7 @@ live saved =
 
 pub live book = @saved.value
 pub live history = History.of(@book)
+pub live is_unreadable = @saved.is_unreadable
 pub live can_undo = @versions.can_undo()
 pub live can_redo = @versions.can_redo()
 

@@ -2,6 +2,7 @@
 import icons { Icon }
 import locale
 import time { Date }
+import ../book/backups { SampleNotice }
 import ../forms/vessel_form { VesselForm }
 import ../layout { Layout }
 import ../parts/colors { Legend }
@@ -21,6 +22,7 @@ pub view CellarScreen(edit day: Date? = none) at "/" in Layout {
     <hgroup>
       <h1>"The cellar"</h1>
       <p>"Pick a vessel or a bottling to follow its wine from the vines to the glass."</p>
+      <SampleNotice/>
     </hgroup>
     <Balance levels={if @shown_day is some(date) { store.book.levels_on(date) } else { Levels() }}/>
   </header>

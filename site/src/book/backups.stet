@@ -1,0 +1,74 @@
+// Copies of the whole book, and starting another.
+import browser
+import icons { Icon }
+import json
+import uploads
+import widgets/dialog
+import widgets/menus
+import widgets/toasts
+import ../rules/book { Book }
+import ../sample { sample_book }
+import ../store
+
+fn entry_count(book: Book) -> Text { book.entries.size.with_noun("entry", "entries") }
+
+pub action replace_book(replacement: Book, question: Text) {
+  skip if running
+
+  detail = "It takes the place of this book and its {entry_count(store.book)}."
+    + " You can undo that until you leave the page."
+  if await dialog.confirm(question, detail: detail, accept: "Replace", is_destructive: true) {
+    store.change((edit book) => book = copy replacement)
+  }
+}
+
+action open_file(file: File) {
+  queue if running
+
+  if await Files.read_text(file) is some(text) and json.try_decode<Book>(text) is some(book) {
+    replace_book(book, "Open this book of {entry_count(book)}?")
+  } else {
+    toasts.show("That file isn't a cellar book, or its entries don't add up.", kind: :error)
+  }
+}
+
+fn download() {
+  Files.download(File([json.encode(store.book)], "cellar-book.json"))
+}
+
+pub view BackupButtons() {
+  <div class="row">
+    <button on.click={download()}><Icon name={icons.download}/>"Download"</button>
+    <uploads.FileButton
+      accept=".json"
+      multiple={false}
+      on.files={for file in value { open_file(file) }}
+    >
+      <Icon name={icons.folder_open}/>"Open a copy"
+    </uploads.FileButton>
+    <menus.Menu>
+      view label() { "Start over" <Icon name={icons.chevron_down}/> }
+      <menus.MenuItem on.click={replace_book(Book.empty(), "Start an empty book?")}>
+        "With an empty book"
+      </menus.MenuItem>
+      <menus.MenuItem on.click={replace_book(sample_book(), "Bring back the sample?")}>
+        "With the sample estate"
+      </menus.MenuItem>
+    </menus.Menu>
+  </div>
+}
+
+// Says whose cellar this is, for as long as it's the untouched sample.
+pub view SampleNotice() {
+  live is_sample = store.book == sample_book()
+
+  if @is_sample {
+    <p class="muted">
+      "This is an imaginary estate in Colchagua. Try anything on it, or "
+      <button class="link" on.click={replace_book(Book.empty(), "Start an empty book?")}>
+        "start your own book"
+      </button>
+      "."
+    </p>
+  }
+}

@@ -1,0 +1,71 @@
+import test_tabs { css, open_tab }
+import ../steps { balance, fill, sample_balance }
+
+with test_tabs
+
+test "the newest entry comes first, and a correction reaches the bottles" {
+  tab = open_tab("/book")
+  expect tab.texts(css("tbody tr:nth-child(2) > *"))[..6]
+    == ["48", "Nov 17, 2026", "Top-up", "Tank 4", "Barrel 3", "9 L"]
+  tab.click("Correct entry 43")
+  fill(tab, [("Liters", "266.47")])
+  tab.click("Save")
+  tab.click("Cellar")
+  expect tab.texts(css(".bottlings .verdict")) == ["Holds", "Holds", "Holds"]
+}
+
+test "an entry can be deleted unless a later one needs it" {
+  tab = open_tab("/book")
+  tab.click("Delete entry 27")
+  expect tab.has_text(css(".toast"), "on Oct 6, 2026 impossible. Tinaja 2 would be empty")
+  tab.click("Delete entry 49")
+  tab.click("Cellar")
+  expect balance(tab) == ["10,720 L", "6,297 L", "4,050 L", "373 L"]
+}
+
+test "a downloaded book can be opened again, and a damaged one can't" {
+  tab = open_tab("/book")
+  tab.click("Download")
+  copied = tab.downloads()[0].body
+  tab.click("Start over")
+  tab.click("With an empty book")
+  tab.click("Replace")
+  expect tab.is_visible("Nothing has been recorded yet.")
+
+  tab.add_file("short.json", "application/json", copied.replace("1900", "19"))
+  tab.type(css("input[type=file]"), "short.json")
+  expect tab.has_text(css(".toast"), "its entries don't add up")
+
+  tab.add_file("good.json", "application/json", copied)
+  tab.type(css("input[type=file]"), "good.json")
+  tab.click("Replace")
+  tab.click("Cellar")
+  expect balance(tab) == sample_balance
+}
+
+test "an empty book leads from a first vessel to a first pressing" {
+  tab = open_tab("/")
+  tab.click("start your own book")
+  tab.click("Cancel")
+  expect balance(tab) == sample_balance
+  tab.click("start your own book")
+  tab.click("Replace")
+  expect balance(tab) == ["0 L", "0 L", "0 L", "0 L"] and tab.is_disabled("Record")
+  tab.click("Add a vessel")
+  fill(tab, [("Name", "La Primera")])
+  tab.click("Save")
+  steps.record(tab, "Pressing", [
+    ("Field", "El Bajo"),
+    ("Grape", "Cinsault"),
+    ("Into", "La Primera (0 of 225 L)"),
+    ("Liters", "200"),
+  ])
+  expect tab.texts(css(".vessels small")) == ["100% Cinsault"]
+}
+
+test "a saved book that can't be read isn't passed over in silence" {
+  tab = open_tab("/")
+  tab.store(:unsent, "cellar-book", "\{broken")
+  tab.reload()
+  expect tab.has_text(css("main [role=alert]"), "couldn't be read")
+}
