@@ -2,6 +2,7 @@
 import calls { CallError }
 import ./book/book_screen
 import ./cellar/screen
+import ./labels/labels_screen
 import ./layout { Layout }
 import ./trace/map_screen
 import ./trace/stop_screen

@@ -3,7 +3,7 @@ import locale
 import text_search
 import widgets/combobox
 import widgets/toasts
-import ../rules/entry { BottleSize, VesselId }
+import ../rules/entry { BottleSize, Entry, VesselId }
 import ../rules/levels { Levels, Refusal }
 import ../rules/mixture { known_names }
 import ../rules/origin { Facet }
@@ -88,6 +88,17 @@ fn record(draft: EntryDraft) {
   store.change(book => book.put_entry(entry, turn))
   @opened = none
   toasts.show("Saved the {words.job(store.book, entry)}.", kind: :success)
+  warn_if_mislabeled(entry)
+}
+
+// The book records what was done, so a bottling isn't refused for its label.
+fn warn_if_mislabeled(entry: Entry) {
+  :bottling(_, bottling) = entry.work else return
+  label = store.book.label(bottling.label_id) else return
+  bottles = store.history.flows.last_where(flow => flow.entry.id == entry.id)?.to else return
+  if not label.holds_for(store.history.stops[bottles].latest().blend) {
+    toasts.show("{bottling.name} fails its label, {label.name}.", kind: :warning, duration: 15s)
+  }
 }
 
 view WhenFields(edit draft: EntryDraft) {

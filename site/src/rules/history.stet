@@ -10,7 +10,7 @@ import ./book { Book }
 import ./cellar { Cellar }
 import ./entry { Bottling, Entry, Vessel, VesselId }
 import ./origin { Origin }
-import ./units { Liters }
+import ./units { Liters, Volume }
 
 pub type Place = harvest(Origin) | vessel(Vessel) | bottles(Bottling)
 
@@ -134,4 +134,19 @@ fn History.add_flow(
   }
 
   @flows.push(Flow { entry, from, to, liters, source_level, destination_level, has_stayed })
+}
+
+// A wine that's in the cellar after the last entry.
+pub data Wine { key stop_id: Text, vessel: Vessel, held: Volume, blend: Frozen<Blend> }
+
+// The largest comes first.
+pub fn History.wines(self) -> List<Wine> {
+  var wines = List<Wine>()
+  for stop in @stops {
+    if stop.place is :vessel(vessel) and Volume.of(stop.held()) is some(held) {
+      wines.push(Wine { stop_id: stop.id, vessel, held, blend: stop.latest().blend })
+    }
+  }
+
+  wines.sorted_by(wine => -wine.held.units)
 }

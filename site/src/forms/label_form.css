@@ -1,0 +1,11 @@
+.claim {
+  display: grid;
+  grid-template-columns: 9.5rem minmax(0, 1fr) auto;
+  gap: 0.5rem;
+  padding: 0.65rem;
+  border-radius: var(--radius);
+  background: var(--paper);
+}
+
+.claim input { min-width: 0; text-align: end }
+.names { grid-column: 1 / -1 }

@@ -1,0 +1,58 @@
+import test_tabs { css, open_tab }
+import ../steps { fill, problem }
+
+with test_tabs
+
+test "the verdicts follow the percentages that she sets" {
+  tab = open_tab("/labels")
+  expect tab.texts(css(".verdict")) == ["Holds", "Fails", "Holds"]
+  expect tab.texts(css("article:nth-of-type(1) .eligible a")) == ["Tank 6", "Tank 1", "Barrel 3"]
+  expect tab.texts(css("article:nth-of-type(2) .eligible a")) == []
+  tab.click("Edit Single-field Cabernet")
+  fill(tab, [("Percent for claim 2", "84.99")])
+  tab.click("Save")
+  expect tab.texts(css(".verdict")) == ["Holds", "Holds", "Holds"]
+  expect tab.texts(css("article:nth-of-type(2) .eligible a")) == ["Tank 3"]
+}
+
+test "a new label is checked, adds up the grapes that it names, and can be removed" {
+  tab = open_tab("/labels")
+  tab.click("Add a label")
+  fill(tab, [("Name", "Old vines"), ("Percent for claim 1", "")])
+  tab.click("Save")
+  expect problem(tab) == "A claim needs at least one grape."
+  fill(tab, [("Names for claim 1", "pais,carignan,")])
+  tab.click("Save")
+  expect problem(tab) == "Give each claim a percentage."
+  fill(tab, [("Percent for claim 1", "100")])
+  tab.click("Add a claim")
+  fill(tab, [("Subject of claim 2", "year"), ("Names for claim 2", "26,")])
+  tab.click("Save")
+  expect problem(tab) == "Write each year in full, as in 2025."
+  tab.click("Remove claim 2")
+  tab.click("Save")
+  expect tab.texts(css("article:nth-of-type(4) .eligible a"))
+    == ["Tinaja 2", "Barrel 1", "Tinaja 1"]
+  tab.click("Edit Old vines")
+  tab.click("Remove")
+  expect tab.count(css("article")) == 3
+}
+
+test "a label that's on bottles can't be removed" {
+  tab = open_tab("/labels")
+  tab.click("Edit House red")
+  tab.click("Remove")
+  expect problem(tab) == "A bottling has this label, so it can't be removed."
+}
+
+test "bottling a wine under a label that it fails is recorded, with a warning" {
+  tab = open_tab("/labels")
+  steps.record(tab, "Bottling", [
+    ("From", "2"),
+    ("Name of the bottling", "Nuevo"),
+    ("Label", "1"),
+    ("Bottles", "12"),
+  ])
+  expect tab.has_text(css(".toast[data-kind=warning]"), "Nuevo fails its label, Estate Carménère.")
+  expect tab.texts(css("article:nth-of-type(1) .verdict")) == ["Holds", "Fails"]
+}
