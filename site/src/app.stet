@@ -1,5 +1,6 @@
 // A wine lot browser, which follows blends, splits and top-ups back to the vineyard.
 import calls { CallError }
+import ./bench/bench_screen
 import ./book/book_screen
 import ./cellar/screen
 import ./labels/labels_screen

@@ -15,6 +15,7 @@ pub view Layout(children: view()) {
       <nav>
         <NavLink href="/" icon={icons.warehouse}>"Cellar"</NavLink>
         <NavLink href="/map" icon={icons.waypoints}>"Map"</NavLink>
+        <NavLink href="/bench" icon={icons.flask_conical}>"Bench"</NavLink>
         <NavLink href="/labels" icon={icons.tag}>"Labels"</NavLink>
         <NavLink href="/book" icon={icons.book_open}>"Book"</NavLink>
       </nav>

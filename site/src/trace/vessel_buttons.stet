@@ -23,6 +23,9 @@ pub view VesselButtons(vessel: Vessel, has_wine: Bool) {
   <div class="row">
     <button class="ghost" on.click={@is_editing = true}>"Edit vessel"</button>
     if has_wine {
+      <a class="button" href="/bench?into={vessel.id}">
+        <Icon name={icons.flask_conical}/>"What can be added?"
+      </a>
       <menus.Menu>
         view label() { "Work on this wine" <Icon name={icons.chevron_down}/> }
         for kind in Kind.all if kind.draws {

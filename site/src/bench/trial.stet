@@ -1,0 +1,86 @@
+// A blend that's being thought about: one wine poured into another, with a label to keep.
+import ../rules/allowance { Allowance }
+import ../rules/blend { Blend, mix }
+import ../rules/history { Wine }
+import ../rules/label { Claim, Label }
+import ../rules/units { Level, Liters, max_volume }
+import ../words
+
+pub data Trial { base: Wine, other: Wine, label: Label }
+
+pub fn Trial.allowed(self) -> Allowance {
+  allowance.for_label(@label, @base.blend, @base.held, @other.blend)
+}
+
+pub fn Trial.allowed_by(self, stated: Claim) -> Allowance {
+  allowance.for_claim(stated, @base.blend, @base.held, @other.blend)
+}
+
+pub fn Trial.blend_after(self, added: Level) -> Blend {
+  if added == 0 { @base.blend } else { mix(@base.blend, @base.held, @other.blend, added) }
+}
+
+fn Trial.room(self) -> Liters { @base.vessel.capacity - @base.held }
+
+// The most that could really be poured, whatever the label says.
+pub fn Trial.pourable(self) -> Level { min(@other.held, @room()) }
+
+// The amount at which the label's verdict first changes, if it ever does.
+fn Trial.turning_point(self) -> Level? {
+  :between(least, most) = @allowed() else return none
+  if least > 0 { least } else if most < max_volume { most } else { none }
+}
+
+// The amount to try first.
+pub fn Trial.suggestion(self) -> Level { min(@turning_point() else max_volume, @pourable()) }
+
+// How far the charts and the slider reach. It leaves the turning point in the middle if it can.
+pub fn Trial.span(self) -> Level {
+  if @turning_point() is some(point) and point > 0 {
+    min(point * 2, @other.held)
+  } else {
+    @other.held
+  }
+}
+
+pub fn describe(allowed: Allowance) -> Text {
+  :between(least, most) = allowed else return "No amount works"
+  match (least > 0, most < max_volume) {
+    (false, false) => "Any amount"
+    (false, true) => if most == 0 { "Not a drop" } else { "Up to {words.liters(most)}" }
+    (true, false) => "At least {words.liters(least)}"
+    (true, true) => "From {words.liters(least)} to {words.liters(most)}"
+  }
+}
+
+// Says which claims set the limits.
+pub fn Trial.reason(self) -> Text {
+  failing = claim_names(@label.claims.filter(stated => not stated.holds_for(@base.blend)))
+  fails_now = "{@base.vessel.name} falls short on {failing} as it is"
+  :between(least, most) =
+    @allowed() else return "{fails_now}, and this wine can't make every claim hold."
+
+  var sentences = List<Text>()
+  if least > 0 { sentences.push("{fails_now}, and this wine can mend that.") }
+  if most < max_volume {
+    tightest = @label.claims.filter(stated => not @allowed_by(stated).allows(most + 0.001))
+    sentences.push(
+      "A milliliter {if most == 0 { "of it" } else { "more" }}, and the blend falls short on {claim_names(tightest)}."
+    )
+  }
+
+  if sentences.is_empty() {
+    "Every claim holds, however much is added."
+  } else {
+    sentences.join(" ")
+  }
+}
+
+pub fn Trial.supplies(self) -> Text {
+  room = if @room() == 0 { "is full" } else { "has room for {words.liters(@room())}" }
+  "{@other.vessel.name} holds {words.liters(@other.held)}, and {@base.vessel.name} {room}."
+}
+
+fn claim_names(claims: [Claim]) -> Text {
+  claims.map(stated => words.fruit(stated.fruit)).join(" and ")
+}
