@@ -4,6 +4,7 @@ import ../rules/entry { VesselId }
 import ../rules/label { nearest }
 import ../store
 import ../words
+import ./tasting { Tasting }
 import ./trial { Trial, describe }
 
 // Until they're chosen, it shows the most blended wine, its nearest label and the largest other.
@@ -87,5 +88,10 @@ view Answer(trial: Trial) {
       <p class="reason">{trial.reason()}</p>
       <p class="supplies">{trial.supplies()}</p>
     </hgroup>
+    // The amount to try starts afresh whenever the question or its answer changes.
+    <Tasting
+      key="{trial.base.vessel.id} {trial.other.vessel.id} {trial.suggestion()}"
+      trial={trial}
+    />
   </section>
 }

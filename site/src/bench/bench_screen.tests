@@ -34,3 +34,41 @@ test "a wine that fails is told what would mend it" {
   tab.click(css(".candidate strong", text: "Tank 2"))
   expect answer(tab)[0] == "No amount works"
 }
+
+fn drawn(tab: BrowserTab, shape: Str, attribute: Str) -> Text {
+  number = tab.attribute(css("figure:nth-child(2) {shape}"), attribute)?.to_float()
+  (number else panic("that isn't drawn")).to_fixed(0)
+}
+
+test "a trial holds at the limit, and fails a milliliter past it" {
+  tab = open_tab("/bench")
+  expect tab.value("Liters to try") == "46.054"
+  expect tab.texts(css(".share")) == ["93.46%", "85%", "100%"]
+  expect tab.texts(css(".verdict")) == ["Holds", "Holds", "Holds"]
+
+  // The dot is on the minimum's line, where the green ends, halfway across the chart.
+  expect drawn(tab, "circle", "cy") == drawn(tab, "line", "y1")
+  expect drawn(tab, "circle", "cx") == "120" and drawn(tab, ".holds", "width") == "120"
+
+  fill(tab, [("Liters to try", "46.055")])
+  expect tab.texts(css(".verdict")) == ["Holds", "Fails", "Holds"]
+  expect tab.texts(css(".by-year li")) == ["2025 84.99%", "2026 15%"]
+}
+
+test "nothing, or more than there is, can be tried but not recorded" {
+  tab = open_tab("/bench")
+  tab.type("Amount to try", "0")
+  expect tab.texts(css(".share"))[1] == "94.59%" and tab.is_disabled("Record this transfer")
+  fill(tab, [("Liters to try", "2051")])
+  expect tab.texts(css(".share"))[1] == "15.69%" and tab.is_disabled("Record this transfer")
+}
+
+test "recording the limit leaves a wine that holds, and can take no more" {
+  tab = open_tab("/bench")
+  tab.click("Record this transfer")
+  tab.click("Save")
+  expect answer(tab)[0] == "Not a drop"
+  expect tab.is_visible("Tank 2 holds 2,003.946 L, and Tank 6 has room for 2,045.946 L.")
+  expect tab.texts(css(".verdict")) == ["Holds", "Holds", "Holds"]
+  expect tab.is_disabled("Record this transfer")
+}

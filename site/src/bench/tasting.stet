@@ -1,0 +1,49 @@
+// Tries an amount, and shows what each claim and the mixture would be.
+import locale
+import ../forms/entry_draft { EntryDraft }
+import ../forms/entry_form
+import ../parts/mixture_bar { Mixture }
+import ../rules/units { Level, Liters, Volume }
+import ../store
+import ./claim_chart { ClaimChart }
+import ./trial { Trial }
+
+pub view Tasting(trial: Trial) {
+  var amount: Level? = trial.suggestion()
+  live added = @amount else 0
+  live blend = trial.blend_after(@added)
+  live span = max(trial.span(), @added)
+  live can_pour = 0 < @added <= trial.pourable()
+
+  // The bench works from the book's last entry, so the transfer mustn't be dated before that.
+  fn record() {
+    draft = entry_form.new_draft(:transfer)
+    date = [draft.date, store.book.entries.last()?.date].filter_map(day => day).max()
+    (from, into) = (trial.other.vessel.id, trial.base.vessel.id)
+    entry_form.open(EntryDraft { ..draft, date, from, into, liters: Volume.of(@added) })
+  }
+
+  <div class="amount">
+    <label>"Liters to try" <input inputmode="decimal" value={edit @amount}/></label>
+    <input
+      type="range"
+      aria-label="Amount to try"
+      aria-valuetext="{locale.number(@added)} liters"
+      min="0"
+      max="100"
+      value={@added.units * 100 / @span.units}
+      on.input={@amount = Liters.units((trial.span().units * value).ceil_div(100))}
+    />
+    <button disabled={not @can_pour} on.click={record()}>"Record this transfer"</button>
+  </div>
+  if @added > trial.pourable() {
+    <p class="alert warning">"That's more than can be poured, so it's only a trial."</p>
+  }
+  <div class="charts">
+    for at, stated in trial.label.claims key at {
+      <ClaimChart trial={trial} stated={stated} span={@span} added={@added} blend={@blend}/>
+    }
+  </div>
+  <h3>"The blend would be"</h3>
+  <Mixture blend={@blend}/>
+}
