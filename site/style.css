@@ -49,6 +49,8 @@ main > header, .panel > header {
   background: var(--card);
 }
 
+.panel :is(h2, h3) { margin-block: 0 }
+
 .panels {
   display: grid;
   grid-template-columns: repeat(auto-fit, minmax(min(20rem, 100%), 1fr));
@@ -58,14 +60,21 @@ main > header, .panel > header {
 
 dialog.editor { width: min(38rem, 100%); text-align: start }
 
+dialog.editor .segmented button { min-width: 0; padding-inline: 0.3rem }
+dialog.editor footer .danger { margin-inline-end: auto }
+
 /* A row of fields in a form. */
 .fields { display: flex; flex-wrap: wrap; align-items: end; gap: 0.75rem }
-.fields > label { flex: 1 1 9rem; min-width: 0 }
+.fields > label { flex: 1 1 9rem; align-self: start; min-width: 0 }
 .fields > label :is(input, select) { width: 100%; min-width: 0 }
 
 /* A link that makes its whole tile clickable. */
 .covering { position: static; color: inherit; font: inherit; text-decoration: none }
 .covering::after { content: ""; position: absolute; inset: 0 }
+
+@media (width < 30rem) {
+  .brand { font-size: 0.95rem; line-height: 1 }
+}
 
 /* The colors of grapes, years and fields. Neighbors differ in lightness as well as in hue. */
 .tone-0 { --tone: #d9743a }

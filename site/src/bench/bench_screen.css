@@ -5,7 +5,7 @@
   gap: 1.25rem;
 }
 
-.candidates { max-height: 31rem; margin-inline: -0.5rem; padding: 2px; overflow-y: auto }
+.candidates { max-height: 37rem; margin-inline: -0.5rem; padding: 2px; overflow-y: auto }
 
 .candidate {
   display: grid;

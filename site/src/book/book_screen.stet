@@ -94,16 +94,18 @@ pub view BookScreen() at "/book" in Layout {
 view RowButtons(id: Int, number: Int) {
   entry = store.book.entries.first_where(it => it.id == id) else return
 
-  <button
-    class="ghost icon small"
-    aria-label="Correct entry {number}"
-    on.click={entry_form.open(EntryDraft.of(entry, store.book))}
-  >
-    <Icon name={icons.pencil}/>
-  </button>
-  <button class="ghost icon small" aria-label="Delete entry {number}" on.click={delete(entry)}>
-    <Icon name={icons.trash_2}/>
-  </button>
+  <div class="changes">
+    <button
+      class="ghost icon small"
+      aria-label="Correct entry {number}"
+      on.click={entry_form.open(EntryDraft.of(entry, store.book))}
+    >
+      <Icon name={icons.pencil}/>
+    </button>
+    <button class="ghost icon small" aria-label="Delete entry {number}" on.click={delete(entry)}>
+      <Icon name={icons.trash_2}/>
+    </button>
+  </div>
 }
 
 fn delete(entry: Entry) {

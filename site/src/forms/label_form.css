@@ -1,6 +1,6 @@
 .claim {
   display: grid;
-  grid-template-columns: 9.5rem minmax(0, 1fr) auto;
+  grid-template-columns: 10rem minmax(0, 1fr) auto;
   gap: 0.5rem;
   padding: 0.65rem;
   border-radius: var(--radius);
@@ -8,4 +8,5 @@
 }
 
 .claim input { min-width: 0; text-align: end }
+.input { padding-inline: 0.6rem }
 .names { grid-column: 1 / -1 }

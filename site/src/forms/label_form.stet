@@ -84,7 +84,7 @@ pub view LabelForm(saved: Label?, on.close) {
     <label>"Name" <input value={edit @name}/></label>
     for at, row in @claims {
       <ClaimFields
-        number={at + 1}
+        title="claim {at + 1}"
         draft={edit @claims[at]}
         can_remove={@claims.size > 1}
         on.remove={@claims.retain(other => other.id != row.id)}
@@ -100,7 +100,7 @@ pub view LabelForm(saved: Label?, on.close) {
 
 fn options(names: [Text]) -> List<Option> { names.map(name => Option { value: name, label: name }) }
 
-view ClaimFields(number: Int, edit draft: ClaimDraft, can_remove: Bool, on.remove) {
+view ClaimFields(title: Str, edit draft: ClaimDraft, can_remove: Bool, on.remove) {
   var search = ""
   live offered =
     known_names(store.book, @draft.facet).filter(name => text_search.contains(name, @search))
@@ -108,18 +108,10 @@ view ClaimFields(number: Int, edit draft: ClaimDraft, can_remove: Bool, on.remov
   <div class="claim">
     <span class="input">
       "At least"
-      <input
-        aria-label="Percent for claim {number}"
-        inputmode="decimal"
-        value={edit @draft.minimum}
-      />
+      <input aria-label="Percent for {title}" inputmode="decimal" value={edit @draft.minimum}/>
       "%"
     </span>
-    <select
-      aria-label="Subject of claim {number}"
-      value={edit @draft.facet}
-      on.change={@draft.names = []}
-    >
+    <select aria-label="Subject of {title}" value={edit @draft.facet} on.change={@draft.names = []}>
       for facet in Facet.all {
         <option value={facet.name}>"from these {facet.name}s"</option>
       }
@@ -127,7 +119,7 @@ view ClaimFields(number: Int, edit draft: ClaimDraft, can_remove: Bool, on.remov
     <button
       type="button"
       class="ghost icon"
-      aria-label="Remove claim {number}"
+      aria-label="Remove {title}"
       disabled={not can_remove}
       on.click={on.remove()}
     >
@@ -135,7 +127,7 @@ view ClaimFields(number: Int, edit draft: ClaimDraft, can_remove: Bool, on.remov
     </button>
     <div class="names">
       <MultiSelect
-        aria-label="Names for claim {number}"
+        aria-label="Names for {title}"
         allows_custom={true}
         no_options=""
         chosen={options(@draft.names)}

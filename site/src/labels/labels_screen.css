@@ -1,10 +1,12 @@
+.panels { grid-template-columns: repeat(auto-fill, minmax(min(20rem, 100%), 1fr)) }
+
 /* A label is printed on cream paper, even in dark mode. */
 .paper {
   display: grid;
   align-content: center;
   justify-items: center;
   gap: 0.6rem;
-  min-height: 18.5rem;
+  min-height: 20.5rem;
   padding: 1.5rem;
   border-radius: 0.2rem;
   outline: 3px double #b08d4f;

@@ -42,7 +42,12 @@ view LabelCard(label: Label) {
       <Icon name={icons.mountain_snow}/>
       <h2>{label.name}</h2>
       for at, stated in label.claims key at {
-        <p><small>"at least {locale.number(stated.minimum)}%"</small>{words.fruit(stated.fruit)}</p>
+        <p>
+          <small>
+            if stated.minimum < 100 { "at least " } "{locale.number(stated.minimum)}%"
+          </small>
+          {words.fruit(stated.fruit)}
+        </p>
       }
     </div>
     <button aria-label="Edit {label.name}" on.click={@is_editing = true}>
@@ -75,6 +80,6 @@ view LabelCard(label: Label) {
     </div>
   </article>
   if @is_editing {
-    <LabelForm key={label.id} saved={label} on.close={@is_editing = false}/>
+    <LabelForm key={label.id} saved={copy label} on.close={@is_editing = false}/>
   }
 }

@@ -15,7 +15,7 @@
   --bar-height: 1.1rem;
 }
 
-h3 { margin-bottom: 0.4rem; font: 0.8rem var(--font-sans); color: var(--muted-foreground) }
+.mixture h3 { margin-bottom: 0.4rem; font: 0.8rem var(--font-sans); color: var(--muted-foreground) }
 ul { margin: 0.5rem 0 0; padding: 0; list-style: none }
 li { display: flex; align-items: baseline; margin: 0; padding-block: 0.1rem }
 b { margin-inline-start: auto; padding-inline-start: 0.5rem; font-weight: 600 }

@@ -115,7 +115,7 @@ view Journey(position: Size, has_two_ways: Bool) {
         </div>
       }
     </header>
-    <TrailMap trail={Trail.through(store.history, position, @direction)}/>
+    <TrailMap key={@direction.name} trail={Trail.through(store.history, position, @direction)}/>
     <small class="muted">
       "The liters count only wine that passed through the outlined stop. Pick another to follow that."
     </small>

@@ -1,6 +1,6 @@
 // A trail, drawn as rivers of wine that run from the fields on the left to bottles on the right.
 import locale
-import extra/zoomable { Zoomable }
+import extra/zoomable { Zoom, Zoomable }
 import ../parts/colors
 import ../parts/vessel_art { layers }
 import ../rules/history { History, Stop }
@@ -28,10 +28,22 @@ fn diagram_of(history: History, trail: Trail) -> Diagram {
   sankey.lay_out(nodes, totals.map((ends, amount) => Link { from: ends.0, to: ends.1, amount }))
 }
 
+// A stop's map that would be too small to read, as on a phone, opens zoomed in on that stop.
+fn opening_zoom(diagram: Diagram, start: Size?, window_width: F64) -> Zoom {
+  band = diagram.bands.first_where(it => it.node.id == start) else return Zoom()
+  scale = diagram.width / window_width
+  if scale < 2.0 { Zoom() } else { Zoom(scale, (band.x + node_width / 2.0) / diagram.width) }
+}
+
 pub view TrailMap(trail: Trail) {
   live diagram = diagram_of(store.history, trail)
+  var zoom = opening_zoom(@diagram, trail.start, F64(Window.size().0))
 
-  <Zoomable label="Map of the wine's journey" most={max(8.0, @diagram.width / 150.0)}>
+  <Zoomable
+    label="Map of the wine's journey"
+    zoom={edit @zoom}
+    most={max(8.0, @diagram.width / 150.0)}
+  >
     <svg
       class="map"
       viewBox="0 0 {@diagram.width} {@diagram.height}"

@@ -1,0 +1,2 @@
+.changes { display: flex; justify-content: end }
+.changes button { margin-inline: 0 }
