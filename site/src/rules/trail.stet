@@ -1,10 +1,10 @@
 // Follows all the wine that passed through one stop, back to its fields and on to its bottles.
 // These liters are floats. They're only shown, and no entry or claim is judged by them.
-import ./history { History }
+import ./history { Flow, History }
 import ./units { to_float }
 
 // How many liters of the followed wine each flow carried. It's zero for a flow off the trail.
-pub data Trail { carried: List<F64>, start: Size? = none }
+pub data Trail { carried: List<F64>, start: Size?, with_top_ups: Bool }
 
 pub table Direction | title: Str {
   back              | "Back to the vines"
@@ -12,15 +12,28 @@ pub table Direction | title: Str {
   forward           | "On to the bottles"
 }
 
-pub fn Trail.of_everything(history: History) -> Trail {
-  Trail { carried: history.flows.map(flow => to_float(flow.liters)) }
+// With no `start`, it's the trail of all the wine there is.
+pub fn Trail.through(
+  history: History,
+  start: Size?,
+  direction: Direction,
+  with_top_ups: Bool = true,
+) -> Trail {
+  var trail = Trail { carried: List.filled(history.flows.size, 0.0), start, with_top_ups }
+  if start is some(stop) {
+    if direction != :forward { trail.follow_back(history, stop) }
+    if direction != :back { trail.follow_forward(history, stop) }
+  } else {
+    for at, flow in history.flows {
+      if trail.takes(flow) { trail.carried[at] = to_float(flow.liters) }
+    }
+  }
+
+  trail
 }
 
-pub fn Trail.through(history: History, stop: Size, direction: Direction) -> Trail {
-  var trail = Trail { carried: List.filled(history.flows.size, 0.0), start: stop }
-  if direction != :forward { trail.follow_back(history, stop) }
-  if direction != :back { trail.follow_forward(history, stop) }
-  trail
+fn Trail.takes(self, flow: Flow) -> Bool {
+  @with_top_ups or flow.has_stayed or flow.entry.work is not :top_up(_, _)
 }
 
 // Wine is well mixed, so a flow that takes a third of a stop takes a third of the followed wine.
@@ -30,6 +43,7 @@ fn Trail.follow_forward(edit self, history: History, start: Size) {
     fraction = to_float(flow.liters) / to_float(flow.source_level)
     liters = if flow.from == start { to_float(flow.liters) } else { present[flow.from] * fraction }
     present[flow.from] -= liters
+    if not @takes(flow) { continue }
     if flow.to is some(to) { present[to] += liters }
     @carried[at] += liters
   }
@@ -43,6 +57,7 @@ fn Trail.follow_back(edit self, history: History, start: Size) {
     fraction = to_float(flow.liters) / to_float(flow.destination_level)
     liters = if to == start { to_float(flow.liters) } else { present[to] * fraction }
     present[to] -= liters
+    if not @takes(flow) { continue }
     present[flow.from] += liters
     @carried[at] += liters
   }

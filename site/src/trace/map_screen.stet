@@ -1,7 +1,6 @@
 // Every wine's journey in one picture.
 import ../layout { Layout }
 import ../parts/colors { Legend }
-import ../rules/trail { Trail }
 import ../store
 import ./trail_map { TrailMap }
 
@@ -18,7 +17,7 @@ pub view MapScreen() at "/map" in Layout {
       <p class="empty">"The map begins with the first pressing."</p>
     } else {
       <Legend/>
-      <TrailMap trail={Trail.of_everything(store.history)}/>
+      <TrailMap key="all" start={none}/>
     }
   </section>
 }

@@ -42,7 +42,7 @@ pub fn lay_out(nodes: [Node], links: [Link]) -> Diagram {
   var grid = Grid.of(nodes, links)
 
   // The fullest column's bands add up to this, so a busy picture gets more room than a simple one.
-  band_height = 80.0 + 8.0 * F64(nodes.size)
+  band_height = min(80.0 + 8.0 * F64(nodes.size), 480.0)
   scale = band_height / grid.tallest(slot => slot.amount)
   thicknesses = links.map(link => max(link.amount * scale, least_thickness))
   grid.set_heights(scale, thicknesses)

@@ -11,7 +11,7 @@ import ../parts/vessel_art { VesselArt }
 import ../rules/blend { Blend }
 import ../rules/history { Step, Stop }
 import ../rules/label { nearest }
-import ../rules/trail { Direction, Trail, whereabouts }
+import ../rules/trail { Direction, whereabouts }
 import ../rules/units { to_float }
 import ../store
 import ../words
@@ -30,7 +30,7 @@ pub view StopScreen(id: Text, day: Date? = none) at "/stops/{id}" in Layout {
       if step.flow != stop.latest().flow {
         <p class="alert">
           <span>
-            "This is the wine as it was on {locale.date(day else step.date)}. "
+            "The mixture and the claims are as of {locale.date(day else step.date)}. "
             <a href="/stops/{id}">"Show the latest"</a>
           </span>
         </p>
@@ -115,10 +115,7 @@ view Journey(position: Size, has_two_ways: Bool) {
         </div>
       }
     </header>
-    <TrailMap key={@direction.name} trail={Trail.through(store.history, position, @direction)}/>
-    <small class="muted">
-      "The liters count only wine that passed through the outlined stop. Pick another to follow that."
-    </small>
+    <TrailMap key={position} start={position} direction={@direction}/>
   </section>
 }
 

@@ -4,7 +4,7 @@ import extra/zoomable { Zoom, Zoomable }
 import ../parts/colors
 import ../parts/vessel_art { layers }
 import ../rules/history { History, Stop }
-import ../rules/trail { Trail }
+import ../rules/trail { Direction, Trail }
 import ../store
 import ../words
 import ./sankey { Band, Diagram, Link, Node, Ribbon, caption_height, node_width }
@@ -28,14 +28,40 @@ fn diagram_of(history: History, trail: Trail) -> Diagram {
   sankey.lay_out(nodes, totals.map((ends, amount) => Link { from: ends.0, to: ends.1, amount }))
 }
 
-// A stop's map that would be too small to read, as on a phone, opens zoomed in on that stop.
+// On a phone, a stop's map would be too small to read, so it opens zoomed in on that stop.
 fn opening_zoom(diagram: Diagram, start: Size?, window_width: F64) -> Zoom {
+  if window_width >= 640.0 { return Zoom() }
   band = diagram.bands.first_where(it => it.node.id == start) else return Zoom()
   scale = diagram.width / window_width
-  if scale < 2.0 { Zoom() } else { Zoom(scale, (band.x + node_width / 2.0) / diagram.width) }
+  edge = 0.5 / scale
+  Zoom(scale, max(edge, min((band.x + node_width / 2.0) / diagram.width, 1.0 - edge)))
 }
 
-pub view TrailMap(trail: Trail) {
+// Years of top-ups would bury the rest, so a map with more flows than this starts without them.
+const most_flows = 150
+
+// With no `start`, it maps the whole book.
+pub view TrailMap(start: Size?, direction: Direction = :both) {
+  var with_top_ups =
+    Trail.through(store.history, start, :both).carried.count(liters => liters > 0.0) <= most_flows
+
+  <Picture
+    key="{direction.name} {@with_top_ups}"
+    trail={Trail.through(store.history, start, direction, @with_top_ups)}
+  />
+  <div class="row">
+    <label>
+      <input type="checkbox" role="switch" checked={edit @with_top_ups}/>"Follow top-ups"
+    </label>
+    if start is not none {
+      <small class="muted end">
+        "The liters count only wine that passed through the outlined stop."
+      </small>
+    }
+  </div>
+}
+
+view Picture(trail: Trail) {
   live diagram = diagram_of(store.history, trail)
   var zoom = opening_zoom(@diagram, trail.start, F64(Window.size().0))
 

@@ -48,3 +48,10 @@ test "a stop on the whole map opens, and keeps the chosen colors" {
   expect tab.texts(css(".map [aria-current] .name")) == ["Topping keg"]
   expect tab.attribute("Year", "aria-pressed") == "true"
 }
+
+test "top-ups can be left off the map, along with where they came from" {
+  tab = open_tab("/stops/lot-10")
+  tab.click("Back to the vines")
+  tab.click("Follow top-ups")
+  expect tab.texts(css(".map .name")) == ["El Espino 2025", "Tank 1", "Los Boldos 2025", "Barrel 2"]
+}
