@@ -1,5 +1,5 @@
 /* The padding keeps the last column clear of the zoom buttons. */
-.map { display: block; width: 100%; height: auto; max-height: 150vh; padding-bottom: 1.75rem }
+.map { display: block; width: 100%; height: auto; padding-bottom: 1.75rem }
 
 .wine, path { fill: var(--tone) }
 .river { opacity: 0.55; transition: opacity 0.15s }

@@ -45,10 +45,6 @@ pub view TrailMap(start: Size?, direction: Direction = :both) {
   var with_top_ups =
     Trail.through(store.history, start, :both).carried.count(liters => liters > 0.0) <= most_flows
 
-  <Picture
-    key="{direction.name} {@with_top_ups}"
-    trail={Trail.through(store.history, start, direction, @with_top_ups)}
-  />
   <div class="row">
     <label>
       <input type="checkbox" role="switch" checked={edit @with_top_ups}/>"Follow top-ups"
@@ -59,6 +55,10 @@ pub view TrailMap(start: Size?, direction: Direction = :both) {
       </small>
     }
   </div>
+  <Picture
+    key="{direction.name} {@with_top_ups}"
+    trail={Trail.through(store.history, start, direction, @with_top_ups)}
+  />
 }
 
 view Picture(trail: Trail) {
