@@ -28,6 +28,12 @@ pub view Layout(children: view()) {
           "If you have a copy, open it from the Book screen."
         </p>
       }
+      if store.has_save_failed {
+        <p class="alert danger" role="alert">
+          "This browser couldn't save your latest changes. "
+          "Download a copy from the Book screen before you leave."
+        </p>
+      }
       children()
     </main>
     <Outlines/>

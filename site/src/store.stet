@@ -8,12 +8,18 @@ import ./sample { sample_book }
 var versions = undo.History<Book>.new(max_steps: 100)
 
 // Undo forgets its steps when another tab saves, since it would erase that tab's work.
-live saved =
-  storage.slot("cellar-book", sample_book(), area: :unsent, on.outside_change: @versions.clear())
+live saved = storage.slot(
+  "cellar-book",
+  sample_book(),
+  area: :unsent,
+  shows_notice: false,
+  on.outside_change: @versions.clear(),
+)
 
 pub live book = @saved.value
 pub live history = History.of(@book)
 pub live is_unreadable = @saved.is_unreadable
+pub live has_save_failed = @saved.has_failed
 pub live can_undo = @versions.can_undo()
 pub live can_redo = @versions.can_redo()
 

@@ -92,7 +92,7 @@ pub view BookScreen() at "/book" in Layout {
 }
 
 view RowButtons(id: Int, number: Int) {
-  entry = store.book.entries.first_where(it => it.id == id) else return
+  entry = store.book.entry(id) else return
 
   <div class="changes">
     <button

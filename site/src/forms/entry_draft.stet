@@ -4,9 +4,9 @@ import ../rules/book { Book }
 import ../rules/entry { BottleSize, Bottling, Entry, VesselId, Work }
 import ../rules/levels { Levels, capacity_of }
 import ../rules/mixture { known_names }
-import ../rules/origin { Origin }
+import ../rules/origin { Facet, Origin }
 import ../rules/units { Volume, max_volume }
-import ./typed { Mistake, known_spelling, needed, tidy_name }
+import ./typed { Mistake, is_same_name, known_spelling, needed, tidy_name }
 
 pub table Kind | title: Str | draws: Bool | pours: Bool {
   pressing     | "Pressing" | false       | true
@@ -99,8 +99,26 @@ pub fn EntryDraft.most_possible(self, book: Book, levels: Levels) -> Volume? {
   Volume.of(min(held, capacity_of(book.vessels, into) - levels.of(into)))
 }
 
+// Fails with a Mistake in the form, or with the book's Refusal.
+pub fn EntryDraft.save_in(self, edit book: Book) {
+  var changed = copy book
+  if book.entry(@id)?.work is some(:pressing(was, _)) {
+    respell(edit changed, :grape, was.grape, @grape)
+    respell(edit changed, :field, was.field, @field)
+  }
+
+  changed.put_entry(@to_entry(changed), @turn_in(changed))
+  book = changed
+}
+
+// A name has one spelling, so a correction to its accents or capitals has to reach the whole book.
+fn respell(edit book: Book, facet: Facet, name: Str, typed_name: Str) {
+  corrected = tidy_name(typed_name) else return
+  if corrected != name and is_same_name(corrected, name) { book.rename(facet, name, corrected) }
+}
+
 // Fails with the first Mistake. Whether the entry is possible is for the book to say.
-pub fn EntryDraft.to_entry(self, book: Book) -> Entry {
+fn EntryDraft.to_entry(self, book: Book) -> Entry {
   date = needed(@date, "Enter the date.")
   work: Work = match @kind {
     :pressing => :pressing(@origin(book, date), @destination())

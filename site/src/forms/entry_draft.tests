@@ -3,10 +3,7 @@ import ../sample { sample_book }
 
 test "an entry that's opened and saved again is unchanged, and keeps its place" {
   var book = sample_book()
-  for entry in sample_book().entries {
-    draft = EntryDraft.of(entry, book)
-    book.put_entry(draft.to_entry(book), draft.turn_in(book))
-  }
+  for entry in sample_book().entries { EntryDraft.of(entry, book).save_in(edit book) }
 
   expect book == sample_book()
 }
@@ -28,6 +25,15 @@ test "a grape or a field takes the spelling that the book already has" {
   expect EntryDraft { ..draft, grape: " " }.to_entry(book) fails Mistake {
     message: "Name the grape.",
   }
+}
+
+test "correcting a grape's accents corrects every pressing and label, but another name doesn't" {
+  var book = sample_book()
+  draft = EntryDraft.of(book.entries[3], book)
+  EntryDraft { ..draft, grape: "Carmenere" }.save_in(edit book)
+  expect known_names(book, :grape)[3..] == ["Carmenere", "País"]
+  EntryDraft { ..draft, grape: "Merlot" }.save_in(edit book)
+  expect known_names(book, :grape)[3..] == ["Merlot", "Carmenere", "País"]
 }
 
 test "the most that's possible goes by the levels at that time" {

@@ -84,10 +84,13 @@ view EntryForm(start: EntryDraft) {
 }
 
 fn record(draft: EntryDraft) {
-  (entry, turn) = (draft.to_entry(store.book), draft.turn_in(store.book))
-  store.change(book => book.put_entry(entry, turn))
+  store.change((edit book) => draft.save_in(edit book))
+  entry = store.book.entry(draft.id) else panic("it has just been saved")
   @opened = none
-  toasts.show("Saved the {words.job(store.book, entry)}.", kind: :success)
+  if not store.has_save_failed {
+    toasts.show("Saved the {words.job(store.book, entry)}.", kind: :success)
+  }
+
   warn_if_mislabeled(entry)
 }
 

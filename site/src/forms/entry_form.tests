@@ -100,3 +100,17 @@ test "two tabs can't both draw the same wine, or undo each other's work" {
   first.click("Cancel")
   expect first.is_disabled("Undo") and balance(first)[3] == "415 L"
 }
+
+test "an entry that the browser has no room for isn't called saved" {
+  tab = open_tab("/")
+  tab.set_storage_full(true)
+  steps.record(tab, "Loss", [("From", "1"), ("Liters", "5")])
+  expect tab.count(css(".toast[data-kind=success]")) == 0
+  expect tab.has_text(css("main [role=alert]"), "couldn't save") and balance(tab)[3] == "385 L"
+
+  tab.set_storage_full(false)
+  steps.record(tab, "Loss", [("From", "1"), ("Liters", "1")])
+  expect tab.count(css(".toast[data-kind=success]")) == 1
+  tab.reload()
+  expect balance(tab)[3] == "386 L"
+}

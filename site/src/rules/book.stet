@@ -4,6 +4,7 @@ import time { Date }
 import ./entry { Entry, Vessel, VesselId }
 import ./label { Label }
 import ./levels { Levels, never_overdraws, never_overflows }
+import ./origin { Facet }
 
 // A book's contents, before they've been checked.
 pub data Records { vessels: List<Vessel> = [], entries: List<Entry> = [], labels: List<Label> = [] }
@@ -39,6 +40,8 @@ fn Book.records(self) -> Records {
 pub fn Book.vessel(self, id: VesselId) -> Vessel? {
   @vessels.first_where(vessel => vessel.id == id)
 }
+
+pub fn Book.entry(self, id: Int) -> Entry? { @entries.first_where(entry => entry.id == id) }
 
 pub fn Book.label(self, id: Int?) -> Label? { @labels.first_where(label => label.id == id) }
 
@@ -84,6 +87,27 @@ pub fn Book.put_label(edit self, label: Label) {
     some(at) => @labels[at] = label
     none => @labels.push(label)
   }
+}
+
+// Renames a grape or a field in every pressing and every claim.
+pub fn Book.rename(edit self, facet: Facet, name: Str, new_name: Str) {
+  var records = @records()
+  for edit entry in records.entries {
+    if entry.work is :pressing(origin, into) and origin.name_by(facet) == name {
+      entry.work = :pressing(origin.renamed(facet, new_name), into)
+    }
+  }
+
+  for edit label in records.labels {
+    for edit stated in label.claims {
+      if stated.fruit.facet != facet { continue }
+      for edit claimed in stated.fruit.names {
+        if claimed == name { claimed = new_name }
+      }
+    }
+  }
+
+  self = Book.of(records)
 }
 
 // A vessel or a label that an entry names can't be removed.

@@ -17,6 +17,12 @@ pub fn Origin.name_by(self, facet: Facet) -> Text {
   }
 }
 
+pub fn Origin.renamed(self, facet: Facet, name: Str) -> Origin {
+  require facet != :year
+
+  if facet == :grape { Origin { ..self, grape: name } } else { Origin { ..self, field: name } }
+}
+
 // The fruit that has any of these names, such as one grape, or all of an estate's own fields.
 pub data Fruit { facet: Facet, names: List<Text> }
 
