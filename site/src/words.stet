@@ -85,7 +85,8 @@ pub fn refusal(book: Book, refused: Refusal, own_id: Int? = none) -> Text {
   }
 
   if not is_own {
-    "That would make the {job(book, refused.entry)} on {locale.date(refused.entry.date)} impossible. {reason}"
+    day = locale.date(refused.entry.date)
+    "That would make the {job(book, refused.entry)} on {day} impossible. {reason}"
   } else if refused.problem is :too_full(_, _) and refused.entry.work is :top_up(_, _) {
     "{reason} If some has evaporated, record that as a loss first."
   } else {

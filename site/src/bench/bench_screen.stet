@@ -24,7 +24,8 @@ pub view BenchScreen(
     <hgroup>
       <h1>"The blending bench"</h1>
       <p>
-        "See how much of another wine could go in before a claim fails. Nothing is poured until you record it."
+        "See how much of another wine could go in before a claim fails. "
+        "Nothing is poured until you record it."
       </p>
     </hgroup>
   </header>
@@ -75,7 +76,8 @@ view Candidate(trial: Trial, is_chosen: Bool, on.choose) {
     <strong>{trial.other.vessel.name}</strong>
     <span class="limit">{describe(trial.allowed())}</span>
     <small>
-      "{words.main_portion(trial.other.blend, :grape)} · {words.main_portion(trial.other.blend, :year)}"
+      "{words.main_portion(trial.other.blend, :grape)} · "
+      {words.main_portion(trial.other.blend, :year)}
     </small>
   </button>
 }

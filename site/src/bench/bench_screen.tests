@@ -50,6 +50,10 @@ test "a trial holds at the limit, and fails a milliliter past it" {
   expect drawn(tab, "circle", "cy") == drawn(tab, "line", "y1")
   expect drawn(tab, "circle", "cx") == "120" and drawn(tab, ".holds", "width") == "120"
 
+  // The share falls from 94.59% at y 18.57 to 77.17% at y 111.43, which puts 85% at 69.7.
+  curve = tab.attribute(css("figure:nth-child(2) polyline"), "points") else ""
+  expect curve.contains(" 120.0,69.7 ") and drawn(tab, "line", "y1") == "70"
+
   fill(tab, [("Liters to try", "46.055")])
   expect tab.texts(css(".verdict")) == ["Holds", "Fails", "Holds"]
   expect tab.texts(css(".by-year li")) == ["2025 84.99%", "2026 15%"]

@@ -64,9 +64,8 @@ pub fn Trial.reason(self) -> Text {
   if least > 0 { sentences.push("{fails_now}, and this wine can mend that.") }
   if most < max_volume {
     tightest = @label.claims.filter(stated => not @allowed_by(stated).allows(most + 0.001))
-    sentences.push(
-      "A milliliter {if most == 0 { "of it" } else { "more" }}, and the blend falls short on {claim_names(tightest)}."
-    )
+    extra = if most == 0 { "of it" } else { "more" }
+    sentences.push("A milliliter {extra}, and the blend falls short on {claim_names(tightest)}.")
   }
 
   if sentences.is_empty() {

@@ -22,6 +22,8 @@ test "a vessel is drawn as full as it is" {
 
 test "the slider and the replay show earlier days" {
   tab = open_tab("/")
+  tab.type("Day", "10")
+  expect tab.texts(css(".bottlings h2")) == ["Tinto del Patio 2025"]
   tab.type("Day", "5")
   expect tab.texts(css(".timeline strong")) == ["May 20, 2025"]
   expect tab.texts(css(".balance dd")) == ["5,830 L", "5,615 L", "0 L", "215 L"]

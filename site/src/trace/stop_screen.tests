@@ -42,6 +42,7 @@ test "a vessel that's picked on an earlier day shows its wine as it was then" {
   tab = open_tab("/?day=2025-10-14")
   tab.click("Barrel 3")
   expect tab.texts(css(".by-grape li")) == ["Carménère 97.11%", "Syrah 2.88%"]
+  expect tab.texts(css("details[open] small"))[0] == "97.11% of the wine, and needs 85%"
   tab.click("Show the latest")
   expect tab.texts(css(".by-grape li"))
     == ["Carménère 93.22%", "Cabernet Sauvignon 4%", "Syrah 2.77%"]
@@ -60,4 +61,17 @@ test "a lot that more was poured into leads on to the new one" {
 
 test "a link to a wine that has gone says so" {
   expect open_tab("/stops/lot-999").is_visible("That wine isn't in the book")
+}
+
+test "the bars and gauges are drawn to their shares" {
+  // The Tinto is 420 L of Carignan and 360 of Syrah in 900, and its label asks for 75% of the two.
+  tab = open_tab("/stops/bottles-24")
+  gauge = "details[open] .claim:nth-of-type(1)"
+  for (selector, percent) in [
+    (".by-grape .bar .tone-0", "46.66"),
+    ("{gauge} .filled", "86.66"),
+    ("{gauge} .notch", "75%"),
+  ] {
+    expect (tab.attribute(css(selector), "style") else "").contains(percent)
+  }
 }

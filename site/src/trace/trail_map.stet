@@ -89,11 +89,9 @@ view Picture(trail: Trail) {
 view River(ribbon: Ribbon) {
   from = store.history.stops.get(ribbon.link.from) else return
   to = store.history.stops.get(ribbon.link.to) else return
+  route = "from {words.place(from.place)} to {words.place(to.place)}"
 
-  <g
-    class="river"
-    data-tip="{words.rough_liters(ribbon.link.amount)} from {words.place(from.place)} to {words.place(to.place)}"
-  >
+  <g class="river" data-tip="{words.rough_liters(ribbon.link.amount)} {route}">
     for layer in layers(from.latest().blend) {
       <path class="tone-{layer.tone}" d={ribbon.stripe(layer.start, layer.start + layer.size)}/>
     }

@@ -19,6 +19,7 @@ test "a bottling's map has just its own sources, with the liters that each gave"
     == ["420", "420", "360", "360", "120", "120", "900", "900"]
   expect tab.count(css(".river")) == 7
   expect tab.count(css(`.river[data-tip="360 L from Tank 5 to Tank 4"] .tone-1`)) == 1
+  expect tab.count(css(".river path")) == 9
 }
 
 test "a vessel's wine can be followed one way at a time" {

@@ -1,0 +1,19 @@
+import messages
+import ../rules/helpers { book_of, pais, syrah, tank, vat }
+import ../rules/history { History }
+import ../rules/origin { Fruit }
+
+with Intl = messages.English {}
+
+test "a label of two grapes has a least and a most, and the tank's room limits what's suggested" {
+  wines = History.of(book_of([(:pressing(syrah, tank), 900), (:pressing(pais, vat), 800)])).wines()
+  claims: List<Claim> = [
+    Claim { fruit: Fruit { facet: :grape, names: ["Syrah"] }, minimum: 60 },
+    Claim { fruit: Fruit { facet: :grape, names: ["País"] }, minimum: 20 },
+  ]
+  trial = Trial { base: wines[0], other: wines[1], label: Label { id: 1, name: "Both", claims } }
+  expect describe(trial.allowed()) == "From 225 L to 600 L"
+  expect trial.reason().starts_with("Tank falls short on País")
+  expect trial.reason().ends_with("the blend falls short on Syrah.")
+  expect trial.suggestion() == 100
+}
