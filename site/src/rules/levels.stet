@@ -62,6 +62,12 @@ pub fn Levels.apply(edit self, entry: Entry, vessels: [Vessel]) {
     }
   }
 
+  // This one doesn't go through `source` and `destination`, so it would catch a swap of the two.
+  claim if succeeds and entry.work is :transfer(from, into) | :top_up(from, into) {
+    @of(from) + entry.liters == (old self).of(from)
+      and @of(into) == (old self).of(into) + entry.liters
+  }
+
   if @problem_with(entry, vessels) is some(problem) { fail Refusal { entry, problem } }
   if entry.source() is some(from) { @held[from] = @of(from) - entry.liters }
   if entry.destination() is some(into) { @held.get_or_insert(into, 0) += entry.liters }
