@@ -4,6 +4,13 @@ import test_tabs { BrowserTab, css }
 // The sample's liters: pressed, in vessels, bottled and lost.
 pub const sample_balance: List<Text> = ["10,720 L", "6,290 L", "4,050 L", "380 L"]
 
+pub fn open_in(language: Str, address: Str) -> BrowserTab {
+  tab = test_tabs.open_blank_tab()
+  tab.set_language(language)
+  tab.visit(address)
+  tab
+}
+
 pub fn balance(tab: BrowserTab) -> List<Text> { tab.texts(css(".balance dd")) }
 
 pub fn problem(tab: BrowserTab) -> Text { tab.texts(css("form [role=alert]")).join(" ") }
