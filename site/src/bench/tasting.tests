@@ -1,4 +1,5 @@
 import test_tabs { BrowserTab, css }
+import ../rules/units { Hundredths, Level, Liters }
 import ../steps { fill, open_in }
 
 with test_tabs
@@ -40,4 +41,43 @@ test "a typed 0 shows the wine as it is" {
   fill(tab, [("Liters to try", "0")])
   expect claims(tab) == "92.72% Holds 94.59% Holds 100% Holds"
   expect advice(tab) == "" and tab.is_disabled("Record this transfer")
+}
+
+const not_amounts: List<Text> = [
+  "", " ", "abc", "-3", "1,500", "46,054", "5 L", "1.2.3", "0.0001", "100000001",
+]
+
+type NotAmount = Int where 0 <= it < not_amounts.size
+type Position = Int where 0 <= it <= 100
+type Step = type_amount(Level) | type_other(NotAmount) | slide(Position) | press_enter | leave
+
+// Tank 6 has 408 L, of which 2100/2220 is from 2025, and Tank 2 has none from that year.
+fn expect_verdict_for(tab: BrowserTab, added: Liters) {
+  hundredths = 10_000 * 408_000 * 2100 / (2220 * (408_000 + added.units))
+  shown = tab.texts(css(".share"))[1].replace("<0.01", "0").replace("%", "")
+  expect Hundredths.read(shown) == Hundredths.units(hundredths)
+  expect tab.texts(css(".verdict"))[1] == if hundredths >= 8500 { "Holds" } else { "Fails" }
+  expect advice(tab) == "" and tab.is_enabled("Record this transfer") == (0 < added <= 2050)
+}
+
+test "a verdict is always for the amount that the field shows" (is_chile: Bool, taken: List<Step>) {
+  set_time_limit(120s)
+  tab = open_in(if is_chile { "es-CL" } else { "en-US" }, "/bench")
+  for step in taken {
+    match step {
+      // With a fourth decimal, no figure could be two numbers.
+      :type_amount(liters) => tab.type("Liters to try", "{liters}0")
+      :type_other(at) => tab.type("Liters to try", not_amounts[at])
+      :slide(position) => tab.type("Amount to try", "{position}")
+      :press_enter => tab.press_in("Liters to try", "enter")
+      :leave => tab.focus("Label to keep")
+    }
+
+    shown = tab.value("Liters to try")
+    if not_amounts.has(shown) {
+      expect_only_limits(tab)
+    } else {
+      expect_verdict_for(tab, Liters.read(shown) else panic("no step writes {shown}"))
+    }
+  }
 }
