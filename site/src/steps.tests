@@ -1,5 +1,7 @@
 // Steps and questions that the page tests share.
+import random
 import test_tabs { BrowserTab, css }
+import ./rules/units { Liters }
 
 // The sample's liters: pressed, in vessels, bottled and lost.
 pub const sample_balance: List<Text> = ["10,720 L", "6,290 L", "4,050 L", "380 L"]
@@ -25,4 +27,11 @@ pub fn record(tab: BrowserTab, kind: Str, fields: [(Str, Str)]) {
   tab.click(css("dialog button", text: kind))
   fill(tab, fields)
   tab.click("Save")
+}
+
+// Has up to eight whole digits and three decimals, and each length is as likely as the others.
+pub fn any_liters(edit rng: random.Rng) -> Liters {
+  whole = rng.below(10.pow(rng.below(9)))
+  step = 10.pow(rng.below(4))
+  Liters.units(whole * 1000 + rng.below(1000) / step * step)
 }

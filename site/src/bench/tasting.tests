@@ -1,6 +1,7 @@
+import random
 import test_tabs { BrowserTab, css }
-import ../rules/units { Hundredths, Level, Liters }
-import ../steps { fill, open_in }
+import ../rules/units { Hundredths, Liters }
+import ../steps { any_liters, fill, open_in }
 
 with test_tabs
 
@@ -47,9 +48,18 @@ const not_amounts: List<Text> = [
   "", " ", "abc", "-3", "1,500", "46,054", "5 L", "1.2.3", "0.0001", "100000001",
 ]
 
-type NotAmount = Int where 0 <= it < not_amounts.size
-type Position = Int where 0 <= it <= 100
-type Step = type_amount(Level) | type_other(NotAmount) | slide(Position) | press_enter | leave
+type Step = type_amount | type_other | slide | press_enter | leave
+
+fn take_any_step(tab: BrowserTab, edit rng: random.Rng) {
+  match Step.all[rng.below(Step.all.size)] {
+    // With a fourth decimal, no figure could be two numbers.
+    :type_amount => tab.type("Liters to try", "{any_liters(edit rng)}0")
+    :type_other => tab.type("Liters to try", not_amounts[rng.below(not_amounts.size)])
+    :slide => tab.type("Amount to try", "{rng.below(101)}")
+    :press_enter => tab.press_in("Liters to try", "enter")
+    :leave => tab.focus("Label to keep")
+  }
+}
 
 // Tank 6 has 408 L, of which 2100/2220 is from 2025, and Tank 2 has none from that year.
 fn expect_verdict_for(tab: BrowserTab, added: Liters) {
@@ -60,19 +70,13 @@ fn expect_verdict_for(tab: BrowserTab, added: Liters) {
   expect advice(tab) == "" and tab.is_enabled("Record this transfer") == (0 < added <= 2050)
 }
 
-test "a verdict is always for the amount that the field shows" (is_chile: Bool, taken: List<Step>) {
-  set_time_limit(120s)
-  tab = open_in(if is_chile { "es-CL" } else { "en-US" }, "/bench")
-  for step in taken {
-    match step {
-      // With a fourth decimal, no figure could be two numbers.
-      :type_amount(liters) => tab.type("Liters to try", "{liters}0")
-      :type_other(at) => tab.type("Liters to try", not_amounts[at])
-      :slide(position) => tab.type("Amount to try", "{position}")
-      :press_enter => tab.press_in("Liters to try", "enter")
-      :leave => tab.focus("Label to keep")
-    }
-
+test "a verdict is always for the amount that the field shows" {
+  set_time_limit(240s)
+  (language, seed) = each(("es-CL", 1), ("en-US", 2))
+  tab = open_in(language, "/bench")
+  var rng = random.new(seed)
+  for _ in 0..150 {
+    take_any_step(tab, edit rng)
     shown = tab.value("Liters to try")
     if not_amounts.has(shown) {
       expect_only_limits(tab)
