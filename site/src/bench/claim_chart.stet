@@ -1,11 +1,10 @@
 // A claim's share, drawn against the liters that are added.
 import locale
 import ../parts/verdicts { Verdict }
-import ../rules/blend { Blend }
 import ../rules/label { Claim }
 import ../rules/units { Level, to_float }
 import ../words
-import ./trial { Trial, describe }
+import ./trial { Outcome, Trial, describe }
 
 const width = 240.0
 const height = 130.0
@@ -34,8 +33,8 @@ fn Plot.curve(self) -> Text {
     .join(" ")
 }
 
-// `blend` is the wine once `added` liters have gone in.
-pub view ClaimChart(trial: Trial, stated: Claim, span: Level, added: Level, blend: Blend) {
+// Without an outcome, it shows just the claim's limits.
+pub view ClaimChart(trial: Trial, stated: Claim, span: Level, outcome: Outcome?) {
   live allowed = trial.allowed_by(stated)
   live plot = Plot {
     base: trial.base.blend.share(stated.fruit).fraction(),
@@ -45,7 +44,6 @@ pub view ClaimChart(trial: Trial, stated: Claim, span: Level, added: Level, blen
     span: to_float(span),
   }
 
-  live share = blend.share(stated.fruit)
   live minimum_y = @plot.y(@plot.minimum)
 
   <figure>
@@ -61,12 +59,18 @@ pub view ClaimChart(trial: Trial, stated: Claim, span: Level, added: Level, blen
       <line x2={width} y1={@minimum_y} y2={@minimum_y}/>
       <text x="5" y={@minimum_y + 13.0}>"needs {locale.number(stated.minimum)}%"</text>
       <polyline points={@plot.curve()}/>
-      <circle r="4.5" cx={@plot.x(to_float(added))} cy={@plot.y(@share.fraction())}/>
+      if outcome is some(Outcome { added, blend }) {
+        share = blend.share(stated.fruit).fraction()
+        <circle r="4.5" cx={@plot.x(to_float(added))} cy={@plot.y(share)}/>
+      }
       <text y={height + 13.0}>"0 L"</text>
       <text x={width} y={height + 13.0} text-anchor="end">{words.rough_liters(@plot.span)}</text>
     </svg>
-    <p>
-      <span class="share">{words.percent(@share)}</span><Verdict holds={stated.holds_for(blend)}/>
-    </p>
+    if outcome?.blend is some(blend) {
+      <p>
+        <span class="share">{words.percent(blend.share(stated.fruit))}</span>
+        <Verdict holds={stated.holds_for(blend)}/>
+      </p>
+    }
   </figure>
 }

@@ -10,17 +10,17 @@ import ./trial { Trial }
 
 pub view Tasting(trial: Trial) {
   var amount: Level? = trial.suggestion()
-  live added = @amount else 0
-  live blend = trial.blend_after(@added)
-  live span = max(trial.span(), @added)
-  live can_pour = 0 < @added <= trial.pourable()
+  live outcome = @amount.map(added => trial.outcome(added))
+  live span = max(trial.span(), @amount else 0)
+  live can_pour = @amount is some(added) and 0 < added <= trial.pourable()
 
   // The bench works from the book's last entry, so the transfer mustn't be dated before that.
   fn record() {
+    added = @amount else return
     draft = entry_form.new_draft(:transfer)
     date = [draft.date, store.book.entries.last()?.date].filter_map(day => day).max()
     (from, into) = (trial.other.vessel.id, trial.base.vessel.id)
-    entry_form.open(EntryDraft { ..draft, date, from, into, liters: Volume.of(@added) })
+    entry_form.open(EntryDraft { ..draft, date, from, into, liters: Volume.of(added) })
   }
 
   <div class="amount">
@@ -28,22 +28,28 @@ pub view Tasting(trial: Trial) {
     <input
       type="range"
       aria-label="Amount to try"
-      aria-valuetext="{locale.number(@added)} liters"
+      aria-valuetext={@amount.map(added => "{locale.number(added)} liters") else "No amount"}
       min="0"
       max="100"
-      value={@added.units * 100 / @span.units}
+      value={(@amount else 0).units * 100 / @span.units}
       on.input={@amount = Liters.units((trial.span().units * value).ceil_div(100))}
     />
     <button disabled={not @can_pour} on.click={record()}>"Record this transfer"</button>
   </div>
-  if @added > trial.pourable() {
+  if @amount is none {
+    <p class="alert warning" role="alert">
+      "Write the liters with no thousands mark, as in 1500 or 266.5."
+    </p>
+  } else if @amount is some(added) and added > trial.pourable() {
     <p class="alert warning">"That's more than can be poured, so it's only a trial."</p>
   }
   <div class="charts">
     for at, stated in trial.label.claims key at {
-      <ClaimChart trial={trial} stated={stated} span={@span} added={@added} blend={@blend}/>
+      <ClaimChart trial={trial} stated={stated} span={@span} outcome={@outcome}/>
     }
   </div>
-  <h3>"The blend would be"</h3>
-  <Mixture blend={@blend}/>
+  if @outcome is some(outcome) {
+    <h3>"The blend would be"</h3>
+    <Mixture blend={outcome.blend}/>
+  }
 }

@@ -16,8 +16,12 @@ pub fn Trial.allowed_by(self, stated: Claim) -> Allowance {
   allowance.for_claim(stated, @base.blend, @base.held, @other.blend)
 }
 
-pub fn Trial.blend_after(self, added: Level) -> Blend {
-  if added == 0 { @base.blend } else { mix(@base.blend, @base.held, @other.blend, added) }
+// `blend` is the wine once `added` liters have gone in.
+pub data Outcome { added: Level, blend: Blend }
+
+pub fn Trial.outcome(self, added: Level) -> Outcome {
+  if added == 0 { return Outcome { added, blend: @base.blend } }
+  Outcome { added, blend: mix(@base.blend, @base.held, @other.blend, added) }
 }
 
 fn Trial.room(self) -> Liters { @base.vessel.capacity - @base.held }
