@@ -85,3 +85,31 @@ test "a verdict is always for the amount that the field shows" {
     }
   }
 }
+
+test "the bench and its slider write no needless zeros" {
+  tab = open_in("en-US", "/bench")
+  tab.click(css(".candidate strong", text: "Tank 1"))
+  expect tab.value("Liters to try") == "315"
+  tab.type("Amount to try", "50")
+  expect tab.value("Liters to try") == "157.5"
+  tab.type("Amount to try", "0")
+  expect tab.value("Liters to try") == "0"
+}
+
+test "in Chile, the 46.054 that the bench offers is recorded exactly" {
+  tab = open_in("es-CL", "/bench")
+  tab.click("Record this transfer")
+  expect tab.value("Liters") == "46.054"
+  tab.click("Save")
+  expect claims(tab) == "93.46% Holds 85% Holds 100% Holds"
+  tab.click("Cellar")
+  levels = tab.texts(css(".tank .level"))
+  expect (levels[1], levels[5]) == ("2,003.946 L", "454.054 L")
+}
+
+test "in Chile, a typed 46.054 is refused, though the bench offered the same figure" {
+  tab = open_in("es-CL", "/bench")
+  fill(tab, [("Liters to try", "46"), ("Liters to try", "46.054")])
+  expect_only_limits(tab)
+  expect advice(tab) == "That could be two numbers. Write 46054 or 46.0540."
+}

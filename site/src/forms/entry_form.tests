@@ -1,5 +1,5 @@
 import test_tabs { css, open_tab }
-import ../steps { balance, fill, problem, sample_balance }
+import ../steps { balance, fill, open_in, problem, sample_balance }
 
 with test_tabs
 
@@ -113,4 +113,30 @@ test "an entry that the browser has no room for isn't called saved" {
   expect tab.count(css(".toast[data-kind=success]")) == 1
   tab.reload()
   expect balance(tab)[3] == "386 L"
+}
+
+test "in Chile, a transfer of 225 liters shows as 225, and its last digit can be changed" {
+  tab = open_in("es-CL", "/book")
+  tab.click("Correct entry 36")
+  expect tab.value("Liters") == "225"
+  for key in ["end", "backspace", "0"] { tab.press_in(test_tabs.role(:field, "Liters"), key) }
+  tab.click("Save")
+  tab.click("Cellar")
+  expect tab.texts(css(".barrel .level"))[4] == "213 L"
+  expect tab.texts(css(".tank .level"))[1] == "2,055 L"
+}
+
+test "a correction shows its liters with no needless zeros and no thousands mark" {
+  (number, figure) = each((31, "1500"), (43, "266.5"))
+  tab = open_in("en-US", "/book")
+  tab.click("Correct entry {number}")
+  expect tab.value("Liters") == figure
+}
+
+test "as much as possible is written with no needless zeros, over whatever was typed" {
+  tab = open_in("en-US", "/")
+  tab.click("Record")
+  fill(tab, [("From", "5"), ("Into", "12"), ("Liters", each("", "abc", "75.00"))])
+  tab.click("As much as possible")
+  expect tab.value("Liters") == "75"
 }

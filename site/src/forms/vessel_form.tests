@@ -45,3 +45,10 @@ test "a barrel can be topped up from its own screen" {
   tab.click("Save")
   expect tab.texts(css(".by-grape li")) == ["Carménère 96.88%", "Syrah 3.11%"]
 }
+
+test "a capacity is shown with no needless zeros" {
+  tab = open_tab("/")
+  tab.click("Barrel 4")
+  tab.click("Edit vessel")
+  expect tab.value("Capacity in liters") == "225"
+}
