@@ -1,5 +1,7 @@
-import test_tabs { css, open_blank_tab, open_tab }
-import ./steps { balance, sample_balance }
+import random
+import test_tabs { BrowserTab, css, open_blank_tab, open_tab }
+import ./rules/units { Liters }
+import ./steps { any_liters, balance, fill, open_in, sample_balance }
 
 with test_tabs
 
@@ -38,6 +40,63 @@ test "in Chile, a comma marks decimals, and 1.500 isn't taken for a liter and a 
   steps.fill(tab, [("Liters", "2,5")])
   tab.click("Save")
   expect balance(tab)[3] == "382.5 L"
+}
+
+// Reads a figure that the page filled in, which has to be as short as it can be.
+fn filled_in(tab: BrowserTab, field: Str) -> Liters? {
+  figure = tab.value(field)
+  (whole, decimals) = figure.cut('.')
+  expect whole.parse_digits(10).map(number => "{number}") == whole
+  if decimals is some(digits) { expect not digits.is_empty() and not digits.ends_with("0") }
+  Liters.read(figure)
+}
+
+fn expect_kept(tab: BrowserTab, field: Str, liters: Liters) {
+  book = tab.stored(:unsent, "cellar-book")
+  expect book is not none and filled_in(tab, field) == liters
+  tab.click("Save")
+  expect not tab.is_visible("Save") and tab.stored(:unsent, "cellar-book") == book
+}
+
+test "each form writes any liters plainly, and saves them exactly if they're left alone" {
+  set_time_limit(240s)
+  (language, seed) = each(("es-CL", 1), ("en-US", 2))
+  tab = open_in(language, "/")
+  var rng = random.new(seed)
+  edges: List<Liters> = [0.001, 1.125, 999.999, 100_000_000]
+  for liters in List.filled_by(8, _ => max(any_liters(edit rng), 0.001)) + edges {
+    tab.click("Add a vessel")
+    fill(tab, [("Name", "Vat"), ("Capacity in liters", "{liters}0")])
+    tab.click("Save")
+    tab.click("Vat")
+    expect_kept(tab, "Capacity in liters", liters)
+
+    steps.record(tab, "Pressing", [("Field", "El Bajo"), ("Grape", "Syrah")])
+    fill(tab, [("Into", tab.texts(css("option")).last() else panic("there's no vessel"))])
+    tab.click("As much as possible")
+    expect filled_in(tab, "Liters") == liters
+    tab.click("Save")
+
+    tab.click("Book")
+    tab.click("Correct entry 50")
+    expect_kept(tab, "Liters", liters)
+    for control in ["Undo", "Undo", "Cellar"] { tab.click(control) }
+  }
+}
+
+test "the bench writes what it offers plainly, for each wine and all along its slider" {
+  set_time_limit(120s)
+  tab = open_in("es-CL", "/bench")
+  for wine in tab.texts(css(".candidate strong")).reversed() {
+    tab.click(css(".candidate strong", text: wine))
+    expect filled_in(tab, "Liters to try") is not none and tab.count(css(".verdict")) == 3
+  }
+
+  // For Tank 2, the slider reaches twice the limit of 46.054 L.
+  for percent in 0..=100 {
+    tab.type("Amount to try", "{percent}")
+    expect filled_in(tab, "Liters to try") == Liters.units((92_108 * percent).ceil_div(100))
+  }
 }
 
 test "random use breaks nothing" {
