@@ -18,6 +18,22 @@ It's written in Stet, whose pages are experimental. It has been tried only in Ch
 - **Labels** is where you set the claims and their percentages.
 - **Book** lists the entries to correct or delete. It's kept only in this browser, so download a copy there.
 
+## Writing liters
+
+In a field, the page writes liters with no needless zeros and no thousands mark: 225, 266.5, 1500. A figure that it filled in, and that you leave alone, is saved exactly. So saving a form without touching its liters never changes them.
+
+Write yours the same way, to the milliliter at most. A point marks decimals in any browser, and so does a comma if the browser's language uses one, as Chilean Spanish does.
+
+**A typed figure that could be two numbers is refused,** with a sentence that gives both ways to write it. That's a figure with one to three digits that don't begin with 0, then one mark, then exactly three digits. With a comma, it's refused in every browser. With a point, it's refused if the browser's language marks thousands with one.
+
+| Typed | Is refused | For thousands, write | For decimals, write |
+|-|-|-|-|
+| 1,500 | in every browser | 1500 | 1.5, or 1,5 in Chile |
+| 220.000 | in a Chilean browser | 220000 | 220 |
+| 56.054 | in a Chilean browser | 56054 | 56.0540 or 56,0540, with a fourth decimal of 0 |
+
+0.375 and 1500.125 can each be only one number, so they're taken. Once you edit a figure that the page filled in, it counts as typed, even if you put it back as it was.
+
 ## Open questions
 
 The brief is silent on these, so the page decides as follows.
@@ -49,11 +65,12 @@ These are **only tested:**
 - Which fruit a claim's names stand for, and adding a mixture up by grape, year and field.
 - Replaying the book into stops, and finding the wine that a screen shows. Mixtures are compared exactly with a plain model on generated books. One book of 2,361 entries is opened in the built page and compared with Python's fractions.
 - Following wine backward and forward. The liters on a map and under "Where it is now" are floats, shown to a tenth. Nothing is judged by them.
+- Reading and writing the liters in a field, and that the bench's verdicts and a form's saved liters follow that field. These are tried with drawn amounts and steps, in English and in Chilean Spanish.
 - The forms, an entry's place within its day, saving, undo, and all that's drawn.
 
 ## Other things that you'd notice
 
-- Volumes are exact to the milliliter, so a form shows 225 liters as 225.000. Shares are shown rounded down to a hundredth of a percent, so a list may add up to a little under 100%.
+- Volumes are exact to the milliliter. Shares are shown rounded down to a hundredth of a percent, so a list may add up to a little under 100%.
 - Entries of one day happen in the order that the form sets. A date may be in the future, and "now" means after the book's last entry.
 - A vessel begins a new lot when it's filled from empty, or when more is poured in after some has moved on. So wine is never traced to fruit that arrived after it left.
 - A top-up needs room, so record the evaporation as a loss first.
@@ -64,7 +81,7 @@ These are **only tested:**
 - Names that differ only in accents or capitals are the same grape or field. Correcting those in one pressing corrects them everywhere.
 - A vessel or a label that an entry names can't be removed.
 - A map of more than 150 flows starts with its top-ups switched off. Mixtures always count them. Colors repeat after twelve names.
-- Undo goes back 100 changes, and forgets them at a reload or when another tab saves. If two tabs save within a few milliseconds, one change may be lost.
+- Undo goes back 100 changes, and forgets them at a reload or when another tab saves. If two tabs save within a few milliseconds, one change may be lost. A form saves what it shows, even if another tab has corrected the same entry or vessel since it was opened.
 
 ## Stet's parts
 
@@ -73,4 +90,5 @@ It uses the starter's look, data_table, zoomable, undo, uploads, icons, dialog, 
 - **tree_view,** since wine that's split and reunited isn't a tree.
 - **sortable,** since an entry's place in its day has to be chosen before it's saved, or it may be refused.
 - **tabs and panes,** since each screen has an address of its own and nothing to resize.
+- **A field tied to a number,** for liters, since it writes a Decimal's needless zeros, and doesn't say what's wrong as you type. They use LitersField, in site/src/forms.
 - **shortcuts,** since there are too few commands for a palette.

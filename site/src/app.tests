@@ -37,6 +37,7 @@ test "in Chile, a comma marks decimals, and 1.500 isn't taken for a liter and a 
   tab.visit("/")
   steps.record(tab, "Loss", [("From", "2"), ("Liters", "1.500")])
   expect tab.is_visible("Save")
+  expect steps.problem(tab) == "1.500 could be two numbers. Write 1500 or 1.5."
   steps.fill(tab, [("Liters", "2,5")])
   tab.click("Save")
   expect balance(tab)[3] == "382.5 L"

@@ -8,8 +8,7 @@
   background: var(--paper);
 }
 
-.amount label { width: 7rem }
-.amount label input { width: 100%; min-width: 0 }
+.amount .fields { width: 7rem }
 .amount [type="range"] { flex: 1 1 8rem; width: auto; height: 2rem }
 
 .charts {

@@ -2,14 +2,17 @@
 import locale
 import ../forms/entry_draft { EntryDraft }
 import ../forms/entry_form
+import ../forms/figure { Figure }
+import ../forms/liters_field { LitersField }
 import ../parts/mixture_bar { Mixture }
-import ../rules/units { Level, Liters, Volume }
+import ../rules/units { Liters }
 import ../store
 import ./claim_chart { ClaimChart }
 import ./trial { Trial }
 
 pub view Tasting(trial: Trial) {
-  var amount: Level? = trial.suggestion()
+  var figure = Figure.of(trial.suggestion())
+  live amount = @figure.amount()
   live outcome = @amount.map(added => trial.outcome(added))
   live span = max(trial.span(), @amount else 0)
   live can_pour = @amount is some(added) and 0 < added <= trial.pourable()
@@ -20,11 +23,13 @@ pub view Tasting(trial: Trial) {
     draft = entry_form.new_draft(:transfer)
     date = [draft.date, store.book.entries.last()?.date].filter_map(day => day).max()
     (from, into) = (trial.other.vessel.id, trial.base.vessel.id)
-    entry_form.open(EntryDraft { ..draft, date, from, into, liters: Volume.of(added) })
+    entry_form.open(EntryDraft { ..draft, date, from, into, liters: Figure.of(added) })
   }
 
   <div class="amount">
-    <label>"Liters to try" <input inputmode="decimal" value={edit @amount}/></label>
+    <div class="fields">
+      <LitersField title="Liters to try" aria-invalid={@amount is none} figure={edit @figure}/>
+    </div>
     <input
       type="range"
       aria-label="Amount to try"
@@ -32,14 +37,12 @@ pub view Tasting(trial: Trial) {
       min="0"
       max="100"
       value={(@amount else 0).units * 100 / @span.units}
-      on.input={@amount = Liters.units((trial.span().units * value).ceil_div(100))}
+      on.input={@figure = Figure.of(Liters.units((trial.span().units * value).ceil_div(100)))}
     />
     <button disabled={not @can_pour} on.click={record()}>"Record this transfer"</button>
   </div>
-  if @amount is none {
-    <p class="alert warning" role="alert">
-      "Write the liters with no thousands mark, as in 1500 or 266.5."
-    </p>
+  if @figure.advice() is some(advice) {
+    <p class="alert warning" role="alert">{advice}</p>
   } else if @amount is some(added) and added > trial.pourable() {
     <p class="alert warning">"That's more than can be poured, so it's only a trial."</p>
   }

@@ -111,5 +111,5 @@ test "in Chile, a typed 46.054 is refused, though the bench offered the same fig
   tab = open_in("es-CL", "/bench")
   fill(tab, [("Liters to try", "46"), ("Liters to try", "46.054")])
   expect_only_limits(tab)
-  expect advice(tab) == "That could be two numbers. Write 46054 or 46.0540."
+  expect advice(tab) == "46.054 could be two numbers. Write 46054 or 46.0540."
 }

@@ -6,6 +6,7 @@ import ../rules/levels { Levels, capacity_of }
 import ../rules/mixture { known_names }
 import ../rules/origin { Facet, Origin }
 import ../rules/units { Volume, max_volume }
+import ./figure { Figure }
 import ./typed { Mistake, is_same_name, known_spelling, needed, tidy_name }
 
 pub table Kind | title: Str | draws: Bool | pours: Bool {
@@ -34,7 +35,7 @@ pub data EntryDraft {
   turn: Size? = none,
   from: VesselId? = none,
   into: VesselId? = none,
-  liters: Volume? = none,
+  liters: Figure = Figure.blank(),
   note: Text = "",
   grape: Text = "",
   field: Text = "",
@@ -54,7 +55,7 @@ pub fn EntryDraft.of(entry: Entry, book: Book) -> EntryDraft {
     turn: book.entries.filter(other => other.date == entry.date).find(entry),
     from: entry.source(),
     into: entry.destination(),
-    liters: entry.liters,
+    liters: Figure.of(entry.liters),
     note: entry.note,
   }
 
@@ -157,7 +158,11 @@ fn EntryDraft.bottling(self) -> Bottling {
 }
 
 fn EntryDraft.volume(self) -> Volume {
-  if @kind != :bottling { return needed(@liters, "Enter the liters.") }
+  if @kind != :bottling {
+    if @liters.is_blank() { fail Mistake { message: "Enter the liters." } }
+    return @liters.volume()
+  }
+
   count = needed(@bottles, "Enter the number of bottles.")
   if count < 1 { fail Mistake { message: "Enter at least one bottle." } }
   if count > @size.count_in(max_volume) { fail Mistake { message: "No vessel holds that many." } }

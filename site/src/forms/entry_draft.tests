@@ -15,7 +15,7 @@ test "a grape or a field takes the spelling that the book already has" {
     kind: :pressing,
     date: april(9),
     into: tank,
-    liters: 5,
+    liters: Figure.of(5),
     grape: "pais",
     field: " la  vega ",
   }

@@ -10,7 +10,9 @@ import ../rules/origin { Facet }
 import ../store
 import ../words
 import ./entry_draft { EntryDraft, Kind }
+import ./figure { Figure }
 import ./form_dialog { FormDialog }
+import ./liters_field { LitersField }
 import ./typed { Mistake }
 
 var opened: EntryDraft? = none
@@ -195,7 +197,7 @@ view AmountFields(levels: Levels?, edit draft: EntryDraft) {
     if @draft.kind == :bottling {
       @draft.bottles = @draft.size.count_in(liters)
     } else {
-      @draft.liters = liters
+      @draft.liters = Figure.of(liters)
     }
   }
 
@@ -209,7 +211,7 @@ view AmountFields(levels: Levels?, edit draft: EntryDraft) {
       </label>
       <label>"Bottles" <input inputmode="numeric" value={edit @draft.bottles}/></label>
     } else {
-      <label>"Liters" <input inputmode="decimal" value={edit @draft.liters}/></label>
+      <LitersField title="Liters" figure={edit @draft.liters}/>
     }
     <button type="button" disabled={@most is none} on.click={use_most()}>
       "As much as possible"

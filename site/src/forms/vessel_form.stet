@@ -1,10 +1,11 @@
 // The form that adds a vessel, or changes one.
 import ../rules/entry { Vessel, VesselKind }
 import ../rules/levels { Refusal }
-import ../rules/units { Volume }
 import ../store
 import ../words
+import ./figure { Figure }
 import ./form_dialog { FormDialog }
+import ./liters_field { LitersField }
 import ./typed { Mistake, is_same_name, needed, tidy_name }
 
 // `saved` is none for a new vessel.
@@ -12,7 +13,7 @@ pub view VesselForm(saved: Vessel?, on.close) {
   var id = saved?.id else store.new_id()
   var name: Text = saved?.name else ""
   var kind = saved?.kind else VesselKind.barrel
-  var capacity: Volume? = saved?.capacity
+  var capacity = saved.map(vessel => Figure.of(vessel.capacity)) else Figure.blank()
   var problem: Text? = none
 
   fn put() {
@@ -25,7 +26,7 @@ pub view VesselForm(saved: Vessel?, on.close) {
       id: @id,
       name: tidied,
       kind: @kind,
-      capacity: @capacity else @kind.usual_capacity,
+      capacity: if @capacity.is_blank() { @kind.usual_capacity } else { @capacity.volume() },
     }
 
     store.change(book => book.put_vessel(vessel))
@@ -70,14 +71,11 @@ pub view VesselForm(saved: Vessel?, on.close) {
           for choice in VesselKind.all { <option value={choice.name}>{choice.title}</option> }
         </select>
       </label>
-      <label>
-        "Capacity in liters"
-        <input
-          inputmode="decimal"
-          placeholder="{@kind.usual_capacity.to_int(:down)}"
-          value={edit @capacity}
-        />
-      </label>
+      <LitersField
+        title="Capacity in liters"
+        placeholder={Figure.of(@kind.usual_capacity).text}
+        figure={edit @capacity}
+      />
     </div>
   </FormDialog>
 }

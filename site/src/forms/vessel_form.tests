@@ -52,3 +52,16 @@ test "a capacity is shown with no needless zeros" {
   tab.click("Edit vessel")
   expect tab.value("Capacity in liters") == "225"
 }
+
+test "a capacity that isn't an amount is refused, and isn't taken for a blank one" {
+  tab = open_tab("/")
+  tab.click("Add a vessel")
+  for (text, expected) in [
+    ("1,500", "1,500 could be two numbers. Write 1500 or 1.5."),
+    ("0", "Enter from 0.001 to 100,000,000 liters."),
+  ] {
+    fill(tab, [("Name", "El Huevo"), ("Capacity in liters", text)])
+    tab.click("Save")
+    expect problem(tab) == expected
+  }
+}
