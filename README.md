@@ -34,14 +34,12 @@ Write yours the same way, to the milliliter at most. A point marks decimals in a
 
 0.375 and 1500.125 can each be only one number, so they're taken. Once you edit a figure that the page filled in, it counts as typed, even if you put it back as it was.
 
-## Open questions
-
-The brief is silent on these, so the page decides as follows.
+## How wine is judged
 
 - Each of a label's claims is judged by itself. "85% Carménère" and "85% from 2025" needn't be the same 85%. The sample's percentages are examples, and not a statement of any law.
-- Changing a label's percentages judges its earlier bottlings afresh.
+- Changing a label judges its earlier bottlings afresh.
 - A loss takes wine as it's mixed, even if it's evaporation or lees.
-- A field and a vineyard block are the same thing.
+- A field is a vineyard block.
 
 ## The rules, and what's proved
 
