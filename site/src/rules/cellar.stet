@@ -1,6 +1,6 @@
 // The wine in every vessel at one moment.
 import ./blend { Blend, keeps_fruit, mix }
-import ./entry { Entry, Vessel, VesselId }
+import ./entry { Entry, Vessel, VesselId, gain }
 import ./levels { Levels }
 import ./origin { Fruit }
 
@@ -13,6 +13,14 @@ pub fn Cellar.new() -> Cellar { Cellar { levels: Levels(), blends: Map() } }
 
 // Returns the wine that the entry pressed or drew off.
 pub fn Cellar.apply(edit self, entry: Entry, vessels: [Vessel]) -> Frozen<Blend> {
+  claim succeeds == (old @levels).allows(entry, vessels)
+  claim if fails { identical(self, old self) }
+  claim if succeeds {
+    every vessel: VesselId {
+      @levels.of(vessel).units == (old @levels).of(vessel).units + gain(entry, vessel)
+    }
+  }
+
   // Drawing wine off never changes the proportions left behind. Only pouring wine in does.
   claim every vessel: VesselId {
     entry.destination() == vessel or @blends.get(vessel) == (old @blends).get(vessel)

@@ -31,6 +31,12 @@ pub fn Levels.in_vessels(self) -> Liters {
 
 // A vessel that isn't in the cellar has no room, so nothing can be poured into it.
 pub fn capacity_of(vessels: [Vessel], id: VesselId) -> Level {
+  claim if vessels.any(vessel => vessel.id == id) {
+    any vessel in vessels { vessel.id == id and vessel.capacity == result }
+  } else {
+    result == 0
+  }
+
   vessels.first_where(vessel => vessel.id == id)?.capacity else 0
 }
 
@@ -46,16 +52,36 @@ fn Levels.problem_with(self, entry: Entry, vessels: [Vessel]) -> Problem? {
   if entry.liters > room { :too_full(into, room) } else { none }
 }
 
-pub fn Levels.apply(edit self, entry: Entry, vessels: [Vessel]) {
-  spec has_wine = if entry.source() is some(from) { entry.liters <= (old self).of(from) }
-  spec has_room = if entry.destination() is some(into) {
-    (old self).of(into) + entry.liters <= capacity_of(vessels, into)
+pub spec fn Levels.allows(self, entry: Entry, vessels: [Vessel]) -> Bool {
+  has_wine = if entry.source() is some(from) { entry.liters <= @of(from) }
+  has_room = if entry.destination() is some(into) {
+    @of(into) + entry.liters <= capacity_of(vessels, into)
   }
 
-  spec tops_up_wine = if entry.work is :top_up(_, into) { (old self).of(into) > 0 }
-  claim succeeds
-    == (has_wine and has_room and tops_up_wine and entry.source() != entry.destination())
+  tops_up_wine = if entry.work is :top_up(_, into) { @of(into) > 0 }
+  has_wine and has_room and tops_up_wine and entry.source() != entry.destination()
+}
+
+// Whether a refusal gives a true reason, with the true figure.
+pub spec fn Levels.has(self, problem: Problem, entry: Entry, vessels: [Vessel]) -> Bool {
+  match problem {
+    :too_little(from, held) => entry.source() == from and held == @of(from) and held < entry.liters
+    :too_full(into, room) => entry.destination() == into
+      and room + @of(into) == capacity_of(vessels, into)
+      and room < entry.liters
+    :nothing_to_top_up(into) =>
+      entry.work is :top_up(_, topped) and topped == into and @of(into) == 0
+    :same_vessel => entry.source() == entry.destination()
+  }
+}
+
+pub fn Levels.apply(edit self, entry: Entry, vessels: [Vessel]) {
+  claim succeeds == (old self).allows(entry, vessels)
   claim if fails { identical(self, old self) }
+  claim if fails Refusal(refused) {
+    refused.entry == entry and @has(refused.problem, entry, vessels)
+  }
+
   claim if succeeds {
     every vessel: VesselId {
       @of(vessel).units == (old self).of(vessel).units + gain(entry, vessel)
@@ -66,6 +92,15 @@ pub fn Levels.apply(edit self, entry: Entry, vessels: [Vessel]) {
   claim if succeeds and entry.work is :transfer(from, into) | :top_up(from, into) {
     @of(from) + entry.liters == (old self).of(from)
       and @of(into) == (old self).of(into) + entry.liters
+  }
+
+  // Nor does this one, which would catch a pressing, a loss or a bottling at the wrong vessel.
+  claim if succeeds {
+    match entry.work {
+      :pressing(_, into) => @of(into) == (old self).of(into) + entry.liters
+      :loss(from) | :bottling(from, _) => @of(from) + entry.liters == (old self).of(from)
+      :transfer(_, _) | :top_up(_, _) => true
+    }
   }
 
   if @problem_with(entry, vessels) is some(problem) { fail Refusal { entry, problem } }
@@ -95,12 +130,22 @@ pub spec fn never_overflows(entries: [Entry], vessels: [Vessel]) -> Bool {
   }
 }
 
+// Every entry takes wine to somewhere else, and every top-up has wine to top up.
+pub spec fn makes_sense(entries: [Entry]) -> Bool {
+  every at, entry in entries {
+    entry.source() != entry.destination()
+      and if entry.work is :top_up(_, into) { held_after(entries[..at], into) > 0 }
+  }
+}
+
+// Whether all of these could have been done in this order, starting from an empty cellar.
+pub spec fn are_possible(entries: [Entry], vessels: [Vessel]) -> Bool {
+  never_overdraws(entries) and never_overflows(entries, vessels) and makes_sense(entries)
+}
+
 // Starts from an empty cellar, and fails at the first entry that's impossible.
 pub fn Levels.after(entries: [Entry], vessels: [Vessel]) -> Levels {
-  claim if succeeds {
-    never_overdraws(entries) and never_overflows(entries, vessels)
-  }
-
+  claim succeeds == are_possible(entries, vessels)
   claim if succeeds {
     every vessel: VesselId { result.of(vessel).units == held_after(entries, vessel) }
   }
