@@ -1,9 +1,11 @@
 // The cellar book, which is all that's saved. Everything else is worked out from it.
 import json { Json }
 import time { Date }
-import ./entry { Entry, Vessel, VesselId }
+import ./entry {
+  Entry, Vessel, VesselId, are_in_date_order, days_are_runs, held_after, on_day, through,
+}
 import ./label { Label }
-import ./levels { Levels, never_overdraws, never_overflows }
+import ./levels { Levels, are_possible, makes_sense, never_overdraws, never_overflows }
 import ./origin { Facet }
 
 // A book's contents, before they've been checked.
@@ -15,19 +17,48 @@ pub type Book {
   pub readonly labels: List<Label>,
 }
   // These hold after every change, including one to an entry that later ones depend on.
-  claim every at in 1..@entries.size {
-    @entries[at - 1].date.day_number() <= @entries[at].date.day_number()
-  }
+  claim are_in_date_order(@entries)
   claim never_overdraws(@entries)
   claim never_overflows(@entries, @vessels)
+  claim makes_sense(@entries)
 
 pub fn Book.empty() -> Book { Book { vessels: [], entries: [], labels: [] } }
+
+spec fn is_earlier(a: Entry, b: Entry) -> Bool { a.date.day_number() < b.date.day_number() }
+
+// Whether these are the same entries, by date, and each day's are in the order that they had.
+pub spec fn is_dated_order_of(ordered: [Entry], entries: [Entry]) -> Bool {
+  ordered.sorted(is_earlier) and keeps_ties(ordered, entries, is_earlier)
+}
 
 // Fails with the first entry that's impossible. Entries of the same day keep their order.
 pub fn Book.of(records: Records) -> Book {
   claim if succeeds { is_permutation(result.entries, records.entries) }
+  claim if succeeds { is_dated_order_of(result.entries, records.entries) }
+  claim if succeeds {
+    identical(result.vessels, records.vessels) and identical(result.labels, records.labels)
+  }
+
+  // A possible book is never refused.
+  claim every ordered: List<Entry> {
+    if is_dated_order_of(ordered, records.entries) {
+      succeeds == are_possible(ordered, records.vessels)
+    }
+  }
+
+  claim if are_in_date_order(records.entries) {
+    succeeds == are_possible(records.entries, records.vessels)
+      and if succeeds { identical(result.entries, records.entries) }
+  }
 
   entries = records.entries.sorted_by(entry => entry.date.day_number())
+  prove is_dated_order_of(entries, records.entries)
+  prove every ordered: List<Entry> {
+    if is_dated_order_of(ordered, records.entries) { identical(ordered, entries) }
+  } by {
+    stable_sorts_agree(ordered, entries, records.entries, is_earlier)
+  }
+
   _ = Levels.after(entries, records.vessels)
   Book { vessels: records.vessels, entries, labels: records.labels }
 }
@@ -47,9 +78,17 @@ pub fn Book.label(self, id: Int?) -> Label? { @labels.first_where(label => label
 
 // The levels at the end of a day.
 pub fn Book.levels_on(self, day: Date) -> Levels {
+  claim every vessel: VesselId {
+    result.of(vessel).units == held_after(through(@entries, day), vessel)
+  }
+
   Levels.after(@entries.filter(entry => entry.date <= day), @vessels) catch _ {
     panic("a book's entries are possible")
   }
+}
+
+pub spec fn all_but(entries: [Entry], id: Int) -> [Entry] {
+  entries.filter(entry => entry.id != id)
 }
 
 // Adds an entry, or replaces the one that has its id. `turn` is how many of that day's other
@@ -58,21 +97,53 @@ pub fn Book.put_entry(edit self, entry: Entry, turn: Size) {
   claim if fails { identical(self, old self) } else { @entries.has(entry) }
   claim every other in old @entries { other.id == entry.id or @entries.has(other) }
 
+  // The entry goes at its turn, the others keep their order, and it's refused only if that's
+  // impossible.
+  spec others = all_but(old @entries, entry.id)
+  spec place =
+    others.count(other => other.date < entry.date) + min(turn, on_day(others, entry.date).size)
+  spec wanted = others[..place] + [entry] + others[place..]
+  claim succeeds == are_possible(wanted, old @vessels)
+  claim if succeeds { identical(@entries, wanted) }
+  claim identical(@vessels, old @vessels) and identical(@labels, old @labels)
+
+  // A correction never leaves the old entry behind, to be counted twice.
+  claim if succeeds { @entries.count(other => other.id == entry.id) == 1 }
+
   var entries = @entries.filter(other => other.id != entry.id)
   earlier_days = entries.count(other => other.date < entry.date)
-  entries.insert(min(earlier_days + turn, entries.size), entry)
+  same_day = entries.count(other => other.date == entry.date)
+  prove are_in_date_order(entries)
+  proof days_are_runs(entries, entry.date)
+  entries.insert(earlier_days + min(turn, same_day), entry)
+  prove are_in_date_order(entries)
   self = Book.of(Records { ..@records(), entries })
 }
 
 pub fn Book.remove_entry(edit self, id: Int) {
   claim if fails { identical(self, old self) }
   claim every other in old @entries { other.id == id or @entries.has(other) }
+  claim succeeds == are_possible(all_but(old @entries, id), old @vessels)
+  claim if succeeds {
+    identical(@entries, all_but(old @entries, id)) and @entry(id) is none
+  }
+
+  claim identical(@vessels, old @vessels) and identical(@labels, old @labels)
 
   self = Book.of(Records { ..@records(), entries: @entries.filter(entry => entry.id != id) })
 }
 
 // Fails if the vessel would be too small for what it has held.
 pub fn Book.put_vessel(edit self, vessel: Vessel) {
+  claim if fails { identical(self, old self) } else { @vessel(vessel.id) == vessel }
+  claim identical(@entries, old @entries) and identical(@labels, old @labels)
+  claim every id: VesselId { id == vessel.id or @vessel(id) == (old self).vessel(id) }
+  claim succeeds == every at, entry in old @entries {
+    if entry.destination() == vessel.id {
+      held_after((old @entries)[..at], vessel.id) + entry.liters.units <= vessel.capacity.units
+    }
+  }
+
   var records = @records()
   match @vessels.find_where(other => other.id == vessel.id) {
     some(at) => records.vessels[at] = vessel
@@ -83,6 +154,10 @@ pub fn Book.put_vessel(edit self, vessel: Vessel) {
 }
 
 pub fn Book.put_label(edit self, label: Label) {
+  claim @label(label.id) == label
+  claim every id: Int { id == label.id or @label(id) == (old self).label(id) }
+  claim identical(@entries, old @entries) and identical(@vessels, old @vessels)
+
   match @labels.find_where(other => other.id == label.id) {
     some(at) => @labels[at] = label
     none => @labels.push(label)
@@ -122,11 +197,24 @@ pub fn Book.uses_label(self, id: Int) -> Bool {
 }
 
 pub fn Book.remove_vessel(edit self, id: VesselId) {
+  claim fails == any entry in old @entries { entry.source() == id or entry.destination() == id }
+  claim if fails { identical(self, old self) } else { @vessel(id) is none }
+  claim every other in old @vessels { other.id == id or @vessels.has(other) }
+  claim identical(@entries, old @entries) and identical(@labels, old @labels)
+
   if @uses_vessel(id) { fail InUse {} }
   self = Book.of(Records { ..@records(), vessels: @vessels.filter(vessel => vessel.id != id) })
 }
 
 pub fn Book.remove_label(edit self, id: Int) {
+  claim fails == any entry in old @entries {
+    entry.work is :bottling(_, bottling) and bottling.label_id == id
+  }
+
+  claim if fails { identical(self, old self) } else { @label(id) is none }
+  claim every other in old @labels { other.id == id or @labels.has(other) }
+  claim identical(@entries, old @entries) and identical(@vessels, old @vessels)
+
   if @uses_label(id) { fail InUse {} }
   @labels.retain(label => label.id != id)
 }
@@ -138,6 +226,11 @@ pub Book is StandIn {
   fn stand_in(self) -> Records { @records() }
 
   fn from_stand_in(take records: Records) -> Book? {
+    claim if result is some(book) {
+      is_dated_order_of(book.entries, records.entries)
+        and book.entries.all_distinct(entry => entry.id)
+    }
+
     has_distinct_ids = are_distinct(records.vessels.map(vessel => vessel.id))
       and are_distinct(records.entries.map(entry => entry.id))
       and are_distinct(records.labels.map(label => label.id))

@@ -58,3 +58,31 @@ test "a saved book reads back, unless it has been made impossible" {
   expect json.try_decode<Book>(saved.replace("375", "376")) is none
   expect json.try_decode<Book>(saved.replace("102", "101")) is none
 }
+
+test "a turn that's past the end of its day is that day's last" {
+  var book = pressed_and_racked()
+  book.put_entry(spill(1, 5), 9)
+  expect book.entries.map(entry => entry.id) == [101, 7, 102]
+}
+
+// It has each kind of entry, and its first day comes last.
+const saved_book = """
+  \{"vessels":[\{"id":1,"name":"Tank","kind":"tank","capacity":1000.000},
+  \{"id":3,"name":"Barrel","kind":"barrel","capacity":225.000}],"entries":[
+  \{"id":9,"date":"2025-04-02","work":\{"loss":3},"liters":4.500,"note":""},
+  \{"id":2,"date":"2025-04-02","work":\{"top_up":[1,3]},"liters":4.000,"note":""},
+  \{"id":5,"date":"2025-04-02","work":\{"bottling":[1,\{"name":"Reserva","size":"standard",
+  "label_id":1}]},"liters":75.000,"note":""},
+  \{"id":8,"date":"2025-04-01","work":\{"pressing":[\{"grape":"Syrah","year":2025,
+  "field":"El Alto"},1]},"liters":400.000,"note":""},
+  \{"id":4,"date":"2025-04-01","work":\{"transfer":[1,3]},"liters":225.000,"note":""}],
+  "labels":[\{"id":1,"name":"Syrah","claims":[\{"fruit":\{"facet":"grape","names":["Syrah"]},
+  "minimum":85.00}]}]}
+  """
+
+test "a book in the saved format opens by date, and each day keeps its order" {
+  book = json.decode<Book>(saved_book)
+  expect book.entries.map(entry => entry.id) == [8, 4, 9, 2, 5]
+  expect book.levels_on(april(2)).of(tank) == 96 and book.levels_on(april(2)).of(barrel) == 224.5
+  expect book.labels[0].claims[0].minimum == 85
+}

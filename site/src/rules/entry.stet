@@ -63,3 +63,29 @@ pub spec fn gain(entry: Entry, vessel: VesselId) -> Int {
 pub spec fn held_after(entries: [Entry], vessel: VesselId) -> Int {
   entries.sum(entry => gain(entry, vessel))
 }
+
+pub spec fn are_in_date_order(entries: [Entry]) -> Bool {
+  every later in 0..entries.size {
+    every earlier in 0..later { entries[earlier].date <= entries[later].date }
+  }
+}
+
+pub spec fn on_day(entries: [Entry], day: Date) -> [Entry] {
+  entries.filter(entry => entry.date == day)
+}
+
+// The entries up to the end of a day.
+pub spec fn through(entries: [Entry], day: Date) -> [Entry] {
+  entries.filter(entry => entry.date <= day)
+}
+
+// In date order, the earlier days come first, then this one, and then the later ones.
+pub proof fn days_are_runs(entries: [Entry], day: Date) {
+  require are_in_date_order(entries)
+  spec start = entries.count(entry => entry.date < day)
+  spec end = start + entries.count(entry => entry.date == day)
+  claim end <= entries.size
+  claim every at, entry in entries { (entry.date < day) == (at < start) and (entry.date <= day) == (at < end) }
+
+  if entries.size > 0 { days_are_runs(entries[..entries.size - 1], day) }
+}
