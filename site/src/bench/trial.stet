@@ -1,18 +1,28 @@
 // A blend that's being thought about: one wine poured into another, with a label to keep.
-import ../rules/allowance { Allowance }
-import ../rules/blend { Blend, mix }
+import ../rules/allowance { Allowance, forecast_comes_true, would_hold }
+import ../rules/blend { Blend, keeps_fruit, mix }
 import ../rules/history { Wine }
-import ../rules/label { Claim, Label }
+import ../rules/label { Claim, Label, is_true_of }
+import ../rules/origin { Fruit }
 import ../rules/units { Level, Liters, max_volume }
 import ../words
 
 pub data Trial { base: Wine, other: Wine, label: Label }
 
 pub fn Trial.allowed(self) -> Allowance {
+  // An amount is within the limits just when the wine that it makes passes the label.
+  claim every added: Level {
+    if @outcome(added) returns outcome { result.allows(added) == @label.holds_for(outcome.blend) }
+  }
+
   allowance.for_label(@label, @base.blend, @base.held, @other.blend)
 }
 
 pub fn Trial.allowed_by(self, stated: Claim) -> Allowance {
+  claim every added: Level {
+    if @outcome(added) returns outcome { result.allows(added) == stated.holds_for(outcome.blend) }
+  }
+
   allowance.for_claim(stated, @base.blend, @base.held, @other.blend)
 }
 
@@ -20,14 +30,37 @@ pub fn Trial.allowed_by(self, stated: Claim) -> Allowance {
 pub data Outcome { added: Level, blend: Blend }
 
 pub fn Trial.outcome(self, added: Level) -> Outcome {
+  claim result.added == added
+  claim every fruit: Fruit {
+    keeps_fruit(result.blend, @base.blend, @base.held, @other.blend, added, fruit)
+  }
+
+  claim every stated: Claim {
+    is_true_of(stated, result.blend)
+      == would_hold(stated, @base.blend, @base.held, @other.blend, added)
+  }
+
   if added == 0 { return Outcome { added, blend: @base.blend } }
-  Outcome { added, blend: mix(@base.blend, @base.held, @other.blend, added) }
+  blend = mix(@base.blend, @base.held, @other.blend, added)
+  prove every stated: Claim {
+    is_true_of(stated, blend) == would_hold(stated, @base.blend, @base.held, @other.blend, added)
+  } by {
+    forecast_comes_true(stated, @base.blend, @base.held, @other.blend, added, blend)
+  }
+
+  Outcome { added, blend }
 }
 
 fn Trial.room(self) -> Liters { @base.vessel.capacity - @base.held }
 
 // The most that could really be poured, whatever the label says.
-pub fn Trial.pourable(self) -> Level { min(@other.held, @room()) }
+pub fn Trial.pourable(self) -> Level {
+  claim every added: Level {
+    (added <= result) == (added <= @other.held and @base.held + added <= @base.vessel.capacity)
+  }
+
+  min(@other.held, @room())
+}
 
 // The amount at which the label's verdict first changes, if it ever does.
 fn Trial.turning_point(self) -> Level? {
@@ -36,7 +69,16 @@ fn Trial.turning_point(self) -> Level? {
 }
 
 // The amount to try first.
-pub fn Trial.suggestion(self) -> Level { min(@turning_point() else max_volume, @pourable()) }
+pub fn Trial.suggestion(self) -> Level {
+  claim result <= @pourable()
+
+  // It never spoils the label if some amount that can be poured would keep it.
+  claim every added: Level {
+    if added <= @pourable() and @allowed().allows(added) { @allowed().allows(result) }
+  }
+
+  min(@turning_point() else max_volume, @pourable())
+}
 
 // How far the charts and the slider reach. It leaves the turning point in the middle if it can.
 pub fn Trial.span(self) -> Level {

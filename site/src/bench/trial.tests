@@ -17,3 +17,12 @@ test "a label of two grapes has a least and a most, and the tank's room limits w
   expect trial.reason().ends_with("the blend falls short on Syrah.")
   expect trial.suggestion() == 100
 }
+
+test describe {
+  :between(0, max_volume)       => "Any amount"
+  :between(0, 0)                => "Not a drop"
+  :between(0, 0.001)            => "Up to 0.001 L"
+  :between(333.334, max_volume) => "At least 333.334 L"
+  :between(0.001, 99_999_999)   => "From 0.001 L to 99,999,999 L"
+  :no_amount                    => "No amount works"
+}
