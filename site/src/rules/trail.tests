@@ -1,9 +1,11 @@
 import big { Nat }
+import ./blend { Blend }
+import ./drawn_books { DrawnBook }
 import ./entry { Work }
 import ./helpers { barrel, book_of, daily, pais, reserva, syrah, tank, vat }
 import ./levels { Levels }
-import ./origin { Fruit }
-import ./share { natural }
+import ./origin { Fruit, Origin }
+import ./share { Share, natural }
 import ./units { Liters, Volume }
 
 const just_syrah = Fruit { facet: :grape, names: ["Syrah"] }
@@ -133,5 +135,58 @@ test "following bottles back agrees with their mixture" (attempts: List<Attempt>
       from_syrah,
       to_float(stop.held()) * stop.latest().blend.share(just_syrah).fraction(),
     )
+  }
+}
+
+fn fraction_from(origin: Origin, blend: Blend) -> F64 {
+  part = blend.parts.first_where(it => it.origin == origin) else return 0.0
+  share = Share(part.weight, blend.whole)
+  share.fraction()
+}
+
+test "in a busy book, every harvest is found wherever the mixtures say that it is" (seed: u32) {
+  history = History.of(DrawnBook.of(seed).book)
+  for start, harvest in history.stops {
+    :harvest(origin) = harvest.place else continue
+    places = whereabouts(history, start).places
+    for at, stop in history.stops {
+      expect is_near(
+        places.first_where(place => place.0 == at)?.1 else 0.0,
+        to_float(stop.held()) * fraction_from(origin, stop.latest().blend),
+      )
+    }
+  }
+}
+
+test "every liter that entered a stop is traced back to a harvest, and on to somewhere" (
+  seed: u32,
+) {
+  history = History.of(DrawnBook.of(seed).book)
+  for start, stop in history.stops {
+    if stop.place is :harvest(_) { continue }
+    entered = to_float(history.flows.filter(flow => flow.to == start).sum(flow => flow.liters))
+    found = whereabouts(history, start)
+    expect is_near(found.entered, entered)
+    expect is_near(found.places.sum(place => place.1) + found.lost, entered)
+
+    var harvested = 0.0
+    for at, liters in Trail.through(history, start, :back).liters_by_stop(history) {
+      if history.stops[at].place is :harvest(_) { harvested += liters }
+    }
+
+    expect is_near(harvested, entered)
+  }
+}
+
+test "a harvest's liters in a stop are the same, whichever end it's followed from" (seed: u32) {
+  history = History.of(DrawnBook.of(seed).book)
+  with_top_ups = each(true, false)
+  trails = List.filled_by(history.stops.size, start => {
+    Trail.through(history, start, :both, with_top_ups: with_top_ups).liters_by_stop(history)
+  })
+
+  for start, stop in history.stops {
+    if stop.place is not :harvest(_) { continue }
+    for end, liters in trails[start] { expect is_near(liters, trails[end][start]) }
   }
 }
