@@ -46,7 +46,8 @@ fn Model.draw(edit self, from: VesselId, milliliters: Int) {
   @moved = ModelWine { milliliters, amounts: scaled(@wines[from].amounts, milliliters) }
   @unit = @unit.mul(natural(held))
   for at in 0..vessel_count {
-    @wines[at].amounts = scaled(@wines[at].amounts, if at == from { held - milliliters } else { held })
+    @wines[at].amounts =
+      scaled(@wines[at].amounts, if at == from { held - milliliters } else { held })
   }
 
   @wines[from].milliliters -= milliliters
@@ -100,7 +101,12 @@ pub data DrawnBook { book: Book, models: List<Model> }
 // The ids are out of order, as a real book's are.
 pub fn DrawnBook.of(seed: u32) -> DrawnBook {
   var rng = random.new(seed), entries = List<Entry>(), day = 2
-  var model = Model { wines: List.filled(vessel_count, no_wine()), moved: no_wine(), unit: natural(1) }
+  var model = Model {
+    wines: List.filled(vessel_count, no_wine()),
+    moved: no_wine(),
+    unit: natural(1),
+  }
+
   var models: List<Model> = [model]
   while entries.size < 40 {
     (work, most) = model.any_work(edit rng)
@@ -118,6 +124,9 @@ pub fn DrawnBook.of(seed: u32) -> DrawnBook {
     Vessel { id, name: "Tank {id}", kind: :tank, capacity: Liters.units(capacity) }
   })
 
-  book = Book.of(Records { vessels, entries }) catch _ { panic("the model says that it's possible") }
+  book = Book.of(Records { vessels, entries }) catch _ {
+    panic("the model says that it's possible")
+  }
+
   DrawnBook { book, models }
 }

@@ -82,10 +82,13 @@ pub spec fn through(entries: [Entry], day: Date) -> [Entry] {
 // In date order, the earlier days come first, then this one, and then the later ones.
 pub proof fn days_are_runs(entries: [Entry], day: Date) {
   require are_in_date_order(entries)
+
   spec start = entries.count(entry => entry.date < day)
   spec end = start + entries.count(entry => entry.date == day)
   claim end <= entries.size
-  claim every at, entry in entries { (entry.date < day) == (at < start) and (entry.date <= day) == (at < end) }
+  claim every at, entry in entries {
+    (entry.date < day) == (at < start) and (entry.date <= day) == (at < end)
+  }
 
   if entries.size > 0 { days_are_runs(entries[..entries.size - 1], day) }
 }

@@ -40,7 +40,9 @@ pub fn Fruit.includes(self, origin: Origin) -> Bool {
   claim result == any name in @names { origin.is_called(@facet, name) }
 
   // A vintage never counts wine from a year that it doesn't give.
-  claim if result and @facet == :year { any name in @names { name.to_int() == origin.year } }
+  claim if result and @facet == :year {
+    any name in @names { name.to_int() == origin.year }
+  }
 
   @names.has(origin.name_by(@facet))
 }
