@@ -8,9 +8,12 @@ import time { Date }
 import ./blend { Blend }
 import ./book { Book }
 import ./cellar { Cellar }
-import ./entry { Bottling, Entry, Vessel, VesselId }
+import ./entry { Bottling, Entry, Vessel, VesselId, held_after, through }
 import ./origin { Origin }
+import ./reckoning { is_wine_in, is_wine_of }
 import ./units { Liters, Volume }
+
+part proofs/history
 
 pub type Place = harvest(Origin) | vessel(Vessel) | bottles(Bottling)
 
@@ -48,7 +51,7 @@ pub fn History.position_of(self, id: Str) -> Size? { @stops.find_where(stop => s
 
 // A vessel's latest stop at the end of a day, even if it had been emptied by then.
 pub fn History.stop_in(self, vessel: VesselId, day: Date) -> Stop? {
-  @stops.last_where(stop => stop.is_in(vessel) and stop.steps[0].date <= day)
+  @stops.last_where(stop => stop.is_in(vessel) and stop.on(day) is not none)
 }
 
 // The stop that took over this one's wine, when more was poured into its vessel.
@@ -57,34 +60,118 @@ pub fn History.next_lot(self, stop: Stop) -> Stop? {
   if flow.has_stayed { @stops[try flow.to] } else { none }
 }
 
+// Whether a step has just the liters and the mixture that these entries leave in a vessel.
+pub spec fn shows(step: Step?, entries: [Entry], vessel: VesselId) -> Bool {
+  if step is some(shown) {
+    shown.held.units == held_after(entries, vessel) and is_wine_in(shown.blend, entries, vessel)
+  } else {
+    held_after(entries, vessel) == 0
+  }
+}
+
 pub fn History.of(book: Book) -> History {
-  var history = History {}, cellar = Cellar()
-  for entry in book.entries {
-    wine = cellar.apply(entry, book.vessels) catch _ { panic("a book's entries are possible") }
-    from = history.source_of(entry)
-    match entry.work {
-      :loss(_) => history.add_flow(entry, from, none, wine, wine)
-      :bottling(_, bottling) => {
-        to = history.add_stop("bottles-{entry.id}", :bottles(bottling))
-        history.add_flow(entry, from, to, wine, wine)
-      }
-      :pressing(_, into) | :transfer(_, into) | :top_up(_, into) => {
-        to = history.stop_to_fill(book.vessel(into) else panic("it had room, so it exists"), entry)
-        history.add_flow(entry, from, to, wine, cellar.blends[into])
-      }
+  // The cellar's screen is right about every vessel on every day.
+  claim every vessel: VesselId {
+    every day: Date {
+      shows(result.stop_in(vessel, day)?.on(day), through(book.entries, day), vessel)
     }
+  }
+
+  var history = History {}, cellar = Cellar()
+  for at, entry in book.entries {
+    invariant identical(cellar.done, book.entries[..at])
+    invariant are_lots_in_turn(history.stops)
+    invariant every vessel: VesselId { tells(steps_in(history.stops, vessel), cellar.done, vessel) }
+
+    spec was = history.stops
+    history.add_entry(entry, edit cellar, book)
+    prove every vessel: VesselId {
+      tells(steps_in(history.stops, vessel), cellar.done, vessel)
+    } by {
+      tells_next(
+        steps_in(was, vessel),
+        steps_in(history.stops, vessel),
+        book.entries[..at],
+        entry,
+        vessel,
+      )
+    }
+  }
+
+  prove every vessel: VesselId {
+    every day: Date {
+      identical(
+        history.stop_in(vessel, day)?.on(day),
+        step_on(steps_in(history.stops, vessel), day),
+      )
+    }
+  } by {
+    lookup_finds_step(history.stops, vessel)
   }
 
   history
 }
 
+fn History.add_entry(edit self, entry: Entry, edit cellar: Cellar, book: Book) {
+  proved require are_lots_in_turn(@stops)
+  proved require every vessel: VesselId {
+    shows(steps_in(@stops, vessel).last(), cellar.done, vessel)
+  }
+
+  claim identical(cellar.done, old cellar.done + [entry])
+  claim are_lots_in_turn(@stops)
+  claim every vessel: VesselId {
+    follows(steps_in(old @stops, vessel), steps_in(@stops, vessel), old cellar.done, entry, vessel)
+  }
+
+  wine = cellar.apply(entry, book.vessels) catch _ { panic("a book's entries are possible") }
+  from = @source_of(entry)
+  prove are_lots_in_turn(@stops)
+  proof if entry.source() is some(source) { last_lot_has_last_step(@stops, source) }
+  match entry.work {
+    :loss(_) => @add_flow(entry, from, none, wine, wine)
+    :bottling(_, bottling) => {
+      to = @add_stop("bottles-{entry.id}", :bottles(bottling))
+      @add_flow(entry, from, to, wine, wine)
+    }
+    :pressing(_, into) | :transfer(_, into) | :top_up(_, into) => {
+      to = @stop_to_fill(book.vessel(into) else panic("it had room, so it exists"), entry)
+      @add_flow(entry, from, to, wine, cellar.blends[into])
+    }
+  }
+}
+
 fn History.add_stop(edit self, id: Str, place: Place) -> Size {
+  claim result == (old @stops).size and @stops.size == result + 1
+  claim identical(@stops[..result], old @stops)
+  claim @stops[result].id == id
+    and @stops[result].place == place
+    and @stops[result].steps.is_empty()
+  claim has_same_steps(old @stops, @stops)
+
   @stops.push(Stop { id, place })
+  prove identical(@stops[..@stops.size - 1], old @stops)
   @stops.size - 1
 }
 
 // All the pressings of one origin come from the same stop.
 fn History.source_of(edit self, entry: Entry) -> Size {
+  claim result < @stops.size and has_same_steps(old @stops, @stops)
+  claim (old @stops).size <= @stops.size
+  claim every at, stop in @stops {
+    if at < (old @stops).size {
+      identical(stop, (old @stops)[at])
+    } else {
+      stop.place is :harvest(_)
+    }
+  }
+
+  claim if entry.source() is some(from) {
+    is_last_in(@stops, result, from)
+  } else {
+    @stops[result].place is :harvest(_)
+  }
+
   match entry.work {
     :pressing(origin, _) => {
       place = Place.harvest(origin)
@@ -97,6 +184,26 @@ fn History.source_of(edit self, entry: Entry) -> Size {
 }
 
 fn History.stop_to_fill(edit self, vessel: Vessel, entry: Entry) -> Size {
+  proved require are_lots_in_turn(@stops)
+  proved require held_by(steps_in(@stops, vessel.id)) >= 0
+  claim is_last_in(@stops, result, vessel.id) and are_lots_ready(@stops, result)
+  claim @stops[result].held() == held_by(steps_in(old @stops, vessel.id))
+  claim adds_on(steps_in(old @stops, vessel.id), steps_in(@stops, vessel.id), entry.date)
+  claim every other: VesselId {
+    other == vessel.id or identical(steps_in(@stops, other), steps_in(old @stops, other))
+  }
+
+  claim (old @stops).size <= @stops.size
+  claim every at, stop in @stops {
+    if at < (old @stops).size {
+      stop.place == (old @stops)[at].place
+        and (stop.is_in(vessel.id) or identical(stop, (old @stops)[at]))
+    } else {
+      stop.is_in(vessel.id)
+    }
+  }
+
+  proof last_lot_has_last_step(@stops, vessel.id)
   current = @stops.find_last_where(stop => stop.is_in(vessel.id) and stop.held() > 0)
   if current is some(at) and not @stops[at].has_moved_on { return at }
 
@@ -119,18 +226,57 @@ fn History.add_flow(
   mixed: Frozen<Blend>,
   has_stayed: Bool = false,
 ) {
+  proved require is_open(@stops, from)
+  proved require if to is some(at) {
+    at != from
+      and at < @stops.size
+      and if @stops[at].place is :vessel(vessel) { is_last_in(@stops, at, vessel.id) }
+  }
+
+  spec was = old @stops
+  spec moved = if has_stayed { was[from].held() } else { entry.liters }
+  claim @stops.size == was.size
+  claim every at, stop in @stops {
+    if at == from or at == to {
+      stop.place == was[at].place
+        and stop.id == was[at].id
+        and stop.steps.size == was[at].steps.size + 1
+        and stop.latest().date == entry.date
+    } else {
+      identical(stop, was[at])
+    }
+  }
+
+  claim identical(@stops[from].latest().blend, wine)
+  claim was[from].place is :harvest(_) or @stops[from].held() == was[from].held() - moved
+  claim if to is some(at) {
+    identical(@stops[at].latest().blend, mixed) and @stops[at].held() == was[at].held() + moved
+  }
+
+  claim every vessel: VesselId {
+    identical(
+      steps_in(@stops, vessel),
+      steps_in(was, vessel)
+        + latest_if_in(@stops, from, vessel)
+        + if to is some(at) { latest_if_in(@stops, at, vessel) } else { [] },
+    )
+  }
+
   (flow, date) = (@flows.size, entry.date)
   liters: Liters = if has_stayed { @stops[from].held() } else { entry.liters }
 
   // A harvest gives up its juice as it's pressed, and keeps none.
   source_level = if @stops[from].place is :harvest(_) { liters } else { @stops[from].held() }
   @stops[from].steps.push(Step { flow, date, held: source_level - liters, blend: wine })
+  if to is not none { @stops[from].has_moved_on = true }
+  proof step_goes_last(was, @stops, from)
 
   var destination_level = liters
   if to is some(at) {
     destination_level += @stops[at].held()
+    spec drawn = @stops
     @stops[at].steps.push(Step { flow, date, held: destination_level, blend: mixed })
-    @stops[from].has_moved_on = true
+    proof step_goes_last(drawn, @stops, at)
   }
 
   @flows.push(Flow { entry, from, to, liters, source_level, destination_level, has_stayed })
