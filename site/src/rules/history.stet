@@ -8,10 +8,10 @@ import time { Date }
 import ./blend { Blend }
 import ./book { Book }
 import ./cellar { Cellar }
-import ./entry { Bottling, Entry, Vessel, VesselId, held_after, through }
+import ./entry { Bottling, Entry, Vessel, VesselId, are_in_date_order, held_after, through }
 import ./origin { Origin }
 import ./reckoning { is_wine_in, is_wine_of }
-import ./units { Liters, Volume }
+import ./units { Liters, Volume, max_volume }
 
 part proofs/history
 
@@ -69,6 +69,20 @@ pub spec fn shows(step: Step?, entries: [Entry], vessel: VesselId) -> Bool {
   }
 }
 
+// Whether a stop is the bottles of the entry at this position, with the wine that it drew off.
+pub spec fn is_bottled_by(stop: Stop, entries: [Entry], at: Int) -> Bool {
+  entries.get(at) is some(entry) and is_bottling(stop, entries[..at], entry)
+}
+
+pub spec fn is_bottling(stop: Stop, earlier: [Entry], entry: Entry) -> Bool {
+  :bottling(_, bottling) = entry.work else return false
+  [step] = stop.steps else return false
+  stop.place == :bottles(bottling)
+    and step.date == entry.date
+    and step.held == entry.liters
+    and is_wine_of(step.blend, earlier, entry)
+}
+
 pub fn History.of(book: Book) -> History {
   // The cellar's screen is right about every vessel on every day.
   claim every vessel: VesselId {
@@ -77,52 +91,41 @@ pub fn History.of(book: Book) -> History {
     }
   }
 
+  // Each bottling is shown, with just the wine that its vessel held at that time, and no other is.
+  claim every at, entry in book.entries {
+    if entry.work is :bottling(_, _) {
+      any stop in result.stops { is_bottled_by(stop, book.entries, at) }
+    }
+  }
+
+  claim every stop in result.stops {
+    if stop.place is :bottles(_) {
+      any at in 0..book.entries.size { is_bottled_by(stop, book.entries, at) }
+    }
+  }
+
+  // The wines that the bench and the labels' screen offer are those in the cellar now.
+  claim if result.wines() returns wines { are_cellars_wines(wines, book.entries) }
+
   var history = History {}, cellar = Cellar()
   for at, entry in book.entries {
     invariant identical(cellar.done, book.entries[..at])
-    invariant are_lots_in_turn(history.stops)
-    invariant every vessel: VesselId { tells(steps_in(history.stops, vessel), cellar.done, vessel) }
+    invariant retells(history.stops, book.entries, at)
 
     spec was = history.stops
     history.add_entry(entry, edit cellar, book)
-    prove every vessel: VesselId {
-      tells(steps_in(history.stops, vessel), cellar.done, vessel)
-    } by {
-      tells_next(
-        steps_in(was, vessel),
-        steps_in(history.stops, vessel),
-        book.entries[..at],
-        entry,
-        vessel,
-      )
-    }
+    proof entry_is_retold(was, history.stops, book.entries, at)
   }
 
-  prove every vessel: VesselId {
-    every day: Date {
-      identical(
-        history.stop_in(vessel, day)?.on(day),
-        step_on(steps_in(history.stops, vessel), day),
-      )
-    }
-  } by {
-    lookup_finds_step(history.stops, vessel)
-  }
-
+  prove identical(cellar.done, book.entries)
+  proof lookups_are_right(history, book.entries)
   history
 }
 
 fn History.add_entry(edit self, entry: Entry, edit cellar: Cellar, book: Book) {
-  proved require are_lots_in_turn(@stops)
-  proved require every vessel: VesselId {
-    shows(steps_in(@stops, vessel).last(), cellar.done, vessel)
-  }
-
+  proved require shows_all(@stops, cellar.done)
   claim identical(cellar.done, old cellar.done + [entry])
-  claim are_lots_in_turn(@stops)
-  claim every vessel: VesselId {
-    follows(steps_in(old @stops, vessel), steps_in(@stops, vessel), old cellar.done, entry, vessel)
-  }
+  claim adds_entry(old @stops, @stops, old cellar.done, entry)
 
   wine = cellar.apply(entry, book.vessels) catch _ { panic("a book's entries are possible") }
   from = @source_of(entry)
@@ -142,12 +145,7 @@ fn History.add_entry(edit self, entry: Entry, edit cellar: Cellar, book: Book) {
 }
 
 fn History.add_stop(edit self, id: Str, place: Place) -> Size {
-  claim result == (old @stops).size and @stops.size == result + 1
-  claim identical(@stops[..result], old @stops)
-  claim @stops[result].id == id
-    and @stops[result].place == place
-    and @stops[result].steps.is_empty()
-  claim has_same_steps(old @stops, @stops)
+  claim result == (old @stops).size and adds_stop(old @stops, @stops, place)
 
   @stops.push(Stop { id, place })
   prove identical(@stops[..@stops.size - 1], old @stops)
@@ -156,21 +154,7 @@ fn History.add_stop(edit self, id: Str, place: Place) -> Size {
 
 // All the pressings of one origin come from the same stop.
 fn History.source_of(edit self, entry: Entry) -> Size {
-  claim result < @stops.size and has_same_steps(old @stops, @stops)
-  claim (old @stops).size <= @stops.size
-  claim every at, stop in @stops {
-    if at < (old @stops).size {
-      identical(stop, (old @stops)[at])
-    } else {
-      stop.place is :harvest(_)
-    }
-  }
-
-  claim if entry.source() is some(from) {
-    is_last_in(@stops, result, from)
-  } else {
-    @stops[result].place is :harvest(_)
-  }
+  claim finds_source(old @stops, @stops, entry, result)
 
   match entry.work {
     :pressing(origin, _) => {
@@ -184,24 +168,8 @@ fn History.source_of(edit self, entry: Entry) -> Size {
 }
 
 fn History.stop_to_fill(edit self, vessel: Vessel, entry: Entry) -> Size {
-  proved require are_lots_in_turn(@stops)
-  proved require held_by(steps_in(@stops, vessel.id)) >= 0
-  claim is_last_in(@stops, result, vessel.id) and are_lots_ready(@stops, result)
-  claim @stops[result].held() == held_by(steps_in(old @stops, vessel.id))
-  claim adds_on(steps_in(old @stops, vessel.id), steps_in(@stops, vessel.id), entry.date)
-  claim every other: VesselId {
-    other == vessel.id or identical(steps_in(@stops, other), steps_in(old @stops, other))
-  }
-
-  claim (old @stops).size <= @stops.size
-  claim every at, stop in @stops {
-    if at < (old @stops).size {
-      stop.place == (old @stops)[at].place
-        and (stop.is_in(vessel.id) or identical(stop, (old @stops)[at]))
-    } else {
-      stop.is_in(vessel.id)
-    }
-  }
+  proved require are_lots_in_turn(@stops) and held_by(steps_in(@stops, vessel.id)) >= 0
+  claim readies_lot(old @stops, @stops, vessel.id, entry.date, result)
 
   proof last_lot_has_last_step(@stops, vessel.id)
   current = @stops.find_last_where(stop => stop.is_in(vessel.id) and stop.held() > 0)
@@ -226,40 +194,14 @@ fn History.add_flow(
   mixed: Frozen<Blend>,
   has_stayed: Bool = false,
 ) {
-  proved require is_open(@stops, from)
-  proved require if to is some(at) {
-    at != from
-      and at < @stops.size
-      and if @stops[at].place is :vessel(vessel) { is_last_in(@stops, at, vessel.id) }
-  }
-
+  proved require can_flow(@stops, from, to)
   spec was = old @stops
   spec moved = if has_stayed { was[from].held() } else { entry.liters }
-  claim @stops.size == was.size
-  claim every at, stop in @stops {
-    if at == from or at == to {
-      stop.place == was[at].place
-        and stop.id == was[at].id
-        and stop.steps.size == was[at].steps.size + 1
-        and stop.latest().date == entry.date
-    } else {
-      identical(stop, was[at])
-    }
-  }
-
+  claim adds_steps(was, @stops, from, to, entry.date)
   claim identical(@stops[from].latest().blend, wine)
   claim was[from].place is :harvest(_) or @stops[from].held() == was[from].held() - moved
   claim if to is some(at) {
     identical(@stops[at].latest().blend, mixed) and @stops[at].held() == was[at].held() + moved
-  }
-
-  claim every vessel: VesselId {
-    identical(
-      steps_in(@stops, vessel),
-      steps_in(was, vessel)
-        + latest_if_in(@stops, from, vessel)
-        + if to is some(at) { latest_if_in(@stops, at, vessel) } else { [] },
-    )
   }
 
   (flow, date) = (@flows.size, entry.date)
@@ -285,8 +227,21 @@ fn History.add_flow(
 // A wine that's in the cellar after the last entry.
 pub data Wine { key stop_id: Text, vessel: Vessel, held: Volume, blend: Frozen<Blend> }
 
+// Whether these are all the vessels that have wine, each with just its liters and its mixture.
+pub spec fn are_cellars_wines(wines: [Wine], entries: [Entry]) -> Bool {
+  (every wine in wines {
+    wine.held.units == held_after(entries, wine.vessel.id)
+      and is_wine_in(wine.blend, entries, wine.vessel.id)
+  })
+    and every vessel: VesselId {
+      held_after(entries, vessel) <= 0 or any wine in wines { wine.vessel.id == vessel }
+    }
+}
+
 // The largest comes first.
 pub fn History.wines(self) -> List<Wine> {
+  claim are_wines_of(result, @stops)
+
   var wines = List<Wine>()
   for stop in @stops {
     if stop.place is :vessel(vessel) and Volume.of(stop.held()) is some(held) {

@@ -88,6 +88,7 @@ test "the cellar's wines are those that the plain model ends with, largest first
   expect history.wines().map(wine => wine.held.units) == levels
   for wine in history.wines() {
     expect wine.held.units == expected[wine.vessel.id].milliliters
+    expect wine.vessel == book.vessel(wine.vessel.id)
     expect wine.stop_id == history.stop_in(wine.vessel.id, april(30))?.id
     expect_mixture(wine.blend, expected[wine.vessel.id])
   }
