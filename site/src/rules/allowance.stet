@@ -49,7 +49,7 @@ pub proof fn forecast_comes_true(
   same_sign(surplus(stated, mixed), scale, weighted, mixed.whole.value())
 }
 
-proof fn same_sign(a: Int, a_scale: Int, b: Int, b_scale: Int) {
+pub proof fn same_sign(a: Int, a_scale: Int, b: Int, b_scale: Int) {
   require a_scale > 0 and b_scale > 0 and a * a_scale == b * b_scale
   claim (a >= 0) == (b >= 0)
 }

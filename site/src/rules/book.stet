@@ -7,6 +7,7 @@ import ./entry {
 import ./label { Label }
 import ./levels { Levels, are_possible, makes_sense, never_overdraws, never_overflows }
 import ./origin { Facet }
+import ./respelling { Respelling, changes_nothing, keeps_verdicts, stays_possible }
 
 // A book's contents, before they've been checked.
 pub data Records { vessels: List<Vessel> = [], entries: List<Entry> = [], labels: List<Label> = [] }
@@ -166,6 +167,17 @@ pub fn Book.put_label(edit self, label: Label) {
 
 // Renames a grape or a field in every pressing and every claim.
 pub fn Book.rename(edit self, facet: Facet, name: Str, new_name: Str) {
+  require facet != :year
+  spec change = Respelling { facet, name, new_name }
+  claim succeeds and identical(@vessels, old @vessels)
+  claim change.turns_entries(old @entries, @entries) and change.turns_labels(old @labels, @labels)
+
+  // Correcting a spelling changes no share and no verdict, in any vessel at any time.
+  claim if change.is_new_to(old @entries, old @labels) {
+    change.keeps_shares(old @entries, @entries)
+      and keeps_verdicts(old @entries, old @labels, @entries, @labels)
+  }
+
   var records = @records()
   for edit entry in records.entries {
     if entry.work is :pressing(origin, into) and origin.name_by(facet) == name {
@@ -173,16 +185,23 @@ pub fn Book.rename(edit self, facet: Facet, name: Str, new_name: Str) {
     }
   }
 
-  for edit label in records.labels {
-    for edit stated in label.claims {
-      if stated.fruit.facet != facet { continue }
-      for edit claimed in stated.fruit.names {
-        if claimed == name { claimed = new_name }
-      }
-    }
-  }
+  for edit label in records.labels { rename_in(edit label, facet, name, new_name) }
 
+  prove change.turns_entries(@entries, records.entries)
+  prove change.turns_labels(@labels, records.labels)
+  proof stays_possible(change, @entries, records.entries, @vessels)
+  proof changes_nothing(change, @entries, @labels, records.entries, records.labels)
   self = Book.of(records)
+}
+
+fn rename_in(edit label: Label, facet: Facet, name: Str, new_name: Str) {
+  claim Respelling { facet, name, new_name }.turns_label(old label, label)
+
+  for edit stated in label.claims {
+    if stated.fruit.facet != facet { continue }
+    stated.fruit.names =
+      stated.fruit.names.map(claimed => if claimed == name { new_name } else { claimed })
+  }
 }
 
 // A vessel or a label that an entry names can't be removed.

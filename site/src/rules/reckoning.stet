@@ -1,7 +1,9 @@
 // What a vessel's wine is made of, reckoned from the entries alone as it would be on paper. It's
 // never run. The mixtures that the page works out are proved to agree with it.
+import ./allowance { same_sign, surplus }
 import ./blend { Blend, keeps_fruit, weight_of }
 import ./entry { Entry, VesselId, held_after }
+import ./label { Claim, is_true_of }
 import ./origin { Fruit }
 import ./units { Volume }
 
@@ -58,6 +60,27 @@ pub spec fn is_wine_of(blend: Blend, earlier: [Entry], entry: Entry) -> Bool {
   every fruit: Fruit {
     has_fraction(blend, fruit, fraction_moved(earlier, entry, fruit))
   }
+}
+
+// Whether a claim is true of a vessel's wine after these entries.
+pub spec fn is_true_in(stated: Claim, entries: [Entry], vessel: VesselId) -> Bool {
+  fraction = fraction_in(entries, vessel, stated.fruit)
+  fraction.part * 10_000 >= stated.minimum.units * fraction.whole
+}
+
+// So the verdict on a vessel's wine is the one that the entries give.
+pub proof fn verdict_is_reckoned(stated: Claim, blend: Blend, entries: [Entry], vessel: VesselId) {
+  require is_wine_in(blend, entries, vessel)
+  claim is_true_of(stated, blend) == is_true_in(stated, entries, vessel)
+
+  fraction = fraction_in(entries, vessel, stated.fruit)
+  prove has_fraction(blend, stated.fruit, fraction)
+  same_sign(
+    surplus(stated, blend),
+    fraction.whole,
+    fraction.part * 10_000 - stated.minimum.units * fraction.whole,
+    blend.whole.value(),
+  )
 }
 
 // No wine has fruit that hadn't been pressed by then.
