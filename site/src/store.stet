@@ -3,6 +3,7 @@ import storage
 import extra/undo
 import ./rules/book { Book }
 import ./rules/history { History }
+import ./rules/spelling { unify_spellings }
 import ./sample { sample_book }
 
 var versions = undo.History<Book>.new(max_steps: 100)
@@ -28,6 +29,7 @@ pub fn change<E>(make_change: pure fn(edit Book) fails E) fails E {
   before = @saved.change(newest => {
     was = copy newest
     make_change(edit newest)
+    unify_spellings(edit newest)
     was
   })
 

@@ -69,3 +69,15 @@ test "a saved book that can't be read isn't passed over in silence" {
   tab.reload()
   expect tab.has_text(css("main [role=alert]"), "couldn't be read")
 }
+
+test "a file that spells a grape in two ways opens with one grape" {
+  tab = open_tab("/book")
+  tab.click("Download")
+  (entries, labels) = (tab.downloads()[0].body.utf8() else panic("it's JSON")).cut_text(`"labels"`)
+  respelled = (labels else panic("it has labels")).replace("Carménère", "CARMENERE")
+  tab.add_file("edited.json", "application/json", entries + `"labels"` + respelled)
+  tab.type(css("input[type=file]"), "edited.json")
+  tab.click("Replace")
+  tab.click("Cellar")
+  expect tab.texts(css(".bottlings .verdict")) == ["Holds", "Holds", "Fails"]
+}

@@ -5,9 +5,10 @@ import ../rules/entry { BottleSize, Bottling, Entry, VesselId, Work }
 import ../rules/levels { Levels, capacity_of }
 import ../rules/mixture { known_names }
 import ../rules/origin { Facet, Origin }
+import ../rules/spelling { is_same_name, known_spelling }
 import ../rules/units { Volume, max_volume }
 import ./figure { Figure }
-import ./typed { Mistake, is_same_name, known_spelling, needed, tidy_name }
+import ./typed { Mistake, needed, tidy_name }
 
 pub table Kind | title: Str | draws: Bool | pours: Bool {
   pressing     | "Pressing" | false       | true

@@ -6,10 +6,11 @@ import ../rules/book { Book }
 import ../rules/label { Claim, Label }
 import ../rules/mixture { known_names }
 import ../rules/origin { Facet, Fruit }
+import ../rules/spelling { known_spelling }
 import ../rules/units { Percent }
 import ../store
 import ./form_dialog { FormDialog }
-import ./typed { Mistake, known_spelling, needed, tidy_name }
+import ./typed { Mistake, needed, tidy_name }
 
 data ClaimDraft {
   key id: Int,

@@ -1,5 +1,4 @@
 // What the forms share for reading what was typed.
-import text_search
 import unicode
 
 // Something that's missing or wrong in a form, as a sentence for the person who's filling it in.
@@ -11,11 +10,4 @@ pub fn needed<T: Owned>(take value: T?, message: Str) -> T { value else fail Mis
 pub fn tidy_name(text: Str) -> Text? {
   name = unicode.trim(text).words().list().join(" ")
   if name.is_empty() { none } else { name }
-}
-
-pub fn is_same_name(a: Str, b: Str) -> Bool { text_search.fold(a) == text_search.fold(b) }
-
-// "carmenere" has to count as "Carménère", or one grape would be split in two and fail its claim.
-pub fn known_spelling(name: Str, known: [Text]) -> Text {
-  known.first_where(other => is_same_name(name, other)) else name
 }

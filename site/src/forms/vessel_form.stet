@@ -1,12 +1,13 @@
 // The form that adds a vessel, or changes one.
 import ../rules/entry { Vessel, VesselKind }
 import ../rules/levels { Refusal }
+import ../rules/spelling { is_same_name }
 import ../store
 import ../words
 import ./figure { Figure }
 import ./form_dialog { FormDialog }
 import ./liters_field { LitersField }
-import ./typed { Mistake, is_same_name, needed, tidy_name }
+import ./typed { Mistake, needed, tidy_name }
 
 // `saved` is none for a new vessel.
 pub view VesselForm(saved: Vessel?, on.close) {

@@ -56,3 +56,18 @@ test "bottling a wine under a label that it fails is recorded, with a warning" {
   expect tab.has_text(css(".toast[data-kind=warning]"), "Nuevo fails its label, Estate Carménère.")
   expect tab.texts(css("article:nth-of-type(1) .verdict")) == ["Holds", "Fails"]
 }
+
+test "a new label that spells a grape in two ways has one grape" {
+  tab = open_tab("/labels")
+  tab.click("Add a label")
+  fill(tab, [("Name", "Varietal"), ("Names for claim 1", "Sémillon,SEMILLON,")])
+  tab.click("Add a claim")
+  fill(tab, [("Names for claim 2", "semillon,")])
+  tab.click("Save")
+  steps.record(tab, "Pressing", [
+    ("Field", "El Bajo"), ("Grape", "Semillon"), ("Into", "17"), ("Liters", "300"),
+  ])
+  expect tab.texts(css("article:nth-of-type(4) .eligible a")) == ["Barrel 7"]
+  expect tab.texts(css("article:nth-of-type(4) .paper p"))
+    == ["at least 85% Sémillon", "at least 85% Sémillon"]
+}
