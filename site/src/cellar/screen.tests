@@ -1,4 +1,9 @@
-import test_tabs { css, open_tab, wait }
+import json
+import test_tabs { BrowserTab, css, open_tab, wait }
+import ../rules/drawn_books { DrawnBook, ModelWine, origins }
+import ../rules/helpers { april }
+import ../rules/origin { Facet }
+import ../rules/units { Hundredths, Liters }
 
 with test_tabs
 
@@ -32,4 +37,54 @@ test "the slider and the replay show earlier days" {
   tab.click("Stop")
   wait(5s)
   expect tab.texts(css(".balance dd")) == ["1,380 L", "1,380 L", "0 L", "0 L"]
+}
+
+fn milliliters(shown: Str) -> Int? {
+  if shown == "Empty" { return 0 }
+  Liters.read(shown.replace(",", "").replace(" L", ""))?.units
+}
+
+// Reads back the lists by grape, year and field, whose lines are like "El Alto 12.5%".
+fn expect_mixture(tab: BrowserTab, expected: ModelWine) {
+  for facet in Facet.all {
+    shown = Map.of(tab.texts(css(".by-{facet.name} li")), line => {
+      (name, percent) = line.cut_last(' ')
+      figure = (percent else "").replace("<0.01", "0").replace("%", "")
+      ("{name}", Hundredths.read(figure)?.units else panic("{line} has no share"))
+    })
+
+    for name in origins.map(origin => origin.name_by(facet)) {
+      expect shown.get(name) == expected.hundredths(facet, name)
+    }
+  }
+}
+
+test "on any day of a busy book, the cellar and each wine's screen show the plain model's figures" {
+  set_time_limit(240s)
+  DrawnBook { book, models } = DrawnBook.of(1)
+  tab = open_tab("/book")
+  tab.click("Open a copy")
+  tab.add_file("drawn.json", "application/json", json.encode(book))
+  tab.type(css("input[type=file]"), "drawn.json")
+  tab.click("Replace")
+  for day in april(1).through(book.entries[book.entries.size - 1].date) {
+    done = book.entries.filter(entry => entry.date <= day)
+    wines = models[done.size].wines
+    tab.visit("/?day={day}")
+    expect tab.texts(css(".level")).filter_map(shown => milliliters(shown))
+      == wines.map(wine => wine.milliliters)
+    expect milliliters(tab.texts(css(".balance dd"))[1]) == wines.sum(wine => wine.milliliters)
+    expect tab.count(css(".bottlings li")) == done.count(entry => entry.work is :bottling(_, _))
+
+    vessel = day.day % wines.size
+    if wines[vessel].milliliters == 0 { continue }
+    tab.click("Tank {vessel}")
+    expect_mixture(tab, wines[vessel])
+  }
+
+  for at, entry in book.entries {
+    if entry.work is not :bottling(_, _) { continue }
+    tab.visit("/stops/bottles-{entry.id}")
+    expect_mixture(tab, models[at + 1].moved)
+  }
 }

@@ -83,6 +83,8 @@ pub fn Book.levels_on(self, day: Date) -> Levels {
     result.of(vessel).units == held_after(through(@entries, day), vessel)
   }
 
+  claim result.has_totals_of(through(@entries, day))
+
   Levels.after(@entries.filter(entry => entry.date <= day), @vessels) catch _ {
     panic("a book's entries are possible")
   }

@@ -26,8 +26,8 @@ pub data ModelWine { milliliters: Int = 0, amounts: List<Nat> }
 
 fn no_wine() -> ModelWine { ModelWine { amounts: List.filled(origins.size, Nat.zero()) } }
 
-// Whether exactly this share of the wine has this name.
-pub fn ModelWine.has_share(self, share: Share, facet: Facet, name: Str) -> Bool {
+// The amount that has this name, and the amount in all.
+fn ModelWine.part_and_whole(self, facet: Facet, name: Str) -> (Nat, Nat) {
   var part = Nat.zero(), whole = Nat.zero()
   for at, Origin { grape, year, field } in origins {
     names: List<Text> = [grape, "{year}", field]
@@ -35,7 +35,20 @@ pub fn ModelWine.has_share(self, share: Share, facet: Facet, name: Str) -> Bool 
     if names[Int(facet)] == name { part = part.add(@amounts[at]) }
   }
 
+  (part, whole)
+}
+
+// Whether exactly this share of the wine has this name.
+pub fn ModelWine.has_share(self, share: Share, facet: Facet, name: Str) -> Bool {
+  (part, whole) = @part_and_whole(facet, name)
   not whole.is_zero() and share.part.mul(whole) == part.mul(share.whole)
+}
+
+// A name's share in hundredths of a percent, rounded down, or none if the wine has none of it.
+pub fn ModelWine.hundredths(self, facet: Facet, name: Str) -> Int? {
+  (part, whole) = @part_and_whole(facet, name)
+  if part.is_zero() { return none }
+  Int(try (try part.mul(natural(10_000)).div_rem(whole)).quotient.to_u64())
 }
 
 // A vessel's id is its position. `moved` is the wine that the latest entry pressed or drew off.

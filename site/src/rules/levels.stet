@@ -143,6 +143,13 @@ pub spec fn are_possible(entries: [Entry], vessels: [Vessel]) -> Bool {
   never_overdraws(entries) and never_overflows(entries, vessels) and makes_sense(entries)
 }
 
+pub spec fn Levels.has_totals_of(self, entries: [Entry]) -> Bool {
+  @pressed.units == entries.sum(it => if it.work is :pressing(_, _) { it.liters.units } else { 0 })
+    and @bottled.units
+      == entries.sum(it => if it.work is :bottling(_, _) { it.liters.units } else { 0 })
+    and @lost.units == entries.sum(it => if it.work is :loss(_) { it.liters.units } else { 0 })
+}
+
 // Starts from an empty cellar, and fails at the first entry that's impossible.
 pub fn Levels.after(entries: [Entry], vessels: [Vessel]) -> Levels {
   claim succeeds == are_possible(entries, vessels)
@@ -150,14 +157,7 @@ pub fn Levels.after(entries: [Entry], vessels: [Vessel]) -> Levels {
     every vessel: VesselId { result.of(vessel).units == held_after(entries, vessel) }
   }
 
-  claim if succeeds {
-    result.pressed.units
-        == entries.sum(it => if it.work is :pressing(_, _) { it.liters.units } else { 0 })
-      and result.bottled.units
-        == entries.sum(it => if it.work is :bottling(_, _) { it.liters.units } else { 0 })
-      and result.lost.units
-        == entries.sum(it => if it.work is :loss(_) { it.liters.units } else { 0 })
-  }
+  claim if succeeds { result.has_totals_of(entries) }
 
   var levels = Levels()
   for entry in entries { levels.apply(entry, vessels) }
