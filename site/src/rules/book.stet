@@ -5,7 +5,9 @@ import ./entry {
   Entry, Vessel, VesselId, are_in_date_order, days_are_runs, held_after, on_day, through,
 }
 import ./label { Label }
-import ./levels { Levels, are_possible, makes_sense, never_overdraws, never_overflows }
+import ./levels {
+  Levels, are_possible, earlier_days_are_possible, makes_sense, never_overdraws, never_overflows,
+}
 import ./origin { Facet }
 import ./respelling { Respelling, changes_nothing, keeps_verdicts, stays_possible }
 
@@ -84,6 +86,11 @@ pub fn Book.levels_on(self, day: Date) -> Levels {
   }
 
   claim result.has_totals_of(through(@entries, day))
+
+  // So the panic below is never reached.
+  prove are_possible(through(@entries, day), @vessels) by {
+    earlier_days_are_possible(@entries, @vessels, day)
+  }
 
   Levels.after(@entries.filter(entry => entry.date <= day), @vessels) catch _ {
     panic("a book's entries are possible")

@@ -123,11 +123,17 @@ pub fn History.of(book: Book) -> History {
 }
 
 fn History.add_entry(edit self, entry: Entry, edit cellar: Cellar, book: Book) {
+  // These rule out the panics that are written here and in `source_of`.
+  proved require cellar.levels.allows(entry, book.vessels)
   proved require shows_all(@stops, cellar.done)
   claim identical(cellar.done, old cellar.done + [entry])
   claim adds_entry(old @stops, @stops, old cellar.done, entry)
 
   wine = cellar.apply(entry, book.vessels) catch _ { panic("a book's entries are possible") }
+
+  // It had room, so it exists.
+  prove if entry.destination() is some(into) { book.vessel(into) is not none }
+  proof if entry.source() is some(source) { last_lot_has_last_step(@stops, source) }
   from = @source_of(entry)
   prove are_lots_in_turn(@stops)
   proof if entry.source() is some(source) { last_lot_has_last_step(@stops, source) }
@@ -154,6 +160,7 @@ fn History.add_stop(edit self, id: Str, place: Place) -> Size {
 
 // All the pressings of one origin come from the same stop.
 fn History.source_of(edit self, entry: Entry) -> Size {
+  proved require if entry.source() is some(from) { @stops.any(stop => stop.is_in(from)) }
   claim finds_source(old @stops, @stops, entry, result)
 
   match entry.work {

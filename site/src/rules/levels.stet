@@ -1,5 +1,6 @@
 // How much wine is where. This is the one place that decides whether an entry is possible.
-import ./entry { Entry, Vessel, VesselId, gain, held_after }
+import time { Date }
+import ./entry { Entry, Vessel, VesselId, are_in_date_order, gain, held_after, through }
 import ./units { Level, Liters }
 
 pub type Levels {
@@ -141,6 +142,19 @@ pub spec fn makes_sense(entries: [Entry]) -> Bool {
 // Whether all of these could have been done in this order, starting from an empty cellar.
 pub spec fn are_possible(entries: [Entry], vessels: [Vessel]) -> Bool {
   never_overdraws(entries) and never_overflows(entries, vessels) and makes_sense(entries)
+}
+
+pub proof fn earlier_days_are_possible(entries: [Entry], vessels: [Vessel], day: Date) {
+  require are_in_date_order(entries) and are_possible(entries, vessels)
+  claim are_possible(through(entries, day), vessels)
+
+  if entries.last() is some(last) and last.date > day {
+    earlier = entries[..entries.size - 1]
+    prove identical(through(entries, day), through(earlier, day))
+    earlier_days_are_possible(earlier, vessels, day)
+  } else {
+    prove identical(through(entries, day), entries)
+  }
 }
 
 pub spec fn Levels.has_totals_of(self, entries: [Entry]) -> Bool {
