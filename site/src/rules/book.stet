@@ -55,7 +55,6 @@ pub fn Book.of(records: Records) -> Book {
   }
 
   entries = records.entries.sorted_by(entry => entry.date.day_number())
-  prove is_dated_order_of(entries, records.entries)
   prove every ordered: List<Entry> {
     if is_dated_order_of(ordered, records.entries) { identical(ordered, entries) }
   } by {
@@ -196,8 +195,6 @@ pub fn Book.rename(edit self, facet: Facet, name: Str, new_name: Str) {
 
   for edit label in records.labels { rename_in(edit label, facet, name, new_name) }
 
-  prove change.turns_entries(@entries, records.entries)
-  prove change.turns_labels(@labels, records.labels)
   proof stays_possible(change, @entries, records.entries, @vessels)
   proof changes_nothing(change, @entries, @labels, records.entries, records.labels)
   self = Book.of(records)

@@ -117,7 +117,6 @@ pub fn History.of(book: Book) -> History {
     proof entry_is_retold(was, history.stops, book.entries, at)
   }
 
-  prove identical(cellar.done, book.entries)
   proof lookups_are_right(history, book.entries)
   history
 }
@@ -154,7 +153,6 @@ fn History.add_stop(edit self, id: Str, place: Place) -> Size {
   claim result == (old @stops).size and adds_stop(old @stops, @stops, place)
 
   @stops.push(Stop { id, place })
-  prove identical(@stops[..@stops.size - 1], old @stops)
   @stops.size - 1
 }
 

@@ -150,7 +150,6 @@ pub proof fn earlier_days_are_possible(entries: [Entry], vessels: [Vessel], day:
 
   if entries.last() is some(last) and last.date > day {
     earlier = entries[..entries.size - 1]
-    prove identical(through(entries, day), through(earlier, day))
     earlier_days_are_possible(earlier, vessels, day)
   } else {
     prove identical(through(entries, day), entries)

@@ -74,7 +74,6 @@ pub proof fn verdict_is_reckoned(stated: Claim, blend: Blend, entries: [Entry], 
   claim is_true_of(stated, blend) == is_true_in(stated, entries, vessel)
 
   fraction = fraction_in(entries, vessel, stated.fruit)
-  prove has_fraction(blend, stated.fruit, fraction)
   same_sign(
     surplus(stated, blend),
     fraction.whole,
@@ -114,7 +113,6 @@ pub proof fn pour_is_reckoned(
   require every fruit: Fruit { keeps_fruit(mixed, own, held, added, entry.liters, fruit) }
   claim is_wine_in(mixed, earlier + [entry], into)
 
-  prove identical((earlier + [entry])[..earlier.size], earlier)
   prove every fruit: Fruit {
     has_fraction(mixed, fruit, fraction_in(earlier + [entry], into, fruit))
   } by {

@@ -172,12 +172,6 @@ proof fn shares_are_kept(
     if was[last].work is :pressing(origin, _) and now[last].work is :pressing(new_origin, _) {
       fruit_is_kept(change, fruit, origin, renamed, new_origin)
     }
-
-    prove identical(now[..limit][..last], now[..last])
-      and identical(was[..limit][..last], was[..last])
-    prove every vessel: VesselId {
-      fraction_in(now[..limit], vessel, renamed) == fraction_in(was[..limit], vessel, fruit)
-    }
   }
 }
 

@@ -234,11 +234,7 @@ proof fn step_goes_last(was: [Stop], now: [Stop], at: Int) {
   }
 
   last = was.size - 1
-  if at < last {
-    step_goes_last(was[..last], now[..last], at)
-  } else {
-    prove identical(now[..last], was[..last])
-  }
+  if at < last { step_goes_last(was[..last], now[..last], at) }
 }
 
 proof fn last_lot_has_last_step(stops: [Stop], vessel: VesselId) {
@@ -261,19 +257,9 @@ proof fn entry_is_retold(was: [Stop], now: [Stop], entries: [Entry], at: Int) {
   require adds_entry(was, now, entries[..at], entries[at])
   claim retells(now, entries, at + 1)
 
-  bottlings_follow(was, now, entries, at)
-  prove identical(entries[..at + 1], entries[..at] + [entries[at]])
   prove every vessel: VesselId { tells(steps_in(now, vessel), entries[..at + 1], vessel) } by {
     tells_next(steps_in(was, vessel), steps_in(now, vessel), entries[..at], entries[at], vessel)
   }
-}
-
-proof fn bottlings_follow(was: [Stop], now: [Stop], entries: [Entry], at: Int) {
-  require 0 <= at < entries.size and has_bottlings(was, entries, at)
-  require keeps_bottles(was, now, entries[..at], entries[at])
-  claim has_bottlings(now, entries, at + 1)
-
-  prove if entries[at].work is :bottling(_, _) { is_bottled_by(now[now.size - 1], entries, at) }
 }
 
 proof fn tells_next(was: [Step], now: [Step], done: [Entry], entry: Entry, vessel: VesselId) {
@@ -287,10 +273,7 @@ proof fn tells_next(was: [Step], now: [Step], done: [Entry], entry: Entry, vesse
   } by {
     if entry.date <= day {
       prove identical(through(done, day), done)
-      prove identical(through(done + [entry], day), done + [entry])
-      bystander_is_unchanged(step_on(was, day), done, entry, vessel)
     } else {
-      prove identical(through(done + [entry], day), through(done, day))
       later_steps_are_unseen(was, now, entry.date, day)
     }
   }
@@ -302,8 +285,6 @@ proof fn bystander_is_unchanged(step: Step?, done: [Entry], entry: Entry, vessel
       and shows(step, done, vessel) {
     shows(step, done + [entry], vessel)
   }
-
-  prove identical((done + [entry])[..done.size], done)
 }
 
 proof fn later_steps_are_unseen(was: [Step], now: [Step], date: Date, day: Date) {
