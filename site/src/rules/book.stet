@@ -256,6 +256,15 @@ pub Book is StandIn {
         and book.entries.all_distinct(entry => entry.id)
     }
 
+    // A possible book, by date and with no id repeated, is taken just as it is.
+    claim if are_in_date_order(records.entries)
+        and are_possible(records.entries, records.vessels)
+        and records.entries.all_distinct(entry => entry.id)
+        and records.vessels.all_distinct(vessel => vessel.id)
+        and records.labels.all_distinct(label => label.id) {
+      result is some(book) and identical(book.records(), records)
+    }
+
     has_distinct_ids = are_distinct(records.vessels.map(vessel => vessel.id))
       and are_distinct(records.entries.map(entry => entry.id))
       and are_distinct(records.labels.map(label => label.id))
