@@ -43,28 +43,44 @@ Write yours the same way, to the milliliter at most. A point marks decimals in a
 
 ## The rules, and what's proved
 
-The rules and their claims are in site/src/rules, which has no vars or views. A proof covers the calls that return.
+The rules and their claims are in site/src/rules, which has no vars or views, and in site/src/bench/trial.stet.
 
 | What's proved | Where |
 |-|-|
 | **No entry takes more than its vessel held at that time,** or pours in more than there was room for. That's true of every book, including after an entry is backdated, corrected or deleted, and when a file is opened. | book.stet |
-| Given the levels before it, an entry is refused only for one of those reasons, for moving wine into its own vessel, or for topping up an empty one. | levels.stet |
-| **Every liter is accounted for.** What was pressed equals what's in vessels, plus what was bottled, plus what was lost. | levels.stet |
+| The book refuses to add, correct or delete an entry only if some entry would then do one of those things, move wine into its own vessel, or top up an empty one. A refused change leaves the book as it was. | book.stet, levels.stet |
+| A saved entry is in the book once, at its turn in its day, and a deleted one is gone. The others keep their order. A file's entries are put in order by date, and each day's keep the order that they had. | book.stet |
+| Changing or removing a vessel or a label changes no entry. A vessel's new size is refused only if it has held more, and a removal only if an entry names that vessel or label. | book.stet |
+| **Every liter is accounted for.** At the end of any day, what was pressed equals what's in vessels, plus what was bottled, plus what was lost, and each of those is what the entries add up to. | levels.stet, book.stet |
 | **Drawing wine off never changes the proportions left behind,** and what's drawn has those same proportions. | cellar.stet |
 | Pouring two wines together keeps exactly the liters of each grape, year and field, and the shares add up to 100%. | cellar.stet, blend.stet |
+| The wine that's looked up for a vessel on any day has exactly the liters and the mixture that the entries up to that day give it. So do the wines that the bench and the labels' screen offer now, and none is left out. | history.stet |
+| Each bottling has its entry's date and liters, and exactly the mixture that its vessel held at that time. There are no bottles without an entry. | history.stet |
+| A claim counts just the fruit whose grape, year or field is one of its names, letter for letter. | origin.stet |
+| A mixture by grape, year or field lists each name in the wine once, with its exact share, largest first. Those shares add up to 100%. | mixture.stet |
 | **Label claims are judged on unrounded shares.** | label.stet |
 | A share that's rounded for showing is on the same side of every minimum as the exact one. | share.stet |
-| An amount is within the bench's limits just when the mixed wine would pass, to the milliliter, for amounts up to 100 million liters. | allowance.stet |
+| Renaming a grape or a field changes only that name. Unless the book has the new name already, it changes no share and no verdict, in any vessel at any time. | book.stet, respelling.stet |
+| An amount is within the bench's limits, for a label or for one claim, just when the wine that the bench mixes would pass. That's to the milliliter, for amounts up to 100 million liters. | trial.stet, allowance.stet |
+| The amount that the bench first suggests can be poured, and keeps the label if any amount that can be poured would. | trial.stet |
 
-Fractions are canceled with a library's greatest common divisor, which isn't proved. That it divides exactly is checked on every call.
+"The mixture that the entries give" is defined in reckoning.stet, as weighted averages that are never run.
+
+**Where the proofs stop.** A proof covers the calls that return, and ends at the value that a screen is given. No claim says what a screen draws, or what a form asks the book to do.
+
+These are **checked on every call,** and aren't proved:
+
+- Fractions are canceled with a library's greatest common divisor, which has to divide exactly.
+- A total that's too large for its type panics, and doesn't wrap around.
 
 These are **only tested:**
 
-- Which fruit a claim's names stand for, and adding a mixture up by grape, year and field.
-- Replaying the book into stops, and finding the wine that a screen shows. Mixtures are compared exactly with a plain model on generated books. One book of 2,361 entries is opened in the built page and compared with Python's fractions.
+- Where one lot ends and the next begins, the flows between stops, finding a stop by its address, and that no wine or bottling is listed twice. Every stop and every day is compared exactly with a plain model, on drawn books of six origins and five vessels.
+- That each screen asks for the right wine and day. One drawn book is read back from the page day by day. One of 2,361 entries is opened in the built page and compared with Python's fractions.
 - Following wine backward and forward. The liters on a map and under "Where it is now" are floats, shown to a tenth. Nothing is judged by them.
+- That names which differ only in accents or capitals get one spelling.
 - Reading and writing the liters in a field, and that the bench's verdicts and a form's saved liters follow that field. These are tried with drawn amounts and steps, in English and in Chilean Spanish.
-- The forms, an entry's place within its day, saving, undo, and all that's drawn.
+- The forms, including the turn that they give an entry, the wording of limits and refusals, saving, the JSON of a file, undo, and all that's drawn.
 
 ## Other things that you'd notice
 
@@ -76,7 +92,7 @@ These are **only tested:**
 - A claim may name several grapes, years or fields, which count together.
 - The bench's limit is the label's alone. It says beside that how much wine and room there is.
 - A verdict on the bench is always for the amount that its field shows. While the field has no amount, the bench shows only the limits and what to write, and nothing can be recorded. A 0 shows the wine as it is.
-- Names that differ only in accents or capitals are the same grape or field. Correcting those in one pressing corrects them everywhere.
+- Names that differ only in accents or capitals are the same grape or field. Correcting those in one pressing corrects them everywhere. If a label or an opened file spells a name in several ways, they all take the spelling that was first pressed, or else first claimed.
 - A vessel or a label that an entry names can't be removed.
 - A map of more than 150 flows starts with its top-ups switched off. Mixtures always count them. Colors repeat after twelve names.
 - Undo goes back 100 changes, and forgets them at a reload or when another tab saves. If two tabs save within a few milliseconds, one change may be lost. A form saves what it shows, even if another tab has corrected the same entry or vessel since it was opened.

@@ -84,14 +84,15 @@ pub spec fn is_bottling(stop: Stop, earlier: [Entry], entry: Entry) -> Bool {
 }
 
 pub fn History.of(book: Book) -> History {
-  // The cellar's screen is right about every vessel on every day.
+  // The lookup that the cellar's screen makes is right about every vessel on every day.
   claim every vessel: VesselId {
     every day: Date {
       shows(result.stop_in(vessel, day)?.on(day), through(book.entries, day), vessel)
     }
   }
 
-  // Each bottling is shown, with just the wine that its vessel held at that time, and no other is.
+  // Each bottling has a stop with just the wine that its vessel then held, and there are no other
+  // bottles.
   claim every at, entry in book.entries {
     if entry.work is :bottling(_, _) {
       any stop in result.stops { is_bottled_by(stop, book.entries, at) }
