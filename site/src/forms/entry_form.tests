@@ -140,3 +140,15 @@ test "as much as possible is written with no needless zeros, over whatever was t
   tab.click("As much as possible")
   expect tab.value("Liters") == "75"
 }
+
+test "a bottling whose date is typed again stays ahead of that day's later blend" {
+  tab = open_tab("/book")
+  steps.record(tab, "Transfer", [
+    ("Date", "2026-07-21"), ("From", "2"), ("Into", "6"), ("Liters", "275"),
+  ])
+  tab.click("Correct entry 40")
+  fill(tab, [("Date", "2026-07-22"), ("Date", "2026-07-21")])
+  tab.click("Save")
+  tab.click("Cellar")
+  expect tab.texts(css(".bottlings .verdict")) == ["Holds", "Holds", "Fails"]
+}
