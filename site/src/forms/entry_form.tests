@@ -152,3 +152,23 @@ test "a bottling whose date is typed again stays ahead of that day's later blend
   tab.click("Cellar")
   expect tab.texts(css(".bottlings .verdict")) == ["Holds", "Holds", "Fails"]
 }
+
+test "a correction that's changed and put back, in any field, leaves the book as it was" {
+  set_time_limit(120s)
+  vessels: List<(Str, Str)> = [("From", "3"), ("Into", "4")]
+  (number, own_fields) = each(
+    (29, [("Field", "El Bajo"), ("Grape", "Merlot"), ("Harvest year", "2020"), vessels[1]].list()),
+    (37, vessels + [("Order that day", "0"), ("Liters", "1")]),
+    (40, [vessels[0], ("Label", "2"), ("Size", "magnum"), ("Bottles", "1")].list()),
+    (47, [vessels[0], ("Order that day", "2"), ("Liters", "1")].list()),
+    (48, vessels + [("Liters", "1")]),
+  )
+  tab = open_tab("/book")
+  for (label, other) in own_fields + [("Date", "2026-06-09"), ("Date", ""), ("Note", "Racked")] {
+    tab.click("Correct entry {number}")
+    own = tab.value(test_tabs.role(:field, label))
+    fill(tab, [(label, other), (label, own)])
+    tab.click("Save")
+    expect not tab.is_visible("Save") and tab.is_disabled("Undo")
+  }
+}
