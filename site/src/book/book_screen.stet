@@ -98,7 +98,7 @@ view RowButtons(id: Int, number: Int) {
     <button
       class="ghost icon small"
       aria-label="Correct entry {number}"
-      on.click={entry_form.open(EntryDraft.of(entry, store.book))}
+      on.click={entry_form.open(EntryDraft.of(entry))}
     >
       <Icon name={icons.pencil}/>
     </button>

@@ -32,7 +32,7 @@ pub data EntryDraft {
   id: Int,
   kind: Kind,
   date: Date?,
-  // How many of the day's other entries come first, or none for all of them.
+  // How many of the day's other entries come first, once that has been chosen.
   turn: Size? = none,
   from: VesselId? = none,
   into: VesselId? = none,
@@ -48,12 +48,11 @@ pub data EntryDraft {
   label_id: Int? = none,
 }
 
-pub fn EntryDraft.of(entry: Entry, book: Book) -> EntryDraft {
+pub fn EntryDraft.of(entry: Entry) -> EntryDraft {
   draft = EntryDraft {
     id: entry.id,
     kind: Kind.of(entry.work),
     date: entry.date,
-    turn: book.entries.filter(other => other.date == entry.date).find(entry),
     from: entry.source(),
     into: entry.destination(),
     liters: Figure.of(entry.liters),
@@ -77,9 +76,11 @@ pub fn EntryDraft.others_that_day(self, book: Book) -> List<Entry> {
   book.entries.filter(other => other.id != @id and other.date == @date)
 }
 
+// Until a turn is chosen, an entry keeps its place in its own day, and goes last in any other.
 pub fn EntryDraft.turn_in(self, book: Book) -> Size {
   count = @others_that_day(book).size
-  min(@turn else count, count)
+  own = book.entries.filter(entry => entry.date == @date).find_where(entry => entry.id == @id)
+  min(@turn else own else count, count)
 }
 
 // The levels just before this entry. There are none if it has no date, or has been moved past an

@@ -3,7 +3,7 @@ import ../sample { sample_book }
 
 test "an entry that's opened and saved again is unchanged, and keeps its place" {
   var book = sample_book()
-  for entry in sample_book().entries { EntryDraft.of(entry, book).save_in(edit book) }
+  for entry in sample_book().entries { EntryDraft.of(entry).save_in(edit book) }
 
   expect book == sample_book()
 }
@@ -29,7 +29,7 @@ test "a grape or a field takes the spelling that the book already has" {
 
 test "correcting a grape's accents corrects every pressing and label, but another name doesn't" {
   var book = sample_book()
-  draft = EntryDraft.of(book.entries[3], book)
+  draft = EntryDraft.of(book.entries[3])
   EntryDraft { ..draft, grape: "Carmenere" }.save_in(edit book)
   expect known_names(book, :grape)[3..] == ["Carmenere", "País"]
   EntryDraft { ..draft, grape: "Merlot" }.save_in(edit book)
