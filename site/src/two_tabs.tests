@@ -1,5 +1,10 @@
 // Neither of two tabs undoes the other's work.
-import test_tabs { css, open_tab }
+import json
+import test_tabs { BrowserTab, css, open_tab }
+import ./rules/book { Book }
+import ./rules/entry { Entry, Vessel }
+import ./rules/label { Label }
+import ./sample { sample_book }
 import ./steps { fill, problem }
 
 with test_tabs
@@ -16,4 +21,60 @@ test "a note that's added in one tab doesn't undo the liters that another has co
   expect second.texts(css(".bottlings .verdict")) == ["Holds", "Holds", "Holds"]
   expect problem(first) == "Another tab has changed this entry. Cancel, and open it again."
   expect first.value("Note") == "Checked"
+}
+
+fn stored_book(tab: BrowserTab) -> Book? {
+  json.try_decode<Book>(try tab.stored(:unsent, "cellar-book"))
+}
+
+// Barrel 4 is the tenth vessel, and House red is the third label.
+table Form | address: Str    | button: Str {
+  pressing | "/book"         | "Correct entry 29"
+  transfer | "/book"         | "Correct entry 37"
+  vessel   | "/stops/lot-13" | "Edit vessel"
+  label    | "/labels"       | "Edit House red"
+}
+
+type Change = respell | correct | delete | delete_earlier | resize | raise_minimum
+
+fn changed_book(change: Change) -> Book {
+  var book = sample_book()
+  match change {
+    :respell => book.rename(:grape, "Carménère", "Carmenere")
+    :correct => book.put_entry(Entry { ..sample_book().entries[36], liters: 140 }, 1)
+    :delete => book.remove_entry(37)
+    :delete_earlier => {
+      for id in [49, 36] { book.remove_entry(id) }
+    }
+    :resize => book.put_vessel(Vessel { ..sample_book().vessels[9], capacity: 300 })
+    :raise_minimum => {
+      var label = copy sample_book().labels[2]
+      label.claims[0].minimum = 90
+      book.put_label(label)
+    }
+  }
+
+  book
+}
+
+table touches(change: Change, form: Form) -> Bool {
+  :respell            | :pressing => true
+  :correct or :delete | :transfer => true
+  :resize             | :vessel   => true
+  :raise_minimum      | :label    => true
+  _                   | _         => false
+}
+
+test "whatever another tab does while a form is open, saving it untouched changes nothing" {
+  set_time_limit(240s)
+  (form, change) = (each(Form.all), each(Change.all))
+  tab = open_tab(form.address)
+  tab.click(form.button)
+  tab.store(:unsent, "cellar-book", json.encode(changed_book(change)))
+  tab.click("Save")
+  expect stored_book(tab) == changed_book(change)
+
+  // It's only refused if the other tab changed the very thing that it shows.
+  expect tab.is_visible("Save") == touches(change, form)
+  expect problem(tab).starts_with("Another tab") == touches(change, form)
 }
