@@ -8,7 +8,7 @@ import ../rules/origin { Facet, Origin }
 import ../rules/spelling { is_same_name, known_spelling }
 import ../rules/units { Volume, max_volume }
 import ./figure { Figure }
-import ./typed { Mistake, needed, tidy_name }
+import ./typed { Mistake, check_unchanged, needed, tidy_name }
 
 pub table Kind | title: Str | draws: Bool | pours: Bool {
   pressing     | "Pressing" | false       | true
@@ -30,6 +30,8 @@ pub fn Kind.of(work: Work) -> Kind {
 
 pub data EntryDraft {
   id: Int,
+  // The entry that it corrects, as that was when the form opened.
+  original: Entry? = none,
   kind: Kind,
   date: Date?,
   // How many of the day's other entries come first, once that has been chosen.
@@ -51,6 +53,7 @@ pub data EntryDraft {
 pub fn EntryDraft.of(entry: Entry) -> EntryDraft {
   draft = EntryDraft {
     id: entry.id,
+    original: entry,
     kind: Kind.of(entry.work),
     date: entry.date,
     from: entry.source(),
@@ -104,8 +107,9 @@ pub fn EntryDraft.most_possible(self, book: Book, levels: Levels) -> Volume? {
 
 // Fails with a Mistake in the form, or with the book's Refusal.
 pub fn EntryDraft.save_in(self, edit book: Book) {
+  check_unchanged(@original, book.entry(@id), "entry")
   var changed = copy book
-  if book.entry(@id)?.work is some(:pressing(was, _)) {
+  if @original?.work is some(:pressing(was, _)) {
     respell(edit changed, :grape, was.grape, @grape)
     respell(edit changed, :field, was.field, @field)
   }

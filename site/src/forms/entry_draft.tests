@@ -29,10 +29,9 @@ test "a grape or a field takes the spelling that the book already has" {
 
 test "correcting a grape's accents corrects every pressing and label, but another name doesn't" {
   var book = sample_book()
-  draft = EntryDraft.of(book.entries[3])
-  EntryDraft { ..draft, grape: "Carmenere" }.save_in(edit book)
+  EntryDraft { ..EntryDraft.of(book.entries[3]), grape: "Carmenere" }.save_in(edit book)
   expect known_names(book, :grape)[3..] == ["Carmenere", "País"]
-  EntryDraft { ..draft, grape: "Merlot" }.save_in(edit book)
+  EntryDraft { ..EntryDraft.of(book.entries[3]), grape: "Merlot" }.save_in(edit book)
   expect known_names(book, :grape)[3..] == ["Merlot", "Carmenere", "País"]
 }
 

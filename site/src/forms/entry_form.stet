@@ -30,7 +30,6 @@ pub view EntryDialog() {
 view EntryForm(start: EntryDraft) {
   var draft = start
   var problem: Text? = none
-  live is_new = not store.book.entries.any(entry => entry.id == start.id)
 
   // The levels follow only the entry's timing, so that the book isn't added up at every key.
   live timing = EntryDraft { ..start, date: @draft.date, turn: @draft.turn }
@@ -52,7 +51,7 @@ view EntryForm(start: EntryDraft) {
   }
 
   <FormDialog
-    title={if @is_new { "Record cellar work" } else { "Correct this entry" }}
+    title={if start.original is none { "Record cellar work" } else { "Correct this entry" }}
     problem={@problem}
     on.save={save()}
     on.close={@opened = none}

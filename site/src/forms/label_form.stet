@@ -10,7 +10,7 @@ import ../rules/spelling { known_spelling }
 import ../rules/units { Percent }
 import ../store
 import ./form_dialog { FormDialog }
-import ./typed { Mistake, needed, tidy_name }
+import ./typed { Mistake, check_unchanged, needed, tidy_name }
 
 data ClaimDraft {
   key id: Int,
@@ -44,6 +44,7 @@ fn ClaimDraft.to_claim(self, book: Book) -> Claim {
 
 // `saved` is none for a new label.
 pub view LabelForm(saved: Label?, on.close) {
+  var original = saved
   var id = saved?.id else store.new_id()
   var name: Text = saved?.name else ""
   var claims = drafts_of(saved)
@@ -57,7 +58,12 @@ pub view LabelForm(saved: Label?, on.close) {
       claims: @claims.map(draft => draft.to_claim(store.book)),
     }
 
-    store.change(book => book.put_label(label))
+    opened = copy @original
+    store.change(book => {
+      check_unchanged(opened, book.label(label.id), "label")
+      book.put_label(label)
+    })
+
     on.close()
   }
 

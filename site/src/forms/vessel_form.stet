@@ -7,10 +7,11 @@ import ../words
 import ./figure { Figure }
 import ./form_dialog { FormDialog }
 import ./liters_field { LitersField }
-import ./typed { Mistake, needed, tidy_name }
+import ./typed { Mistake, check_unchanged, needed, tidy_name }
 
 // `saved` is none for a new vessel.
 pub view VesselForm(saved: Vessel?, on.close) {
+  var original = saved
   var id = saved?.id else store.new_id()
   var name: Text = saved?.name else ""
   var kind = saved?.kind else VesselKind.barrel
@@ -30,7 +31,12 @@ pub view VesselForm(saved: Vessel?, on.close) {
       capacity: if @capacity.is_blank() { @kind.usual_capacity } else { @capacity.volume() },
     }
 
-    store.change(book => book.put_vessel(vessel))
+    opened = copy @original
+    store.change(book => {
+      check_unchanged(opened, book.vessel(vessel.id), "vessel")
+      book.put_vessel(vessel)
+    })
+
     on.close()
   }
 
