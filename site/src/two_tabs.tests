@@ -78,3 +78,25 @@ test "whatever another tab does while a form is open, saving it untouched change
   expect tab.is_visible("Save") == touches(change, form)
   expect problem(tab).starts_with("Another tab") == touches(change, form)
 }
+
+test "a bottling isn't saved under a label that another tab has removed" {
+  (first, second) = (open_tab("/labels"), open_tab("/labels"))
+  second.click("Add a label")
+  fill(second, [("Name", "Varietal"), ("Names for claim 1", "Syrah,")])
+  second.click("Save")
+  first.click("Record")
+  first.click(css("dialog button", text: "Bottling"))
+  fill(first, [
+    ("From", "2"),
+    ("Name of the bottling", "Nuevo"),
+    ("Bottles", "12"),
+    ("Label", "Varietal"),
+  ])
+  second.click("Edit Varietal")
+  second.click("Remove")
+  first.click("Save")
+  expect problem(first) == "Its label has been removed. Choose another, or none."
+  fill(first, [("Label", "None yet")])
+  first.click("Save")
+  expect first.has_text(css(".toast"), "Saved the bottling of 9 L")
+}
