@@ -126,6 +126,11 @@ fn respell(edit book: Book, facet: Facet, name: Str, typed_name: Str) {
 
 // Fails with the first Mistake. Whether the entry is possible is for the book to say.
 fn EntryDraft.to_entry(self, book: Book) -> Entry {
+  // No bottling goes unjudged because its label isn't in the book.
+  claim if succeeds and result.work is :bottling(_, bottling) {
+    bottling.label_id == @label_id and (@label_id is none or book.label(@label_id) is not none)
+  }
+
   date = needed(@date, "Enter the date.")
   work: Work = match @kind {
     :pressing => :pressing(@origin(book, date), @destination())
