@@ -137,7 +137,7 @@ fn EntryDraft.to_entry(self, book: Book) -> Entry {
     :transfer => :transfer(@source(), @destination())
     :top_up => :top_up(@source(), @destination())
     :loss => :loss(@source())
-    :bottling => :bottling(@source(), @bottling())
+    :bottling => :bottling(@source(), @bottling(book))
   }
 
   Entry { id: @id, date, work, liters: @volume(), note: @note.trim() }
@@ -160,7 +160,11 @@ fn EntryDraft.origin(self, book: Book, date: Date) -> Origin {
   Origin { grape, year, field }
 }
 
-fn EntryDraft.bottling(self) -> Bottling {
+fn EntryDraft.bottling(self, book: Book) -> Bottling {
+  if @label_id is not none and book.label(@label_id) is none {
+    fail Mistake { message: "Its label has been removed. Choose another, or none." }
+  }
+
   Bottling {
     name: needed(tidy_name(@name), "Name the bottling."),
     size: @size,

@@ -183,6 +183,9 @@ view BottlingFields(edit draft: EntryDraft) {
       <select value={edit @draft.label_id}>
         <option value="">"None yet"</option>
         for label in store.book.labels { <option value="{label.id}">{label.name}</option> }
+        if @draft.label_id is some(id) and store.book.label(id) is none {
+          <option value="{id}">"A removed label"</option>
+        }
       </select>
     </label>
   </div>
