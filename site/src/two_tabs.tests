@@ -5,7 +5,7 @@ import ./rules/book { Book }
 import ./rules/entry { Entry, Vessel }
 import ./rules/label { Label }
 import ./sample { sample_book }
-import ./steps { fill, problem }
+import ./steps { balance, fill, problem }
 
 with test_tabs
 
@@ -99,4 +99,15 @@ test "a bottling isn't saved under a label that another tab has removed" {
   fill(first, [("Label", "None yet")])
   first.click("Save")
   expect first.has_text(css(".toast"), "Saved the bottling of 9 L")
+}
+
+test "undoing an entry that couldn't be saved doesn't erase another tab's" {
+  (first, second) = (open_tab("/"), open_tab("/"))
+  first.set_storage_full(true)
+  steps.record(first, "Loss", [("From", "2"), ("Liters", "5")])
+  first.set_storage_full(false)
+  steps.record(second, "Loss", [("From", "4"), ("Liters", "100")])
+  first.click("Undo")
+  second.reload()
+  expect balance(second)[3] == "480 L"
 }
