@@ -1,5 +1,6 @@
 // Neither of two tabs undoes the other's work.
 import json
+import random
 import test_tabs { BrowserTab, css, open_tab }
 import ./rules/book { Book }
 import ./rules/entry { Entry, Vessel }
@@ -110,4 +111,31 @@ test "undoing an entry that couldn't be saved doesn't erase another tab's" {
   first.click("Undo")
   second.reload()
   expect balance(second)[3] == "480 L"
+}
+
+type Step = record | undo | redo | reload
+
+fn saved_losses(tab: BrowserTab, from: Int) -> List<Entry> {
+  (stored_book(tab) else sample_book()).entries.filter(entry => entry.work == :loss(from))
+}
+
+test "no step in one tab adds or removes the other's saved entries, even as storage fills up" {
+  set_time_limit(240s)
+  var rng = random.new(each(1, 2, 3, 4))
+  tabs: List<BrowserTab> = [open_tab("/labels"), open_tab("/labels")]
+  tanks = [2, 4]
+  for _ in 0..25 {
+    own = rng.below(2)
+    (tab, others_tank) = (tabs[own], tanks[1 - own])
+    others = saved_losses(tab, others_tank)
+    tab.set_storage_full(rng.below(3) == 0)
+    match [Step.record, :record, :undo, :undo, :redo, :reload][rng.below(6)] {
+      :record => steps.record(tab, "Loss", [("From", "{tanks[own]}"), ("Liters", "1")])
+      :undo => if tab.is_enabled("Undo") { tab.click("Undo") }
+      :redo => if tab.is_enabled("Redo") { tab.click("Redo") }
+      :reload => tab.reload()
+    }
+
+    expect saved_losses(tab, others_tank) == others
+  }
 }
