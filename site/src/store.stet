@@ -38,12 +38,19 @@ pub fn change<E>(make_change: pure fn(edit Book) fails E) fails E {
 
 pub fn undo_change() {
   var version = copy @book
-  if @versions.undo(edit version) { @saved.set(version) }
+  if @versions.undo(edit version) { restore(version) }
 }
 
 pub fn redo_change() {
   var version = copy @book
-  if @versions.redo(edit version) { @saved.set(version) }
+  if @versions.redo(edit version) { restore(version) }
+}
+
+// The slot's `set` would write over another tab's work if this tab hadn't heard of it, as it doesn't
+// once a save has failed.
+fn restore(version: Book) {
+  shown = copy @book
+  @saved.change((edit newest) => if newest == shown { newest = copy version })
 }
 
 // Ids are random, so that two tabs don't give out the same one.
