@@ -172,3 +172,21 @@ test "a correction that's changed and put back, in any field, leaves the book as
     expect not tab.is_visible("Save") and tab.is_disabled("Undo")
   }
 }
+
+test "the browser asks before it drops entries that couldn't be saved, and at no other time" {
+  tab = open_tab("/")
+  steps.record(tab, "Loss", [("From", "1"), ("Liters", "1")])
+  tab.reload()
+  tab.set_storage_full(true)
+  steps.record(tab, "Loss", [("From", "1"), ("Liters", "5")])
+  tab.click("Book")
+  expect tab.is_visible("Download") and tab.browser_messages().is_empty()
+  tab.reload()
+  expect tab.browser_messages() == ["Leave site?"]
+
+  steps.record(tab, "Loss", [("From", "1"), ("Liters", "5")])
+  tab.set_storage_full(false)
+  steps.record(tab, "Loss", [("From", "1"), ("Liters", "5")])
+  tab.reload()
+  expect tab.browser_messages() == ["Leave site?"]
+}
