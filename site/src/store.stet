@@ -1,4 +1,5 @@
 // The book that's saved in this browser, and what's worked out from it.
+import browser
 import storage
 import extra/undo
 import ./rules/book { Book }
@@ -23,6 +24,13 @@ pub live is_unreadable = @saved.is_unreadable
 pub live has_save_failed = @saved.has_failed
 pub live can_undo = @versions.can_undo()
 pub live can_redo = @versions.can_redo()
+
+// The router's way to ask would also stop the link to the screen where a copy is downloaded.
+task ask_before_closing {
+  run while @has_save_failed
+
+  window.on_beforeunload(event => event.prevent_default())
+}
 
 // Every change goes through here. One that fails saves nothing.
 pub fn change<E>(make_change: pure fn(edit Book) fails E) fails E {
