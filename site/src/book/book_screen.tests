@@ -81,3 +81,15 @@ test "a file that spells a grape in two ways opens with one grape" {
   tab.click("Cellar")
   expect tab.texts(css(".bottlings .verdict")) == ["Holds", "Holds", "Fails"]
 }
+
+test "a saved book that can't be read can be downloaded, even once another has been saved" {
+  tab = open_tab("/book")
+  expect not tab.is_visible("Download the damaged book")
+  tab.store(:unsent, "cellar-book", "\{broken")
+  tab.reload()
+  tab.click("Download the damaged book")
+  tab.click("Delete entry 49")
+  tab.reload()
+  tab.click("Download the damaged book")
+  expect tab.downloads().map(file => file.body.utf8_lossy()) == ["\{broken", "\{broken"]
+}
