@@ -1,4 +1,6 @@
+import json
 import test_tabs { css, open_tab }
+import ../sample { sample_book }
 import ../steps { balance, fill, sample_balance }
 
 with test_tabs
@@ -92,4 +94,24 @@ test "a saved book that can't be read can be downloaded, even once another has b
   tab.reload()
   tab.click("Download the damaged book")
   expect tab.downloads().map(file => file.body.utf8_lossy()) == ["\{broken", "\{broken"]
+}
+
+test "every damaged book comes back letter for letter, whatever has been saved over it" {
+  set_time_limit(120s)
+  saved = json.encode(sample_book())
+  damaged: List<Text> = [
+    saved.first_bytes(saved.size / 2),
+    saved.replace("1900", "19"),
+    saved.replace(`"id":48`, `"id":49`),
+    saved.replace("tinaja", "amphora"),
+  ]
+  tab = open_tab("/book")
+  for at, text in damaged {
+    tab.store(:unsent, "cellar-book", text)
+    if at % 2 == 0 { tab.reload() }
+    tab.click("Delete entry 49")
+    tab.click("Download the damaged book")
+    files = tab.downloads()
+    expect files[files.size - at - 1..].map(file => file.body.utf8_lossy()) == damaged[..=at]
+  }
 }
