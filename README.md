@@ -95,6 +95,8 @@ These are **only tested:**
 - Names that differ only in accents or capitals are the same grape or field. Correcting those in one pressing corrects them everywhere. If a label or an opened file spells a name in several ways, they all take the spelling that was first pressed, or else first claimed.
 - A vessel or a label that an entry names can't be removed.
 - A map of more than 150 flows starts with its top-ups switched off. Mixtures always count them. Colors repeat after twelve names.
+- A saved book that can't be read is kept, and Book offers it as a download from then on.
+- If the browser can't save a change, the page says so, and has the browser ask before it's closed. That tab then keeps to its own copy if another tab saves, so download it there.
 - Undo goes back 100 changes, and forgets them at a reload or when another tab saves. If two tabs save within a few milliseconds, one change may be lost.
 - A form is refused if another tab has changed or deleted its entry, vessel or label since it was opened.
 

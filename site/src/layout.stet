@@ -25,7 +25,7 @@ pub view Layout(children: view()) {
       if store.is_unreadable {
         <p class="alert danger" role="alert">
           "The book that's saved in this browser couldn't be read, so this is the sample. "
-          "If you have a copy, open it from the Book screen."
+          "On the Book screen, you can open a copy, or download the damaged book to be mended."
         </p>
       }
       if store.has_save_failed {

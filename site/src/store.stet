@@ -7,11 +7,13 @@ import ./rules/history { History }
 import ./rules/spelling { unify_spellings }
 import ./sample { sample_book }
 
+const book_key = "cellar-book"
+
 var versions = undo.History<Book>.new(max_steps: 100)
 
 // Undo forgets its steps when another tab saves, since it would erase that tab's work.
 live saved = storage.slot(
-  "cellar-book",
+  book_key,
   sample_book(),
   area: :unsent,
   shows_notice: false,
@@ -59,6 +61,13 @@ pub fn redo_change() {
 fn restore(version: Book) {
   shown = copy @book
   @saved.change((edit newest) => if newest == shown { newest = copy version })
+}
+
+// The text of each saved book that couldn't be read. The slot sets one aside when it saves over it.
+pub fn damaged_books() -> List<Text> {
+  var keys = Storage.keys(:unsent).filter(key => key.starts_with("{book_key}.unread"))
+  if @is_unreadable { keys.push(book_key) }
+  keys.filter_map(key => Storage.get(:unsent, key))
 }
 
 // Ids are random, so that two tabs don't give out the same one.

@@ -36,8 +36,26 @@ fn download() {
   Files.download(File([json.encode(store.book)], "cellar-book.json"))
 }
 
+// It may be the only copy of someone's work, and can perhaps be mended by hand.
+view DamagedBookButton() {
+  var texts = List<Text>()
+
+  task look {
+    restart on store.is_unreadable
+
+    @texts = store.damaged_books()
+  }
+
+  if not @texts.is_empty() {
+    <button on.click={for text in @texts { Files.download(File([text], "damaged-book.json")) }}>
+      <Icon name={icons.triangle_alert}/>"Download the damaged book"
+    </button>
+  }
+}
+
 pub view BackupButtons() {
   <div class="row">
+    <DamagedBookButton/>
     <button on.click={download()}><Icon name={icons.download}/>"Download"</button>
     <uploads.FileButton
       accept=".json"

@@ -109,7 +109,7 @@ test "every damaged book comes back letter for letter, whatever has been saved o
   for at, text in damaged {
     tab.store(:unsent, "cellar-book", text)
     if at % 2 == 0 { tab.reload() }
-    tab.click("Delete entry 49")
+    steps.record(tab, "Loss", [("From", "2"), ("Liters", "1")])
     tab.click("Download the damaged book")
     files = tab.downloads()
     expect files[files.size - at - 1..].map(file => file.body.utf8_lossy()) == damaged[..=at]
