@@ -115,3 +115,12 @@ test "every damaged book comes back letter for letter, whatever has been saved o
     expect files[files.size - at - 1..].map(file => file.body.utf8_lossy()) == damaged[..=at]
   }
 }
+
+test "some other program's JSON isn't taken for an empty book" {
+  tab = open_tab("/book")
+  tab.click("Open a copy")
+  tab.add_file("settings.json", "application/json", `{"theme":"dark"}`.bytes)
+  tab.type(css("input[type=file]"), "settings.json")
+  expect not tab.is_visible("Replace")
+  expect tab.has_text(css(".toast"), "That file isn't a cellar book")
+}
