@@ -86,3 +86,14 @@ test "a book in the saved format opens by date, and each day keeps its order" {
   expect book.levels_on(april(2)).of(tank) == 96 and book.levels_on(april(2)).of(barrel) == 224.5
   expect book.labels[0].claims[0].minimum == 85
 }
+
+test "a text that has lost a member is refused, or else opens with no wine and no claim missing" {
+  whole = json.decode<Book>(saved_book)
+  pieces = saved_book.split_text(`":`).list()
+  at = each(1..pieces.size)
+  misnamed = pieces[..at].join(`":`) + `x":` + pieces[at..].join(`":`)
+  if json.try_decode<Book>(misnamed) is some(book) {
+    expect (book.vessels, book.labels) == (whole.vessels, whole.labels)
+    expect book.entries.map(entry => entry.liters) == whole.entries.map(entry => entry.liters)
+  }
+}
