@@ -25,7 +25,7 @@ pub action replace_book(replacement: Book, question: Text) {
 action open_file(file: File) {
   queue if running
 
-  if await Files.read_text(file) is some(text) and json.try_decode<Book>(text) is some(book) {
+  if await Files.read_text(file) is some(text) and Book.from_file(text) is some(book) {
     replace_book(book, "Open this book of {entry_count(book)}?")
   } else {
     toasts.show("That file isn't a cellar book, or its entries don't add up.", kind: :error)

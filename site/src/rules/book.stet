@@ -274,3 +274,16 @@ pub Book is StandIn {
 }
 
 pub Book is Json
+
+// Records has a default for each list, so by itself it would take any JSON object for a book.
+data AllLists is Json {
+  vessels: List<json.RawJson>,
+  entries: List<json.RawJson>,
+  labels: List<json.RawJson>,
+}
+
+// Reads a copy that was downloaded. The person may have picked any file.
+pub fn Book.from_file(text: Str) -> Book? {
+  _ = try json.try_decode<AllLists>(text)
+  json.try_decode<Book>(text)
+}

@@ -87,13 +87,17 @@ test "a book in the saved format opens by date, and each day keeps its order" {
   expect book.labels[0].claims[0].minimum == 85
 }
 
-test "a text that has lost a member is refused, or else opens with no wine and no claim missing" {
-  whole = json.decode<Book>(saved_book)
+test "a file that has lost a member is refused, or else opens with no wine and no claim missing" {
+  whole = Book.from_file(saved_book) else panic("it's a whole book")
   pieces = saved_book.split_text(`":`).list()
   at = each(1..pieces.size)
   misnamed = pieces[..at].join(`":`) + `x":` + pieces[at..].join(`":`)
-  if json.try_decode<Book>(misnamed) is some(book) {
+  if Book.from_file(misnamed) is some(book) {
     expect (book.vessels, book.labels) == (whole.vessels, whole.labels)
     expect book.entries.map(entry => entry.liters) == whole.entries.map(entry => entry.liters)
   }
+}
+
+test "an empty book's copy opens" {
+  expect Book.from_file(json.encode(Book.empty())) == Book.empty()
 }
