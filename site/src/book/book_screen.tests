@@ -124,3 +124,11 @@ test "some other program's JSON isn't taken for an empty book" {
   expect not tab.is_visible("Replace")
   expect tab.has_text(css(".toast"), "That file isn't a cellar book")
 }
+
+test "a book that was saved with two spellings of a grape is judged as one grape at once" {
+  tab = open_tab("/")
+  saved = json.encode(sample_book()).replace(`["Carménère"]`, `["CARMENERE"]`)
+  tab.store(:unsent, "cellar-book", saved)
+  tab.reload()
+  expect tab.texts(css(".bottlings .verdict")) == ["Holds", "Holds", "Fails"]
+}
