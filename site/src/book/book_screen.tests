@@ -132,3 +132,36 @@ test "a book that was saved with two spellings of a grape is judged as one grape
   tab.reload()
   expect tab.texts(css(".bottlings .verdict")) == ["Holds", "Holds", "Fails"]
 }
+
+type WayIn = reload | other_tab | file | undo
+
+test "however a book reaches the page, its spellings change nothing that the cellar shows" {
+  set_time_limit(120s)
+  way = each(WayIn.all)
+  (spelled, respelled) = each(
+    (`["Carménère"]`, `["carmenere"]`),
+    (`"Los Boldos","Cerro`, `"LOS BOLDOS","Cerro`),
+    (`"Carménère","year":2026`, `"Carmenere","year":2026`),
+  )
+  saved = json.encode(sample_book()).replace(spelled, respelled)
+  expect saved.contains(respelled)
+  tab = open_tab("/")
+  shown = css(".legend li, .vessels small, .bottlings small, .verdict")
+  expected = tab.texts(shown)
+
+  tab.click("Book")
+  if way != :file { tab.store(:unsent, "cellar-book", saved) }
+  match way {
+    :reload => tab.reload()
+    :other_tab => {}
+    :file => {
+      tab.add_file("copy.json", "application/json", saved.bytes)
+      tab.type(css("input[type=file]"), "copy.json")
+      tab.click("Replace")
+    }
+    :undo => for control in ["Delete entry 49", "Undo"] { tab.click(control) }
+  }
+
+  tab.click("Cellar")
+  expect tab.texts(shown) == expected
+}
