@@ -92,7 +92,7 @@ These are **only tested:**
 - A claim may name several grapes, years or fields, which count together.
 - The bench's limit is the label's alone. It says beside that how much wine and room there is.
 - A verdict on the bench is always for the amount that its field shows. While the field has no amount, the bench shows only the limits and what to write, and nothing can be recorded. A 0 shows the wine as it is.
-- Names that differ only in accents or capitals are the same grape or field. Correcting those in one pressing corrects them everywhere. If a label or an opened file spells a name in several ways, they all take the spelling that was first pressed, or else first claimed.
+- Names that differ only in accents or capitals are the same grape or field. Correcting those in one pressing corrects them everywhere. If a label, a saved book or an opened file spells a name in several ways, they all take the spelling that was first pressed, or else first claimed.
 - A vessel or a label that an entry names can't be removed.
 - A map of more than 150 flows starts with its top-ups switched off. Mixtures always count them. Colors repeat after twelve names.
 - A saved book that can't be read is kept, and Book offers it as a download from then on.

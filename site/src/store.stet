@@ -1,5 +1,6 @@
 // The book that's saved in this browser, and what's worked out from it.
 import browser
+import json
 import storage
 import extra/undo
 import ./rules/book { Book }
@@ -15,10 +16,18 @@ var versions = undo.History<Book>.new(max_steps: 100)
 live saved = storage.slot(
   book_key,
   sample_book(),
+  from_text: read_saved,
   area: :unsent,
   shows_notice: false,
   on.outside_change: @versions.clear(),
 )
+
+// An earlier version may have saved a name in two spellings.
+fn read_saved(text: Str) -> Book? {
+  var read_book = try json.try_decode<Book>(text)
+  unify_spellings(edit read_book)
+  read_book
+}
 
 pub live book = @saved.value
 pub live history = History.of(@book)
