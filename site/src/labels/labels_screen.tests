@@ -71,3 +71,12 @@ test "a new label that spells a grape in two ways has one grape" {
   expect tab.texts(css("article:nth-of-type(4) .paper p"))
     == ["at least 85% Sémillon", "at least 85% Sémillon"]
 }
+
+test "a field's name that's pasted with a zero-width space is the same field" {
+  tab = open_tab("/labels")
+  steps.record(tab, "Pressing", [
+    ("Field", "El Espino\u{200b}"), ("Grape", "Carménère"), ("Harvest year", "2025"),
+    ("Into", "1"), ("Liters", "10"),
+  ])
+  expect tab.texts(css("article:nth-of-type(1) .eligible a")) == ["Tank 6", "Tank 1", "Barrel 3"]
+}
