@@ -78,7 +78,7 @@ These are **only tested:**
 - Where one lot ends and the next begins, the flows between stops, finding a stop by its address, and that no wine or bottling is listed twice. Every stop and every day is compared exactly with a plain model, on drawn books of six origins and five vessels.
 - That each screen asks for the right wine and day. One drawn book is read back from the page day by day. One of 2,361 entries is opened in the built page and compared with Python's fractions.
 - Following wine backward and forward. The liters on a map and under "Where it is now" are floats, shown to a tenth. Nothing is judged by them.
-- That names which differ only in accents or capitals get one spelling.
+- That names which differ only in accents, capitals or what can't be seen get one spelling.
 - Reading and writing the liters in a field, and that the bench's verdicts and a form's saved liters follow that field. These are tried with drawn amounts and steps, in English and in Chilean Spanish.
 - The forms, including the turn that they give an entry, the wording of limits and refusals, saving, the JSON of a file, undo, and all that's drawn.
 
@@ -92,7 +92,7 @@ These are **only tested:**
 - A claim may name several grapes, years or fields, which count together.
 - The bench's limit is the label's alone. It says beside that how much wine and room there is.
 - A verdict on the bench is always for the amount that its field shows. While the field has no amount, the bench shows only the limits and what to write, and nothing can be recorded. A 0 shows the wine as it is.
-- Names that differ only in accents or capitals are the same grape or field. Correcting those in one pressing corrects them everywhere. If a label, a saved book or an opened file spells a name in several ways, they all take the spelling that was first pressed, or else first claimed.
+- Names that differ only in accents, capitals, extra spaces or invisible characters are the same grape or field. Correcting those in one pressing corrects them everywhere. If a label, a saved book or an opened file spells a name in several ways, they all take the spelling that was first pressed, or else first claimed.
 - A vessel or a label that an entry names can't be removed.
 - A map of more than 150 flows starts with its top-ups switched off. Mixtures always count them. Colors repeat after twelve names.
 - A saved book that can't be read is kept, and Book offers it as a download from then on.

@@ -1,10 +1,16 @@
-// Names that differ only in accents or capitals are the same name.
+// Names that differ only in accents, capitals or what can't be seen are the same name.
 import text_search
+import unicode
 import ./book { Book }
 import ./mixture { known_names }
 import ./origin { Facet }
 
-pub fn is_same_name(a: Str, b: Str) -> Bool { text_search.fold(a) == text_search.fold(b) }
+fn key_of(name: Str) -> Text {
+  visible = unicode.split_where(name, unicode.is_default_ignorable).join("")
+  text_search.fold(unicode.words(visible).join(" "))
+}
+
+pub fn is_same_name(a: Str, b: Str) -> Bool { key_of(a) == key_of(b) }
 
 // "carmenere" has to count as "Carménère", or one grape would be split in two and fail its claim.
 pub fn known_spelling(name: Str, known: [Text]) -> Text {
@@ -16,7 +22,7 @@ pub fn unify_spellings(edit book: Book) {
   for facet in [Facet.grape, :field] {
     var first_spellings = Map<Text, Text>()
     for name in known_names(book, facet) {
-      first = first_spellings.get_or_insert(text_search.fold(name), name)
+      first = first_spellings.get_or_insert(key_of(name), name)
       if first == name { continue }
       book.rename(facet, name, first) catch _ { panic("renaming is proved to succeed") }
     }
