@@ -56,3 +56,11 @@ test "top-ups can be left off the map, along with where they came from" {
   tab.click("Follow top-ups")
   expect tab.texts(css(".map .name")) == ["El Espino 2025", "Tank 1", "Los Boldos 2025", "Barrel 2"]
 }
+
+test "the liters in a river can be found with only a keyboard" {
+  // Of the 225 L that Barrel 2 gave Tank 6, 1800/2220 were bottled. The diaries give only the 225.
+  tab = open_tab("/stops/bottles-40")
+  expect tab.count(css(`.river[data-tip="182.4 L from Barrel 2 to Tank 6"]`)) == 1
+  tab.press_in("List the flows", "enter")
+  expect tab.is_visible("182.4 L from Barrel 2 to Tank 6")
+}
