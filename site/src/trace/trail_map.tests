@@ -64,3 +64,17 @@ test "the liters in a river can be found with only a keyboard" {
   tab.press_in("List the flows", "enter")
   expect tab.is_visible("182.4 L from Barrel 2 to Tank 6")
 }
+
+test "on every screen, what a tooltip says is on a control or can be opened with a key" {
+  set_time_limit(120s)
+  tab = open_tab(
+    each("/", "/map", "/stops/lot-4", "/stops/harvest-2", "/bench", "/labels", "/book")
+  )
+  expect tab.count(css("[data-tip]:not(a[href], button, .river)")) == 0
+  tips = List.filled_by(tab.count(css(".river")), at => {
+    tab.attribute(css(".river:nth-of-type({at + 1})"), "data-tip") else panic("a river has a tip")
+  })
+
+  if not tips.is_empty() { tab.press_in("List the flows", "enter") }
+  expect tab.texts(css(".flows li")) == tips
+}
