@@ -13,7 +13,7 @@ It's written in Stet, whose pages are experimental. It has been tried only in Ch
 
 - **Record** enters a pressing, a transfer, a top-up, a loss or a bottling, on any date.
 - **Cellar** shows every vessel, now or on an earlier day. Pick a vessel or a bottling to see its mixture by grape, year and field, a map back to its vines and on to its bottles, and where each of its liters is now.
-- **Map** draws the whole book at once.
+- **Map** draws the whole book at once. Under any map, "List the flows" gives the liters in each river.
 - **Bench** says how much of each other wine can be added before a claim fails, or how much would mend one that fails already. Try an amount, and record it if you like it.
 - **Labels** is where you set the claims and their percentages.
 - **Book** lists the entries to correct or delete. It's kept only in this browser, so download a copy there.

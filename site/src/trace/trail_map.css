@@ -14,6 +14,8 @@ a { text-decoration: none }
 a:hover .frame { stroke: var(--input) }
 a[aria-current] .frame { stroke: var(--foreground) }
 
+.flows ul { columns: 26rem; column-gap: 2rem; font-size: 0.875rem }
+
 @media (width < 40rem) {
   .map { min-height: 24rem; padding-bottom: 0 }
 }

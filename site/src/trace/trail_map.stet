@@ -84,14 +84,27 @@ view Picture(trail: Trail) {
       }
     </svg>
   </Zoomable>
+
+  // A river's tooltip needs a pointer, and a stop for Tab at each river would bury the links.
+  <details class="flows">
+    <summary>"List the flows"</summary>
+    <ul>
+      for ribbon in @diagram.ribbons key "{ribbon.link.from}-{ribbon.link.to}" {
+        if describe(ribbon.link) is some(flow) { <li>{flow}</li> }
+      }
+    </ul>
+  </details>
+}
+
+fn describe(link: Link) -> Text? {
+  (from, to) = (try store.history.stops.get(link.from), try store.history.stops.get(link.to))
+  "{words.rough_liters(link.amount)} from {words.place(from.place)} to {words.place(to.place)}"
 }
 
 view River(ribbon: Ribbon) {
   from = store.history.stops.get(ribbon.link.from) else return
-  to = store.history.stops.get(ribbon.link.to) else return
-  route = "from {words.place(from.place)} to {words.place(to.place)}"
 
-  <g class="river" data-tip="{words.rough_liters(ribbon.link.amount)} {route}">
+  <g class="river" data-tip={describe(ribbon.link)}>
     for layer in layers(from.latest().blend) {
       <path class="tone-{layer.tone}" d={ribbon.stripe(layer.start, layer.start + layer.size)}/>
     }
