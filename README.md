@@ -51,6 +51,7 @@ The rules and their claims are in site/src/rules, which has no vars or views, an
 | The book refuses to add, correct or delete an entry only if some entry would then do one of those things, move wine into its own vessel, or top up an empty one. A refused change leaves the book as it was. | book.stet, levels.stet |
 | A saved entry is in the book once, at its turn in its day, and a deleted one is gone. The others keep their order. A file's entries are put in order by date, and each day's keep the order that they had. | book.stet |
 | Changing or removing a vessel or a label changes no entry. A vessel's new size is refused only if it has held more, and a removal only if an entry names that vessel or label. | book.stet |
+| No change gives two entries, vessels or labels the same id, which would keep the saved book from opening. | book.stet |
 | **Every liter is accounted for.** At the end of any day, what was pressed equals what's in vessels, plus what was bottled, plus what was lost, and each of those is what the entries add up to. | levels.stet, book.stet |
 | **Drawing wine off never changes the proportions left behind,** and what's drawn has those same proportions. | cellar.stet |
 | Pouring two wines together keeps exactly the liters of each grape, year and field, and the shares add up to 100%. | cellar.stet, blend.stet |

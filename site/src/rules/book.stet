@@ -27,6 +27,13 @@ pub type Book {
 
 pub fn Book.empty() -> Book { Book { vessels: [], entries: [], labels: [] } }
 
+// A saved book that repeats an id can't be opened again, so no change may make one.
+spec fn Book.has_distinct_ids(self) -> Bool {
+  @entries.all_distinct(entry => entry.id)
+    and @vessels.all_distinct(vessel => vessel.id)
+    and @labels.all_distinct(label => label.id)
+}
+
 spec fn is_earlier(a: Entry, b: Entry) -> Bool { a.date.day_number() < b.date.day_number() }
 
 // Whether these are the same entries, by date, and each day's are in the order that they had.
@@ -103,6 +110,7 @@ pub spec fn all_but(entries: [Entry], id: Int) -> [Entry] {
 // Adds an entry, or replaces the one that has its id. `turn` is how many of that day's other
 // entries come before it.
 pub fn Book.put_entry(edit self, entry: Entry, turn: Size) {
+  claim if (old self).has_distinct_ids() { @has_distinct_ids() }
   claim if fails { identical(self, old self) } else { @entries.has(entry) }
   claim every other in old @entries { other.id == entry.id or @entries.has(other) }
 
@@ -130,6 +138,7 @@ pub fn Book.put_entry(edit self, entry: Entry, turn: Size) {
 }
 
 pub fn Book.remove_entry(edit self, id: Int) {
+  claim if (old self).has_distinct_ids() { @has_distinct_ids() }
   claim if fails { identical(self, old self) }
   claim every other in old @entries { other.id == id or @entries.has(other) }
   claim succeeds == are_possible(all_but(old @entries, id), old @vessels)
@@ -144,6 +153,7 @@ pub fn Book.remove_entry(edit self, id: Int) {
 
 // Fails if the vessel would be too small for what it has held.
 pub fn Book.put_vessel(edit self, vessel: Vessel) {
+  claim if (old self).has_distinct_ids() { @has_distinct_ids() }
   claim if fails { identical(self, old self) } else { @vessel(vessel.id) == vessel }
   claim identical(@entries, old @entries) and identical(@labels, old @labels)
   claim every id: VesselId { id == vessel.id or @vessel(id) == (old self).vessel(id) }
@@ -163,6 +173,7 @@ pub fn Book.put_vessel(edit self, vessel: Vessel) {
 }
 
 pub fn Book.put_label(edit self, label: Label) {
+  claim if (old self).has_distinct_ids() { @has_distinct_ids() }
   claim @label(label.id) == label
   claim every id: Int { id == label.id or @label(id) == (old self).label(id) }
   claim identical(@entries, old @entries) and identical(@vessels, old @vessels)
@@ -178,6 +189,7 @@ pub fn Book.rename(edit self, facet: Facet, name: Str, new_name: Str) {
   require facet != :year
   spec change = Respelling { facet, name, new_name }
   claim succeeds and identical(@vessels, old @vessels)
+  claim if (old self).has_distinct_ids() { @has_distinct_ids() }
   claim change.turns_entries(old @entries, @entries) and change.turns_labels(old @labels, @labels)
 
   // Correcting a spelling changes no share and no verdict, in any vessel at any time.
@@ -222,6 +234,7 @@ pub fn Book.uses_label(self, id: Int) -> Bool {
 }
 
 pub fn Book.remove_vessel(edit self, id: VesselId) {
+  claim if (old self).has_distinct_ids() { @has_distinct_ids() }
   claim fails == any entry in old @entries { entry.source() == id or entry.destination() == id }
   claim if fails { identical(self, old self) } else { @vessel(id) is none }
   claim every other in old @vessels { other.id == id or @vessels.has(other) }
@@ -232,6 +245,7 @@ pub fn Book.remove_vessel(edit self, id: VesselId) {
 }
 
 pub fn Book.remove_label(edit self, id: Int) {
+  claim if (old self).has_distinct_ids() { @has_distinct_ids() }
   claim fails == any entry in old @entries {
     entry.work is :bottling(_, bottling) and bottling.label_id == id
   }
