@@ -9,6 +9,19 @@ It's written in Stet, whose pages are experimental. It has been tried only in Ch
     stet test --thorough --scripts     # needs Node 22.15 or later, Chromium and Python 3.10
     stet release                       # writes the site to site/dist
 
+## Open questions
+
+The spec doesn't settle these.
+
+- **Is ñ its own letter?** It counts as an accent, so "Dona Elvira" finds Doña Elvira, but a pressing from "La Pena" is recorded as La Peña if the book has that field. Two such blocks can't be told apart.
+- **Should a date in the future be refused, or asked about?** It's taken. So a slip such as 2207 becomes the cellar's "now", and the bench dates its transfers then too.
+- **Should "As much as possible" leave enough for later entries?** It goes by the levels at that time, so for a backdated entry it may offer an amount that's then refused.
+- **Should a half-filled form be kept?** Escape and a reload drop it without asking, and so does Back for a label or a vessel.
+- **Should a correction warn when it makes an earlier bottling fail?** The verdict changes, but only saving the bottling itself gives a warning.
+- **Should a replaced book be kept?** After "Start over" or "Open a copy", only Undo has the old one, until a reload or another tab's save.
+- **Should an opened file be held to the forms' rules?** Only its liters and ids are. One that's edited by hand may have a label with no claims, which every wine passes, or a bottling whose label is missing.
+- **How many years should one book hold?** Exact shares get longer with each blend. With 40 barrels topped up monthly from one another, a change takes about a quarter of a second after three vintages, and four seconds after ten.
+
 ## Using it
 
 - **Record** enters a pressing, a transfer, a top-up, a loss or a bottling, on any date.
@@ -43,7 +56,7 @@ Write yours the same way, to the milliliter at most. A point marks decimals in a
 
 ## The rules, and what's proved
 
-The rules and their claims are in site/src/rules, which has no vars or views, and in site/src/bench/trial.stet.
+The rules and their claims are in site/src/rules, which has no vars or views, and in site/src/bench/trial.stet and site/src/forms/entry_draft.stet.
 
 | What's proved | Where |
 |-|-|
@@ -57,6 +70,7 @@ The rules and their claims are in site/src/rules, which has no vars or views, an
 | Pouring two wines together keeps exactly the liters of each grape, year and field, and the shares add up to 100%. | cellar.stet, blend.stet |
 | The wine that's looked up for a vessel on any day has exactly the liters and the mixture that the entries up to that day give it. So do the wines that the bench and the labels' screen offer now, and none is left out. | history.stet |
 | Each bottling has its entry's date and liters, and exactly the mixture that its vessel held at that time. There are no bottles without an entry. | history.stet |
+| The form never saves a bottling under a label that isn't in the book. | entry_draft.stet |
 | A claim counts just the fruit whose grape, year or field is one of its names, letter for letter. | origin.stet |
 | A mixture by grape, year or field lists each name in the wine once, with its exact share, largest first. Those shares add up to 100%. | mixture.stet |
 | **Label claims are judged on unrounded shares.** | label.stet |
@@ -67,7 +81,7 @@ The rules and their claims are in site/src/rules, which has no vars or views, an
 
 "The mixture that the entries give" is defined in reckoning.stet, as weighted averages that are never run.
 
-**Where the proofs stop.** A proof covers the calls that return, and ends at the value that a screen is given. No claim says what a screen draws, or what a form asks the book to do.
+**Where the proofs stop.** A proof covers the calls that return, and ends at the value that a screen is given. No claim says what a screen draws. Apart from a bottling's label, none says what a form asks the book to do.
 
 These are **checked on every call,** and aren't proved:
 
@@ -76,11 +90,12 @@ These are **checked on every call,** and aren't proved:
 
 These are **only tested:**
 
-- Where one lot ends and the next begins, the flows between stops, finding a stop by its address, and that no wine or bottling is listed twice. Every stop and every day is compared exactly with a plain model, on drawn books of six origins and five vessels.
+- Where one lot ends and the next begins, the flows between stops, finding a stop by its address, the vessel's size that the bench is given, and that no wine or bottling is listed twice. Every stop and every day is compared exactly with a plain model, on drawn books of six origins and five vessels.
 - That each screen asks for the right wine and day. One drawn book is read back from the page day by day. One of 2,361 entries is opened in the built page and compared with Python's fractions.
 - Following wine backward and forward. The liters on a map and under "Where it is now" are floats, shown to a tenth. Nothing is judged by them.
 - That names which differ only in accents, capitals or what can't be seen get one spelling.
 - Reading and writing the liters in a field, and that the bench's verdicts and a form's saved liters follow that field. These are tried with drawn amounts and steps, in English and in Chilean Spanish.
+- That one tab doesn't undo another's work, by a form that was left open or by Undo, even when storage is full.
 - The forms, including the turn that they give an entry, the wording of limits and refusals, saving, the JSON of a file, undo, and all that's drawn.
 
 ## Other things that you'd notice

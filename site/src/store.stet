@@ -65,8 +65,8 @@ pub fn redo_change() {
   if @versions.redo(edit version) { restore(version) }
 }
 
-// The slot's `set` would write over another tab's work if this tab hadn't heard of it, as it doesn't
-// once a save has failed.
+// The slot's `set` would write over another tab's work if this tab hadn't heard of it, as it
+// doesn't once a save has failed.
 fn restore(version: Book) {
   shown = copy @book
   @saved.change((edit newest) => if newest == shown { newest = copy version })

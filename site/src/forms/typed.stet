@@ -10,7 +10,10 @@ pub fn needed<T: Owned>(take value: T?, message: Str) -> T { value else fail Mis
 // `opened` is none for a new one.
 pub fn check_unchanged<T: Equal>(opened: T?, now: T?, noun: Str) {
   if now == opened { return }
-  if now is none { fail Mistake { message: "Another tab has deleted this {noun}." } }
+  if now is none {
+    fail Mistake { message: "Another tab has deleted this {noun}." }
+  }
+
   fail Mistake { message: "Another tab has changed this {noun}. Cancel, and open it again." }
 }
 
