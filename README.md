@@ -20,7 +20,7 @@ The spec doesn't settle these.
 - **Should a correction warn when it makes an earlier bottling fail?** The verdict changes, but only saving the bottling itself gives a warning.
 - **Should a replaced book be kept?** After "Start over" or "Open a copy", only Undo has the old one, until a reload or another tab's save.
 - **Should an opened file be held to the forms' rules?** Only its liters and ids are. One that's edited by hand may have a label with no claims, which every wine passes, or a bottling whose label is missing.
-- **How many years should one book hold?** Exact shares get longer with each blend. With 40 barrels topped up monthly from one another, a change takes about a quarter of a second after three vintages, and four seconds after ten.
+- **How many years should one book hold?** Exact shares get longer with each blend. With 40 barrels topped up monthly from one another, a change takes about a quarter of a second after three vintages, and three or four seconds after ten.
 
 ## Using it
 
@@ -70,7 +70,7 @@ The rules and their claims are in site/src/rules, which has no vars or views, an
 | Pouring two wines together keeps exactly the liters of each grape, year and field, and the shares add up to 100%. | cellar.stet, blend.stet |
 | The wine that's looked up for a vessel on any day has exactly the liters and the mixture that the entries up to that day give it. So do the wines that the bench and the labels' screen offer now, and none is left out. | history.stet |
 | Each bottling has its entry's date and liters, and exactly the mixture that its vessel held at that time. There are no bottles without an entry. | history.stet |
-| The form never saves a bottling under a label that isn't in the book. | entry_draft.stet |
+| A bottling that the form makes has the label that was chosen, and that label is in the book. | entry_draft.stet |
 | A claim counts just the fruit whose grape, year or field is one of its names, letter for letter. | origin.stet |
 | A mixture by grape, year or field lists each name in the wine once, with its exact share, largest first. Those shares add up to 100%. | mixture.stet |
 | **Label claims are judged on unrounded shares.** | label.stet |
@@ -114,7 +114,7 @@ These are **only tested:**
 - A saved book that can't be read is kept, and Book offers it as a download from then on.
 - If the browser can't save a change, the page says so, and has the browser ask before it's closed. That tab then keeps to its own copy if another tab saves, so download it there.
 - Undo goes back 100 changes, and forgets them at a reload or when another tab saves. If two tabs save within a few milliseconds, one change may be lost.
-- A form is refused if another tab has changed or deleted its entry, vessel or label since it was opened.
+- A form can't be saved if another tab has changed or deleted its entry, vessel or label since it was opened.
 
 ## Stet's parts
 
