@@ -1,6 +1,6 @@
 // Names that differ by n and ñ are different names, in every form.
 import test_tabs { BrowserTab, css, open_tab }
-import ./steps { fill }
+import ./steps { fill, problem }
 
 with test_tabs
 
@@ -36,4 +36,56 @@ test "La Peña and La Pena are two fields, and a claim counts only the one that 
 
   press_into_barrel_7(tab, "LA PEÑA", "Syrah", "100")
   expect mixture(tab) == ["Syrah 100%", "La Peña 80%", "La Pena 20%"]
+}
+
+test "correcting n to ñ, or back, changes only that pressing" {
+  tab = open_tab("/book")
+  tab.type("Search", "elvira")
+  for (typed, saved) in [("Dona Elvira", "Dona Elvira"), ("don\u{303}a elvira", "Doña Elvira")] {
+    tab.click("Correct entry 27")
+    fill(tab, [("Field", typed)])
+    tab.click("Save")
+    expect tab.texts(css("tbody a")).filter(name => name.contains("Elvira"))
+      == ["{saved} País 2026", "Doña Elvira Carignan 2025"]
+  }
+}
+
+test "two vessels may differ by just an ñ, however that's written" {
+  tab = open_tab("/")
+  for name in ["La Cuña", "La Cuna", "LA CUN\u{303}A"] {
+    tab.click("Add a vessel")
+    fill(tab, [("Name", name)])
+    tab.click("Save")
+  }
+
+  expect problem(tab) == "Another vessel has that name."
+  expect tab.texts(css(".barrel strong"))[8..] == ["La Cuña", "La Cuna"]
+}
+
+test "a claim gets the name that's typed in full, whichever key ends it" {
+  set_time_limit(120s)
+  key = each("enter", "tab")
+  tab = open_tab("/labels")
+  press_into_barrel_7(tab, "La Pena", "Syrah", "100")
+  press_into_barrel_7(tab, "La Peña", "Syrah", "100")
+  names: List<Text> = ["La Peña", "La Pena", "Doña Elvira", "Dona Elvira"]
+  for name in names {
+    tab.click("Add a label")
+    fill(tab, [("Name", name), ("Subject of claim 1", "field"), ("Names for claim 1", name)])
+    tab.press_in("Names for claim 1", key)
+    tab.click("Save")
+    expect tab.texts(css(".paper p")).last() == "at least 85% {name}"
+  }
+}
+
+test "a search without the ñ still offers the name that has it" {
+  tab = open_tab("/labels")
+  tab.click("Add a label")
+  fill(tab, [("Subject of claim 1", "field"), ("Names for claim 1", "Dona")])
+  expect tab.texts(css("[role=option]")) == ["Doña Elvira"]
+  tab.reload()
+  tab.click("Record")
+  tab.click("Pressing")
+  fill(tab, [("Field", "Dona")])
+  expect tab.texts(css("[role=option]")) == ["Doña Elvira"]
 }

@@ -1,3 +1,4 @@
+import random
 import unicode
 import ./entry { Work }
 import ./helpers { book_of, syrah, tank }
@@ -45,4 +46,30 @@ test "names that look alike are one name, and those that don't are two" {
   for (first, second) in [("Cuartel 1 2", "Cuartel 12"), ("Cuartel 1-2", "Cuartel 12")] {
     expect fields_of(first, second) == [first, second]
   }
+}
+
+// Each row is one letter, in every way that it's written here.
+const alphabet: List<List<Text>> = [
+  ["a", "A", "á", "ã", "Ã", "a\u{303}", "a\u{200b}"],
+  ["n", "N", "ń", "ň", "n\u{301}", "\u{200b}n"],
+  ["ñ", "Ñ", "n\u{303}", "N\u{303}", "n\u{200b}\u{303}", "ñ\u{301}", "n\u{323}\u{303}"],
+]
+
+fn any_spelling(letters: [Int], edit rng: random.Rng) -> Text {
+  var name = ""
+  for letter in letters { name.add(alphabet[letter][rng.below(alphabet[letter].size)]) }
+  name
+}
+
+test "two names are one just when they have the same letters, of which ñ is one" (seed: u32) {
+  var rng = random.new(seed)
+  letters = List.filled_by(1 + rng.below(5), _ => rng.below(alphabet.size))
+  var others = copy letters
+  others[rng.below(others.size)] = rng.below(alphabet.size)
+  (first, second) = (any_spelling(letters, edit rng), any_spelling(others, edit rng))
+
+  expected: List<Text> = if letters == others { [first] } else { [first, second] }
+  expect fields_of(first, second) == expected
+  expect is_same_name(first, second) == (letters == others)
+  expect known_spelling(second, [first]) == expected.last()
 }
