@@ -13,7 +13,6 @@ It's written in Stet, whose pages are experimental. It has been tried only in Ch
 
 The spec doesn't settle these.
 
-- **Is ñ its own letter?** It counts as an accent, so "Dona Elvira" finds Doña Elvira, but a pressing from "La Pena" is recorded as La Peña if the book has that field. Two such blocks can't be told apart.
 - **Should a date in the future be refused, or asked about?** It's taken. So a slip such as 2207 becomes the cellar's "now", and the bench dates its transfers then too.
 - **Should "As much as possible" leave enough for later entries?** It goes by the levels at that time, so for a backdated entry it may offer an amount that's then refused.
 - **Should a half-filled form be kept?** Escape and a reload drop it without asking, and so does Back for a label or a vessel.
@@ -93,7 +92,7 @@ These are **only tested:**
 - Where one lot ends and the next begins, the flows between stops, finding a stop by its address, the vessel's size that the bench is given, and that no wine or bottling is listed twice. Every stop and every day is compared exactly with a plain model, on drawn books of six origins and five vessels.
 - That each screen asks for the right wine and day. One drawn book is read back from the page day by day. One of 2,361 entries is opened in the built page and compared with Python's fractions.
 - Following wine backward and forward. The liters on a map and under "Where it is now" are floats, shown to a tenth. Nothing is judged by them.
-- That names which differ only in accents, capitals or what can't be seen get one spelling.
+- That names which differ only in accents, capitals or what can't be seen get one spelling, and that those which differ by n and ñ stay apart.
 - Reading and writing the liters in a field, and that the bench's verdicts and a form's saved liters follow that field. These are tried with drawn amounts and steps, in English and in Chilean Spanish.
 - That one tab doesn't undo another's work, by a form that was left open or by Undo, even when storage is full.
 - The forms, including the turn that they give an entry, the wording of limits and refusals, saving, the JSON of a file, undo, and all that's drawn.
@@ -109,6 +108,7 @@ These are **only tested:**
 - The bench's limit is the label's alone. It says beside that how much wine and room there is.
 - A verdict on the bench is always for the amount that its field shows. While the field has no amount, the bench shows only the limits and what to write, and nothing can be recorded. A 0 shows the wine as it is.
 - Names that differ only in accents, capitals, extra spaces or invisible characters are the same grape or field. Correcting those in one pressing corrects them everywhere. If a label, a saved book or an opened file spells a name in several ways, they all take the spelling that was first pressed, or else first claimed.
+- **ñ is its own letter,** in the names of fields, grapes and vessels, whether it's written ñ, Ñ or as an n and a combining tilde. So La Peña and La Pena are two fields, and correcting one to the other changes only that pressing. A search for "Dona" still offers Doña Elvira.
 - A vessel or a label that an entry names can't be removed.
 - A map of more than 150 flows starts with its top-ups switched off. Mixtures always count them. Colors repeat after twelve names.
 - A saved book that can't be read is kept, and Book offers it as a download from then on.

@@ -107,10 +107,19 @@ pub view LabelForm(saved: Label?, on.close) {
 
 fn options(names: [Text]) -> List<Option> { names.map(name => Option { value: name, label: name }) }
 
+// A search for La Pena finds La Peña too, and Enter picks whichever is first. So a name that's typed
+// in full goes ahead of its twin.
+fn names_to_offer(known: [Text], search: Str) -> List<Text> {
+  found = known.filter(name => text_search.contains(name, search))
+  typed_name = known_spelling(tidy_name(search) else return found, known)
+  has_twin =
+    found.any(name => name != typed_name and text_search.fold(name) == text_search.fold(typed_name))
+  if has_twin { [typed_name] + found.filter(name => name != typed_name) } else { found }
+}
+
 view ClaimFields(title: Str, edit draft: ClaimDraft, can_remove: Bool, on.remove) {
   var search = ""
-  live offered =
-    known_names(store.book, @draft.facet).filter(name => text_search.contains(name, @search))
+  live offered = names_to_offer(known_names(store.book, @draft.facet), @search)
 
   <div class="claim">
     <span class="input">

@@ -1,13 +1,27 @@
-// Names that differ only in accents, capitals or what can't be seen are the same name.
+// Names that differ only in accents, capitals or what can't be seen are the same name. In Spanish,
+// ñ is a letter of its own, and not an n with an accent.
 import text_search
 import unicode
 import ./book { Book }
 import ./mixture { known_names }
 import ./origin { Facet }
 
+const tilde = "\u{303}"
+
 fn key_of(name: Str) -> Text {
   visible = unicode.split_where(name, unicode.is_default_ignorable).join("")
-  text_search.fold(unicode.words(visible).join(" "))
+  spelled = unicode.words(visible).join(" ").replace("Ñ", "ñ").replace("ñ", "n{tilde}")
+
+  // Folding drops every accent, so a tilde is put back where it follows an n.
+  var key = "", is_after_n = false
+  for piece in spelled.split_text(tilde) {
+    if is_after_n { key.add(tilde) }
+    folded = text_search.fold(piece)
+    key.add(folded)
+    is_after_n = folded.ends_with("n")
+  }
+
+  key
 }
 
 pub fn is_same_name(a: Str, b: Str) -> Bool { key_of(a) == key_of(b) }
