@@ -1,6 +1,8 @@
 // Steps and questions that the page tests share.
+import json
 import random
 import test_tabs { BrowserTab, css }
+import ./rules/book { Book }
 import ./rules/units { Liters }
 
 // The sample's liters: pressed, in vessels, bottled and lost.
@@ -16,6 +18,10 @@ pub fn open_in(language: Str, address: Str) -> BrowserTab {
 pub fn balance(tab: BrowserTab) -> List<Text> { tab.texts(css(".balance dd")) }
 
 pub fn problem(tab: BrowserTab) -> Text { tab.texts(css("form [role=alert]")).join(" ") }
+
+pub fn stored_book(tab: BrowserTab) -> Book? {
+  json.try_decode<Book>(try tab.stored(:unsent, "cellar-book"))
+}
 
 // A vessel is chosen by its id. In the sample, Tank 1 is 1, Barrel 1 is 11 and the keg is 31.
 pub fn fill(tab: BrowserTab, fields: [(Str, Str)]) {

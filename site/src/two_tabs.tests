@@ -6,7 +6,7 @@ import ./rules/book { Book }
 import ./rules/entry { Entry, Vessel }
 import ./rules/label { Label }
 import ./sample { sample_book }
-import ./steps { balance, fill, problem }
+import ./steps { balance, fill, problem, stored_book }
 
 with test_tabs
 
@@ -22,10 +22,6 @@ test "a note that's added in one tab doesn't undo the liters that another has co
   expect second.texts(css(".bottlings .verdict")) == ["Holds", "Holds", "Holds"]
   expect problem(first) == "Another tab has changed this entry. Cancel, and open it again."
   expect first.value("Note") == "Checked"
-}
-
-fn stored_book(tab: BrowserTab) -> Book? {
-  json.try_decode<Book>(try tab.stored(:unsent, "cellar-book"))
 }
 
 // Barrel 4 is the tenth vessel, and House red is the third label.
