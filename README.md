@@ -16,7 +16,6 @@ The spec doesn't settle these.
 - **Should a date in the future be refused, or asked about?** It's taken. So a slip such as 2207 becomes the cellar's "now", and the bench dates its transfers then too.
 - **Should "As much as possible" leave enough for later entries?** It goes by the levels at that time, so for a backdated entry it may offer an amount that's then refused.
 - **Should a half-filled form be kept?** Escape and a reload drop it without asking, and so does Back for a label or a vessel.
-- **Should a correction warn when it makes an earlier bottling fail?** The verdict changes, but only saving the bottling itself gives a warning.
 - **Should a replaced book be kept?** After "Start over" or "Open a copy", only Undo has the old one, until a reload or another tab's save.
 - **Should an opened file be held to the forms' rules?** Only its liters and ids are. One that's edited by hand may have a label with no claims, which every wine passes, or a bottling whose label is missing.
 - **How many years should one book hold?** Exact shares get longer with each blend. With 40 barrels topped up monthly from one another, a change takes about a quarter of a second after three vintages, and three or four seconds after ten.
@@ -50,6 +49,7 @@ Write yours the same way, to the milliliter at most. A point marks decimals in a
 
 - Each of a label's claims is judged by itself. "85% Carménère" and "85% from 2025" needn't be the same 85%. The sample's percentages are examples, and not a statement of any law.
 - Changing a label judges its earlier bottlings afresh.
+- **When recording, correcting or deleting an entry, or changing a label, turns a bottling from Holds to Fails, the page warns at once,** naming each such bottling and its label. The change is still saved, and Undo takes it back. A bottling that failed already is named only when it's the entry that's saved. Undo, Redo and replacing the book give no warning.
 - A loss takes wine as it's mixed, even if it's evaporation or lees.
 - A field is a vineyard block.
 
@@ -73,6 +73,7 @@ The rules and their claims are in site/src/rules, which has no vars or views, an
 | A claim counts just the fruit whose grape, year or field is one of its names, letter for letter. | origin.stet |
 | A mixture by grape, year or field lists each name in the wine once, with its exact share, largest first. Those shares add up to 100%. | mixture.stet |
 | **Label claims are judged on unrounded shares.** | label.stet |
+| Given the bottlings before and after a change, those picked for a warning are just the ones that fail now, and either held before or are the entry that was saved. | judgment.stet |
 | A share that's rounded for showing is on the same side of every minimum as the exact one. | share.stet |
 | Renaming a grape or a field changes only that name. Unless the book has the new name already, it changes no share and no verdict, in any vessel at any time. | book.stet, respelling.stet |
 | An amount is within the bench's limits, for a label or for one claim, just when the wine that the bench mixes would pass. That's to the milliliter, for amounts up to 100 million liters. | trial.stet, allowance.stet |
@@ -94,6 +95,7 @@ These are **only tested:**
 - Following wine backward and forward. The liters on a map and under "Where it is now" are floats, shown to a tenth. Nothing is judged by them.
 - That names which differ only in accents, capitals or what can't be seen get one spelling, and that those which differ by n and ñ stay apart.
 - Reading and writing the liters in a field, and that the bench's verdicts and a form's saved liters follow that field. These are tried with drawn amounts and steps, in English and in Chilean Spanish.
+- That every change reaches the warning with the right books, and that the warning is shown. Changes of each kind are drawn at random, and compared with the stored book's verdicts.
 - That one tab doesn't undo another's work, by a form that was left open or by Undo, even when storage is full.
 - The forms, including the turn that they give an entry, the wording of limits and refusals, saving, the JSON of a file, undo, and all that's drawn.
 

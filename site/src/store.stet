@@ -3,8 +3,10 @@ import browser
 import json
 import storage
 import extra/undo
+import widgets/toasts
 import ./rules/book { Book }
 import ./rules/history { History }
+import ./rules/judgment { Judgment, judgments_of, to_warn_of }
 import ./rules/spelling { unify_spellings }
 import ./sample { sample_book }
 
@@ -43,8 +45,28 @@ task ask_before_closing {
   window.on_beforeunload(event => event.prevent_default())
 }
 
-// Every change goes through here. One that fails saves nothing.
-pub fn change<E>(make_change: pure fn(edit Book) fails E) fails E {
+// Every change to a part of the book goes through here, so none can spoil a bottling unnoticed. One
+// that fails saves nothing. `own_id` is the entry that it saves, if there is one.
+pub fn change<E>(make_change: pure fn(edit Book) fails E, own_id: Int? = none) fails E {
+  (shown, shown_judgments) = (copy @book, judgments_of(@book, @history))
+  before = save(make_change)
+
+  // A history is slow to work out, so that's only done again if another tab had got ahead.
+  was = if before == shown { shown_judgments } else { judgments_of(before, History.of(before)) }
+  warn(to_warn_of(was, judgments_of(@book, @history), own_id))
+}
+
+// The book records what was done, so a change isn't refused for a label.
+fn warn(failing: [Judgment]) {
+  if failing.is_empty() { return }
+  sentences = failing.map(it => "{it.bottling} fails its label, {it.label}.")
+  toasts.show(sentences.join(" "), kind: :warning, duration: 15s)
+}
+
+pub fn replace_book(replacement: Book) { _ = save((edit book) => book = copy replacement) }
+
+// Returns the book as it was.
+fn save<E>(make_change: pure fn(edit Book) fails E) -> Book fails E {
   before = @saved.change(newest => {
     was = copy newest
     make_change(edit newest)
@@ -53,6 +75,7 @@ pub fn change<E>(make_change: pure fn(edit Book) fails E) fails E {
   })
 
   if before != @book { @versions.record(before) }
+  before
 }
 
 pub fn undo_change() {

@@ -4,6 +4,7 @@ import random
 import test_tabs { BrowserTab, css, open_tab, wait }
 import ./rules/book { Book }
 import ./rules/history { History }
+import ./rules/units { Percent }
 import ./sample { sample_book }
 import ./steps { fill, stored_book }
 
@@ -39,6 +40,118 @@ test "a forgotten transfer that spoils a bottling is saved, with a warning, and 
   expect vintage(tab) == ["2025 94.59%", "Holds"]
 }
 
+test "a transfer that leaves 85.02% gives no warning, and deleting an entry after it does" {
+  tab = open_tab("/stops/bottles-40")
+  record_forgotten_transfer(tab, "250")
+  expect vintage(tab) == ["2025 85.02%", "Holds"] and warnings(tab) == []
+  tab.click("Book")
+  tab.click("Delete entry 33")
+  expect warnings(tab) == [gran_reserva]
+  tab.back()
+  expect vintage(tab) == ["2025 83.51%", "Fails"]
+}
+
+test "a corrected pressing names each bottling that it spoils, with its label" {
+  tab = open_tab("/book")
+  tab.click("Next page")
+  tab.click("Correct entry 2")
+  fill(tab, [("Field", "El Bajo"), ("Harvest year", "2024")])
+  tab.click("Save")
+  expect warnings(tab) == ["Tinto del Patio 2025 fails its label, House red. {gran_reserva}"]
+  tab.visit("/stops/bottles-24")
+  expect vintage(tab) == ["2025 60%", "Fails"]
+  tab.visit("/stops/bottles-40")
+  expect tab.is_visible("99.48% of the wine, and needs 100%")
+}
+
+fn raise_vintage_claim(tab: BrowserTab, percent: Str) {
+  tab.click("Edit Estate Carménère")
+  fill(tab, [("Percent for claim 2", percent)])
+  tab.click("Save")
+}
+
+test "raising a claim warns when its bottling begins to fail, and not again" {
+  tab = open_tab("/labels")
+  raise_vintage_claim(tab, "95")
+  expect warnings(tab) == [gran_reserva]
+  wait(20s)
+  raise_vintage_claim(tab, "96")
+  expect warnings(tab) == []
+}
+
+test "saving a bottling that fails warns once, whether or not it held before" {
+  (number, field, expected) = each(
+    (40, ("Label", "3"), "Gran Reserva 2025 fails its label, House red."),
+    (44, ("Note", "Checked"), "Cerro Alto 2025 fails its label, Single-field Cabernet."),
+    (44, ("Note", ""), "Cerro Alto 2025 fails its label, Single-field Cabernet."),
+  )
+  tab = open_tab("/book")
+  tab.click("Correct entry {number}")
+  fill(tab, [field])
+  tab.click("Save")
+  expect warnings(tab) == [expected]
+}
+
+test "a new bottling that fails is named along with a later one that it spoils" {
+  // With less in Tank 6, the 2026 wine that comes next makes up more of it.
+  tab = open_tab("/")
+  record_forgotten_transfer(tab, "250")
+  steps.record(tab, "Bottling", [
+    ("Date", "2026-06-20"),
+    ("From", "6"),
+    ("Name of the bottling", "Muestra"),
+    ("Label", "3"),
+    ("Bottles", "100"),
+  ])
+  expect warnings(tab) == ["Muestra fails its label, House red. {gran_reserva}"]
+}
+
+test "Undo, Redo and replacing the book give no warning, though a bottling then fails" {
+  tab = open_tab("/labels")
+  tab.click("Edit Single-field Cabernet")
+  fill(tab, [("Percent for claim 2", "80")])
+  tab.click("Save")
+  tab.click("Undo")
+  expect tab.texts(css(".verdict")) == ["Holds", "Fails", "Holds"] and warnings(tab) == []
+  tab.click("Redo")
+
+  raise_vintage_claim(tab, "95")
+  wait(20s)
+  for control in ["Undo", "Redo"] { tab.click(control) }
+  expect tab.texts(css(".verdict")) == ["Fails", "Holds", "Holds"] and warnings(tab) == []
+
+  for control in ["Book", "Start over", "With the sample estate", "Replace", "Labels"] {
+    tab.click(control)
+  }
+
+  expect tab.texts(css(".verdict")) == ["Holds", "Fails", "Holds"] and warnings(tab) == []
+}
+
+test "a change is compared with the book that another tab has just saved" {
+  // The other tab either mends Cerro Alto, which the change then spoils, or spoils Gran Reserva.
+  (at, minimum, expected) = each(
+    (1, Percent(84.99), "Cerro Alto 2025 fails its label, Single-field Cabernet."),
+    (0, Percent(95), ""),
+  )
+  var book = sample_book(), label = copy sample_book().labels[at]
+  label.claims[1].minimum = minimum
+  book.put_label(label)
+
+  tab = open_tab("/book")
+  tab.click("Correct entry 43")
+  fill(tab, [("Liters", "270")])
+  tab.store(:unsent, "cellar-book", json.encode(book), is_heard: false)
+  tab.click("Save")
+  expect not tab.is_visible("Save") and warnings(tab).join(" ") == expected
+}
+
+test "a change that the browser has no room for still warns" {
+  tab = open_tab("/")
+  tab.set_storage_full(true)
+  record_forgotten_transfer(tab, "280")
+  expect warnings(tab) == [gran_reserva]
+}
+
 // Each bottling's warning, and whether its label holds.
 fn verdicts_in(book: Book) -> Map<Text, Bool> {
   var verdicts = Map<Text, Bool>()
@@ -72,7 +185,7 @@ type Change = record | correct | delete | relabel
 
 // Many of these are refused, and many leave every verdict as it was.
 fn try_change(tab: BrowserTab, change: Change, book: Book, edit rng: random.Rng) {
-  var entries = book.entries.filter(entry => entry.work is not :bottling(_, _))
+  entries = book.entries.filter(entry => entry.work is not :bottling(_, _))
   entry = entries[rng.below(entries.size)]
   number = 1 + (book.entries.find(entry) else panic("it's one of them"))
   match change {
@@ -87,6 +200,7 @@ fn try_change(tab: BrowserTab, change: Change, book: Book, edit rng: random.Rng)
       tab.type("Search", "{entry.date}")
       tab.click("Correct entry {number}")
       fill(tab, [("Liters", "{entry.liters - 1}")])
+      if entry.work is :pressing(_, _) { fill(tab, [("Grape", "Merlot")]) }
       tab.click("Save")
     }
     :delete => {
@@ -124,5 +238,6 @@ test "any change warns of just the bottlings that it turns from Holds to Fails, 
     wait(20s)
   }
 
+  // Otherwise these steps would show little.
   expect spoiled_count >= 3
 }

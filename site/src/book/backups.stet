@@ -18,7 +18,7 @@ pub action replace_book(replacement: Book, question: Text) {
   detail = "It takes the place of this book and its {entry_count(store.book)}."
     + " You can undo that until you leave the page."
   if await dialog.confirm(question, detail: detail, accept: "Replace", is_destructive: true) {
-    store.change((edit book) => book = copy replacement)
+    store.replace_book(replacement)
   }
 }
 

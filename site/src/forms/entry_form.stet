@@ -3,7 +3,7 @@ import locale
 import text_search
 import widgets/combobox
 import widgets/toasts
-import ../rules/entry { BottleSize, Entry, VesselId }
+import ../rules/entry { BottleSize, VesselId }
 import ../rules/levels { Levels, Refusal }
 import ../rules/mixture { known_names }
 import ../rules/origin { Facet }
@@ -85,23 +85,11 @@ view EntryForm(start: EntryDraft) {
 }
 
 fn record(draft: EntryDraft) {
-  store.change((edit book) => draft.save_in(edit book))
+  store.change((edit book) => draft.save_in(edit book), own_id: draft.id)
   entry = store.book.entry(draft.id) else panic("it has just been saved")
   @opened = none
   if not store.has_save_failed {
     toasts.show("Saved the {words.job(store.book, entry)}.", kind: :success)
-  }
-
-  warn_if_mislabeled(entry)
-}
-
-// The book records what was done, so a bottling isn't refused for its label.
-fn warn_if_mislabeled(entry: Entry) {
-  :bottling(_, bottling) = entry.work else return
-  label = store.book.label(bottling.label_id) else return
-  bottles = store.history.flows.last_where(flow => flow.entry.id == entry.id)?.to else return
-  if not label.holds_for(store.history.stops[bottles].latest().blend) {
-    toasts.show("{bottling.name} fails its label, {label.name}.", kind: :warning, duration: 15s)
   }
 }
 

@@ -38,6 +38,8 @@ pub data Stop { key id: Text, place: Place, steps: List<Step> = [], has_moved_on
 
 pub type History { pub readonly stops: List<Stop> = [], pub readonly flows: List<Flow> = [] }
 
+pub fn bottles_id(entry_id: Int) -> Text { "bottles-{entry_id}" }
+
 pub fn Stop.latest(self) -> Step { @steps.last() else panic("a stop begins with a flow") }
 
 pub fn Stop.held(self) -> Liters { @steps.last()?.held else 0 }
@@ -140,7 +142,7 @@ fn History.add_entry(edit self, entry: Entry, edit cellar: Cellar, book: Book) {
   match entry.work {
     :loss(_) => @add_flow(entry, from, none, wine, wine)
     :bottling(_, bottling) => {
-      to = @add_stop("bottles-{entry.id}", :bottles(bottling))
+      to = @add_stop(bottles_id(entry.id), :bottles(bottling))
       @add_flow(entry, from, to, wine, wine)
     }
     :pressing(_, into) | :transfer(_, into) | :top_up(_, into) => {
