@@ -63,6 +63,14 @@ dialog.editor { width: min(38rem, 100%); text-align: start }
 dialog.editor .segmented button { min-width: 0; padding-inline: 0.3rem }
 dialog.editor footer .danger { margin-inline-end: auto }
 
+/* A warning has a line for each bottling, and there may be many. */
+.toast[data-kind="warning"] {
+  align-items: start;
+  max-height: 60vh;
+  overflow-y: auto;
+  white-space: pre-line;
+}
+
 /* A row of fields in a form. */
 .fields { display: flex; flex-wrap: wrap; align-items: end; gap: 0.75rem }
 .fields > label { flex: 1 1 9rem; align-self: start; min-width: 0 }

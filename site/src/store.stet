@@ -60,7 +60,7 @@ pub fn change<E>(make_change: pure fn(edit Book) fails E, own_id: Int? = none) f
 fn warn(failing: [Judgment]) {
   if failing.is_empty() { return }
   sentences = failing.map(it => "{it.bottling} fails its label, {it.label}.")
-  toasts.show(sentences.join(" "), kind: :warning, duration: 15s)
+  toasts.show(sentences.join("\n"), kind: :warning, duration: 15s)
 }
 
 pub fn replace_book(replacement: Book) { _ = save((edit book) => book = copy replacement) }

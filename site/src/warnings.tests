@@ -3,6 +3,7 @@ import json
 import random
 import test_tabs { BrowserTab, css, open_tab, wait }
 import ./rules/book { Book }
+import ./rules/entry { Bottling, Entry, Work }
 import ./rules/history { History }
 import ./rules/units { Percent }
 import ./sample { sample_book }
@@ -150,6 +151,24 @@ test "a change that the browser has no room for still warns" {
   tab.set_storage_full(true)
   record_forgotten_transfer(tab, "280")
   expect warnings(tab) == [gran_reserva]
+}
+
+test "a warning of forty bottlings fits a phone" {
+  set_time_limit(120s)
+  var book = sample_book()
+  for id in 100..140 {
+    work = Work.bottling(6, Bottling { name: "Partida {id}", size: :standard, label_id: 1 })
+    book.put_entry(Entry { ..sample_book().entries[48], id, liters: 1.5, work }, 0)
+  }
+
+  tab = open_tab("/labels")
+  tab.store(:unsent, "cellar-book", json.encode(book))
+  tab.resize(390, 800)
+  raise_vintage_claim(tab, "95")
+  wait(1s)
+  expect every id in 100..140 { warnings(tab)[0].contains("Partida {id} fails") }
+  box = tab.bounding_box(css(".toast"))
+  expect box.y >= 0.0 and box.y + box.height <= 800.0
 }
 
 // Each bottling's warning, and whether its label holds.
