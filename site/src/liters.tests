@@ -1,5 +1,12 @@
 // Where a comma marks decimals, the page writes liters as a field there would take them.
-import test_tabs { css }
+import json
+import test_tabs { BrowserTab, css }
+import unicode
+import ./forms/figure { Figure, Notation }
+import ./rules/book { Book }
+import ./rules/entry { Entry, Vessel }
+import ./rules/units { Liters }
+import ./sample { sample_book }
 import ./steps { balance, fill, open_in }
 
 with test_tabs
@@ -31,4 +38,86 @@ test "in English, they have one" {
   tab = open_in("en-US", "/")
   expect balance(tab)[0] == "10,720 L"
   expect tab.texts(css(".bottlings small"))[1] == "2,400 bottles of 750 mL · 92.72% Carménère"
+}
+
+// The sample, with three decimals in some of its entries, levels and capacities.
+fn awkward_book() -> Book {
+  var book = sample_book()
+  last = sample_book().entries[48]
+  book.put_entry(Entry { ..last, id: 50, work: :transfer(2, 6), liters: 12.345 }, 3)
+  book.put_vessel(Vessel { ..sample_book().vessels[4], capacity: 999.999 })
+  book
+}
+
+// Every figure on the screen, whatever it counts, with those in lists, tips and a slider's label.
+fn figures(tab: BrowserTab) -> List<Text> {
+  var texts: List<Text> = [tab.screen()] + tab.texts(css("option, svg text"))
+  for (selector, name) in [
+    (".amount [type=range]", "aria-valuetext"),
+    ("dialog [inputmode=decimal]", "placeholder"),
+    (".river:nth-of-type(1)", "data-tip"),
+  ] {
+    if tab.count(css(selector)) == 1 { texts.push(tab.attribute(css(selector), name) else "") }
+  }
+
+  unicode
+    .split_where(texts.join(" "), char => char is not '0'..='9' | ',' | '.')
+    .map(run => Text(unicode.trim_where(run, char => char is ',' | '.')))
+    .filter(figure => not figure.is_empty())
+}
+
+// A step with no text is a click.
+const tours: List<(Text, List<(Text, Text)>)> = [
+  ("/", [("Tank 5", ""), ("Edit vessel", ""), ("Capacity in liters", "1.1250"), ("Save", "")]),
+  (
+    "/",
+    [
+      ("Add a vessel", ""), ("Kind", "tank"), ("Name", "Vat"), ("Capacity in liters", "0"),
+      ("Save", ""),
+    ],
+  ),
+  ("/?day=2026-06-09", [("Tank 6", ""), ("List the flows", "")]),
+  ("/stops/bottles-40", [("List the flows", "")]),
+  ("/stops/harvest-4", []),
+  ("/map", [("List the flows", "")]),
+  (
+    "/labels",
+    [("Record", ""), ("From", "6"), ("Into", "5"), ("As much as possible", ""), ("Save", "")],
+  ),
+  ("/labels", [("Record", ""), ("From", "2"), ("Into", "5"), ("Liters", "1000"), ("Save", "")]),
+  ("/bench", [("Amount to try", "33"), ("Record this transfer", ""), ("Save", "")]),
+  ("/bench", [("Liters to try", "1500"), ("Liters to try", "100000001"), ("Wine to add to", "14")]),
+  (
+    "/book",
+    [("Delete entry 29", ""), ("Delete entry 50", ""), ("Undo", ""), ("Correct entry 50", "")],
+  ),
+]
+
+test "on every screen, a figure that's typed as it's shown is the number that English shows" {
+  set_time_limit(240s)
+  (language, notation) = each(("es-CL", Notation.chilean), ("fr-FR", Notation.french))
+  (address, steps) = each(tours)
+  tabs = ["en-US", language].map(tag => {
+    tab = test_tabs.open_blank_tab(browser: tag)
+    tab.set_language(tag)
+    tab.visit(address)
+    tab.store(:unsent, "cellar-book", json.encode(awkward_book()))
+    tab
+  })
+
+  for at in 0..=steps.size {
+    meant = figures(tabs[0]).map(figure => Liters.read(figure.replace(",", "")))
+    shown = figures(tabs[1])
+    expect shown.size == meant.size
+    for nth, figure in shown {
+      // The one figure that's too large for a field is one that the test typed.
+      if figure == "100000001" { continue }
+      expect (figure, Figure.typed(figure, notation).amount()?.units) == (figure, meant[nth]?.units)
+    }
+
+    (target, text) = steps.get(at) else break
+    for tab in tabs {
+      if text.is_empty() { tab.click(target) } else { fill(tab, [(target, text)]) }
+    }
+  }
 }
