@@ -31,7 +31,9 @@ The spec doesn't settle these.
 
 ## Writing liters
 
-In a field, the page writes liters with no needless zeros and no thousands mark: 225, 266.5, 1500. A figure that it filled in, and that you leave alone, is saved exactly. So saving a form without touching its liters never changes them.
+**In a browser whose language marks decimals with a comma, the page writes liters everywhere as a field there would take them.** They have no thousands mark, a point for decimals, and a fourth decimal of 0 only where three could be two numbers. In Chile that's 2050, 426.5, 2003.946 and 46.0540. Counts of bottles have no thousands mark there either. Other browsers show 2,050 L and 46.054 L.
+
+In a field, the page writes liters in that plain way in every browser: 225, 266.5, 1500. A figure that it filled in, and that you leave alone, is saved exactly. So saving a form without touching its liters never changes them.
 
 Write yours the same way, to the milliliter at most. A point marks decimals in any browser, and so does a comma if the browser's language uses one, as Chilean Spanish does.
 
@@ -95,6 +97,7 @@ These are **only tested:**
 - Following wine backward and forward. The liters on a map and under "Where it is now" are floats, shown to a tenth. Nothing is judged by them.
 - That names which differ only in accents, capitals or what can't be seen get one spelling, and that those which differ by n and ñ stay apart.
 - Reading and writing the liters in a field, and that the bench's verdicts and a form's saved liters follow that field. These are tried with drawn amounts and steps, in English and in Chilean Spanish.
+- That liters can be typed as they're shown. Each screen is compared with an English one, in Chilean Spanish and in French. A total of over 100 million liters is more than a field takes.
 - That every change reaches the warning with the right books, and that the warning is shown. Changes of each kind are drawn at random, and compared with the stored book's verdicts.
 - That one tab doesn't undo another's work, by a form that was left open or by Undo, even when storage is full.
 - The forms, including the turn that they give an entry, the wording of limits and refusals, saving, the JSON of a file, undo, and all that's drawn.

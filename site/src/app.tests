@@ -43,18 +43,24 @@ test "in Chile, a comma marks decimals, and 1.500 isn't taken for a liter and a 
   expect balance(tab)[3] == "382.5 L"
 }
 
-// Reads a figure that the page filled in, which has to be as short as it can be.
-fn filled_in(tab: BrowserTab, field: Str) -> Liters? {
+// Reads a figure that the page filled in, which has to be as short as a field would take it.
+fn filled_in(tab: BrowserTab, language: Str, field: Str) -> Liters? {
   figure = tab.value(field)
   (whole, decimals) = figure.cut('.')
   expect whole.parse_digits(10).map(number => "{number}") == whole
-  if decimals is some(digits) { expect not digits.is_empty() and not digits.ends_with("0") }
-  Liters.read(figure)
+  liters = try Liters.read(figure)
+  if language == "es-CL" and 1 <= liters < 1000 and liters.units % 10 != 0 {
+    expect figure == "{liters}0"
+  } else if decimals is some(digits) {
+    expect not digits.is_empty() and not digits.ends_with("0")
+  }
+
+  liters
 }
 
-fn expect_kept(tab: BrowserTab, field: Str, liters: Liters) {
+fn expect_kept(tab: BrowserTab, language: Str, field: Str, liters: Liters) {
   book = tab.stored(:unsent, "cellar-book")
-  expect book is not none and filled_in(tab, field) == liters
+  expect book is not none and filled_in(tab, language, field) == liters
   tab.click("Save")
   expect not tab.is_visible("Save") and tab.stored(:unsent, "cellar-book") == book
 }
@@ -70,17 +76,17 @@ test "each form writes any liters plainly, and saves them exactly if they're lef
     fill(tab, [("Name", "Vat"), ("Capacity in liters", "{liters}0")])
     tab.click("Save")
     tab.click("Vat")
-    expect_kept(tab, "Capacity in liters", liters)
+    expect_kept(tab, language, "Capacity in liters", liters)
 
     steps.record(tab, "Pressing", [("Field", "El Bajo"), ("Grape", "Syrah")])
     fill(tab, [("Into", tab.texts(css("option")).last() else panic("there's no vessel"))])
     tab.click("As much as possible")
-    expect filled_in(tab, "Liters") == liters
+    expect filled_in(tab, language, "Liters") == liters
     tab.click("Save")
 
     tab.click("Book")
     tab.click("Correct entry 50")
-    expect_kept(tab, "Liters", liters)
+    expect_kept(tab, language, "Liters", liters)
     for control in ["Undo", "Undo", "Cellar"] { tab.click(control) }
   }
 }
@@ -90,13 +96,14 @@ test "the bench writes what it offers plainly, for each wine and all along its s
   tab = open_in("es-CL", "/bench")
   for wine in tab.texts(css(".candidate strong")).reversed() {
     tab.click(css(".candidate strong", text: wine))
-    expect filled_in(tab, "Liters to try") is not none and tab.count(css(".verdict")) == 3
+    expect filled_in(tab, "es-CL", "Liters to try") is not none and tab.count(css(".verdict")) == 3
   }
 
   // For Tank 2, the slider reaches twice the limit of 46.054 L.
   for percent in 0..=100 {
     tab.type("Amount to try", "{percent}")
-    expect filled_in(tab, "Liters to try") == Liters.units((92_108 * percent).ceil_div(100))
+    expect filled_in(tab, "es-CL", "Liters to try")
+      == Liters.units((92_108 * percent).ceil_div(100))
   }
 }
 

@@ -34,7 +34,14 @@ test "in Chile, liters and bottles have no thousands mark" {
   expect tab.is_visible("1216.2 L from Tank 1 to Tank 6")
 }
 
-test "in English, they have one" {
+test "a browser that has a decimal comma gets plain figures, whatever its language" {
+  (language, limit) = each(("de-DE", "46.0540"), ("fr-FR", "46.054"), ("en-ZA", "46.054"))
+  tab = open_in(language, "/bench")
+  expect tab.texts(css(".answer h2, .supplies"))
+    == ["Up to {limit} L", "Tank 2 holds 2050 L, and Tank 6 has room for 2092 L."]
+}
+
+test "in English, liters and bottles keep their thousands mark" {
   tab = open_in("en-US", "/")
   expect balance(tab)[0] == "10,720 L"
   expect tab.texts(css(".bottlings small"))[1] == "2,400 bottles of 750 mL · 92.72% Carménère"
@@ -47,6 +54,14 @@ fn awkward_book() -> Book {
   book.put_entry(Entry { ..last, id: 50, work: :transfer(2, 6), liters: 12.345 }, 3)
   book.put_vessel(Vessel { ..sample_book().vessels[4], capacity: 999.999 })
   book
+}
+
+test "in Chile, the book's search finds a volume as it's shown" {
+  tab = open_in("es-CL", "/book")
+  tab.store(:unsent, "cellar-book", json.encode(awkward_book()))
+  tab.type("Search", "12.3450")
+  expect tab.texts(css("tbody tr"))
+    == ["50 Nov 17, 2026 Transfer Tank 2 Tank 6 12.3450 L Evaporation"]
 }
 
 // Every figure on the screen, whatever it counts, with those in lists, tips and a slider's label.

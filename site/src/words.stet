@@ -1,5 +1,7 @@
 // How figures and records are put into words.
 import locale
+import ./forms/figure { Notation }
+import ./language
 import ./rules/blend { Blend }
 import ./rules/book { Book }
 import ./rules/entry { BottleSize, Entry, VesselId }
@@ -10,7 +12,14 @@ import ./rules/origin { Facet, Fruit, Origin }
 import ./rules/share { Share }
 import ./rules/units { Liters }
 
-pub fn liters(amount: Liters) -> Text { "{locale.number(amount)} L" }
+// Where a comma marks decimals, English figures would read a thousand times wrong.
+pub fn figure_in(notation: Notation, amount: Liters) -> Text {
+  if notation.has_decimal_comma { notation.write(amount) } else { locale.number(amount) }
+}
+
+pub fn liters_in(notation: Notation, amount: Liters) -> Text { "{figure_in(notation, amount)} L" }
+
+pub fn liters(amount: Liters) -> Text { liters_in(language.notation, amount) }
 
 pub fn percent(share: Share) -> Text {
   shown = share.percent()
@@ -47,8 +56,9 @@ pub fn job(book: Book, entry: Entry) -> Text {
 
 // For liters that were followed through blends, and so aren't round figures.
 pub fn rough_liters(amount: F64) -> Text {
-  if 0.0 < amount < 0.05 { return "<{locale.number(0.1)} L" }
-  "{locale.number(amount, max_decimals: 1)} L"
+  if 0.0 < amount < 0.05 { return "<{liters(0.1)}" }
+  tenths = (amount * 10.0).round().to_int() else panic("a book's liters are finite")
+  liters(Liters.units(tenths * 100))
 }
 
 pub fn place(of: Place) -> Text {
@@ -61,7 +71,8 @@ pub fn place(of: Place) -> Text {
 
 pub fn bottles(size: BottleSize, amount: Liters) -> Text {
   count = size.count_in(amount)
-  "{locale.number(count)} {if count == 1 { "bottle" } else { "bottles" }} of {size.title}"
+  shown = if language.notation.has_decimal_comma { "{count}" } else { locale.number(count) }
+  "{shown} {if count == 1 { "bottle" } else { "bottles" }} of {size.title}"
 }
 
 pub fn fruit(of: Fruit) -> Text { of.names.join(" + ") }

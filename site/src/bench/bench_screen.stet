@@ -1,4 +1,5 @@
 // How much of each other wine could go into one, before its label fails.
+import ../language
 import ../layout { Layout }
 import ../rules/entry { VesselId }
 import ../rules/label { nearest }
@@ -74,7 +75,7 @@ pub view BenchScreen(
 view Candidate(trial: Trial, is_chosen: Bool, on.choose) {
   <button class="plain candidate" aria-pressed={is_chosen} on.click={on.choose()}>
     <strong>{trial.other.vessel.name}</strong>
-    <span class="limit">{describe(trial.allowed())}</span>
+    <span class="limit">{describe(trial.allowed(), language.notation)}</span>
     <small>
       "{words.main_portion(trial.other.blend, :grape)} · "
       {words.main_portion(trial.other.blend, :year)}
@@ -86,9 +87,9 @@ view Answer(trial: Trial) {
   <section class="panel answer">
     <hgroup role="status">
       <p>"{trial.other.vessel.name} into {trial.base.vessel.name}, as {trial.label.name}"</p>
-      <h2>{describe(trial.allowed())}</h2>
+      <h2>{describe(trial.allowed(), language.notation)}</h2>
       <p class="reason">{trial.reason()}</p>
-      <p class="supplies">{trial.supplies()}</p>
+      <p class="supplies">{trial.supplies(language.notation)}</p>
     </hgroup>
     // The amount to try starts afresh whenever the question or its answer changes.
     <Tasting

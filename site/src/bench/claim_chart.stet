@@ -1,5 +1,6 @@
 // A claim's share, drawn against the liters that are added.
 import locale
+import ../language
 import ../parts/verdicts { Verdict }
 import ../rules/label { Claim }
 import ../rules/units { Level, to_float }
@@ -48,7 +49,8 @@ pub view ClaimChart(trial: Trial, stated: Claim, span: Level, outcome: Outcome?)
 
   <figure>
     <figcaption>
-      <strong>{words.fruit(stated.fruit)}</strong><small>{describe(@allowed)}</small>
+      <strong>{words.fruit(stated.fruit)}</strong>
+      <small>{describe(@allowed, language.notation)}</small>
     </figcaption>
     <svg viewBox="0 0 {width} {height + 16.0}" aria-hidden="true">
       <rect class="fails" width={width} height={height}/>

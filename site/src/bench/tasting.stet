@@ -1,17 +1,18 @@
 // Tries an amount, and shows what each claim and the mixture would be.
-import locale
 import ../forms/entry_draft { EntryDraft }
 import ../forms/entry_form
 import ../forms/figure { Figure }
 import ../forms/liters_field { LitersField }
+import ../language
 import ../parts/mixture_bar { Mixture }
 import ../rules/units { Liters }
 import ../store
+import ../words
 import ./claim_chart { ClaimChart }
 import ./trial { Trial }
 
 pub view Tasting(trial: Trial) {
-  var figure = Figure.of(trial.suggestion())
+  var figure = Figure.of(trial.suggestion(), language.notation)
   live amount = @figure.amount()
   live outcome = @amount.map(added => trial.outcome(added))
   live span = max(trial.span(), @amount else 0)
@@ -23,7 +24,13 @@ pub view Tasting(trial: Trial) {
     draft = entry_form.new_draft(:transfer)
     date = [draft.date, store.book.entries.last()?.date].filter_map(day => day).max()
     (from, into) = (trial.other.vessel.id, trial.base.vessel.id)
-    entry_form.open(EntryDraft { ..draft, date, from, into, liters: Figure.of(added) })
+    liters = Figure.of(added, language.notation)
+    entry_form.open(EntryDraft { ..draft, date, from, into, liters })
+  }
+
+  fn slide_to(percent: Int) {
+    liters = Liters.units((trial.span().units * percent).ceil_div(100))
+    @figure = Figure.of(liters, language.notation)
   }
 
   <div class="amount">
@@ -33,11 +40,13 @@ pub view Tasting(trial: Trial) {
     <input
       type="range"
       aria-label="Amount to try"
-      aria-valuetext={@amount.map(added => "{locale.number(added)} liters") else "No amount"}
+      aria-valuetext={
+        @amount.map(added => "{words.figure_in(language.notation, added)} liters") else "No amount"
+      }
       min="0"
       max="100"
       value={(@amount else 0).units * 100 / @span.units}
-      on.input={@figure = Figure.of(Liters.units((trial.span().units * value).ceil_div(100)))}
+      on.input={slide_to(value)}
     />
     <button disabled={not @can_pour} on.click={record()}>"Record this transfer"</button>
   </div>

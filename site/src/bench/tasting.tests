@@ -11,18 +11,19 @@ fn claims(tab: BrowserTab) -> Text { tab.texts(css(".share, .verdict")).join(" "
 
 fn advice(tab: BrowserTab) -> Text { tab.texts(css(".answer [role=alert]")).join(" ") }
 
-fn expect_only_limits(tab: BrowserTab) {
+fn expect_only_limits(tab: BrowserTab, language: Str) {
+  limit = if language == "es-CL" { "Up to 46.0540 L" } else { "Up to 46.054 L" }
   expect claims(tab) == ""
   expect tab.count(css(".mixture, .answer h3, figure circle")) == 0
   expect advice(tab).contains("Write ") and tab.is_disabled("Record this transfer")
   expect tab.texts(css(".answer h2, figcaption small"))
-    == ["Up to 46.054 L", "Any amount", "Up to 46.054 L", "Any amount"]
+    == [limit, "Any amount", limit, "Any amount"]
 }
 
 test "in Chile, 56.054 gets no verdict, and 56,5 fails" {
   tab = open_in("es-CL", "/bench")
   fill(tab, [("Liters to try", "56.054")])
-  expect_only_limits(tab)
+  expect_only_limits(tab, "es-CL")
   fill(tab, [("Liters to try", "56,5")])
   expect advice(tab) == "" and claims(tab) == "93.61% Holds 83.08% Fails 100% Holds"
 }
@@ -31,7 +32,7 @@ test "in English, what isn't an amount gets no verdict, and 1500 fails" {
   tab = open_in("en-US", "/bench")
   for text in ["1,500", "-3", "abc", ""] {
     fill(tab, [("Liters to try", text)])
-    expect_only_limits(tab)
+    expect_only_limits(tab, "en-US")
     fill(tab, [("Liters to try", "1500")])
     expect advice(tab) == "" and claims(tab) == "98.44% Holds 20.22% Fails 100% Holds"
   }
@@ -79,7 +80,7 @@ test "a verdict is always for the amount that the field shows" {
     take_any_step(tab, edit rng)
     shown = tab.value("Liters to try")
     if not_amounts.has(shown) {
-      expect_only_limits(tab)
+      expect_only_limits(tab, language)
     } else {
       expect_verdict_for(tab, Liters.read(shown) else panic("no step writes {shown}"))
     }
@@ -96,20 +97,20 @@ test "the bench and its slider write no needless zeros" {
   expect tab.value("Liters to try") == "0"
 }
 
-test "in Chile, the 46.054 that the bench offers is recorded exactly" {
+test "in Chile, the 46.0540 that the bench offers is recorded exactly" {
   tab = open_in("es-CL", "/bench")
   tab.click("Record this transfer")
-  expect tab.value("Liters") == "46.054"
+  expect tab.value("Liters") == "46.0540"
   tab.click("Save")
   expect claims(tab) == "93.46% Holds 85% Holds 100% Holds"
   tab.click("Cellar")
   levels = tab.texts(css(".tank .level"))
-  expect (levels[1], levels[5]) == ("2,003.946 L", "454.054 L")
+  expect (levels[1], levels[5]) == ("2003.946 L", "454.0540 L")
 }
 
-test "in Chile, a typed 46.054 is refused, though the bench offered the same figure" {
+test "in Chile, a typed 46.054 is refused, though the bench offered that amount" {
   tab = open_in("es-CL", "/bench")
   fill(tab, [("Liters to try", "46"), ("Liters to try", "46.054")])
-  expect_only_limits(tab)
+  expect_only_limits(tab, "es-CL")
   expect advice(tab) == "46.054 could be two numbers. Write 46054 or 46.0540."
 }

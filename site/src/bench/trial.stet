@@ -1,4 +1,5 @@
 // A blend that's being thought about: one wine poured into another, with a label to keep.
+import ../forms/figure { Notation }
 import ../rules/allowance { Allowance, forecast_comes_true, would_hold }
 import ../rules/blend { Blend, keeps_fruit, mix }
 import ../rules/history { Wine }
@@ -89,13 +90,14 @@ pub fn Trial.span(self) -> Level {
   }
 }
 
-pub fn describe(allowed: Allowance) -> Text {
+pub fn describe(allowed: Allowance, notation: Notation) -> Text {
   :between(least, most) = allowed else return "No amount works"
+  (lower, upper) = (words.liters_in(notation, least), words.liters_in(notation, most))
   match (least > 0, most < max_volume) {
     (false, false) => "Any amount"
-    (false, true) => if most == 0 { "Not a drop" } else { "Up to {words.liters(most)}" }
-    (true, false) => "At least {words.liters(least)}"
-    (true, true) => "From {words.liters(least)} to {words.liters(most)}"
+    (false, true) => if most == 0 { "Not a drop" } else { "Up to {upper}" }
+    (true, false) => "At least {lower}"
+    (true, true) => "From {lower} to {upper}"
   }
 }
 
@@ -121,9 +123,10 @@ pub fn Trial.reason(self) -> Text {
   }
 }
 
-pub fn Trial.supplies(self) -> Text {
-  room = if @room() == 0 { "is full" } else { "has room for {words.liters(@room())}" }
-  "{@other.vessel.name} holds {words.liters(@other.held)}, and {@base.vessel.name} {room}."
+pub fn Trial.supplies(self, notation: Notation) -> Text {
+  room = if @room() == 0 { "is full" } else { "has room for {words.liters_in(notation, @room())}" }
+  held = words.liters_in(notation, @other.held)
+  "{@other.vessel.name} holds {held}, and {@base.vessel.name} {room}."
 }
 
 fn claim_names(claims: [Claim]) -> Text {

@@ -12,17 +12,18 @@ test "a label of two grapes has a least and a most, and the tank's room limits w
     Claim { fruit: Fruit { facet: :grape, names: ["País"] }, minimum: 20 },
   ]
   trial = Trial { base: wines[0], other: wines[1], label: Label { id: 1, name: "Both", claims } }
-  expect describe(trial.allowed()) == "From 225 L to 600 L"
+  expect describe(trial.allowed(), :english) == "From 225 L to 600 L"
   expect trial.reason().starts_with("Tank falls short on País")
   expect trial.reason().ends_with("the blend falls short on Syrah.")
   expect trial.suggestion() == 100
 }
 
 test describe {
-  :between(0, max_volume)       => "Any amount"
-  :between(0, 0)                => "Not a drop"
-  :between(0, 0.001)            => "Up to 0.001 L"
-  :between(333.334, max_volume) => "At least 333.334 L"
-  :between(0.001, 99_999_999)   => "From 0.001 L to 99,999,999 L"
-  :no_amount                    => "No amount works"
+  :between(0, max_volume), :english       => "Any amount"
+  :between(0, 0), :english                => "Not a drop"
+  :between(0, 0.001), :english            => "Up to 0.001 L"
+  :between(333.334, max_volume), :english => "At least 333.334 L"
+  :between(0.001, 99_999_999), :english   => "From 0.001 L to 99,999,999 L"
+  :between(1.125, 2050), :chilean         => "From 1.1250 L to 2050 L"
+  :no_amount, :english                    => "No amount works"
 }

@@ -7,6 +7,7 @@ import extra/data_table { DataTable, column }
 import widgets/toasts
 import ../forms/entry_draft { EntryDraft, Kind }
 import ../forms/entry_form
+import ../language
 import ../layout { Layout }
 import ../rules/entry { Entry }
 import ../rules/history { History }
@@ -26,6 +27,7 @@ data Row {
   to: Text,
   to_stop: Text,
   liters: Liters,
+  figure: Text,
   note: Text,
 }
 
@@ -46,6 +48,7 @@ fn rows_of(history: History) -> List<Row> {
       to: to.map(stop => words.place(stop.place)) else "",
       to_stop: to?.id else "",
       liters: flow.liters,
+      figure: words.figure_in(language.notation, flow.liters),
       note: flow.entry.note,
     })
   }
@@ -61,7 +64,7 @@ pub view BookScreen() at "/book" in Layout {
     column("kind", "Work", filter: true),
     column("from", "From", cell_class: "wrap"),
     column("to", "To", cell_class: "wrap"),
-    column("liters", "Volume"),
+    column("liters", "Volume", also_shows: ["figure"]),
     column("note", "Notes", cell_class: "wrap"),
     data_table.actions_column("Changes", width: 96),
   ]
@@ -98,7 +101,7 @@ view RowButtons(id: Int, number: Int) {
     <button
       class="ghost icon small"
       aria-label="Correct entry {number}"
-      on.click={entry_form.open(EntryDraft.of(entry))}
+      on.click={entry_form.open(EntryDraft.of(entry, language.notation))}
     >
       <Icon name={icons.pencil}/>
     </button>

@@ -7,7 +7,7 @@ import ../rules/mixture { known_names }
 import ../rules/origin { Facet, Origin }
 import ../rules/spelling { is_same_name, known_spelling }
 import ../rules/units { Volume, max_volume }
-import ./figure { Figure }
+import ./figure { Figure, Notation }
 import ./typed { Mistake, check_unchanged, needed, tidy_name }
 
 pub table Kind | title: Str | draws: Bool | pours: Bool {
@@ -50,7 +50,7 @@ pub data EntryDraft {
   label_id: Int? = none,
 }
 
-pub fn EntryDraft.of(entry: Entry) -> EntryDraft {
+pub fn EntryDraft.of(entry: Entry, notation: Notation) -> EntryDraft {
   draft = EntryDraft {
     id: entry.id,
     original: entry,
@@ -58,7 +58,7 @@ pub fn EntryDraft.of(entry: Entry) -> EntryDraft {
     date: entry.date,
     from: entry.source(),
     into: entry.destination(),
-    liters: Figure.of(entry.liters),
+    liters: Figure.of(entry.liters, notation),
     note: entry.note,
   }
 

@@ -3,7 +3,7 @@ import ../sample { sample_book }
 
 test "an entry that's opened and saved again is unchanged, and keeps its place" {
   var book = sample_book()
-  for entry in sample_book().entries { EntryDraft.of(entry).save_in(edit book) }
+  for entry in sample_book().entries { EntryDraft.of(entry, :english).save_in(edit book) }
 
   expect book == sample_book()
 }
@@ -15,7 +15,7 @@ test "a grape or a field takes the spelling that the book already has" {
     kind: :pressing,
     date: april(9),
     into: tank,
-    liters: Figure.of(5),
+    liters: Figure.of(5, :english),
     grape: "pais",
     field: " la  vega ",
   }
@@ -29,9 +29,9 @@ test "a grape or a field takes the spelling that the book already has" {
 
 test "correcting a grape's accents corrects every pressing and label, but another name doesn't" {
   var book = sample_book()
-  EntryDraft { ..EntryDraft.of(book.entries[3]), grape: "Carmenere" }.save_in(edit book)
+  EntryDraft { ..EntryDraft.of(book.entries[3], :english), grape: "Carmenere" }.save_in(edit book)
   expect known_names(book, :grape)[3..] == ["Carmenere", "País"]
-  EntryDraft { ..EntryDraft.of(book.entries[3]), grape: "Merlot" }.save_in(edit book)
+  EntryDraft { ..EntryDraft.of(book.entries[3], :english), grape: "Merlot" }.save_in(edit book)
   expect known_names(book, :grape)[3..] == ["Merlot", "Carmenere", "País"]
 }
 

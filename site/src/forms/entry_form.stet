@@ -3,6 +3,7 @@ import locale
 import text_search
 import widgets/combobox
 import widgets/toasts
+import ../language
 import ../rules/entry { BottleSize, VesselId }
 import ../rules/levels { Levels, Refusal }
 import ../rules/mixture { known_names }
@@ -155,7 +156,8 @@ view VesselField(title: Str, levels: Levels?, edit id: VesselId?) {
         <option value="{vessel.id}">
           {vessel.name}
           if levels is some(then) {
-            " ({locale.number(then.of(vessel.id))} of {words.liters(vessel.capacity)})"
+            held = words.figure_in(language.notation, then.of(vessel.id))
+            " ({held} of {words.liters(vessel.capacity)})"
           }
         </option>
       }
@@ -187,7 +189,7 @@ view AmountFields(levels: Levels?, edit draft: EntryDraft) {
     if @draft.kind == :bottling {
       @draft.bottles = @draft.size.count_in(liters)
     } else {
-      @draft.liters = Figure.of(liters)
+      @draft.liters = Figure.of(liters, language.notation)
     }
   }
 

@@ -123,7 +123,7 @@ test "in Chile, a transfer of 225 liters shows as 225, and its last digit can be
   tab.click("Save")
   tab.click("Cellar")
   expect tab.texts(css(".barrel .level"))[4] == "213 L"
-  expect tab.texts(css(".tank .level"))[1] == "2,055 L"
+  expect tab.texts(css(".tank .level"))[1] == "2055 L"
 }
 
 test "a correction shows its liters with no needless zeros and no thousands mark" {

@@ -1,6 +1,6 @@
 // Liters as they're written in a field, by the page or by a person.
 import unicode
-import ../rules/units { Level, Liters, Volume }
+import ../rules/units { Level, Liters, Volume, max_volume }
 import ./typed { Mistake, needed }
 
 // How a browser's language writes numbers: 1,234.5 in English, 1.234,5 in Chile and 1 234,5 in
@@ -11,10 +11,19 @@ pub table Notation | has_decimal_comma: Bool | thousands_marks: Str {
   french           | true                    | ","
 }
 
-type Reading = number(Liters) | unread(advice: Text)
+// Liters as a field would take them. In Chile, 46.054 could be two numbers, so it's 46.0540.
+pub fn Notation.write(self, liters: Liters) -> Text {
+  text = plainly(liters)
+  if could_be_two(text, self) { "{text}0" } else { text }
+}
 
-// What a field shows, with what it means. The text alone doesn't say, since in Chile 46.054 is
-// exact if the page wrote it, and could be two numbers if a person did.
+fn Notation.most_liters(self) -> Text {
+  if @has_decimal_comma { @write(max_volume) } else { "100,000,000" }
+}
+
+type Reading = number(Liters, Notation) | unread(advice: Text)
+
+// What a field shows, with what it means.
 pub type Figure { pub readonly text: Text, reading: Reading }
 
 const usual_advice =
@@ -22,10 +31,10 @@ const usual_advice =
 
 pub fn Figure.blank() -> Figure { Figure { text: "", reading: :unread(usual_advice) } }
 
-pub fn Figure.of(liters: Level) -> Figure {
+pub fn Figure.of(liters: Level, notation: Notation) -> Figure {
   claim result.amount() == liters
 
-  Figure { text: plainly(liters), reading: :number(liters) }
+  Figure { text: notation.write(liters), reading: :number(liters, notation) }
 }
 
 pub fn Figure.typed(text: Str, notation: Notation) -> Figure {
@@ -35,14 +44,17 @@ pub fn Figure.typed(text: Str, notation: Notation) -> Figure {
 pub fn Figure.is_blank(self) -> Bool { unicode.trim(@text).is_empty() }
 
 pub fn Figure.amount(self) -> Level? {
-  :number(liters) = @reading else return none
+  :number(liters, _) = @reading else return none
   Level.of(liters)
 }
 
 // What to write instead, if it isn't an amount.
 pub fn Figure.advice(self) -> Text? {
-  if @reading is :unread(advice) { return advice }
-  if @amount() is none { "Write from 0 to 100,000,000 liters." } else { none }
+  match @reading {
+    :unread(advice) => advice
+    :number(_, notation) if @amount() is none => "Write from 0 to {notation.most_liters()} liters."
+    else => none
+  }
 }
 
 // The liters for a form to save. Fails with a Mistake if there are none.
@@ -51,7 +63,8 @@ pub fn Figure.volume(self) -> Volume {
   claim if succeeds { @amount() == result }
 
   match @reading {
-    :number(liters) => needed(Volume.of(liters), "Enter from 0.001 to 100,000,000 liters.")
+    :number(liters, notation) =>
+      needed(Volume.of(liters), "Enter from 0.001 to {notation.most_liters()} liters.")
     :unread(message) => fail Mistake { message }
   }
 }
@@ -66,7 +79,7 @@ fn plainly(liters: Liters) -> Text {
 fn reading_of(text: Str, notation: Notation) -> Reading {
   if could_be_two(text, notation) { return :unread(both_ways(text, notation)) }
   plain = if notation.has_decimal_comma { text.replace(",", ".") } else { ungrouped(text) }
-  if Liters.read(plain) is some(liters) { :number(liters) } else { :unread(usual_advice) }
+  if Liters.read(plain) is some(liters) { :number(liters, notation) } else { :unread(usual_advice) }
 }
 
 // Whether its only mark could stand before either thousands or decimals, as in 1,500.
@@ -92,8 +105,7 @@ fn ungrouped(text: Str) -> Text {
 
 fn both_ways(text: Str, notation: Notation) -> Text {
   smaller = Liters.read(text.replace(",", ".")) else panic("it has digits and one mark")
-  fourth_decimal = if could_be_two(plainly(smaller), notation) { "0" } else { "" }
-  ways = "{plainly(smaller * 1000)} or {plainly(smaller)}{fourth_decimal}"
+  ways = "{notation.write(smaller * 1000)} or {notation.write(smaller)}"
   "{text} could be two numbers. Write {ways}."
 }
 

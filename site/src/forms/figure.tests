@@ -32,13 +32,27 @@ test "what's typed is read by the browser's language" {
   expect Notation.all.map(notation => read_as(text, notation)) == [english, chilean, french]
 }
 
-test "the page's own figure, typed back, is never another amount" (
-  liters: Level,
-  notation: Notation,
-) {
-  text = Figure.of(liters).text
+test "the page's own figure, typed back, is the same amount" (liters: Level, notation: Notation) {
+  text = Figure.of(liters, notation).text
+  expect read_as(text, notation) == "{liters.units} mL"
+
+  // It ends in a needless 0 only where it would otherwise be refused.
   is_two = notation == :chilean and 1 <= liters < 1000 and liters.units % 10 != 0
-  expect read_as(text, notation) == if is_two { "two" } else { "{liters.units} mL" }
+  expect text == if is_two { "{liters}0" } else { plainly(liters) }
+  expect read_as(plainly(liters), notation) == if is_two { "two" } else { "{liters.units} mL" }
+}
+
+test Notation.write {
+  :chilean, 2050     => "2050"
+  :chilean, 426.5    => "426.5"
+  :chilean, 2003.946 => "2003.946"
+  :chilean, 46.054   => "46.0540"
+  :chilean, 0.999    => "0.999"
+  :chilean, 1.001    => "1.0010"
+  :chilean, 999.999  => "999.9990"
+  :chilean, 1000.001 => "1000.001"
+  :french, 46.054    => "46.054"
+  :english, 46.054   => "46.054"
 }
 
 type FourToSixDigits = Int where 1000 <= it <= 999_999

@@ -107,8 +107,8 @@ pub view LabelForm(saved: Label?, on.close) {
 
 fn options(names: [Text]) -> List<Option> { names.map(name => Option { value: name, label: name }) }
 
-// A search for La Pena finds La Peña too, and Enter picks whichever is first. So a name that's typed
-// in full goes ahead of its twin.
+// A search for La Pena finds La Peña too, and Enter picks whichever is first. So a name that's
+// typed in full goes ahead of its twin.
 fn names_to_offer(known: [Text], search: Str) -> List<Text> {
   found = known.filter(name => text_search.contains(name, search))
   typed_name = known_spelling(tidy_name(search) else return found, known)

@@ -1,4 +1,5 @@
 // The form that adds a vessel, or changes one.
+import ../language
 import ../rules/entry { Vessel, VesselKind }
 import ../rules/levels { Refusal }
 import ../rules/spelling { is_same_name }
@@ -15,7 +16,8 @@ pub view VesselForm(saved: Vessel?, on.close) {
   var id = saved?.id else store.new_id()
   var name: Text = saved?.name else ""
   var kind = saved?.kind else VesselKind.barrel
-  var capacity = saved.map(vessel => Figure.of(vessel.capacity)) else Figure.blank()
+  var capacity =
+    saved.map(vessel => Figure.of(vessel.capacity, language.notation)) else Figure.blank()
   var problem: Text? = none
 
   fn put() {
@@ -80,7 +82,7 @@ pub view VesselForm(saved: Vessel?, on.close) {
       </label>
       <LitersField
         title="Capacity in liters"
-        placeholder={Figure.of(@kind.usual_capacity).text}
+        placeholder={language.notation.write(@kind.usual_capacity)}
         figure={edit @capacity}
       />
     </div>

@@ -32,7 +32,12 @@ pub fn judgments_of(book: Book, history: History) -> List<Judgment> {
   for stop in history.stops {
     if stop.place is :bottles(bottling) and book.label(bottling.label_id) is some(label) {
       holds = label.holds_for(stop.latest().blend)
-      judgments.push(Judgment { stop_id: stop.id, bottling: bottling.name, label: label.name, holds })
+      judgments.push(Judgment {
+        stop_id: stop.id,
+        bottling: bottling.name,
+        label: label.name,
+        holds,
+      })
     }
   }
 
