@@ -1,7 +1,9 @@
 // An entry isn't saved with a date after today until the page has asked. Tests begin at 09:00 UTC
 // on March 1, 2027.
-import test_tabs { BrowserTab, css, open_tab }
-import ./steps { balance, fill }
+import json
+import test_tabs { BrowserTab, css, open_tab, wait }
+import ./sample { sample_book }
+import ./steps { balance, fill, problem, stored_book }
 
 with test_tabs
 
@@ -28,4 +30,76 @@ test "a loss that's dated tomorrow is saved only once that has been accepted" {
   steps.record(tab, "Loss", [("From", "2"), ("Liters", "1")])
   tab.click("Cellar")
   expect balance(tab)[3] == "386 L"
+}
+
+// Saves the open form. It has to ask just if `is_asked`, and save nothing before it's answered.
+fn expect_saved(tab: BrowserTab, is_asked: Bool) {
+  book = stored_book(tab)
+  tab.click("Save")
+  expect question(tab).starts_with("Save this entry for") == is_asked
+  if is_asked {
+    tab.press("escape")
+    expect stored_book(tab) == book
+    for control in ["Save", "Save anyway"] { tab.click(control) }
+  }
+
+  expect stored_book(tab) != book and not tab.is_visible("Save")
+}
+
+test "any entry asks just when it's given a date after the browser's own today" {
+  set_time_limit(240s)
+  (zone, today) = each(("Pacific/Honolulu", "2027-02-28"), ("Pacific/Kiritimati", "2027-03-01"))
+  wines: List<(Str, Str)> = [("From", "2"), ("Into", "6"), ("Liters", "1")]
+  (kind, fields) = each(
+    ("Pressing", [("Field", "El Bajo"), ("Grape", "Syrah"), wines[1], wines[2]].list()),
+    ("Transfer", wines),
+    ("Top-up", wines),
+    ("Loss", [wines[0], wines[2]].list()),
+    ("Bottling", [wines[0], ("Name of the bottling", "Nuevo"), ("Bottles", "1")].list()),
+  )
+  tab = test_tabs.open_blank_tab()
+  tab.set_time_zone(zone)
+  tab.visit("/book")
+  for control in ["Record", kind] { tab.click(control) }
+  var saved_date = "2027-03-02"
+  fill(tab, fields + [("Date", saved_date)])
+  expect_saved(tab, true)
+
+  for date in ["2027-03-02", "2207-01-08", "2027-03-01", "2027-02-28", "2027-03-01"] {
+    tab.click("Correct entry 50")
+    fill(tab, [("Date", date), ("Note", "From {saved_date} to {date}")])
+    expect_saved(tab, date > today and date != saved_date)
+    saved_date = date
+  }
+}
+
+test "today is the day on which the form is saved, and not the one on which it was opened" {
+  tab = open_tab("/")
+  for control in ["Record", "Loss"] { tab.click(control) }
+  fill(tab, [("Date", "2027-03-02"), ("From", "2"), ("Liters", "5")])
+  wait(16h)
+  expect_saved(tab, false)
+}
+
+test "a book with a later date opens unasked, but the bench's transfer on that date asks" {
+  tab = open_tab("/book")
+  saved = json.encode(sample_book()).replace("2026-11-17", "2207-01-08")
+  tab.click("Open a copy")
+  tab.add_file("copy.json", "application/json", saved.bytes)
+  tab.type(css("input[type=file]"), "copy.json")
+  tab.click("Replace")
+  expect question(tab) == ""
+  for control in ["Bench", "Record this transfer", "Save"] { tab.click(control) }
+  expect question(tab) == "Save this entry for Jan 8, 2207?"
+}
+
+test "an entry that can't be saved is refused before the question, or after it if it has to be" {
+  (tab, other) = (open_tab("/"), open_tab("/"))
+  steps.record(tab, "Loss", [("Date", "2207-01-08"), ("From", "5"), ("Liters", "76")])
+  expect question(tab) == "" and problem(tab) == "Tank 5 held only 75 L at that time."
+  fill(tab, [("Liters", "75")])
+  tab.click("Save")
+  steps.record(other, "Loss", [("From", "5"), ("Liters", "30")])
+  tab.click("Save anyway")
+  expect problem(tab) == "Tank 5 held only 45 L at that time."
 }
