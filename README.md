@@ -13,7 +13,6 @@ It's written in Stet, whose pages are experimental. It has been tried only in Ch
 
 The spec doesn't settle these.
 
-- **Should a date in the future be refused, or asked about?** It's taken. So a slip such as 2207 becomes the cellar's "now", and the bench dates its transfers then too.
 - **Should "As much as possible" leave enough for later entries?** It goes by the levels at that time, so for a backdated entry it may offer an amount that's then refused.
 - **Should a half-filled form be kept?** Escape and a reload drop it without asking, and so does Back for a label or a vessel.
 - **Should a replaced book be kept?** After "Start over" or "Open a copy", only Undo has the old one, until a reload or another tab's save.
@@ -72,6 +71,7 @@ The rules and their claims are in site/src/rules, which has no vars or views, an
 | The wine that's looked up for a vessel on any day has exactly the liters and the mixture that the entries up to that day give it. So do the wines that the bench and the labels' screen offer now, and none is left out. | history.stet |
 | Each bottling has its entry's date and liters, and exactly the mixture that its vessel held at that time. There are no bottles without an entry. | history.stet |
 | A bottling that the form makes has the label that was chosen, and that label is in the book. | entry_draft.stet |
+| Given today's date, an entry's date needs confirming just if it's later, and isn't the one that the entry had. | entry_draft.stet |
 | A claim counts just the fruit whose grape, year or field is one of its names, letter for letter. | origin.stet |
 | A mixture by grape, year or field lists each name in the wine once, with its exact share, largest first. Those shares add up to 100%. | mixture.stet |
 | **Label claims are judged on unrounded shares.** | label.stet |
@@ -100,12 +100,13 @@ These are **only tested:**
 - That liters can be typed as they're shown. Each screen is compared with an English one, in Chilean Spanish and in French. A total of over 100 million liters is more than a field takes.
 - That every change reaches the warning with the right books, and that the warning is shown. Changes of each kind are drawn at random, and compared with the stored book's verdicts.
 - That one tab doesn't undo another's work, by a form that was left open or by Undo, even when storage is full.
-- The forms, including the turn that they give an entry, the wording of limits and refusals, saving, the JSON of a file, undo, and all that's drawn.
+- The forms, including the turn that they give an entry and that they ask about a later date, the wording of limits and refusals, saving, the JSON of a file, undo, and all that's drawn.
 
 ## Other things that you'd notice
 
 - Volumes are exact to the milliliter. Shares are shown rounded down to a hundredth of a percent, so a list may add up to a little under 100%.
-- Entries of one day happen in the order that the form sets. A date may be in the future, and "now" means after the book's last entry.
+- Entries of one day happen in the order that the form sets. "Now" means after the book's last entry, even if that's in the future.
+- **Before it saves an entry that's dated after today,** by the browser's calendar, the page asks, and gives the date. If you decline, nothing is saved and the form keeps what you typed. A correction that leaves the date as it was doesn't ask, and nor does opening a book.
 - A vessel begins a new lot when it's filled from empty, or when more is poured in after some has moved on. So wine is never traced to fruit that arrived after it left.
 - A top-up needs room, so record the evaporation as a loss first.
 - A bottling fills whole bottles. One that fails its label is still recorded, with a warning.

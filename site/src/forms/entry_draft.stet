@@ -105,6 +105,18 @@ pub fn EntryDraft.most_possible(self, book: Book, levels: Levels) -> Volume? {
   Volume.of(min(held, capacity_of(book.vessels, into) - levels.of(into)))
 }
 
+// Its date, if that's after today and so may be a slip. One that a correction leaves alone has been
+// accepted already. `today` is none if the browser can't tell.
+pub fn EntryDraft.date_to_confirm(self, today: Date?) -> Date? {
+  claim result is none or result == @date
+  claim if @date is some(date) and today is some(day) {
+    (result is not none) == (date > day and @original?.date != date)
+  }
+
+  date = try @date
+  if @original?.date == date or (today is some(day) and date <= day) { none } else { date }
+}
+
 // Fails with a Mistake in the form, or with the book's Refusal.
 pub fn EntryDraft.save_in(self, edit book: Book) {
   check_unchanged(@original, book.entry(@id), "entry")

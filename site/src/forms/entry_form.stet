@@ -2,6 +2,7 @@
 import locale
 import text_search
 import widgets/combobox
+import widgets/dialog
 import widgets/toasts
 import ../language
 import ../rules/entry { BottleSize, VesselId }
@@ -42,8 +43,10 @@ view EntryForm(start: EntryDraft) {
     @problem = none
   }
 
-  fn save() {
-    record(@draft) catch failure {
+  action save() {
+    skip if running
+
+    await confirm_and_record(copy @draft) catch failure {
       @problem = match failure {
         Mistake(mistake) => mistake.message
         Refusal(refused) => words.refusal(store.book, refused, own_id: start.id)
@@ -83,6 +86,20 @@ view EntryForm(start: EntryDraft) {
     <AmountFields levels={@levels} draft={edit @draft}/>
     <label>"Note" <input placeholder="Optional" value={edit @draft.note}/></label>
   </FormDialog>
+}
+
+fn confirm_and_record(draft: EntryDraft) {
+  if draft.date_to_confirm(locale.local_date(Clock.now())) is some(date) {
+    // An entry that would be refused isn't worth a question.
+    var tried = copy store.book
+    draft.save_in(edit tried)
+
+    question = "Save this entry for {locale.date(date)}?"
+    detail = "That date is after today."
+    if not await dialog.confirm(question, detail: detail, accept: "Save anyway") { return }
+  }
+
+  record(draft)
 }
 
 fn record(draft: EntryDraft) {
