@@ -11,13 +11,8 @@ It's written in Stet, whose pages are experimental. It has been tried only in Ch
 
 ## Open questions
 
-The spec doesn't settle these.
-
-- **Should "As much as possible" leave enough for later entries?** It goes by the levels at that time, so for a backdated entry it may offer an amount that's then refused.
-- **Should a half-filled form be kept?** Escape and a reload drop it without asking, and so does Back for a label or a vessel.
-- **Should a replaced book be kept?** After "Start over" or "Open a copy", only Undo has the old one, until a reload or another tab's save.
-- **Should an opened file be held to the forms' rules?** Only its liters and ids are. One that's edited by hand may have a label with no claims, which every wine passes, or a bottling whose label is missing.
-- **How many years should one book hold?** Exact shares get longer with each blend. With 40 barrels topped up monthly from one another, a change takes about a quarter of a second after three vintages, and three or four seconds after ten.
+- **Is a South African browser an English one?** Its language is English, but marks decimals with a comma. It gets plain liters, as Chile does, since its fields wouldn't take the "2 050 L" that it would otherwise show.
+- **Could an old book spell one name with both n and ñ?** It would open with two names, since nothing tells it from a book that has two such fields. That takes a file that was edited by hand, or a book that was last changed before the page kept one spelling of each name.
 
 ## Using it
 
@@ -109,6 +104,7 @@ These are **only tested:**
 - **Before it saves an entry that's dated after today,** by the browser's calendar, the page asks, and gives the date. If you decline, nothing is saved and the form keeps what you typed. A correction that leaves the date as it was doesn't ask, and nor does opening a book.
 - A vessel begins a new lot when it's filled from empty, or when more is poured in after some has moved on. So wine is never traced to fruit that arrived after it left.
 - A top-up needs room, so record the evaporation as a loss first.
+- "As much as possible" goes by the levels at that time. So for a backdated entry, it may offer an amount that's then refused because a later entry needs it.
 - A bottling fills whole bottles. One that fails its label is still recorded, with a warning.
 - A claim may name several grapes, years or fields, which count together.
 - The bench's limit is the label's alone. It says beside that how much wine and room there is.
@@ -121,6 +117,13 @@ These are **only tested:**
 - If the browser can't save a change, the page says so, and has the browser ask before it's closed. That tab then keeps to its own copy if another tab saves, so download it there.
 - Undo goes back 100 changes, and forgets them at a reload or when another tab saves. If two tabs save within a few milliseconds, one change may be lost.
 - A form can't be saved if another tab has changed or deleted its entry, vessel or label since it was opened.
+
+## Limits
+
+- A half-filled form isn't kept. Escape and a reload drop it without asking, and so does Back for a label or a vessel.
+- After "Start over" or "Open a copy", only Undo has the old book, until a reload or another tab's save.
+- An opened file is checked for its liters and ids, and isn't held to the forms' other rules. One that's edited by hand may have a label with no claims, which every wine passes, or a bottling whose label is missing.
+- Exact shares get longer with each blend. With 40 barrels topped up monthly from one another, a change takes about a quarter of a second after three vintages, and three or four seconds after ten.
 
 ## Stet's parts
 
