@@ -70,7 +70,7 @@ The rules and their claims are in site/src/rules, which has no vars or views, an
 | A claim counts just the fruit whose grape, year or field is one of its names, letter for letter. | origin.stet |
 | A mixture by grape, year or field lists each name in the wine once, with its exact share, largest first. Those shares add up to 100%. | mixture.stet |
 | **Label claims are judged on unrounded shares.** | label.stet |
-| Given the bottlings before and after a change, those picked for a warning are just the ones that fail now, and either held before or are the entry that was saved. | judgment.stet |
+| **Between any two books, a bottling that held in the first and fails in the second is picked for a warning,** with its name and its label's. None is picked unless it fails now, and either held before or is the entry that was saved. | judgment.stet |
 | A share that's rounded for showing is on the same side of every minimum as the exact one. | share.stet |
 | Renaming a grape or a field changes only that name. Unless the book has the new name already, it changes no share and no verdict, in any vessel at any time. | book.stet, respelling.stet |
 | An amount is within the bench's limits, for a label or for one claim, just when the wine that the bench mixes would pass. That's to the milliliter, for amounts up to 100 million liters. | trial.stet, allowance.stet |

@@ -80,6 +80,7 @@ pub spec fn is_bottling(stop: Stop, earlier: [Entry], entry: Entry) -> Bool {
   :bottling(_, bottling) = entry.work else return false
   [step] = stop.steps else return false
   stop.place == :bottles(bottling)
+    and stop.id == bottles_id(entry.id)
     and step.date == entry.date
     and step.held == entry.liters
     and is_wine_of(step.blend, earlier, entry)
@@ -153,7 +154,9 @@ fn History.add_entry(edit self, entry: Entry, edit cellar: Cellar, book: Book) {
 }
 
 fn History.add_stop(edit self, id: Str, place: Place) -> Size {
-  claim result == (old @stops).size and adds_stop(old @stops, @stops, place)
+  claim result == (old @stops).size
+    and adds_stop(old @stops, @stops, place)
+    and @stops[result].id == id
 
   @stops.push(Stop { id, place })
   @stops.size - 1

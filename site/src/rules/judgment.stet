@@ -1,7 +1,9 @@
 // Each bottling's verdict under its own label, and which of those a change has to warn of.
+import ./blend { Blend }
 import ./book { Book }
 import ./history { History, Stop, bottles_id }
-import ./label { is_true_of }
+import ./label { Claim, is_true_of }
+import ./reckoning { is_true_in, is_wine_in, verdict_is_reckoned }
 
 // A bottling keeps its stop's id through any change, even to its name, date or label.
 pub data Judgment { stop_id: Text, bottling: Text, label: Text, holds: Bool }
@@ -59,4 +61,53 @@ pub fn to_warn_of(before: [Judgment], after: [Judgment], own_id: Int?) -> List<J
     has_held = before.any(was => was.stop_id == now.stop_id and was.holds)
     not now.holds and (has_held or now.stop_id == own_stop_id)
   })
+}
+
+// Whether the entry at this position is a bottling with a label, and that label's verdict on the
+// wine that the entries give is `holds`.
+spec fn has_verdict(book: Book, at: Int, holds: Bool) -> Bool {
+  entry = book.entries.get(at) else return false
+  :bottling(from, bottling) = entry.work else return false
+  label = book.label(bottling.label_id) else return false
+  holds == every stated in label.claims { is_true_in(stated, book.entries[..at], from) }
+}
+
+spec fn names(judgment: Judgment, book: Book, at: Int) -> Bool {
+  entry = book.entries.get(at) else return false
+  :bottling(_, bottling) = entry.work else return false
+  judgment.stop_id == bottles_id(entry.id)
+    and judgment.bottling == bottling.name
+    and judgment.label == book.label(bottling.label_id)?.name
+}
+
+// Whatever the change, a bottling that held and now fails is named, along with its label.
+pub proof fn no_label_is_lost_in_silence(was: Book, was_at: Int, now: Book, at: Int, own_id: Int?) {
+  require has_verdict(was, was_at, true) and has_verdict(now, at, false)
+  require was.entries[was_at].id == now.entries[at].id
+  claim if judgments_of(was, History.of(was)) returns before
+      and judgments_of(now, History.of(now)) returns after {
+    any warned in to_warn_of(before, after, own_id) { names(warned, now, at) }
+  }
+
+  bottling_is_judged(was, was_at, true)
+  bottling_is_judged(now, at, false)
+}
+
+proof fn bottling_is_judged(book: Book, at: Int, holds: Bool) {
+  require has_verdict(book, at, holds)
+  claim if judgments_of(book, History.of(book)) returns judgments {
+    any judgment in judgments { names(judgment, book, at) and judgment.holds == holds }
+  }
+
+  if book.entries[at].source() is some(from) {
+    prove every blend: Blend {
+      every stated: Claim {
+        if is_wine_in(blend, book.entries[..at], from) {
+          is_true_of(stated, blend) == is_true_in(stated, book.entries[..at], from)
+        }
+      }
+    } by {
+      verdict_is_reckoned(stated, blend, book.entries[..at], from)
+    }
+  }
 }

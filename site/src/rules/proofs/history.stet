@@ -200,6 +200,7 @@ spec fn adds_steps(was: [Stop], now: [Stop], from: Size, to: Size?, day: Date) -
   changes_just_ends = every at, stop in now {
     if at == from or at == to {
       stop.place == was[at].place
+        and stop.id == was[at].id
         and stop.steps.size == was[at].steps.size + 1
         and stop.steps.last()?.date == day
     } else {
