@@ -9,23 +9,41 @@ It's written in Stet, whose pages are experimental. It has been tried only in Ch
     stet test --thorough --scripts     # needs Node 22.15 or later, Chromium and Python 3.10
     stet release                       # writes the site to site/dist
 
-## Open questions
-
-- **Is a South African browser an English one?** Its language is English, but marks decimals with a comma. It gets plain liters, as Chile does, since its fields wouldn't take the "2 050 L" that it would otherwise show.
-- **Could an old book spell one name with both n and ñ?** It would open with two names, since nothing tells it from a book that has two such fields. That takes a file that was edited by hand, or a book that was last changed before the page kept one spelling of each name.
-
 ## Using it
 
 - **Record** enters a pressing, a transfer, a top-up, a loss or a bottling, on any date.
+- **Round** fills, tops up or empties many vessels at once.
 - **Cellar** shows every vessel, now or on an earlier day. Pick a vessel or a bottling to see its mixture by grape, year and field, a map back to its vines and on to its bottles, and where each of its liters is now.
 - **Map** draws the whole book at once. Under any map, "List the flows" gives the liters in each river.
 - **Bench** says how much of each other wine can be added before a claim fails, or how much would mend one that fails already. Try an amount, and record it if you like it.
 - **Labels** is where you set the claims and their percentages.
 - **Book** lists the entries to correct or delete. It's kept only in this browser, so download a copy there.
 
+## Rounds
+
+A round is one job, with one date, place in its day and note. You choose a main vessel and tick any others, which are worked in the order that Cellar shows them. You can tick all that match a search, or start from an earlier round's ticks. Its liters are worked out from the levels just before it.
+
+| Job | You give | Each ticked vessel |
+|-|-|-|
+| **Fill,** from the main vessel | nothing more | gets a transfer of all it has room for. If the wine runs out, one is part filled and the rest get none. |
+| **Top up,** from the main vessel | the total liters used | ends full. The total first covers the room that the book shows, and less than that is refused. The rest is evaporation, which is shared by capacity, and recorded as a loss before each top-up. |
+| **Empty,** into the main vessel | the total lees, where blank means 0 | loses its share of the lees, by the liters that it holds, and all the rest is transferred. |
+
+- Top up and Empty skip empty vessels. To rack, Empty and then Fill.
+- Shared liters are rounded down to the milliliter, and the spare milliliters go one each to the first vessels. So the top-ups add up to exactly your total, and an emptying's losses to exactly your lees.
+- There are no entries of 0 L. A vessel that gets no entry isn't in the round, so it isn't ticked when you correct that round or start from it.
+- A round is refused if it moves no wine between vessels, or if any entry, in it or later, would be impossible.
+- **What's saved is what the form showed:** each vessel's liters moved, lost and held afterward. For each vessel that's poured into, the form also names any label that its wine holds just before the round and fails just after. That doesn't stop the save.
+- Typed liters, later dates, warnings about bottlings and two tabs follow the rules for an entry, once for the round.
+- **A round is in the book whole or not at all.** It's one row in Book, which opens to list its entries, and which a search for any of its vessels finds. It's corrected, deleted, undone and redone only as a whole, and no entry can go inside it.
+- Changing other entries never changes a round's liters, and nor does correcting only its note. Any other correction works it out afresh.
+- Mixtures, maps and the balance treat its entries as if you'd typed each one.
+
+**"Add a vessel" takes a count,** from 1 to 200, of one kind and size. Above 1, the name must end in a number, which counts up and keeps any leading zeros: B-09, B-10. If any name is taken, none is added. One Undo removes them all.
+
 ## Writing liters
 
-**In a browser whose language marks decimals with a comma, the page writes liters everywhere as a field there would take them.** They have no thousands mark, a point for decimals, and a fourth decimal of 0 only where three could be two numbers. In Chile that's 2050, 426.5, 2003.946 and 46.0540. Counts of bottles have no thousands mark there either. Other browsers show 2,050 L and 46.054 L.
+**In a browser whose language marks decimals with a comma, the page writes liters everywhere as a field there would take them.** They have no thousands mark, a point for decimals, and a fourth decimal of 0 only where three could be two numbers. In Chile that's 2050, 426.5, 2003.946 and 46.0540. Counts of bottles have no thousands mark there either. Other browsers show 2,050 L and 46.054 L. It's the decimal mark that decides, so a South African browser gets plain liters, though its language is English.
 
 In a field, the page writes liters in that plain way in every browser: 225, 266.5, 1500. A figure that it filled in, and that you leave alone, is saved exactly. So saving a form without touching its liters never changes them.
 
@@ -110,7 +128,7 @@ These are **only tested:**
 - The bench's limit is the label's alone. It says beside that how much wine and room there is.
 - A verdict on the bench is always for the amount that its field shows. While the field has no amount, the bench shows only the limits and what to write, and nothing can be recorded. A 0 shows the wine as it is.
 - Names that differ only in accents, capitals, extra spaces or invisible characters are the same grape or field. Correcting those in one pressing corrects them everywhere. If a label, a saved book or an opened file spells a name in several ways, they all take the spelling that was first pressed, or else first claimed.
-- **ñ is its own letter,** in the names of fields, grapes and vessels, whether it's written ñ, Ñ or as an n and a combining tilde. So La Peña and La Pena are two fields, and correcting one to the other changes only that pressing. A search for "Dona" still offers Doña Elvira.
+- **ñ is its own letter,** in the names of fields, grapes and vessels, whether it's written ñ, Ñ or as an n and a combining tilde. So La Peña and La Pena are two fields, and correcting one to the other changes only that pressing. A search for "Dona" still offers Doña Elvira. A saved book that spells a name with both n and ñ opens with two names, however old it is.
 - A vessel or a label that an entry names can't be removed.
 - A map of more than 150 flows starts with its top-ups switched off. Mixtures always count them. Colors repeat after twelve names.
 - A saved book that can't be read is kept, and Book offers it as a download from then on.
