@@ -1,13 +1,14 @@
-// The form that adds a vessel, or changes one.
+// The form that adds vessels, or changes one.
 import ../language
 import ../rules/entry { Vessel, VesselKind }
 import ../rules/levels { Refusal }
-import ../rules/spelling { is_same_name }
+import ../rules/spelling { first_taken }
 import ../store
 import ../words
 import ./figure { Figure }
 import ./form_dialog { FormDialog }
 import ./liters_field { LitersField }
+import ./numbering { numbered_names }
 import ./typed { Mistake, check_unchanged, needed, tidy_name }
 
 // `saved` is none for a new vessel.
@@ -18,25 +19,25 @@ pub view VesselForm(saved: Vessel?, on.close) {
   var kind = saved?.kind else VesselKind.barrel
   var capacity =
     saved.map(vessel => Figure.of(vessel.capacity, language.notation)) else Figure.blank()
+  var count: Int? = 1
   var problem: Text? = none
 
   fn put() {
-    tidied = needed(tidy_name(@name), "Name the vessel.")
-    if store.book.vessels.any(other => other.id != @id and is_same_name(other.name, tidied)) {
-      fail Mistake { message: "Another vessel has that name." }
-    }
-
-    vessel = Vessel {
+    names = numbered_names(needed(tidy_name(@name), "Name the vessel."), @count)
+    check_names(names, @id)
+    first = Vessel {
       id: @id,
-      name: tidied,
+      name: names[0],
       kind: @kind,
       capacity: if @capacity.is_blank() { @kind.usual_capacity } else { @capacity.volume() },
     }
 
+    rest = names[1..].map(next => Vessel { ..first, id: store.new_id(), name: next })
     opened = copy @original
     store.change(book => {
-      check_unchanged(opened, book.vessel(vessel.id), "vessel")
-      book.put_vessel(vessel)
+      check_unchanged(opened, book.vessel(first.id), "vessel")
+      book.put_vessel(first)
+      book.add_vessels(rest)
     })
 
     on.close()
@@ -72,7 +73,15 @@ pub view VesselForm(saved: Vessel?, on.close) {
         <button type="button" class="danger" on.click={remove()}>"Remove"</button>
       }
     }
-    <label>"Name" <input value={edit @name}/></label>
+    <div class="fields">
+      <label>"Name" <input value={edit @name}/></label>
+      if saved is none {
+        <label>"How many" <input inputmode="numeric" value={edit @count}/></label>
+      }
+    </div>
+    if @count is some(2..) {
+      <p class="muted">"The number at the end of the name counts up, as in B-09, B-10."</p>
+    }
     <div class="fields">
       <label>
         "Kind"
@@ -87,4 +96,11 @@ pub view VesselForm(saved: Vessel?, on.close) {
       />
     </div>
   </FormDialog>
+}
+
+fn check_names(names: [Text], own_id: Int) {
+  others = store.book.vessels.filter(vessel => vessel.id != own_id)
+  taken = first_taken(names, others.map(vessel => vessel.name)) else return
+  if names.size == 1 { fail Mistake { message: "Another vessel has that name." } }
+  fail Mistake { message: "Another vessel has the name {taken}, so none was added." }
 }

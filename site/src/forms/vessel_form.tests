@@ -65,3 +65,27 @@ test "a capacity that isn't an amount is refused, and isn't taken for a blank on
     expect problem(tab) == expected
   }
 }
+
+test "several vessels are added together or not at all, and one Undo removes them" {
+  tab = open_tab("/")
+  tab.click("Add a vessel")
+  for (name, count, expected) in [
+    ("Barrel 8", "40", "Another vessel has the name Barrel 8, so none was added."),
+    ("tinaja 0", "2", "Another vessel has the name tinaja 1, so none was added."),
+    ("Barrel", "40", "To add several, end the name in a number, as in Barrel 9 or B-09."),
+    ("Barrel 9", "201", "Enter a count from 1 to 200."),
+    ("Barrel 9", "", "Enter a count from 1 to 200."),
+  ] {
+    fill(tab, [("Name", name), ("How many", count)])
+    tab.click("Save")
+    expect problem(tab) == expected and tab.count(css(".vessels li")) == 17
+  }
+
+  fill(tab, [("How many", "40"), ("Capacity in liters", "228")])
+  tab.click("Save")
+  expect tab.texts(css(".barrel strong")) == List.filled_by(48, at => "Barrel {at + 1}")
+  tab.click("Barrel 48")
+  expect tab.value("Capacity in liters") == "228" and not tab.is_visible("How many")
+  for control in ["Cancel", "Undo"] { tab.click(control) }
+  expect tab.count(css(".vessels li")) == 17 and tab.is_disabled("Undo")
+}

@@ -172,6 +172,17 @@ pub fn Book.put_vessel(edit self, vessel: Vessel) {
   self = Book.of(records)
 }
 
+// This is quicker than putting them one by one, which would go through the entries for each.
+pub fn Book.add_vessels(edit self, added: [Vessel]) {
+  claim if (old self).has_distinct_ids() { @has_distinct_ids() }
+  claim identical(@vessels, old @vessels + added)
+  claim identical(@entries, old @entries) and identical(@labels, old @labels)
+
+  vessels = @vessels + added
+  if not are_distinct(vessels.map(vessel => vessel.id)) { panic("new vessels have new ids") }
+  @vessels = vessels
+}
+
 pub fn Book.put_label(edit self, label: Label) {
   claim if (old self).has_distinct_ids() { @has_distinct_ids() }
   claim @label(label.id) == label

@@ -26,6 +26,12 @@ fn key_of(name: Str) -> Text {
 
 pub fn is_same_name(a: Str, b: Str) -> Bool { key_of(a) == key_of(b) }
 
+// The first of `names` that's the same as one of `known`.
+pub fn first_taken(names: [Text], known: [Text]) -> Text? {
+  keys = Set.of(known.map(name => key_of(name)))
+  names.first_where(name => keys.has(key_of(name)))
+}
+
 // "carmenere" has to count as "Carménère", or one grape would be split in two and fail its claim.
 pub fn known_spelling(name: Str, known: [Text]) -> Text {
   known.first_where(other => is_same_name(name, other)) else name
