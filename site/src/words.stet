@@ -93,6 +93,7 @@ pub fn refusal(book: Book, refused: Refusal, own_id: Int? = none) -> Text {
     :too_full(id, room) => "{vessel_name(book, id)} {had} room for only {liters(room)}."
     :nothing_to_top_up(id) => "{vessel_name(book, id)} {was} empty, with nothing to top up."
     :same_vessel => "Choose two different vessels."
+    :broken_round => return "A round changes only as a whole, and no entry can go inside it."
   }
 
   if not is_own {

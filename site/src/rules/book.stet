@@ -6,10 +6,12 @@ import ./entry {
 }
 import ./label { Label }
 import ./levels {
-  Levels, are_possible, earlier_days_are_possible, makes_sense, never_overdraws, never_overflows,
+  Levels, Refusal, are_possible, earlier_days_are_possible, makes_sense, never_overdraws,
+  never_overflows,
 }
 import ./origin { Facet }
 import ./respelling { Respelling, changes_nothing, keeps_verdicts, stays_possible }
+import ./whole_rounds { are_rounds_whole, first_broken, of_round, outside_round }
 
 // A book's contents, before they've been checked.
 pub data Records { vessels: List<Vessel> = [], entries: List<Entry> = [], labels: List<Label> = [] }
@@ -24,6 +26,7 @@ pub type Book {
   claim never_overdraws(@entries)
   claim never_overflows(@entries, @vessels)
   claim makes_sense(@entries)
+  claim are_rounds_whole(@entries)
 
 pub fn Book.empty() -> Book { Book { vessels: [], entries: [], labels: [] } }
 
@@ -41,7 +44,13 @@ pub spec fn is_dated_order_of(ordered: [Entry], entries: [Entry]) -> Bool {
   ordered.sorted(is_earlier) and keeps_ties(ordered, entries, is_earlier)
 }
 
-// Fails with the first entry that's impossible. Entries of the same day keep their order.
+// Whether a book can have these entries, in this order.
+spec fn are_allowed(entries: [Entry], vessels: [Vessel]) -> Bool {
+  are_possible(entries, vessels) and are_rounds_whole(entries)
+}
+
+// Fails with an entry of a round that isn't whole, or else the first that's impossible. Entries of
+// the same day keep their order.
 pub fn Book.of(records: Records) -> Book {
   claim if succeeds { is_permutation(result.entries, records.entries) }
   claim if succeeds { is_dated_order_of(result.entries, records.entries) }
@@ -52,12 +61,12 @@ pub fn Book.of(records: Records) -> Book {
   // A possible book is never refused.
   claim every ordered: List<Entry> {
     if is_dated_order_of(ordered, records.entries) {
-      succeeds == are_possible(ordered, records.vessels)
+      succeeds == are_allowed(ordered, records.vessels)
     }
   }
 
   claim if are_in_date_order(records.entries) {
-    succeeds == are_possible(records.entries, records.vessels)
+    succeeds == are_allowed(records.entries, records.vessels)
       and if succeeds { identical(result.entries, records.entries) }
   }
 
@@ -68,6 +77,7 @@ pub fn Book.of(records: Records) -> Book {
     stable_sorts_agree(ordered, entries, records.entries, is_earlier)
   }
 
+  if first_broken(entries) is some(entry) { fail Refusal { entry, problem: :broken_round } }
   _ = Levels.after(entries, records.vessels)
   Book { vessels: records.vessels, entries, labels: records.labels }
 }
@@ -82,6 +92,9 @@ pub fn Book.vessel(self, id: VesselId) -> Vessel? {
 }
 
 pub fn Book.entry(self, id: Int) -> Entry? { @entries.first_where(entry => entry.id == id) }
+
+// A round's entries, of which there are none if it isn't in the book.
+pub fn Book.round(self, id: Int) -> List<Entry> { @entries.filter(entry => entry.is_in(id)) }
 
 pub fn Book.label(self, id: Int?) -> Label? { @labels.first_where(label => label.id == id) }
 
@@ -107,6 +120,12 @@ pub spec fn all_but(entries: [Entry], id: Int) -> [Entry] {
   entries.filter(entry => entry.id != id)
 }
 
+// The entries, with `added` after `turn` of those that its day has, or else last in that day.
+pub spec fn with_added(entries: [Entry], added: [Entry], day: Date, turn: Size) -> [Entry] {
+  place = entries.count(other => other.date < day) + min(turn, on_day(entries, day).size)
+  entries[..place] + added + entries[place..]
+}
+
 // Adds an entry, or replaces the one that has its id. `turn` is how many of that day's other
 // entries come before it.
 pub fn Book.put_entry(edit self, entry: Entry, turn: Size) {
@@ -115,17 +134,26 @@ pub fn Book.put_entry(edit self, entry: Entry, turn: Size) {
   claim every other in old @entries { other.id == entry.id or @entries.has(other) }
 
   // The entry goes at its turn, the others keep their order, and it's refused only if that's
-  // impossible.
+  // impossible, or would change a round.
   spec others = all_but(old @entries, entry.id)
   spec place =
     others.count(other => other.date < entry.date) + min(turn, on_day(others, entry.date).size)
   spec wanted = others[..place] + [entry] + others[place..]
-  claim succeeds == are_possible(wanted, old @vessels)
+  spec is_single = entry.round is none
+    and every other in old @entries { other.id != entry.id or other.round is none }
+
+  claim succeeds == (is_single and are_allowed(wanted, old @vessels))
   claim if succeeds { identical(@entries, wanted) }
   claim identical(@vessels, old @vessels) and identical(@labels, old @labels)
 
   // A correction never leaves the old entry behind, to be counted twice.
   claim if succeeds { @entries.count(other => other.id == entry.id) == 1 }
+
+  // Changing other entries never changes a round's.
+  claim every other in old @entries { other.round is none or @entries.has(other) }
+
+  is_replacing_part = @entries.any(other => other.id == entry.id and other.round is not none)
+  if entry.round is not none or is_replacing_part { fail Refusal { entry, problem: :broken_round } }
 
   var entries = @entries.filter(other => other.id != entry.id)
   earlier_days = entries.count(other => other.date < entry.date)
@@ -141,7 +169,7 @@ pub fn Book.remove_entry(edit self, id: Int) {
   claim if (old self).has_distinct_ids() { @has_distinct_ids() }
   claim if fails { identical(self, old self) }
   claim every other in old @entries { other.id == id or @entries.has(other) }
-  claim succeeds == are_possible(all_but(old @entries, id), old @vessels)
+  claim succeeds == are_allowed(all_but(old @entries, id), old @vessels)
   claim if succeeds {
     identical(@entries, all_but(old @entries, id)) and @entry(id) is none
   }
@@ -149,6 +177,40 @@ pub fn Book.remove_entry(edit self, id: Int) {
   claim identical(@vessels, old @vessels) and identical(@labels, old @labels)
 
   self = Book.of(Records { ..@records(), entries: @entries.filter(entry => entry.id != id) })
+}
+
+// Adds a round, or replaces the one that has its id. `turn` is as for an entry.
+pub fn Book.put_round(edit self, id: Int, date: Date, added: [Entry], turn: Size) {
+  require added.all(entry => entry.is_in(id) and entry.date == date)
+  claim if (old self).has_distinct_ids() { @has_distinct_ids() }
+  claim if fails { identical(self, old self) } else { identical(of_round(@entries, id), added) }
+  claim identical(outside_round(@entries, id), outside_round(old @entries, id))
+
+  spec wanted = with_added(outside_round(old @entries, id), added, date, turn)
+  claim succeeds == are_allowed(wanted, old @vessels)
+  claim if succeeds { identical(@entries, wanted) }
+  claim identical(@vessels, old @vessels) and identical(@labels, old @labels)
+
+  others = @entries.filter(other => not other.is_in(id))
+  same_day = others.count(other => other.date == date)
+  place = others.count(other => other.date < date) + min(turn, same_day)
+  entries = others[..place] + added + others[place..]
+  if not are_distinct(entries.map(entry => entry.id)) { panic("new entries have new ids") }
+  self = Book.of(Records { ..@records(), entries })
+}
+
+pub fn Book.remove_round(edit self, id: Int) {
+  claim if (old self).has_distinct_ids() { @has_distinct_ids() }
+  claim succeeds == are_allowed(outside_round(old @entries, id), old @vessels)
+  claim if fails {
+    identical(self, old self)
+  } else {
+    identical(@entries, outside_round(old @entries, id))
+  }
+
+  claim identical(@vessels, old @vessels) and identical(@labels, old @labels)
+
+  self = Book.of(Records { ..@records(), entries: @entries.filter(entry => not entry.is_in(id)) })
 }
 
 // Fails if the vessel would be too small for what it has held.
@@ -283,7 +345,7 @@ pub Book is StandIn {
 
     // A possible book, by date and with no id repeated, is taken just as it is.
     claim if are_in_date_order(records.entries)
-        and are_possible(records.entries, records.vessels)
+        and are_allowed(records.entries, records.vessels)
         and records.entries.all_distinct(entry => entry.id)
         and records.vessels.all_distinct(vessel => vessel.id)
         and records.labels.all_distinct(label => label.id) {

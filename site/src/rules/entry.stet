@@ -32,9 +32,27 @@ pub type Work =
   | loss(from: VesselId)
   | bottling(from: VesselId, bottling: Bottling)
 
-pub data Entry { key id: Int, date: Date, work: Work, liters: Volume, note: Text = "" }
+pub table Job | title: Str {
+  fill        | "Fill"
+  top_up      | "Top up"
+  empty       | "Empty"
+}
+
+// One job on many vessels. Each of its entries carries this, and `size` is how many there are.
+pub data Round { id: Int, job: Job, size: Int }
+
+pub data Entry {
+  key id: Int,
+  date: Date,
+  work: Work,
+  liters: Volume,
+  note: Text = "",
+  round: Round? = none,
+}
   where if work is :bottling(_, bottling) { liters.units % bottling.size.liters.units == 0 },
     "A bottling fills whole bottles."
+
+pub fn Entry.is_in(self, round_id: Int) -> Bool { @round is some(round) and round.id == round_id }
 
 // The vessel that wine is drawn from.
 pub fn Entry.source(self) -> VesselId? {

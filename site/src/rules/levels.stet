@@ -17,6 +17,8 @@ pub type Problem =
   | too_full(vessel: VesselId, room: Liters)
   | nothing_to_top_up(vessel: VesselId)
   | same_vessel
+  // Only a book gives this one, since levels know nothing of rounds.
+  | broken_round
 
 pub data Refusal { entry: Entry, problem: Problem }
 
@@ -73,6 +75,7 @@ pub spec fn Levels.has(self, problem: Problem, entry: Entry, vessels: [Vessel]) 
     :nothing_to_top_up(into) =>
       entry.work is :top_up(_, topped) and topped == into and @of(into) == 0
     :same_vessel => entry.source() == entry.destination()
+    :broken_round => false
   }
 }
 

@@ -31,6 +31,7 @@ pub spec fn Respelling.turns_entry(self, was: Entry, now: Entry) -> Bool {
   @turns_origin(origin, new_origin)
     and new_into == into
     and (now.id, now.date, now.liters, now.note) == (was.id, was.date, was.liters, was.note)
+    and now.round == was.round
 }
 
 pub spec fn Respelling.turns_entries(self, was: [Entry], now: [Entry]) -> Bool {
