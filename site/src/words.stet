@@ -10,6 +10,7 @@ import ./rules/levels { Refusal }
 import ./rules/mixture { portions }
 import ./rules/origin { Facet, Fruit, Origin }
 import ./rules/share { Share }
+import ./rules/summary { Summary }
 import ./rules/units { Liters }
 
 // Where a comma marks decimals, English figures would read a thousand times wrong.
@@ -51,6 +52,22 @@ pub fn job(book: Book, entry: Entry) -> Text {
       "top-up of {vessel_name(book, into)} with {amount} from {vessel_name(book, from)}"
     :loss(from) => "loss of {amount} from {vessel_name(book, from)}"
     :bottling(from, _) => "bottling of {amount} from {vessel_name(book, from)}"
+  }
+}
+
+// One vessel by its name, or several by their number.
+pub fn vessels(book: Book, ids: [VesselId]) -> Text {
+  if ids is [id] { vessel_name(book, id) } else { "{ids.size} vessels" }
+}
+
+// A round as a phrase, as in "filling of 3 vessels from Tank 1".
+pub fn round(book: Book, summary: Summary) -> Text {
+  ticked = vessels(book, summary.ticked)
+  main = summary.main.map(id => vessel_name(book, id)) else "no vessel"
+  match summary.job {
+    :fill => "filling of {ticked} from {main}"
+    :top_up => "topping up of {ticked} from {main}"
+    :empty => "emptying of {ticked} into {main}"
   }
 }
 

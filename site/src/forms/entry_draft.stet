@@ -8,6 +8,7 @@ import ../rules/origin { Facet, Origin }
 import ../rules/spelling { is_same_name, known_spelling }
 import ../rules/units { Volume, max_volume }
 import ./figure { Figure, Notation }
+import ./timing
 import ./typed { Mistake, check_unchanged, needed, tidy_name }
 
 pub table Kind | title: Str | draws: Bool | pours: Bool {
@@ -81,9 +82,8 @@ pub fn EntryDraft.others_that_day(self, book: Book) -> List<Entry> {
 
 // Until a turn is chosen, an entry keeps its place in its own day, and goes last in any other.
 pub fn EntryDraft.turn_in(self, book: Book) -> Size {
-  count = @others_that_day(book).size
   own = book.entries.filter(entry => entry.date == @date).find_where(entry => entry.id == @id)
-  min(@turn else own else count, count)
+  timing.turn_among(@others_that_day(book), @turn else own)
 }
 
 // The levels just before this entry. There are none if it has no date, or has been moved past an
@@ -105,16 +105,13 @@ pub fn EntryDraft.most_possible(self, book: Book, levels: Levels) -> Volume? {
   Volume.of(min(held, capacity_of(book.vessels, into) - levels.of(into)))
 }
 
-// Its date, if that's after today and so may be a slip. One that a correction leaves alone has been
-// accepted already. `today` is none if the browser can't tell.
 pub fn EntryDraft.date_to_confirm(self, today: Date?) -> Date? {
   claim result is none or result == @date
   claim if @date is some(date) and today is some(day) {
     (result is not none) == (date > day and @original?.date != date)
   }
 
-  date = try @date
-  if @original?.date == date or (today is some(day) and date <= day) { none } else { date }
+  timing.date_to_confirm(@date, @original?.date, today)
 }
 
 // Fails with a Mistake in the form, or with the book's Refusal.

@@ -2,7 +2,6 @@
 import locale
 import text_search
 import widgets/combobox
-import widgets/dialog
 import widgets/toasts
 import ../language
 import ../rules/entry { BottleSize, VesselId }
@@ -16,6 +15,7 @@ import ./figure { Figure }
 import ./form_dialog { FormDialog }
 import ./liters_field { LitersField }
 import ./typed { Mistake }
+import ./when_fields { WhenFields, confirm_later_date }
 
 var opened: EntryDraft? = none
 
@@ -72,7 +72,12 @@ view EntryForm(start: EntryDraft) {
         </button>
       }
     </div>
-    <WhenFields draft={edit @draft}/>
+    <WhenFields
+      others={@timing.others_that_day(store.book)}
+      shown_turn={@timing.turn_in(store.book)}
+      date={edit @draft.date}
+      turn={edit @draft.turn}
+    />
     if @draft.kind == :pressing { <OriginFields draft={edit @draft}/> }
     <div class="fields">
       if @draft.kind.draws {
@@ -93,10 +98,7 @@ fn confirm_and_record(draft: EntryDraft) {
     // An entry that would be refused isn't worth a question.
     var tried = copy store.book
     draft.save_in(edit tried)
-
-    question = "Save this entry for {locale.date(date)}?"
-    detail = "That date is after today."
-    if not await dialog.confirm(question, detail: detail, accept: "Save anyway") { return }
+    if not await confirm_later_date("entry", date) { return }
   }
 
   record(draft)
@@ -109,27 +111,6 @@ fn record(draft: EntryDraft) {
   if not store.has_save_failed {
     toasts.show("Saved the {words.job(store.book, entry)}.", kind: :success)
   }
-}
-
-view WhenFields(edit draft: EntryDraft) {
-  live others = @draft.others_that_day(store.book)
-
-  <div class="fields">
-    <label>
-      "Date" <input type="date" value={edit @draft.date} on.input={@draft.turn = none}/>
-    </label>
-    if not @others.is_empty() {
-      <label>
-        "Order that day"
-        <select value={@draft.turn_in(store.book)} on.change={@draft.turn = value}>
-          <option value="0">"First"</option>
-          for at, other in @others {
-            <option value="{at + 1}">"After the {words.job(store.book, other)}"</option>
-          }
-        </select>
-      </label>
-    }
-  </div>
 }
 
 view OriginFields(edit draft: EntryDraft) {

@@ -1,0 +1,35 @@
+// The date of an entry or a round, and its place in that day.
+import locale
+import time { Date }
+import widgets/dialog
+import ../rules/entry { Entry }
+import ../rules/summary { round_ending_at }
+import ../store
+import ../words
+
+// `others` are that day's other entries, and `shown_turn` is how many of them come first.
+pub view WhenFields(others: List<Entry>, shown_turn: Size, edit date: Date?, edit turn: Size?) {
+  <div class="fields">
+    <label>"Date" <input type="date" value={edit @date} on.input={@turn = none}/></label>
+    if not others.is_empty() {
+      <label>
+        "Order that day"
+        <select value={shown_turn} on.change={@turn = value}>
+          <option value="0">"First"</option>
+          for at, other in others {
+            if other.round is none {
+              <option value="{at + 1}">"After the {words.job(store.book, other)}"</option>
+            } else if round_ending_at(others, at) is some(round) {
+              <option value="{at + 1}">"After the {words.round(store.book, round)}"</option>
+            }
+          }
+        </select>
+      </label>
+    }
+  </div>
+}
+
+pub fn confirm_later_date(noun: Text, date: Date) -> Bool {
+  question = "Save this {noun} for {locale.date(date)}?"
+  await dialog.confirm(question, detail: "That date is after today.", accept: "Save anyway")
+}
