@@ -16,7 +16,7 @@ pub view Vessels(day: Date?) {
     </p>
   }
   <ul class="vessels">
-    for vessel in store.book.vessels.sorted_by(it => Int(it.kind)) {
+    for vessel in store.book.vessels_as_shown() {
       <VesselTile vessel={vessel} day={day}/>
     }
   </ul>

@@ -69,6 +69,14 @@ pub fn Figure.volume(self) -> Volume {
   }
 }
 
+// The same, for a form that takes 0.
+pub fn Figure.level(self) -> Level {
+  claim succeeds == (@amount() is not none)
+  claim if succeeds { @amount() == result }
+
+  @amount() else fail Mistake { message: @advice() else panic("it has no amount, so it has advice") }
+}
+
 // With no needless zeros and no thousands mark.
 fn plainly(liters: Liters) -> Text {
   var text = liters.text()

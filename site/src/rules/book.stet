@@ -91,6 +91,9 @@ pub fn Book.vessel(self, id: VesselId) -> Vessel? {
   @vessels.first_where(vessel => vessel.id == id)
 }
 
+// In the order that Cellar shows them, and that a round works them.
+pub fn Book.vessels_as_shown(self) -> List<Vessel> { @vessels.sorted_by(it => Int(it.kind)) }
+
 pub fn Book.entry(self, id: Int) -> Entry? { @entries.first_where(entry => entry.id == id) }
 
 // A round's entries, of which there are none if it isn't in the book.
@@ -179,6 +182,17 @@ pub fn Book.remove_entry(edit self, id: Int) {
   self = Book.of(Records { ..@records(), entries: @entries.filter(entry => entry.id != id) })
 }
 
+// The entries that would come before a round, were it put at this turn of this day.
+pub fn Book.before_round(self, id: Int, date: Date, turn: Size) -> List<Entry> {
+  others = @entries.filter(other => not other.is_in(id))
+  others[..place_in(others, date, turn)]
+}
+
+fn place_in(entries: [Entry], day: Date, turn: Size) -> Size {
+  same_day = entries.count(entry => entry.date == day)
+  entries.count(entry => entry.date < day) + min(turn, same_day)
+}
+
 // Adds a round, or replaces the one that has its id. `turn` is as for an entry.
 pub fn Book.put_round(edit self, id: Int, date: Date, added: [Entry], turn: Size) {
   require added.all(entry => entry.is_in(id) and entry.date == date)
@@ -192,8 +206,7 @@ pub fn Book.put_round(edit self, id: Int, date: Date, added: [Entry], turn: Size
   claim identical(@vessels, old @vessels) and identical(@labels, old @labels)
 
   others = @entries.filter(other => not other.is_in(id))
-  same_day = others.count(other => other.date == date)
-  place = others.count(other => other.date < date) + min(turn, same_day)
+  place = place_in(others, date, turn)
   entries = others[..place] + added + others[place..]
   if not are_distinct(entries.map(entry => entry.id)) { panic("new entries have new ids") }
   self = Book.of(Records { ..@records(), entries })

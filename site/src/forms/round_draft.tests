@@ -1,0 +1,84 @@
+import ../rules/levels { Refusal }
+import ../rules/sheet { Outcome }
+import ../rules/units { Liters }
+import ../sample { sample_book }
+
+// In the sample, Tank 1 is 1, Barrel 1 is 11 and the keg is 31.
+fn draft(job: Job, main: VesselId, ticks: [VesselId], total: Str = "") -> RoundDraft {
+  figure = Figure.typed(total, :english)
+  RoundDraft {
+    id: 900,
+    first_entry_id: 1000,
+    job,
+    date: Date.of(2026, 12, 15),
+    main,
+    ticks: Set.of(ticks),
+    used: figure,
+    lees: figure,
+  }
+}
+
+fn save(edit book: Book, round: RoundDraft) {
+  shown = round.sheet(book)
+  round.save_in(edit book, shown)
+}
+
+test "a sheet has each ticked vessel in the cellar's order, and never the main one" {
+  var book = sample_book()
+  book.add_vessels([Vessel { id: 7, name: "Tank 7", kind: :tank, capacity: 100 }])
+  sheet = draft(:fill, 1, [31, 17, 13, 7, 1, 12]).sheet(book)
+  expect sheet.lines.map(line => "{line.vessel.name} {line.moved} {line.held}") == [
+    "Tank 7 100.000 100.000",
+    "Barrel 2 215.000 215.000",
+    "Barrel 3 0.000 225.000",
+    "Barrel 7 0.000 0.000",
+    "Topping keg 0.000 18.000",
+  ]
+  expect sheet.lines.map(line => line.outcome(:fill))
+    == [Outcome.done, :part_filled, :was_full, :wine_ran_out, :wine_ran_out]
+  expect (sheet.main.moved, sheet.main.held) == (315, 0)
+}
+
+test "a round goes by the levels at its turn, and is refused if a later entry needs its room" {
+  var book = sample_book()
+  topping = RoundDraft { ..draft(:top_up, 2, [13], "9"), date: Date.of(2026, 11, 17) }
+  expect topping.sheet(book).lines[0].lost == 9
+  between = RoundDraft { ..topping, turn: 1 }
+  expect between.sheet(book).lines[0].lost == 0
+  expect save(edit book, between) fails Refusal { entry: Entry { id: 48, .. }, .. }
+  expect book == sample_book()
+}
+
+test "a round isn't saved if its figures are no longer those that were shown" {
+  var book = sample_book()
+  round = draft(:top_up, 2, [13, 15], "17")
+  shown = round.sheet(book)
+  book.remove_entry(49)
+  expect round.save_in(edit book, shown) fails Mistake { .. }
+  expect book.round(900).is_empty()
+  save(edit book, RoundDraft { ..round, note: " Monthly " })
+  expect book.round(900).map(entry => "{entry.liters} {entry.note}")
+    == List.filled(4, "8.500 Monthly")
+}
+
+test "an unfinished form says what it lacks" {
+  (round, expected) = each(
+    (RoundDraft { ..draft(:fill, 1, [12]), date: none }, "Enter the date."),
+    (draft(:fill, 99, [12]), "Choose the main vessel."),
+    (draft(:fill, 1, [1, 99]), "Tick the vessels to work on."),
+    (draft(:top_up, 1, [15], " "), "Enter the total liters used."),
+    (draft(:empty, 1, [15], "-1"), "Write from 0 to 100,000,000 liters."),
+    (draft(:empty, 1, [15], "1,500"), "1,500 could be two numbers. Write 1500 or 1.5."),
+  )
+  _ = round.sheet(sample_book()) catch Mistake(mistake) {
+    expect mistake.message == expected
+    return
+  }
+
+  panic("it was taken")
+}
+
+test "lees that are blank or 0 make no loss" {
+  expect draft(:empty, 1, [15], each("", "0")).sheet(sample_book()).entries.map(it => it.liters)
+    == [Liters.units(218_000)]
+}
