@@ -59,6 +59,7 @@ main > header, .panel > header {
 }
 
 dialog.editor { width: min(38rem, 100%); text-align: start }
+dialog.editor:has(.round) { width: min(72rem, 100%) }
 
 dialog.editor .segmented button { min-width: 0; padding-inline: 0.3rem }
 dialog.editor footer .danger { margin-inline-end: auto }

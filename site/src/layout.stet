@@ -5,6 +5,7 @@ import widgets/dialog
 import widgets/toasts
 import widgets/tooltips
 import ./forms/entry_form
+import ./forms/round_form
 import ./parts/vessel_art { Outlines }
 import ./store
 
@@ -38,6 +39,7 @@ pub view Layout(children: view()) {
     </main>
     <Outlines/>
     <entry_form.EntryDialog/>
+    <round_form.RoundDialog/>
     <dialog.ConfirmDialog/>
     <toasts.ToastList/>
     <tooltips.Tooltips/>
@@ -69,6 +71,14 @@ view Tools() {
       on.click={store.redo_change()}
     >
       <Icon name={icons.redo_2}/>
+    </button>
+    <button
+      aria-label="Round"
+      data-tip="Fill, top up or empty many vessels at once"
+      disabled={store.book.vessels.size < 2}
+      on.click={round_form.open_new()}
+    >
+      <Icon name={icons.list_checks}/><span class="wide-only">"Round"</span>
     </button>
     <button class="primary" disabled={store.book.vessels.is_empty()} on.click={record()}>
       <Icon name={icons.plus}/>"Record"

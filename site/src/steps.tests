@@ -41,3 +41,18 @@ pub fn any_liters(edit rng: random.Rng) -> Liters {
   step = 10.pow(rng.below(4))
   Liters.units(whole * 1000 + rng.below(1000) / step * step)
 }
+
+// Opens the form for a round on December 15, 2026, and leaves it unsaved.
+pub fn begin_round(tab: BrowserTab, job: Str, fields: [(Str, Str)], ticks: [Str]) {
+  tab.click("Round")
+  tab.click(css("dialog button", text: job))
+  fill(tab, [("Date", "2026-12-15")])
+  fill(tab, fields)
+  for name in ticks { tab.click("Tick {name}") }
+}
+
+// What the cellar's screen shows that each of these vessels holds.
+pub fn levels(tab: BrowserTab, names: [Str]) -> List<Text> {
+  (shown_names, shown) = (tab.texts(css(".vessels strong")), tab.texts(css(".vessels .level")))
+  names.map(name => shown[shown_names.find(name) else panic("there's no {name}")])
+}

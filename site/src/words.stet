@@ -4,14 +4,15 @@ import ./forms/figure { Notation }
 import ./language
 import ./rules/blend { Blend }
 import ./rules/book { Book }
-import ./rules/entry { BottleSize, Entry, VesselId }
+import ./rules/entry { BottleSize, Entry, Vessel, VesselId }
 import ./rules/history { Place }
-import ./rules/levels { Refusal }
+import ./rules/levels { Levels, Refusal }
 import ./rules/mixture { portions }
 import ./rules/origin { Facet, Fruit, Origin }
 import ./rules/share { Share }
 import ./rules/summary { Summary }
 import ./rules/units { Liters }
+import ./rules/workings { Objection }
 
 // Where a comma marks decimals, English figures would read a thousand times wrong.
 pub fn figure_in(notation: Notation, amount: Liters) -> Text {
@@ -21,6 +22,11 @@ pub fn figure_in(notation: Notation, amount: Liters) -> Text {
 pub fn liters_in(notation: Notation, amount: Liters) -> Text { "{figure_in(notation, amount)} L" }
 
 pub fn liters(amount: Liters) -> Text { liters_in(language.notation, amount) }
+
+// As in "218 of 225 L".
+pub fn fullness(levels: Levels, vessel: Vessel) -> Text {
+  "{figure_in(language.notation, levels.of(vessel.id))} of {liters(vessel.capacity)}"
+}
 
 pub fn percent(share: Share) -> Text {
   shown = share.percent()
@@ -120,5 +126,20 @@ pub fn refusal(book: Book, refused: Refusal, own_id: Int? = none) -> Text {
     "{reason} If some has evaporated, record that as a loss first."
   } else {
     reason
+  }
+}
+
+// Why a round can't be worked out.
+pub fn objection(of: Objection) -> Text {
+  match of {
+    :total_too_small(least) =>
+      "That's less than the room that the book shows in these vessels. Enter at least {liters(least)}."
+    :loses_too_much(vessel, held, lost) =>
+      "{vessel.name} held only {liters(held)} at that time, and its share of the loss would be {liters(lost)}."
+    :main_runs_dry(main, held, needed) =>
+      "{main.name} held only {liters(held)} at that time, and this round takes {liters(needed)}."
+    :main_overflows(main, room, needed) =>
+      "{main.name} would overflow. It had room for only {liters(room)}, and this round pours in {liters(needed)}."
+    :moves_no_wine => "This round would move no wine between vessels."
   }
 }

@@ -145,7 +145,7 @@ view NameField(facet: Facet, edit name: Text) {
   </label>
 }
 
-view VesselField(title: Str, levels: Levels?, edit id: VesselId?) {
+pub view VesselField(title: Str, levels: Levels?, edit id: VesselId?) {
   <label>
     {title}
     <select value={edit @id}>
@@ -153,10 +153,7 @@ view VesselField(title: Str, levels: Levels?, edit id: VesselId?) {
       for vessel in store.book.vessels {
         <option value="{vessel.id}">
           {vessel.name}
-          if levels is some(then) {
-            held = words.figure_in(language.notation, then.of(vessel.id))
-            " ({held} of {words.liters(vessel.capacity)})"
-          }
+          if levels is some(then) { " ({words.fullness(then, vessel)})" }
         </option>
       }
     </select>

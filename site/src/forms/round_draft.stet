@@ -39,6 +39,11 @@ pub fn RoundDraft.turn_in(self, book: Book) -> Size {
   timing.turn_among(@others_that_day(book), @turn else @own_turn(book))
 }
 
+// There are none if it has no date, or has been moved past an entry that needs it.
+pub fn RoundDraft.levels_before(self, book: Book) -> Levels? {
+  Levels.after(book.before_round(@id, try @date, @turn_in(book)), book.vessels) catch _ { return none }
+}
+
 // In the order that they're worked. A tick on the main vessel doesn't count.
 pub fn RoundDraft.ticked(self, book: Book) -> List<Vessel> {
   book.vessels_as_shown().filter(vessel => @ticks.has(vessel.id) and vessel.id != @main)

@@ -1,0 +1,155 @@
+// The form that records a round.
+import locale
+import widgets/toasts
+import ../rules/entry { Job }
+import ../rules/levels { Levels, Refusal }
+import ../rules/sheet { Sheet }
+import ../rules/summary { Summary }
+import ../rules/workings { Objection }
+import ../store
+import ../words
+import ./entry_form { VesselField }
+import ./form_dialog { FormDialog }
+import ./liters_field { LitersField }
+import ./round_draft { RoundDraft }
+import ./round_sheet { RoundSheet }
+import ./ticks { Ticks }
+import ./timing { date_to_confirm }
+import ./typed { Mistake }
+import ./when_fields { WhenFields, confirm_later_date }
+
+var opened: RoundDraft? = none
+
+pub fn open_new() {
+  @opened = RoundDraft {
+    id: store.new_id(),
+    first_entry_id: store.new_id(),
+    job: :fill,
+    date: locale.local_date(Clock.now()),
+  }
+}
+
+pub view RoundDialog() {
+  if @opened is some(draft) { <RoundForm key={draft.id} start={draft}/> }
+}
+
+type Outlook = ready(Sheet) | unfinished(Text) | refused(Text)
+
+fn outlook_of(draft: RoundDraft) -> Outlook {
+  :ready(draft.sheet(store.book) catch failure {
+    return match failure {
+      Mistake(mistake) => :unfinished(mistake.message)
+      Objection(objection) => :refused(words.objection(objection))
+      Refusal(refused) => :refused(words.refusal(store.book, refused))
+    }
+  })
+}
+
+table explanation(job: Job) -> Str {
+  :fill   => "Each ticked vessel gets all it has room for, until the wine runs out."
+  :top_up => "Each ticked vessel ends full. What the book has no room for is evaporation."
+  :empty  => "Each ticked vessel loses its share of the lees, and gives all the rest."
+}
+
+view RoundForm(start: RoundDraft) {
+  var draft = start
+  var problem: Text? = none
+
+  // The levels follow only the round's timing, so that they aren't added up again at every key.
+  live timing = RoundDraft { ..start, date: @draft.date, turn: @draft.turn }
+  live levels = @timing.levels_before(store.book)
+  live outlook = outlook_of(@draft)
+
+  task forget_problem {
+    restart on @draft
+
+    @problem = none
+  }
+
+  action save() {
+    skip if running
+
+    match copy @outlook {
+      :unfinished(message) | :refused(message) => @problem = message
+      :ready(shown) => await confirm_and_record(copy @draft, shown) catch failure {
+        @problem = match failure {
+          Mistake(mistake) => mistake.message
+          Objection(objection) => words.objection(objection)
+          Refusal(refused) => words.refusal(store.book, refused)
+        }
+      }
+    }
+  }
+
+  <FormDialog title="Record a round" problem={@problem} on.save={save()} on.close={@opened = none}>
+    <div class="round">
+      <div class="stack">
+        <div class="segmented" role="group" aria-label="Job">
+          for job in Job.all {
+            <button
+              type="button"
+              aria-pressed={job == @draft.job}
+              autofocus={job == start.job}
+              on.click={@draft.job = job}
+            >
+              {job.title}
+            </button>
+          }
+        </div>
+        <WhenFields
+          others={@timing.others_that_day(store.book)}
+          shown_turn={@timing.turn_in(store.book)}
+          date={edit @draft.date}
+          turn={edit @draft.turn}
+        />
+        <MainFields levels={@levels} draft={edit @draft}/>
+        <Ticks main={@draft.main} levels={@levels} ticks={edit @draft.ticks}/>
+        <label>"Note" <input placeholder="Optional" value={edit @draft.note}/></label>
+      </div>
+      <section class="stack outlook" aria-label="What will be saved">
+        <h3>"What will be saved"</h3>
+        <p class="muted">{explanation(@draft.job)}</p>
+        match @outlook {
+          :ready(sheet) => <RoundSheet sheet={sheet}/>
+          :unfinished(message) => <p class="empty" role="status">{message}</p>
+          :refused(message) => <p class="empty danger" role="status">{message}</p>
+        }
+      </section>
+    </div>
+  </FormDialog>
+}
+
+view MainFields(levels: Levels?, edit draft: RoundDraft) {
+  <div class="fields">
+    <VesselField
+      title={if @draft.job == :empty { "Into" } else { "From" }}
+      levels={levels}
+      id={edit @draft.main}
+    />
+    match @draft.job {
+      :fill => {}
+      :top_up => <LitersField title="Total liters used" figure={edit @draft.used}/>
+      :empty => <LitersField
+        title="Total liters of lees"
+        placeholder="0"
+        figure={edit @draft.lees}
+      />
+    }
+  </div>
+}
+
+fn confirm_and_record(draft: RoundDraft, shown: Sheet) {
+  if date_to_confirm(draft.date, none, locale.local_date(Clock.now())) is some(date) {
+    // A round that would be refused isn't worth a question.
+    var tried = copy store.book
+    draft.save_in(edit tried, shown)
+    if not await confirm_later_date("round", date) { return }
+  }
+
+  store.change((edit book) => draft.save_in(edit book, shown))
+  summary = Summary.of(shown.entries) else panic("a round moves some wine")
+  @opened = none
+  if not store.has_save_failed {
+    toasts.show("Saved the {words.round(store.book, summary)}.", kind: :success)
+  }
+}

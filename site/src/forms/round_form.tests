@@ -1,0 +1,102 @@
+import test_tabs { BrowserTab, css, open_tab }
+import ../steps { balance, begin_round, fill, levels, problem, sample_balance, stored_book }
+
+with test_tabs
+
+fn lines(tab: BrowserTab) -> List<Text> { tab.texts(css("dialog tbody tr")) }
+
+fn totals(tab: BrowserTab) -> List<Text> { tab.texts(css(".totals dd, .tally")) }
+
+test "a fill shows who gets what, and is saved and undone as one" {
+  set_time_limit(120s)
+  tab = open_tab("/")
+  begin_round(tab, "Fill", [("From", "1")], ["Barrel 7", "Barrel 2", "Barrel 3", "Barrel 5"])
+  expect lines(tab) == [
+    "Barrel 2 225 L 0 L 225 L",
+    "Barrel 3 0 L 0 L 225 L Skipped: full",
+    "Barrel 5 7 L 0 L 225 L",
+    "Barrel 7 83 L 0 L 83 L Part filled",
+  ]
+  expect totals(tab)
+    == ["315 L", "0 L", "758 L", "0 L", "3 vessels worked, and 1 skipped. Part filled: Barrel 7."]
+  tab.click("Save")
+  expect tab.has_text(css(".toast"), "Saved the filling of 3 vessels from Tank 1.")
+  expect levels(tab, ["Tank 1", "Barrel 7"]) == ["Empty", "83 L"]
+  tab.click("Barrel 5")
+  expect tab.texts(css(".by-year li"))[0] == "2026 96.88%"
+  for control in ["Undo", "Cellar"] { tab.click(control) }
+  expect levels(tab, ["Tank 1"]) == ["315 L"] and tab.is_disabled("Undo")
+
+  begin_round(tab, "Fill", [("From", "1")], ["Barrel 1", "Barrel 3"])
+  tab.click("Save")
+  expect problem(tab) == "This round would move no wine between vessels."
+}
+
+test "a top-up's total has to cover the room, and be in the main vessel" {
+  tab = open_tab("/")
+  begin_round(
+    tab,
+    "Top up",
+    [("From", "2"), ("Total liters used", "6.999")],
+    ["Barrel 3", "Barrel 5"],
+  )
+  tab.click("Save")
+  expect problem(tab)
+    == "That's less than the room that the book shows in these vessels. Enter at least 7 L."
+  fill(tab, [("From", "31"), ("Total liters used", "19")])
+  tab.click("Save")
+  expect problem(tab) == "Topping keg held only 18 L at that time, and this round takes 19 L."
+  expect balance(tab) == sample_balance
+  fill(tab, [("From", "2"), ("Total liters used", "7")])
+  tab.click("Save")
+  saved = stored_book(tab) else panic("it has been saved")
+  expect saved.entries[49..].map(entry => (entry.work, entry.liters)) == [(:top_up(2, 15), 7)]
+}
+
+test "an emptying shares the lees by what each holds, and mustn't overflow the main vessel" {
+  tab = open_tab("/")
+  barrels: List<Str> = ["Barrel 3", "Barrel 5", "Barrel 8"]
+  begin_round(tab, "Empty", [("Into", "5"), ("Total liters of lees", "10")], barrels)
+  tab.click("Save")
+  expect problem(tab)
+    == "Tank 5 would overflow. It had room for only 925 L, and this round pours in 933 L."
+  expect levels(tab, barrels) == ["225 L", "218 L", "500 L"]
+  fill(tab, [("Into", "1")])
+  expect lines(tab) == [
+    "Barrel 3 222.613 L 2.387 L 0 L",
+    "Barrel 5 215.689 L 2.311 L 0 L",
+    "Barrel 8 494.698 L 5.302 L 0 L",
+  ]
+  expect totals(tab) == ["933 L", "10 L", "0 L", "1,248 L", "3 vessels worked."]
+  tab.click("Save")
+  expect levels(tab, barrels + ["Tank 1"]) == ["Empty", "Empty", "Empty", "1,248 L"]
+}
+
+test "a backdated round is refused if a later entry needs its room, and warns once of a bottling" {
+  tab = open_tab("/")
+  begin_round(tab, "Fill", [("Date", "2026-07-01"), ("From", "2")], ["Tank 6", "Barrel 1"])
+  tab.click("Save")
+  expect problem(tab).ends_with("on Oct 6, 2026 impossible. Barrel 1 would be full at that time.")
+  expect stored_book(tab) is none
+  for control in ["Tick Barrel 1", "Tick Barrel 2"] { tab.click(control) }
+  expect lines(tab) == ["Tank 6 280 L 0 L 2,500 L", "Barrel 2 225 L 0 L 225 L"]
+  tab.click("Save")
+  expect tab.count(css(".toast[data-kind=warning]")) == 1
+  expect tab.has_text(css(".toast[data-kind=warning]"), "Gran Reserva 2025 fails its label")
+  tab.visit("/stops/bottles-40")
+  expect tab.texts(css(".by-year li"))[0] == "2025 84%"
+}
+
+test "a round with a later date asks once, and isn't saved if its figures change meanwhile" {
+  set_time_limit(120s)
+  (tab, other) = (open_tab("/"), open_tab("/"))
+  begin_round(tab, "Fill", [("Date", "2027-03-02"), ("From", "1")], ["Barrel 2", "Barrel 7"])
+  tab.click("Save")
+  expect tab.is_visible("Save this round for Mar 2, 2027?")
+  steps.record(other, "Loss", [("From", "1"), ("Liters", "15")])
+  tab.click("Save anyway")
+  expect problem(tab) == "Another tab has changed this round's figures. Check them, and save again."
+  expect lines(tab)[1] == "Barrel 7 75 L 0 L 75 L Part filled"
+  for control in ["Save", "Save anyway"] { tab.click(control) }
+  expect levels(other, ["Tank 1", "Barrel 2", "Barrel 7"]) == ["Empty", "225 L", "75 L"]
+}
