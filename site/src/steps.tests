@@ -51,6 +51,12 @@ pub fn begin_round(tab: BrowserTab, job: Str, fields: [(Str, Str)], ticks: [Str]
   for name in ticks { tab.click("Tick {name}") }
 }
 
+// The sample's barrels, topped up with 17 L from Tank 2.
+pub fn begin_topping(tab: BrowserTab) {
+  begin_round(tab, "Top up", [("From", "2"), ("Total liters used", "17"), ("Find vessels", "Barrel")], [])
+  tab.click("Tick matches")
+}
+
 // What the cellar's screen shows that each of these vessels holds.
 pub fn levels(tab: BrowserTab, names: [Str]) -> List<Text> {
   (shown_names, shown) = (tab.texts(css(".vessels strong")), tab.texts(css(".vessels .level")))

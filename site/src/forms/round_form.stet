@@ -103,7 +103,7 @@ view RoundForm(start: RoundDraft) {
           turn={edit @draft.turn}
         />
         <MainFields levels={@levels} draft={edit @draft}/>
-        <Ticks main={@draft.main} levels={@levels} ticks={edit @draft.ticks}/>
+        <Ticks round_id={start.id} main={@draft.main} levels={@levels} ticks={edit @draft.ticks}/>
         <label>"Note" <input placeholder="Optional" value={edit @draft.note}/></label>
       </div>
       <section class="stack outlook" aria-label="What will be saved">

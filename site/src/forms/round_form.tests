@@ -1,5 +1,8 @@
 import test_tabs { BrowserTab, css, open_tab }
-import ../steps { balance, begin_round, fill, levels, problem, sample_balance, stored_book }
+import ../sample { sample_book }
+import ../steps {
+  balance, begin_round, begin_topping, fill, levels, problem, sample_balance, stored_book,
+}
 
 with test_tabs
 
@@ -70,6 +73,14 @@ test "an emptying shares the lees by what each holds, and mustn't overflow the m
   expect totals(tab) == ["933 L", "10 L", "0 L", "1,248 L", "3 vessels worked."]
   tab.click("Save")
   expect levels(tab, barrels + ["Tank 1"]) == ["Empty", "Empty", "Empty", "1,248 L"]
+
+  // To rack, the same barrels are filled again.
+  begin_round(tab, "Fill", [("From", "1")], ["Barrel 2"])
+  tab.type("Start from an earlier round", "Dec 15, 2026: emptying of 3 vessels into Tank 1")
+  tab.click("Save")
+  expect levels(tab, barrels + ["Barrel 2", "Tank 1"])
+    == ["225 L", "225 L", "500 L", "Empty", "298 L"]
+  expect tab.texts(css(".barrel small")).count(text => text == "59.15% Carménère") == 3
 }
 
 test "a backdated round is refused if a later entry needs its room, and warns once of a bottling" {
@@ -99,4 +110,68 @@ test "a round with a later date asks once, and isn't saved if its figures change
   expect lines(tab)[1] == "Barrel 7 75 L 0 L 75 L Part filled"
   for control in ["Save", "Save anyway"] { tab.click(control) }
   expect levels(other, ["Tank 1", "Barrel 2", "Barrel 7"]) == ["Empty", "225 L", "75 L"]
+}
+
+test "a top-up of all that match a search shares the evaporation by capacity" {
+  set_time_limit(120s)
+  tab = open_tab("/")
+  begin_topping(tab)
+  expect lines(tab) == [
+    "Barrel 1 1.385 L 1.385 L 225 L",
+    "Barrel 2 0 L 0 L 0 L Skipped: empty",
+    "Barrel 3 1.385 L 1.385 L 225 L",
+    "Barrel 4 1.385 L 1.385 L 225 L",
+    "Barrel 5 8.385 L 1.385 L 225 L",
+    "Barrel 6 1.384 L 1.384 L 225 L",
+    "Barrel 7 0 L 0 L 0 L Skipped: empty",
+    "Barrel 8 3.076 L 3.076 L 500 L",
+  ]
+  expect totals(tab) == ["17 L", "10 L", "1,625 L", "2,033 L", "6 vessels worked, and 2 skipped."]
+  tab.click("Save")
+  expect tab.texts(css(".barrel .level"))
+    == ["225 L", "Empty", "225 L", "225 L", "225 L", "225 L", "Empty", "500 L"]
+  expect levels(tab, ["Tank 2"]) == ["2,033 L"] and balance(tab)[3] == "390 L"
+  expect tab.texts(css(".barrel small"))[2] == "99.38% Syrah"
+}
+
+test "in Chile, a round's liters are read and written as any others are" {
+  tab = steps.open_in("es-CL", "/")
+  begin_topping(tab)
+  expect lines(tab)[7] == "Barrel 8 3.0760 L 3.0760 L 500 L" and totals(tab)[3] == "2033 L"
+  fill(tab, [("Total liters used", "2.000")])
+  tab.click("Save")
+  expect problem(tab) == "2.000 could be two numbers. Write 2000 or 2."
+}
+
+test "a search keeps the ticks that it hides, and never ticks the main vessel or saves" {
+  tab = open_tab("/")
+  begin_round(tab, "Fill", [("From", "2"), ("Find vessels", " TANK ")], [])
+  tab.click("Tick matches")
+  fill(tab, [("Find vessels", "tank 1")])
+  tab.press_in("Find vessels", "enter")
+  expect tab.texts(css(".tick-count")) == ["5 ticked, 4 of them outside this search"]
+  tab.click("Untick matches")
+  expect tab.texts(css("dialog tbody tr > :first-child"))
+    == ["Tank 3", "Tank 4", "Tank 5", "Tank 6"]
+  fill(tab, [("Find vessels", "")])
+  tab.click("Untick all")
+  expect tab.is_visible("Tick the vessels to work on.") and stored_book(tab) is none
+}
+
+test "forty new barrels are filled until the wine runs out, and two Undos bring back the sample" {
+  set_time_limit(120s)
+  tab = open_tab("/")
+  tab.click("Add a vessel")
+  fill(tab, [("Name", "Barrel 9"), ("How many", "40"), ("Capacity in liters", "225")])
+  tab.click("Save")
+  begin_round(tab, "Fill", [("From", "2"), ("Find vessels", "Barrel")], [])
+  tab.click("Tick matches")
+  for number in 1..=8 { tab.click("Tick Barrel {number}") }
+  expect lines(tab).size == 40 and lines(tab)[39] == "Barrel 48 0 L 0 L 0 L Skipped: no wine left"
+  tab.click("Save")
+  expect tab.texts(css(".barrel .level"))[8..]
+    == List.filled(9, Text("225 L")) + ["25 L"] + List.filled(30, Text("Empty"))
+  expect levels(tab, ["Tank 2"]) == ["Empty"]
+  for _ in 0..2 { tab.click("Undo") }
+  expect stored_book(tab) == sample_book()
 }

@@ -13,3 +13,6 @@
 
 .ticks span { min-width: 0; line-height: 1.25; overflow-wrap: anywhere }
 .ticks small { display: block }
+.finding { --gap: 0.5rem }
+.finding input { flex: 1 1 9rem; min-width: 0 }
+.tick-count { margin-top: -0.5rem }

@@ -58,3 +58,12 @@ pub fn round_ending_at(entries: [Entry], at: Size) -> Summary? {
   if entries.get(at + 1)?.round == round { return none }
   Summary.of(entries[at + 1 - round.size..=at])
 }
+
+pub fn rounds_in(entries: [Entry]) -> List<Summary> {
+  var rounds = List<Summary>()
+  for at in 0..entries.size {
+    if round_ending_at(entries, at) is some(round) { rounds.push(round) }
+  }
+
+  rounds
+}
