@@ -2,6 +2,7 @@
 // lees.
 import time { Date }
 import ../rules/book { Book }
+import ../rules/cellar { Cellar }
 import ../rules/entry { Entry, Job, Round, Vessel, VesselId }
 import ../rules/levels { Levels }
 import ../rules/sheet { Sheet }
@@ -39,9 +40,9 @@ pub fn RoundDraft.turn_in(self, book: Book) -> Size {
   timing.turn_among(@others_that_day(book), @turn else @own_turn(book))
 }
 
-// There are none if it has no date, or has been moved past an entry that needs it.
-pub fn RoundDraft.levels_before(self, book: Book) -> Levels? {
-  Levels.after(book.before_round(@id, try @date, @turn_in(book)), book.vessels) catch _ { return none }
+// There's none if it has no date, or has been moved past an entry that needs it.
+pub fn RoundDraft.cellar_before(self, book: Book) -> Cellar? {
+  Cellar.after(book.before_round(@id, try @date, @turn_in(book)), book.vessels) catch _ { return none }
 }
 
 // In the order that they're worked. A tick on the main vessel doesn't count.

@@ -12,7 +12,7 @@ import ./entry_form { VesselField }
 import ./form_dialog { FormDialog }
 import ./liters_field { LitersField }
 import ./round_draft { RoundDraft }
-import ./round_sheet { RoundSheet }
+import ./round_sheet { LabelWarnings, RoundSheet }
 import ./ticks { Ticks }
 import ./timing { date_to_confirm }
 import ./typed { Mistake }
@@ -55,9 +55,10 @@ view RoundForm(start: RoundDraft) {
   var draft = start
   var problem: Text? = none
 
-  // The levels follow only the round's timing, so that they aren't added up again at every key.
+  // The cellar follows only the round's timing, so that its wines aren't mixed again at every key.
   live timing = RoundDraft { ..start, date: @draft.date, turn: @draft.turn }
-  live levels = @timing.levels_before(store.book)
+  live cellar = @timing.cellar_before(store.book)
+  live levels = @cellar?.levels
   live outlook = outlook_of(@draft)
 
   task forget_problem {
@@ -110,7 +111,10 @@ view RoundForm(start: RoundDraft) {
         <h3>"What will be saved"</h3>
         <p class="muted">{explanation(@draft.job)}</p>
         match @outlook {
-          :ready(sheet) => <RoundSheet sheet={sheet}/>
+          :ready(sheet) => {
+            if @cellar is some(before) { <LabelWarnings before={before} entries={sheet.entries}/> }
+            <RoundSheet sheet={sheet}/>
+          }
           :unfinished(message) => <p class="empty" role="status">{message}</p>
           :refused(message) => <p class="empty danger" role="status">{message}</p>
         }

@@ -10,6 +10,8 @@ fn lines(tab: BrowserTab) -> List<Text> { tab.texts(css("dialog tbody tr")) }
 
 fn totals(tab: BrowserTab) -> List<Text> { tab.texts(css(".totals dd, .tally")) }
 
+fn lost_labels(tab: BrowserTab) -> List<Text> { tab.texts(css(".lost-labels p")) }
+
 test "a fill shows who gets what, and is saved and undone as one" {
   set_time_limit(120s)
   tab = open_tab("/")
@@ -71,6 +73,7 @@ test "an emptying shares the lees by what each holds, and mustn't overflow the m
     "Barrel 8 494.698 L 5.302 L 0 L",
   ]
   expect totals(tab) == ["933 L", "10 L", "0 L", "1,248 L", "3 vessels worked."]
+  expect lost_labels(tab) == ["Tank 1 would no longer hold Estate Carménère."]
   tab.click("Save")
   expect levels(tab, barrels + ["Tank 1"]) == ["Empty", "Empty", "Empty", "1,248 L"]
 
@@ -174,4 +177,35 @@ test "forty new barrels are filled until the wine runs out, and two Undos bring 
   expect levels(tab, ["Tank 2"]) == ["Empty"]
   for _ in 0..2 { tab.click("Undo") }
   expect stored_book(tab) == sample_book()
+}
+
+test "the form names a label that a wine would lose, and the round can still be saved" {
+  tab = open_tab("/")
+  begin_round(tab, "Top up", [("From", "22"), ("Total liters used", "2")], ["Barrel 3", "Barrel 4"])
+  expect lost_labels(tab) == ["Barrel 3 would no longer hold Estate Carménère."]
+  fill(tab, [("Total liters used", "120")])
+  expect lost_labels(tab) == [
+    "Barrel 3 would no longer hold Estate Carménère.",
+    "Barrel 4 would no longer hold House red.",
+  ]
+  fill(tab, [("Total liters used", "2")])
+  tab.click("Save")
+  expect levels(tab, ["Tinaja 2"]) == ["408 L"]
+}
+
+test "a label is lost only by the wine that's in the vessel just before the round" {
+  tab = open_tab("/")
+
+  // Barrel 2 last held a wine that passed, until June 9.
+  begin_round(tab, "Fill", [("From", "22")], ["Barrel 2", "Tank 1"])
+  expect lost_labels(tab) == ["Tank 1 would no longer hold Estate Carménère."]
+  tab.click("Tick Tank 1")
+  expect lost_labels(tab) == [] and lines(tab) == ["Barrel 2 225 L 0 L 225 L"]
+
+  // Tank 6 passes on June 9 only once it has wine.
+  for control in ["Tick Barrel 2", "Tick Tank 6"] { tab.click(control) }
+  fill(tab, [("Date", "2026-06-09"), ("Order that day", "First")])
+  expect lost_labels(tab) == [] and lines(tab) == ["Tank 6 540 L 0 L 540 L Part filled"]
+  fill(tab, [("Order that day", "1")])
+  expect lost_labels(tab) == ["Tank 6 would no longer hold Estate Carménère."]
 }

@@ -1,8 +1,12 @@
 // Each vessel's liters in a round, before it's saved.
 import fields
 import extra/data_table { Query, column }
+import ../rules/cellar { Cellar }
+import ../rules/entry { Entry }
+import ../rules/lost_labels { lost_labels }
 import ../rules/sheet { Sheet }
 import ../rules/units { Liters }
+import ../store
 import ../words
 
 data Row { id: Int, name: Text, moved: Liters, lost: Liters, held: Liters, remark: Text }
@@ -62,4 +66,24 @@ fn tally(sheet: Sheet) -> Text {
   part_filled = sheet.lines.filter(line => line.outcome(sheet.job) == :part_filled)
   if part_filled.is_empty() { return "{text}." }
   "{text}. Part filled: {part_filled.map(line => line.vessel.name).join(", ")}."
+}
+
+// `entries` are a sheet's, and `before` is the cellar that they start from.
+pub view LabelWarnings(before: Cellar, entries: List<Entry>) {
+  live lost = lost_labels(before, entries, store.book.vessels, store.book.labels) catch _ {
+    panic("a sheet's entries are possible")
+  }
+
+  if not @lost.is_empty() {
+    <div class="alert warning lost-labels" role="status" tabindex="0">
+      for label in store.book.labels {
+        names = @lost
+          .filter(it => it.label.id == label.id)
+          .map(it => words.vessel_name(store.book, it.vessel))
+        if not names.is_empty() {
+          <p>"{names.join(", ")} would no longer hold " <strong>{label.name}</strong> "."</p>
+        }
+      }
+    </div>
+  }
 }

@@ -24,6 +24,15 @@ pub fn Cellar.new() -> Cellar {
   Cellar { levels: Levels(), blends: Map(), done: proof_only([]) }
 }
 
+// Starts from an empty cellar, and fails at the first entry that's impossible.
+pub fn Cellar.after(entries: [Entry], vessels: [Vessel]) -> Cellar {
+  claim if succeeds { identical(result.done, entries) }
+
+  var cellar = Cellar()
+  for entry in entries { _ = cellar.apply(entry, vessels) }
+  cellar
+}
+
 // Returns the wine that the entry pressed or drew off.
 pub fn Cellar.apply(edit self, entry: Entry, vessels: [Vessel]) -> Frozen<Blend> {
   claim succeeds == (old @levels).allows(entry, vessels)
