@@ -1,74 +1,36 @@
-// Every entry, to search, correct or delete.
-import fields
+// Every entry and round, to search, correct or delete.
 import icons { Icon }
 import locale
-import time { Date }
-import extra/data_table { DataTable, column }
+import extra/data_table { column }
 import widgets/toasts
-import ../forms/entry_draft { EntryDraft, Kind }
+import ../forms/entry_draft { EntryDraft }
 import ../forms/entry_form
 import ../language
 import ../layout { Layout }
 import ../rules/entry { Entry }
-import ../rules/history { History }
-import ../rules/units { Liters }
 import ../store
 import ../words
 import ./backups { BackupButtons }
-
-// `number` is the entry's place in the book, so sorting by it keeps each day's entries in order.
-data Row {
-  id: Int,
-  number: Int,
-  date: Date,
-  kind: Text,
-  from: Text,
-  from_stop: Text,
-  to: Text,
-  to_stop: Text,
-  liters: Liters,
-  figure: Text,
-  note: Text,
-}
-
-Row is fields.Fields
-
-fn rows_of(history: History) -> List<Row> {
-  var rows = List<Row>()
-  for flow in history.flows {
-    if flow.has_stayed { continue }
-    (from, to) = (history.stops[flow.from], flow.to.map(at => history.stops[at]))
-    rows.push(Row {
-      id: flow.entry.id,
-      number: rows.size + 1,
-      date: flow.entry.date,
-      kind: Kind.of(flow.entry.work).title,
-      from: words.place(from.place),
-      from_stop: from.id,
-      to: to.map(stop => words.place(stop.place)) else "",
-      to_stop: to?.id else "",
-      liters: flow.liters,
-      figure: words.figure_in(language.notation, flow.liters),
-      note: flow.entry.note,
-    })
-  }
-
-  rows
-}
+import ./rows { Row, rows_in_round, rows_of }
 
 pub view BookScreen() at "/book" in Layout {
-  live rows = rows_of(store.history)
+  live rows = rows_of(store.book, store.history)
   live columns = [
     column("number", "No.", searchable: false),
     column("date", "Date"),
     column("kind", "Work", filter: true),
     column("from", "From", cell_class: "wrap"),
-    column("to", "To", cell_class: "wrap"),
+    column("to", "To", cell_class: "wrap", also_shows: ["vessels"]),
     column("liters", "Volume", also_shows: ["figure"]),
     column("note", "Notes", cell_class: "wrap"),
     data_table.actions_column("Changes", width: 96),
   ]
-  live table = data_table.table(@rows, row => "{row.id}", @columns, default_sort: "-number")
+  live table = data_table.table(
+    @rows,
+    row => if row.is_round { "round-{row.id}" } else { "{row.id}" },
+    @columns,
+    default_sort: "-number",
+  )
 
   <title>"Book · What Is in This Barrel"</title>
   <header>
@@ -79,19 +41,56 @@ pub view BookScreen() at "/book" in Layout {
     <BackupButtons/>
   </header>
   <section class="panel">
-    <DataTable table={@table} label="Entries" empty="Nothing has been recorded yet.">
-      view cell(row, field) {
-        match field {
-          "date" => "{locale.date(row.date)}"
-          "from" => <a href="/stops/{row.from_stop}">{row.from}</a>
-          "to" if not row.to_stop.is_empty() => <a href="/stops/{row.to_stop}">{row.to}</a>
-          "liters" => "{words.liters(row.liters)}"
-          "actions" => <RowButtons id={row.id} number={row.number}/>
-          else => "{@table.cell_text(row, field)}"
-        }
-      }
-    </DataTable>
+    <data_table.Toolbar table={@table}/>
+    <data_table.Table table={@table} label="Entries" empty="Nothing has been recorded yet.">
+      view row(index, shown) { <BookRow table={@table} index={index} shown={shown}/> }
+    </data_table.Table>
+    <data_table.Footer table={@table}/>
   </section>
+}
+
+view BookRow(table: data_table.table<Row>, index: Size, shown: data_table.Row<Row>) {
+  var is_open = false
+
+  <data_table.TableRow table={table} index={index} row={shown}>
+    view cell(row, field) {
+      match field {
+        "date" => "{locale.date(row.date)}"
+        "kind" if row.is_round => {
+          <button class="link opener" aria-expanded={@is_open} on.click={@is_open = not @is_open}>
+            {row.kind}<Icon name={if @is_open { icons.chevron_down } else { icons.chevron_right }}/>
+          </button>
+        }
+        "from" if not row.from_stop.is_empty() => <a href="/stops/{row.from_stop}">{row.from}</a>
+        "to" if not row.to_stop.is_empty() => <a href="/stops/{row.to_stop}">{row.to}</a>
+        "liters" => "{words.liters(row.liters)}"
+        "actions" => if not row.is_round { <RowButtons id={row.id} number={row.number}/> }
+        else => "{table.cell_text(row, field)}"
+      }
+    }
+  </data_table.TableRow>
+  if @is_open {
+    <tr class="opened">
+      <td colspan={table.visible_columns.size}><RoundEntries id={shown.record.id}/></td>
+    </tr>
+  }
+}
+
+view RoundEntries(id: Int) {
+  live rows = rows_in_round(store.history, id)
+
+  <div class="round-entries" role="group" aria-label="The round's entries" tabindex="0">
+    <small class="muted">{@rows.size.with_noun("entry", "entries")}</small>
+    <ol>
+      for row in @rows key row.id {
+        <li>
+          "{row.kind} of {words.liters(row.liters)} from "
+          <a href="/stops/{row.from_stop}">{row.from}</a>
+          if not row.to_stop.is_empty() { " to " <a href="/stops/{row.to_stop}">{row.to}</a> }
+        </li>
+      }
+    </ol>
+  </div>
 }
 
 view RowButtons(id: Int, number: Int) {
