@@ -59,7 +59,9 @@ main > header, .panel > header {
 }
 
 dialog.editor { width: min(38rem, 100%); text-align: start }
-dialog.editor:has(.round) { width: min(72rem, 100%) }
+
+/* It grows as vessels are ticked. Were it centered, they would move from under the pointer. */
+dialog.editor:has(.round) { width: min(72rem, 100%); margin-top: 1rem }
 
 dialog.editor .segmented button { min-width: 0; padding-inline: 0.3rem }
 dialog.editor footer .danger { margin-inline-end: auto }

@@ -5,9 +5,10 @@ import extra/data_table { column }
 import widgets/toasts
 import ../forms/entry_draft { EntryDraft }
 import ../forms/entry_form
+import ../forms/round_form
 import ../language
 import ../layout { Layout }
-import ../rules/entry { Entry }
+import ../rules/summary { Summary }
 import ../store
 import ../words
 import ./backups { BackupButtons }
@@ -64,7 +65,7 @@ view BookRow(table: data_table.table<Row>, index: Size, shown: data_table.Row<Ro
         "from" if not row.from_stop.is_empty() => <a href="/stops/{row.from_stop}">{row.from}</a>
         "to" if not row.to_stop.is_empty() => <a href="/stops/{row.to_stop}">{row.to}</a>
         "liters" => "{words.liters(row.liters)}"
-        "actions" => if not row.is_round { <RowButtons id={row.id} number={row.number}/> }
+        "actions" => <RowButtons row={row}/>
         else => "{table.cell_text(row, field)}"
       }
     }
@@ -93,28 +94,44 @@ view RoundEntries(id: Int) {
   </div>
 }
 
-view RowButtons(id: Int, number: Int) {
-  entry = store.book.entry(id) else return
+view RowButtons(row: Row) {
+  name = "{if row.is_round { "round" } else { "entry" }} {row.number}"
 
   <div class="changes">
-    <button
-      class="ghost icon small"
-      aria-label="Correct entry {number}"
-      on.click={entry_form.open(EntryDraft.of(entry, language.notation))}
-    >
+    <button class="ghost icon small" aria-label="Correct {name}" on.click={correct(row)}>
       <Icon name={icons.pencil}/>
     </button>
-    <button class="ghost icon small" aria-label="Delete entry {number}" on.click={delete(entry)}>
+    <button class="ghost icon small" aria-label="Delete {name}" on.click={delete(row)}>
       <Icon name={icons.trash_2}/>
     </button>
   </div>
 }
 
-fn delete(entry: Entry) {
-  store.change(book => book.remove_entry(entry.id)) catch refused {
+fn correct(row: Row) {
+  if row.is_round {
+    round_form.open_saved(row.id)
+  } else if store.book.entry(row.id) is some(entry) {
+    entry_form.open(EntryDraft.of(entry, language.notation))
+  }
+}
+
+fn delete(row: Row) {
+  id = row.id
+  deleted = if row.is_round {
+    words.round(store.book, Summary.of(store.book.round(id)) else return)
+  } else {
+    words.job(store.book, store.book.entry(id) else return)
+  }
+
+  is_round = row.is_round
+  store.change(book => if is_round {
+    book.remove_round(id)
+  } else {
+    book.remove_entry(id)
+  }) catch refused {
     toasts.show(words.refusal(store.book, refused), kind: :error, duration: 15s)
     return
   }
 
-  toasts.show("Deleted the {words.job(store.book, entry)}. Undo brings it back.")
+  toasts.show("Deleted the {deleted}. Undo brings it back.")
 }

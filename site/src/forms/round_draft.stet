@@ -3,19 +3,23 @@
 import time { Date }
 import ../rules/book { Book }
 import ../rules/cellar { Cellar }
-import ../rules/entry { Entry, Job, Round, Vessel, VesselId }
+import ../rules/entry { Entry, Job, Round, Vessel, VesselId, Work }
 import ../rules/levels { Levels }
 import ../rules/sheet { Sheet }
+import ../rules/summary { Summary, ticked_vessel }
 import ../rules/units { Level }
 import ../rules/workings { Move, work_out }
-import ./figure { Figure }
+import ./entry_draft { Kind }
+import ./figure { Figure, Notation }
 import ./timing
-import ./typed { Mistake, needed }
+import ./typed { Mistake, check_unchanged, needed }
 
 pub data RoundDraft {
   id: Int,
   // New entries get ids that count up from this one.
   first_entry_id: Int,
+  // The entries of the round that it corrects, as they were when the form opened.
+  original: List<Entry> = [],
   job: Job,
   date: Date?,
   // How many of the day's other entries come first, once that has been chosen.
@@ -25,6 +29,25 @@ pub data RoundDraft {
   used: Figure = Figure.blank(),
   lees: Figure = Figure.blank(),
   note: Text = "",
+}
+
+// Returns none if the book has no such round.
+pub fn RoundDraft.of(book: Book, id: Int, first_entry_id: Int, notation: Notation) -> RoundDraft? {
+  original = book.round(id)
+  saved = try Summary.of(original)
+  total = Level.of(saved.total()).map(liters => Figure.of(liters, notation)) else Figure.blank()
+  RoundDraft {
+    id,
+    first_entry_id,
+    original,
+    job: saved.job,
+    date: saved.date,
+    main: saved.main,
+    ticks: Set.of(saved.ticked),
+    used: if saved.job == :top_up { total } else { Figure.blank() },
+    lees: if saved.job == :empty { total } else { Figure.blank() },
+    note: saved.note,
+  }
 }
 
 pub fn RoundDraft.others_that_day(self, book: Book) -> List<Entry> {
@@ -42,7 +65,9 @@ pub fn RoundDraft.turn_in(self, book: Book) -> Size {
 
 // There's none if it has no date, or has been moved past an entry that needs it.
 pub fn RoundDraft.cellar_before(self, book: Book) -> Cellar? {
-  Cellar.after(book.before_round(@id, try @date, @turn_in(book)), book.vessels) catch _ { return none }
+  Cellar.after(book.before_round(@id, try @date, @turn_in(book)), book.vessels) catch _ {
+    return none
+  }
 }
 
 // In the order that they're worked. A tick on the main vessel doesn't count.
@@ -59,25 +84,61 @@ fn RoundDraft.total(self) -> Level {
   }
 }
 
+// Whether it corrects nothing but a round's note.
+pub fn RoundDraft.keeps_liters(self, book: Book) -> Bool {
+  saved = Summary.of(@original) else return false
+  total = @total() catch _ { return false }
+  (@job, @date, @main) == (saved.job, some(saved.date), saved.main)
+    and total == saved.total()
+    and @own_turn(book) == @turn_in(book)
+    and @ticked(book).map(vessel => vessel.id).sorted() == saved.ticked.sorted()
+}
+
 // Fails with a Mistake in the form, an Objection, or the Refusal of an entry in or before the
 // round.
 pub fn RoundDraft.sheet(self, book: Book) -> Sheet {
+  check_unchanged(unless_empty(@original), unless_empty(book.round(@id)), "round")
   date = needed(@date, "Enter the date.")
   main = needed(book.vessels.first_where(vessel => vessel.id == @main), "Choose the main vessel.")
   ticked = @ticked(book)
   if ticked.is_empty() { fail Mistake { message: "Tick the vessels to work on." } }
 
   before = Levels.after(book.before_round(@id, date, @turn_in(book)), book.vessels)
-  entries = @entries_for(work_out(@job, main, ticked, @total(), before), date)
+  entries = if @keeps_liters(book) {
+    @original.map(entry => Entry { ..entry, note: @note.trim() })
+  } else {
+    @entries_for(work_out(@job, main, ticked, @total(), before), date)
+  }
+
   Sheet.of(@job, entries, main, ticked, before, book.vessels)
+}
+
+fn unless_empty(entries: [Entry]) -> List<Entry>? {
+  if entries.is_empty() { none } else { entries }
 }
 
 fn RoundDraft.entries_for(self, moves: [Move], date: Date) -> List<Entry> {
   round = Round { id: @id, job: @job, size: moves.size }
   List.filled_by(moves.size, at => {
     Move { work, liters } = moves[at]
-    Entry { id: @first_entry_id + at, date, work, liters, note: @note.trim(), round }
+    Entry {
+      id: @kept_id(work) else (@first_entry_id + at),
+      date,
+      work,
+      liters,
+      note: @note.trim(),
+      round,
+    }
   })
+}
+
+// A lot's address comes from its first entry's id, so each vessel's keep theirs through a
+// correction.
+fn RoundDraft.kept_id(self, work: Work) -> Int? {
+  @original.first_where(entry => {
+    ticked_vessel(@job, entry.work) == ticked_vessel(@job, work)
+      and Kind.of(entry.work) == Kind.of(work)
+  })?.id
 }
 
 // `shown` is what the form showed. Fails as `sheet` does, or with the Refusal of a later entry.

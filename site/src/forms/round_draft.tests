@@ -82,3 +82,61 @@ test "lees that are blank or 0 make no loss" {
   expect draft(:empty, 1, [15], each("", "0")).sheet(sample_book()).entries.map(it => it.liters)
     == [Liters.units(218_000)]
 }
+
+fn reopened(book: Book) -> RoundDraft {
+  RoundDraft.of(book, 900, 2000, :chilean) else panic("it has been saved")
+}
+
+// Barrel 6 loses 2 L just before a top-up, once that has been saved.
+fn overtaken() -> Book {
+  var book = sample_book()
+  save(edit book, draft(:top_up, 4, [13, 15, 16], "17.125"))
+  earlier = Entry {
+    ..book.entries[48],
+    id: 50,
+    date: book.entries[49].date,
+    work: :loss(16),
+    liters: 2,
+  }
+
+  book.put_entry(earlier, 0)
+  book
+}
+
+test "a round that's opened and saved again is unchanged" {
+  var book = sample_book()
+  save(edit book, draft(each(Job.all), 4, [13, 15, 17], "17.125"))
+  before = copy book
+  save(edit book, reopened(book))
+  expect book == before
+}
+
+test "each correction but the note's works a round out afresh" {
+  var book = overtaken()
+  saved = reopened(book)
+  expect RoundDraft {
+    ..saved,
+    note: "New",
+    turn: 1,
+    used: Figure.typed("17.125", :english),
+  }.keeps_liters(book)
+
+  corrected = each(
+    RoundDraft { ..saved, date: Date.of(2026, 12, 16) },
+    RoundDraft { ..saved, main: 2 },
+    RoundDraft { ..saved, ticks: Set.of([12, 13, 15, 16]) },
+    RoundDraft { ..saved, ticks: Set.of([13, 16]) },
+    RoundDraft { ..saved, used: Figure.typed("17.126", :english) },
+    RoundDraft { ..saved, job: :fill },
+  )
+  save(edit book, corrected)
+  expect book.levels_on(Date.of(2027, 1, 1) else panic("it's a date")).of(16) == 225
+  expect not RoundDraft { ..saved, turn: 0 }.keeps_liters(overtaken())
+}
+
+test "a vessel's entries keep their ids when another is unticked, so links to its lot still work" {
+  var book = sample_book()
+  save(edit book, draft(:fill, 2, [12, 17]))
+  save(edit book, RoundDraft { ..reopened(book), ticks: Set.of([15, 17]) })
+  expect book.round(900).map(entry => entry.id) == [2000, 1001]
+}

@@ -1,6 +1,7 @@
-// The form that records a round.
+// The form that records a round, or corrects one.
 import locale
 import widgets/toasts
+import ../language
 import ../rules/entry { Job }
 import ../rules/levels { Levels, Refusal }
 import ../rules/sheet { Sheet }
@@ -29,6 +30,10 @@ pub fn open_new() {
   }
 }
 
+pub fn open_saved(id: Int) {
+  @opened = RoundDraft.of(store.book, id, store.new_id(), language.notation)
+}
+
 pub view RoundDialog() {
   if @opened is some(draft) { <RoundForm key={draft.id} start={draft}/> }
 }
@@ -47,7 +52,7 @@ fn outlook_of(draft: RoundDraft) -> Outlook {
 
 table explanation(job: Job) -> Str {
   :fill   => "Each ticked vessel gets all it has room for, until the wine runs out."
-  :top_up => "Each ticked vessel ends full. What the book has no room for is evaporation."
+  :top_up => "Each ticked vessel ends full. Liters beyond the room in the book are evaporation."
   :empty  => "Each ticked vessel loses its share of the lees, and gives all the rest."
 }
 
@@ -82,7 +87,12 @@ view RoundForm(start: RoundDraft) {
     }
   }
 
-  <FormDialog title="Record a round" problem={@problem} on.save={save()} on.close={@opened = none}>
+  <FormDialog
+    title={if start.original.is_empty() { "Record a round" } else { "Correct this round" }}
+    problem={@problem}
+    on.save={save()}
+    on.close={@opened = none}
+  >
     <div class="round">
       <div class="stack">
         <div class="segmented" role="group" aria-label="Job">
@@ -109,7 +119,13 @@ view RoundForm(start: RoundDraft) {
       </div>
       <section class="stack outlook" aria-label="What will be saved">
         <h3>"What will be saved"</h3>
-        <p class="muted">{explanation(@draft.job)}</p>
+        <p class="muted">
+          if @draft.keeps_liters(store.book) {
+            "These liters stay as they were saved, unless you change more than the note."
+          } else {
+            {explanation(@draft.job)}
+          }
+        </p>
         match @outlook {
           :ready(sheet) => {
             if @cellar is some(before) { <LabelWarnings before={before} entries={sheet.entries}/> }
@@ -143,7 +159,8 @@ view MainFields(levels: Levels?, edit draft: RoundDraft) {
 }
 
 fn confirm_and_record(draft: RoundDraft, shown: Sheet) {
-  if date_to_confirm(draft.date, none, locale.local_date(Clock.now())) is some(date) {
+  saved_date = draft.original.first()?.date
+  if date_to_confirm(draft.date, saved_date, locale.local_date(Clock.now())) is some(date) {
     // A round that would be refused isn't worth a question.
     var tried = copy store.book
     draft.save_in(edit tried, shown)

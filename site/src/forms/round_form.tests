@@ -84,9 +84,13 @@ test "an emptying shares the lees by what each holds, and mustn't overflow the m
   expect levels(tab, barrels + ["Barrel 2", "Tank 1"])
     == ["225 L", "225 L", "500 L", "Empty", "298 L"]
   expect tab.texts(css(".barrel small")).count(text => text == "59.15% Carménère") == 3
+  for control in ["Book", "Delete round 50"] { tab.click(control) }
+  expect tab.has_text(css(".toast[data-kind=error]"), "impossible. Barrel 3 would be full")
+  expect tab.is_visible("Emptying round")
 }
 
 test "a backdated round is refused if a later entry needs its room, and warns once of a bottling" {
+  set_time_limit(120s)
   tab = open_tab("/")
   begin_round(tab, "Fill", [("Date", "2026-07-01"), ("From", "2")], ["Tank 6", "Barrel 1"])
   tab.click("Save")
@@ -99,6 +103,15 @@ test "a backdated round is refused if a later entry needs its room, and warns on
   expect tab.has_text(css(".toast[data-kind=warning]"), "Gran Reserva 2025 fails its label")
   tab.visit("/stops/bottles-40")
   expect tab.texts(css(".by-year li"))[0] == "2025 84%"
+
+  for control in ["Book", "Correct round 40", "Tick Tank 6", "Save", "Cellar"] {
+    tab.click(control)
+  }
+
+  expect tab.texts(css(".bottlings .verdict"))[1] == "Holds"
+    and levels(tab, ["Tank 2"]) == ["1,825 L"]
+  for control in ["Book", "Delete round 40", "Cellar"] { tab.click(control) }
+  expect levels(tab, ["Tank 2"]) == ["2,050 L"] and stored_book(tab) == sample_book()
 }
 
 test "a round with a later date asks once, and isn't saved if its figures change meanwhile" {
@@ -113,6 +126,10 @@ test "a round with a later date asks once, and isn't saved if its figures change
   expect lines(tab)[1] == "Barrel 7 75 L 0 L 75 L Part filled"
   for control in ["Save", "Save anyway"] { tab.click(control) }
   expect levels(other, ["Tank 1", "Barrel 2", "Barrel 7"]) == ["Empty", "225 L", "75 L"]
+
+  // A correction that leaves the date doesn't ask again.
+  for control in ["Book", "Correct round 51", "Tick Barrel 7", "Save"] { tab.click(control) }
+  expect levels(other, ["Tank 1"]) == ["75 L"]
 }
 
 test "a top-up of all that match a search shares the evaporation by capacity" {
@@ -208,4 +225,56 @@ test "a label is lost only by the wine that's in the vessel just before the roun
   expect lost_labels(tab) == [] and lines(tab) == ["Tank 6 540 L 0 L 540 L Part filled"]
   fill(tab, [("Order that day", "1")])
   expect lost_labels(tab) == ["Tank 6 would no longer hold Estate Carménère."]
+}
+
+test "a round's liters outlast other entries and a new note, and any other correction redoes them" {
+  set_time_limit(120s)
+  tab = open_tab("/")
+  begin_topping(tab)
+  tab.click("Save")
+  steps.record(tab, "Loss", [("Date", "2026-12-01"), ("From", "11"), ("Liters", "2")])
+  expect levels(tab, ["Barrel 1"]) == ["223 L"] and balance(tab)[3] == "392 L"
+
+  for control in ["Book", "Correct round 51"] { tab.click(control) }
+  fill(tab, [("Note", "Monthly")])
+  expect tab.value("Total liters used") == "17"
+    and lines(tab)[0] == "Barrel 1 1.385 L 1.385 L 223 L"
+  tab.click("Save")
+  expect tab.has_text(css("tbody tr:first-child"), "Monthly")
+  tab.click("Cellar")
+  expect levels(tab, ["Barrel 1"]) == ["223 L"] and balance(tab)[3] == "392 L"
+
+  for control in ["Book", "Correct round 51"] { tab.click(control) }
+  fill(tab, [("Total liters used", "22")])
+  expect lines(tab) == [
+    "Barrel 1 3.8 L 1.8 L 225 L",
+    "Barrel 3 1.8 L 1.8 L 225 L",
+    "Barrel 4 1.8 L 1.8 L 225 L",
+    "Barrel 5 8.8 L 1.8 L 225 L",
+    "Barrel 6 1.8 L 1.8 L 225 L",
+    "Barrel 8 4 L 4 L 500 L",
+  ]
+  for control in ["Save", "Cellar"] { tab.click(control) }
+  expect tab.texts(css(".barrel .level"))
+    == ["225 L", "Empty", "225 L", "225 L", "225 L", "225 L", "Empty", "500 L"]
+  expect balance(tab)[3] == "395 L"
+}
+
+test "an open form follows another tab's entries, and can't undo its change to the round" {
+  set_time_limit(120s)
+  (tab, other) = (open_tab("/book"), open_tab("/book"))
+  begin_round(tab, "Top up", [("From", "22"), ("Total liters used", "2")], ["Barrel 3"])
+  steps.record(other, "Loss", [("Date", "2026-12-01"), ("From", "22"), ("Liters", "409")])
+  expect tab.is_visible("Tinaja 2 held only 1 L at that time, and this round takes 2 L.")
+  other.click("Undo")
+  for control in ["Save", "Correct round 50"] { tab.click(control) }
+
+  other.click("Correct round 50")
+  fill(other, [("Total liters used", "3")])
+  other.click("Save")
+  tab.click("Save")
+  expect problem(tab) == "Another tab has changed this round. Cancel, and open it again."
+  other.click("Delete round 50")
+  tab.click("Save")
+  expect problem(tab) == "Another tab has deleted this round." and stored_book(tab) == sample_book()
 }

@@ -32,6 +32,15 @@ pub fn Summary.of(entries: [Entry]) -> Summary? {
   }
 }
 
+// The total that was given for it.
+pub fn Summary.total(self) -> Liters {
+  match @job {
+    :fill => 0
+    :top_up => @moved
+    :empty => @lost
+  }
+}
+
 // The vessel, other than the main one, that some work of a round is done on.
 pub fn ticked_vessel(job: Job, work: Work) -> VesselId? {
   match work {
