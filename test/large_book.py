@@ -6,8 +6,8 @@ import subprocess, sys, tempfile, threading
 TANKS, BARRELS = range(1, 9), range(11, 51)
 BLENDING_TANK, KEG = 9, 10
 
-# This runs beside the page, works it as a person would, and posts what it saw.
-DRIVER = """<iframe src="/" width="1400" height="900"></iframe><script type="module">
+# A driver runs beside the page, works it as a person would, and posts what it saw. Each begins so.
+OPEN_BOOK = """<iframe src="/" width="1400" height="900"></iframe><script type="module">
 const all = selector => [...frames[0].document.querySelectorAll(selector)];
 const pause = () => new Promise(resume => setTimeout(resume, 5));
 async function find(selector, text = "") {
@@ -28,6 +28,8 @@ const chosen = new DataTransfer(), input = await find("input[type=file]");
 chosen.items.add(new File([await (await fetch("/book.json")).text()], "book.json"));
 input.files = chosen.files;
 input.dispatchEvent(new frames[0].Event("change", { bubbles: true }));
+"""
+DRIVER = OPEN_BOOK + """
 await click("dialog button", "Replace", "tbody a", "Reserva 2026");
 await click("nav a", "Bench", ".answer");
 await click("nav a", "Map", ".map");
@@ -102,9 +104,14 @@ def make_book():
     return dict(vessels=vessels, entries=cellar.entries, labels=labels), lines
 
 
-def drive_page(chromium, book):
+def drive_page(driver, book):
+    chromium = os.environ.get("CHROME_PATH") or shutil.which("chromium")
+    if not chromium:
+        with open(os.environ["SKIP_FILE"], "w") as reason:
+            reason.write("Chromium wasn't found.")
+        sys.exit()
     reports = queue.Queue()
-    extras = {"/driver": DRIVER, "/book.json": json.dumps(book)}
+    extras = {"/driver": driver, "/book.json": json.dumps(book)}
 
     class Handler(http.server.SimpleHTTPRequestHandler):
         def __init__(self, *args):
@@ -144,13 +151,8 @@ def drive_page(chromium, book):
 
 
 def main():
-    chromium = os.environ.get("CHROME_PATH") or shutil.which("chromium")
-    if not chromium:
-        with open(os.environ["SKIP_FILE"], "w") as reason:
-            reason.write("Chromium wasn't found.")
-        return
     book, expected = make_book()
-    report = drive_page(chromium, book)
+    report = drive_page(DRIVER, book)
     print(f"{len(book['entries'])} entries took these milliseconds: {report['milliseconds']}")
     if report["fields"] != expected:
         sys.exit(f"The page shows {report['fields']}, and not {expected}.")

@@ -1,0 +1,94 @@
+#!/usr/bin/env python3
+"""Tops up 200 barrels in the built page, after a year of such rounds, and checks each one's liters."""
+import datetime, sys
+
+sys.dont_write_bytecode = True
+from large_book import OPEN_BOOK, drive_page
+
+TANK, TOPPING_TANK, BARRELS = 1, 2, range(101, 301)
+MONTHS = int(sys.argv[1]) if len(sys.argv) > 1 else 12
+
+DRIVER = OPEN_BOOK + """
+async function type(name, selector, text, ...awaited) {
+  const field = await find(selector), start = performance.now();
+  field.value = text;
+  for (const kind of ["input", "change"]) {
+    field.dispatchEvent(new frames[0].Event(kind, { bubbles: true }));
+  }
+  await pause();
+  await find(...awaited);
+  milliseconds[name] = Math.round(performance.now() - start);
+}
+const texts = selector => all(selector).map(element => element.textContent);
+await click("dialog button", "Replace", ".opener");
+await click("header button", "Round", ".ticks");
+await type("date", "[type=date]", "2020-12-31", ".ticks");
+await click("dialog button", "Top up", "dialog [inputmode=decimal]");
+await type("main", ".fields:has([inputmode]) select", "2", ".tick-count");
+await type("ticks", "dialog select[aria-label]", "1", ".tick-count", "200 ticked");
+await type("total", "dialog [inputmode=decimal]", "300", ".totals", "300 L");
+await type("total again", "dialog [inputmode=decimal]", "8000.123", ".totals", "8,000.123 L");
+await type("note", "dialog [placeholder=Optional]", "Monthly", ".totals");
+await type("search", ".finding input", "B-00", ".tick-count", "191 of them");
+const shown = texts("dialog tbody tr > :nth-child(2)"), warned = texts(".lost-labels p");
+await click("dialog button", "Save", "tbody tr", "8,000.123 L");
+await click(".opener", "Top-up round", ".round-entries li");
+const saved = texts(".round-entries li");
+await click("nav a", "Cellar", ".vessels");
+await click("main button", "Add a vessel", "dialog input");
+await type("name", "dialog input", "B-201", "dialog");
+await type("count", "dialog [inputmode=numeric]", "200", "dialog", "counts up");
+await click("dialog button", "Save", ".vessels li", "B-400");
+fetch("/", { method: "POST", body: JSON.stringify({ shown, warned, saved, milliseconds }) });
+</script>"""
+
+
+def make_book():
+    entries, day = [], datetime.date(2015, 4, 1)
+
+    def record(work, liters, **more):
+        entries.append(dict(id=len(entries), date=str(day), work=work, liters=liters, **more))
+
+    def press(grape, into, liters):
+        record({"pressing": [dict(grape=grape, year=2015, field=grape), into]}, liters)
+
+    press("Syrah", TANK, 45_000)
+    press("Syrah", TOPPING_TANK, 19_001)
+    for barrel in BARRELS:
+        record({"transfer": [TANK, barrel]}, 225)
+    for month in range(1, MONTHS + 1):
+        day += datetime.timedelta(days=30)
+
+        # The topping wine changes each month, which makes the fractions long.
+        press(f"Grape {month % 5}", TOPPING_TANK, 300 + month)
+        round = dict(id=month, job="top_up", size=2 * len(BARRELS))
+        for barrel in BARRELS:
+            liters = (1501 + month + (barrel < 150)) / 1000
+            record({"loss": barrel}, liters, round=round)
+            record({"top_up": [TOPPING_TANK, barrel]}, liters, round=round)
+    press("País", TOPPING_TANK, 60_000)
+    vessels = [dict(id=n, name=f"Tank {n}", kind="tank", capacity=100_000) for n in (1, 2)]
+    vessels += [dict(id=n, name=f"B-{n - 100:03}", kind="barrel", capacity=225) for n in BARRELS]
+    claim = dict(fruit=dict(facet="grape", names=["Syrah"]), minimum=90)
+    return dict(vessels=vessels, entries=entries, labels=[dict(id=1, name="Syrah", claims=[claim])])
+
+
+def main():
+    book = make_book()
+    report = drive_page(DRIVER, book)
+    print(f"{len(book['entries'])} entries took these milliseconds: {report.pop('milliseconds')}")
+
+    # Each barrel's share is 40 L, and the first 123 get a spare milliliter.
+    names = [f"B-{n:03}" for n in range(1, 201)]
+    shown = ["40.001 L"] * 123 + ["40 L"] * 77
+    saved = []
+    for name, liters in zip(names, shown):
+        saved += [f"Loss of {liters} from {name}", f"Top-up of {liters} from Tank 2 to {name}"]
+    warned = [f"{', '.join(names)} would no longer hold Syrah."]
+    for what, expected in dict(shown=shown, warned=warned, saved=saved).items():
+        if report[what] != expected:
+            sys.exit(f"The page has {what} {report[what]}, and not {expected}.")
+
+
+if __name__ == "__main__":
+    main()
