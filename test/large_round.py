@@ -30,7 +30,14 @@ await type("total", "dialog [inputmode=decimal]", "300", ".totals", "300 L");
 await type("total again", "dialog [inputmode=decimal]", "8000.123", ".totals", "8,000.123 L");
 await type("note", "dialog [placeholder=Optional]", "Monthly", ".totals");
 await type("search", ".finding input", "B-00", ".tick-count", "191 of them");
-const shown = texts("dialog tbody tr > :nth-child(2)"), warned = texts(".lost-labels p");
+
+// Only the lines that are in view are drawn.
+const lines = new Map(), warned = texts(".lost-labels p");
+for (; lines.size < 200; await pause()) {
+  for (const line of all(".line")) lines.set(line.cells[0].textContent, line.cells[1].textContent);
+  all(".line").at(-1).scrollIntoView();
+}
+const shown = [...lines.values()];
 await click("dialog button", "Save", "tbody tr", "8,000.123 L");
 await click(".opener", "Top-up round", ".round-entries li");
 const saved = texts(".round-entries li");

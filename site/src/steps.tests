@@ -53,7 +53,12 @@ pub fn begin_round(tab: BrowserTab, job: Str, fields: [(Str, Str)], ticks: [Str]
 
 // The sample's barrels, topped up with 17 L from Tank 2.
 pub fn begin_topping(tab: BrowserTab) {
-  begin_round(tab, "Top up", [("From", "2"), ("Total liters used", "17"), ("Find vessels", "Barrel")], [])
+  begin_round(
+    tab,
+    "Top up",
+    [("From", "2"), ("Total liters used", "17"), ("Find vessels", "Barrel")],
+    [],
+  )
   tab.click("Tick matches")
 }
 

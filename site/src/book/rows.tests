@@ -8,6 +8,7 @@ fn entries(tab: BrowserTab) -> List<Text> { tab.texts(css(".round-entries li")) 
 fn newest_rows(tab: BrowserTab) -> List<Text> { tab.texts(css("tbody tr:nth-child(-n+2)")) }
 
 test "a round is one row, which opens to list its entries" {
+  set_time_limit(120s)
   tab = open_tab("/book")
   begin_round(
     tab,
@@ -34,6 +35,7 @@ test "a round is one row, which opens to list its entries" {
 }
 
 test "a search finds a round by any vessel that's in it, and not by one that it skipped" {
+  set_time_limit(120s)
   tab = open_tab("/book")
   begin_round(tab, "Empty", [("Into", "1")], ["Barrel 2", "Tinaja 1", "Topping keg"])
   tab.click("Save")

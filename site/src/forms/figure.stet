@@ -74,7 +74,8 @@ pub fn Figure.level(self) -> Level {
   claim succeeds == (@amount() is not none)
   claim if succeeds { @amount() == result }
 
-  @amount() else fail Mistake { message: @advice() else panic("it has no amount, so it has advice") }
+  @amount()
+    else fail Mistake { message: @advice() else panic("it has no amount, so it has advice") }
 }
 
 // With no needless zeros and no thousands mark.

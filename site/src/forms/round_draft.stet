@@ -94,8 +94,8 @@ pub fn RoundDraft.keeps_liters(self, book: Book) -> Bool {
     and @ticked(book).map(vessel => vessel.id).sorted() == saved.ticked.sorted()
 }
 
-// Fails with a Mistake in the form, an Objection, or the Refusal of an entry in or before the
-// round.
+// The note plays no part in this. Fails with a Mistake in the form, an Objection, or the Refusal of
+// an entry in or before the round.
 pub fn RoundDraft.sheet(self, book: Book) -> Sheet {
   check_unchanged(unless_empty(@original), unless_empty(book.round(@id)), "round")
   date = needed(@date, "Enter the date.")
@@ -105,7 +105,7 @@ pub fn RoundDraft.sheet(self, book: Book) -> Sheet {
 
   before = Levels.after(book.before_round(@id, date, @turn_in(book)), book.vessels)
   entries = if @keeps_liters(book) {
-    @original.map(entry => Entry { ..entry, note: @note.trim() })
+    copy @original
   } else {
     @entries_for(work_out(@job, main, ticked, @total(), before), date)
   }
@@ -121,14 +121,7 @@ fn RoundDraft.entries_for(self, moves: [Move], date: Date) -> List<Entry> {
   round = Round { id: @id, job: @job, size: moves.size }
   List.filled_by(moves.size, at => {
     Move { work, liters } = moves[at]
-    Entry {
-      id: @kept_id(work) else (@first_entry_id + at),
-      date,
-      work,
-      liters,
-      note: @note.trim(),
-      round,
-    }
+    Entry { id: @kept_id(work) else (@first_entry_id + at), date, work, liters, round }
   })
 }
 
@@ -152,5 +145,6 @@ pub fn RoundDraft.save_in(self, edit book: Book, shown: Sheet) {
     }
   }
 
-  book.put_round(@id, needed(@date, "Enter the date."), sheet.entries, @turn_in(book))
+  entries = sheet.entries.map(entry => Entry { ..entry, note: @note.trim() })
+  book.put_round(@id, needed(@date, "Enter the date."), entries, @turn_in(book))
 }

@@ -64,7 +64,10 @@ view RoundForm(start: RoundDraft) {
   live timing = RoundDraft { ..start, date: @draft.date, turn: @draft.turn }
   live cellar = @timing.cellar_before(store.book)
   live levels = @cellar?.levels
-  live outlook = outlook_of(@draft)
+
+  // Nor is the round worked out again at every key of its note.
+  live unnoted = RoundDraft { ..@draft, note: "" }
+  live outlook = outlook_of(@unnoted)
 
   task forget_problem {
     restart on @draft
@@ -120,7 +123,7 @@ view RoundForm(start: RoundDraft) {
       <section class="stack outlook" aria-label="What will be saved">
         <h3>"What will be saved"</h3>
         <p class="muted">
-          if @draft.keeps_liters(store.book) {
+          if @unnoted.keeps_liters(store.book) {
             "These liters stay as they were saved, unless you change more than the note."
           } else {
             {explanation(@draft.job)}

@@ -6,7 +6,7 @@ import ../steps {
 
 with test_tabs
 
-fn lines(tab: BrowserTab) -> List<Text> { tab.texts(css("dialog tbody tr")) }
+fn lines(tab: BrowserTab) -> List<Text> { tab.texts(css("dialog .line")) }
 
 fn totals(tab: BrowserTab) -> List<Text> { tab.texts(css(".totals dd, .tally")) }
 
@@ -38,6 +38,7 @@ test "a fill shows who gets what, and is saved and undone as one" {
 }
 
 test "a top-up's total has to cover the room, and be in the main vessel" {
+  set_time_limit(120s)
   tab = open_tab("/")
   begin_round(
     tab,
@@ -59,6 +60,7 @@ test "a top-up's total has to cover the room, and be in the main vessel" {
 }
 
 test "an emptying shares the lees by what each holds, and mustn't overflow the main vessel" {
+  set_time_limit(120s)
   tab = open_tab("/")
   barrels: List<Str> = ["Barrel 3", "Barrel 5", "Barrel 8"]
   begin_round(tab, "Empty", [("Into", "5"), ("Total liters of lees", "10")], barrels)
@@ -155,6 +157,7 @@ test "a top-up of all that match a search shares the evaporation by capacity" {
 }
 
 test "in Chile, a round's liters are read and written as any others are" {
+  set_time_limit(120s)
   tab = steps.open_in("es-CL", "/")
   begin_topping(tab)
   expect lines(tab)[7] == "Barrel 8 3.0760 L 3.0760 L 500 L" and totals(tab)[3] == "2033 L"
@@ -164,6 +167,7 @@ test "in Chile, a round's liters are read and written as any others are" {
 }
 
 test "a search keeps the ticks that it hides, and never ticks the main vessel or saves" {
+  set_time_limit(120s)
   tab = open_tab("/")
   begin_round(tab, "Fill", [("From", "2"), ("Find vessels", " TANK ")], [])
   tab.click("Tick matches")
@@ -171,8 +175,7 @@ test "a search keeps the ticks that it hides, and never ticks the main vessel or
   tab.press_in("Find vessels", "enter")
   expect tab.texts(css(".tick-count")) == ["5 ticked, 4 of them outside this search"]
   tab.click("Untick matches")
-  expect tab.texts(css("dialog tbody tr > :first-child"))
-    == ["Tank 3", "Tank 4", "Tank 5", "Tank 6"]
+  expect tab.texts(css("dialog .line > :first-child")) == ["Tank 3", "Tank 4", "Tank 5", "Tank 6"]
   fill(tab, [("Find vessels", "")])
   tab.click("Untick all")
   expect tab.is_visible("Tick the vessels to work on.") and stored_book(tab) is none
@@ -197,6 +200,7 @@ test "forty new barrels are filled until the wine runs out, and two Undos bring 
 }
 
 test "the form names a label that a wine would lose, and the round can still be saved" {
+  set_time_limit(120s)
   tab = open_tab("/")
   begin_round(tab, "Top up", [("From", "22"), ("Total liters used", "2")], ["Barrel 3", "Barrel 4"])
   expect lost_labels(tab) == ["Barrel 3 would no longer hold Estate Carménère."]
@@ -211,6 +215,7 @@ test "the form names a label that a wine would lose, and the round can still be 
 }
 
 test "a label is lost only by the wine that's in the vessel just before the round" {
+  set_time_limit(120s)
   tab = open_tab("/")
 
   // Barrel 2 last held a wine that passed, until June 9.

@@ -43,16 +43,25 @@ pub view RoundSheet(sheet: Sheet) {
     <div><dt>"Moved"</dt><dd>{words.liters(@rows.sum(row => row.moved))}</dd></div>
     <div><dt>"Lost"</dt><dd>{words.liters(@rows.sum(row => row.lost))}</dd></div>
     <div><dt>"These then hold"</dt><dd>{words.liters(@rows.sum(row => row.held))}</dd></div>
-    <div><dt>"{sheet.main.vessel.name} then holds"</dt><dd>{words.liters(sheet.main.held)}</dd></div>
+    <div>
+      <dt>"{sheet.main.vessel.name} then holds"</dt><dd>{words.liters(sheet.main.held)}</dd>
+    </div>
   </dl>
   <p class="tally">{tally(sheet)}</p>
   <data_table.Table table={@table} label="Each vessel" style.max-height="21.5rem">
-    view cell(row, field) {
-      match field {
-        "moved" => "{words.liters(row.moved)}"
-        "lost" => "{words.liters(row.lost)}"
-        "held" => "{words.liters(row.held)}"
-        else => "{@table.cell_text(row, field)}"
+    view body() {
+      // Drawing all 200 rows at each key would make typing slow.
+      for index, shown in @table.page key shown.id row_height 42 {
+        <data_table.TableRow table={@table} index={index} row={shown} class="line">
+          view cell(row, field) {
+            match field {
+              "moved" => "{words.liters(row.moved)}"
+              "lost" => "{words.liters(row.lost)}"
+              "held" => "{words.liters(row.held)}"
+              else => "{@table.cell_text(row, field)}"
+            }
+          }
+        </data_table.TableRow>
       }
     }
   </data_table.Table>

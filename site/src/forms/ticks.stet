@@ -32,7 +32,11 @@ pub view Ticks(round_id: Int, main: VesselId?, levels: Levels?, edit ticks: Set<
   }
 
   if not @rounds.is_empty() {
-    <select aria-label="Start from an earlier round" value={@source_id} on.change={start_from(value)}>
+    <select
+      aria-label="Start from an earlier round"
+      value={@source_id}
+      on.change={start_from(value)}
+    >
       <option value="">"Start from an earlier round's ticks…"</option>
       for round in @rounds {
         <option value="{round.id}">
@@ -75,6 +79,7 @@ pub view Ticks(round_id: Int, main: VesselId?, levels: Levels?, edit ticks: Set<
     if @matching.is_empty() { <span class="muted">"No vessel matches."</span> }
   </div>
   <small class="tick-count muted" role="status">
-    "{@ticked_count} ticked" if @hidden_count > 0 { ", {@hidden_count} of them outside this search" }
+    "{@ticked_count} ticked"
+    if @hidden_count > 0 { ", {@hidden_count} of them outside this search" }
   </small>
 }

@@ -4,13 +4,12 @@ import ../rules/entry { Entry }
 
 // Whether something that came after this many of a day's entries would be inside a round.
 pub fn is_inside_round(others: [Entry], turn: Size) -> Bool {
-  0 < turn < others.size
-    and others[turn].round is some(round)
-    and others[turn - 1].is_in(round.id)
+  0 < turn < others.size and others[turn].round is some(round) and others[turn - 1].is_in(round.id)
 }
 
-// How many of the day's other entries come first, which is all of them if no turn is wanted. Another
-// tab may have put a round over the one that was chosen, and then it's the turn after that round.
+// How many of the day's other entries come first, which is all of them if no turn is wanted.
+// Another tab may have put a round over the one that was chosen, and then it's the turn after that
+// round.
 pub fn turn_among(others: [Entry], wanted: Size?) -> Size {
   claim result <= others.size and not is_inside_round(others, result)
   claim if wanted is some(turn) and turn <= others.size and not is_inside_round(others, turn) {

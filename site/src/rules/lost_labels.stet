@@ -8,7 +8,8 @@ pub data LostLabel { vessel: VesselId, label: Label }
 
 // An empty vessel holds no label.
 spec fn holds_in(label: Label, entries: [Entry], vessel: VesselId) -> Bool {
-  held_after(entries, vessel) > 0 and every stated in label.claims { is_true_in(stated, entries, vessel) }
+  held_after(entries, vessel) > 0
+    and every stated in label.claims { is_true_in(stated, entries, vessel) }
 }
 
 // Each label that a vessel which is poured into holds just before the entries, and not just after.
@@ -21,10 +22,11 @@ pub fn lost_labels(
 ) -> List<LostLabel> {
   claim if succeeds {
     every lost: LostLabel {
-      result.has(lost) == (labels.has(lost.label)
-        and (any entry in entries { entry.destination() == lost.vessel })
-        and holds_in(lost.label, before.done, lost.vessel)
-        and not holds_in(lost.label, before.done + entries, lost.vessel))
+      result.has(lost)
+        == (labels.has(lost.label)
+          and (any entry in entries { entry.destination() == lost.vessel })
+          and holds_in(lost.label, before.done, lost.vessel)
+          and not holds_in(lost.label, before.done + entries, lost.vessel))
     }
   }
 

@@ -19,7 +19,10 @@ pub data Sheet { job: Job, entries: List<Entry>, main: Line, lines: List<Line> }
 
 pub fn Line.outcome(self, job: Job) -> Outcome {
   is_full = @held == @vessel.capacity
-  if @moved > 0 or @lost > 0 { return if job == :fill and not is_full { :part_filled } else { :done } }
+  if @moved > 0 or @lost > 0 {
+    return if job == :fill and not is_full { :part_filled } else { :done }
+  }
+
   if is_full { :was_full } else if job == :fill { :wine_ran_out } else { :was_empty }
 }
 

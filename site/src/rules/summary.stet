@@ -52,9 +52,11 @@ pub fn ticked_vessel(job: Job, work: Work) -> VesselId? {
 
 // The liters that go from one vessel to another.
 pub fn moved_in(entries: [Entry]) -> Liters {
-  Liters.units(
-    entries.sum(it => if it.work is :transfer(_, _) | :top_up(_, _) { it.liters.units } else { 0 })
-  )
+  Liters.units(entries.sum(it => if it.work is :transfer(_, _) | :top_up(_, _) {
+    it.liters.units
+  } else {
+    0
+  }))
 }
 
 pub fn lost_in(entries: [Entry]) -> Liters {
