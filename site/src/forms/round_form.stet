@@ -135,7 +135,7 @@ view RoundForm(start: RoundDraft) {
             <RoundSheet sheet={sheet}/>
           }
           :unfinished(message) => <p class="empty" role="status">{message}</p>
-          :refused(message) => <p class="empty danger" role="status">{message}</p>
+          :refused(message) => <p class="alert danger" role="status">{message}</p>
         }
       </section>
     </div>

@@ -59,6 +59,12 @@ test "a top-up's total has to cover the room, and be in the main vessel" {
   expect saved.entries[49..].map(entry => (entry.work, entry.liters)) == [(:top_up(2, 15), 7)]
 }
 
+test "the least total is said before any save, and is written as the field would take it" {
+  tab = open_tab("/")
+  begin_round(tab, "Top up", [("From", "2"), ("Total liters used", "0")], ["Tank 3"])
+  expect tab.has_text(css(".outlook [role=status]"), "Enter at least 1573.5 L.")
+}
+
 test "an emptying shares the lees by what each holds, and mustn't overflow the main vessel" {
   set_time_limit(120s)
   tab = open_tab("/")
