@@ -123,12 +123,6 @@ pub spec fn all_but(entries: [Entry], id: Int) -> [Entry] {
   entries.filter(entry => entry.id != id)
 }
 
-// The entries, with `added` after `turn` of those that its day has, or else last in that day.
-pub spec fn with_added(entries: [Entry], added: [Entry], day: Date, turn: Size) -> [Entry] {
-  place = entries.count(other => other.date < day) + min(turn, on_day(entries, day).size)
-  entries[..place] + added + entries[place..]
-}
-
 // Adds an entry, or replaces the one that has its id. `turn` is how many of that day's other
 // entries come before it.
 pub fn Book.put_entry(edit self, entry: Entry, turn: Size) {
@@ -165,6 +159,7 @@ pub fn Book.put_entry(edit self, entry: Entry, turn: Size) {
   proof days_are_runs(entries, entry.date)
   entries.insert(earlier_days + min(turn, same_day), entry)
   prove are_in_date_order(entries)
+  prove if @has_distinct_ids() { entries.all_distinct(other => other.id) }
   self = Book.of(Records { ..@records(), entries })
 }
 
@@ -182,13 +177,48 @@ pub fn Book.remove_entry(edit self, id: Int) {
   self = Book.of(Records { ..@records(), entries: @entries.filter(entry => entry.id != id) })
 }
 
+// How many entries are on earlier days, or among the first `turn` of this one.
+pub spec fn count_before(entries: [Entry], day: Date, turn: Size) -> Int {
+  claim 0 <= result <= entries.size
+
+  entries.count(other => other.date < day) + min(turn, on_day(entries, day).size)
+}
+
+pub spec fn with_added(entries: [Entry], added: [Entry], day: Date, turn: Size) -> [Entry] {
+  place = count_before(entries, day, turn)
+  entries[..place] + added + entries[place..]
+}
+
+proof fn round_goes_in(others: [Entry], added: [Entry], id: Int, day: Date, turn: Size) {
+  require are_in_date_order(others) and every other in others { not other.is_in(id) }
+  require every entry in added { entry.is_in(id) and entry.date == day }
+
+  spec joined = with_added(others, added, day, turn)
+  claim are_in_date_order(joined)
+  claim identical(of_round(joined, id), added) and identical(outside_round(joined, id), others)
+
+  days_are_runs(others, day)
+  place = count_before(others, day, turn)
+  prove every other in others[..place] { other.date <= day }
+  prove every other in others[place..] { other.date >= day }
+  prove of_round(others[..place], id).size == 0 and of_round(others[place..], id).size == 0
+  prove identical(of_round(added, id), added) and outside_round(added, id).size == 0
+  prove identical(outside_round(others[..place], id), others[..place])
+  prove identical(outside_round(others[place..], id), others[place..])
+}
+
 // The entries that would come before a round, were it put at this turn of this day.
 pub fn Book.before_round(self, id: Int, date: Date, turn: Size) -> List<Entry> {
+  spec outside = outside_round(@entries, id)
+  claim identical(result, outside[..count_before(outside, date, turn)])
+
   others = @entries.filter(other => not other.is_in(id))
   others[..place_in(others, date, turn)]
 }
 
 fn place_in(entries: [Entry], day: Date, turn: Size) -> Size {
+  claim result == count_before(entries, day, turn)
+
   same_day = entries.count(entry => entry.date == day)
   entries.count(entry => entry.date < day) + min(turn, same_day)
 }
@@ -209,6 +239,9 @@ pub fn Book.put_round(edit self, id: Int, date: Date, added: [Entry], turn: Size
   place = place_in(others, date, turn)
   entries = others[..place] + added + others[place..]
   if not are_distinct(entries.map(entry => entry.id)) { panic("new entries have new ids") }
+  prove entries.all_distinct(entry => entry.id)
+  prove identical(entries, wanted)
+  proof round_goes_in(others, added, id, date, turn)
   self = Book.of(Records { ..@records(), entries })
 }
 

@@ -1,5 +1,5 @@
 // What the form shows of a round. It's read from the very entries that would be saved.
-import ./entry { Entry, Job, Vessel, gain }
+import ./entry { Entry, Job, Vessel, VesselId, held_after }
 import ./levels { Levels }
 import ./summary { lost_in, moved_in }
 import ./units { Level, Liters }
@@ -26,18 +26,33 @@ pub fn Line.outcome(self, job: Job) -> Outcome {
   if is_full { :was_full } else if job == :fill { :wine_ran_out } else { :was_empty }
 }
 
-// Whether these are a vessel's own liters in these entries, which start from these levels.
-pub spec fn Line.is_true_of(self, entries: [Entry], before: Levels) -> Bool {
+// Whether a line has its vessel's own liters moved and lost in these entries.
+pub spec fn Line.adds_up(self, entries: [Entry]) -> Bool {
   id = @vessel.id
-  @held.units == before.of(id).units + entries.sum(entry => gain(entry, id))
-    and @lost.units == entries.sum(it => if it.work == :loss(id) { it.liters.units } else { 0 })
+  @lost.units == entries.sum(it => if it.work == :loss(id) { it.liters.units } else { 0 })
     and @moved.units == entries.sum(it => {
       is_own = it.work is :transfer(from, into) | :top_up(from, into) and (from == id or into == id)
       if is_own { it.liters.units } else { 0 }
     })
 }
 
+// The same, and what the vessel then holds, if the entries start from these levels.
+pub spec fn Line.is_true_of(self, entries: [Entry], before: Levels) -> Bool {
+  @adds_up(entries) and @held.units == before.of(@vessel.id).units + held_after(entries, @vessel.id)
+}
+
+// Whether every line is true of its entries, if they come straight after these.
+pub spec fn Sheet.follows(self, earlier: [Entry]) -> Bool {
+  every line in [@main] + @lines {
+    line.adds_up(@entries)
+      and line.held.units
+        == held_after(earlier, line.vessel.id) + held_after(@entries, line.vessel.id)
+  }
+}
+
 fn line_for(vessel: Vessel, entries: [Entry], after: Levels) -> Line {
+  claim result.vessel == vessel and result.adds_up(entries) and result.held == after.of(vessel.id)
+
   own = entries.filter(entry => entry.source() == vessel.id or entry.destination() == vessel.id)
   Line { vessel, moved: moved_in(own), lost: lost_in(own), held: after.of(vessel.id) }
 }
@@ -63,7 +78,14 @@ pub fn Sheet.of(
   }
 
   var after = copy before
-  for entry in entries { after.apply(entry, vessels) }
+  for at, entry in entries {
+    invariant every id: VesselId {
+      after.of(id).units == before.of(id).units + held_after(entries[..at], id)
+    }
+
+    after.apply(entry, vessels)
+  }
+
   lines = ticked.map(vessel => line_for(vessel, entries, after))
   Sheet { job, entries, main: line_for(main, entries, after), lines }
 }

@@ -12,7 +12,6 @@ pub data Summary {
   main: VesselId?,
   ticked: List<VesselId>,
   moved: Liters,
-  lost: Liters,
 }
 
 // `entries` are one round's. Returns none if there are none.
@@ -28,16 +27,15 @@ pub fn Summary.of(entries: [Entry]) -> Summary? {
     main: if job == :empty { pour?.destination() } else { pour?.source() },
     ticked: Set.of(entries.filter_map(entry => ticked_vessel(job, entry.work))).keys(),
     moved: moved_in(entries),
-    lost: lost_in(entries),
   }
 }
 
-// The total that was given for it.
-pub fn Summary.total(self) -> Liters {
-  match @job {
+// The total that a round with these entries was given.
+pub fn total_of(job: Job, entries: [Entry]) -> Liters {
+  match job {
     :fill => 0
-    :top_up => @moved
-    :empty => @lost
+    :top_up => moved_in(entries.filter(entry => entry.work is :top_up(_, _)))
+    :empty => lost_in(entries)
   }
 }
 

@@ -40,19 +40,30 @@ fn share_out(total: Int, weights: [Int]) -> List<Int> {
 
 fn room_in(vessel: Vessel, levels: Levels) -> Liters { vessel.capacity - levels.of(vessel.id) }
 
-fn fill(vessels: [Vessel], levels: Levels, supply: Level) -> List<Allotment> {
-  claim result.size == vessels.size
-
-  // Each gets all it has room for, or else all that those before it have left.
-  claim every at, allotment in result {
-    spec left = supply.units - result[..at].sum(earlier => earlier.moved.units)
-    allotment.vessel == vessels[at]
+// Each gets all it has room for, or else all that those before it have left.
+spec fn are_filled_in_turn(
+  allotments: [Allotment],
+  vessels: [Vessel],
+  levels: Levels,
+  supply: Level,
+) -> Bool {
+  every at, allotment in allotments {
+    left = supply.units - allotments[..at].sum(earlier => earlier.moved.units)
+    room = allotment.vessel.capacity.units - levels.of(allotment.vessel.id).units
+    vessels.get(at) == allotment.vessel
       and allotment.lost == 0
-      and allotment.moved.units == min(room_in(vessels[at], levels).units, left)
+      and allotment.moved.units == min(room, left)
   }
+}
+
+fn fill(vessels: [Vessel], levels: Levels, supply: Level) -> List<Allotment> {
+  claim result.size == vessels.size and are_filled_in_turn(result, vessels, levels, supply)
 
   var allotments = List<Allotment>(), left: Liters = supply
-  for vessel in vessels {
+  for done, vessel in vessels {
+    invariant allotments.size == done and are_filled_in_turn(allotments, vessels, levels, supply)
+    invariant left.units == supply.units - allotments.sum(earlier => earlier.moved.units)
+
     moved = min(room_in(vessel, levels), left)
     allotments.push(Allotment { vessel, lost: 0, moved })
     left -= moved
@@ -155,6 +166,11 @@ pub fn work_out(
 }
 
 fn moves_of(job: Job, main: Vessel, allotments: [Allotment]) -> List<Move> {
+  spec moved_in_all = allotments.sum(allotment => allotment.moved.units)
+  claim lost_by(result) == allotments.sum(allotment => allotment.lost.units)
+  claim topped_up_by(result) == if job == :top_up { moved_in_all } else { 0 }
+  claim moved_in_all == 0 or any move in result { move.work is :transfer(_, _) | :top_up(_, _) }
+
   var moves = List<Move>()
   for Allotment { vessel, lost, moved } in allotments {
     work: Work = match job {
