@@ -1,7 +1,7 @@
 // Each bottling's verdict under its own label, and which of those a change has to warn of.
 import ./blend { Blend }
 import ./book { Book }
-import ./history { History, Stop, bottles_id }
+import ./history { History, Stop, bottles_id, is_bottled_by }
 import ./label { Claim, is_true_of }
 import ./reckoning { is_true_in, is_wine_in, verdict_is_reckoned }
 
@@ -108,6 +108,23 @@ proof fn bottling_is_judged(book: Book, at: Int, holds: Bool) {
       }
     } by {
       verdict_is_reckoned(stated, blend, book.entries[..at], from)
+    }
+  }
+
+  if History.of(book) returns history and judgments_of(book, history) returns judgments {
+    prove any stop in history.stops { is_bottled_by(stop, book.entries, at) }
+    prove every stop in history.stops {
+      if is_bottled_by(stop, book.entries, at) {
+        any judgment in judgments { is_judgment_of(judgment, stop, book) }
+      }
+    }
+
+    prove every stop: Stop {
+      every judgment: Judgment {
+        if is_bottled_by(stop, book.entries, at) and is_judgment_of(judgment, stop, book) {
+          names(judgment, book, at) and judgment.holds == holds
+        }
+      }
     }
   }
 }

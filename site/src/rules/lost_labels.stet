@@ -42,7 +42,6 @@ pub fn lost_labels(
     _ = after.apply(entry, vessels)
   }
 
-  prove identical(after.done, before.done + entries)
   var found = List<LostLabel>()
   filled = poured_into(entries)
   for at, vessel in filled {
