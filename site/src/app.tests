@@ -16,6 +16,11 @@ test "every screen fits a phone" {
 
   tab.click("Record")
   expect not tab.overflows_horizontally(css("dialog .segmented"))
+  tab.click("Cancel")
+  steps.begin_topping(tab)
+  expect not tab.overflows_horizontally(css("dialog"))
+  for control in ["Save", "Book", "Top-up round"] { tab.click(control) }
+  expect not tab.overflows_horizontally(css("html"))
 }
 
 test "every screen of an empty book says what's missing" {

@@ -106,6 +106,13 @@ const tours: List<(Text, List<(Text, Text)>)> = [
     "/book",
     [("Delete entry 29", ""), ("Delete entry 50", ""), ("Undo", ""), ("Correct entry 50", "")],
   ),
+  (
+    "/book",
+    [
+      ("Round", ""), ("Empty", ""), ("Tick Tank 2", ""), ("Into", "5"), ("Into", "1"),
+      ("Total liters of lees", "1.1250"), ("Save", ""), ("Emptying round", ""), ("Correct round 51", ""),
+    ],
+  ),
 ]
 
 test "on every screen, a figure that's typed as it's shown is the number that English shows" {

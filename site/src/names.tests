@@ -1,5 +1,7 @@
 // Names that differ by n and ñ are different names, in every form.
+import json
 import test_tabs { BrowserTab, css, open_tab }
+import ./sample { sample_book }
 import ./steps { fill, problem }
 
 with test_tabs
@@ -88,4 +90,12 @@ test "a search without the ñ still offers the name that has it" {
   tab.click("Pressing")
   fill(tab, [("Field", "Dona")])
   expect tab.texts(css("[role=option]")) == ["Doña Elvira"]
+}
+
+test "a saved book that spells a name with both n and ñ opens with two names" {
+  tab = open_tab("/")
+  saved = json.encode(sample_book()).replace(`2026,"field":"Doña`, `2026,"field":"Dona`)
+  tab.store(:unsent, "cellar-book", saved)
+  tab.visit("/stops/lot-45")
+  expect tab.texts(css(".by-field li")) == ["Dona Elvira 57.77%", "Doña Elvira 42.22%"]
 }

@@ -1,7 +1,12 @@
+import json
+import random
+import ../rules/book { Records }
+import ../rules/history { History }
 import ../rules/levels { Refusal }
 import ../rules/sheet { Outcome }
 import ../rules/units { Liters }
 import ../sample { sample_book }
+import ./entry_draft { EntryDraft }
 
 // In the sample, Tank 1 is 1, Barrel 1 is 11 and the keg is 31.
 fn draft(job: Job, main: VesselId, ticks: [VesselId], total: Str = "") -> RoundDraft {
@@ -139,4 +144,37 @@ test "a vessel's entries keep their ids when another is unticked, so links to it
   save(edit book, draft(:fill, 2, [12, 17]))
   save(edit book, RoundDraft { ..reopened(book), ticks: Set.of([15, 17]) })
   expect book.round(900).map(entry => entry.id) == [2000, 1001]
+}
+
+// Draws a new round or a loss, on one of three days and at any turn, and tries to save it.
+fn try_any_work(edit book: Book, edit rng: random.Rng, id: Int) {
+  ids = book.vessels.map(vessel => vessel.id)
+  (date, turn, main) = (Date.of(2026, 12, 1 + rng.below(3)), rng.below(9), ids[rng.below(ids.size)])
+  if rng.below(3) == 0 {
+    liters = Figure.of(1, :english)
+    EntryDraft { id, kind: :loss, date, turn, from: main, liters }.save_in(edit book)
+  } else {
+    ticks = List.filled_by(3, _ => ids[6 + rng.below(8)])
+    round = draft(Job.all[rng.below(3)], main, ticks, "{rng.below(20)}.{rng.below(1000)}")
+    save(edit book, RoundDraft { ..round, id, first_entry_id: id, date, turn })
+  }
+}
+
+test "among drawn work, rounds keep their liters, and make the wines that single entries would" {
+  var rng = random.new(each(0..10)), book = sample_book()
+  for step in 1..=60 {
+    earlier = copy book.entries
+    try_any_work(edit book, edit rng, step * 1000) catch failure {
+      // The forms find a turn that's outside any round.
+      expect failure is not Refusal(Refusal { problem: :broken_round, .. })
+    }
+
+    expect book.entries.filter(entry => entry.id < step * 1000) == earlier
+  }
+
+  expect book.entries.count(entry => entry.round is not none) > 10
+  expect json.try_decode<Book>(json.encode(book)) == book
+  singles = book.entries.map(entry => Entry { ..entry, round: none })
+  typed = Book.of(Records { vessels: book.vessels, entries: singles })
+  expect History.of(book).stops == History.of(typed).stops
 }
