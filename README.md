@@ -69,13 +69,20 @@ Write yours the same way, to the milliliter at most. A point marks decimals in a
 
 ## The rules, and what's proved
 
-The rules and their claims are in site/src/rules, which has no vars or views, and in site/src/bench/trial.stet and site/src/forms/entry_draft.stet.
+The rules and their claims are in site/src/rules, which has no vars or views, in site/src/bench/trial.stet, and in the files of site/src/forms that have no views.
 
 | What's proved | Where |
 |-|-|
 | **No entry takes more than its vessel held at that time,** or pours in more than there was room for. That's true of every book, including after an entry is backdated, corrected or deleted, and when a file is opened. | book.stet |
-| The book refuses to add, correct or delete an entry only if some entry would then do one of those things, move wine into its own vessel, or top up an empty one. A refused change leaves the book as it was. | book.stet, levels.stet |
+| The book refuses to add, correct or delete an entry only if some entry would then do one of those things, move wine into its own vessel or top up an empty one, or if it would change or break up a round. It refuses a round on the same grounds. A refused change leaves the book as it was. | book.stet, levels.stet |
 | A saved entry is in the book once, at its turn in its day, and a deleted one is gone. The others keep their order. A file's entries are put in order by date, and each day's keep the order that they had. | book.stet |
+| **A round is in the book whole or not at all.** In every book, each round has all of its entries, one straight after another, with one job, date and note. | book.stet, whole_rounds.stet |
+| Saving or deleting a round changes no other entry, and saving or deleting an entry changes no other, in a round or out of one. | book.stet |
+| **A saved round's top-ups add up to exactly the total in its field, and an emptying's losses to exactly the lees.** | round_draft.stet, workings.stet |
+| Each share of evaporation or lees is rounded down to the milliliter, and the spare ones go one each to the first vessels. | workings.stet |
+| **A round is saved only with the entries of the sheet that the form holds.** Each line of that sheet has just the liters that its vessel moves and loses in them, and holds after them in the saved book. | round_draft.stet, sheet.stet |
+| Given the cellar before a round, a label is picked for the form's warning just if a vessel that's poured into holds it then, and fails it just after. | lost_labels.stet |
+| Adding several vessels adds them all, and changes nothing else. | book.stet |
 | Changing or removing a vessel or a label changes no entry. A vessel's new size is refused only if it has held more, and a removal only if an entry names that vessel or label. | book.stet |
 | No change gives two entries, vessels or labels the same id, which would keep the saved book from opening. | book.stet |
 | **Every liter is accounted for.** At the end of any day, what was pressed equals what's in vessels, plus what was bottled, plus what was lost, and each of those is what the entries add up to. | levels.stet, book.stet |
@@ -84,7 +91,7 @@ The rules and their claims are in site/src/rules, which has no vars or views, an
 | The wine that's looked up for a vessel on any day has exactly the liters and the mixture that the entries up to that day give it. So do the wines that the bench and the labels' screen offer now, and none is left out. | history.stet |
 | Each bottling has its entry's date and liters, and exactly the mixture that its vessel held at that time. There are no bottles without an entry. | history.stet |
 | A bottling that the form makes has the label that was chosen, and that label is in the book. | entry_draft.stet |
-| Given today's date, an entry's date needs confirming just if it's later, and isn't the one that the entry had. | entry_draft.stet |
+| Given today's date, the date of an entry or a round needs confirming just if it's later, and isn't the one that it had. | entry_draft.stet, timing.stet |
 | A claim counts just the fruit whose grape, year or field is one of its names, letter for letter. | origin.stet |
 | A mixture by grape, year or field lists each name in the wine once, with its exact share, largest first. Those shares add up to 100%. | mixture.stet |
 | **Label claims are judged on unrounded shares.** | label.stet |
@@ -96,16 +103,19 @@ The rules and their claims are in site/src/rules, which has no vars or views, an
 
 "The mixture that the entries give" is defined in reckoning.stet, as weighted averages that are never run.
 
-**Where the proofs stop.** A proof covers the calls that return, and ends at the value that a screen is given. No claim says what a screen draws. Apart from a bottling's label, none says what a form asks the book to do.
+**Where the proofs stop.** A proof covers the calls that return, and ends at the value that a screen is given. No claim says what a screen draws. Apart from a bottling's label and a round's liters, none says what a form asks the book to do.
 
 These are **checked on every call,** and aren't proved:
 
 - Fractions are canceled with a library's greatest common divisor, which has to divide exactly.
+- The random ids of a new round's entries, and of vessels that are added together, aren't in use already.
 - A total that's too large for its type panics, and doesn't wrap around.
 
 These are **only tested:**
 
 - Where one lot ends and the next begins, the flows between stops, finding a stop by its address, the vessel's size that the bench is given, and that no wine or bottling is listed twice. Every stop and every day is compared exactly with a plain model, on drawn books of six origins and five vessels.
+- Which vessels a round works and in what order, how much each gets, and when a round is refused before the book sees it. Each job is compared with a model that pours a milliliter at a time, on drawn cellars. One round of 200 barrels is saved in the built page and read back.
+- Telling that a correction changes only a round's note, the cellar that its label warnings start from, the totals and remarks beside its lines, its row in Book, and the names of vessels that are added together.
 - That each screen asks for the right wine and day. One drawn book is read back from the page day by day. One of 2,361 entries is opened in the built page and compared with Python's fractions.
 - Following wine backward and forward. The liters on a map and under "Where it is now" are floats, shown to a tenth. Nothing is judged by them.
 - That names which differ only in accents, capitals or what can't be seen get one spelling, and that those which differ by n and ñ stay apart.
@@ -121,8 +131,11 @@ These are **only tested:**
 - Entries of one day happen in the order that the form sets. "Now" means after the book's last entry, even if that's in the future.
 - **Before it saves an entry that's dated after today,** by the browser's calendar, the page asks, and gives the date. If you decline, nothing is saved and the form keeps what you typed. A correction that leaves the date as it was doesn't ask, and nor does opening a book.
 - A vessel begins a new lot when it's filled from empty, or when more is poured in after some has moved on. So wine is never traced to fruit that arrived after it left.
-- A top-up needs room, so record the evaporation as a loss first.
+- A single top-up needs room, so record the evaporation as a loss first.
 - "As much as possible" goes by the levels at that time. So for a backdated entry, it may offer an amount that's then refused because a later entry needs it.
+- A round's search is for part of a vessel's name, so "Barrel 1" also matches Barrel 10. Ticks that a search hides stay ticked, and the form counts them.
+- A round's form says at once if the round itself is impossible. A clash with a later entry shows when you save.
+- In Book, a round takes one number, and its volume is the liters that it moved.
 - A bottling fills whole bottles. One that fails its label is still recorded, with a warning.
 - A claim may name several grapes, years or fields, which count together.
 - The bench's limit is the label's alone. It says beside that how much wine and room there is.
@@ -134,20 +147,22 @@ These are **only tested:**
 - A saved book that can't be read is kept, and Book offers it as a download from then on.
 - If the browser can't save a change, the page says so, and has the browser ask before it's closed. That tab then keeps to its own copy if another tab saves, so download it there.
 - Undo goes back 100 changes, and forgets them at a reload or when another tab saves. If two tabs save within a few milliseconds, one change may be lost.
-- A form can't be saved if another tab has changed or deleted its entry, vessel or label since it was opened.
+- A form can't be saved if another tab has changed or deleted its entry, round, vessel or label since it was opened. A round's figures follow another tab's entries, and it isn't saved if they changed after you pressed Save.
 
 ## Limits
 
 - A half-filled form isn't kept. Escape and a reload drop it without asking, and so does Back for a label or a vessel.
 - After "Start over" or "Open a copy", only Undo has the old book, until a reload or another tab's save.
-- An opened file is checked for its liters and ids, and isn't held to the forms' other rules. One that's edited by hand may have a label with no claims, which every wine passes, or a bottling whose label is missing.
+- An opened file is checked for its liters, its ids and that its rounds are whole, and isn't held to the forms' other rules. One that's edited by hand may have a label with no claims, which every wine passes, or a bottling whose label is missing.
 - Exact shares get longer with each blend. With 40 barrels topped up monthly from one another, a change takes about a quarter of a second after three vintages, and three or four seconds after ten.
+- After a year of topping up 200 barrels monthly, a round's form opens in about 0.3 s, follows a key in 0.1 s and saves in 0.5 s. After three years, opening and saving take about a second. Each such round takes about 70 kB, of the 5 MB or so that a browser keeps.
 
 ## Stet's parts
 
 It uses the starter's look, data_table, zoomable, undo, uploads, icons, dialog, toasts, menus, tooltips and combobox with MultiSelect. There's no part for charts, so the map and the bench's charts are SVG of its own. It leaves these:
 
 - **tree_view,** since wine that's split and reunited isn't a tree.
+- **data_table's selection, and MultiSelect,** for a round's ticks, since 200 rows or chips would be far longer than a grid of checkboxes. The round's figures are in a data_table.
 - **sortable,** since an entry's place in its day has to be chosen before it's saved, or it may be refused.
 - **tabs and panes,** since each screen has an address of its own and nothing to resize.
 - **A field tied to a number,** for liters, since it writes a Decimal's needless zeros, and doesn't say what's wrong as you type. They use LitersField, in site/src/forms.

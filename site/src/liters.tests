@@ -109,8 +109,15 @@ const tours: List<(Text, List<(Text, Text)>)> = [
   (
     "/book",
     [
-      ("Round", ""), ("Empty", ""), ("Tick Tank 2", ""), ("Into", "5"), ("Into", "1"),
-      ("Total liters of lees", "1.1250"), ("Save", ""), ("Emptying round", ""), ("Correct round 51", ""),
+      ("Round", ""),
+      ("Empty", ""),
+      ("Tick Tank 2", ""),
+      ("Into", "5"),
+      ("Into", "1"),
+      ("Total liters of lees", "1.1250"),
+      ("Save", ""),
+      ("Emptying round", ""),
+      ("Correct round 51", ""),
     ],
   ),
 ]

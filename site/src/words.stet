@@ -132,11 +132,14 @@ pub fn refusal(book: Book, refused: Refusal, own_id: Int? = none) -> Text {
 // Why a round can't be worked out.
 pub fn objection(of: Objection) -> Text {
   match of {
-    :total_too_small(least) => "That's less than the room that the book shows in these vessels. Enter at least {language.notation.write(least)} L."
-    :loses_too_much(vessel, held, lost) => "{vessel.name} held only {liters(held)} at that time, and its share of the loss would be {liters(lost)}."
+    :total_too_small(least) => "That's less than the room that the book shows in these vessels."
+      + " Enter at least {language.notation.write(least)} L."
+    :loses_too_much(vessel, held, lost) => "{vessel.name} held only {liters(held)} at that time,"
+      + " and its share of the loss would be {liters(lost)}."
     :main_runs_dry(main, held, needed) =>
       "{main.name} held only {liters(held)} at that time, and this round takes {liters(needed)}."
-    :main_overflows(main, room, needed) => "{main.name} would overflow. It had room for only {liters(room)}, and this round pours in {liters(needed)}."
+    :main_overflows(main, room, needed) => "{main.name} would overflow."
+      + " It had room for only {liters(room)}, and this round pours in {liters(needed)}."
     :moves_no_wine => "This round would move no wine between vessels."
   }
 }
