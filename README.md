@@ -77,7 +77,7 @@ The rules and their claims are in site/src/rules, which has no vars or views, in
 | The book refuses to add, correct or delete an entry only if some entry would then do one of those things, move wine into its own vessel or top up an empty one, or if it would change or break up a round. It refuses a round on the same grounds. A refused change leaves the book as it was. | book.stet, levels.stet |
 | A saved entry is in the book once, at its turn in its day, and a deleted one is gone. The others keep their order. A file's entries are put in order by date, and each day's keep the order that they had. | book.stet |
 | **A round is in the book whole or not at all.** In every book, each round has all of its entries, one straight after another, with one job, date and note. | book.stet, whole_rounds.stet |
-| Saving or deleting a round changes no other entry, and saving or deleting an entry changes no other, in a round or out of one. | book.stet |
+| Saving or deleting a round changes no other entry, and saving or deleting a single entry changes no round's liters. | book.stet |
 | **A saved round's top-ups add up to exactly the total in its field, and an emptying's losses to exactly the lees.** | round_draft.stet, workings.stet |
 | Each share of evaporation or lees is rounded down to the milliliter, and the spare ones go one each to the first vessels. | workings.stet |
 | **A round is saved only with the entries of the sheet that the form holds.** Each line of that sheet has just the liters that its vessel moves and loses in them, and holds after them in the saved book. | round_draft.stet, sheet.stet |
@@ -115,7 +115,8 @@ These are **only tested:**
 
 - Where one lot ends and the next begins, the flows between stops, finding a stop by its address, the vessel's size that the bench is given, and that no wine or bottling is listed twice. Every stop and every day is compared exactly with a plain model, on drawn books of six origins and five vessels.
 - Which vessels a round works and in what order, how much each gets, and when a round is refused before the book sees it. Each job is compared with a model that pours a milliliter at a time, on drawn cellars. One round of 200 barrels is saved in the built page and read back.
-- Telling that a correction changes only a round's note, the cellar that its label warnings start from, the totals and remarks beside its lines, its row in Book, and the names of vessels that are added together.
+- Whether a correction changes only a round's note, and so keeps its liters.
+- The cellar that a round's label warnings start from, the totals and remarks beside its lines, its row in Book, and the names of vessels that are added together.
 - That each screen asks for the right wine and day. One drawn book is read back from the page day by day. One of 2,361 entries is opened in the built page and compared with Python's fractions.
 - Following wine backward and forward. The liters on a map and under "Where it is now" are floats, shown to a tenth. Nothing is judged by them.
 - That names which differ only in accents, capitals or what can't be seen get one spelling, and that those which differ by n and ñ stay apart.
