@@ -64,7 +64,9 @@ dialog.editor { width: min(38rem, 100%); text-align: start }
 dialog.editor:has(.round) { width: min(72rem, 100%); margin-top: 1rem }
 
 /* It's so wide that its Save button is where the last change's toast would be. */
-body:has(dialog .round) .toasts { --toasts-inset: 1rem 1rem auto auto }
+dialog.editor:has(.round) ~ .toasts, dialog.editor:has(.round) .toasts {
+  --toasts-inset: 1rem 1rem auto auto;
+}
 
 dialog.editor .segmented button { min-width: 0; padding-inline: 0.3rem }
 dialog.editor footer .danger { margin-inline-end: auto }
