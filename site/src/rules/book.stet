@@ -174,7 +174,11 @@ pub fn Book.remove_entry(edit self, id: Int) {
 
   claim identical(@vessels, old @vessels) and identical(@labels, old @labels)
 
-  self = Book.of(Records { ..@records(), entries: @entries.filter(entry => entry.id != id) })
+  entries = @entries.filter(entry => entry.id != id)
+
+  // So `Book.of` leaves their order as it is.
+  prove are_in_date_order(entries)
+  self = Book.of(Records { ..@records(), entries })
 }
 
 // How many entries are on earlier days, or among the first `turn` of this one.
@@ -256,7 +260,11 @@ pub fn Book.remove_round(edit self, id: Int) {
 
   claim identical(@vessels, old @vessels) and identical(@labels, old @labels)
 
-  self = Book.of(Records { ..@records(), entries: @entries.filter(entry => not entry.is_in(id)) })
+  entries = @entries.filter(entry => not entry.is_in(id))
+
+  // So `Book.of` leaves their order as it is.
+  prove are_in_date_order(entries)
+  self = Book.of(Records { ..@records(), entries })
 }
 
 // Fails if the vessel would be too small for what it has held.
