@@ -9,6 +9,10 @@ It's written in Stet, whose pages are experimental. It has been tried only in Ch
     stet test --thorough --scripts     # needs Node 22.15 or later, Chromium and Python 3.10
     stet release                       # writes the site to site/dist
 
+## An open question
+
+**May a vessel be retired with wine in it?** The page says no. Cellar would stop counting those liters and no later entry could draw them off, yet every liter has to be accounted for. If a barrel was sold full, record its wine as a loss first.
+
 ## Using it
 
 - **Record** enters a pressing, a transfer, a top-up, a loss or a bottling, on any date.
@@ -40,6 +44,20 @@ A round is one job, with one date, place in its day and note. You choose a main 
 - Mixtures, maps and the balance treat its entries as if you'd typed each one.
 
 **"Add a vessel" takes a count,** from 1 to 200, of one kind and size. Above 1, the name must end in a number, which counts up and keeps any leading zeros: B-09, B-10. If any name is taken, none is added. One Undo removes them all.
+
+## Retiring a vessel
+
+To retire a vessel, edit it and give it a **last day.** Clearing that date brings it back, in its old place.
+
+- A last day can't be after today, by the browser's calendar. Nor can it be before the vessel's latest entry, and then the page gives that entry's date.
+- **No entry names a vessel after its last day.**
+- **A retired vessel ends its last day empty.** So one that holds wine can't be retired, and it's refused to record, correct or delete an entry or a round if that would leave wine in one. To make such a change, clear the last day first.
+- **Retiring a vessel, or bringing it back, changes no bottling's mixture or verdict.** Its name stays taken, and its entries, lots and place on maps stay.
+- Cellar shows it up to and including its last day, but not on a later day, or now. The slider's last stop is now, though it bears the date of the latest entry.
+- Below the vessels, on any day, Cellar lists all the retired ones with their last days, and you can edit each there. The list starts closed, and is absent if there are none.
+- A form doesn't offer it if its date is after that last day, or blank. In such a round, "Tick all", a search and an earlier round's ticks leave it out.
+- If you choose it and then move the date past its last day, its field goes blank, and saving is refused with the reason. A tick on it stops counting, and the form names it as left out.
+- Retiring is one change for Undo, and follows the rules for two tabs. A book that was saved before there were last days opens with nothing retired.
 
 ## Writing liters
 
