@@ -1,5 +1,6 @@
 // How figures and records are put into words.
 import locale
+import time { Date }
 import ./forms/figure { Notation }
 import ./language
 import ./rules/blend { Blend }
@@ -100,6 +101,10 @@ pub fn bottles(size: BottleSize, amount: Liters) -> Text {
 
 pub fn fruit(of: Fruit) -> Text { of.names.join(" + ") }
 
+fn retired(name: Str, last_day: Date) -> Text {
+  "{name} is retired, so it can't be used after its last day, {locale.date(last_day)}."
+}
+
 // Why a change was refused. `own_id` is the entry that was being saved, if there was one.
 pub fn refusal(book: Book, refused: Refusal, own_id: Int? = none) -> Text {
   is_own = refused.entry.id == own_id
@@ -117,6 +122,7 @@ pub fn refusal(book: Book, refused: Refusal, own_id: Int? = none) -> Text {
     :nothing_to_top_up(id) => "{vessel_name(book, id)} {was} empty, with nothing to top up."
     :same_vessel => "Choose two different vessels."
     :broken_round => return "A round changes only as a whole, and no entry can go inside it."
+    :after_last_day(id, last_day) => return retired(vessel_name(book, id), last_day)
   }
 
   if not is_own {

@@ -11,6 +11,7 @@ import ./levels {
 }
 import ./origin { Facet }
 import ./respelling { Respelling, changes_nothing, keeps_verdicts, stays_possible }
+import ./retirement { check_last_days, keeps_last_days }
 import ./whole_rounds { are_rounds_whole, first_broken, of_round, outside_round }
 
 // A book's contents, before they've been checked.
@@ -27,6 +28,7 @@ pub type Book {
   claim never_overflows(@entries, @vessels)
   claim makes_sense(@entries)
   claim are_rounds_whole(@entries)
+  claim keeps_last_days(@entries, @vessels)
 
 pub fn Book.empty() -> Book { Book { vessels: [], entries: [], labels: [] } }
 
@@ -46,11 +48,11 @@ pub spec fn is_dated_order_of(ordered: [Entry], entries: [Entry]) -> Bool {
 
 // Whether a book can have these entries, in this order.
 spec fn are_allowed(entries: [Entry], vessels: [Vessel]) -> Bool {
-  are_possible(entries, vessels) and are_rounds_whole(entries)
+  are_possible(entries, vessels) and are_rounds_whole(entries) and keeps_last_days(entries, vessels)
 }
 
-// Fails with an entry of a round that isn't whole, or else the first that's impossible. Entries of
-// the same day keep their order.
+// Fails with an entry of a round that isn't whole, one that's after a vessel's last day, or else
+// the first that's impossible. Entries of the same day keep their order.
 pub fn Book.of(records: Records) -> Book {
   claim if succeeds { is_permutation(result.entries, records.entries) }
   claim if succeeds { is_dated_order_of(result.entries, records.entries) }
@@ -78,6 +80,7 @@ pub fn Book.of(records: Records) -> Book {
   }
 
   if first_broken(entries) is some(entry) { fail Refusal { entry, problem: :broken_round } }
+  check_last_days(entries, records.vessels)
   _ = Levels.after(entries, records.vessels)
   Book { vessels: records.vessels, entries, labels: records.labels }
 }
@@ -267,17 +270,21 @@ pub fn Book.remove_round(edit self, id: Int) {
   self = Book.of(Records { ..@records(), entries })
 }
 
-// Fails if the vessel would be too small for what it has held.
+// Fails if the vessel would be too small for what it has held, or its entries rule out its last
+// day.
 pub fn Book.put_vessel(edit self, vessel: Vessel) {
   claim if (old self).has_distinct_ids() { @has_distinct_ids() }
   claim if fails { identical(self, old self) } else { @vessel(vessel.id) == vessel }
   claim identical(@entries, old @entries) and identical(@labels, old @labels)
   claim every id: VesselId { id == vessel.id or @vessel(id) == (old self).vessel(id) }
-  claim succeeds == every at, entry in old @entries {
+
+  spec is_large_enough = every at, entry in old @entries {
     if entry.destination() == vessel.id {
       held_after((old @entries)[..at], vessel.id) + entry.liters.units <= vessel.capacity.units
     }
   }
+
+  claim succeeds == (is_large_enough and keeps_last_days(old @entries, [vessel]))
 
   var records = @records()
   match @vessels.find_where(other => other.id == vessel.id) {
@@ -290,6 +297,7 @@ pub fn Book.put_vessel(edit self, vessel: Vessel) {
 
 // This is quicker than putting them one by one, which would go through the entries for each.
 pub fn Book.add_vessels(edit self, added: [Vessel]) {
+  require added.all(vessel => vessel.last_day is none)
   claim if (old self).has_distinct_ids() { @has_distinct_ids() }
   claim identical(@vessels, old @vessels + added)
   claim identical(@entries, old @entries) and identical(@labels, old @labels)
@@ -352,9 +360,7 @@ fn rename_in(edit label: Label, facet: Facet, name: Str, new_name: Str) {
 // A vessel or a label that an entry names can't be removed.
 pub data InUse {}
 
-pub fn Book.uses_vessel(self, id: VesselId) -> Bool {
-  @entries.any(entry => entry.source() == id or entry.destination() == id)
-}
+pub fn Book.uses_vessel(self, id: VesselId) -> Bool { @entries.any(entry => entry.names(id)) }
 
 pub fn Book.uses_label(self, id: Int) -> Bool {
   @entries.any(entry => entry.work is :bottling(_, bottling) and bottling.label_id == id)

@@ -12,7 +12,14 @@ pub table VesselKind | title: Str | usual_capacity: Volume {
   keg                | "Keg"      | 50
 }
 
-pub data Vessel { key id: VesselId, name: Text, kind: VesselKind, capacity: Volume }
+// A vessel that has a last day is retired.
+pub data Vessel {
+  key id: VesselId,
+  name: Text,
+  kind: VesselKind,
+  capacity: Volume,
+  last_day: Date? = none,
+}
 
 pub table BottleSize | title: Str | liters: Volume {
   half               | "375 mL"   | 0.375
@@ -68,6 +75,10 @@ pub fn Entry.destination(self) -> VesselId? {
     :pressing(_, into) | :transfer(_, into) | :top_up(_, into) => into
     :loss(_) | :bottling(_, _) => none
   }
+}
+
+pub fn Entry.names(self, vessel: VesselId) -> Bool {
+  @source() == vessel or @destination() == vessel
 }
 
 // How many milliliters an entry adds to a vessel, which is negative if it takes some away.

@@ -17,8 +17,9 @@ pub type Problem =
   | too_full(vessel: VesselId, room: Liters)
   | nothing_to_top_up(vessel: VesselId)
   | same_vessel
-  // Only a book gives this one, since levels know nothing of rounds.
+  // Only a book gives these, since levels know nothing of rounds or last days.
   | broken_round
+  | after_last_day(vessel: VesselId, last_day: Date)
 
 pub data Refusal { entry: Entry, problem: Problem }
 
@@ -75,7 +76,7 @@ pub spec fn Levels.has(self, problem: Problem, entry: Entry, vessels: [Vessel]) 
     :nothing_to_top_up(into) =>
       entry.work is :top_up(_, topped) and topped == into and @of(into) == 0
     :same_vessel => entry.source() == entry.destination()
-    :broken_round => false
+    :broken_round | :after_last_day(_, _) => false
   }
 }
 

@@ -1,0 +1,54 @@
+import json
+import time { Date }
+import ./book { Book }
+import ./entry { VesselId }
+import ./helpers { april, barrel, book_of, syrah, tank, vat }
+
+// The barrel is filled on April 2, and emptied on April 3.
+fn used_barrel() -> Book {
+  book_of([
+    (:pressing(syrah, tank), 300),
+    (:transfer(tank, barrel), 225),
+    (:transfer(barrel, vat), 225),
+    (:loss(tank), 5),
+  ])
+}
+
+fn retire(edit book: Book, id: VesselId, last_day: Date?) {
+  vessel = copy book.vessel(id) else panic("there's no such vessel")
+  book.put_vessel(Vessel { ..vessel, last_day })
+}
+
+test "a last day before a vessel's latest entry is refused with that entry" {
+  var book = used_barrel()
+  expect retire(edit book, barrel, april(each(1, 2))) fails Refusal {
+    entry: Entry { id: 103, .. },
+    problem: :after_last_day(3, _),
+  }
+
+  retire(edit book, barrel, april(3))
+  expect book.vessel(barrel)?.last_day == april(3)
+  retire(edit book, barrel, none)
+  expect book == used_barrel()
+}
+
+test "no entry is recorded after a vessel's last day, or moved past it" {
+  var book = used_barrel()
+  retire(edit book, barrel, april(3))
+  late = each(
+    Entry { id: 7, date: april(4), work: :pressing(syrah, barrel), liters: 1 },
+    Entry { id: 7, date: april(4), work: :loss(barrel), liters: 1 },
+    Entry { ..used_barrel().entries[2], date: april(4) },
+  )
+  expect book.put_entry(late, 0) fails Refusal { problem: :after_last_day(3, _), .. }
+  book.put_entry(Entry { ..used_barrel().entries[1], date: april(3) }, 0)
+}
+
+test "a last day is saved only if there is one, and a file with a later entry doesn't open" {
+  var book = used_barrel()
+  expect not json.encode(book).contains("last_day")
+  retire(edit book, barrel, april(9))
+  saved = json.encode(book)
+  expect Book.from_file(saved) == book
+  expect Book.from_file(saved.replace("2025-04-09", "2025-04-02")) is none
+}
