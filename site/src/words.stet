@@ -123,6 +123,9 @@ pub fn refusal(book: Book, refused: Refusal, own_id: Int? = none) -> Text {
     :same_vessel => "Choose two different vessels."
     :broken_round => return "A round changes only as a whole, and no entry can go inside it."
     :after_last_day(id, last_day) => return retired(vessel_name(book, id), last_day)
+    :left_in_retired(id, level) =>
+      return "That would leave {liters(level)} in {vessel_name(book, id)}, which is retired."
+        + " Clear its last day first."
   }
 
   if not is_own {

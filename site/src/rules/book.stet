@@ -11,7 +11,7 @@ import ./levels {
 }
 import ./origin { Facet }
 import ./respelling { Respelling, changes_nothing, keeps_verdicts, stays_possible }
-import ./retirement { check_last_days, keeps_last_days }
+import ./retirement { are_retired_empty, check_last_days, check_retired_empty, keeps_last_days }
 import ./whole_rounds { are_rounds_whole, first_broken, of_round, outside_round }
 
 // A book's contents, before they've been checked.
@@ -29,6 +29,7 @@ pub type Book {
   claim makes_sense(@entries)
   claim are_rounds_whole(@entries)
   claim keeps_last_days(@entries, @vessels)
+  claim are_retired_empty(@entries, @vessels)
 
 pub fn Book.empty() -> Book { Book { vessels: [], entries: [], labels: [] } }
 
@@ -48,11 +49,14 @@ pub spec fn is_dated_order_of(ordered: [Entry], entries: [Entry]) -> Bool {
 
 // Whether a book can have these entries, in this order.
 spec fn are_allowed(entries: [Entry], vessels: [Vessel]) -> Bool {
-  are_possible(entries, vessels) and are_rounds_whole(entries) and keeps_last_days(entries, vessels)
+  are_possible(entries, vessels)
+    and are_rounds_whole(entries)
+    and keeps_last_days(entries, vessels)
+    and are_retired_empty(entries, vessels)
 }
 
-// Fails with an entry of a round that isn't whole, one that's after a vessel's last day, or else
-// the first that's impossible. Entries of the same day keep their order.
+// Fails with an entry of a round that isn't whole, one that's after a vessel's last day, the first
+// that's impossible, or one that leaves wine in a retired vessel. A day's entries keep their order.
 pub fn Book.of(records: Records) -> Book {
   claim if succeeds { is_permutation(result.entries, records.entries) }
   claim if succeeds { is_dated_order_of(result.entries, records.entries) }
@@ -81,7 +85,7 @@ pub fn Book.of(records: Records) -> Book {
 
   if first_broken(entries) is some(entry) { fail Refusal { entry, problem: :broken_round } }
   check_last_days(entries, records.vessels)
-  _ = Levels.after(entries, records.vessels)
+  check_retired_empty(entries, records.vessels, Levels.after(entries, records.vessels))
   Book { vessels: records.vessels, entries, labels: records.labels }
 }
 
@@ -284,7 +288,9 @@ pub fn Book.put_vessel(edit self, vessel: Vessel) {
     }
   }
 
-  claim succeeds == (is_large_enough and keeps_last_days(old @entries, [vessel]))
+  spec may_retire =
+    keeps_last_days(old @entries, [vessel]) and are_retired_empty(old @entries, [vessel])
+  claim succeeds == (is_large_enough and may_retire)
 
   var records = @records()
   match @vessels.find_where(other => other.id == vessel.id) {

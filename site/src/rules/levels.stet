@@ -20,6 +20,7 @@ pub type Problem =
   // Only a book gives these, since levels know nothing of rounds or last days.
   | broken_round
   | after_last_day(vessel: VesselId, last_day: Date)
+  | left_in_retired(vessel: VesselId, held: Liters)
 
 pub data Refusal { entry: Entry, problem: Problem }
 
@@ -76,7 +77,7 @@ pub spec fn Levels.has(self, problem: Problem, entry: Entry, vessels: [Vessel]) 
     :nothing_to_top_up(into) =>
       entry.work is :top_up(_, topped) and topped == into and @of(into) == 0
     :same_vessel => entry.source() == entry.destination()
-    :broken_round | :after_last_day(_, _) => false
+    :broken_round | :after_last_day(_, _) | :left_in_retired(_, _) => false
   }
 }
 

@@ -1,7 +1,6 @@
 import json
 import time { Date }
-import ./book { Book }
-import ./entry { VesselId }
+import ./book { Book, Records }
 import ./helpers { april, barrel, book_of, syrah, tank, vat }
 
 // The barrel is filled on April 2, and emptied on April 3.
@@ -51,4 +50,33 @@ test "a last day is saved only if there is one, and a file with a later entry do
   saved = json.encode(book)
   expect Book.from_file(saved) == book
   expect Book.from_file(saved.replace("2025-04-09", "2025-04-02")) is none
+}
+
+test "a vessel isn't retired with as much as a milliliter in it" {
+  var book = used_barrel()
+  book.put_entry(Entry { ..used_barrel().entries[2], liters: 224.999 }, 0)
+  expect retire(edit book, barrel, april(9)) fails Refusal {
+    problem: :left_in_retired(3, 0.001),
+    ..,
+  }
+}
+
+test "no change to the entries leaves wine in a retired vessel, and nor does a file" {
+  var book = used_barrel()
+  retire(edit book, barrel, april(9))
+  (before, emptying) = (copy book, copy book.entries[2])
+  expect book.remove_entry(103) fails Refusal { problem: :left_in_retired(3, 225), .. }
+  expect book.put_entry(Entry { ..emptying, liters: 220 }, 0) fails Refusal {
+    problem: :left_in_retired(3, 5),
+    ..,
+  }
+
+  refill = Entry { id: 7, date: april(9), work: :transfer(tank, barrel), liters: 10 }
+  expect book.put_entry(refill, 0) fails Refusal { problem: :left_in_retired(3, 10), .. }
+  expect book == before
+
+  book.put_entry(Entry { ..emptying, work: :loss(barrel) }, 0)
+
+  unemptied = Records { vessels: before.vessels, entries: before.entries[..2] }
+  expect Book.of(unemptied) fails Refusal { problem: :left_in_retired(3, 225), .. }
 }
