@@ -67,3 +67,10 @@ pub fn levels(tab: BrowserTab, names: [Str]) -> List<Text> {
   (shown_names, shown) = (tab.texts(css(".vessels strong")), tab.texts(css(".vessels .level")))
   names.map(name => shown[shown_names.find(name) else panic("there's no {name}")])
 }
+
+// Saves a last day for a vessel that has held wine, by way of Cellar and the vessel's own screen.
+pub fn give_last_day(tab: BrowserTab, name: Str, last_day: Str) {
+  for control in ["Cellar", name, "Edit vessel"] { tab.click(control) }
+  fill(tab, [("Last day", last_day)])
+  tab.click("Save")
+}

@@ -1,4 +1,6 @@
-// The form that adds vessels, or changes one.
+// The form that adds vessels, or changes or retires one.
+import locale
+import time { Date }
 import ../language
 import ../rules/entry { Vessel, VesselKind }
 import ../rules/levels { Refusal }
@@ -19,17 +21,20 @@ pub view VesselForm(saved: Vessel?, on.close) {
   var kind = saved?.kind else VesselKind.barrel
   var capacity =
     saved.map(vessel => Figure.of(vessel.capacity, language.notation)) else Figure.blank()
+  var last_day = saved?.last_day
   var count: Int? = 1
   var problem: Text? = none
 
   fn put() {
     names = numbered_names(needed(tidy_name(@name), "Name the vessel."), @count)
     check_names(names, @id)
+    check_not_after_today(@last_day)
     first = Vessel {
       id: @id,
       name: names[0],
       kind: @kind,
       capacity: if @capacity.is_blank() { @kind.usual_capacity } else { @capacity.volume() },
+      last_day: @last_day,
     }
 
     rest = names[1..].map(next => Vessel { ..first, id: store.new_id(), name: next })
@@ -47,7 +52,7 @@ pub view VesselForm(saved: Vessel?, on.close) {
     put() catch failure {
       @problem = match failure {
         Mistake(mistake) => mistake.message
-        Refusal(refused) => words.refusal(store.book, refused)
+        Refusal(refused) => explain(refused)
       }
     }
   }
@@ -95,7 +100,30 @@ pub view VesselForm(saved: Vessel?, on.close) {
         figure={edit @capacity}
       />
     </div>
+    if saved is not none {
+      <label>"Last day" <input type="date" value={edit @last_day}/></label>
+      <small class="muted">
+        "A last day retires this vessel. Clear the date to bring it back."
+      </small>
+    }
   </FormDialog>
+}
+
+fn explain(refused: Refusal) -> Text {
+  match refused.problem {
+    :after_last_day(_, _) => "Its latest entry is on {locale.date(refused.entry.date)},"
+      + " so its last day can't be before that."
+    :left_in_retired(_, held) =>
+      "It still holds {words.liters(held)}. Record where that went before you retire it."
+    else => words.refusal(store.book, refused)
+  }
+}
+
+fn check_not_after_today(last_day: Date?) {
+  today = locale.local_date(Clock.now()) else time.date(Clock.now())
+  if last_day is some(day) and day > today {
+    fail Mistake { message: "Its last day can't be after today." }
+  }
 }
 
 fn check_names(names: [Text], own_id: Int) {
