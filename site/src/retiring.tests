@@ -1,6 +1,7 @@
 // A vessel is retired by giving it a last day. Tests begin at 09:00 UTC on March 1, 2027.
 import test_tabs { BrowserTab, css, open_tab }
 import time { Date }
+import ./sample { sample_book }
 import ./steps { fill, give_last_day, problem, stored_book }
 
 with test_tabs
@@ -53,4 +54,117 @@ test "a new vessel has no last day, and renaming a retired one keeps its own" {
   fill(tab, [("Name", "Sold barrel")])
   tab.click("Save")
   expect tab.texts(css("h1")) == ["Sold barrel"] and saved_last_day(tab, 12) == Date.of(2026, 6, 30)
+}
+
+fn shown(tab: BrowserTab) -> List<Text> { tab.texts(css(".vessels strong")) }
+
+fn shown_on(tab: BrowserTab, day: Str) -> List<Text> {
+  tab.visit("/?day={day}")
+  shown(tab)
+}
+
+// Opens the list of retired vessels, and reads it.
+fn open_retired(tab: BrowserTab) -> List<Text> {
+  expect not tab.is_visible(css(".retired li"))
+  tab.click(css(".retired summary"))
+  tab.texts(css(".retired li > div"))
+}
+
+test "a retired barrel moves to the list and keeps its past, and one Undo brings it back" {
+  set_time_limit(120s)
+  tab = open_tab("/")
+  give_last_day(tab, "Barrel 2", "2026-06-30")
+  tab.click("Cellar")
+  expect shown(tab).size == 16 and not shown(tab).has("Barrel 2")
+  expect open_retired(tab) == ["Barrel 2 Last day Jun 30, 2026"]
+  expect steps.balance(tab) == steps.sample_balance
+  for (position, day, is_shown) in [("17", "Jun 16, 2026", true), ("18", "Jul 21, 2026", false)] {
+    tab.type("Day", position)
+    expect tab.texts(css(".timeline strong")) == [day] and shown(tab).has("Barrel 2") == is_shown
+  }
+
+  tab.click("Gran Reserva 2025")
+  expect tab.texts(css(".labels summary"))[0] == "Estate Carménère Holds"
+  tab.click("List the flows")
+  expect tab.texts(css(".flows li")).any(flow => flow.ends_with("from Barrel 2 to Tank 6"))
+  tab.click("Book")
+  expect tab.texts(css("tbody tr")).any(row => row.starts_with("33 ") and row.contains("Barrel 2"))
+
+  for control in ["Undo", "Cellar"] { tab.click(control) }
+  expect shown(tab).size == 17 and tab.count(css(".retired")) == 0 and tab.is_disabled("Undo")
+}
+
+test "Cellar shows a vessel on its last day, and not after" {
+  tab = open_tab("/")
+  give_last_day(tab, "Barrel 2", "2026-06-09")
+  for (day, is_shown) in [("2026-06-09", true), ("2026-06-10", false), ("2026-06-16", false)] {
+    expect shown_on(tab, day).has("Barrel 2") == is_shown
+  }
+}
+
+test "Cellar opens without a vessel whose last day is after the book's last entry" {
+  tab = open_tab("/")
+  give_last_day(tab, "Barrel 7", "2026-12-01")
+  tab.click("Cellar")
+  expect not shown(tab).has("Barrel 7") and shown_on(tab, "2026-10-06").has("Barrel 7")
+}
+
+test "a retired barrel keeps its name, outlasts a reload and a copy, and returns to its place" {
+  set_time_limit(120s)
+  tab = open_tab("/")
+  give_last_day(tab, "Barrel 2", "2026-06-30")
+  for control in ["Cellar", "Add a vessel"] { tab.click(control) }
+  fill(tab, [("Name", "Barrel 2")])
+  tab.click("Save")
+  expect problem(tab) == "Another vessel has that name."
+  tab.reload()
+  expect shown(tab).size == 16 and open_retired(tab) == ["Barrel 2 Last day Jun 30, 2026"]
+
+  for control in ["Book", "Download"] { tab.click(control) }
+  other = open_tab("/book", browser: "laptop")
+  other.click("Open a copy")
+  other.add_file("copy.json", "application/json", tab.downloads()[0].body)
+  other.type(css("input[type=file]"), "copy.json")
+  for control in ["Replace", "Cellar"] { other.click(control) }
+  expect shown(other).size == 16 and open_retired(other) == ["Barrel 2 Last day Jun 30, 2026"]
+
+  other.click("Edit Barrel 2")
+  fill(other, [("Last day", "")])
+  other.click("Save")
+  expect other.texts(css(".barrel strong"))[..3] == ["Barrel 1", "Barrel 2", "Barrel 3"]
+  expect other.count(css(".retired")) == 0 and stored_book(other) == sample_book()
+}
+
+test "an open form can't undo another tab's retiring of its vessel, or bringing it back" {
+  set_time_limit(120s)
+  (tab, other) = (open_tab("/"), open_tab("/"))
+  changed = "Another tab has changed this vessel. Cancel, and open it again."
+  tab.click("Add a vessel")
+  fill(tab, [("Name", "El Huevo")])
+  for control in ["Save", "El Huevo"] { tab.click(control) }
+  other.click("El Huevo")
+  fill(other, [("Last day", "2026-12-01")])
+  other.click("Save")
+  tab.click("Save")
+  expect problem(tab) == changed
+
+  tab.click("Cancel")
+  expect open_retired(tab) == ["El Huevo Last day Dec 1, 2026"] and tab.is_disabled("Undo")
+  tab.click("Edit El Huevo")
+  other.click("Undo")
+  tab.click("Save")
+  expect problem(tab) == changed and shown(other).has("El Huevo")
+}
+
+test "a cellar whose vessels are all retired says so, and an unused one can still be removed" {
+  tab = open_tab("/")
+  for control in ["start your own book", "Replace", "Add a vessel"] { tab.click(control) }
+  fill(tab, [("Name", "El Huevo")])
+  for control in ["Save", "El Huevo"] { tab.click(control) }
+  fill(tab, [("Last day", "2027-03-01")])
+  tab.click("Save")
+  expect tab.texts(css("main .empty")) == ["Every vessel has been retired."]
+  expect open_retired(tab) == ["El Huevo Last day Mar 1, 2027"]
+  for control in ["Edit El Huevo", "Remove"] { tab.click(control) }
+  expect stored_book(tab)?.vessels.size == 0 and tab.count(css(".retired")) == 0
 }

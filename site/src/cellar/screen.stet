@@ -34,7 +34,7 @@ pub view CellarScreen(edit day: Date? = none) at "/" in Layout {
         <Icon name={icons.plus}/>"Add a vessel"
       </button>
     </header>
-    <Vessels day={@shown_day}/>
+    <Vessels vessels={store.book.vessels_on(@day)} day={@shown_day}/>
   </section>
   if @shown_day is some(date) { <Bottlings day={date}/> }
   if @is_adding {

@@ -7,23 +7,32 @@ import ../rules/entry { Vessel }
 import ../rules/units { to_float }
 import ../store
 import ../words
+import ./retired { RetiredVessels }
 
 // `day` is none while the book has no entries.
-pub view Vessels(day: Date?) {
+pub view Vessels(vessels: List<Vessel>, day: Date?) {
+  // The form is drawn here, so that it stays open if another tab moves its vessel to the other list.
+  var edited: Vessel? = none
+
   if store.book.vessels.is_empty() {
     <p class="empty">
       "The cellar has no vessels yet. Add one, and then record a pressing into it."
     </p>
+  } else if vessels.is_empty() {
+    <p class="empty">"Every vessel has been retired."</p>
   }
   <ul class="vessels">
-    for vessel in store.book.vessels_as_shown() {
-      <VesselTile vessel={vessel} day={day}/>
+    for vessel in vessels {
+      <VesselTile vessel={vessel} day={day} on.pick={@edited = vessel}/>
     }
   </ul>
+  <RetiredVessels on.pick={@edited = value}/>
+  if @edited is some(vessel) {
+    <VesselForm key={vessel.id} saved={vessel} on.close={@edited = none}/>
+  }
 }
 
-view VesselTile(vessel: Vessel, day: Date?) {
-  var is_editing = false
+view VesselTile(vessel: Vessel, day: Date?, on.pick) {
   live stop = if day is some(date) { store.history.stop_in(vessel.id, date) } else { none }
   live step = if day is some(date) and @stop is some(stop) { stop.on(date) } else { none }
   live held = @step?.held else 0
@@ -51,7 +60,7 @@ view VesselTile(vessel: Vessel, day: Date?) {
           {vessel.name}
         </a>
       } else {
-        <button class="plain covering" on.click={@is_editing = true}>{vessel.name}</button>
+        <button class="plain covering" on.click={on.pick()}>{vessel.name}</button>
       }
     </strong>
     if @step is some(step) and step.held > 0 {
@@ -59,9 +68,6 @@ view VesselTile(vessel: Vessel, day: Date?) {
       <small>{words.main_portion(step.blend, colors.facet)}</small>
     } else {
       <span class="level muted">"Empty"</span>
-    }
-    if @is_editing {
-      <VesselForm saved={vessel} on.close={@is_editing = false}/>
     }
   </li>
 }

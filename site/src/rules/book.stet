@@ -101,6 +101,11 @@ pub fn Book.vessel(self, id: VesselId) -> Vessel? {
 // In the order that Cellar shows them, and that a round works them.
 pub fn Book.vessels_as_shown(self) -> List<Vessel> { @vessels.sorted_by(it => Int(it.kind)) }
 
+// Those of them that are there on a day, or now if that's none.
+pub fn Book.vessels_on(self, day: Date?) -> List<Vessel> {
+  @vessels_as_shown().filter(vessel => vessel.is_there_on(day))
+}
+
 pub fn Book.entry(self, id: Int) -> Entry? { @entries.first_where(entry => entry.id == id) }
 
 // A round's entries, of which there are none if it isn't in the book.

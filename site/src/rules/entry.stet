@@ -21,6 +21,12 @@ pub data Vessel {
   last_day: Date? = none,
 }
 
+// A `day` of none stands for now, when no retired vessel is there.
+pub fn Vessel.is_there_on(self, day: Date?) -> Bool {
+  last_day = @last_day else return true
+  day is some(date) and date <= last_day
+}
+
 pub table BottleSize | title: Str | liters: Volume {
   half               | "375 mL"   | 0.375
   standard           | "750 mL"   | 0.75
