@@ -168,3 +168,47 @@ test "a cellar whose vessels are all retired says so, and an unused one can stil
   for control in ["Edit El Huevo", "Remove"] { tab.click(control) }
   expect stored_book(tab)?.vessels.size == 0 and tab.count(css(".retired")) == 0
 }
+
+fn offers(tab: BrowserTab, name: Str) -> Int {
+  tab.texts(css("dialog option")).count(option => option.starts_with("{name} ("))
+}
+
+test "an entry's form offers a vessel up to its last day, and says why it can't be used later" {
+  set_time_limit(120s)
+  tab = open_tab("/")
+  give_last_day(tab, "Barrel 7", "2026-12-01")
+  book = stored_book(tab)
+  tab.click("Record")
+  fill(tab, [("Date", "2026-12-01"), ("From", "2"), ("Into", "17"), ("Liters", "10")])
+  expect offers(tab, "Barrel 7") == 2
+  fill(tab, [("Date", "2026-12-02")])
+  expect offers(tab, "Barrel 7") == 0 and offers(tab, "Barrel 8") == 2 and tab.value("Into") == ""
+  tab.click("Save")
+  expect problem(tab) == "Barrel 7 is retired, so it can't be used after its last day, Dec 1, 2026."
+
+  fill(tab, [("Date", "2026-12-01")])
+  expect tab.value("Into") == "17"
+  tab.click("Save")
+  expect problem(tab)
+    == "That would leave 10 L in Barrel 7, which is retired. Clear its last day first."
+  expect stored_book(tab) == book
+}
+
+test "an old entry of a retired vessel can still be corrected" {
+  tab = open_tab("/")
+  give_last_day(tab, "Barrel 2", "2026-06-09")
+  for control in ["Book", "Correct entry 33"] { tab.click(control) }
+  expect tab.value("From") == "12"
+  fill(tab, [("Note", "Then sold")])
+  tab.click("Save")
+  expect stored_book(tab)?.entry(33)?.note == "Then sold"
+}
+
+test "an entry isn't saved into a vessel that another tab has retired meanwhile" {
+  (tab, other) = (open_tab("/"), open_tab("/"))
+  tab.click("Record")
+  fill(tab, [("From", "2"), ("Into", "17"), ("Liters", "10")])
+  give_last_day(other, "Barrel 7", "2026-12-01")
+  tab.click("Save")
+  expect problem(tab).starts_with("Barrel 7 is retired") and stored_book(tab)?.entries.size == 49
+}

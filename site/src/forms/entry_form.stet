@@ -1,6 +1,7 @@
 // The form that records an entry, or corrects one.
 import locale
 import text_search
+import time { Date }
 import widgets/combobox
 import widgets/toasts
 import ../language
@@ -81,10 +82,10 @@ view EntryForm(start: EntryDraft) {
     if @draft.kind == :pressing { <OriginFields draft={edit @draft}/> }
     <div class="fields">
       if @draft.kind.draws {
-        <VesselField title="From" levels={@levels} id={edit @draft.from}/>
+        <VesselField title="From" date={@timing.date} levels={@levels} id={edit @draft.from}/>
       }
       if @draft.kind.pours {
-        <VesselField title="Into" levels={@levels} id={edit @draft.into}/>
+        <VesselField title="Into" date={@timing.date} levels={@levels} id={edit @draft.into}/>
       }
     </div>
     if @draft.kind == :bottling { <BottlingFields draft={edit @draft}/> }
@@ -145,12 +146,14 @@ view NameField(facet: Facet, edit name: Text) {
   </label>
 }
 
-pub view VesselField(title: Str, levels: Levels?, edit id: VesselId?) {
+// If the date passes the chosen vessel's last day, the field goes blank but `id` stays, so that the
+// refusal can name that vessel.
+pub view VesselField(title: Str, date: Date?, levels: Levels?, edit id: VesselId?) {
   <label>
     {title}
     <select value={edit @id}>
       <option value="">"Choose a vessel"</option>
-      for vessel in store.book.vessels {
+      for vessel in store.book.vessels if vessel.is_there_on(date) {
         <option value="{vessel.id}">
           {vessel.name}
           if levels is some(then) { " ({words.fullness(then, vessel)})" }

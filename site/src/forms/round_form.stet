@@ -146,6 +146,7 @@ view MainFields(levels: Levels?, edit draft: RoundDraft) {
   <div class="fields">
     <VesselField
       title={if @draft.job == :empty { "Into" } else { "From" }}
+      date={@draft.date}
       levels={levels}
       id={edit @draft.main}
     />
