@@ -1,8 +1,9 @@
 // A vessel is retired by giving it a last day. Tests begin at 09:00 UTC on March 1, 2027.
 import test_tabs { BrowserTab, css, open_tab }
 import time { Date }
+import ./rules/entry { Work }
 import ./sample { sample_book }
-import ./steps { fill, give_last_day, problem, stored_book }
+import ./steps { begin_round, fill, give_last_day, levels, problem, stored_book }
 
 with test_tabs
 
@@ -211,4 +212,76 @@ test "an entry isn't saved into a vessel that another tab has retired meanwhile"
   give_last_day(other, "Barrel 7", "2026-12-01")
   tab.click("Save")
   expect problem(tab).starts_with("Barrel 7 is retired") and stored_book(tab)?.entries.size == 49
+}
+
+fn lines(tab: BrowserTab) -> List<Text> { tab.texts(css("dialog .line")) }
+
+fn tick_status(tab: BrowserTab) -> List<Text> { tab.texts(css(".tick-count, .left-out")) }
+
+test "a fill of all that match, or of all, leaves out a barrel that's retired by then" {
+  set_time_limit(120s)
+  tab = open_tab("/")
+  give_last_day(tab, "Barrel 2", "2026-06-30")
+  tab.click("Cellar")
+  begin_round(tab, "Fill", [("From", "2")], [])
+  tab.click("Tick all")
+  expect tick_status(tab) == ["15 ticked"] and offers(tab, "Barrel 2") == 0
+  tab.click("Untick all")
+  fill(tab, [("Find vessels", "Barrel")])
+  tab.click("Tick matches")
+  expect tick_status(tab) == ["7 ticked"] and not tab.is_visible("Tick Barrel 2")
+  expect lines(tab).filter(line => not line.ends_with("Skipped: full"))
+    == ["Barrel 5 7 L 0 L 225 L", "Barrel 7 500 L 0 L 500 L"]
+  tab.click("Save")
+  expect levels(tab, ["Tank 2", "Barrel 5", "Barrel 7"]) == ["1,543 L", "225 L", "500 L"]
+}
+
+test "an earlier round's ticks leave out a barrel that's retired since, and that round keeps it" {
+  set_time_limit(120s)
+  tab = open_tab("/")
+  begin_round(tab, "Empty", [("Date", "2026-12-10"), ("Into", "1")], ["Barrel 3", "Barrel 4"])
+  tab.click("Save")
+  give_last_day(tab, "Barrel 4", "2026-12-10")
+  tab.click("Cellar")
+  begin_round(tab, "Fill", [("From", "1")], [])
+  tab.type("Start from an earlier round", "Dec 10, 2026: emptying of 2 vessels into Tank 1")
+  expect tick_status(tab) == ["1 ticked"] and lines(tab) == ["Barrel 3 225 L 0 L 225 L"]
+  tab.click("Save")
+  expect levels(tab, ["Tank 1"]) == ["540 L"]
+
+  for control in ["Book", "Correct round 50"] { tab.click(control) }
+  expect tab.is_checked("Tick Barrel 4")
+  fill(tab, [("Note", "For sale")])
+  tab.click("Save")
+  book = stored_book(tab) else panic("it has been saved")
+  expect book.entries.filter(entry => entry.note == "For sale").map(entry => entry.work)
+    == [Work.transfer(13, 1), :transfer(14, 1)]
+
+  // A day later, the round would leave Barrel 4 full.
+  tab.click("Correct round 50")
+  fill(tab, [("Date", "2026-12-11")])
+  tab.click("Save")
+  expect problem(tab).starts_with("That would leave 225 L in Barrel 4") and stored_book(tab) == book
+}
+
+test "a round that's moved past a last day leaves out that tick, or refuses that main vessel" {
+  set_time_limit(120s)
+  tab = open_tab("/")
+  give_last_day(tab, "Barrel 7", "2026-12-01")
+  begin_round(tab, "Fill", [("Date", "2026-12-01"), ("From", "2")], ["Barrel 5", "Barrel 7"])
+  expect tick_status(tab) == ["2 ticked"] and lines(tab).size == 2
+  fill(tab, [("Date", "2026-12-02")])
+  expect tick_status(tab) == ["1 ticked", "Left out, as retired by then: Barrel 7."]
+  expect lines(tab) == ["Barrel 5 7 L 0 L 225 L"]
+  tab.click("Untick all")
+  fill(tab, [("Date", "2026-12-01")])
+  expect tick_status(tab) == ["0 ticked"]
+
+  tab.click(css("dialog button", text: "Empty"))
+  tab.click("Tick Barrel 5")
+  fill(tab, [("Into", "17"), ("Date", "2026-12-02")])
+  reason = "Barrel 7 is retired, so it can't be used after its last day, Dec 1, 2026."
+  expect tab.texts(css(".outlook .alert")) == [reason]
+  tab.click("Save")
+  expect problem(tab) == reason and stored_book(tab)?.entries.size == 49
 }

@@ -149,6 +149,7 @@ pub fn objection(of: Objection) -> Text {
       "{main.name} held only {liters(held)} at that time, and this round takes {liters(needed)}."
     :main_overflows(main, room, needed) => "{main.name} would overflow."
       + " It had room for only {liters(room)}, and this round pours in {liters(needed)}."
+    :main_is_retired(main, last_day) => retired(main.name, last_day)
     :moves_no_wine => "This round would move no wine between vessels."
   }
 }

@@ -9,7 +9,7 @@ import ../rules/sheet { Sheet }
 import ../rules/summary { Summary, ticked_vessel, total_of }
 import ../rules/units { Level }
 import ../rules/whole_rounds { of_round, outside_round }
-import ../rules/workings { Move, lost_by, topped_up_by, work_out }
+import ../rules/workings { Move, Objection, lost_by, topped_up_by, work_out }
 import ./entry_draft { Kind }
 import ./figure { Figure, Notation }
 import ./timing
@@ -72,9 +72,10 @@ pub fn RoundDraft.cellar_before(self, book: Book) -> Cellar? {
   }
 }
 
-// In the order that they're worked. A tick on the main vessel doesn't count.
+// In the order that they're worked. A tick doesn't count on the main vessel, or on one that's
+// retired by the round's date.
 pub fn RoundDraft.ticked(self, book: Book) -> List<Vessel> {
-  book.vessels_as_shown().filter(vessel => @ticks.has(vessel.id) and vessel.id != @main)
+  book.vessels_on(@date).filter(vessel => @ticks.has(vessel.id) and vessel.id != @main)
 }
 
 spec fn topped_up_in(entries: [Entry]) -> Int {
@@ -138,6 +139,10 @@ pub fn RoundDraft.sheet(self, book: Book) -> Sheet {
   check_unchanged(unless_empty(@original), unless_empty(book.round(@id)), "round")
   date = needed(@date, "Enter the date.")
   main = needed(book.vessels.first_where(vessel => vessel.id == @main), "Choose the main vessel.")
+  if main.last_day is some(last_day) and date > last_day {
+    fail Objection.main_is_retired(main, last_day)
+  }
+
   ticked = @ticked(book)
   if ticked.is_empty() { fail Mistake { message: "Tick the vessels to work on." } }
 

@@ -117,7 +117,13 @@ view RoundForm(start: RoundDraft) {
           turn={edit @draft.turn}
         />
         <MainFields levels={@levels} draft={edit @draft}/>
-        <Ticks round_id={start.id} main={@draft.main} levels={@levels} ticks={edit @draft.ticks}/>
+        <Ticks
+          round_id={start.id}
+          date={@timing.date}
+          main={@draft.main}
+          levels={@levels}
+          ticks={edit @draft.ticks}
+        />
         <label>"Note" <input placeholder="Optional" value={edit @draft.note}/></label>
       </div>
       <section class="stack outlook" aria-label="What will be saved">

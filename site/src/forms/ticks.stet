@@ -1,22 +1,26 @@
 // The vessels to tick for a round.
 import locale
 import text_search
+import time { Date }
 import ../rules/entry { Vessel, VesselId }
 import ../rules/levels { Levels }
 import ../rules/summary { rounds_in }
 import ../store
 import ../words
 
-pub view Ticks(round_id: Int, main: VesselId?, levels: Levels?, edit ticks: Set<VesselId>) {
+pub view Ticks(round_id: Int, date: Date?, main: VesselId?, levels: Levels?, edit ticks: Set<VesselId>) {
   var search = ""
 
   // The round that the ticks came from, until they're changed.
   var source_id: Int? = none
   live rounds = rounds_in(store.book.entries).filter(round => round.id != round_id).reversed()
-  live offered = store.book.vessels_as_shown().filter(vessel => vessel.id != main)
+  live offered = store.book.vessels_on(date).filter(vessel => vessel.id != main)
   live matching = @offered.filter(vessel => text_search.contains(vessel.name, @search.trim()))
   live ticked_count = @offered.count(vessel => @ticks.has(vessel.id))
   live hidden_count = @ticked_count - @matching.count(vessel => @ticks.has(vessel.id))
+
+  // These were ticked before the date was changed, or before another tab retired them.
+  live left_out = store.book.vessels.filter(it => @ticks.has(it.id) and not it.is_there_on(date))
 
   fn tick(vessels: [Vessel], is_ticked: Bool) {
     @source_id = none
@@ -29,6 +33,7 @@ pub view Ticks(round_id: Int, main: VesselId?, levels: Levels?, edit ticks: Set<
     @source_id = id
     source = @rounds.first_where(round => round.id == id) else return
     (@ticks, @search) = (Set.of(source.ticked), "")
+    for vessel in copy @left_out { _ = @ticks.swap_remove(vessel.id) }
   }
 
   if not @rounds.is_empty() {
@@ -57,7 +62,7 @@ pub view Ticks(round_id: Int, main: VesselId?, levels: Levels?, edit ticks: Set<
     <button type="button" on.click={tick(copy @matching, true)}>
       if @search.is_blank() { "Tick all" } else { "Tick matches" }
     </button>
-    <button type="button" on.click={tick(copy @matching, false)}>
+    <button type="button" on.click={tick(@matching + @left_out, false)}>
       if @search.is_blank() { "Untick all" } else { "Untick matches" }
     </button>
   </div>
@@ -82,4 +87,9 @@ pub view Ticks(round_id: Int, main: VesselId?, levels: Levels?, edit ticks: Set<
     "{@ticked_count} ticked"
     if @hidden_count > 0 { ", {@hidden_count} of them outside this search" }
   </small>
+  if not @left_out.is_empty() {
+    <small class="left-out warning" role="status">
+      "Left out, as retired by then: {@left_out.map(vessel => vessel.name).join(", ")}."
+    </small>
+  }
 }

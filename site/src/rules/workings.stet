@@ -1,4 +1,5 @@
 // The liters of a round, worked out from the levels just before it.
+import time { Date }
 import ./entry { Job, Vessel, Work }
 import ./levels { Levels }
 import ./units { Level, Liters, Volume }
@@ -9,6 +10,7 @@ pub type Objection =
   | loses_too_much(vessel: Vessel, held: Liters, lost: Liters)
   | main_runs_dry(main: Vessel, held: Liters, needed: Liters)
   | main_overflows(main: Vessel, room: Liters, needed: Liters)
+  | main_is_retired(main: Vessel, last_day: Date)
   | moves_no_wine
 
 // What one ticked vessel loses, and what then moves between it and the main vessel.
