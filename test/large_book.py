@@ -23,6 +23,17 @@ async function click(selector, text, ...awaited) {
   await find(...awaited);
   milliseconds[text] = Math.round(performance.now() - start);
 }
+async function type(name, selector, text, ...awaited) {
+  const field = await find(selector), start = performance.now();
+  field.value = text;
+  for (const kind of ["input", "change"]) {
+    field.dispatchEvent(new frames[0].Event(kind, { bubbles: true }));
+  }
+  await pause();
+  await find(...awaited);
+  milliseconds[name] = Math.round(performance.now() - start);
+}
+const texts = selector => all(selector).map(element => element.textContent);
 await click("nav a", "Book", "tbody tr");
 const chosen = new DataTransfer(), input = await find("input[type=file]");
 chosen.items.add(new File([await (await fetch("/book.json")).text()], "book.json"));

@@ -9,17 +9,6 @@ TANK, TOPPING_TANK, BARRELS = 1, 2, range(101, 301)
 MONTHS = int(sys.argv[1]) if len(sys.argv) > 1 else 12
 
 DRIVER = OPEN_BOOK + """
-async function type(name, selector, text, ...awaited) {
-  const field = await find(selector), start = performance.now();
-  field.value = text;
-  for (const kind of ["input", "change"]) {
-    field.dispatchEvent(new frames[0].Event(kind, { bubbles: true }));
-  }
-  await pause();
-  await find(...awaited);
-  milliseconds[name] = Math.round(performance.now() - start);
-}
-const texts = selector => all(selector).map(element => element.textContent);
 await click("dialog button", "Replace", ".opener");
 await click("header button", "Round", ".ticks");
 await type("date", "[type=date]", "2020-12-31", ".ticks");
