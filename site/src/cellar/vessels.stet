@@ -11,7 +11,8 @@ import ./retired { RetiredVessels }
 
 // `day` is none while the book has no entries.
 pub view Vessels(vessels: List<Vessel>, day: Date?) {
-  // The form is drawn here, so that it stays open if another tab moves its vessel to the other list.
+  // The form is drawn here, so that it stays open if another tab moves its vessel to the other
+  // list.
   var edited: Vessel? = none
 
   if store.book.vessels.is_empty() {

@@ -75,6 +75,11 @@ pub fn RoundDraft.cellar_before(self, book: Book) -> Cellar? {
 // In the order that they're worked. A tick doesn't count on the main vessel, or on one that's
 // retired by the round's date.
 pub fn RoundDraft.ticked(self, book: Book) -> List<Vessel> {
+  claim every vessel: Vessel {
+    spec is_offered = book.vessels.has(vessel) and vessel.is_there_on(@date) and vessel.id != @main
+    result.has(vessel) == (is_offered and @ticks.has(vessel.id))
+  }
+
   book.vessels_on(@date).filter(vessel => @ticks.has(vessel.id) and vessel.id != @main)
 }
 

@@ -8,7 +8,13 @@ import ../rules/summary { rounds_in }
 import ../store
 import ../words
 
-pub view Ticks(round_id: Int, date: Date?, main: VesselId?, levels: Levels?, edit ticks: Set<VesselId>) {
+pub view Ticks(
+  round_id: Int,
+  date: Date?,
+  main: VesselId?,
+  levels: Levels?,
+  edit ticks: Set<VesselId>,
+) {
   var search = ""
 
   // The round that the ticks came from, until they're changed.

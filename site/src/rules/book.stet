@@ -103,6 +103,15 @@ pub fn Book.vessels_as_shown(self) -> List<Vessel> { @vessels.sorted_by(it => In
 
 // Those of them that are there on a day, or now if that's none.
 pub fn Book.vessels_on(self, day: Date?) -> List<Vessel> {
+  claim every vessel: Vessel {
+    spec is_gone = vessel.last_day is some(last_day) and if day is some(date) { date > last_day }
+    result.has(vessel) == (@vessels.has(vessel) and not is_gone)
+  }
+
+  // No wine goes out of sight with a vessel that's left out.
+  spec done = if day is some(date) { through(@entries, date) } else { @entries }
+  claim every vessel in @vessels { result.has(vessel) or held_after(done, vessel.id) == 0 }
+
   @vessels_as_shown().filter(vessel => vessel.is_there_on(day))
 }
 

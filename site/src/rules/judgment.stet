@@ -1,6 +1,7 @@
 // Each bottling's verdict under its own label, and which of those a change has to warn of.
 import ./blend { Blend }
 import ./book { Book }
+import ./entry { Entry }
 import ./history { History, Stop, bottles_id, is_bottled_by }
 import ./label { Claim, is_true_of }
 import ./reckoning { is_true_in, is_wine_in, verdict_is_reckoned }
@@ -91,6 +92,80 @@ pub proof fn no_label_is_lost_in_silence(was: Book, was_at: Int, now: Book, at: 
 
   bottling_is_judged(was, was_at, true)
   bottling_is_judged(now, at, false)
+}
+
+// `Book.put_vessel` keeps the entries and the labels. So retiring a vessel, or bringing it back,
+// leaves each bottling with the very wine and the verdict that it had.
+pub proof fn vessels_change_no_bottling(was: Book, now: Book) {
+  require identical(now.entries, was.entries) and identical(now.labels, was.labels)
+  claim if History.of(was) returns before and History.of(now) returns after {
+    every stop in before.stops {
+      if stop.place is :bottles(_) {
+        any kept in after.stops { are_same_bottles(stop, kept, was.entries) }
+      }
+    }
+  }
+
+  claim if judgments_of(was, History.of(was)) returns before
+      and judgments_of(now, History.of(now)) returns after {
+    every judgment in before { after.has(judgment) }
+  }
+
+  if History.of(was) returns history
+      and judgments_of(was, history) returns before
+      and History.of(now) returns new_history
+      and judgments_of(now, new_history) returns after {
+    prove every judgment in before {
+      every at in 0..was.entries.size {
+        if names(judgment, was, at) and has_verdict(was, at, judgment.holds) { after.has(judgment) }
+      }
+    } by {
+      bottling_is_judged(now, at, judgment.holds)
+    }
+
+    prove every judgment in before { after.has(judgment) } by {
+      judgment_is_reckoned(was, judgment)
+    }
+  }
+}
+
+proof fn judgment_is_reckoned(book: Book, judgment: Judgment) {
+  claim if judgments_of(book, History.of(book)) returns judgments and judgments.has(judgment) {
+    any at in 0..book.entries.size {
+      names(judgment, book, at) and has_verdict(book, at, judgment.holds)
+    }
+  }
+
+  prove every stop: Stop {
+    every at in 0..book.entries.size {
+      if is_bottled_by(stop, book.entries, at) and is_judgment_of(judgment, stop, book) {
+        names(judgment, book, at) and has_verdict(book, at, judgment.holds)
+      }
+    }
+  } by {
+    stop_is_reckoned(book, at, stop, judgment)
+  }
+}
+
+proof fn stop_is_reckoned(book: Book, at: Int, stop: Stop, judgment: Judgment) {
+  require is_bottled_by(stop, book.entries, at) and is_judgment_of(judgment, stop, book)
+  claim names(judgment, book, at) and has_verdict(book, at, judgment.holds)
+
+  if book.entries[at].source() is some(from) {
+    blend = stop.steps[0].blend
+    prove every stated: Claim {
+      is_true_of(stated, blend) == is_true_in(stated, book.entries[..at], from)
+    } by {
+      verdict_is_reckoned(stated, blend, book.entries[..at], from)
+    }
+  }
+}
+
+// Whether both are the bottles of one entry, with exactly the mixture that it drew off.
+spec fn are_same_bottles(a: Stop, b: Stop, entries: [Entry]) -> Bool {
+  any at in 0..entries.size {
+    is_bottled_by(a, entries, at) and is_bottled_by(b, entries, at)
+  }
 }
 
 proof fn bottling_is_judged(book: Book, at: Int, holds: Bool) {

@@ -5,6 +5,7 @@ import ./label { Label }
 import ./levels { are_possible }
 import ./origin { Facet, Fruit, Origin }
 import ./reckoning { fraction_in, is_true_in }
+import ./retirement { are_retired_empty, keeps_last_days }
 
 pub spec data Respelling { facet: Facet, name: Str, new_name: Str }
 
@@ -107,6 +108,8 @@ pub spec fn keeps_verdicts(
 pub proof fn stays_possible(change: Respelling, was: [Entry], now: [Entry], vessels: [Vessel]) {
   require change.turns_entries(was, now) and are_in_date_order(was) and are_possible(was, vessels)
   claim are_in_date_order(now) and are_possible(now, vessels)
+  claim if keeps_last_days(was, vessels) { keeps_last_days(now, vessels) }
+  claim if are_retired_empty(was, vessels) { are_retired_empty(now, vessels) }
 
   levels_are_kept(change, was, now, was.size)
 }

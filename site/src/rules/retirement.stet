@@ -1,5 +1,5 @@
 // What a vessel's last day asks of a book's entries.
-import ./entry { Entry, Vessel, VesselId, held_after }
+import ./entry { Entry, Vessel, VesselId, are_in_date_order, held_after }
 import ./levels { Levels, Refusal }
 
 // No entry names a vessel after its last day.
@@ -15,9 +15,18 @@ pub spec fn keeps_last_days(entries: [Entry], vessels: [Vessel]) -> Bool {
   }
 }
 
+spec fn is_latest_of(latest: Entry, entries: [Entry], id: VesselId) -> Bool {
+  entries.has(latest) and latest.names(id) and every entry in entries {
+    if entry.names(id) { entry.date <= latest.date }
+  }
+}
+
 // Fails with a vessel's latest entry, if that's after its last day.
 pub fn check_last_days(entries: [Entry], vessels: [Vessel]) {
   claim succeeds == keeps_last_days(entries, vessels)
+  claim if fails Refusal(refused) and are_in_date_order(entries) {
+    refused.problem is :after_last_day(id, _) and is_latest_of(refused.entry, entries, id)
+  }
 
   for vessel in vessels {
     last_day = vessel.last_day else continue
