@@ -1,7 +1,9 @@
 import json
 import time { Date }
 import ./book { Book, Records }
+import ./drawn_books { DrawnBook }
 import ./helpers { april, barrel, book_of, syrah, tank, vat }
+import ./history { History, Stop }
 
 // The barrel is filled on April 2, and emptied on April 3.
 fn used_barrel() -> Book {
@@ -79,4 +81,36 @@ test "no change to the entries leaves wine in a retired vessel, and nor does a f
 
   unemptied = Records { vessels: before.vessels, entries: before.entries[..2] }
   expect Book.of(unemptied) fails Refusal { problem: :left_in_retired(3, 225), .. }
+}
+
+fn bottles_of(book: Book) -> List<Stop> {
+  History.of(book).stops.filter(stop => stop.place is :bottles(_))
+}
+
+test "in drawn books, a vessel retires just if it's empty and done with, and no liter is hidden" {
+  DrawnBook { book: whole, models } = DrawnBook.of(each(1, 2, 3))
+  var retired_count = 0
+  for count in 1..=whole.entries.size {
+    entries = whole.entries[..count]
+    before = Book.of(Records { vessels: whole.vessels, entries })
+    for id, wine in models[count].wines {
+      last_day = april(entries[count - 1].date.day - id % 2)
+      is_used_later =
+        entries.any(it => it.date > last_day and [it.source(), it.destination()].has(id))
+      var book = copy before
+      _ = retire(edit book, id, last_day) catch _ {}
+      expect (book != before) == (wine.milliliters == 0 and not is_used_later)
+      if book == before { continue }
+
+      retired_count += 1
+      expect bottles_of(book) == bottles_of(before)
+      for day in april(1).through(april(30)) {
+        (levels, there) = (book.levels_on(day), book.vessels_on(day))
+        expect there.size == if day <= last_day { 5 } else { 4 }
+        expect there.sum(vessel => levels.of(vessel.id).units) == levels.in_vessels().units
+      }
+    }
+  }
+
+  expect retired_count > 10
 }
