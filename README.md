@@ -17,7 +17,7 @@ It's written in Stet, whose pages are experimental. It has been tried only in Ch
 
 - **Record** enters a pressing, a transfer, a top-up, a loss or a bottling, on any date.
 - **Round** fills, tops up or empties many vessels at once.
-- **Cellar** shows every vessel, now or on an earlier day. Pick a vessel or a bottling to see its mixture by grape, year and field, a map back to its vines and on to its bottles, and where each of its liters is now.
+- **Cellar** shows the vessels, now or on an earlier day. Pick a vessel or a bottling to see its mixture by grape, year and field, a map back to its vines and on to its bottles, and where each of its liters is now.
 - **Map** draws the whole book at once. Under any map, "List the flows" gives the liters in each river.
 - **Bench** says how much of each other wine can be added before a claim fails, or how much would mend one that fails already. Try an amount, and record it if you like it.
 - **Labels** is where you set the claims and their percentages.
@@ -92,7 +92,7 @@ The rules and their claims are in site/src/rules, which has no vars or views, in
 | What's proved | Where |
 |-|-|
 | **No entry takes more than its vessel held at that time,** or pours in more than there was room for. That's true of every book, including after an entry is backdated, corrected or deleted, and when a file is opened. | book.stet |
-| The book refuses to add, correct or delete an entry only if some entry would then do one of those things, move wine into its own vessel or top up an empty one, or if it would change or break up a round. It refuses a round on the same grounds. A refused change leaves the book as it was. | book.stet, levels.stet |
+| The book refuses to add, correct or delete an entry only if some entry would then do one of those things, move wine into its own vessel or top up an empty one, or if it would change or break up a round, name a vessel after its last day or leave wine in a retired one. It refuses a round on the same grounds. A refused change leaves the book as it was. | book.stet, levels.stet |
 | A saved entry is in the book once, at its turn in its day, and a deleted one is gone. The others keep their order. A file's entries are put in order by date, and each day's keep the order that they had. | book.stet |
 | **A round is in the book whole or not at all.** In every book, each round has all of its entries, one straight after another, with one job, date and note. | book.stet, whole_rounds.stet |
 | Saving or deleting a round changes no other entry, and saving or deleting a single entry changes no round's liters. | book.stet |
@@ -102,6 +102,9 @@ The rules and their claims are in site/src/rules, which has no vars or views, in
 | Given the cellar before a round, a label is picked for the form's warning just if a vessel that's poured into holds it then, and fails it just after. | lost_labels.stet |
 | Adding several vessels adds them all, and changes nothing else. | book.stet |
 | Changing or removing a vessel or a label changes no entry. A vessel's new size is refused only if it has held more, and a removal only if an entry names that vessel or label. | book.stet |
+| **No entry names a vessel after its last day, and a retired vessel ends empty.** That's true of every book. The book refuses a last day just if one of those would be broken, and the check for the first gives the vessel's latest entry. | book.stet, retirement.stet |
+| The vessels that are picked for Cellar on a day, or now, are all but those that are retired by then. None that's left out holds wine then. A round counts just its ticks on those vessels, apart from its main one. | book.stet, round_draft.stet |
+| **Retiring a vessel, or bringing it back, changes no bottling's mixture or verdict.** | book.stet, judgment.stet |
 | No change gives two entries, vessels or labels the same id, which would keep the saved book from opening. | book.stet |
 | **Every liter is accounted for.** At the end of any day, what was pressed equals what's in vessels, plus what was bottled, plus what was lost, and each of those is what the entries add up to. | levels.stet, book.stet |
 | **Drawing wine off never changes the proportions left behind,** and what's drawn has those same proportions. | cellar.stet |
@@ -132,9 +135,10 @@ These are **checked on every call,** and aren't proved:
 These are **only tested:**
 
 - Where one lot ends and the next begins, the flows between stops, finding a stop by its address, the vessel's size that the bench is given, and that no wine or bottling is listed twice. Every stop and every day is compared exactly with a plain model, on drawn books of six origins and five vessels.
-- Which vessels a round works and in what order, how much each gets, and when a round is refused before the book sees it. Each job is compared with a model that pours a milliliter at a time, on drawn cellars. One round of 200 barrels is saved in the built page and read back.
+- The order in which a round works its vessels, which it skips, how much each gets, and when a round is refused before the book sees it. Each job is compared with a model that pours a milliliter at a time, on drawn cellars. One round of 200 barrels is saved in the built page and read back.
 - Whether a correction changes only a round's note, and so keeps its liters.
 - The cellar that a round's label warnings start from, the totals and remarks beside its lines, its row in Book, and the names of vessels that are added together.
+- That a last day after today is refused, which vessels a form's fields and ticks offer, the list of retired vessels, and that one comes back in its old place. A book with 400 retired barrels is worked in the built page.
 - That each screen asks for the right wine and day. One drawn book is read back from the page day by day. One of 2,361 entries is opened in the built page and compared with Python's fractions.
 - Following wine backward and forward. The liters on a map and under "Where it is now" are floats, shown to a tenth. Nothing is judged by them.
 - That names which differ only in accents, capitals or what can't be seen get one spelling, and that those which differ by n and ñ stay apart.
@@ -161,7 +165,7 @@ These are **only tested:**
 - A verdict on the bench is always for the amount that its field shows. While the field has no amount, the bench shows only the limits and what to write, and nothing can be recorded. A 0 shows the wine as it is.
 - Names that differ only in accents, capitals, extra spaces or invisible characters are the same grape or field. Correcting those in one pressing corrects them everywhere. If a label, a saved book or an opened file spells a name in several ways, they all take the spelling that was first pressed, or else first claimed.
 - **ñ is its own letter,** in the names of fields, grapes and vessels, whether it's written ñ, Ñ or as an n and a combining tilde. So La Peña and La Pena are two fields, and correcting one to the other changes only that pressing. A search for "Dona" still offers Doña Elvira. A saved book that spells a name with both n and ñ opens with two names, however old it is.
-- A vessel or a label that an entry names can't be removed.
+- A vessel or a label that an entry names can't be removed. Such a vessel can be retired.
 - A map of more than 150 flows starts with its top-ups switched off. Mixtures always count them. Colors repeat after twelve names.
 - A saved book that can't be read is kept, and Book offers it as a download from then on.
 - If the browser can't save a change, the page says so, and has the browser ask before it's closed. That tab then keeps to its own copy if another tab saves, so download it there.
@@ -172,9 +176,10 @@ These are **only tested:**
 
 - A half-filled form isn't kept. Escape and a reload drop it without asking, and so does Back for a label or a vessel.
 - After "Start over" or "Open a copy", only Undo has the old book, until a reload or another tab's save.
-- An opened file is checked for its liters, its ids and that its rounds are whole, and isn't held to the forms' other rules. One that's edited by hand may have a label with no claims, which every wine passes, or a bottling whose label is missing.
+- An opened file is checked for its liters, its ids, that its rounds are whole and that its entries fit its last days, and isn't held to the forms' other rules. One that's edited by hand may have a label with no claims, which every wine passes, a bottling whose label is missing, or a last day after today.
 - Exact shares get longer with each blend. With 40 barrels topped up monthly from one another, a change takes about a quarter of a second after three vintages, and three or four seconds after ten.
 - After a year of topping up 200 barrels monthly, a round's form opens in about 0.3 s, follows a key in 0.1 s and saves in 0.5 s. After three years, opening and saving take about a second. Each such round takes about 70 kB, of the 5 MB or so that a browser keeps.
+- Vessels are retired one at a time. With 15,600 entries and 400 retired barrels, that takes about 0.6 s.
 
 ## Stet's parts
 
@@ -182,6 +187,7 @@ It uses the starter's look, data_table, zoomable, undo, uploads, icons, dialog, 
 
 - **tree_view,** since wine that's split and reunited isn't a tree.
 - **data_table's selection, and MultiSelect,** for a round's ticks, since 200 rows or chips would be far longer than a grid of checkboxes. The round's figures are in a data_table.
+- **data_table,** for the retired vessels, since they're a list of names with a date each, which flows into columns.
 - **sortable,** since an entry's place in its day has to be chosen before it's saved, or it may be refused.
 - **tabs and panes,** since each screen has an address of its own and nothing to resize.
 - **A field tied to a number,** for liters, since it writes a Decimal's needless zeros, and doesn't say what's wrong as you type. They use LitersField, in site/src/forms.
