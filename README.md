@@ -87,23 +87,24 @@ Write yours the same way, to the milliliter at most. A point marks decimals in a
 
 ## The rules, and what's proved
 
-The rules and their claims are in site/src/rules, which has no vars or views, in site/src/bench/trial.stet, and in the files of site/src/forms that have no views.
+The rules and their proofs are in site/src/rules, site/src/bench and site/src/forms. They're about what the page works out. **What a screen draws is only tested, and so is nearly all that a form does with what you type.**
 
 | What's proved | Where |
 |-|-|
 | **No entry takes more than its vessel held at that time,** or pours in more than there was room for. That's true of every book, including after an entry is backdated, corrected or deleted, and when a file is opened. | book.stet |
-| The book refuses to add, correct or delete an entry only if some entry would then do one of those things, move wine into its own vessel or top up an empty one, or if it would change or break up a round, name a vessel after its last day or leave wine in a retired one. It refuses a round on the same grounds. A refused change leaves the book as it was. | book.stet, levels.stet |
-| A saved entry is in the book once, at its turn in its day, and a deleted one is gone. The others keep their order. A file's entries are put in order by date, and each day's keep the order that they had. | book.stet |
+| No entry moves wine into the vessel that it came from, or tops up an empty one. | book.stet |
+| The book refuses to save or delete an entry or a round only if that would break a rule in this table. A refused change leaves the book as it was. | book.stet, levels.stet |
+| A saved entry is in the book once, at its place in its day, and a deleted one is gone. The others keep their order. A file's entries are put in order by date, and each day's keep the order that they had. | book.stet |
 | **A round is in the book whole or not at all.** In every book, each round has all of its entries, one straight after another, with one job, date and note. | book.stet, whole_rounds.stet |
 | Saving or deleting a round changes no other entry, and saving or deleting a single entry changes no round's liters. | book.stet |
-| **A saved round's top-ups add up to exactly the total in its field, and an emptying's losses to exactly the lees.** | round_draft.stet, workings.stet |
-| Each share of evaporation or lees is rounded down to the milliliter, and the spare ones go one each to the first vessels. | workings.stet |
-| **A round is saved only with the entries of the sheet that the form holds.** Each line of that sheet has just the liters that its vessel moves and loses in them, and holds after them in the saved book. | round_draft.stet, sheet.stet |
-| Given the cellar before a round, a label is picked for the form's warning just if a vessel that's poured into holds it then, and fails it just after. | lost_labels.stet |
+| **A saved round's top-ups add up to exactly the form's total, and an emptying's losses to exactly the lees.** | round_draft.stet, workings.stet |
+| When liters are shared out, each share is rounded down to the milliliter, and the spare milliliters go one each to the first. That a round shares evaporation by capacity, and lees by the liters held, is only tested. | workings.stet |
+| **A round is saved with just the figures that its form worked out:** the liters that each vessel moves, loses and then holds. | round_draft.stet, sheet.stet |
+| A round's warning picks a label exactly when a vessel that's poured into passes it before the round and fails it after. That it starts from the right wines is only tested. | lost_labels.stet |
 | Adding several vessels adds them all, and changes nothing else. | book.stet |
 | Changing or removing a vessel or a label changes no entry. A vessel's new size is refused only if it has held more, and a removal only if an entry names that vessel or label. | book.stet |
-| **No entry names a vessel after its last day, and a retired vessel ends empty.** That's true of every book. The book refuses a last day just if one of those would be broken, and the check for the first gives the vessel's latest entry. | book.stet, retirement.stet |
-| The vessels that are picked for Cellar on a day, or now, are all but those that are retired by then. None that's left out holds wine then. A round counts just its ticks on those vessels, apart from its main one. | book.stet, round_draft.stet |
+| **No entry names a vessel after its last day, and a retired vessel ends empty.** That's true of every book, and the book refuses a last day for no other reason. That the form refuses one after today is only tested. | book.stet, retirement.stet |
+| On any day, or now, Cellar's list leaves out just the vessels that are retired by then, and none of those holds wine. A round counts every tick, except on such a vessel or on its main one. | book.stet, round_draft.stet |
 | **Retiring a vessel, or bringing it back, changes no bottling's mixture or verdict.** | book.stet, judgment.stet |
 | No change gives two entries, vessels or labels the same id, which would keep the saved book from opening. | book.stet |
 | **Every liter is accounted for.** At the end of any day, what was pressed equals what's in vessels, plus what was bottled, plus what was lost, and each of those is what the entries add up to. | levels.stet, book.stet |
@@ -112,19 +113,23 @@ The rules and their claims are in site/src/rules, which has no vars or views, in
 | The wine that's looked up for a vessel on any day has exactly the liters and the mixture that the entries up to that day give it. So do the wines that the bench and the labels' screen offer now, and none is left out. | history.stet |
 | Each bottling has its entry's date and liters, and exactly the mixture that its vessel held at that time. There are no bottles without an entry. | history.stet |
 | A bottling that the form makes has the label that was chosen, and that label is in the book. | entry_draft.stet |
-| Given today's date, the date of an entry or a round needs confirming just if it's later, and isn't the one that it had. | entry_draft.stet, timing.stet |
-| A claim counts just the fruit whose grape, year or field is one of its names, letter for letter. | origin.stet |
+| The date of an entry or a round needs confirming exactly when it's after today, and is new or has been changed. | entry_draft.stet, timing.stet |
+| A label's claim counts just the fruit whose grape, year or field is one of its names, letter for letter. | origin.stet |
 | A mixture by grape, year or field lists each name in the wine once, with its exact share, largest first. Those shares add up to 100%. | mixture.stet |
 | **Label claims are judged on unrounded shares.** | label.stet |
-| **Between any two books, a bottling that held in the first and fails in the second is picked for a warning,** with its name and its label's. None is picked unless it fails now, and either held before or is the entry that was saved. | judgment.stet |
+| **A bottling that holds before a change and fails after it is picked for a warning,** with its name and its label's. The only other one that's picked is a failing bottling that you've just saved. | judgment.stet |
 | A share that's rounded for showing is on the same side of every minimum as the exact one. | share.stet |
-| Renaming a grape or a field changes only that name. Unless the book has the new name already, it changes no share and no verdict, in any vessel at any time. | book.stet, respelling.stet |
+| Respelling a grape or a field throughout the book changes no share and no verdict, unless the book has the new spelling already. The page does that only when you correct accents, capitals or what can't be seen. **Any other correction to a name changes just that pressing, and can change a verdict.** | book.stet, respelling.stet |
 | An amount is within the bench's limits, for a label or for one claim, just when the wine that the bench mixes would pass. That's to the milliliter, for amounts up to 100 million liters. | trial.stet, allowance.stet |
-| The amount that the bench first suggests can be poured, and keeps the label if any amount that can be poured would. | trial.stet |
+| The bench's first suggestion, which may be 0, is never more than can be poured. It keeps the label if any amount that can be poured would. | trial.stet |
 
-"The mixture that the entries give" is defined in reckoning.stet, as weighted averages that are never run.
+The mixture that the entries give is what you'd get on paper, by a weighted average at each pour. reckoning.stet defines it.
 
-**Where the proofs stop.** A proof covers the calls that return, and ends at the value that a screen is given. No claim says what a screen draws. Apart from a bottling's label and a round's liters, none says what a form asks the book to do.
+**Where the proofs stop.**
+
+- They say that an answer is right if it comes, and not that it comes soon, or at all.
+- They start from the entry or the vessel that a form hands to the book. That it's the one you typed is only tested, apart from what the table says of a bottling's label and a round's liters.
+- Whenever a book is opened or changed, the page also gives each grape and field one spelling. That step is only tested, and the table's "changes nothing else" and the like don't cover it.
 
 These are **checked on every call,** and aren't proved:
 
@@ -134,19 +139,19 @@ These are **checked on every call,** and aren't proved:
 
 These are **only tested:**
 
-- Where one lot ends and the next begins, the flows between stops, finding a stop by its address, the vessel's size that the bench is given, and that no wine or bottling is listed twice. Every stop and every day is compared exactly with a plain model, on drawn books of six origins and five vessels.
-- The order in which a round works its vessels, which it skips, how much each gets, and when a round is refused before the book sees it. Each job is compared with a model that pours a milliliter at a time, on drawn cellars. One round of 200 barrels is saved in the built page and read back.
+- Where one lot ends and the next begins, the flows between stops, finding a stop by its address, the vessel's size that the bench is given, and that no wine or bottling is listed twice. Every stop and every day is compared exactly with a plain model, on random books of six origins and five vessels.
+- The order in which a round works its vessels, which it skips, how much each gets, and when a round is refused before the book sees it. Each job is compared with a model that pours a milliliter at a time, on random cellars. One round of 200 barrels is saved in the built page and read back.
 - Whether a correction changes only a round's note, and so keeps its liters.
-- The cellar that a round's label warnings start from, the totals and remarks beside its lines, its row in Book, and the names of vessels that are added together.
-- That a last day after today is refused, which vessels a form's fields and ticks offer, the list of retired vessels, and that one comes back in its old place. A book with 400 retired barrels is worked in the built page.
-- That each screen asks for the right wine and day. One drawn book is read back from the page day by day. One of 2,361 entries is opened in the built page and compared with Python's fractions.
+- The totals and remarks in a round's form, its row in Book, and the names of vessels that are added together.
+- Which vessels a form's fields and ticks offer, the list of retired vessels, and that one comes back in its old place. A book with 400 retired barrels is worked in the built page.
+- That each screen asks for the right wine and day. One random book is read back from the page day by day. One of 2,361 entries is opened in the built page and compared with Python's fractions.
 - Following wine backward and forward. The liters on a map and under "Where it is now" are floats, shown to a tenth. Nothing is judged by them.
 - That names which differ only in accents, capitals or what can't be seen get one spelling, and that those which differ by n and ñ stay apart.
-- Reading and writing the liters in a field, and that the bench's verdicts and a form's saved liters follow that field. These are tried with drawn amounts and steps, in English and in Chilean Spanish.
+- Reading and writing the liters in a field, and that the bench's verdicts and a form's saved liters follow that field. These are tried with random amounts and steps, in English and in Chilean Spanish.
 - That liters can be typed as they're shown. Each screen is compared with an English one, in Chilean Spanish and in French. A total of over 100 million liters is more than a field takes.
 - That every change reaches the warning with the right books, and that the warning is shown. Changes of each kind are drawn at random, and compared with the stored book's verdicts.
 - That one tab doesn't undo another's work, by a form that was left open or by Undo, even when storage is full.
-- The forms, including the turn that they give an entry and that they ask about a later date, the wording of limits and refusals, saving, the JSON of a file, undo, and all that's drawn.
+- The forms, including the place that they give an entry in its day and that they ask about a later date, the wording of limits and refusals, saving, the JSON of a file, undo, and all that's drawn.
 
 ## Other things that you'd notice
 
