@@ -47,3 +47,37 @@ README.md gives each of these, and each was tried.
 - **Full storage ends saving.** The page warns, but can't put old vintages aside. The cellar above takes about 1 MB a year, of 5 MB or so.
 - **Escape drops a half-filled round,** with all of its ticks, and doesn't ask.
 - **A file whose label has lost its claims opens without a warning.** Cerro Alto 2025 then shows Holds, though it fails in the sample. It takes a file that was edited by hand.
+
+## 2027-01-08, a second review, at dc5962e
+
+One new bug was found. The code hasn't changed since the review above, so its bug is still open. This one looked elsewhere, in the built page in Chromium:
+
+- The label's form, with names that are typed, pasted and picked, and ended by Enter, Tab or Save.
+- 306 stops of ten random books. Their mixtures, "Where it is now" and each bottling's flows from the vines matched exact fractions in Python, and so did 206 of the bench's limits. Each map was drawn in every direction, with and without top-ups.
+- Maps of 200 barrels over three years, with mixtures that stay simple. The slowest took 7 s. A round of 1,200 barrels, a round at a phone's width, and 105 changes to a book of 16,851 entries followed by 100 Undos.
+- Undo in a tab that was frozen, or left and reached by Back, while another saved. A browser that was killed a second after a save, and a saved book cut short.
+- Santiago's time zone, seven more browser languages, the years 9999 and 20266, markup and control characters through a copy, and Book's search.
+
+### Bug: typing "Cuartel 1" and Enter in a label claims Cuartel 12, so the wrong wine holds
+
+**Input.** Start from the sample, in an English or a Chilean browser.
+
+1. Press 150 L of Merlot from the field Cuartel 12 into Barrel 7. Then press 150 L of Merlot from Cuartel 1 into Barrel 2.
+2. Add a label named Cuartel 1, with at least 85% "from these fields". Type `Cuartel 1` in full, press Enter, and Save.
+3. Bottle each barrel with that label.
+
+**Right answer.** The claim is for Cuartel 1, which is exactly what was typed, and is a field in the book. Barrel 2's bottling holds, and Barrel 7's fails. Ending the name with Tab or Save does give that claim. Numbered blocks are common, and they aren't picked in the order of their numbers.
+
+**What the page did.** It saved a claim for **Cuartel 12.** Barrel 7's bottling, which has no wine from Cuartel 1, shows "Cuartel 1 label, Holds", and was saved with no warning. Barrel 2's, which is all from Cuartel 1, shows Fails. The form and the label's card do show "Cuartel 12", but nothing says that it isn't what was typed.
+
+Enter also gives Cuartel 12 if Cuartel 1 hasn't been pressed yet.
+
+### For the owner to decide
+
+Each of these was tried. README.md gives the rules behind the first and the last.
+
+- **A browser that's set to Latin American Spanish (es-419), and not Chilean, reads 1.500 as 1.5 L.** A pressing of `1.500` is saved without a question, and the page shows 10,721.5 L as an English browser does. Only the browser's language decides, and the page has no setting for it.
+- **A comma splits a name in a label, though not in a pressing.** With fields named "Cuartel 3" and "Cuartel 3, norte", typing the second claims "Cuartel 3" and "norte". Then only the wrong field's wine passes. Picking it from the list works.
+- **Correcting a pressing's date leaves its harvest year,** even if that was left blank to follow the date. A pressing that's moved from 2025 to 2026 still counts as 2025 for a label, and the page doesn't ask.
+- **Book's search can't pick out one numbered vessel.** In the sample, `Barrel 2` lists all 25 entries that name any barrel, of which 4 name Barrel 2. With quotes, it finds none.
+- **A label can't correct its own spelling.** If it claims "malbec" before any is pressed, changing that to "Malbec" saves "malbec" again, and so does the first pressing of "Malbec".
