@@ -1,4 +1,7 @@
+import json
+import random
 import test_tabs { BrowserTab, css, open_tab, role }
+import ../sample { sample_book }
 import ../steps { fill }
 
 with test_tabs
@@ -45,7 +48,7 @@ test "Enter claims Cuartel 1, though Cuartel 12 was pressed first" {
   }
 
   expect tab.texts(css("article:nth-of-type(4) .verdict")) == ["Holds", "Fails"]
-  expect tab.texts(css(".toast[data-kind=warning]")) == ["Doce fails its label, New."]
+  expect tab.texts(css(".toast[data-kind=warning]")) == ["Doce fails its label, New. ×"]
 }
 
 test "Enter claims Cuartel 1 before any has been pressed" {
@@ -84,4 +87,82 @@ test "Enter after the last comma claims nothing more" {
   begin_label(tab, :grape, "pais,carignan,")
   tab.press("enter")
   expect save_label(tab) == "at least 85% País + Carignan"
+}
+
+// Most of these are part of another.
+const fields: List<Text> = ["Cuartel 12", "Cuartel 1", "La Peña Alta", "La Peña", "La Pena"]
+
+// What's typed, and the name that it stands for, in the book's spelling if it has one.
+const typings: List<(Text, Text)> = [
+  ("Cuartel 1", "Cuartel 1"),
+  (" CUARTEL  1 ", "Cuartel 1"),
+  ("cuartel 12", "Cuartel 12"),
+  ("Cuartel", "Cuartel"),
+  ("la peña", "La Peña"),
+  ("La Pena", "La Pena"),
+  ("alta", "alta"),
+  ("El Bajo", "El Bajo"),
+]
+
+fn open_with_fields() -> BrowserTab {
+  var book = sample_book()
+  for at, name in known_names(sample_book(), :field) { book.rename(:field, name, fields[at]) }
+  tab = open_tab("/labels")
+  tab.store(:unsent, "cellar-book", json.encode(book))
+  tab
+}
+
+type Ending = enter | tab | comma | comma_and_enter | reopened | pointer_and_enter | click | arrows
+
+// Ends a name that has been typed. Returns the offer that was chosen in its place, if one was.
+fn end_name(tab: BrowserTab, typed: Str, ending: Ending, edit rng: random.Rng) -> Text? {
+  offered = fields.filter(name => tab.is_visible(role(:option, name)))
+  at = rng.below(max(offered.size, 1))
+  match ending {
+    :tab => tab.press("tab")
+    :comma | :comma_and_enter | :reopened => {
+      fill(tab, [(names_field, "{typed},")])
+      if ending == :reopened { tab.press("backspace") }
+      has_list = fields.any(name => tab.is_visible(role(:option, name)))
+
+      // With nothing typed and no list, Enter would save the label.
+      if ending == :reopened or (ending == :comma_and_enter and has_list) { tab.press("enter") }
+    }
+    :pointer_and_enter if not offered.is_empty() => {
+      tab.hover(role(:option, offered[at]))
+      tab.press("enter")
+    }
+    :click if not offered.is_empty() => {
+      tab.click(role(:option, offered[at]))
+      return offered[at]
+    }
+    :arrows if not offered.is_empty() => {
+      for _ in 0..=at { tab.press("down") }
+      tab.press("enter")
+      return offered[at]
+    }
+    else => tab.press("enter")
+  }
+
+  none
+}
+
+test "a label claims just the names that were typed or chosen, however each is ended" {
+  set_time_limit(240s)
+  var rng = random.new(each(1, 2))
+  tab = open_with_fields()
+  for _ in 0..10 {
+    var wanted = Set<Text>()
+    begin_label(tab, :field, "")
+    for _ in 0..=rng.below(4) {
+      (typed, name) = typings[rng.below(typings.size)]
+      fill(tab, [(names_field, typed)])
+      _ = wanted.add(
+        end_name(tab, typed, Ending.all[rng.below(Ending.all.size)], edit rng) else name
+      )
+    }
+
+    expect save_label(tab) == "at least 85% {wanted.keys().join(" + ")}"
+    tab.click("Undo")
+  }
 }
