@@ -147,6 +147,7 @@ These are **only tested:**
 - That each screen asks for the right wine and day. One random book is read back from the page day by day. One of 2,361 entries is opened in the built page and compared with Python's fractions.
 - Following wine backward and forward. The liters on a map and under "Where it is now" are floats, shown to a tenth. Nothing is judged by them.
 - That names which differ only in accents, capitals or what can't be seen get one spelling, and that those which differ by n and ñ stay apart.
+- That a label claims just the names that were typed or chosen. Names that are parts of one another are typed at random, and ended in each way.
 - Reading and writing the liters in a field, and that the bench's verdicts and a form's saved liters follow that field. These are tried with random amounts and steps, in English and in Chilean Spanish.
 - That liters can be typed as they're shown. Each screen is compared with an English one, in Chilean Spanish and in French. A total of over 100 million liters is more than a field takes.
 - That every change reaches the warning with the right books, and that the warning is shown. Changes of each kind are drawn at random, and compared with the stored book's verdicts.
@@ -166,6 +167,7 @@ These are **only tested:**
 - In Book, a round takes one number, and its volume is the liters that it moved.
 - A bottling fills whole bottles. One that fails its label is still recorded, with a warning.
 - A claim may name several grapes, years or fields, which count together.
+- **A label claims only names that you typed or chose.** Enter, Tab, Save, a comma and a semicolon each take a name as it's typed, whether or not the book has it yet, and a known name gets the book's spelling. To take a name that's offered, click it, or reach it with the arrow keys and press Enter.
 - The bench's limit is the label's alone. It says beside that how much wine and room there is.
 - A verdict on the bench is always for the amount that its field shows. While the field has no amount, the bench shows only the limits and what to write, and nothing can be recorded. A 0 shows the wine as it is.
 - Names that differ only in accents, capitals, extra spaces or invisible characters are the same grape or field. Correcting those in one pressing corrects them everywhere. If a label, a saved book or an opened file spells a name in several ways, they all take the spelling that was first pressed, or else first claimed.

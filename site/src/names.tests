@@ -84,7 +84,8 @@ test "a search without the ñ still offers the name that has it" {
   tab = open_tab("/labels")
   tab.click("Add a label")
   fill(tab, [("Subject of claim 1", "field"), ("Names for claim 1", "Dona")])
-  expect tab.texts(css("[role=option]")) == ["Doña Elvira"]
+  expect tab.texts(css("[role=option] span:not(.as-typed)")) == ["Doña Elvira"]
+  expect not tab.is_visible(css(".as-typed"))
   tab.reload()
   tab.click("Record")
   tab.click("Pressing")

@@ -10,3 +10,4 @@
 .claim input { min-width: 0; text-align: end }
 .input { padding-inline: 0.6rem }
 .names { grid-column: 1 / -1 }
+.names :global([role=option]:has(.as-typed)) { display: none }

@@ -107,19 +107,22 @@ pub view LabelForm(saved: Label?, on.close) {
 
 fn options(names: [Text]) -> List<Option> { names.map(name => Option { value: name, label: name }) }
 
-// A search for La Pena finds La Peña too, and Enter picks whichever is first. So a name that's
-// typed in full goes ahead of its twin.
-fn names_to_offer(known: [Text], search: Str) -> List<Text> {
-  found = known.filter(name => text_search.contains(name, search))
-  typed_name = known_spelling(tidy_name(search) else return found, known)
-  has_twin =
-    found.any(name => name != typed_name and text_search.fold(name) == text_search.fold(typed_name))
-  if has_twin { [typed_name] + found.filter(name => name != typed_name) } else { found }
+// MultiSelect's Enter picks its first option, unless an arrow key has moved to another. So the
+// first is what's typed, even if that's nothing, and the style sheet hides it. It has no value,
+// since MultiSelect would leave it out if it had that of a name that's chosen already.
+fn offers(known: [Text], chosen: [Text], typed: Str) -> List<Option> {
+  found = known.filter(name => text_search.contains(name, typed) and not chosen.has(name))
+  if found.is_empty() { return [] }
+  [Option { value: "", label: known_spelling(typed, known) }] + options(found)
+}
+
+fn names_of(chosen: [Option]) -> List<Text> {
+  Set.of(chosen.filter_map(option => tidy_name(option.label))).keys()
 }
 
 view ClaimFields(title: Str, edit draft: ClaimDraft, can_remove: Bool, on.remove) {
   var search = ""
-  live offered = names_to_offer(known_names(store.book, @draft.facet), @search)
+  live offered = offers(known_names(store.book, @draft.facet), @draft.names, @search)
 
   <div class="claim">
     <span class="input">
@@ -147,10 +150,14 @@ view ClaimFields(title: Str, edit draft: ClaimDraft, can_remove: Bool, on.remove
         allows_custom={true}
         no_options=""
         chosen={options(@draft.names)}
-        options={options(@offered)}
+        options={@offered}
         on.search={@search = value}
-        on.change={@draft.names = value.map(option => option.value)}
-      />
+        on.change={@draft.names = names_of(value)}
+      >
+        view row(option) {
+          <span class.as-typed={option.value.is_empty()}>{option.label}</span>
+        }
+      </MultiSelect>
     </div>
   </div>
 }
