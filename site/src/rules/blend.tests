@@ -1,3 +1,6 @@
+import random
+import ./units { Liters }
+
 fn wine(grape: Str) -> Blend { Blend.pure(Origin { grape, year: 2025, field: "El Alto" }) }
 
 fn share_of(blend: Blend, grape: Str) -> Share {
@@ -34,4 +37,51 @@ test "the numbers grow slowly when two wines are poured back and forth" {
   }
 
   expect a.whole.bit_length() <= 400 * 18
+}
+
+// How many bits longer a wine's numbers are than its shares need.
+fn needless_bits(blend: Blend) -> Int {
+  var divisor = copy blend.whole
+  for part in blend.parts { divisor = divisor.gcd(part.weight) }
+  divisor.bit_length() - 1
+}
+
+fn any_volume(edit rng: random.Rng, most_liters: Int) -> Volume {
+  Liters.units(1 + rng.below(most_liters * 1000))
+}
+
+// Fills the barrels, tops each up a few times, and pours them back together without their lees.
+fn racked(filling: Blend, topping: Blend, sizes: [Volume], edit rng: random.Rng) -> Blend {
+  var tank = copy filling, held: Liters = 0
+  top_ups = rng.below(4)
+  for size in sizes {
+    var barrel = copy filling
+    for _ in 0..top_ups {
+      lost = any_volume(edit rng, 5)
+      barrel = mix(barrel, size - lost, topping, lost)
+    }
+
+    poured = size - any_volume(edit rng, 3)
+    tank = if held == 0 { barrel } else { mix(tank, held, barrel, poured) }
+    held += poured
+  }
+
+  tank
+}
+
+// The time that a book takes follows the length of its numbers.
+test "however many barrels are racked, the numbers stay about as short as the shares allow" {
+  set_time_limit(120s)
+  var rng = random.new(each(0..12))
+  kinds: List<Volume> = [225, 228, 300]
+  sizes = List.filled_by(2 + rng.below(199), _ => kinds[rng.below(kinds.size)])
+  var tank = mix(wine("Syrah"), any_volume(edit rng, 9000), wine("País"), 5000)
+  var topping = wine("Merlot")
+  for _ in 0..4 {
+    tank = racked(tank, topping, sizes, edit rng)
+    topping = mix(topping, any_volume(edit rng, 9000), tank, 400)
+
+    // A short factor can be left by chance.
+    expect needless_bits(tank) <= 64 and needless_bits(topping) <= 64
+  }
 }
