@@ -145,6 +145,7 @@ These are **only tested:**
 - The totals and remarks in a round's form, its row in Book, and the names of vessels that are added together.
 - Which vessels a form's fields and ticks offer, the list of retired vessels, and that one comes back in its old place. A book with 400 retired barrels is worked in the built page.
 - That each screen asks for the right wine and day. One random book is read back from the page day by day. One of 2,361 entries is opened in the built page and compared with Python's fractions.
+- That racking doesn't make the exact shares needlessly long, on random barrels. Two books with years of racking are timed in the built page, and their last bottlings are read back.
 - Following wine backward and forward. The liters on a map and under "Where it is now" are floats, shown to a tenth. Nothing is judged by them.
 - That names which differ only in accents, capitals or what can't be seen get one spelling, and that those which differ by n and ñ stay apart.
 - That a label claims just the names that were typed or chosen. Names that are parts of one another are typed at random, and ended in each way.
@@ -184,8 +185,9 @@ These are **only tested:**
 - A half-filled form isn't kept. Escape and a reload drop it without asking, and so does Back for a label or a vessel.
 - After "Start over" or "Open a copy", only Undo has the old book, until a reload or another tab's save.
 - An opened file is checked for its liters, its ids, that its rounds are whole and that its entries fit its last days, and isn't held to the forms' other rules. One that's edited by hand may have a label with no claims, which every wine passes, a bottling whose label is missing, or a last day after today.
-- Exact shares get longer with each blend. With 40 barrels topped up monthly from one another, a change takes about a quarter of a second after three vintages, and three or four seconds after ten.
-- After a year of topping up 200 barrels monthly, a round's form opens in about 0.3 s, follows a key in 0.1 s and saves in 0.5 s. After three years, opening and saving take about a second. Each such round takes about 70 kB, of the 5 MB or so that a browser keeps.
+- Exact shares get longer with each blend, and every change works them all out again. The times below are from Chromium, on a machine with 4 cores. With 40 barrels topped up monthly from one another, a change takes about a quarter of a second after three vintages, and a second and a half after ten.
+- After a year of topping up 200 barrels monthly, a round's form opens in about 0.15 s, follows a key in 0.1 s and saves in 0.25 s. After three years, opening and saving take about half a second. Each such round takes about 70 kB, of the 5 MB or so that a browser keeps.
+- With 200 barrels that are also racked three times a year, opening the book, a reload, saving an entry and opening a round's form each take about half a second after three years of 8 fields (19,110 entries). After four years of 20 fields, with barrels of two sizes (25,528 entries), each takes 1.5 to 2 s. More fields, years and sizes of barrel each make it slower.
 - Vessels are retired one at a time. With 15,600 entries and 400 retired barrels, that takes about 0.6 s.
 
 ## Stet's parts

@@ -62,7 +62,41 @@ pub fn mix(a: Blend, a_liters: Volume, b: Blend, b_liters: Volume) -> Blend {
   var parts = List<Part>()
   add_parts(edit parts, a.parts, a_factor)
   add_parts(edit parts, b.parts, b_factor)
-  Blend { parts, whole: a_factor.mul(a.whole).add(b_factor.mul(b.whole)) }
+  mixed = Blend { parts, whole: a_factor.mul(a.whole).add(b_factor.mul(b.whole)) }
+
+  // Each pour's liters would otherwise stay in the numbers for good, and a racking has hundreds.
+  // Looking only for their factors is much quicker than finding the lowest terms.
+  mixed.canceled(a_amount.mul(b_amount).mul(a_amount.add(b_amount)))
+}
+
+// The same wine, with its weights divided by all that they have in common with `number`.
+fn Blend.canceled(take self, number: Nat) -> Blend {
+  claim every fruit: Fruit {
+    weight_of(result.parts, fruit) * @whole.value()
+      == weight_of(@parts, fruit) * result.whole.value()
+  }
+
+  var divisor = copy number
+  for part in @parts {
+    divisor = divisor.gcd(part.weight)
+    if divisor.to_u64() == 1 { return self }
+  }
+
+  Blend { parts: divide_parts(@parts, divisor), whole: divide_exactly(@whole, divisor) }
+}
+
+fn divide_parts(parts: [Part], divisor: Nat) -> List<Part> {
+  claim total_weight(result) * divisor.value() == total_weight(parts)
+  claim every fruit: Fruit {
+    weight_of(result, fruit) * divisor.value() == weight_of(parts, fruit)
+  }
+
+  var divided = List<Part>()
+  for part in parts {
+    divided.push(Part { origin: part.origin, weight: divide_exactly(part.weight, divisor) })
+  }
+
+  divided
 }
 
 fn add_parts(edit parts: List<Part>, added: [Part], factor: Nat) {
