@@ -7,7 +7,7 @@ TANKS, BARRELS = range(1, 9), range(11, 51)
 BLENDING_TANK, KEG = 9, 10
 
 # A driver runs beside the page, works it as a person would, and posts what it saw. Each begins so.
-OPEN_BOOK = """<iframe src="/" width="1400" height="900"></iframe><script type="module">
+BEGIN = """<iframe src="/" width="1400" height="900"></iframe><script type="module">
 const all = selector => [...frames[0].document.querySelectorAll(selector)];
 const pause = () => new Promise(resume => setTimeout(resume, 5));
 async function find(selector, text = "") {
@@ -34,11 +34,22 @@ async function type(name, selector, text, ...awaited) {
   milliseconds[name] = Math.round(performance.now() - start);
 }
 const texts = selector => all(selector).map(element => element.textContent);
+async function load(address, ...awaited) {
+  const frame = document.querySelector("iframe"), start = performance.now();
+  await new Promise(loaded => Object.assign(frame, { onload: loaded, src: address }));
+  await find(...awaited);
+  milliseconds.Reload = Math.round(performance.now() - start);
+}
+async function chooseBook() {
+  const chosen = new DataTransfer(), input = await find("input[type=file]");
+  chosen.items.add(new File([await (await fetch("/book.json")).text()], "book.json"));
+  input.files = chosen.files;
+  input.dispatchEvent(new frames[0].Event("change", { bubbles: true }));
+}
+"""
+OPEN_BOOK = BEGIN + """
 await click("nav a", "Book", "tbody tr");
-const chosen = new DataTransfer(), input = await find("input[type=file]");
-chosen.items.add(new File([await (await fetch("/book.json")).text()], "book.json"));
-input.files = chosen.files;
-input.dispatchEvent(new frames[0].Event("change", { bubbles: true }));
+await chooseBook();
 """
 DRIVER = OPEN_BOOK + """
 await click("dialog button", "Replace", "tbody a", "Reserva 2026");
@@ -137,8 +148,10 @@ def drive_page(driver, book):
         def do_GET(self):
             if self.path in extras:
                 self.reply(extras[self.path])
-            else:
-                super().do_GET()
+                return
+            if "." not in self.path:  # The page draws each screen's address itself.
+                self.path = "/"
+            super().do_GET()
 
         def do_POST(self):
             report = json.loads(self.rfile.read(int(self.headers["Content-Length"])))

@@ -1,22 +1,17 @@
 #!/usr/bin/env python3
-"""Times the built page on years of racking 200 barrels, and checks what it then shows."""
-import collections, datetime, sys
+"""Times the built page on years of racking 200 barrels, and on downloading a slower book."""
+import collections, datetime, json, sys
 
 sys.dont_write_bytecode = True
-from large_book import OPEN_BOOK, drive_page
+from large_book import BEGIN, OPEN_BOOK, drive_page
 
 TANK, TOPPING_TANK, BARRELS = 1, 2, range(101, 301)
 
 DRIVER = OPEN_BOOK + """
 await click("dialog button", "Replace", ".opener");
 await click("nav a", "Cellar", ".bottlings li");
-const balance = texts(".balance dd"), start = performance.now();
-await new Promise(loaded => {
-  document.querySelector("iframe").onload = loaded;
-  frames[0].location.reload();
-});
-await find(".bottlings li");
-milliseconds.Reload = Math.round(performance.now() - start);
+const balance = texts(".balance dd");
+await load("/", ".bottlings li");
 
 await click("header button", "Record", "dialog");
 await click("dialog button", "Loss", "dialog [aria-pressed=true]", "Loss");
@@ -31,6 +26,18 @@ await click(".bottlings li:last-child a", "Syrah", ".by-year li");
 const years = texts(".by-year li"), fields = texts(".by-field b");
 const report = { balance, topping, years, fields, milliseconds };
 fetch("/", { method: "POST", body: JSON.stringify(report) });
+</script>"""
+
+DOWNLOADER = BEGIN + """
+await load("/download", "main h1");
+if (!all("input[type=file]").length) fetch("/", { method: "POST", body: "{}" });
+await chooseBook();
+await click("dialog button", "Replace", "[aria-label=Undo]:enabled");
+await load("/download", "main button", "Download");
+const file = new Promise(offered => frames[0].URL.createObjectURL = blob => (offered(blob), "#"));
+await click("main button", "Download", "main");
+const copy = await (await file).text();
+fetch("/", { method: "POST", body: JSON.stringify({ copy, milliseconds }) });
 </script>"""
 
 
@@ -120,6 +127,33 @@ def make_book(last_year, field_count, larger_barrels):
     return dict(vessels=vessels, entries=cellar.entries, labels=[])
 
 
+def make_tangled_book():
+    """Two wines are poured back and forth, so their exact shares would take gigabytes."""
+    book, cellar = make_book(2021, 0, []), Cellar({})
+    cellar.day = datetime.date(2022, 4, 10)
+    for field in range(50):
+        origin = dict(grape="Syrah", year=2022, field=f"Field {field + 1}")
+        cellar.record({"pressing": [origin, 1 + field % 2]}, 1_000_000 + field)
+    for pour in range(10_000):
+        cellar.move("transfer", TANK, TOPPING_TANK, 100_000 + pour)
+        cellar.move("transfer", TOPPING_TANK, TANK, 99_999 + pour)
+    return {**book, "entries": cellar.entries}
+
+
+def download(book):
+    """Returns the copy that the page gives without working out any mixture."""
+    report = drive_page(DOWNLOADER, book) or sys.exit("There's no screen at /download.")
+    print(f"A download took these milliseconds: {report['milliseconds']}", flush=True)
+    if max(report["milliseconds"].values()) > 5000:
+        sys.exit("That's too long.")
+    copy = json.loads(report["copy"])
+    for part, records in book.items():
+        for record, copied in zip(records, copy[part], strict=True):
+            if any(copied[key] != value for key, value in record.items()):
+                sys.exit(f"The copy has {copied}, and not {record}.")
+    return copy
+
+
 def check(book, entry_count, most_seconds, **expected):
     assert len(book["entries"]) == entry_count
     report = drive_page(DRIVER, book)
@@ -133,6 +167,7 @@ def check(book, entry_count, most_seconds, **expected):
 
 
 def main():
+    download(make_tangled_book())
     check(
         make_book(2024, 8, []),
         entry_count=19_110,
@@ -143,7 +178,7 @@ def main():
         fields=["12.5%"] * 8,
     )
     check(
-        make_book(2025, 20, BARRELS[100:]),
+        download(make_book(2025, 20, BARRELS[100:])),
         entry_count=25_528,
         most_seconds=10,
         balance=["224,000 L", "24,400 L", "175,623 L", "23,977 L"],

@@ -45,6 +45,17 @@ test "a downloaded book can be opened again, and a damaged one can't" {
   expect balance(tab) == sample_balance
 }
 
+test "the saved book can be downloaded at an address of its own, which Book gives" {
+  tab = open_tab("/book")
+  tab.click("Delete entry 49")
+  tab.click("Download")
+  expect tab.attribute(css("main hgroup a"), "href") == "/download"
+  tab.visit("/download")
+  tab.click("Download")
+  saved = tab.stored(:unsent, "cellar-book") else panic("a change has been saved")
+  expect tab.downloads().map(file => file.body.utf8_lossy()) == [saved, saved]
+}
+
 test "an empty book leads from a first vessel to a first pressing" {
   tab = open_tab("/")
   tab.click("start your own book")
