@@ -23,6 +23,8 @@ It's written in Stet, whose pages are experimental. It has been tried only in Ch
 - **Labels** is where you set the claims and their percentages.
 - **Book** lists the entries to correct or delete. It's kept only in this browser, so download a copy there.
 
+**If a book is too slow to open,** close any tab that's frozen, and in a new one type the site's address with `/download` after it, as in http://127.0.0.1:8080/download. That screen works out no mixtures. It downloads the same copy that Book does, and can open a copy or start over. As for a reload of any screen, the host has to answer that address with index.html.
+
 ## Rounds
 
 A round is one job, with one date, place in its day and note. You choose a main vessel and tick any others, which are worked in the order that Cellar shows them. You can tick all that match a search, or start from an earlier round's ticks. Its liters are worked out from the levels just before it.
@@ -146,6 +148,7 @@ These are **only tested:**
 - Which vessels a form's fields and ticks offer, the list of retired vessels, and that one comes back in its old place. A book with 400 retired barrels is worked in the built page.
 - That each screen asks for the right wine and day. One random book is read back from the page day by day. One of 2,361 entries is opened in the built page and compared with Python's fractions.
 - That racking doesn't make the exact shares needlessly long, on random barrels. Two books with years of racking are timed in the built page, and their last bottlings are read back.
+- That /download waits for no mixture. It's timed on a book whose exact shares would take gigabytes.
 - Following wine backward and forward. The liters on a map and under "Where it is now" are floats, shown to a tenth. Nothing is judged by them.
 - That names which differ only in accents, capitals or what can't be seen get one spelling, and that those which differ by n and ñ stay apart.
 - That a label claims just the names that were typed or chosen. Names that are parts of one another are typed at random, and ended in each way.

@@ -29,8 +29,8 @@ fetch("/", { method: "POST", body: JSON.stringify(report) });
 </script>"""
 
 DOWNLOADER = BEGIN + """
-await load("/download", "main h1");
-if (!all("input[type=file]").length) fetch("/", { method: "POST", body: "{}" });
+await click("nav a", "Book", "tbody tr");
+await click("main a", "/download", "main h1", "Download");
 await chooseBook();
 await click("dialog button", "Replace", "[aria-label=Undo]:enabled");
 await load("/download", "main button", "Download");
@@ -142,7 +142,7 @@ def make_tangled_book():
 
 def download(book):
     """Returns the copy that the page gives without working out any mixture."""
-    report = drive_page(DOWNLOADER, book) or sys.exit("There's no screen at /download.")
+    report = drive_page(DOWNLOADER, book)
     print(f"A download took these milliseconds: {report['milliseconds']}", flush=True)
     if max(report["milliseconds"].values()) > 5000:
         sys.exit("That's too long.")

@@ -2,6 +2,7 @@
 import calls { CallError }
 import ./bench/bench_screen
 import ./book/book_screen
+import ./book/download_screen
 import ./cellar/screen
 import ./labels/labels_screen
 import ./layout { Layout }

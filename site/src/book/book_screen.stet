@@ -37,7 +37,10 @@ pub view BookScreen() at "/book" in Layout {
   <header>
     <hgroup>
       <h1>"The cellar book"</h1>
-      <p>"It's kept only in this browser, so download a copy now and then."</p>
+      <p>
+        "It's kept only in this browser, so download a copy now and then. "
+        "If it's ever too slow to open, go straight to " <a href="/download">"/download"</a> "."
+      </p>
     </hgroup>
     <BackupButtons/>
   </header>

@@ -54,6 +54,13 @@ test "the saved book can be downloaded at an address of its own, which Book give
   tab.click("Download")
   saved = tab.stored(:unsent, "cellar-book") else panic("a change has been saved")
   expect tab.downloads().map(file => file.body.utf8_lossy()) == [saved, saved]
+
+  tab.add_file("sample.json", "application/json", json.encode(sample_book()).bytes)
+  tab.reload()
+  tab.click("Open a copy")
+  tab.type(css("input[type=file]"), "sample.json")
+  for control in ["Replace", "Cellar"] { tab.click(control) }
+  expect balance(tab) == sample_balance
 }
 
 test "an empty book leads from a first vessel to a first pressing" {
