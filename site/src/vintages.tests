@@ -1,4 +1,5 @@
 // A pressing's harvest year, when its date is corrected.
+import random
 import test_tabs { BrowserTab, css, open_tab, role }
 import ./steps { fill }
 
@@ -69,4 +70,40 @@ test "a harvest year that isn't a number isn't saved" {
   fill(tab, [("Date", "2026-04-20"), ("Harvest year", "2o25")])
   tab.click("Save")
   expect shown_year(tab) == "2o25" and steps.stored_book(tab) == saved
+}
+
+test "through any corrections, the year that's shown and saved is the one that was meant" {
+  set_time_limit(240s)
+  var rng = random.new(each(1, 2))
+  tab = begin_correction("")
+  var date_year = 2025, harvest_year = 2025
+  for _ in 0..16 {
+    var own_year: Int? = if harvest_year == date_year { none } else { harvest_year }
+    var is_blank = false
+    for _ in 0..rng.below(5) {
+      match rng.below(6) {
+        0 => {
+          (own_year, is_blank) = (date_year - rng.below(2), false)
+          fill(tab, [("Harvest year", "{own_year else 0}")])
+        }
+        1 => {
+          (own_year, is_blank) = (none, true)
+          fill(tab, [("Harvest year", "")])
+        }
+        2 => for kind in ["Loss", "Pressing"] { tab.click(css("dialog button", text: kind)) }
+        else => {
+          // A harvest can't be after its pressing.
+          date_year = max(2021 + rng.below(6), own_year else 0)
+          fill(tab, [("Date", ""), ("Date", "{date_year}-04-{10 + rng.below(9)}")])
+        }
+      }
+
+      expect shown_year(tab) == if is_blank { "" } else { "{own_year else date_year}" }
+    }
+
+    harvest_year = own_year else date_year
+    tab.click("Save")
+    expect tab.texts(css("tbody a")) == ["El Espino Carménère {harvest_year}", "Barrel 9"]
+    tab.click(css("tbody [aria-label^=Correct]"))
+  }
 }
