@@ -152,6 +152,7 @@ These are **only tested:**
 - Following wine backward and forward. The liters on a map and under "Where it is now" are floats, shown to a tenth. Nothing is judged by them.
 - That names which differ only in accents, capitals or what can't be seen get one spelling, and that those which differ by n and ñ stay apart.
 - That a label claims just the names that were typed or chosen. Names that are parts of one another are typed at random, and ended in each way.
+- That a harvest year follows a corrected date just when it should, through random corrections.
 - Reading and writing the liters in a field, and that the bench's verdicts and a form's saved liters follow that field. These are tried with random amounts and steps, in English and in Chilean Spanish.
 - That liters can be typed as they're shown. Each screen is compared with an English one, in Chilean Spanish and in French. A total of over 100 million liters is more than a field takes.
 - That every change reaches the warning with the right books, and that the warning is shown. Changes of each kind are drawn at random, and compared with the stored book's verdicts.
@@ -163,6 +164,7 @@ These are **only tested:**
 - Volumes are exact to the milliliter. Shares are shown rounded down to a hundredth of a percent, so a list may add up to a little under 100%.
 - Entries of one day happen in the order that the form sets. "Now" means after the book's last entry, even if that's in the future.
 - **Before it saves an entry that's dated after today,** by the browser's calendar, the page asks, and gives the date. If you decline, nothing is saved and the form keeps what you typed. A correction that leaves the date as it was doesn't ask, and nor does opening a book.
+- **If a saved pressing's harvest year is the year of its date, it follows a corrected date,** and the form shows that before you save. One that differed stays, and so does one that you type during the correction. A blank one is the year of the date.
 - A vessel begins a new lot when it's filled from empty, or when more is poured in after some has moved on. So wine is never traced to fruit that arrived after it left.
 - A single top-up needs room, so record the evaporation as a loss first.
 - "As much as possible" goes by the levels at that time. So for a backdated entry, it may offer an amount that's then refused because a later entry needs it.

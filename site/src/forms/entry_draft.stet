@@ -29,6 +29,9 @@ pub fn Kind.of(work: Work) -> Kind {
   }
 }
 
+// A year that's left blank is saved as that of the date too, but isn't filled in.
+pub type HarvestYear = follows_date | written(Int?)
+
 pub data EntryDraft {
   id: Int,
   // The entry that it corrects, as that was when the form opened.
@@ -43,8 +46,7 @@ pub data EntryDraft {
   note: Text = "",
   grape: Text = "",
   field: Text = "",
-  // None stands for the year of the date.
-  year: Int? = none,
+  year: HarvestYear = :written(none),
   name: Text = "",
   size: BottleSize = :standard,
   bottles: Int? = none,
@@ -64,7 +66,12 @@ pub fn EntryDraft.of(entry: Entry, notation: Notation) -> EntryDraft {
   }
 
   match entry.work {
-    :pressing(Origin { grape, year, field }, _) => EntryDraft { ..draft, grape, year, field }
+    :pressing(Origin { grape, year, field }, _) => EntryDraft {
+      ..draft,
+      grape,
+      year: if year == entry.date.year { :follows_date } else { :written(year) },
+      field,
+    }
     :bottling(_, Bottling { name, size, label_id }) => EntryDraft {
       ..draft,
       name,
@@ -73,6 +80,13 @@ pub fn EntryDraft.of(entry: Entry, notation: Notation) -> EntryDraft {
       bottles: size.count_in(entry.liters),
     }
     else => draft
+  }
+}
+
+pub fn EntryDraft.shown_year(self) -> Int? {
+  match @year {
+    :follows_date => @date?.year
+    :written(year) => year
   }
 }
 
@@ -161,7 +175,7 @@ fn EntryDraft.destination(self) -> VesselId {
 fn EntryDraft.origin(self, book: Book, date: Date) -> Origin {
   field = known_spelling(needed(tidy_name(@field), "Name the field."), known_names(book, :field))
   grape = known_spelling(needed(tidy_name(@grape), "Name the grape."), known_names(book, :grape))
-  year = @year else date.year
+  year = @shown_year() else date.year
   if not 1000 <= year <= date.year {
     fail Mistake { message: "Enter the harvest year in full. It can't be after the pressing." }
   }

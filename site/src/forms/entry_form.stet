@@ -123,7 +123,8 @@ view OriginFields(edit draft: EntryDraft) {
       <input
         inputmode="numeric"
         placeholder={@draft.date.map(date => "{date.year}")}
-        value={edit @draft.year}
+        value={@draft.shown_year()}
+        on.input={@draft.year = :written(value)}
       />
     </label>
   </div>
