@@ -2,7 +2,7 @@ import json
 import random
 import test_tabs { BrowserTab, css, open_tab, role }
 import ../sample { sample_book }
-import ../steps { fill }
+import ../steps { fill, problem }
 
 with test_tabs
 
@@ -87,6 +87,52 @@ test "Enter after the last comma claims nothing more" {
   begin_label(tab, :grape, "pais,carignan,")
   tab.press("enter")
   expect save_label(tab) == "at least 85% País + Carignan"
+}
+
+test "a pressing refuses a new name that a label would split, and keeps what was typed" {
+  (facet, name) = each(
+    (Facet.field, "Cuartel 3, norte"),
+    (:field, "Cuartel 3; norte"),
+    (:grape, "Merlot, Malbec"),
+  )
+  tab = open_tab("/")
+  steps.record(tab, "Pressing", [
+    ("Field", "Cuartel 3"),
+    ("Grape", "Merlot"),
+    ("Into", "12"),
+    ("Liters", "150"),
+    (facet.title, name),
+  ])
+  expect problem(tab)
+    == "A new {facet.name}'s name can't have a comma or a semicolon,"
+      + " since those separate the names in a label."
+  expect tab.value(role(:field, facet.title)) == name and steps.stored_book(tab) is none
+}
+
+test "a name that the book has with a comma can still be pressed, corrected and chosen" {
+  set_time_limit(120s)
+  tab = open_tab("/book")
+  saved = json.encode(sample_book()).replace("Doña Elvira", "Cuartel 3, norte")
+  tab.click("Open a copy")
+  tab.add_file("copy.json", "application/json", saved.bytes)
+  tab.type(css("input[type=file]"), "copy.json")
+  tab.click("Replace")
+  expect tab.stored(:unsent, "cellar-book") == saved
+
+  tab.type("Search", "norte")
+  tab.click("Correct entry 27")
+  fill(tab, [("Note", "Old vines")])
+  tab.click("Save")
+  expect tab.is_visible(css("td", text: "Old vines"))
+  press_merlot(tab, "cuartel 3, Norte", "12")
+  expect tab.is_visible("Cuartel 3, norte Merlot 2027")
+
+  tab.click("Labels")
+  begin_label(tab, :field, "Cuartel 3")
+  tab.click(role(:option, "Cuartel 3, norte"))
+  expect save_label(tab) == "at least 85% Cuartel 3, norte"
+  expect tab.texts(css("article:nth-of-type(4) .eligible a"))
+    == ["Tinaja 2", "Barrel 1", "Barrel 2", "Tinaja 1"]
 }
 
 // Most of these are part of another.
