@@ -212,3 +212,34 @@ test "a label claims just the names that were typed or chosen, however each is e
     tab.click("Undo")
   }
 }
+
+test "any name that a pressing saves can be typed in a label, which that wine then passes" {
+  set_time_limit(240s)
+  facet = each(Facet.grape, :field)
+  tab = open_tab("/labels")
+  var refused = ""
+  for mark in "!\"#$%&'()*+,-./:;<=>?@[\\]^_`\{|}~\t，·–".chars {
+    name = "{mark}Lote{mark} 3{mark}"
+    steps.record(tab, "Pressing", [
+      ("Field", "El Bajo"),
+      ("Grape", "Merlot"),
+      ("Into", "12"),
+      ("Liters", "150"),
+      (facet.title, name),
+    ])
+    if tab.is_visible("Cancel") {
+      refused.push_char(mark)
+      tab.click("Cancel")
+      continue
+    }
+
+    // The book has a space in place of a tab.
+    begin_label(tab, facet, name.replace("\t", " "))
+    tab.press(if facet == :grape { "enter" } else { "tab" })
+    tab.click("Save")
+    expect tab.texts(css("article:nth-of-type(4) .eligible a")) == ["Barrel 2"]
+    for _ in 0..2 { tab.click("Undo") }
+  }
+
+  expect refused == ",;"
+}
