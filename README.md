@@ -151,7 +151,7 @@ These are **only tested:**
 - That /download waits for no mixture. It's timed on a book whose exact shares would take gigabytes.
 - Following wine backward and forward. The liters on a map and under "Where it is now" are floats, shown to a tenth. Nothing is judged by them.
 - That names which differ only in accents, capitals or what can't be seen get one spelling, and that those which differ by n and ñ stay apart.
-- That a label claims just the names that were typed or chosen. Names that are parts of one another are typed at random, and ended in each way.
+- That a label claims just the names that were typed or chosen. Names that are parts of one another are typed at random, and ended in each way. Each mark of punctuation is tried in a pressing, and then in a label.
 - That a harvest year follows a corrected date just when it should, through random corrections.
 - Reading and writing the liters in a field, and that the bench's verdicts and a form's saved liters follow that field. These are tried with random amounts and steps, in English and in Chilean Spanish.
 - That liters can be typed as they're shown. Each screen is compared with an English one, in Chilean Spanish and in French. A total of over 100 million liters is more than a field takes.
@@ -187,6 +187,7 @@ These are **only tested:**
 
 ## Limits
 
+- **A new grape or field can't have a comma or a semicolon in its name,** since those separate the names in a label. A pressing refuses one, unless the book has that name already. To claim such a name, choose it from the label's list, since typing it gives two names.
 - A half-filled form isn't kept. Escape and a reload drop it without asking, and so does Back for a label or a vessel.
 - After "Start over" or "Open a copy", only Undo has the old book, until a reload or another tab's save.
 - An opened file is checked for its liters, its ids, that its rounds are whole and that its entries fit its last days, and isn't held to the forms' other rules. One that's edited by hand may have a label with no claims, which every wine passes, a bottling whose label is missing, or a last day after today.

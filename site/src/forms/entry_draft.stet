@@ -173,14 +173,27 @@ fn EntryDraft.destination(self) -> VesselId {
 }
 
 fn EntryDraft.origin(self, book: Book, date: Date) -> Origin {
-  field = known_spelling(needed(tidy_name(@field), "Name the field."), known_names(book, :field))
-  grape = known_spelling(needed(tidy_name(@grape), "Name the grape."), known_names(book, :grape))
+  field = name_to_press(book, :field, @field)
+  grape = name_to_press(book, :grape, @grape)
   year = @shown_year() else date.year
   if not 1000 <= year <= date.year {
     fail Mistake { message: "Enter the harvest year in full. It can't be after the pressing." }
   }
 
   Origin { grape, year, field }
+}
+
+fn name_to_press(book: Book, facet: Facet, typed_name: Str) -> Text {
+  known = known_names(book, facet)
+  name = known_spelling(needed(tidy_name(typed_name), "Name the {facet.name}."), known)
+  if (name.has(',') or name.has(';')) and not known.has(name) {
+    fail Mistake {
+      message: "A new {facet.name}'s name can't have a comma or a semicolon,"
+        + " since those separate the names in a label.",
+    }
+  }
+
+  name
 }
 
 fn EntryDraft.bottling(self, book: Book) -> Bottling {
