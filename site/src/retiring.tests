@@ -1,4 +1,5 @@
 // A vessel is retired by giving it a last day. Tests begin at 09:00 UTC on March 1, 2027.
+import random
 import test_tabs { BrowserTab, css, open_tab }
 import time { Date }
 import ./rules/entry { Work }
@@ -334,4 +335,42 @@ test "a correction that no longer empties a retired barrel says so at once" {
     "That would leave 225 L in Barrel 4, whose last day is Dec 20, 2026."
       + " Have this round empty it, or clear its last day.",
   ]
+}
+
+test "with no later entry, a round is refused just when its form has already said why" {
+  set_time_limit(240s)
+  var rng = random.new(1), refused = 0, saved = 0
+  tab = open_tab("/")
+  begin_round(tab, "Empty", [("Into", "1")], ["Barrel 3", "Barrel 4"])
+  tab.click("Save")
+  for name in ["Barrel 2", "Barrel 4", "Barrel 7"] { give_last_day(tab, name, "2026-12-16") }
+  tab.click("Book")
+  book = stored_book(tab)
+  for _ in 0..24 {
+    if rng.below(3) == 0 {
+      tab.click("Correct round 50")
+    } else {
+      (job, field) = if rng.below(2) == 0 { ("Fill", "From") } else { ("Empty", "Into") }
+      begin_round(tab, job, [(field, ["1", "2", "17"][rng.below(3)])], ["Barrel 5"])
+    }
+
+    for name in ["Barrel 2", "Barrel 3", "Barrel 4", "Barrel 6"] {
+      if rng.below(3) == 0 { tab.click("Tick {name}") }
+    }
+
+    fill(tab, [("Date", "2026-12-{15 + rng.below(3)}"), ("Note", "Drawn")])
+    said = tab.texts(css(".outlook .danger, .outlook .empty")).join(" ")
+    tab.click("Save")
+    if stored_book(tab) == book {
+      expect not problem(tab).is_empty() and said.contains(problem(tab))
+      refused += 1
+      tab.click("Cancel")
+    } else {
+      expect said == ""
+      saved += 1
+      tab.click("Undo")
+    }
+  }
+
+  expect refused >= 4 and saved >= 4
 }
