@@ -59,6 +59,7 @@ To retire a vessel, edit it and give it a **last day.** Clearing that date bring
 - Below the vessels, on any day, Cellar lists all the retired ones with their last days, and you can edit each there. The list starts closed, and is absent if there are none.
 - A form doesn't offer it if its date is after that last day, or blank. In such a round, "Tick all", a search and an earlier round's ticks leave it out.
 - If you choose it and then move the date past its last day, its field goes blank, and saving is refused with the reason. A tick on it stops counting, and the form names it as left out.
+- **If a round would leave wine in a retired vessel that no later entry names, its form says so at once,** and it can't be saved. The form names the vessel and its last day, and says that you can leave it out or clear that day. If the vessel has wine already, as when a correction no longer empties it, the form says to empty it in place of leaving it out.
 - Retiring is one change for Undo, and follows the rules for two tabs. A book that was saved before there were last days opens with nothing retired.
 
 ## Writing liters
@@ -107,6 +108,7 @@ The rules and their proofs are in site/src/rules, site/src/bench and site/src/fo
 | Changing or removing a vessel or a label changes no entry. A vessel's new size is refused only if it has held more, and a removal only if an entry names that vessel or label. | book.stet |
 | **No entry names a vessel after its last day, and a retired vessel ends empty.** That's true of every book, and the book refuses a last day for no other reason. That the form refuses one after today is only tested. | book.stet, retirement.stet |
 | On any day, or now, Cellar's list leaves out just the vessels that are retired by then, and none of those holds wine. A round counts every tick, except on such a vessel or on its main one. | book.stet, round_draft.stet |
+| A round's remark picks just the retired vessels that it leaves wine in and that no later entry names, with their last days and liters. That it starts from the right levels and later entries is only tested. | retirement.stet |
 | **Retiring a vessel, or bringing it back, changes no bottling's mixture or verdict.** | book.stet, judgment.stet |
 | No change gives two entries, vessels or labels the same id, which would keep the saved book from opening. | book.stet |
 | **Every liter is accounted for.** At the end of any day, what was pressed equals what's in vessels, plus what was bottled, plus what was lost, and each of those is what the entries add up to. | levels.stet, book.stet |
@@ -144,6 +146,7 @@ These are **only tested:**
 - Where one lot ends and the next begins, the flows between stops, finding a stop by its address, the vessel's size that the bench is given, and that no wine or bottling is listed twice. Every stop and every day is compared exactly with a plain model, on random books of six origins and five vessels.
 - The order in which a round works its vessels, which it skips, how much each gets, and when a round is refused before the book sees it. Each job is compared with a model that pours a milliliter at a time, on random cellars. One round of 200 barrels is saved in the built page and read back.
 - Whether a correction changes only a round's note, and so keeps its liters.
+- That a round with nothing after it is refused only for a reason that its form gave already, on random rounds.
 - The totals and remarks in a round's form, its row in Book, and the names of vessels that are added together.
 - Which vessels a form's fields and ticks offer, the list of retired vessels, and that one comes back in its old place. A book with 400 retired barrels is worked in the built page.
 - That each screen asks for the right wine and day. One random book is read back from the page day by day. One of 2,361 entries is opened in the built page and compared with Python's fractions.

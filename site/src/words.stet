@@ -10,6 +10,7 @@ import ./rules/history { Place }
 import ./rules/levels { Levels, Refusal }
 import ./rules/mixture { portions }
 import ./rules/origin { Facet, Fruit, Origin }
+import ./rules/retirement { Leftover }
 import ./rules/share { Share }
 import ./rules/summary { Summary }
 import ./rules/units { Liters }
@@ -152,4 +153,11 @@ pub fn objection(of: Objection) -> Text {
     :main_is_retired(main, last_day) => retired(main.name, last_day)
     :moves_no_wine => "This round would move no wine between vessels."
   }
+}
+
+// Leaving a vessel out of a round is no help if it has wine already.
+pub fn leftover(left: Leftover) -> Text {
+  remedy = if left.was_empty { "Leave it out of this round" } else { "Have this round empty it" }
+  "That would leave {liters(left.held)} in {left.vessel.name},"
+    + " whose last day is {locale.date(left.last_day)}. {remedy}, or clear its last day."
 }

@@ -72,6 +72,13 @@ pub fn RoundDraft.cellar_before(self, book: Book) -> Cellar? {
   }
 }
 
+// The entries that would come after it, of which there are none if it has no date.
+pub fn RoundDraft.later_entries(self, book: Book) -> List<Entry> {
+  date = @date else return []
+  others = book.entries.filter(other => not other.is_in(@id))
+  others[book.before_round(@id, date, @turn_in(book)).size..]
+}
+
 // In the order that they're worked. A tick doesn't count on the main vessel, or on one that's
 // retired by the round's date.
 pub fn RoundDraft.ticked(self, book: Book) -> List<Vessel> {

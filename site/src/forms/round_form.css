@@ -7,3 +7,6 @@
 
 .round > * { --gap: 0.75rem; min-width: 0 }
 .outlook :is(h3, p) { margin: 0 }
+
+/* It may name 200 barrels. */
+.leftovers { display: block; max-height: 7rem; overflow-y: auto }

@@ -2,8 +2,9 @@
 import locale
 import widgets/toasts
 import ../language
-import ../rules/entry { Job }
+import ../rules/entry { Entry, Job }
 import ../rules/levels { Levels, Refusal }
+import ../rules/retirement { leftovers }
 import ../rules/sheet { Sheet }
 import ../rules/summary { Summary }
 import ../rules/workings { Objection }
@@ -50,6 +51,15 @@ fn outlook_of(draft: RoundDraft) -> Outlook {
   })
 }
 
+fn leftover_remarks(outlook: Outlook, before: Levels?, later: [Entry]) -> List<Text> {
+  (:ready(sheet), some(levels)) = (outlook, before) else return []
+  found = leftovers(levels, sheet.entries, later, store.book.vessels) catch _ {
+    panic("a sheet's entries are possible")
+  }
+
+  found.map(left => words.leftover(left))
+}
+
 table explanation(job: Job) -> Str {
   :fill   => "Each ticked vessel gets all it has room for, until the wine runs out."
   :top_up => "Each ticked vessel ends full. Liters beyond the room in the book are evaporation."
@@ -64,10 +74,12 @@ view RoundForm(start: RoundDraft) {
   live timing = RoundDraft { ..start, date: @draft.date, turn: @draft.turn }
   live cellar = @timing.cellar_before(store.book)
   live levels = @cellar?.levels
+  live later = @timing.later_entries(store.book)
 
   // Nor is the round worked out again at every key of its note.
   live unnoted = RoundDraft { ..@draft, note: "" }
   live outlook = outlook_of(@unnoted)
+  live remarks = leftover_remarks(@outlook, @levels, @later)
 
   task forget_problem {
     restart on @draft
@@ -80,6 +92,7 @@ view RoundForm(start: RoundDraft) {
 
     match copy @outlook {
       :unfinished(message) | :refused(message) => @problem = message
+      :ready(_) if not @remarks.is_empty() => @problem = @remarks.first()
       :ready(shown) => await confirm_and_record(copy @draft, shown) catch failure {
         @problem = match failure {
           Mistake(mistake) => mistake.message
@@ -137,6 +150,11 @@ view RoundForm(start: RoundDraft) {
         </p>
         match @outlook {
           :ready(sheet) => {
+            if not @remarks.is_empty() {
+              <div class="alert danger leftovers" role="status" tabindex="0">
+                for at, remark in @remarks key at { <p>{remark}</p> }
+              </div>
+            }
             if @cellar is some(before) { <LabelWarnings before={before} entries={sheet.entries}/> }
             <RoundSheet sheet={sheet}/>
           }

@@ -1,6 +1,8 @@
 // What a vessel's last day asks of a book's entries.
+import time { Date }
 import ./entry { Entry, Vessel, VesselId, are_in_date_order, held_after }
 import ./levels { Levels, Refusal }
+import ./units { Level }
 
 // No entry names a vessel after its last day.
 pub spec fn keeps_last_days(entries: [Entry], vessels: [Vessel]) -> Bool {
@@ -56,4 +58,50 @@ pub fn check_retired_empty(entries: [Entry], vessels: [Vessel], levels: Levels) 
     entry = entries.last_where(it => it.names(vessel.id)) else panic("an entry poured its wine in")
     fail Refusal { entry, problem: :left_in_retired(vessel.id, held) }
   }
+}
+
+// Wine that would stay in a retired vessel for good.
+pub data Leftover { vessel: Vessel, last_day: Date, held: Level, was_empty: Bool }
+
+// What `entries` would leave in each retired vessel that none of `later` names, if they start from
+// these levels. Fails if one of them is impossible.
+pub fn leftovers(
+  before: Levels,
+  entries: [Entry],
+  later: [Entry],
+  vessels: [Vessel],
+) -> List<Leftover> {
+  claim if succeeds {
+    every left: Leftover {
+      spec id = left.vessel.id
+      spec held = before.of(id).units + held_after(entries, id)
+      spec is_named = any entry in later { entry.source() == id or entry.destination() == id }
+      result.has(left)
+        == (vessels.has(left.vessel)
+          and left.vessel.last_day == left.last_day
+          and held > 0
+          and not is_named
+          and left.held.units == held
+          and left.was_empty == (before.of(id) == 0))
+    }
+  }
+
+  var after = copy before
+  for at, entry in entries {
+    invariant every id: VesselId {
+      after.of(id).units == before.of(id).units + held_after(entries[..at], id)
+    }
+
+    after.apply(entry, vessels)
+  }
+
+  var found = List<Leftover>()
+  for vessel in vessels {
+    last_day = vessel.last_day else continue
+    held = after.of(vessel.id)
+    if held == 0 or later.any(entry => entry.names(vessel.id)) { continue }
+    found.push(Leftover { vessel, last_day, held, was_empty: before.of(vessel.id) == 0 })
+  }
+
+  found
 }
