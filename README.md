@@ -9,10 +9,6 @@ It's written in Stet, whose pages are experimental. It has been tried only in Ch
     stet test --thorough --scripts     # needs Node 22.15 or later, Chromium and Python 3.10
     stet release                       # writes the site to site/dist
 
-## An open question
-
-**May a vessel be retired with wine in it?** The page says no. Cellar would stop counting those liters and no later entry could draw them off, yet every liter has to be accounted for. If a barrel was sold full, record its wine as a loss first.
-
 ## Using it
 
 - **Record** enters a pressing, a transfer, a top-up, a loss or a bottling, on any date.
@@ -53,7 +49,7 @@ To retire a vessel, edit it and give it a **last day.** Clearing that date bring
 
 - A last day can't be after today, by the browser's calendar. Nor can it be before the vessel's latest entry, and then the page gives that entry's date.
 - **No entry names a vessel after its last day.**
-- **A retired vessel ends its last day empty.** So one that holds wine can't be retired, and it's refused to record, correct or delete an entry or a round if that would leave wine in one. To make such a change, clear the last day first.
+- **A retired vessel ends its last day empty.** So one that holds wine can't be retired, and it's refused to record, correct or delete an entry or a round if that would leave wine in one. To make such a change, clear the last day first. If a barrel was sold full, record its wine as a loss.
 - **Retiring a vessel, or bringing it back, changes no bottling's mixture or verdict.** Its name stays taken, and its entries, lots and place on maps stay.
 - Cellar shows it up to and including its last day, but not on a later day, or now. The slider's last stop is now, though it bears the date of the latest entry.
 - Below the vessels, on any day, Cellar lists all the retired ones with their last days, and you can edit each there. The list starts closed, and is absent if there are none.
@@ -173,6 +169,7 @@ These are **only tested:**
 - "As much as possible" goes by the levels at that time. So for a backdated entry, it may offer an amount that's then refused because a later entry needs it.
 - A round's search is for part of a vessel's name, so "Barrel 1" also matches Barrel 10. Ticks that a search hides stay ticked, and the form counts them.
 - A round's form says at once if the round itself is impossible. A clash with a later entry shows when you save.
+- Book's search matches each word separately, so it can't pick out Barrel 2. That search lists every row that has "Barrel" in it, and a 2 anywhere.
 - In Book, a round takes one number, and its volume is the liters that it moved.
 - A bottling fills whole bottles. One that fails its label is still recorded, with a warning.
 - A claim may name several grapes, years or fields, which count together.
