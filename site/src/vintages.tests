@@ -70,6 +70,7 @@ test "a harvest year that isn't a number isn't saved" {
   fill(tab, [("Date", "2026-04-20"), ("Harvest year", "2o25")])
   tab.click("Save")
   expect shown_year(tab) == "2o25" and steps.stored_book(tab) == saved
+  expect steps.problem(tab).starts_with("Enter the harvest year in full.")
 }
 
 test "through any corrections, the year that's shown and saved is the one that was meant" {

@@ -30,7 +30,7 @@ pub fn Kind.of(work: Work) -> Kind {
 }
 
 // A year that's left blank is saved as that of the date too, but isn't filled in.
-pub type HarvestYear = follows_date | written(Int?)
+pub type HarvestYear = follows_date | written(Text)
 
 pub data EntryDraft {
   id: Int,
@@ -46,7 +46,7 @@ pub data EntryDraft {
   note: Text = "",
   grape: Text = "",
   field: Text = "",
-  year: HarvestYear = :written(none),
+  year: HarvestYear = :written(""),
   name: Text = "",
   size: BottleSize = :standard,
   bottles: Int? = none,
@@ -69,7 +69,7 @@ pub fn EntryDraft.of(entry: Entry, notation: Notation) -> EntryDraft {
     :pressing(Origin { grape, year, field }, _) => EntryDraft {
       ..draft,
       grape,
-      year: if year == entry.date.year { :follows_date } else { :written(year) },
+      year: if year == entry.date.year { :follows_date } else { :written("{year}") },
       field,
     }
     :bottling(_, Bottling { name, size, label_id }) => EntryDraft {
@@ -83,9 +83,9 @@ pub fn EntryDraft.of(entry: Entry, notation: Notation) -> EntryDraft {
   }
 }
 
-pub fn EntryDraft.shown_year(self) -> Int? {
+pub fn EntryDraft.shown_year(self) -> Text {
   match @year {
-    :follows_date => @date?.year
+    :follows_date => @date.map(date => "{date.year}") else ""
     :written(year) => year
   }
 }
@@ -175,12 +175,14 @@ fn EntryDraft.destination(self) -> VesselId {
 fn EntryDraft.origin(self, book: Book, date: Date) -> Origin {
   field = name_to_press(book, :field, @field)
   grape = name_to_press(book, :grape, @grape)
-  year = @shown_year() else date.year
-  if not 1000 <= year <= date.year {
-    fail Mistake { message: "Enter the harvest year in full. It can't be after the pressing." }
-  }
+  Origin { grape, year: @harvest_year(date), field }
+}
 
-  Origin { grape, year, field }
+fn EntryDraft.harvest_year(self, date: Date) -> Int {
+  shown = @shown_year()
+  written = if shown.is_blank() { date.year } else { shown.trim().to_int() }
+  if written is some(year) and 1000 <= year <= date.year { return year }
+  fail Mistake { message: "Enter the harvest year in full. It can't be after the pressing." }
 }
 
 fn name_to_press(book: Book, facet: Facet, typed_name: Str) -> Text {

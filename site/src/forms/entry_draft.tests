@@ -21,7 +21,10 @@ test "a grape or a field takes the spelling that the book already has" {
   }
 
   expect draft.to_entry(book).work == :pressing(Origin { ..pais, year: 2025 }, tank)
-  expect EntryDraft { ..draft, year: :written(each(25, 2026)) }.to_entry(book) fails Mistake { .. }
+  expect EntryDraft { ..draft, year: :written(each("25", "2026")) }.to_entry(book) fails Mistake {
+    ..,
+  }
+
   expect EntryDraft { ..draft, grape: " " }.to_entry(book) fails Mistake {
     message: "Name the grape.",
   }
