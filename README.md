@@ -55,7 +55,7 @@ To retire a vessel, edit it and give it a **last day.** Clearing that date bring
 - Below the vessels, on any day, Cellar lists all the retired ones with their last days, and you can edit each there. The list starts closed, and is absent if there are none.
 - A form doesn't offer it if its date is after that last day, or blank. In such a round, "Tick all", a search and an earlier round's ticks leave it out.
 - If you choose it and then move the date past its last day, its field goes blank, and saving is refused with the reason. A tick on it stops counting, and the form names it as left out.
-- **If a round would leave wine in a retired vessel that no later entry names, its form says so at once,** and it can't be saved. The form names the vessel and its last day, and says that you can leave it out or clear that day. If the vessel has wine already, as when a correction no longer empties it, the form says to empty it in place of leaving it out.
+- **If a round would leave wine in a retired vessel that no later entry names, its form says so at once,** and it can't be saved. The form names the vessel and its last day, and says that you can leave it out or clear that day. If the vessel has wine already, as when a correction no longer empties it, leaving it out wouldn't help, so the form says to empty it.
 - Retiring is one change for Undo, and follows the rules for two tabs. A book that was saved before there were last days opens with nothing retired.
 
 ## Writing liters
@@ -169,7 +169,7 @@ These are **only tested:**
 - "As much as possible" goes by the levels at that time. So for a backdated entry, it may offer an amount that's then refused because a later entry needs it.
 - A round's search is for part of a vessel's name, so "Barrel 1" also matches Barrel 10. Ticks that a search hides stay ticked, and the form counts them.
 - A round's form says at once if the round itself is impossible. A clash with a later entry shows when you save.
-- Book's search matches each word separately, so it can't pick out Barrel 2. That search lists every row that has "Barrel" in it, and a 2 anywhere.
+- Book's search matches each word separately, so it can't pick out Barrel 2. In the sample, that search lists every entry that names any barrel.
 - In Book, a round takes one number, and its volume is the liters that it moved.
 - A bottling fills whole bottles. One that fails its label is still recorded, with a warning.
 - A claim may name several grapes, years or fields, which count together.
@@ -194,7 +194,7 @@ These are **only tested:**
 - Exact shares get longer with each blend, and every change works them all out again. The times below are from Chromium, on a machine with 4 cores. With 40 barrels topped up monthly from one another, a change takes about a quarter of a second after three vintages, and a second and a half after ten.
 - After a year of topping up 200 barrels monthly, a round's form opens in about 0.15 s, follows a key in 0.1 s and saves in 0.25 s. After three years, opening and saving take about half a second. Each such round takes about 70 kB, of the 5 MB or so that a browser keeps.
 - With 200 barrels that are also racked three times a year, opening the book, a reload, saving an entry and opening a round's form each take about half a second after three years of 8 fields (19,110 entries). After four years of 20 fields, with barrels of two sizes (25,528 entries), each takes 1.5 to 2 s. More fields, years and sizes of barrel each make it slower.
-- Vessels are retired one at a time. With 15,600 entries and 400 retired barrels, that takes about 0.6 s.
+- Vessels are retired one at a time. With 15,600 entries and 400 retired barrels, that takes about a quarter of a second.
 
 ## Stet's parts
 
