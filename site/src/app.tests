@@ -1,7 +1,7 @@
 import random
 import test_tabs { BrowserTab, css, open_blank_tab, open_tab }
 import ./rules/units { Liters }
-import ./steps { any_liters, balance, fill, open_in, sample_balance }
+import ./steps { any_liters, balance, fill, open_in, sample_balance, stored_text }
 
 with test_tabs
 
@@ -64,10 +64,10 @@ fn filled_in(tab: BrowserTab, language: Str, field: Str) -> Liters? {
 }
 
 fn expect_kept(tab: BrowserTab, language: Str, field: Str, liters: Liters) {
-  book = tab.stored(:unsent, "cellar-book")
+  book = stored_text(tab)
   expect book is not none and filled_in(tab, language, field) == liters
   tab.click("Save")
-  expect not tab.is_visible("Save") and tab.stored(:unsent, "cellar-book") == book
+  expect not tab.is_visible("Save") and stored_text(tab) == book
 }
 
 test "each form writes any liters plainly, and saves them exactly if they're left alone" {

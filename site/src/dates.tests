@@ -3,7 +3,7 @@
 import json
 import test_tabs { BrowserTab, css, open_tab, wait }
 import ./sample { sample_book }
-import ./steps { balance, fill, problem, stored_book }
+import ./steps { balance, fill, open_copy, problem, stored_book }
 
 with test_tabs
 
@@ -84,10 +84,7 @@ test "today is the day on which the form is saved, and not the one on which it w
 test "a book with a later date opens unasked, but the bench's transfer on that date asks" {
   tab = open_tab("/book")
   saved = json.encode(sample_book()).replace("2026-11-17", "2207-01-08")
-  tab.click("Open a copy")
-  tab.add_file("copy.json", "application/json", saved.bytes)
-  tab.type(css("input[type=file]"), "copy.json")
-  tab.click("Replace")
+  open_copy(tab, saved)
   expect question(tab) == ""
   for control in ["Bench", "Record this transfer", "Save"] { tab.click(control) }
   expect question(tab) == "Save this entry for Jan 8, 2207?"

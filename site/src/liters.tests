@@ -7,7 +7,7 @@ import ./rules/book { Book }
 import ./rules/entry { Entry, Vessel }
 import ./rules/units { Liters }
 import ./sample { sample_book }
-import ./steps { balance, fill, open_in }
+import ./steps { balance, fill, open_in, plant_book }
 
 with test_tabs
 
@@ -58,7 +58,7 @@ fn awkward_book() -> Book {
 
 test "in Chile, the book's search finds a volume as it's shown" {
   tab = open_in("es-CL", "/book")
-  tab.store(:unsent, "cellar-book", json.encode(awkward_book()))
+  plant_book(tab, awkward_book())
   tab.type("Search", "12.3450")
   expect tab.texts(css("tbody tr"))
     == ["50 Nov 17, 2026 Transfer Tank 2 Tank 6 12.3450 L Evaporation"]
@@ -130,7 +130,7 @@ test "on every screen, a figure that's typed as it's shown is the number that En
     tab = test_tabs.open_blank_tab(browser: tag)
     tab.set_language(tag)
     tab.visit(address)
-    tab.store(:unsent, "cellar-book", json.encode(awkward_book()))
+    plant_book(tab, awkward_book())
     tab
   })
 

@@ -2,41 +2,31 @@
 import json
 import test_tabs { BrowserTab, css, open_tab }
 import ./sample { sample_book }
-import ./steps { fill, problem }
+import ./steps { begin_label, fill, plant_text, problem, record_pressing }
 
 with test_tabs
-
-fn press_into_barrel_7(tab: BrowserTab, field: Str, grape: Str, liters: Str) {
-  steps.record(tab, "Pressing", [
-    ("Field", field),
-    ("Grape", grape),
-    ("Into", "17"),
-    ("Liters", liters),
-  ])
-}
 
 fn mixture(tab: BrowserTab) -> List<Text> { tab.texts(css(".by-field li, .by-grape li")) }
 
 test "La Peña and La Pena are two fields, and a claim counts only the one that it names" {
   set_time_limit(120s)
   tab = open_tab("/")
-  press_into_barrel_7(tab, "La Peña", "Syrah", "300")
-  press_into_barrel_7(tab, "La Pena", "syrah", "100")
+  record_pressing(tab, "La Peña", "Syrah", "17", "300")
+  record_pressing(tab, "La Pena", "syrah", "17", "100")
   tab.click("Barrel 7")
   expect mixture(tab) == ["Syrah 100%", "La Peña 75%", "La Pena 25%"]
   tab.reload()
   expect mixture(tab) == ["Syrah 100%", "La Peña 75%", "La Pena 25%"]
 
   tab.click("Labels")
-  tab.click("Add a label")
-  fill(tab, [("Name", "Peña"), ("Subject of claim 1", "field"), ("Names for claim 1", "La Peña,")])
+  begin_label(tab, "Peña", :field, "La Peña,")
   tab.click("Save")
   tab.click("Cellar")
   tab.click("Barrel 7")
   expect tab.texts(css(".labels details[open] .name, .labels details[open] summary .verdict"))
     == ["Peña", "Fails"]
 
-  press_into_barrel_7(tab, "LA PEÑA", "Syrah", "100")
+  record_pressing(tab, "LA PEÑA", "Syrah", "17", "100")
   expect mixture(tab) == ["Syrah 100%", "La Peña 80%", "La Pena 20%"]
 }
 
@@ -68,12 +58,11 @@ test "a claim gets the name that's typed in full, whichever key ends it" {
   set_time_limit(120s)
   key = each("enter", "tab")
   tab = open_tab("/labels")
-  press_into_barrel_7(tab, "La Pena", "Syrah", "100")
-  press_into_barrel_7(tab, "La Peña", "Syrah", "100")
+  record_pressing(tab, "La Pena", "Syrah", "17", "100")
+  record_pressing(tab, "La Peña", "Syrah", "17", "100")
   names: List<Text> = ["La Peña", "La Pena", "Doña Elvira", "Dona Elvira"]
   for name in names {
-    tab.click("Add a label")
-    fill(tab, [("Name", name), ("Subject of claim 1", "field"), ("Names for claim 1", name)])
+    begin_label(tab, name, :field, name)
     tab.press_in("Names for claim 1", key)
     tab.click("Save")
     expect tab.texts(css(".paper p")).last() == "at least 85% {name}"
@@ -82,8 +71,7 @@ test "a claim gets the name that's typed in full, whichever key ends it" {
 
 test "a search without the ñ still offers the name that has it" {
   tab = open_tab("/labels")
-  tab.click("Add a label")
-  fill(tab, [("Subject of claim 1", "field"), ("Names for claim 1", "Dona")])
+  begin_label(tab, "New", :field, "Dona")
   expect tab.texts(css("[role=option] span:not(.as-typed)")) == ["Doña Elvira"]
   expect not tab.is_visible(css(".as-typed"))
   tab.reload()
@@ -96,7 +84,7 @@ test "a search without the ñ still offers the name that has it" {
 test "a saved book that spells a name with both n and ñ opens with two names" {
   tab = open_tab("/")
   saved = json.encode(sample_book()).replace(`2026,"field":"Doña`, `2026,"field":"Dona`)
-  tab.store(:unsent, "cellar-book", saved)
+  plant_text(tab, saved)
   tab.visit("/stops/lot-45")
   expect tab.texts(css(".by-field li")) == ["Dona Elvira 57.77%", "Doña Elvira 42.22%"]
 }

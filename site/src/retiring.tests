@@ -4,7 +4,9 @@ import test_tabs { BrowserTab, css, open_tab }
 import time { Date }
 import ./rules/entry { Work }
 import ./sample { sample_book }
-import ./steps { begin_round, fill, give_last_day, levels, problem, stored_book }
+import ./steps {
+  begin_round, errors, fill, give_last_day, levels, lines, open_copy, problem, stored_book,
+}
 
 with test_tabs
 
@@ -39,8 +41,8 @@ test "a barrel that holds wine is retired only once that has been accounted for"
   steps.record(tab, "Loss", [("Date", "2026-12-01"), ("From", "14"), ("Liters", "225")])
   give_last_day(tab, "Barrel 4", "2026-12-01")
   for control in ["Book", "Delete entry 50"] { tab.click(control) }
-  expect tab.texts(css(".toast[data-kind=error]"))[0]
-    .starts_with("That would leave 225 L in Barrel 4, which is retired. Clear its last day first.")
+  expect errors(tab)
+    == ["That would leave 225 L in Barrel 4, which is retired. Clear its last day first."]
   tab.click("Cellar")
   expect steps.balance(tab) == ["10,720 L", "6,065 L", "4,050 L", "605 L"]
 }
@@ -124,10 +126,8 @@ test "a retired barrel keeps its name, outlasts a reload and a copy, and returns
 
   for control in ["Book", "Download"] { tab.click(control) }
   other = open_tab("/book", browser: "laptop")
-  other.click("Open a copy")
-  other.add_file("copy.json", "application/json", tab.downloads()[0].body)
-  other.type(css("input[type=file]"), "copy.json")
-  for control in ["Replace", "Cellar"] { other.click(control) }
+  open_copy(other, tab.downloads()[0].body)
+  other.click("Cellar")
   expect shown(other).size == 16 and open_retired(other) == ["Barrel 2 Last day Jun 30, 2026"]
 
   other.click("Edit Barrel 2")
@@ -214,8 +214,6 @@ test "an entry isn't saved into a vessel that another tab has retired meanwhile"
   tab.click("Save")
   expect problem(tab).starts_with("Barrel 7 is retired") and stored_book(tab)?.entries.size == 49
 }
-
-fn lines(tab: BrowserTab) -> List<Text> { tab.texts(css("dialog .line")) }
 
 fn tick_status(tab: BrowserTab) -> List<Text> { tab.texts(css(".tick-count, .left-out")) }
 

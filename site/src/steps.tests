@@ -3,6 +3,7 @@ import json
 import random
 import test_tabs { BrowserTab, css }
 import ./rules/book { Book }
+import ./rules/origin { Facet }
 import ./rules/units { Liters }
 
 // The sample's liters: pressed, in vessels, bottled and lost.
@@ -19,8 +20,41 @@ pub fn balance(tab: BrowserTab) -> List<Text> { tab.texts(css(".balance dd")) }
 
 pub fn problem(tab: BrowserTab) -> Text { tab.texts(css("form [role=alert]")).join(" ") }
 
-pub fn stored_book(tab: BrowserTab) -> Book? {
-  json.try_decode<Book>(try tab.stored(:unsent, "cellar-book"))
+// The messages of one kind that are showing, each without its button.
+fn toasts(tab: BrowserTab, kind: Str) -> List<Text> {
+  tab.texts(css(".toast[data-kind={kind}]")).map(text => Text(text.replace("×", "").trim()))
+}
+
+pub fn successes(tab: BrowserTab) -> List<Text> { toasts(tab, "success") }
+pub fn warnings(tab: BrowserTab) -> List<Text> { toasts(tab, "warning") }
+pub fn errors(tab: BrowserTab) -> List<Text> { toasts(tab, "error") }
+
+// This isn't taken from store.stet, so the tests fail if the page stops looking where books are.
+const book_key = "cellar-book"
+
+pub fn stored_text(tab: BrowserTab) -> Text? { tab.stored(:unsent, book_key) }
+
+pub fn stored_book(tab: BrowserTab) -> Book? { json.try_decode<Book>(try stored_text(tab)) }
+
+// Saves a book as another tab would.
+pub fn plant_book(tab: BrowserTab, book: Book, is_heard: Bool = true) {
+  plant_text(tab, json.encode(book), is_heard: is_heard)
+}
+
+pub fn plant_text(tab: BrowserTab, text: Str, is_heard: Bool = true) {
+  tab.store(:unsent, book_key, text, is_heard: is_heard)
+}
+
+// Picks a file for "Open a copy", and leaves any question about it unanswered.
+pub fn pick_copy(tab: BrowserTab, contents: [u8]) {
+  tab.click("Open a copy")
+  tab.add_file("copy.json", "application/json", contents)
+  tab.type(css("input[type=file]"), "copy.json")
+}
+
+pub fn open_copy(tab: BrowserTab, contents: [u8]) {
+  pick_copy(tab, contents)
+  tab.click("Replace")
 }
 
 // A vessel is chosen by its id. In the sample, Tank 1 is 1, Barrel 1 is 11 and the keg is 31.
@@ -33,6 +67,16 @@ pub fn record(tab: BrowserTab, kind: Str, fields: [(Str, Str)]) {
   tab.click(css("dialog button", text: kind))
   fill(tab, fields)
   tab.click("Save")
+}
+
+pub fn record_pressing(tab: BrowserTab, field: Str, grape: Str, into: Str, liters: Str) {
+  record(tab, "Pressing", [("Field", field), ("Grape", grape), ("Into", into), ("Liters", liters)])
+}
+
+// Opens the form for a new label, types its first claim's names, and leaves it unsaved.
+pub fn begin_label(tab: BrowserTab, name: Str, facet: Facet, typed: Str) {
+  tab.click("Add a label")
+  fill(tab, [("Name", name), ("Subject of claim 1", facet.name), ("Names for claim 1", typed)])
 }
 
 // Has up to eight whole digits and three decimals, and each length is as likely as the others.
@@ -61,6 +105,9 @@ pub fn begin_topping(tab: BrowserTab) {
   )
   tab.click("Tick matches")
 }
+
+// What a round's form shows for each ticked vessel.
+pub fn lines(tab: BrowserTab) -> List<Text> { tab.texts(css("dialog .line")) }
 
 // What the cellar's screen shows that each of these vessels holds.
 pub fn levels(tab: BrowserTab, names: [Str]) -> List<Text> {

@@ -6,7 +6,7 @@ import ./rules/book { Book }
 import ./rules/entry { Entry, Vessel }
 import ./rules/label { Label }
 import ./sample { sample_book }
-import ./steps { balance, fill, problem, stored_book }
+import ./steps { balance, begin_label, fill, plant_book, problem, stored_book }
 
 with test_tabs
 
@@ -67,7 +67,7 @@ test "whatever another tab does while a form is open, saving it untouched change
   (form, change) = (each(Form.all), each(Change.all))
   tab = open_tab(form.address)
   tab.click(form.button)
-  tab.store(:unsent, "cellar-book", json.encode(changed_book(change)))
+  plant_book(tab, changed_book(change))
   tab.click("Save")
   expect stored_book(tab) == changed_book(change)
 
@@ -78,8 +78,7 @@ test "whatever another tab does while a form is open, saving it untouched change
 
 test "a bottling isn't saved under a label that another tab has removed" {
   (first, second) = (open_tab("/labels"), open_tab("/labels"))
-  second.click("Add a label")
-  fill(second, [("Name", "Varietal"), ("Names for claim 1", "Syrah,")])
+  begin_label(second, "Varietal", :grape, "Syrah,")
   second.click("Save")
   first.click("Record")
   first.click(css("dialog button", text: "Bottling"))

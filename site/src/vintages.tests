@@ -1,7 +1,7 @@
 // A pressing's harvest year, when its date is corrected.
 import random
 import test_tabs { BrowserTab, css, open_tab, role }
-import ./steps { fill }
+import ./steps { fill, warnings }
 
 with test_tabs
 
@@ -38,11 +38,11 @@ fn prueba(tab: BrowserTab) -> List<Text> {
 test "a pressing that's moved to the next year takes that vintage, and its bottling is warned of" {
   set_time_limit(120s)
   tab = begin_correction("")
-  expect shown_year(tab) == "2025" and not tab.is_visible(css(".toast[data-kind=warning]"))
+  expect shown_year(tab) == "2025" and warnings(tab) == []
   fill(tab, [("Date", "2026-04-20")])
   expect shown_year(tab) == "2026"
   tab.click("Save")
-  expect tab.has_text(css(".toast[data-kind=warning]"), "Prueba fails its label, Estate Carménère.")
+  expect warnings(tab) == ["Prueba fails its label, Estate Carménère."]
   expect prueba(tab) == ["2026 100%", "Fails"]
 }
 

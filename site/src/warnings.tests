@@ -7,15 +7,11 @@ import ./rules/entry { Bottling, Entry, Work }
 import ./rules/history { History }
 import ./rules/units { Percent }
 import ./sample { sample_book }
-import ./steps { fill, stored_book }
+import ./steps { fill, plant_book, stored_book, successes, warnings }
 
 with test_tabs
 
 const gran_reserva = "Gran Reserva 2025 fails its label, Estate Carménère."
-
-fn warnings(tab: BrowserTab) -> List<Text> {
-  tab.texts(css(".toast[data-kind=warning]")).map(text => Text(text.replace("×", "").trim()))
-}
 
 fn record_forgotten_transfer(tab: BrowserTab, liters: Str) {
   steps.record(tab, "Transfer", [
@@ -35,7 +31,7 @@ test "a forgotten transfer that spoils a bottling is saved, with a warning, and 
   tab = open_tab("/stops/bottles-40")
   record_forgotten_transfer(tab, "280")
   expect vintage(tab) == ["2025 84%", "Fails"]
-  expect tab.has_text(css(".toast[data-kind=success]"), "Saved the transfer of 280 L")
+  expect successes(tab) == ["Saved the transfer of 280 L from Tank 2 to Tank 6."]
   expect warnings(tab) == [gran_reserva]
   tab.click("Undo")
   expect vintage(tab) == ["2025 94.59%", "Holds"]
@@ -141,7 +137,7 @@ test "a change is compared with the book that another tab has just saved" {
   tab = open_tab("/book")
   tab.click("Correct entry 43")
   fill(tab, [("Liters", "270")])
-  tab.store(:unsent, "cellar-book", json.encode(book), is_heard: false)
+  plant_book(tab, book, is_heard: false)
   tab.click("Save")
   expect not tab.is_visible("Save") and warnings(tab).join(" ") == expected
 }
@@ -162,7 +158,7 @@ test "a warning of forty bottlings fits a phone" {
   }
 
   tab = open_tab("/labels")
-  tab.store(:unsent, "cellar-book", json.encode(book))
+  plant_book(tab, book)
   tab.resize(390, 800)
   raise_vintage_claim(tab, "95")
   wait(1s)
@@ -242,9 +238,7 @@ test "any change warns of just the bottlings that it turns from Holds to Fails, 
   tab = open_tab(if change == :relabel { "/labels" } else { "/book" })
   var rng = random.new(1), spoiled_count = 0
   for step in 0..24 {
-    if step % 4 == 0 {
-      tab.store(:unsent, "cellar-book", json.encode(narrow_book()))
-    }
+    if step % 4 == 0 { plant_book(tab, narrow_book()) }
 
     book = stored_book(tab) else panic("it has been stored")
     before = verdicts_in(book)

@@ -1,7 +1,9 @@
 import json
 import test_tabs { css, open_tab }
 import ../sample { sample_book }
-import ../steps { balance, fill, sample_balance }
+import ../steps {
+  balance, fill, open_copy, pick_copy, plant_text, record_pressing, sample_balance, stored_text,
+}
 
 with test_tabs
 
@@ -34,13 +36,10 @@ test "a downloaded book can be opened again, and a damaged one can't" {
   tab.click("Replace")
   expect tab.is_visible("Nothing has been recorded yet.")
 
-  tab.add_file("short.json", "application/json", copied.replace("1900", "19"))
-  tab.type(css("input[type=file]"), "short.json")
+  pick_copy(tab, copied.replace("1900", "19"))
   expect tab.has_text(css(".toast"), "its entries don't add up")
 
-  tab.add_file("good.json", "application/json", copied)
-  tab.type(css("input[type=file]"), "good.json")
-  tab.click("Replace")
+  open_copy(tab, copied)
   tab.click("Cellar")
   expect balance(tab) == sample_balance
 }
@@ -52,14 +51,12 @@ test "the saved book can be downloaded at an address of its own, which Book give
   expect tab.attribute(css("main hgroup a"), "href") == "/download"
   tab.visit("/download")
   tab.click("Download")
-  saved = tab.stored(:unsent, "cellar-book") else panic("a change has been saved")
+  saved = stored_text(tab) else panic("a change has been saved")
   expect tab.downloads().map(file => file.body.utf8_lossy()) == [saved, saved]
 
-  tab.add_file("sample.json", "application/json", json.encode(sample_book()).bytes)
   tab.reload()
-  tab.click("Open a copy")
-  tab.type(css("input[type=file]"), "sample.json")
-  for control in ["Replace", "Cellar"] { tab.click(control) }
+  open_copy(tab, json.encode(sample_book()))
+  tab.click("Cellar")
   expect balance(tab) == sample_balance
 }
 
@@ -74,18 +71,13 @@ test "an empty book leads from a first vessel to a first pressing" {
   tab.click("Add a vessel")
   fill(tab, [("Name", "La Primera")])
   tab.click("Save")
-  steps.record(tab, "Pressing", [
-    ("Field", "El Bajo"),
-    ("Grape", "Cinsault"),
-    ("Into", "La Primera (0 of 225 L)"),
-    ("Liters", "200"),
-  ])
+  record_pressing(tab, "El Bajo", "Cinsault", "La Primera (0 of 225 L)", "200")
   expect tab.texts(css(".vessels small")) == ["100% Cinsault"]
 }
 
 test "a saved book that can't be read isn't passed over in silence" {
   tab = open_tab("/")
-  tab.store(:unsent, "cellar-book", "\{broken")
+  plant_text(tab, "\{broken")
   tab.reload()
   expect tab.has_text(css("main [role=alert]"), "couldn't be read")
 }
@@ -95,9 +87,7 @@ test "a file that spells a grape in two ways opens with one grape" {
   tab.click("Download")
   (entries, labels) = (tab.downloads()[0].body.utf8() else panic("it's JSON")).cut_text(`"labels"`)
   respelled = (labels else panic("it has labels")).replace("Carménère", "CARMENERE")
-  tab.add_file("edited.json", "application/json", entries + `"labels"` + respelled)
-  tab.type(css("input[type=file]"), "edited.json")
-  tab.click("Replace")
+  open_copy(tab, entries + `"labels"` + respelled)
   tab.click("Cellar")
   expect tab.texts(css(".bottlings .verdict")) == ["Holds", "Holds", "Fails"]
 }
@@ -105,7 +95,7 @@ test "a file that spells a grape in two ways opens with one grape" {
 test "a saved book that can't be read can be downloaded, even once another has been saved" {
   tab = open_tab("/book")
   expect not tab.is_visible("Download the damaged book")
-  tab.store(:unsent, "cellar-book", "\{broken")
+  plant_text(tab, "\{broken")
   tab.reload()
   tab.click("Download the damaged book")
   tab.click("Delete entry 49")
@@ -125,7 +115,7 @@ test "every damaged book comes back letter for letter, whatever has been saved o
   ]
   tab = open_tab("/book")
   for at, text in damaged {
-    tab.store(:unsent, "cellar-book", text)
+    plant_text(tab, text)
     if at % 2 == 0 { tab.reload() }
     steps.record(tab, "Loss", [("From", "2"), ("Liters", "1")])
     tab.click("Download the damaged book")
@@ -136,9 +126,7 @@ test "every damaged book comes back letter for letter, whatever has been saved o
 
 test "some other program's JSON isn't taken for an empty book" {
   tab = open_tab("/book")
-  tab.click("Open a copy")
-  tab.add_file("settings.json", "application/json", `{"theme":"dark"}`.bytes)
-  tab.type(css("input[type=file]"), "settings.json")
+  pick_copy(tab, `{"theme":"dark"}`)
   expect not tab.is_visible("Replace")
   expect tab.has_text(css(".toast"), "That file isn't a cellar book")
 }
@@ -146,7 +134,7 @@ test "some other program's JSON isn't taken for an empty book" {
 test "a book that was saved with two spellings of a grape is judged as one grape at once" {
   tab = open_tab("/")
   saved = json.encode(sample_book()).replace(`["Carménère"]`, `["CARMENERE"]`)
-  tab.store(:unsent, "cellar-book", saved)
+  plant_text(tab, saved)
   tab.reload()
   expect tab.texts(css(".bottlings .verdict")) == ["Holds", "Holds", "Fails"]
 }
@@ -168,15 +156,11 @@ test "however a book reaches the page, its spellings change nothing that the cel
   expected = tab.texts(shown)
 
   tab.click("Book")
-  if way != :file { tab.store(:unsent, "cellar-book", saved) }
+  if way != :file { plant_text(tab, saved) }
   match way {
     :reload => tab.reload()
     :other_tab => {}
-    :file => {
-      tab.add_file("copy.json", "application/json", saved.bytes)
-      tab.type(css("input[type=file]"), "copy.json")
-      tab.click("Replace")
-    }
+    :file => open_copy(tab, saved)
     :undo => for control in ["Delete entry 49", "Undo"] { tab.click(control) }
   }
 

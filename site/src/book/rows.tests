@@ -1,5 +1,5 @@
 import test_tabs { BrowserTab, css, open_tab }
-import ../steps { begin_round, begin_topping }
+import ../steps { begin_round, begin_topping, open_copy }
 
 with test_tabs
 
@@ -62,9 +62,8 @@ test "a round is still one row after a reload, and in a copy that's opened again
   expect entries(tab) == listed
 
   for control in ["Download", "Start over", "With an empty book", "Replace"] { tab.click(control) }
-  tab.add_file("copy.json", "application/json", tab.downloads()[0].body)
-  tab.type(css("input[type=file]"), "copy.json")
-  for control in ["Replace", "Top-up round"] { tab.click(control) }
+  open_copy(tab, tab.downloads()[0].body)
+  tab.click("Top-up round")
   expect entries(tab) == listed
   expect newest_rows(tab)[0] == "50 Dec 15, 2026 Top-up round Tank 2 6 vessels 17 L"
 }

@@ -4,12 +4,13 @@ import ../rules/drawn_books { DrawnBook, ModelWine, origins }
 import ../rules/helpers { april }
 import ../rules/origin { Facet }
 import ../rules/units { Hundredths, Liters }
+import ../steps { balance, open_copy }
 
 with test_tabs
 
 test "the cellar accounts for every liter, and shows what each vessel holds" {
   tab = open_tab("/")
-  expect tab.texts(css(".balance dd")) == ["10,720 L", "6,290 L", "4,050 L", "380 L"]
+  expect balance(tab) == ["10,720 L", "6,290 L", "4,050 L", "380 L"]
   expect tab.texts(css(".tank .level"))
     == ["315 L", "2,050 L", "426.5 L", "924.5 L", "75 L", "408 L"]
   expect tab.texts(css(".barrel .level"))[..2] == ["225 L", "Empty"]
@@ -31,12 +32,12 @@ test "the slider and the replay show earlier days" {
   expect tab.texts(css(".bottlings h2")) == ["Tinto del Patio 2025"]
   tab.type("Day", "5")
   expect tab.texts(css(".timeline strong")) == ["May 20, 2025"]
-  expect tab.texts(css(".balance dd")) == ["5,830 L", "5,615 L", "0 L", "215 L"]
+  expect balance(tab) == ["5,830 L", "5,615 L", "0 L", "215 L"]
   tab.click("Replay")
   wait(1s)
   tab.click("Stop")
   wait(5s)
-  expect tab.texts(css(".balance dd")) == ["1,380 L", "1,380 L", "0 L", "0 L"]
+  expect balance(tab) == ["1,380 L", "1,380 L", "0 L", "0 L"]
 }
 
 fn milliliters(shown: Str) -> Int? {
@@ -63,17 +64,14 @@ test "on any day of a busy book, the cellar and each wine's screen show the plai
   set_time_limit(240s)
   DrawnBook { book, models } = DrawnBook.of(1)
   tab = open_tab("/book")
-  tab.click("Open a copy")
-  tab.add_file("drawn.json", "application/json", json.encode(book))
-  tab.type(css("input[type=file]"), "drawn.json")
-  tab.click("Replace")
+  open_copy(tab, json.encode(book))
   for day in april(1).through(book.entries[book.entries.size - 1].date) {
     done = book.entries.filter(entry => entry.date <= day)
     wines = models[done.size].wines
     tab.visit("/?day={day}")
     expect tab.texts(css(".level")).filter_map(shown => milliliters(shown))
       == wines.map(wine => wine.milliliters)
-    expect milliliters(tab.texts(css(".balance dd"))[1]) == wines.sum(wine => wine.milliliters)
+    expect milliliters(balance(tab)[1]) == wines.sum(wine => wine.milliliters)
     expect tab.count(css(".bottlings li")) == done.count(entry => entry.work is :bottling(_, _))
 
     vessel = day.day % wines.size

@@ -1,14 +1,12 @@
 import test_tabs { css, open_tab }
-import ../steps { balance, fill, open_in, problem, sample_balance }
+import ../steps { balance, fill, open_in, problem, record_pressing, sample_balance, successes }
 
 with test_tabs
 
 test "a wine is pressed, blended and bottled, and is still there after a reload" {
   set_time_limit(120s)
   tab = open_tab("/")
-  steps.record(tab, "Pressing", [
-    ("Field", "El Bajo"), ("Grape", "carmenere"), ("Into", "17"), ("Liters", "300"),
-  ])
+  record_pressing(tab, "El Bajo", "carmenere", "17", "300")
   steps.record(tab, "Transfer", [("From", "1"), ("Into", "17"), ("Liters", "100")])
   steps.record(tab, "Loss", [("From", "17"), ("Liters", "10")])
   steps.record(tab, "Top-up", [("From", "31"), ("Into", "17"), ("Liters", "10")])
@@ -105,12 +103,12 @@ test "an entry that the browser has no room for isn't called saved" {
   tab = open_tab("/")
   tab.set_storage_full(true)
   steps.record(tab, "Loss", [("From", "1"), ("Liters", "5")])
-  expect tab.count(css(".toast[data-kind=success]")) == 0
+  expect successes(tab) == []
   expect tab.has_text(css("main [role=alert]"), "couldn't save") and balance(tab)[3] == "385 L"
 
   tab.set_storage_full(false)
   steps.record(tab, "Loss", [("From", "1"), ("Liters", "1")])
-  expect tab.count(css(".toast[data-kind=success]")) == 1
+  expect successes(tab) == ["Saved the loss of 1 L from Tank 1."]
   tab.reload()
   expect balance(tab)[3] == "386 L"
 }

@@ -2,25 +2,13 @@ import json
 import random
 import test_tabs { BrowserTab, css, open_tab, role }
 import ../sample { sample_book }
-import ../steps { fill, problem }
+import ../steps {
+  begin_label, fill, open_copy, plant_book, problem, record_pressing, stored_text, warnings,
+}
 
 with test_tabs
 
 const names_field = "Names for claim 1"
-
-fn press_merlot(tab: BrowserTab, field: Str, into: Str) {
-  steps.record(tab, "Pressing", [
-    ("Field", field),
-    ("Grape", "Merlot"),
-    ("Into", into),
-    ("Liters", "150"),
-  ])
-}
-
-fn begin_label(tab: BrowserTab, facet: Facet, typed: Str) {
-  tab.click("Add a label")
-  fill(tab, [("Name", "New"), ("Subject of claim 1", facet.name), (names_field, typed)])
-}
 
 // Returns the claim that the new label's card then shows.
 fn save_label(tab: BrowserTab) -> Text? {
@@ -32,9 +20,9 @@ test "Enter claims Cuartel 1, though Cuartel 12 was pressed first" {
   set_time_limit(120s)
   typed = each("Cuartel 1", "cuartel 1")
   tab = open_tab("/labels")
-  press_merlot(tab, "Cuartel 12", "17")
-  press_merlot(tab, "Cuartel 1", "12")
-  begin_label(tab, :field, typed)
+  record_pressing(tab, "Cuartel 12", "Merlot", "17", "150")
+  record_pressing(tab, "Cuartel 1", "Merlot", "12", "150")
+  begin_label(tab, "New", :field, typed)
   tab.press("enter")
   expect save_label(tab) == "at least 85% Cuartel 1"
 
@@ -48,20 +36,20 @@ test "Enter claims Cuartel 1, though Cuartel 12 was pressed first" {
   }
 
   expect tab.texts(css("article:nth-of-type(4) .verdict")) == ["Holds", "Fails"]
-  expect tab.texts(css(".toast[data-kind=warning]")) == ["Doce fails its label, New. ×"]
+  expect warnings(tab) == ["Doce fails its label, New."]
 }
 
 test "Enter claims Cuartel 1 before any has been pressed" {
   tab = open_tab("/labels")
-  press_merlot(tab, "Cuartel 12", "17")
-  begin_label(tab, :field, "Cuartel 1")
+  record_pressing(tab, "Cuartel 12", "Merlot", "17", "150")
+  begin_label(tab, "New", :field, "Cuartel 1")
   tab.press("enter")
   expect save_label(tab) == "at least 85% Cuartel 1"
 }
 
 test "Enter alone doesn't take the name that's offered" {
   tab = open_tab("/labels")
-  begin_label(tab, :grape, "Sauvignon")
+  begin_label(tab, "New", :grape, "Sauvignon")
   expect tab.is_visible(role(:option, "Cabernet Sauvignon"))
   tab.press("enter")
   expect save_label(tab) == "at least 85% Sauvignon"
@@ -71,7 +59,7 @@ test "Enter alone doesn't take the name that's offered" {
 test "an offered name is taken by a click, or by an arrow key and Enter" {
   arrow = each("", "down", "up")
   tab = open_tab("/labels")
-  begin_label(tab, :grape, "Sauvignon")
+  begin_label(tab, "New", :grape, "Sauvignon")
   if arrow.is_empty() {
     tab.click(role(:option, "Cabernet Sauvignon"))
   } else {
@@ -84,7 +72,7 @@ test "an offered name is taken by a click, or by an arrow key and Enter" {
 
 test "Enter after the last comma claims nothing more" {
   tab = open_tab("/labels")
-  begin_label(tab, :grape, "pais,carignan,")
+  begin_label(tab, "New", :grape, "pais,carignan,")
   tab.press("enter")
   expect save_label(tab) == "at least 85% País + Carignan"
 }
@@ -113,22 +101,19 @@ test "a name that the book has with a comma can still be pressed, corrected and 
   set_time_limit(120s)
   tab = open_tab("/book")
   saved = json.encode(sample_book()).replace("Doña Elvira", "Cuartel 3, norte")
-  tab.click("Open a copy")
-  tab.add_file("copy.json", "application/json", saved.bytes)
-  tab.type(css("input[type=file]"), "copy.json")
-  tab.click("Replace")
-  expect tab.stored(:unsent, "cellar-book") == saved
+  open_copy(tab, saved)
+  expect stored_text(tab) == saved
 
   tab.type("Search", "norte")
   tab.click("Correct entry 27")
   fill(tab, [("Note", "Old vines")])
   tab.click("Save")
   expect tab.is_visible(css("td", text: "Old vines"))
-  press_merlot(tab, "cuartel 3, Norte", "12")
+  record_pressing(tab, "cuartel 3, Norte", "Merlot", "12", "150")
   expect tab.is_visible("Cuartel 3, norte Merlot 2027")
 
   tab.click("Labels")
-  begin_label(tab, :field, "Cuartel 3")
+  begin_label(tab, "New", :field, "Cuartel 3")
   tab.click(role(:option, "Cuartel 3, norte"))
   expect save_label(tab) == "at least 85% Cuartel 3, norte"
   expect tab.texts(css("article:nth-of-type(4) .eligible a"))
@@ -154,7 +139,7 @@ fn open_with_fields() -> BrowserTab {
   var book = sample_book()
   for at, name in known_names(sample_book(), :field) { book.rename(:field, name, fields[at]) }
   tab = open_tab("/labels")
-  tab.store(:unsent, "cellar-book", json.encode(book))
+  plant_book(tab, book)
   tab
 }
 
@@ -199,7 +184,7 @@ test "a label claims just the names that were typed or chosen, however each is e
   tab = open_with_fields()
   for _ in 0..10 {
     var wanted = Set<Text>()
-    begin_label(tab, :field, "")
+    begin_label(tab, "New", :field, "")
     for _ in 0..=rng.below(4) {
       (typed, name) = typings[rng.below(typings.size)]
       fill(tab, [(names_field, typed)])
@@ -234,7 +219,7 @@ test "any name that a pressing saves can be typed in a label, which that wine th
     }
 
     // The book has a space in place of a tab.
-    begin_label(tab, facet, name.replace("\t", " "))
+    begin_label(tab, "New", facet, name.replace("\t", " "))
     tab.press(if facet == :grape { "enter" } else { "tab" })
     tab.click("Save")
     expect tab.texts(css("article:nth-of-type(4) .eligible a")) == ["Barrel 2"]

@@ -1,12 +1,11 @@
 import test_tabs { BrowserTab, css, open_tab }
 import ../sample { sample_book }
 import ../steps {
-  balance, begin_round, begin_topping, fill, levels, problem, sample_balance, stored_book,
+  balance, begin_round, begin_topping, errors, fill, levels, lines, problem, sample_balance,
+  stored_book, warnings,
 }
 
 with test_tabs
-
-fn lines(tab: BrowserTab) -> List<Text> { tab.texts(css("dialog .line")) }
 
 fn totals(tab: BrowserTab) -> List<Text> { tab.texts(css(".totals dd, .tally")) }
 
@@ -93,7 +92,7 @@ test "an emptying shares the lees by what each holds, and mustn't overflow the m
     == ["225 L", "225 L", "500 L", "Empty", "298 L"]
   expect tab.texts(css(".barrel small")).count(text => text == "59.15% Carménère") == 3
   for control in ["Book", "Delete round 50"] { tab.click(control) }
-  expect tab.has_text(css(".toast[data-kind=error]"), "impossible. Barrel 3 would be full")
+  expect errors(tab)[0].contains("impossible. Barrel 3 would be full")
   expect tab.is_visible("Emptying round")
 }
 
@@ -107,8 +106,7 @@ test "a backdated round is refused if a later entry needs its room, and warns on
   for control in ["Tick Barrel 1", "Tick Barrel 2"] { tab.click(control) }
   expect lines(tab) == ["Tank 6 280 L 0 L 2,500 L", "Barrel 2 225 L 0 L 225 L"]
   tab.click("Save")
-  expect tab.count(css(".toast[data-kind=warning]")) == 1
-  expect tab.has_text(css(".toast[data-kind=warning]"), "Gran Reserva 2025 fails its label")
+  expect warnings(tab) == ["Gran Reserva 2025 fails its label, Estate Carménère."]
   tab.visit("/stops/bottles-40")
   expect tab.texts(css(".by-year li"))[0] == "2025 84%"
 

@@ -1,9 +1,8 @@
-import json
 import test_tabs { css, open_tab }
 import ../rules/book { Book }
 import ../rules/entry { Round, Work }
 import ../sample { sample_book }
-import ../steps { fill, stored_book }
+import ../steps { fill, plant_book, stored_book }
 
 with test_tabs
 
@@ -20,7 +19,7 @@ test "an entry can go before or after a round, even one that lands on the turn t
   tab = open_tab("/")
   for control in ["Record", "Loss"] { tab.click(control) }
   fill(tab, [("Date", "2026-11-17"), ("Order that day", "1"), ("From", "4"), ("Liters", "1")])
-  tab.store(:unsent, "cellar-book", json.encode(book_with_round()))
+  plant_book(tab, book_with_round())
   expect tab.texts(css("option"))[..3] == [
     "First",
     "After the filling of 2 vessels from Tank 2",

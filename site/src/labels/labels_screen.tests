@@ -1,5 +1,5 @@
 import test_tabs { css, open_tab }
-import ../steps { fill, problem }
+import ../steps { begin_label, fill, problem, record_pressing, warnings }
 
 with test_tabs
 
@@ -17,8 +17,8 @@ test "the verdicts follow the percentages that she sets" {
 
 test "a new label is checked, adds up the grapes that it names, and can be removed" {
   tab = open_tab("/labels")
-  tab.click("Add a label")
-  fill(tab, [("Name", "Old vines"), ("Percent for claim 1", "")])
+  begin_label(tab, "Old vines", :grape, "")
+  fill(tab, [("Percent for claim 1", "")])
   tab.click("Save")
   expect problem(tab) == "A claim needs at least one grape."
   fill(tab, [("Names for claim 1", "pais,carignan,")])
@@ -53,20 +53,17 @@ test "bottling a wine under a label that it fails is recorded, with a warning" {
     ("Label", "1"),
     ("Bottles", "12"),
   ])
-  expect tab.has_text(css(".toast[data-kind=warning]"), "Nuevo fails its label, Estate Carménère.")
+  expect warnings(tab) == ["Nuevo fails its label, Estate Carménère."]
   expect tab.texts(css("article:nth-of-type(1) .verdict")) == ["Holds", "Fails"]
 }
 
 test "a new label that spells a grape in two ways has one grape" {
   tab = open_tab("/labels")
-  tab.click("Add a label")
-  fill(tab, [("Name", "Varietal"), ("Names for claim 1", "Sémillon,SEMILLON,")])
+  begin_label(tab, "Varietal", :grape, "Sémillon,SEMILLON,")
   tab.click("Add a claim")
   fill(tab, [("Names for claim 2", "semillon,")])
   tab.click("Save")
-  steps.record(tab, "Pressing", [
-    ("Field", "El Bajo"), ("Grape", "Semillon"), ("Into", "17"), ("Liters", "300"),
-  ])
+  record_pressing(tab, "El Bajo", "Semillon", "17", "300")
   expect tab.texts(css("article:nth-of-type(4) .eligible a")) == ["Barrel 7"]
   expect tab.texts(css("article:nth-of-type(4) .paper p"))
     == ["at least 85% Sémillon", "at least 85% Sémillon"]
