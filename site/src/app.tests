@@ -40,7 +40,7 @@ test "in Chile, a comma marks decimals, and 1.500 isn't taken for a liter and a 
   tab = open_blank_tab()
   tab.set_language("es-CL")
   tab.visit("/")
-  steps.record(tab, "Loss", [("From", "2"), ("Liters", "1.500")])
+  steps.record(tab, "Loss", [("From", "Tank 2"), ("Liters", "1.500")])
   expect tab.is_visible("Save")
   expect steps.problem(tab) == "1.500 could be two numbers. Write 1500 or 1.5."
   steps.fill(tab, [("Liters", "2,5")])
@@ -84,7 +84,7 @@ test "each form writes any liters plainly, and saves them exactly if they're lef
     expect_kept(tab, language, "Capacity in liters", liters)
 
     steps.record(tab, "Pressing", [("Field", "El Bajo"), ("Grape", "Syrah")])
-    fill(tab, [("Into", tab.texts(css("option")).last() else panic("there's no vessel"))])
+    fill(tab, [("Into", "Vat")])
     tab.click("As much as possible")
     expect filled_in(tab, language, "Liters") == liters
     tab.click("Save")

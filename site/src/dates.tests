@@ -2,7 +2,7 @@
 // on March 1, 2027.
 import json
 import test_tabs { BrowserTab, css, open_tab, wait }
-import ./sample { sample_book }
+import ./sample { sample_book, tank }
 import ./steps { balance, fill, open_copy, problem, stored_book }
 
 with test_tabs
@@ -14,10 +14,11 @@ fn decline(tab: BrowserTab) { tab.click(css("dialog:not(.editor) button", text: 
 test "a loss that's dated tomorrow is saved only once that has been accepted" {
   set_time_limit(120s)
   tab = open_tab("/")
-  steps.record(tab, "Loss", [("Date", "2027-03-02"), ("From", "2"), ("Liters", "5")])
+  steps.record(tab, "Loss", [("Date", "2027-03-02"), ("From", "Tank 2"), ("Liters", "5")])
   expect question(tab) == "Save this entry for Mar 2, 2027?"
   decline(tab)
-  expect ["Date", "From", "Liters"].map(field => tab.value(field)) == ["2027-03-02", "2", "5"]
+  expect ["Date", "From", "Liters"].map(field => tab.value(field))
+    == ["2027-03-02", "{tank(2)}", "5"]
   expect balance(tab)[3] == "380 L"
   for control in ["Save", "Save anyway"] { tab.click(control) }
   expect balance(tab)[3] == "385 L"
@@ -27,7 +28,7 @@ test "a loss that's dated tomorrow is saved only once that has been accepted" {
   tab.click("Save")
   expect question(tab) == "" and tab.has_text(css("tbody tr:first-child"), "Lees")
 
-  steps.record(tab, "Loss", [("From", "2"), ("Liters", "1")])
+  steps.record(tab, "Loss", [("From", "Tank 2"), ("Liters", "1")])
   tab.click("Cellar")
   expect balance(tab)[3] == "386 L"
 }
@@ -49,7 +50,7 @@ fn expect_saved(tab: BrowserTab, is_asked: Bool) {
 test "any entry asks just when it's given a date after the browser's own today" {
   set_time_limit(240s)
   (zone, today) = each(("Pacific/Honolulu", "2027-02-28"), ("Pacific/Kiritimati", "2027-03-01"))
-  wines: List<(Str, Str)> = [("From", "2"), ("Into", "6"), ("Liters", "1")]
+  wines: List<(Str, Str)> = [("From", "Tank 2"), ("Into", "Tank 6"), ("Liters", "1")]
   (kind, fields) = each(
     ("Pressing", [("Field", "El Bajo"), ("Grape", "Syrah"), wines[1], wines[2]].list()),
     ("Transfer", wines),
@@ -76,7 +77,7 @@ test "any entry asks just when it's given a date after the browser's own today" 
 test "today is the day on which the form is saved, and not the one on which it was opened" {
   tab = open_tab("/")
   for control in ["Record", "Loss"] { tab.click(control) }
-  fill(tab, [("Date", "2027-03-02"), ("From", "2"), ("Liters", "5")])
+  fill(tab, [("Date", "2027-03-02"), ("From", "Tank 2"), ("Liters", "5")])
   wait(16h)
   expect_saved(tab, false)
 }
@@ -92,11 +93,11 @@ test "a book with a later date opens unasked, but the bench's transfer on that d
 
 test "an entry that can't be saved is refused before the question, or after it if it has to be" {
   (tab, other) = (open_tab("/"), open_tab("/"))
-  steps.record(tab, "Loss", [("Date", "2207-01-08"), ("From", "5"), ("Liters", "76")])
+  steps.record(tab, "Loss", [("Date", "2207-01-08"), ("From", "Tank 5"), ("Liters", "76")])
   expect question(tab) == "" and problem(tab) == "Tank 5 held only 75 L at that time."
   fill(tab, [("Liters", "75")])
   tab.click("Save")
-  steps.record(other, "Loss", [("From", "5"), ("Liters", "30")])
+  steps.record(other, "Loss", [("From", "Tank 5"), ("Liters", "30")])
   tab.click("Save anyway")
   expect problem(tab) == "Tank 5 held only 45 L at that time."
 }

@@ -6,7 +6,7 @@ import ./forms/figure { Figure, Notation }
 import ./rules/book { Book }
 import ./rules/entry { Entry, Vessel }
 import ./rules/units { Liters }
-import ./sample { sample_book }
+import ./sample { sample_book, tank }
 import ./steps { balance, fill, open_in, plant_book }
 
 with test_tabs
@@ -51,7 +51,7 @@ test "in English, liters and bottles keep their thousands mark" {
 fn awkward_book() -> Book {
   var book = sample_book()
   last = sample_book().entries[48]
-  book.put_entry(Entry { ..last, id: 50, work: :transfer(2, 6), liters: 12.345 }, 3)
+  book.put_entry(Entry { ..last, id: 50, work: :transfer(tank(2), tank(6)), liters: 12.345 }, 3)
   book.put_vessel(Vessel { ..sample_book().vessels[4], capacity: 999.999 })
   book
 }
@@ -97,11 +97,23 @@ const tours: List<(Text, List<(Text, Text)>)> = [
   ("/map", [("List the flows", "")]),
   (
     "/labels",
-    [("Record", ""), ("From", "6"), ("Into", "5"), ("As much as possible", ""), ("Save", "")],
+    [
+      ("Record", ""),
+      ("From", "Tank 6"),
+      ("Into", "Tank 5"),
+      ("As much as possible", ""),
+      ("Save", ""),
+    ],
   ),
-  ("/labels", [("Record", ""), ("From", "2"), ("Into", "5"), ("Liters", "1000"), ("Save", "")]),
+  (
+    "/labels",
+    [("Record", ""), ("From", "Tank 2"), ("Into", "Tank 5"), ("Liters", "1000"), ("Save", "")],
+  ),
   ("/bench", [("Amount to try", "33"), ("Record this transfer", ""), ("Save", "")]),
-  ("/bench", [("Liters to try", "1500"), ("Liters to try", "100000001"), ("Wine to add to", "14")]),
+  (
+    "/bench",
+    [("Liters to try", "1500"), ("Liters to try", "100000001"), ("Wine to add to", "Barrel 4")],
+  ),
   (
     "/book",
     [("Delete entry 29", ""), ("Delete entry 50", ""), ("Undo", ""), ("Correct entry 50", "")],
@@ -112,8 +124,8 @@ const tours: List<(Text, List<(Text, Text)>)> = [
       ("Round", ""),
       ("Empty", ""),
       ("Tick Tank 2", ""),
-      ("Into", "5"),
-      ("Into", "1"),
+      ("Into", "Tank 5"),
+      ("Into", "Tank 1"),
       ("Total liters of lees", "1.1250"),
       ("Save", ""),
       ("Emptying round", ""),

@@ -11,8 +11,8 @@ fn mixture(tab: BrowserTab) -> List<Text> { tab.texts(css(".by-field li, .by-gra
 test "La Peña and La Pena are two fields, and a claim counts only the one that it names" {
   set_time_limit(120s)
   tab = open_tab("/")
-  record_pressing(tab, "La Peña", "Syrah", "17", "300")
-  record_pressing(tab, "La Pena", "syrah", "17", "100")
+  record_pressing(tab, "La Peña", "Syrah", "Barrel 7", "300")
+  record_pressing(tab, "La Pena", "syrah", "Barrel 7", "100")
   tab.click("Barrel 7")
   expect mixture(tab) == ["Syrah 100%", "La Peña 75%", "La Pena 25%"]
   tab.reload()
@@ -26,7 +26,7 @@ test "La Peña and La Pena are two fields, and a claim counts only the one that 
   expect tab.texts(css(".labels details[open] .name, .labels details[open] summary .verdict"))
     == ["Peña", "Fails"]
 
-  record_pressing(tab, "LA PEÑA", "Syrah", "17", "100")
+  record_pressing(tab, "LA PEÑA", "Syrah", "Barrel 7", "100")
   expect mixture(tab) == ["Syrah 100%", "La Peña 80%", "La Pena 20%"]
 }
 
@@ -58,8 +58,8 @@ test "a claim gets the name that's typed in full, whichever key ends it" {
   set_time_limit(120s)
   key = each("enter", "tab")
   tab = open_tab("/labels")
-  record_pressing(tab, "La Pena", "Syrah", "17", "100")
-  record_pressing(tab, "La Peña", "Syrah", "17", "100")
+  record_pressing(tab, "La Pena", "Syrah", "Barrel 7", "100")
+  record_pressing(tab, "La Peña", "Syrah", "Barrel 7", "100")
   names: List<Text> = ["La Peña", "La Pena", "Doña Elvira", "Dona Elvira"]
   for name in names {
     begin_label(tab, name, :field, name)

@@ -3,7 +3,7 @@ import random
 import test_tabs { BrowserTab, css, open_tab }
 import time { Date }
 import ./rules/entry { Work }
-import ./sample { sample_book }
+import ./sample { barrel, sample_book, tank }
 import ./steps {
   begin_round, errors, fill, give_last_day, levels, lines, open_copy, problem, stored_book,
 }
@@ -21,7 +21,7 @@ test "a last day can't be before the vessel's latest entry, or after today" {
   expect problem(tab) == "Its last day can't be after today." and stored_book(tab) is none
   fill(tab, [("Last day", "2026-06-09")])
   tab.click("Save")
-  expect saved_last_day(tab, 12) == Date.of(2026, 6, 9)
+  expect saved_last_day(tab, barrel(2)) == Date.of(2026, 6, 9)
 }
 
 test "today is the browser's own" {
@@ -30,7 +30,7 @@ test "today is the browser's own" {
   tab.set_time_zone(zone)
   tab.visit("/")
   give_last_day(tab, "Barrel 2", "2027-03-01")
-  expect (saved_last_day(tab, 12) is not none) == is_saved
+  expect (saved_last_day(tab, barrel(2)) is not none) == is_saved
 }
 
 test "a barrel that holds wine is retired only once that has been accounted for" {
@@ -38,7 +38,7 @@ test "a barrel that holds wine is retired only once that has been accounted for"
   give_last_day(tab, "Barrel 4", "2026-12-01")
   expect problem(tab) == "It still holds 225 L. Record where that went before you retire it."
   tab.click("Cancel")
-  steps.record(tab, "Loss", [("Date", "2026-12-01"), ("From", "14"), ("Liters", "225")])
+  steps.record(tab, "Loss", [("Date", "2026-12-01"), ("From", "Barrel 4"), ("Liters", "225")])
   give_last_day(tab, "Barrel 4", "2026-12-01")
   for control in ["Book", "Delete entry 50"] { tab.click(control) }
   expect errors(tab)
@@ -57,7 +57,8 @@ test "a new vessel has no last day, and renaming a retired one keeps its own" {
   expect tab.is_visible("Last day")
   fill(tab, [("Name", "Sold barrel")])
   tab.click("Save")
-  expect tab.texts(css("h1")) == ["Sold barrel"] and saved_last_day(tab, 12) == Date.of(2026, 6, 30)
+  expect tab.texts(css("h1")) == ["Sold barrel"]
+    and saved_last_day(tab, barrel(2)) == Date.of(2026, 6, 30)
 }
 
 fn shown(tab: BrowserTab) -> List<Text> { tab.texts(css(".vessels strong")) }
@@ -181,7 +182,7 @@ test "an entry's form offers a vessel up to its last day, and says why it can't 
   give_last_day(tab, "Barrel 7", "2026-12-01")
   book = stored_book(tab)
   tab.click("Record")
-  fill(tab, [("Date", "2026-12-01"), ("From", "2"), ("Into", "17"), ("Liters", "10")])
+  fill(tab, [("Date", "2026-12-01"), ("From", "Tank 2"), ("Into", "Barrel 7"), ("Liters", "10")])
   expect offers(tab, "Barrel 7") == 2
   fill(tab, [("Date", "2026-12-02")])
   expect offers(tab, "Barrel 7") == 0 and offers(tab, "Barrel 8") == 2 and tab.value("Into") == ""
@@ -189,7 +190,7 @@ test "an entry's form offers a vessel up to its last day, and says why it can't 
   expect problem(tab) == "Barrel 7 is retired, so it can't be used after its last day, Dec 1, 2026."
 
   fill(tab, [("Date", "2026-12-01")])
-  expect tab.value("Into") == "17"
+  expect tab.value("Into") == "{barrel(7)}"
   tab.click("Save")
   expect problem(tab)
     == "That would leave 10 L in Barrel 7, which is retired. Clear its last day first."
@@ -200,7 +201,7 @@ test "an old entry of a retired vessel can still be corrected" {
   tab = open_tab("/")
   give_last_day(tab, "Barrel 2", "2026-06-09")
   for control in ["Book", "Correct entry 33"] { tab.click(control) }
-  expect tab.value("From") == "12"
+  expect tab.value("From") == "{barrel(2)}"
   fill(tab, [("Note", "Then sold")])
   tab.click("Save")
   expect stored_book(tab)?.entry(33)?.note == "Then sold"
@@ -209,7 +210,7 @@ test "an old entry of a retired vessel can still be corrected" {
 test "an entry isn't saved into a vessel that another tab has retired meanwhile" {
   (tab, other) = (open_tab("/"), open_tab("/"))
   tab.click("Record")
-  fill(tab, [("From", "2"), ("Into", "17"), ("Liters", "10")])
+  fill(tab, [("From", "Tank 2"), ("Into", "Barrel 7"), ("Liters", "10")])
   give_last_day(other, "Barrel 7", "2026-12-01")
   tab.click("Save")
   expect problem(tab).starts_with("Barrel 7 is retired") and stored_book(tab)?.entries.size == 49
@@ -222,7 +223,7 @@ test "a fill of all that match, or of all, leaves out a barrel that's retired by
   tab = open_tab("/")
   give_last_day(tab, "Barrel 2", "2026-06-30")
   tab.click("Cellar")
-  begin_round(tab, "Fill", [("From", "2")], [])
+  begin_round(tab, "Fill", [("From", "Tank 2")], [])
   tab.click("Tick all")
   expect tick_status(tab) == ["15 ticked"] and offers(tab, "Barrel 2") == 0
   tab.click("Untick all")
@@ -238,11 +239,11 @@ test "a fill of all that match, or of all, leaves out a barrel that's retired by
 test "an earlier round's ticks leave out a barrel that's retired since, and that round keeps it" {
   set_time_limit(120s)
   tab = open_tab("/")
-  begin_round(tab, "Empty", [("Date", "2026-12-10"), ("Into", "1")], ["Barrel 3", "Barrel 4"])
+  begin_round(tab, "Empty", [("Date", "2026-12-10"), ("Into", "Tank 1")], ["Barrel 3", "Barrel 4"])
   tab.click("Save")
   give_last_day(tab, "Barrel 4", "2026-12-10")
   tab.click("Cellar")
-  begin_round(tab, "Fill", [("From", "1")], [])
+  begin_round(tab, "Fill", [("From", "Tank 1")], [])
   tab.type("Start from an earlier round", "Dec 10, 2026: emptying of 2 vessels into Tank 1")
   expect tick_status(tab) == ["1 ticked"] and lines(tab) == ["Barrel 3 225 L 0 L 225 L"]
   tab.click("Save")
@@ -254,7 +255,7 @@ test "an earlier round's ticks leave out a barrel that's retired since, and that
   tab.click("Save")
   book = stored_book(tab) else panic("it has been saved")
   expect book.entries.filter(entry => entry.note == "For sale").map(entry => entry.work)
-    == [Work.transfer(13, 1), :transfer(14, 1)]
+    == [Work.transfer(barrel(3), tank(1)), :transfer(barrel(4), tank(1))]
 
   // A day later, the round would leave Barrel 4 full.
   tab.click("Correct round 50")
@@ -267,7 +268,7 @@ test "a round that's moved past a last day leaves out that tick, or refuses that
   set_time_limit(120s)
   tab = open_tab("/")
   give_last_day(tab, "Barrel 7", "2026-12-01")
-  begin_round(tab, "Fill", [("Date", "2026-12-01"), ("From", "2")], ["Barrel 5", "Barrel 7"])
+  begin_round(tab, "Fill", [("Date", "2026-12-01"), ("From", "Tank 2")], ["Barrel 5", "Barrel 7"])
   expect tick_status(tab) == ["2 ticked"] and lines(tab).size == 2
   fill(tab, [("Date", "2026-12-02")])
   expect tick_status(tab) == ["1 ticked", "Left out, as retired by then: Barrel 7."]
@@ -278,7 +279,7 @@ test "a round that's moved past a last day leaves out that tick, or refuses that
 
   tab.click(css("dialog button", text: "Empty"))
   tab.click("Tick Barrel 5")
-  fill(tab, [("Into", "17"), ("Date", "2026-12-02")])
+  fill(tab, [("Into", "Barrel 7"), ("Date", "2026-12-02")])
   reason = "Barrel 7 is retired, so it can't be used after its last day, Dec 1, 2026."
   expect tab.texts(css(".outlook .alert")) == [reason]
   tab.click("Save")
@@ -293,7 +294,7 @@ test "a round that would leave wine in a retired barrel says so at once, until t
   give_last_day(tab, "Barrel 2", "2026-12-15")
   book = stored_book(tab)
   tab.click("Cellar")
-  begin_round(tab, "Fill", [("From", "2"), ("Find vessels", "Barrel")], [])
+  begin_round(tab, "Fill", [("From", "Tank 2"), ("Find vessels", "Barrel")], [])
   tab.click("Tick matches")
   remark = "That would leave 225 L in Barrel 2, whose last day is Dec 15, 2026."
     + " Leave it out of this round, or clear its last day."
@@ -310,9 +311,9 @@ test "a round that would leave wine in a retired barrel says so at once, until t
 test "a round has no remark on a retired barrel that a later entry empties" {
   set_time_limit(120s)
   tab = open_tab("/")
-  begin_round(tab, "Fill", [("From", "2")], ["Barrel 2"])
+  begin_round(tab, "Fill", [("From", "Tank 2")], ["Barrel 2"])
   tab.click("Save")
-  steps.record(tab, "Loss", [("Date", "2026-12-15"), ("From", "12"), ("Liters", "225")])
+  steps.record(tab, "Loss", [("Date", "2026-12-15"), ("From", "Barrel 2"), ("Liters", "225")])
   give_last_day(tab, "Barrel 2", "2026-12-15")
   for control in ["Book", "Correct round 50", "Tick Barrel 5"] { tab.click(control) }
   expect objections(tab) == [] and lines(tab).size == 2
@@ -323,7 +324,7 @@ test "a round has no remark on a retired barrel that a later entry empties" {
 test "a correction that no longer empties a retired barrel says so at once" {
   set_time_limit(120s)
   tab = open_tab("/")
-  begin_round(tab, "Empty", [("Into", "1")], ["Barrel 3", "Barrel 4"])
+  begin_round(tab, "Empty", [("Into", "Tank 1")], ["Barrel 3", "Barrel 4"])
   tab.click("Save")
   give_last_day(tab, "Barrel 4", "2026-12-20")
   for control in ["Book", "Correct round 50"] { tab.click(control) }
@@ -339,7 +340,7 @@ test "with no later entry, a round is refused just when its form has already sai
   set_time_limit(240s)
   var rng = random.new(1), refused = 0, saved = 0
   tab = open_tab("/")
-  begin_round(tab, "Empty", [("Into", "1")], ["Barrel 3", "Barrel 4"])
+  begin_round(tab, "Empty", [("Into", "Tank 1")], ["Barrel 3", "Barrel 4"])
   tab.click("Save")
   for name in ["Barrel 2", "Barrel 4", "Barrel 7"] { give_last_day(tab, name, "2026-12-16") }
   tab.click("Book")
@@ -349,7 +350,8 @@ test "with no later entry, a round is refused just when its form has already sai
       tab.click("Correct round 50")
     } else {
       (job, field) = if rng.below(2) == 0 { ("Fill", "From") } else { ("Empty", "Into") }
-      begin_round(tab, job, [(field, ["1", "2", "17"][rng.below(3)])], ["Barrel 5"])
+      main = ["Tank 1", "Tank 2", "Barrel 7"][rng.below(3)]
+      begin_round(tab, job, [(field, main)], ["Barrel 5"])
     }
 
     for name in ["Barrel 2", "Barrel 3", "Barrel 4", "Barrel 6"] {

@@ -18,11 +18,11 @@ pub fn sample_book() -> Book {
   }
 }
 
-fn tank(number: Int) -> VesselId { number }
-fn barrel(number: Int) -> VesselId { 10 + number }
-fn tinaja(number: Int) -> VesselId { 20 + number }
+pub fn tank(number: Int) -> VesselId { number }
+pub fn barrel(number: Int) -> VesselId { 10 + number }
+pub fn tinaja(number: Int) -> VesselId { 20 + number }
 
-const keg = 31
+pub const keg = 31
 
 fn vessels() -> List<Vessel> {
   var all = List<Vessel>()

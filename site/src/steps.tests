@@ -57,9 +57,20 @@ pub fn open_copy(tab: BrowserTab, contents: [u8]) {
   tab.click("Replace")
 }
 
-// A vessel is chosen by its id. In the sample, Tank 1 is 1, Barrel 1 is 11 and the keg is 31.
+const vessel_fields: List<Text> = ["From", "Into", "Wine to add to"]
+
+// A vessel is chosen by its name.
 pub fn fill(tab: BrowserTab, fields: [(Str, Str)]) {
-  for (label, text) in fields { tab.type(test_tabs.role(:field, label), text) }
+  for (label, text) in fields {
+    typed: Text = if vessel_fields.has(label) { option_for(tab, text) } else { text }
+    tab.type(test_tabs.role(:field, label), typed)
+  }
+}
+
+// A vessel's option may go on to give its liters. A form's options come after the screen's.
+fn option_for(tab: BrowserTab, name: Str) -> Text {
+  tab.texts(css("option")).last_where(option => option == name or option.starts_with("{name} ("))
+    else panic("{name} isn't offered")
 }
 
 pub fn record(tab: BrowserTab, kind: Str, fields: [(Str, Str)]) {
@@ -100,7 +111,7 @@ pub fn begin_topping(tab: BrowserTab) {
   begin_round(
     tab,
     "Top up",
-    [("From", "2"), ("Total liters used", "17"), ("Find vessels", "Barrel")],
+    [("From", "Tank 2"), ("Total liters used", "17"), ("Find vessels", "Barrel")],
     [],
   )
   tab.click("Tick matches")

@@ -5,8 +5,8 @@ import test_tabs { BrowserTab, css, open_tab }
 import ./rules/book { Book }
 import ./rules/entry { Entry, Vessel }
 import ./rules/label { Label }
-import ./sample { sample_book }
-import ./steps { balance, begin_label, fill, plant_book, problem, stored_book }
+import ./sample { sample_book, tank }
+import ./steps { balance, begin_label, fill, plant_book, problem, stored_book, successes }
 
 with test_tabs
 
@@ -83,7 +83,7 @@ test "a bottling isn't saved under a label that another tab has removed" {
   first.click("Record")
   first.click(css("dialog button", text: "Bottling"))
   fill(first, [
-    ("From", "2"),
+    ("From", "Tank 2"),
     ("Name of the bottling", "Nuevo"),
     ("Bottles", "12"),
     ("Label", "Varietal"),
@@ -94,15 +94,15 @@ test "a bottling isn't saved under a label that another tab has removed" {
   expect problem(first) == "Its label has been removed. Choose another, or none."
   fill(first, [("Label", "None yet")])
   first.click("Save")
-  expect first.has_text(css(".toast"), "Saved the bottling of 9 L")
+  expect successes(first) == ["Saved the bottling of 9 L from Tank 2."]
 }
 
 test "undoing an entry that couldn't be saved doesn't erase another tab's" {
   (first, second) = (open_tab("/"), open_tab("/"))
   first.set_storage_full(true)
-  steps.record(first, "Loss", [("From", "2"), ("Liters", "5")])
+  steps.record(first, "Loss", [("From", "Tank 2"), ("Liters", "5")])
   first.set_storage_full(false)
-  steps.record(second, "Loss", [("From", "4"), ("Liters", "100")])
+  steps.record(second, "Loss", [("From", "Tank 4"), ("Liters", "100")])
   first.click("Undo")
   second.reload()
   expect balance(second)[3] == "480 L"
@@ -110,8 +110,9 @@ test "undoing an entry that couldn't be saved doesn't erase another tab's" {
 
 type Step = record | undo | redo | reload
 
-fn saved_losses(tab: BrowserTab, from: Int) -> List<Entry> {
-  (stored_book(tab) else sample_book()).entries.filter(entry => entry.work == :loss(from))
+fn saved_losses(tab: BrowserTab, tank_number: Int) -> List<Entry> {
+  book = stored_book(tab) else sample_book()
+  book.entries.filter(entry => entry.work == :loss(tank(tank_number)))
 }
 
 test "no step in one tab adds or removes the other's saved entries, even as storage fills up" {
@@ -125,7 +126,7 @@ test "no step in one tab adds or removes the other's saved entries, even as stor
     others = saved_losses(tab, others_tank)
     tab.set_storage_full(rng.below(3) == 0)
     match [Step.record, :record, :undo, :undo, :redo, :reload][rng.below(6)] {
-      :record => steps.record(tab, "Loss", [("From", "{tanks[own]}"), ("Liters", "1")])
+      :record => steps.record(tab, "Loss", [("From", "Tank {tanks[own]}"), ("Liters", "1")])
       :undo => if tab.is_enabled("Undo") { tab.click("Undo") }
       :redo => if tab.is_enabled("Redo") { tab.click("Redo") }
       :reload => tab.reload()

@@ -6,7 +6,7 @@ import ./rules/book { Book }
 import ./rules/entry { Bottling, Entry, Work }
 import ./rules/history { History }
 import ./rules/units { Percent }
-import ./sample { sample_book }
+import ./sample { sample_book, tank }
 import ./steps { fill, plant_book, stored_book, successes, warnings }
 
 with test_tabs
@@ -16,8 +16,8 @@ const gran_reserva = "Gran Reserva 2025 fails its label, Estate Carménère."
 fn record_forgotten_transfer(tab: BrowserTab, liters: Str) {
   steps.record(tab, "Transfer", [
     ("Date", "2026-07-01"),
-    ("From", "2"),
-    ("Into", "6"),
+    ("From", "Tank 2"),
+    ("Into", "Tank 6"),
     ("Liters", liters),
   ])
 }
@@ -78,7 +78,7 @@ test "raising a claim warns when its bottling begins to fail, and not again" {
 
 test "saving a bottling that fails warns once, whether or not it held before" {
   (number, field, expected) = each(
-    (40, ("Label", "3"), "Gran Reserva 2025 fails its label, House red."),
+    (40, ("Label", "House red"), "Gran Reserva 2025 fails its label, House red."),
     (44, ("Note", "Checked"), "Cerro Alto 2025 fails its label, Single-field Cabernet."),
     (44, ("Note", ""), "Cerro Alto 2025 fails its label, Single-field Cabernet."),
   )
@@ -95,9 +95,9 @@ test "a new bottling that fails is named along with a later one that it spoils" 
   record_forgotten_transfer(tab, "250")
   steps.record(tab, "Bottling", [
     ("Date", "2026-06-20"),
-    ("From", "6"),
+    ("From", "Tank 6"),
     ("Name of the bottling", "Muestra"),
-    ("Label", "3"),
+    ("Label", "House red"),
     ("Bottles", "100"),
   ])
   expect warnings(tab) == ["Muestra fails its label, House red. {gran_reserva}"]
@@ -153,7 +153,7 @@ test "a warning of forty bottlings fits a phone" {
   set_time_limit(120s)
   var book = sample_book()
   for id in 100..140 {
-    work = Work.bottling(6, Bottling { name: "Partida {id}", size: :standard, label_id: 1 })
+    work = Work.bottling(tank(6), Bottling { name: "Partida {id}", size: :standard, label_id: 1 })
     book.put_entry(Entry { ..sample_book().entries[48], id, liters: 1.5, work }, 0)
   }
 
@@ -208,7 +208,7 @@ fn try_change(tab: BrowserTab, change: Change, book: Book, edit rng: random.Rng)
       ("Date", "{entry.date}"),
       ("Field", "El Bajo"),
       ("Grape", "Merlot"),
-      ("Into", "{1 + rng.below(6)}"),
+      ("Into", "Tank {1 + rng.below(6)}"),
       ("Liters", "5"),
     ])
     :correct => {

@@ -1,4 +1,5 @@
 import test_tabs { BrowserTab, css, open_tab }
+import ../sample { tank }
 import ../steps { fill }
 
 with test_tabs
@@ -24,8 +25,8 @@ test "each wine's limit is set by the claim that it breaks first" {
 
 test "a wine that fails is told what would mend it" {
   // Barrel 4 has 225 L of Syrah, which may be only 15% of the blend.
-  tab = open_tab("/bench?from=1")
-  fill(tab, [("Wine to add to", "14"), ("Label to keep", "1")])
+  tab = open_tab("/bench?from={tank(1)}")
+  fill(tab, [("Wine to add to", "Barrel 4"), ("Label to keep", "Estate Carménère")])
   expect answer(tab) == [
     "At least 1,275 L",
     "Barrel 4 falls short on Carménère as it is, and this wine can mend that.",

@@ -2,7 +2,8 @@ import json
 import test_tabs { css, open_tab }
 import ../sample { sample_book }
 import ../steps {
-  balance, fill, open_copy, pick_copy, plant_text, record_pressing, sample_balance, stored_text,
+  balance, errors, fill, open_copy, pick_copy, plant_text, record_pressing, sample_balance,
+  stored_text,
 }
 
 with test_tabs
@@ -21,7 +22,7 @@ test "the newest entry comes first, and a correction reaches the bottles" {
 test "an entry can be deleted unless a later one needs it" {
   tab = open_tab("/book")
   tab.click("Delete entry 27")
-  expect tab.has_text(css(".toast"), "on Oct 6, 2026 impossible. Tinaja 2 would be empty")
+  expect errors(tab)[0].contains("on Oct 6, 2026 impossible. Tinaja 2 would be empty")
   tab.click("Delete entry 49")
   tab.click("Cellar")
   expect balance(tab) == ["10,720 L", "6,297 L", "4,050 L", "373 L"]
@@ -37,7 +38,7 @@ test "a downloaded book can be opened again, and a damaged one can't" {
   expect tab.is_visible("Nothing has been recorded yet.")
 
   pick_copy(tab, copied.replace("1900", "19"))
-  expect tab.has_text(css(".toast"), "its entries don't add up")
+  expect errors(tab)[0].contains("its entries don't add up")
 
   open_copy(tab, copied)
   tab.click("Cellar")
@@ -117,7 +118,7 @@ test "every damaged book comes back letter for letter, whatever has been saved o
   for at, text in damaged {
     plant_text(tab, text)
     if at % 2 == 0 { tab.reload() }
-    steps.record(tab, "Loss", [("From", "2"), ("Liters", "1")])
+    steps.record(tab, "Loss", [("From", "Tank 2"), ("Liters", "1")])
     tab.click("Download the damaged book")
     files = tab.downloads()
     expect files[files.size - at - 1..].map(file => file.body.utf8_lossy()) == damaged[..=at]
@@ -128,7 +129,7 @@ test "some other program's JSON isn't taken for an empty book" {
   tab = open_tab("/book")
   pick_copy(tab, `{"theme":"dark"}`)
   expect not tab.is_visible("Replace")
-  expect tab.has_text(css(".toast"), "That file isn't a cellar book")
+  expect errors(tab)[0].contains("That file isn't a cellar book")
 }
 
 test "a book that was saved with two spellings of a grape is judged as one grape at once" {

@@ -13,7 +13,7 @@ test "a round is one row, which opens to list its entries" {
   begin_round(
     tab,
     "Fill",
-    [("From", "1"), ("Note", "New oak")],
+    [("From", "Tank 1"), ("Note", "New oak")],
     ["Barrel 2", "Barrel 3", "Barrel 5", "Barrel 7"],
   )
   tab.click("Save")
@@ -37,7 +37,7 @@ test "a round is one row, which opens to list its entries" {
 test "a search finds a round by any vessel that's in it, and not by one that it skipped" {
   set_time_limit(120s)
   tab = open_tab("/book")
-  begin_round(tab, "Empty", [("Into", "1")], ["Barrel 2", "Tinaja 1", "Topping keg"])
+  begin_round(tab, "Empty", [("Into", "Tank 1")], ["Barrel 2", "Tinaja 1", "Topping keg"])
   tab.click("Save")
   expect newest_rows(tab)[0] == "50 Dec 15, 2026 Emptying round 2 vessels Tank 1 63 L"
   for (search, is_found) in [

@@ -20,13 +20,13 @@ test "Enter claims Cuartel 1, though Cuartel 12 was pressed first" {
   set_time_limit(120s)
   typed = each("Cuartel 1", "cuartel 1")
   tab = open_tab("/labels")
-  record_pressing(tab, "Cuartel 12", "Merlot", "17", "150")
-  record_pressing(tab, "Cuartel 1", "Merlot", "12", "150")
+  record_pressing(tab, "Cuartel 12", "Merlot", "Barrel 7", "150")
+  record_pressing(tab, "Cuartel 1", "Merlot", "Barrel 2", "150")
   begin_label(tab, "New", :field, typed)
   tab.press("enter")
   expect save_label(tab) == "at least 85% Cuartel 1"
 
-  for (name, from) in [("Uno", "12"), ("Doce", "17")] {
+  for (name, from) in [("Uno", "Barrel 2"), ("Doce", "Barrel 7")] {
     steps.record(tab, "Bottling", [
       ("From", from),
       ("Name of the bottling", name),
@@ -41,7 +41,7 @@ test "Enter claims Cuartel 1, though Cuartel 12 was pressed first" {
 
 test "Enter claims Cuartel 1 before any has been pressed" {
   tab = open_tab("/labels")
-  record_pressing(tab, "Cuartel 12", "Merlot", "17", "150")
+  record_pressing(tab, "Cuartel 12", "Merlot", "Barrel 7", "150")
   begin_label(tab, "New", :field, "Cuartel 1")
   tab.press("enter")
   expect save_label(tab) == "at least 85% Cuartel 1"
@@ -87,7 +87,7 @@ test "a pressing refuses a new name that a label would split, and keeps what was
   steps.record(tab, "Pressing", [
     ("Field", "Cuartel 3"),
     ("Grape", "Merlot"),
-    ("Into", "12"),
+    ("Into", "Barrel 2"),
     ("Liters", "150"),
     (facet.title, name),
   ])
@@ -109,7 +109,7 @@ test "a name that the book has with a comma can still be pressed, corrected and 
   fill(tab, [("Note", "Old vines")])
   tab.click("Save")
   expect tab.is_visible(css("td", text: "Old vines"))
-  record_pressing(tab, "cuartel 3, Norte", "Merlot", "12", "150")
+  record_pressing(tab, "cuartel 3, Norte", "Merlot", "Barrel 2", "150")
   expect tab.is_visible("Cuartel 3, norte Merlot 2027")
 
   tab.click("Labels")
@@ -208,7 +208,7 @@ test "any name that a pressing saves can be typed in a label, which that wine th
     steps.record(tab, "Pressing", [
       ("Field", "El Bajo"),
       ("Grape", "Merlot"),
-      ("Into", "12"),
+      ("Into", "Barrel 2"),
       ("Liters", "150"),
       (facet.title, name),
     ])

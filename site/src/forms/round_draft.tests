@@ -5,10 +5,11 @@ import ../rules/history { History }
 import ../rules/levels { Refusal }
 import ../rules/sheet { Outcome }
 import ../rules/units { Liters }
-import ../sample { sample_book }
+import ../sample { barrel, keg, sample_book, tank }
 import ./entry_draft { EntryDraft }
 
-// In the sample, Tank 1 is 1, Barrel 1 is 11 and the keg is 31.
+const no_such_vessel = 99
+
 fn draft(job: Job, main: VesselId, ticks: [VesselId], total: Str = "") -> RoundDraft {
   figure = Figure.typed(total, :english)
   RoundDraft {
@@ -30,8 +31,9 @@ fn save(edit book: Book, round: RoundDraft) {
 
 test "a sheet has each ticked vessel in the cellar's order, and never the main one" {
   var book = sample_book()
-  book.add_vessels([Vessel { id: 7, name: "Tank 7", kind: :tank, capacity: 100 }])
-  sheet = draft(:fill, 1, [31, 17, 13, 7, 1, 12]).sheet(book)
+  book.add_vessels([Vessel { id: tank(7), name: "Tank 7", kind: :tank, capacity: 100 }])
+  sheet =
+    draft(:fill, tank(1), [keg, barrel(7), barrel(3), tank(7), tank(1), barrel(2)]).sheet(book)
   expect sheet.lines.map(line => "{line.vessel.name} {line.moved} {line.held}") == [
     "Tank 7 100.000 100.000",
     "Barrel 2 215.000 215.000",
@@ -46,7 +48,7 @@ test "a sheet has each ticked vessel in the cellar's order, and never the main o
 
 test "a round goes by the levels at its turn, and is refused if a later entry needs its room" {
   var book = sample_book()
-  topping = RoundDraft { ..draft(:top_up, 2, [13], "9"), date: Date.of(2026, 11, 17) }
+  topping = RoundDraft { ..draft(:top_up, tank(2), [barrel(3)], "9"), date: Date.of(2026, 11, 17) }
   expect topping.sheet(book).lines[0].lost == 9
   between = RoundDraft { ..topping, turn: 1 }
   expect between.sheet(book).lines[0].lost == 0
@@ -56,7 +58,7 @@ test "a round goes by the levels at its turn, and is refused if a later entry ne
 
 test "a round isn't saved if its figures are no longer those that were shown" {
   var book = sample_book()
-  round = draft(:top_up, 2, [13, 15], "17")
+  round = draft(:top_up, tank(2), [barrel(3), barrel(5)], "17")
   shown = round.sheet(book)
   book.remove_entry(49)
   expect round.save_in(edit book, shown) fails Mistake { .. }
@@ -68,12 +70,15 @@ test "a round isn't saved if its figures are no longer those that were shown" {
 
 test "an unfinished form says what it lacks" {
   (round, expected) = each(
-    (RoundDraft { ..draft(:fill, 1, [12]), date: none }, "Enter the date."),
-    (draft(:fill, 99, [12]), "Choose the main vessel."),
-    (draft(:fill, 1, [1, 99]), "Tick the vessels to work on."),
-    (draft(:top_up, 1, [15], " "), "Enter the total liters used."),
-    (draft(:empty, 1, [15], "-1"), "Write from 0 to 100,000,000 liters."),
-    (draft(:empty, 1, [15], "1,500"), "1,500 could be two numbers. Write 1500 or 1.5."),
+    (RoundDraft { ..draft(:fill, tank(1), [barrel(2)]), date: none }, "Enter the date."),
+    (draft(:fill, no_such_vessel, [barrel(2)]), "Choose the main vessel."),
+    (draft(:fill, tank(1), [tank(1), no_such_vessel]), "Tick the vessels to work on."),
+    (draft(:top_up, tank(1), [barrel(5)], " "), "Enter the total liters used."),
+    (draft(:empty, tank(1), [barrel(5)], "-1"), "Write from 0 to 100,000,000 liters."),
+    (
+      draft(:empty, tank(1), [barrel(5)], "1,500"),
+      "1,500 could be two numbers. Write 1500 or 1.5.",
+    ),
   )
   _ = round.sheet(sample_book()) catch Mistake(mistake) {
     expect mistake.message == expected
@@ -84,8 +89,8 @@ test "an unfinished form says what it lacks" {
 }
 
 test "lees that are blank or 0 make no loss" {
-  expect draft(:empty, 1, [15], each("", "0")).sheet(sample_book()).entries.map(it => it.liters)
-    == [Liters.units(218_000)]
+  sheet = draft(:empty, tank(1), [barrel(5)], each("", "0")).sheet(sample_book())
+  expect sheet.entries.map(entry => entry.liters) == [Liters.units(218_000)]
 }
 
 fn reopened(book: Book) -> RoundDraft {
@@ -95,12 +100,12 @@ fn reopened(book: Book) -> RoundDraft {
 // Barrel 6 loses 2 L just before a top-up, once that has been saved.
 fn overtaken() -> Book {
   var book = sample_book()
-  save(edit book, draft(:top_up, 4, [13, 15, 16], "17.125"))
+  save(edit book, draft(:top_up, tank(4), [barrel(3), barrel(5), barrel(6)], "17.125"))
   earlier = Entry {
     ..book.entries[48],
     id: 50,
     date: book.entries[49].date,
-    work: :loss(16),
+    work: :loss(barrel(6)),
     liters: 2,
   }
 
@@ -110,7 +115,7 @@ fn overtaken() -> Book {
 
 test "a round that's opened and saved again is unchanged" {
   var book = sample_book()
-  save(edit book, draft(each(Job.all), 4, [13, 15, 17], "17.125"))
+  save(edit book, draft(each(Job.all), tank(4), [barrel(3), barrel(5), barrel(7)], "17.125"))
   before = copy book
   save(edit book, reopened(book))
   expect book == before
@@ -128,21 +133,21 @@ test "each correction but the note's works a round out afresh" {
 
   corrected = each(
     RoundDraft { ..saved, date: Date.of(2026, 12, 16) },
-    RoundDraft { ..saved, main: 2 },
-    RoundDraft { ..saved, ticks: Set.of([12, 13, 15, 16]) },
-    RoundDraft { ..saved, ticks: Set.of([13, 16]) },
+    RoundDraft { ..saved, main: tank(2) },
+    RoundDraft { ..saved, ticks: Set.of([barrel(2), barrel(3), barrel(5), barrel(6)]) },
+    RoundDraft { ..saved, ticks: Set.of([barrel(3), barrel(6)]) },
     RoundDraft { ..saved, used: Figure.typed("17.126", :english) },
     RoundDraft { ..saved, job: :fill },
   )
   save(edit book, corrected)
-  expect book.levels_on(Date.of(2027, 1, 1) else panic("it's a date")).of(16) == 225
+  expect book.levels_on(Date.of(2027, 1, 1) else panic("it's a date")).of(barrel(6)) == 225
   expect not RoundDraft { ..saved, turn: 0 }.keeps_liters(overtaken())
 }
 
 test "a vessel's entries keep their ids when another is unticked, so links to its lot still work" {
   var book = sample_book()
-  save(edit book, draft(:fill, 2, [12, 17]))
-  save(edit book, RoundDraft { ..reopened(book), ticks: Set.of([15, 17]) })
+  save(edit book, draft(:fill, tank(2), [barrel(2), barrel(7)]))
+  save(edit book, RoundDraft { ..reopened(book), ticks: Set.of([barrel(5), barrel(7)]) })
   expect book.round(900).map(entry => entry.id) == [2000, 1001]
 }
 

@@ -1,8 +1,8 @@
 import test_tabs { BrowserTab, css, open_tab }
-import ../sample { sample_book }
+import ../sample { barrel, sample_book, tank }
 import ../steps {
   balance, begin_round, begin_topping, errors, fill, levels, lines, problem, sample_balance,
-  stored_book, warnings,
+  stored_book, successes, warnings,
 }
 
 with test_tabs
@@ -14,7 +14,7 @@ fn lost_labels(tab: BrowserTab) -> List<Text> { tab.texts(css(".lost-labels p"))
 test "a fill shows who gets what, and is saved and undone as one" {
   set_time_limit(120s)
   tab = open_tab("/")
-  begin_round(tab, "Fill", [("From", "1")], ["Barrel 7", "Barrel 2", "Barrel 3", "Barrel 5"])
+  begin_round(tab, "Fill", [("From", "Tank 1")], ["Barrel 7", "Barrel 2", "Barrel 3", "Barrel 5"])
   expect lines(tab) == [
     "Barrel 2 225 L 0 L 225 L",
     "Barrel 3 0 L 0 L 225 L Skipped: full",
@@ -24,14 +24,14 @@ test "a fill shows who gets what, and is saved and undone as one" {
   expect totals(tab)
     == ["315 L", "0 L", "758 L", "0 L", "3 vessels worked, and 1 skipped. Part filled: Barrel 7."]
   tab.click("Save")
-  expect tab.has_text(css(".toast"), "Saved the filling of 3 vessels from Tank 1.")
+  expect successes(tab) == ["Saved the filling of 3 vessels from Tank 1."]
   expect levels(tab, ["Tank 1", "Barrel 7"]) == ["Empty", "83 L"]
   tab.click("Barrel 5")
   expect tab.texts(css(".by-year li"))[0] == "2026 96.88%"
   for control in ["Undo", "Cellar"] { tab.click(control) }
   expect levels(tab, ["Tank 1"]) == ["315 L"] and tab.is_disabled("Undo")
 
-  begin_round(tab, "Fill", [("From", "1")], ["Barrel 1", "Barrel 3"])
+  begin_round(tab, "Fill", [("From", "Tank 1")], ["Barrel 1", "Barrel 3"])
   tab.click("Save")
   expect problem(tab) == "This round would move no wine between vessels."
 }
@@ -42,25 +42,26 @@ test "a top-up's total has to cover the room, and be in the main vessel" {
   begin_round(
     tab,
     "Top up",
-    [("From", "2"), ("Total liters used", "6.999")],
+    [("From", "Tank 2"), ("Total liters used", "6.999")],
     ["Barrel 3", "Barrel 5"],
   )
   tab.click("Save")
   expect problem(tab)
     == "That's less than the room that the book shows in these vessels. Enter at least 7 L."
-  fill(tab, [("From", "31"), ("Total liters used", "19")])
+  fill(tab, [("From", "Topping keg"), ("Total liters used", "19")])
   tab.click("Save")
   expect problem(tab) == "Topping keg held only 18 L at that time, and this round takes 19 L."
   expect balance(tab) == sample_balance
-  fill(tab, [("From", "2"), ("Total liters used", "7")])
+  fill(tab, [("From", "Tank 2"), ("Total liters used", "7")])
   tab.click("Save")
   saved = stored_book(tab) else panic("it has been saved")
-  expect saved.entries[49..].map(entry => (entry.work, entry.liters)) == [(:top_up(2, 15), 7)]
+  expect saved.entries[49..].map(entry => (entry.work, entry.liters))
+    == [(:top_up(tank(2), barrel(5)), 7)]
 }
 
 test "the least total is said before any save, and is written as the field would take it" {
   tab = open_tab("/")
-  begin_round(tab, "Top up", [("From", "2"), ("Total liters used", "0")], ["Tank 3"])
+  begin_round(tab, "Top up", [("From", "Tank 2"), ("Total liters used", "0")], ["Tank 3"])
   expect tab.has_text(css(".outlook [role=status]"), "Enter at least 1573.5 L.")
 }
 
@@ -68,12 +69,12 @@ test "an emptying shares the lees by what each holds, and mustn't overflow the m
   set_time_limit(120s)
   tab = open_tab("/")
   barrels: List<Str> = ["Barrel 3", "Barrel 5", "Barrel 8"]
-  begin_round(tab, "Empty", [("Into", "5"), ("Total liters of lees", "10")], barrels)
+  begin_round(tab, "Empty", [("Into", "Tank 5"), ("Total liters of lees", "10")], barrels)
   tab.click("Save")
   expect problem(tab)
     == "Tank 5 would overflow. It had room for only 925 L, and this round pours in 933 L."
   expect levels(tab, barrels) == ["225 L", "218 L", "500 L"]
-  fill(tab, [("Into", "1")])
+  fill(tab, [("Into", "Tank 1")])
   expect lines(tab) == [
     "Barrel 3 222.613 L 2.387 L 0 L",
     "Barrel 5 215.689 L 2.311 L 0 L",
@@ -85,7 +86,7 @@ test "an emptying shares the lees by what each holds, and mustn't overflow the m
   expect levels(tab, barrels + ["Tank 1"]) == ["Empty", "Empty", "Empty", "1,248 L"]
 
   // To rack, the same barrels are filled again.
-  begin_round(tab, "Fill", [("From", "1")], ["Barrel 2"])
+  begin_round(tab, "Fill", [("From", "Tank 1")], ["Barrel 2"])
   tab.type("Start from an earlier round", "Dec 15, 2026: emptying of 3 vessels into Tank 1")
   tab.click("Save")
   expect levels(tab, barrels + ["Barrel 2", "Tank 1"])
@@ -99,7 +100,7 @@ test "an emptying shares the lees by what each holds, and mustn't overflow the m
 test "a backdated round is refused if a later entry needs its room, and warns once of a bottling" {
   set_time_limit(120s)
   tab = open_tab("/")
-  begin_round(tab, "Fill", [("Date", "2026-07-01"), ("From", "2")], ["Tank 6", "Barrel 1"])
+  begin_round(tab, "Fill", [("Date", "2026-07-01"), ("From", "Tank 2")], ["Tank 6", "Barrel 1"])
   tab.click("Save")
   expect problem(tab).ends_with("on Oct 6, 2026 impossible. Barrel 1 would be full at that time.")
   expect stored_book(tab) is none
@@ -123,10 +124,10 @@ test "a backdated round is refused if a later entry needs its room, and warns on
 test "a round with a later date asks once, and isn't saved if its figures change meanwhile" {
   set_time_limit(120s)
   (tab, other) = (open_tab("/"), open_tab("/"))
-  begin_round(tab, "Fill", [("Date", "2027-03-02"), ("From", "1")], ["Barrel 2", "Barrel 7"])
+  begin_round(tab, "Fill", [("Date", "2027-03-02"), ("From", "Tank 1")], ["Barrel 2", "Barrel 7"])
   tab.click("Save")
   expect tab.is_visible("Save this round for Mar 2, 2027?")
-  steps.record(other, "Loss", [("From", "1"), ("Liters", "15")])
+  steps.record(other, "Loss", [("From", "Tank 1"), ("Liters", "15")])
   tab.click("Save anyway")
   expect problem(tab) == "Another tab has changed this round's figures. Check them, and save again."
   expect lines(tab)[1] == "Barrel 7 75 L 0 L 75 L Part filled"
@@ -173,7 +174,7 @@ test "in Chile, a round's liters are read and written as any others are" {
 test "a search keeps the ticks that it hides, and never ticks the main vessel or saves" {
   set_time_limit(120s)
   tab = open_tab("/")
-  begin_round(tab, "Fill", [("From", "2"), ("Find vessels", " TANK ")], [])
+  begin_round(tab, "Fill", [("From", "Tank 2"), ("Find vessels", " TANK ")], [])
   tab.click("Tick matches")
   fill(tab, [("Find vessels", "tank 1")])
   tab.press_in("Find vessels", "enter")
@@ -191,7 +192,7 @@ test "forty new barrels are filled until the wine runs out, and two Undos bring 
   tab.click("Add a vessel")
   fill(tab, [("Name", "Barrel 9"), ("How many", "40"), ("Capacity in liters", "225")])
   tab.click("Save")
-  begin_round(tab, "Fill", [("From", "2"), ("Find vessels", "Barrel")], [])
+  begin_round(tab, "Fill", [("From", "Tank 2"), ("Find vessels", "Barrel")], [])
   tab.click("Tick matches")
   for number in 1..=8 { tab.click("Tick Barrel {number}") }
   expect lines(tab).size == 40 and lines(tab)[39] == "Barrel 48 0 L 0 L 0 L Skipped: no wine left"
@@ -206,7 +207,12 @@ test "forty new barrels are filled until the wine runs out, and two Undos bring 
 test "the form names a label that a wine would lose, and the round can still be saved" {
   set_time_limit(120s)
   tab = open_tab("/")
-  begin_round(tab, "Top up", [("From", "22"), ("Total liters used", "2")], ["Barrel 3", "Barrel 4"])
+  begin_round(
+    tab,
+    "Top up",
+    [("From", "Tinaja 2"), ("Total liters used", "2")],
+    ["Barrel 3", "Barrel 4"],
+  )
   expect lost_labels(tab) == ["Barrel 3 would no longer hold Estate Carménère."]
   fill(tab, [("Total liters used", "120")])
   expect lost_labels(tab) == [
@@ -223,7 +229,7 @@ test "a label is lost only by the wine that's in the vessel just before the roun
   tab = open_tab("/")
 
   // Barrel 2 last held a wine that passed, until June 9.
-  begin_round(tab, "Fill", [("From", "22")], ["Barrel 2", "Tank 1"])
+  begin_round(tab, "Fill", [("From", "Tinaja 2")], ["Barrel 2", "Tank 1"])
   expect lost_labels(tab) == ["Tank 1 would no longer hold Estate Carménère."]
   tab.click("Tick Tank 1")
   expect lost_labels(tab) == [] and lines(tab) == ["Barrel 2 225 L 0 L 225 L"]
@@ -241,7 +247,7 @@ test "a round's liters outlast other entries and a new note, and any other corre
   tab = open_tab("/")
   begin_topping(tab)
   tab.click("Save")
-  steps.record(tab, "Loss", [("Date", "2026-12-01"), ("From", "11"), ("Liters", "2")])
+  steps.record(tab, "Loss", [("Date", "2026-12-01"), ("From", "Barrel 1"), ("Liters", "2")])
   expect levels(tab, ["Barrel 1"]) == ["223 L"] and balance(tab)[3] == "392 L"
 
   for control in ["Book", "Correct round 51"] { tab.click(control) }
@@ -272,8 +278,8 @@ test "a round's liters outlast other entries and a new note, and any other corre
 test "an open form follows another tab's entries, and can't undo its change to the round" {
   set_time_limit(120s)
   (tab, other) = (open_tab("/book"), open_tab("/book"))
-  begin_round(tab, "Top up", [("From", "22"), ("Total liters used", "2")], ["Barrel 3"])
-  steps.record(other, "Loss", [("Date", "2026-12-01"), ("From", "22"), ("Liters", "409")])
+  begin_round(tab, "Top up", [("From", "Tinaja 2"), ("Total liters used", "2")], ["Barrel 3"])
+  steps.record(other, "Loss", [("Date", "2026-12-01"), ("From", "Tinaja 2"), ("Liters", "409")])
   expect tab.is_visible("Tinaja 2 held only 1 L at that time, and this round takes 2 L.")
   other.click("Undo")
   for control in ["Save", "Correct round 50"] { tab.click(control) }

@@ -40,7 +40,7 @@ test "a barrel can be topped up from its own screen" {
   tab.click("Barrel 5")
   tab.click("Work on this wine")
   tab.click("Top-up")
-  fill(tab, [("From", "31")])
+  fill(tab, [("From", "Topping keg")])
   tab.click("As much as possible")
   tab.click("Save")
   expect tab.texts(css(".by-grape li")) == ["Carménère 96.88%", "Syrah 3.11%"]

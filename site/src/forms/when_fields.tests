@@ -1,7 +1,7 @@
 import test_tabs { css, open_tab }
 import ../rules/book { Book }
 import ../rules/entry { Round, Work }
-import ../sample { sample_book }
+import ../sample { barrel, sample_book, tank }
 import ../steps { fill, plant_book, stored_book }
 
 with test_tabs
@@ -10,15 +10,23 @@ with test_tabs
 fn book_with_round() -> Book {
   var book = sample_book()
   round = Round { id: 900, job: :fill, size: 2 }
-  first = Entry { ..sample_book().entries[48], id: 901, work: :transfer(2, 12), liters: 225, round }
-  book.put_round(900, first.date, [first, Entry { ..first, id: 902, work: :transfer(2, 17) }], 0)
+  first = Entry {
+    ..sample_book().entries[48],
+    id: 901,
+    work: :transfer(tank(2), barrel(2)),
+    liters: 225,
+    round,
+  }
+
+  second = Entry { ..first, id: 902, work: :transfer(tank(2), barrel(7)) }
+  book.put_round(900, first.date, [first, second], 0)
   book
 }
 
 test "an entry can go before or after a round, even one that lands on the turn that it chose" {
   tab = open_tab("/")
   for control in ["Record", "Loss"] { tab.click(control) }
-  fill(tab, [("Date", "2026-11-17"), ("Order that day", "1"), ("From", "4"), ("Liters", "1")])
+  fill(tab, [("Date", "2026-11-17"), ("Order that day", "1"), ("From", "Tank 4"), ("Liters", "1")])
   plant_book(tab, book_with_round())
   expect tab.texts(css("option"))[..3] == [
     "First",
@@ -29,5 +37,10 @@ test "an entry can go before or after a round, even one that lands on the turn t
   tab.click("Save")
   saved = stored_book(tab) else panic("it has been saved")
   expect saved.entries[46..50].map(entry => entry.work)
-    == [Work.transfer(2, 12), :transfer(2, 17), :loss(4), :loss(13)].list()
+    == [
+      Work.transfer(tank(2), barrel(2)),
+      :transfer(tank(2), barrel(7)),
+      :loss(tank(4)),
+      :loss(barrel(3)),
+    ].list()
 }

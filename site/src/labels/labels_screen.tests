@@ -48,9 +48,9 @@ test "a label that's on bottles can't be removed" {
 test "bottling a wine under a label that it fails is recorded, with a warning" {
   tab = open_tab("/labels")
   steps.record(tab, "Bottling", [
-    ("From", "2"),
+    ("From", "Tank 2"),
     ("Name of the bottling", "Nuevo"),
-    ("Label", "1"),
+    ("Label", "Estate Carménère"),
     ("Bottles", "12"),
   ])
   expect warnings(tab) == ["Nuevo fails its label, Estate Carménère."]
@@ -63,7 +63,7 @@ test "a new label that spells a grape in two ways has one grape" {
   tab.click("Add a claim")
   fill(tab, [("Names for claim 2", "semillon,")])
   tab.click("Save")
-  record_pressing(tab, "El Bajo", "Semillon", "17", "300")
+  record_pressing(tab, "El Bajo", "Semillon", "Barrel 7", "300")
   expect tab.texts(css("article:nth-of-type(4) .eligible a")) == ["Barrel 7"]
   expect tab.texts(css("article:nth-of-type(4) .paper p"))
     == ["at least 85% Sémillon", "at least 85% Sémillon"]
@@ -73,7 +73,7 @@ test "a field's name that's pasted with a zero-width space is the same field" {
   tab = open_tab("/labels")
   steps.record(tab, "Pressing", [
     ("Field", "El Espino\u{200b}"), ("Grape", "Carménère"), ("Harvest year", "2025"),
-    ("Into", "1"), ("Liters", "10"),
+    ("Into", "Tank 1"), ("Liters", "10"),
   ])
   expect tab.texts(css("article:nth-of-type(1) .eligible a")) == ["Tank 6", "Tank 1", "Barrel 3"]
 }
