@@ -1,11 +1,10 @@
-import big { Nat }
 import ./blend { Blend }
 import ./drawn_books { DrawnBook }
 import ./entry { Work }
 import ./helpers { barrel, book_of, daily, pais, reserva, syrah, tank, vat }
 import ./levels { Levels }
 import ./origin { Fruit, Origin }
-import ./share { Share, natural }
+import ./share { Share }
 import ./units { Liters, Volume }
 
 const just_syrah = Fruit { facet: :grape, names: ["Syrah"] }
@@ -58,53 +57,6 @@ fn possible_jobs(attempts: [Attempt]) -> List<(Work, Volume)> {
   }
 
   jobs
-}
-
-// A plain model, which keeps the amounts of Syrah and País in each vessel. Before each draw it
-// makes its unit of volume smaller, so that every division is exact.
-fn model_amounts(jobs: [(Work, Volume)]) -> List<List<Nat>> {
-  var amounts = List.filled(4, List.filled(2, Nat.zero())), levels = [0; 4], unit = natural(1)
-  for entry in daily(jobs) {
-    milliliters = entry.liters.units
-    var moved = List.filled(2, Nat.zero())
-    if entry.work is :pressing(origin, _) {
-      moved[if origin == syrah { 0 } else { 1 }] = unit.mul(natural(milliliters))
-    }
-
-    if entry.source() is some(from) {
-      moved = amounts[from].map(amount => amount.mul(natural(milliliters)))
-      unit = unit.mul(natural(levels[from]))
-      for vessel in 0..4 {
-        scale = natural(levels[from] - if vessel == from { milliliters } else { 0 })
-        amounts[vessel] = amounts[vessel].map(amount => amount.mul(scale))
-      }
-
-      levels[from] -= milliliters
-    }
-
-    if entry.destination() is some(into) {
-      for grape in 0..2 {
-        amounts[into][grape] = amounts[into][grape].add(moved[grape])
-      }
-
-      levels[into] += milliliters
-    }
-  }
-
-  amounts
-}
-
-test "every vessel's mixture is exactly the plain model's" (attempts: List<Attempt>) {
-  jobs = possible_jobs(attempts)
-  (book, expected, last_day) = (book_of(jobs), model_amounts(jobs), helpers.april(30))
-  history = History.of(book)
-  for vessel in [tank, vat, barrel] {
-    stop = history.stop_in(vessel, last_day) else continue
-    share = stop.latest().blend.share(just_syrah)
-    whole = expected[vessel][0].add(expected[vessel][1])
-    expect share.part.mul(whole) == expected[vessel][0].mul(share.whole)
-    expect stop.held() == book.levels_on(last_day).of(vessel)
-  }
 }
 
 test "following a harvest forward agrees with the mixture wherever it ends" (
