@@ -36,6 +36,13 @@ test "every screen of an empty book says what's missing" {
   expect balance(tab) == sample_balance
 }
 
+test "an address that has nothing says so, and leads back to the cellar" {
+  tab = open_tab("/nowhere")
+  expect tab.texts(css("h1")) == ["There's nothing at this address."]
+  tab.click("Back to the cellar")
+  expect tab.texts(css("h1")) == ["The cellar"]
+}
+
 test "in Chile, a comma marks decimals, and 1.500 isn't taken for a liter and a half" {
   tab = open_blank_tab()
   tab.set_language("es-CL")

@@ -1,9 +1,9 @@
-// An entry isn't saved with a date after today until the page has asked. Tests begin at 09:00 UTC
-// on March 1, 2027.
+// No entry or round is saved with a date after today until the page has asked. Tests begin at 09:00
+// UTC on March 1, 2027.
 import json
 import test_tabs { BrowserTab, css, open_tab, wait }
 import ./sample { sample_book, tank }
-import ./steps { balance, fill, open_copy, problem, stored_book }
+import ./steps { balance, begin_round, fill, levels, open_copy, problem, stored_book }
 
 with test_tabs
 
@@ -100,4 +100,30 @@ test "an entry that can't be saved is refused before the question, or after it i
   steps.record(other, "Loss", [("From", "Tank 5"), ("Liters", "30")])
   tab.click("Save anyway")
   expect problem(tab) == "Tank 5 held only 45 L at that time."
+}
+
+test "a round whose later date is declined keeps its date and ticks, and can then be accepted" {
+  set_time_limit(120s)
+  tab = open_tab("/")
+  begin_round(tab, "Fill", [("Date", "2207-01-08"), ("From", "Tank 1")], ["Barrel 2", "Barrel 7"])
+  tab.click("Save")
+  expect question(tab) == "Save this round for Jan 8, 2207?"
+  decline(tab)
+  expect stored_book(tab) is none and tab.value("Date") == "2207-01-08"
+  expect tab.is_checked("Tick Barrel 2") and tab.is_checked("Tick Barrel 7")
+  for control in ["Save", "Save anyway"] { tab.click(control) }
+  expect levels(tab, ["Tank 1", "Barrel 2", "Barrel 7"]) == ["Empty", "225 L", "90 L"]
+}
+
+test "a round that a later entry rules out is refused before the question" {
+  set_time_limit(120s)
+  tab = open_tab("/")
+  steps.record(tab, "Loss", [("Date", "2207-01-09"), ("From", "Tank 1"), ("Liters", "100")])
+  tab.click("Save anyway")
+  begin_round(tab, "Fill", [("Date", "2207-01-08"), ("From", "Tank 1")], ["Barrel 2"])
+  tab.click("Save")
+  expect question(tab) == ""
+  expect problem(tab)
+    == "That would make the loss of 100 L from Tank 1 on Jan 9, 2207 impossible."
+      + " Tank 1 would hold only 90 L at that time."
 }

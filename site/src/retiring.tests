@@ -308,6 +308,25 @@ test "a round that would leave wine in a retired barrel says so at once, until t
   expect levels(tab, ["Tank 2", "Barrel 5", "Barrel 7"]) == ["1,543 L", "225 L", "500 L"]
 }
 
+test "a round's form names each retired barrel beside its lines, and Save names the first" {
+  set_time_limit(120s)
+  tab = open_tab("/")
+  give_last_day(tab, "Barrel 2", "2026-12-15")
+  give_last_day(tab, "Barrel 7", "2026-12-20")
+  tab.click("Cellar")
+  begin_round(tab, "Fill", [("From", "Tank 2")], ["Barrel 2", "Barrel 5", "Barrel 7"])
+  expect lines(tab)
+    == ["Barrel 2 225 L 0 L 225 L", "Barrel 5 7 L 0 L 225 L", "Barrel 7 500 L 0 L 500 L"]
+  remedy = "Leave it out of this round, or clear its last day."
+  first = "That would leave 225 L in Barrel 2, whose last day is Dec 15, 2026. {remedy}"
+  second = "That would leave 500 L in Barrel 7, whose last day is Dec 20, 2026. {remedy}"
+  expect objections(tab) == [first, second]
+  tab.click("Save")
+  expect problem(tab) == first
+  for control in ["Tick Barrel 2", "Tick Barrel 7", "Save"] { tab.click(control) }
+  expect levels(tab, ["Tank 2"]) == ["2,043 L"]
+}
+
 test "a round has no remark on a retired barrel that a later entry empties" {
   set_time_limit(120s)
   tab = open_tab("/")

@@ -77,6 +77,14 @@ test "Enter after the last comma claims nothing more" {
   expect save_label(tab) == "at least 85% País + Carignan"
 }
 
+test "a label's refusal stays while its name is typed" {
+  tab = open_tab("/labels")
+  begin_label(tab, "", :grape, "")
+  tab.click("Save")
+  fill(tab, [("Name", "New")])
+  expect problem(tab) == "Name the label."
+}
+
 test "a pressing refuses a new name that a label would split, and keeps what was typed" {
   (facet, name) = each(
     (Facet.field, "Cuartel 3, norte"),

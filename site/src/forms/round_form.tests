@@ -293,3 +293,56 @@ test "an open form follows another tab's entries, and can't undo its change to t
   tab.click("Save")
   expect problem(tab) == "Another tab has deleted this round." and stored_book(tab) == sample_book()
 }
+
+test "a round that the browser has no room for isn't called saved" {
+  set_time_limit(120s)
+  tab = open_tab("/")
+  tab.set_storage_full(true)
+  begin_round(tab, "Fill", [("From", "Tank 1")], ["Barrel 2"])
+  tab.click("Save")
+  expect not tab.is_visible("Save") and levels(tab, ["Tank 1", "Barrel 2"]) == ["90 L", "225 L"]
+  expect not tab.screen().contains("Saved")
+  expect tab.has_text(css("main [role=alert]"), "This browser couldn't save your latest changes.")
+}
+
+test "a corrected round keeps its place in its own day, and goes last in any other" {
+  set_time_limit(120s)
+  tab = open_tab("/book")
+  begin_round(
+    tab,
+    "Fill",
+    [("Date", "2026-11-17"), ("Order that day", "First"), ("From", "Tank 1")],
+    ["Barrel 2"],
+  )
+  for control in ["Save", "Correct round 47"] { tab.click(control) }
+  fill(tab, [("Date", "2026-10-06"), ("Date", "2026-11-17")])
+  for control in ["Save", "Correct round 47"] { tab.click(control) }
+  fill(tab, [("Date", "2026-08-11")])
+  tab.click("Save")
+  expect tab.texts(css("tbody tr:has(.opener)"))
+    == ["44 Aug 11, 2026 Fill round Tank 1 Barrel 2 225 L"]
+}
+
+test "a round's refusal goes as soon as anything is typed, even a note" {
+  tab = open_tab("/")
+  for control in ["Round", "Save"] { tab.click(control) }
+  expect problem(tab) == "Choose the main vessel."
+  fill(tab, [("Note", "N")])
+  expect problem(tab) == ""
+}
+
+test "lees have to leave at least a milliliter to move" {
+  set_time_limit(120s)
+  tab = open_tab("/")
+  begin_round(tab, "Empty", [("Into", "Tank 1"), ("Total liters of lees", "219")], ["Barrel 5"])
+  reason = "Barrel 5 held only 218 L at that time, and its share of the loss would be 219 L."
+  expect tab.texts(css(".outlook .alert")) == [reason]
+  tab.click("Save")
+  expect problem(tab) == reason
+  fill(tab, [("Total liters of lees", "218")])
+  expect tab.texts(css(".outlook .alert")) == ["This round would move no wine between vessels."]
+  fill(tab, [("Total liters of lees", "217.999")])
+  tab.click("Save")
+  expect levels(tab, ["Tank 1", "Barrel 5"]) == ["315.001 L", "Empty"]
+  expect balance(tab)[3] == "597.999 L"
+}

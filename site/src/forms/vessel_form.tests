@@ -89,3 +89,10 @@ test "several vessels are added together or not at all, and one Undo removes the
   for control in ["Cancel", "Undo"] { tab.click(control) }
   expect tab.count(css(".vessels li")) == 17 and tab.is_disabled("Undo")
 }
+
+test "a vessel's refusal stays while its name is typed" {
+  tab = open_tab("/")
+  for control in ["Add a vessel", "Save"] { tab.click(control) }
+  fill(tab, [("Name", "El Huevo")])
+  expect problem(tab) == "Name the vessel."
+}
