@@ -5,6 +5,7 @@ import ../rules/entry { BottleSize, Bottling, Entry, VesselId, Work }
 import ../rules/levels { Levels, capacity_of }
 import ../rules/mixture { known_names }
 import ../rules/origin { Facet, Origin }
+import ../rules/placing { entries_before }
 import ../rules/spelling { is_same_name, known_spelling }
 import ../rules/units { Volume, max_volume }
 import ./figure { Figure, Notation }
@@ -103,11 +104,8 @@ pub fn EntryDraft.turn_in(self, book: Book) -> Size {
 // The levels just before this entry. There are none if it has no date, or has been moved past an
 // entry that needs it.
 pub fn EntryDraft.levels_before(self, book: Book) -> Levels? {
-  date = try @date
-  earlier_days = book.entries.filter(other => other.id != @id and other.date < date)
-  Levels.after(earlier_days + @others_that_day(book)[..@turn_in(book)], book.vessels) catch _ {
-    return none
-  }
+  earlier = entries_before(book.entries, :entry(@id), try @date, @turn_in(book))
+  Levels.after(earlier, book.vessels) catch _ { return none }
 }
 
 // The most that the source has and the destination can take, or none if that's nothing.

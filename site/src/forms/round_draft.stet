@@ -1,10 +1,11 @@
 // A round while it's being typed. Each job keeps its own total, so a top-up's is never taken for
 // lees.
 import time { Date }
-import ../rules/book { Book, count_before }
+import ../rules/book { Book }
 import ../rules/cellar { Cellar }
 import ../rules/entry { Entry, Job, Round, Vessel, VesselId, Work }
 import ../rules/levels { Levels }
+import ../rules/placing { count_before, entries_after, entries_before }
 import ../rules/sheet { Sheet }
 import ../rules/summary { Summary, ticked_vessel, total_of }
 import ../rules/units { Level }
@@ -67,16 +68,14 @@ pub fn RoundDraft.turn_in(self, book: Book) -> Size {
 
 // There's none if it has no date, or has been moved past an entry that needs it.
 pub fn RoundDraft.cellar_before(self, book: Book) -> Cellar? {
-  Cellar.after(book.before_round(@id, try @date, @turn_in(book)), book.vessels) catch _ {
-    return none
-  }
+  earlier = entries_before(book.entries, :round(@id), try @date, @turn_in(book))
+  Cellar.after(earlier, book.vessels) catch _ { return none }
 }
 
 // The entries that would come after it, of which there are none if it has no date.
 pub fn RoundDraft.later_entries(self, book: Book) -> List<Entry> {
   date = @date else return []
-  others = book.entries.filter(other => not other.is_in(@id))
-  others[book.before_round(@id, date, @turn_in(book)).size..]
+  entries_after(book.entries, :round(@id), date, @turn_in(book))
 }
 
 // In the order that they're worked. A tick doesn't count on the main vessel, or on one that's
@@ -158,7 +157,8 @@ pub fn RoundDraft.sheet(self, book: Book) -> Sheet {
   ticked = @ticked(book)
   if ticked.is_empty() { fail Mistake { message: "Tick the vessels to work on." } }
 
-  before = Levels.after(book.before_round(@id, date, @turn_in(book)), book.vessels)
+  before =
+    Levels.after(entries_before(book.entries, :round(@id), date, @turn_in(book)), book.vessels)
   entries = if @keeps_liters(book) {
     copy @original
   } else {

@@ -1,15 +1,14 @@
 // The cellar book, which is all that's saved. Everything else is worked out from it.
 import json { Json }
 import time { Date }
-import ./entry {
-  Entry, Vessel, VesselId, are_in_date_order, days_are_runs, held_after, on_day, through,
-}
+import ./entry { Entry, Vessel, VesselId, are_in_date_order, held_after, through }
 import ./label { Label }
 import ./levels {
   Levels, Refusal, are_possible, earlier_days_are_possible, makes_sense, never_overdraws,
   never_overflows,
 }
 import ./origin { Facet }
+import ./placing { all_but, days_are_runs, place_in, round_goes_in, with_added }
 import ./respelling { Respelling, changes_nothing, keeps_verdicts, stays_possible }
 import ./retirement { are_retired_empty, check_last_days, check_retired_empty, keeps_last_days }
 import ./whole_rounds { are_rounds_whole, first_broken, of_round, outside_round }
@@ -140,10 +139,6 @@ pub fn Book.levels_on(self, day: Date) -> Levels {
   }
 }
 
-pub spec fn all_but(entries: [Entry], id: Int) -> [Entry] {
-  entries.filter(entry => entry.id != id)
-}
-
 // Adds an entry, or replaces the one that has its id. `turn` is how many of that day's other
 // entries come before it.
 pub fn Book.put_entry(edit self, entry: Entry, turn: Size) {
@@ -153,10 +148,7 @@ pub fn Book.put_entry(edit self, entry: Entry, turn: Size) {
 
   // The entry goes at its turn, the others keep their order, and it's refused only if that's
   // impossible, or would change a round.
-  spec others = all_but(old @entries, entry.id)
-  spec place =
-    others.count(other => other.date < entry.date) + min(turn, on_day(others, entry.date).size)
-  spec wanted = others[..place] + [entry] + others[place..]
+  spec wanted = with_added(all_but(old @entries, entry.id), [entry], entry.date, turn)
   spec is_single = entry.round is none
     and every other in old @entries { other.id != entry.id or other.round is none }
 
@@ -174,11 +166,9 @@ pub fn Book.put_entry(edit self, entry: Entry, turn: Size) {
   if entry.round is not none or is_replacing_part { fail Refusal { entry, problem: :broken_round } }
 
   var entries = @entries.filter(other => other.id != entry.id)
-  earlier_days = entries.count(other => other.date < entry.date)
-  same_day = entries.count(other => other.date == entry.date)
   prove are_in_date_order(entries)
   proof days_are_runs(entries, entry.date)
-  entries.insert(earlier_days + min(turn, same_day), entry)
+  entries.insert(place_in(entries, entry.date, turn), entry)
   prove are_in_date_order(entries)
   prove if @has_distinct_ids() { entries.all_distinct(other => other.id) }
   self = Book.of(Records { ..@records(), entries })
@@ -200,52 +190,6 @@ pub fn Book.remove_entry(edit self, id: Int) {
   // So `Book.of` leaves their order as it is.
   prove are_in_date_order(entries)
   self = Book.of(Records { ..@records(), entries })
-}
-
-// How many entries are on earlier days, or among the first `turn` of this one.
-pub spec fn count_before(entries: [Entry], day: Date, turn: Size) -> Int {
-  claim 0 <= result <= entries.size
-
-  entries.count(other => other.date < day) + min(turn, on_day(entries, day).size)
-}
-
-pub spec fn with_added(entries: [Entry], added: [Entry], day: Date, turn: Size) -> [Entry] {
-  place = count_before(entries, day, turn)
-  entries[..place] + added + entries[place..]
-}
-
-proof fn round_goes_in(others: [Entry], added: [Entry], id: Int, day: Date, turn: Size) {
-  require are_in_date_order(others) and every other in others { not other.is_in(id) }
-  require every entry in added { entry.is_in(id) and entry.date == day }
-
-  spec joined = with_added(others, added, day, turn)
-  claim are_in_date_order(joined)
-  claim identical(of_round(joined, id), added) and identical(outside_round(joined, id), others)
-
-  days_are_runs(others, day)
-  place = count_before(others, day, turn)
-  prove every other in others[..place] { other.date <= day }
-  prove every other in others[place..] { other.date >= day }
-  prove of_round(others[..place], id).size == 0 and of_round(others[place..], id).size == 0
-  prove identical(of_round(added, id), added) and outside_round(added, id).size == 0
-  prove identical(outside_round(others[..place], id), others[..place])
-  prove identical(outside_round(others[place..], id), others[place..])
-}
-
-// The entries that would come before a round, were it put at this turn of this day.
-pub fn Book.before_round(self, id: Int, date: Date, turn: Size) -> List<Entry> {
-  spec outside = outside_round(@entries, id)
-  claim identical(result, outside[..count_before(outside, date, turn)])
-
-  others = @entries.filter(other => not other.is_in(id))
-  others[..place_in(others, date, turn)]
-}
-
-fn place_in(entries: [Entry], day: Date, turn: Size) -> Size {
-  claim result == count_before(entries, day, turn)
-
-  same_day = entries.count(entry => entry.date == day)
-  entries.count(entry => entry.date < day) + min(turn, same_day)
 }
 
 // Adds a round, or replaces the one that has its id. `turn` is as for an entry.

@@ -67,6 +67,16 @@ pub data Entry {
 
 pub fn Entry.is_in(self, round_id: Int) -> Bool { @round is some(round) and round.id == round_id }
 
+// What's recorded, corrected or deleted in one go: a single entry, or a whole round.
+pub type Item = entry(id: Int) | round(id: Int)
+
+pub fn Item.has(self, entry: Entry) -> Bool {
+  match self {
+    :entry(id) => entry.id == id
+    :round(id) => entry.is_in(id)
+  }
+}
+
 // The vessel that wine is drawn from.
 pub fn Entry.source(self) -> VesselId? {
   match @work {
@@ -105,25 +115,7 @@ pub spec fn are_in_date_order(entries: [Entry]) -> Bool {
   }
 }
 
-pub spec fn on_day(entries: [Entry], day: Date) -> [Entry] {
-  entries.filter(entry => entry.date == day)
-}
-
 // The entries up to the end of a day.
 pub spec fn through(entries: [Entry], day: Date) -> [Entry] {
   entries.filter(entry => entry.date <= day)
-}
-
-// In date order, the earlier days come first, then this one, and then the later ones.
-pub proof fn days_are_runs(entries: [Entry], day: Date) {
-  require are_in_date_order(entries)
-
-  spec start = entries.count(entry => entry.date < day)
-  spec end = start + entries.count(entry => entry.date == day)
-  claim end <= entries.size
-  claim every at, entry in entries {
-    (entry.date < day) == (at < start) and (entry.date <= day) == (at < end)
-  }
-
-  if entries.size > 0 { days_are_runs(entries[..entries.size - 1], day) }
 }
