@@ -5,11 +5,10 @@ import ../rules/entry { BottleSize, Bottling, Entry, VesselId, Work }
 import ../rules/levels { Levels, capacity_of }
 import ../rules/mixture { known_names }
 import ../rules/origin { Facet, Origin }
-import ../rules/placing { entries_before }
 import ../rules/spelling { is_same_name, known_spelling }
 import ../rules/units { Volume, max_volume }
 import ./figure { Figure, Notation }
-import ./timing
+import ./timing { Timing }
 import ./typed { Mistake, check_unchanged, needed, tidy_name }
 
 pub table Kind | title: Str | draws: Bool | pours: Bool {
@@ -39,7 +38,6 @@ pub data EntryDraft {
   original: Entry? = none,
   kind: Kind,
   date: Date?,
-  // How many of the day's other entries come first, once that has been chosen.
   turn: Size? = none,
   from: VesselId? = none,
   into: VesselId? = none,
@@ -91,21 +89,10 @@ pub fn EntryDraft.shown_year(self) -> Text {
   }
 }
 
-pub fn EntryDraft.others_that_day(self, book: Book) -> List<Entry> {
-  book.entries.filter(other => other.id != @id and other.date == @date)
-}
+pub fn EntryDraft.timing(self) -> Timing {
+  claim result.date == @date and result.saved_date == @original?.date
 
-// Until a turn is chosen, an entry keeps its place in its own day, and goes last in any other.
-pub fn EntryDraft.turn_in(self, book: Book) -> Size {
-  own = book.entries.filter(entry => entry.date == @date).find_where(entry => entry.id == @id)
-  timing.turn_among(@others_that_day(book), @turn else own)
-}
-
-// The levels just before this entry. There are none if it has no date, or has been moved past an
-// entry that needs it.
-pub fn EntryDraft.levels_before(self, book: Book) -> Levels? {
-  earlier = entries_before(book.entries, :entry(@id), try @date, @turn_in(book))
-  Levels.after(earlier, book.vessels) catch _ { return none }
+  Timing { item: :entry(@id), date: @date, turn: @turn, saved_date: @original?.date }
 }
 
 // The most that the source has and the destination can take, or none if that's nothing.
@@ -117,15 +104,6 @@ pub fn EntryDraft.most_possible(self, book: Book, levels: Levels) -> Volume? {
   Volume.of(min(held, capacity_of(book.vessels, into) - levels.of(into)))
 }
 
-pub fn EntryDraft.date_to_confirm(self, today: Date?) -> Date? {
-  claim result is none or result == @date
-  claim if @date is some(date) and today is some(day) {
-    (result is not none) == (date > day and @original?.date != date)
-  }
-
-  timing.date_to_confirm(@date, @original?.date, today)
-}
-
 // Fails with a Mistake in the form, or with the book's Refusal.
 pub fn EntryDraft.save_in(self, edit book: Book) {
   check_unchanged(@original, book.entry(@id), "entry")
@@ -135,7 +113,7 @@ pub fn EntryDraft.save_in(self, edit book: Book) {
     respell(edit changed, :field, was.field, @field)
   }
 
-  changed.put_entry(@to_entry(changed), @turn_in(changed))
+  changed.put_entry(@to_entry(changed), @timing().turn_in(changed))
   book = changed
 }
 

@@ -47,7 +47,7 @@ test "the most that's possible goes by the levels at that time" {
     (Kind.bottling, 2, 100_500),
   )
   draft = EntryDraft { id: 1, kind, date: april(day), from: tank, into: barrel }
-  expect draft.most_possible(book, draft.levels_before(book) else Levels())?.units == most
+  expect draft.most_possible(book, draft.timing().levels_before(book) else Levels())?.units == most
 }
 
 test "a bottling needs a possible number of bottles" {

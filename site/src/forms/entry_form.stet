@@ -35,7 +35,7 @@ view EntryForm(start: EntryDraft) {
   var problem: Text? = none
 
   // The levels follow only the entry's timing, so that the book isn't added up at every key.
-  live timing = EntryDraft { ..start, date: @draft.date, turn: @draft.turn }
+  live timing = @draft.timing()
   live levels = @timing.levels_before(store.book)
 
   task forget_problem {
@@ -73,12 +73,7 @@ view EntryForm(start: EntryDraft) {
         </button>
       }
     </div>
-    <WhenFields
-      others={@timing.others_that_day(store.book)}
-      shown_turn={@timing.turn_in(store.book)}
-      date={edit @draft.date}
-      turn={edit @draft.turn}
-    />
+    <WhenFields timing={@timing} date={edit @draft.date} turn={edit @draft.turn}/>
     if @draft.kind == :pressing { <OriginFields draft={edit @draft}/> }
     <div class="fields">
       if @draft.kind.draws {
@@ -95,7 +90,7 @@ view EntryForm(start: EntryDraft) {
 }
 
 fn confirm_and_record(draft: EntryDraft) {
-  if draft.date_to_confirm(locale.local_date(Clock.now())) is some(date) {
+  if draft.timing().date_to_confirm(locale.local_date(Clock.now())) is some(date) {
     // An entry that would be refused isn't worth a question.
     var tried = copy store.book
     draft.save_in(edit tried)

@@ -2,10 +2,9 @@
 // lees.
 import time { Date }
 import ../rules/book { Book }
-import ../rules/cellar { Cellar }
 import ../rules/entry { Entry, Job, Round, Vessel, VesselId, Work }
 import ../rules/levels { Levels }
-import ../rules/placing { count_before, entries_after, entries_before }
+import ../rules/placing { count_before, entries_before }
 import ../rules/sheet { Sheet }
 import ../rules/summary { Summary, ticked_vessel, total_of }
 import ../rules/units { Level }
@@ -13,7 +12,7 @@ import ../rules/whole_rounds { of_round, outside_round }
 import ../rules/workings { Move, Objection, lost_by, topped_up_by, work_out }
 import ./entry_draft { Kind }
 import ./figure { Figure, Notation }
-import ./timing
+import ./timing { Timing }
 import ./typed { Mistake, check_unchanged, needed }
 
 pub data RoundDraft {
@@ -24,7 +23,6 @@ pub data RoundDraft {
   original: List<Entry> = [],
   job: Job,
   date: Date?,
-  // How many of the day's other entries come first, once that has been chosen.
   turn: Size? = none,
   main: VesselId? = none,
   ticks: Set<VesselId> = Set(),
@@ -53,29 +51,10 @@ pub fn RoundDraft.of(book: Book, id: Int, first_entry_id: Int, notation: Notatio
   }
 }
 
-pub fn RoundDraft.others_that_day(self, book: Book) -> List<Entry> {
-  book.entries.filter(other => not other.is_in(@id) and other.date == @date)
-}
+pub fn RoundDraft.timing(self) -> Timing {
+  claim result.date == @date and result.saved_date == @original.first()?.date
 
-fn RoundDraft.own_turn(self, book: Book) -> Size? {
-  book.entries.filter(entry => entry.date == @date).find_where(entry => entry.is_in(@id))
-}
-
-// Until a turn is chosen, a round keeps its place in its own day, and goes last in any other.
-pub fn RoundDraft.turn_in(self, book: Book) -> Size {
-  timing.turn_among(@others_that_day(book), @turn else @own_turn(book))
-}
-
-// There's none if it has no date, or has been moved past an entry that needs it.
-pub fn RoundDraft.cellar_before(self, book: Book) -> Cellar? {
-  earlier = entries_before(book.entries, :round(@id), try @date, @turn_in(book))
-  Cellar.after(earlier, book.vessels) catch _ { return none }
-}
-
-// The entries that would come after it, of which there are none if it has no date.
-pub fn RoundDraft.later_entries(self, book: Book) -> List<Entry> {
-  date = @date else return []
-  entries_after(book.entries, :round(@id), date, @turn_in(book))
+  Timing { item: :round(@id), date: @date, turn: @turn, saved_date: @original.first()?.date }
 }
 
 // In the order that they're worked. A tick doesn't count on the main vessel, or on one that's
@@ -125,7 +104,7 @@ pub fn RoundDraft.keeps_liters(self, book: Book) -> Bool {
   total = @total() catch _ { return false }
   (@job, @date, @main) == (saved.job, some(saved.date), saved.main)
     and total == total_of(@job, @original)
-    and @own_turn(book) == @turn_in(book)
+    and @timing().saved_turn(book) == @timing().turn_in(book)
     and @ticked(book).map(vessel => vessel.id).sorted() == saved.ticked.sorted()
 }
 
@@ -144,7 +123,8 @@ pub fn RoundDraft.sheet(self, book: Book) -> Sheet {
 
   // Each line has the liters that the entries give its vessel, at the round's place in the book.
   claim if succeeds {
-    @date is some(date) and result.follows(earlier_entries(book, @id, date, @turn_in(book)))
+    @date is some(date)
+      and result.follows(earlier_entries(book, @id, date, @timing().turn_in(book)))
   }
 
   check_unchanged(unless_empty(@original), unless_empty(book.round(@id)), "round")
@@ -157,8 +137,8 @@ pub fn RoundDraft.sheet(self, book: Book) -> Sheet {
   ticked = @ticked(book)
   if ticked.is_empty() { fail Mistake { message: "Tick the vessels to work on." } }
 
-  before =
-    Levels.after(entries_before(book.entries, :round(@id), date, @turn_in(book)), book.vessels)
+  earlier = entries_before(book.entries, :round(@id), date, @timing().turn_in(book))
+  before = Levels.after(earlier, book.vessels)
   entries = if @keeps_liters(book) {
     copy @original
   } else {
@@ -223,5 +203,5 @@ pub fn RoundDraft.save_in(self, edit book: Book, shown: Sheet) {
   }
 
   entries = sheet.entries.map(entry => Entry { ..entry, note: @note.trim() })
-  book.put_round(@id, needed(@date, "Enter the date."), entries, @turn_in(book))
+  book.put_round(@id, needed(@date, "Enter the date."), entries, @timing().turn_in(book))
 }

@@ -16,7 +16,6 @@ import ./liters_field { LitersField }
 import ./round_draft { RoundDraft }
 import ./round_sheet { LabelWarnings, RoundSheet }
 import ./ticks { Ticks }
-import ./timing { date_to_confirm }
 import ./typed { Mistake }
 import ./when_fields { WhenFields, confirm_later_date }
 
@@ -71,7 +70,7 @@ view RoundForm(start: RoundDraft) {
   var problem: Text? = none
 
   // The cellar follows only the round's timing, so that its wines aren't mixed again at every key.
-  live timing = RoundDraft { ..start, date: @draft.date, turn: @draft.turn }
+  live timing = @draft.timing()
   live cellar = @timing.cellar_before(store.book)
   live levels = @cellar?.levels
   live later = @timing.later_entries(store.book)
@@ -123,12 +122,7 @@ view RoundForm(start: RoundDraft) {
             </button>
           }
         </div>
-        <WhenFields
-          others={@timing.others_that_day(store.book)}
-          shown_turn={@timing.turn_in(store.book)}
-          date={edit @draft.date}
-          turn={edit @draft.turn}
-        />
+        <WhenFields timing={@timing} date={edit @draft.date} turn={edit @draft.turn}/>
         <MainFields levels={@levels} draft={edit @draft}/>
         <Ticks
           round_id={start.id}
@@ -187,8 +181,7 @@ view MainFields(levels: Levels?, edit draft: RoundDraft) {
 }
 
 fn confirm_and_record(draft: RoundDraft, shown: Sheet) {
-  saved_date = draft.original.first()?.date
-  if date_to_confirm(draft.date, saved_date, locale.local_date(Clock.now())) is some(date) {
+  if draft.timing().date_to_confirm(locale.local_date(Clock.now())) is some(date) {
     // A round that would be refused isn't worth a question.
     var tried = copy store.book
     draft.save_in(edit tried, shown)

@@ -2,24 +2,25 @@
 import locale
 import time { Date }
 import widgets/dialog
-import ../rules/entry { Entry }
 import ../rules/summary { round_ending_at }
 import ../store
 import ../words
+import ./timing { Timing }
 
-// `others` are that day's other entries, and `shown_turn` is how many of them come first.
-pub view WhenFields(others: List<Entry>, shown_turn: Size, edit date: Date?, edit turn: Size?) {
+pub view WhenFields(timing: Timing, edit date: Date?, edit turn: Size?) {
+  live others = timing.others_that_day(store.book)
+
   <div class="fields">
     <label>"Date" <input type="date" value={edit @date} on.input={@turn = none}/></label>
-    if not others.is_empty() {
+    if not @others.is_empty() {
       <label>
         "Order that day"
-        <select value={shown_turn} on.change={@turn = value}>
+        <select value={timing.turn_in(store.book)} on.change={@turn = value}>
           <option value="0">"First"</option>
-          for at, other in others {
+          for at, other in @others {
             if other.round is none {
               <option value="{at + 1}">"After the {words.job(store.book, other)}"</option>
-            } else if round_ending_at(others, at) is some(round) {
+            } else if round_ending_at(@others, at) is some(round) {
               <option value="{at + 1}">"After the {words.round(store.book, round)}"</option>
             }
           }

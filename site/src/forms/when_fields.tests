@@ -1,6 +1,6 @@
 import test_tabs { css, open_tab }
 import ../rules/book { Book }
-import ../rules/entry { Round, Work }
+import ../rules/entry { Entry, Round, Work }
 import ../sample { barrel, sample_book, tank }
 import ../steps { fill, plant_book, stored_book }
 
