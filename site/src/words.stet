@@ -5,7 +5,7 @@ import ./forms/figure { Notation }
 import ./language
 import ./rules/blend { Blend }
 import ./rules/book { Book }
-import ./rules/entry { BottleSize, Entry, Vessel, VesselId }
+import ./rules/entry { BottleSize, Entry, Item, Vessel, VesselId }
 import ./rules/history { Place }
 import ./rules/levels { Levels, Refusal }
 import ./rules/mixture { portions }
@@ -77,6 +77,19 @@ pub fn round(book: Book, summary: Summary) -> Text {
     :top_up => "topping up of {ticked} from {main}"
     :empty => "emptying of {ticked} into {main}"
   }
+}
+
+// Returns none if it isn't in the book.
+pub fn item(book: Book, of: Item) -> Text? {
+  match of {
+    :entry(id) => job(book, try book.entry(id))
+    :round(id) => round(book, try Summary.of(book.round(id)))
+  }
+}
+
+pub table noun(of: Item) -> Str {
+  :entry(_) => "entry"
+  :round(_) => "round"
 }
 
 // For liters that were followed through blends, and so aren't round figures.

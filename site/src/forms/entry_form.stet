@@ -1,11 +1,9 @@
 // The form that records an entry, or corrects one.
 import locale
 import text_search
-import time { Date }
 import widgets/combobox
-import widgets/toasts
 import ../language
-import ../rules/entry { BottleSize, VesselId }
+import ../rules/entry { BottleSize }
 import ../rules/levels { Levels, Refusal }
 import ../rules/mixture { known_names }
 import ../rules/origin { Facet }
@@ -15,8 +13,10 @@ import ./entry_draft { EntryDraft, Kind }
 import ./figure { Figure }
 import ./form_dialog { FormDialog }
 import ./liters_field { LitersField }
+import ./recording { confirm_and_record }
 import ./typed { Mistake }
-import ./when_fields { WhenFields, confirm_later_date }
+import ./vessel_field { VesselField }
+import ./when_fields { WhenFields }
 
 var opened: EntryDraft? = none
 
@@ -25,6 +25,8 @@ pub fn new_draft(kind: Kind) -> EntryDraft {
 }
 
 pub fn open(draft: EntryDraft) { @opened = draft }
+
+fn close() { @opened = none }
 
 pub view EntryDialog() {
   if @opened is some(draft) { <EntryForm key={draft.id} start={draft}/> }
@@ -47,7 +49,7 @@ view EntryForm(start: EntryDraft) {
   action save() {
     skip if running
 
-    await confirm_and_record(copy @draft) catch failure {
+    await record(copy @draft) catch failure {
       @problem = match failure {
         Mistake(mistake) => mistake.message
         Refusal(refused) => words.refusal(store.book, refused, own_id: start.id)
@@ -59,7 +61,7 @@ view EntryForm(start: EntryDraft) {
     title={if start.original is none { "Record cellar work" } else { "Correct this entry" }}
     problem={@problem}
     on.save={save()}
-    on.close={@opened = none}
+    on.close={close()}
   >
     <div class="segmented" role="group" aria-label="Kind of work">
       for kind in Kind.all {
@@ -89,24 +91,8 @@ view EntryForm(start: EntryDraft) {
   </FormDialog>
 }
 
-fn confirm_and_record(draft: EntryDraft) {
-  if draft.timing().date_to_confirm(locale.local_date(Clock.now())) is some(date) {
-    // An entry that would be refused isn't worth a question.
-    var tried = copy store.book
-    draft.save_in(edit tried)
-    if not await confirm_later_date("entry", date) { return }
-  }
-
-  record(draft)
-}
-
 fn record(draft: EntryDraft) {
-  store.change((edit book) => draft.save_in(edit book), own_id: draft.id)
-  entry = store.book.entry(draft.id) else panic("it has just been saved")
-  @opened = none
-  if not store.has_save_failed {
-    toasts.show("Saved the {words.job(store.book, entry)}.", kind: :success)
-  }
+  await confirm_and_record(draft.timing(), (edit book) => draft.save_in(edit book), close)
 }
 
 view OriginFields(edit draft: EntryDraft) {
@@ -139,23 +125,6 @@ view NameField(facet: Facet, edit name: Text) {
     >
       view row(known) { {known} }
     </combobox.Combobox>
-  </label>
-}
-
-// If the date passes the chosen vessel's last day, the field goes blank but `id` stays, so that the
-// refusal can name that vessel.
-pub view VesselField(title: Str, date: Date?, levels: Levels?, edit id: VesselId?) {
-  <label>
-    {title}
-    <select value={edit @id}>
-      <option value="">"Choose a vessel"</option>
-      for vessel in store.book.vessels if vessel.is_there_on(date) {
-        <option value="{vessel.id}">
-          {vessel.name}
-          if levels is some(then) { " ({words.fullness(then, vessel)})" }
-        </option>
-      }
-    </select>
   </label>
 }
 

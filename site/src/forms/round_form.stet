@@ -1,23 +1,22 @@
 // The form that records a round, or corrects one.
 import locale
-import widgets/toasts
 import ../language
 import ../rules/entry { Entry, Job }
 import ../rules/levels { Levels, Refusal }
 import ../rules/retirement { leftovers }
 import ../rules/sheet { Sheet }
-import ../rules/summary { Summary }
 import ../rules/workings { Objection }
 import ../store
 import ../words
-import ./entry_form { VesselField }
 import ./form_dialog { FormDialog }
 import ./liters_field { LitersField }
+import ./recording { confirm_and_record }
 import ./round_draft { RoundDraft }
 import ./round_sheet { LabelWarnings, RoundSheet }
 import ./ticks { Ticks }
 import ./typed { Mistake }
-import ./when_fields { WhenFields, confirm_later_date }
+import ./vessel_field { VesselField }
+import ./when_fields { WhenFields }
 
 var opened: RoundDraft? = none
 
@@ -33,6 +32,8 @@ pub fn open_new() {
 pub fn open_saved(id: Int) {
   @opened = RoundDraft.of(store.book, id, store.new_id(), language.notation)
 }
+
+fn close() { @opened = none }
 
 pub view RoundDialog() {
   if @opened is some(draft) { <RoundForm key={draft.id} start={draft}/> }
@@ -92,7 +93,7 @@ view RoundForm(start: RoundDraft) {
     match copy @outlook {
       :unfinished(message) | :refused(message) => @problem = message
       :ready(_) if not @remarks.is_empty() => @problem = @remarks.first()
-      :ready(shown) => await confirm_and_record(copy @draft, shown) catch failure {
+      :ready(shown) => await record(copy @draft, shown) catch failure {
         @problem = match failure {
           Mistake(mistake) => mistake.message
           Objection(objection) => words.objection(objection)
@@ -106,7 +107,7 @@ view RoundForm(start: RoundDraft) {
     title={if start.original.is_empty() { "Record a round" } else { "Correct this round" }}
     problem={@problem}
     on.save={save()}
-    on.close={@opened = none}
+    on.close={close()}
   >
     <div class="round">
       <div class="stack">
@@ -160,6 +161,10 @@ view RoundForm(start: RoundDraft) {
   </FormDialog>
 }
 
+fn record(draft: RoundDraft, shown: Sheet) {
+  await confirm_and_record(draft.timing(), (edit book) => draft.save_in(edit book, shown), close)
+}
+
 view MainFields(levels: Levels?, edit draft: RoundDraft) {
   <div class="fields">
     <VesselField
@@ -178,20 +183,4 @@ view MainFields(levels: Levels?, edit draft: RoundDraft) {
       />
     }
   </div>
-}
-
-fn confirm_and_record(draft: RoundDraft, shown: Sheet) {
-  if draft.timing().date_to_confirm(locale.local_date(Clock.now())) is some(date) {
-    // A round that would be refused isn't worth a question.
-    var tried = copy store.book
-    draft.save_in(edit tried, shown)
-    if not await confirm_later_date("round", date) { return }
-  }
-
-  store.change((edit book) => draft.save_in(edit book, shown))
-  summary = Summary.of(shown.entries) else panic("a round moves some wine")
-  @opened = none
-  if not store.has_save_failed {
-    toasts.show("Saved the {words.round(store.book, summary)}.", kind: :success)
-  }
 }

@@ -1,7 +1,5 @@
 // The date of an entry or a round, and its place in that day.
-import locale
 import time { Date }
-import widgets/dialog
 import ../rules/summary { round_ending_at }
 import ../store
 import ../words
@@ -28,9 +26,4 @@ pub view WhenFields(timing: Timing, edit date: Date?, edit turn: Size?) {
       </label>
     }
   </div>
-}
-
-pub fn confirm_later_date(noun: Text, date: Date) -> Bool {
-  question = "Save this {noun} for {locale.date(date)}?"
-  await dialog.confirm(question, detail: "That date is after today.", accept: "Save anyway")
 }

@@ -77,6 +77,10 @@ pub fn Item.has(self, entry: Entry) -> Bool {
   }
 }
 
+pub fn Item.entry_id(self) -> Int? {
+  if self is :entry(id) { id } else { none }
+}
+
 // The vessel that wine is drawn from.
 pub fn Entry.source(self) -> VesselId? {
   match @work {
