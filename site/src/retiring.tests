@@ -286,7 +286,7 @@ test "a round that's moved past a last day leaves out that tick, or refuses that
   expect problem(tab) == reason and stored_book(tab)?.entries.size == 49
 }
 
-fn objections(tab: BrowserTab) -> List<Text> { tab.texts(css(".outlook .danger p")) }
+fn leftovers(tab: BrowserTab) -> List<Text> { tab.texts(css(".outlook .danger p")) }
 
 test "a round that would leave wine in a retired barrel says so at once, until that's unticked" {
   set_time_limit(120s)
@@ -296,14 +296,14 @@ test "a round that would leave wine in a retired barrel says so at once, until t
   tab.click("Cellar")
   begin_round(tab, "Fill", [("From", "Tank 2"), ("Find vessels", "Barrel")], [])
   tab.click("Tick matches")
-  remark = "That would leave 225 L in Barrel 2, whose last day is Dec 15, 2026."
+  reason = "That would leave 225 L in Barrel 2, whose last day is Dec 15, 2026."
     + " Leave it out of this round, or clear its last day."
-  expect objections(tab) == [remark]
+  expect leftovers(tab) == [reason]
   tab.click("Save")
-  expect problem(tab) == remark and stored_book(tab) == book
+  expect problem(tab) == reason and stored_book(tab) == book
 
   tab.click("Tick Barrel 2")
-  expect objections(tab) == []
+  expect leftovers(tab) == []
   tab.click("Save")
   expect levels(tab, ["Tank 2", "Barrel 5", "Barrel 7"]) == ["1,543 L", "225 L", "500 L"]
 }
@@ -320,14 +320,14 @@ test "a round's form names each retired barrel beside its lines, and Save names 
   remedy = "Leave it out of this round, or clear its last day."
   first = "That would leave 225 L in Barrel 2, whose last day is Dec 15, 2026. {remedy}"
   second = "That would leave 500 L in Barrel 7, whose last day is Dec 20, 2026. {remedy}"
-  expect objections(tab) == [first, second]
+  expect leftovers(tab) == [first, second]
   tab.click("Save")
   expect problem(tab) == first
   for control in ["Tick Barrel 2", "Tick Barrel 7", "Save"] { tab.click(control) }
   expect levels(tab, ["Tank 2"]) == ["2,043 L"]
 }
 
-test "a round has no remark on a retired barrel that a later entry empties" {
+test "a round's form says nothing of a retired barrel that a later entry empties" {
   set_time_limit(120s)
   tab = open_tab("/")
   begin_round(tab, "Fill", [("From", "Tank 2")], ["Barrel 2"])
@@ -335,7 +335,7 @@ test "a round has no remark on a retired barrel that a later entry empties" {
   steps.record(tab, "Loss", [("Date", "2026-12-15"), ("From", "Barrel 2"), ("Liters", "225")])
   give_last_day(tab, "Barrel 2", "2026-12-15")
   for control in ["Book", "Correct round 50", "Tick Barrel 5"] { tab.click(control) }
-  expect objections(tab) == [] and lines(tab).size == 2
+  expect leftovers(tab) == [] and lines(tab).size == 2
   tab.click("Save")
   expect stored_book(tab)?.entries.size == 52
 }
@@ -347,9 +347,9 @@ test "a correction that no longer empties a retired barrel says so at once" {
   tab.click("Save")
   give_last_day(tab, "Barrel 4", "2026-12-20")
   for control in ["Book", "Correct round 50"] { tab.click(control) }
-  expect objections(tab) == []
+  expect leftovers(tab) == []
   tab.click("Tick Barrel 4")
-  expect objections(tab) == [
+  expect leftovers(tab) == [
     "That would leave 225 L in Barrel 4, whose last day is Dec 20, 2026."
       + " Have this round empty it, or clear its last day.",
   ]

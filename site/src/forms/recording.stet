@@ -9,11 +9,8 @@ import ./timing { Timing }
 
 // Asks about a date after today, saves, closes the form and says so. If the date is declined, it
 // does none of the rest.
-pub fn confirm_and_record<E>(
-  timing: Timing,
-  save_in: pure fn(edit Book) fails E,
-  close: fn(),
-) fails E {
+pub fn confirm_and_record<E>(timing: Timing, save_in: pure fn(edit Book) fails E, close: fn())
+    fails E {
   if timing.date_to_confirm(locale.local_date(Clock.now())) is some(date) {
     // What would be refused isn't worth a question.
     var tried = copy store.book

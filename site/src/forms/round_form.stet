@@ -1,20 +1,18 @@
 // The form that records a round, or corrects one.
 import locale
 import ../language
-import ../rules/entry { Entry, Job }
-import ../rules/levels { Levels, Refusal }
-import ../rules/retirement { leftovers }
+import ../rules/entry { Job }
+import ../rules/levels { Levels }
 import ../rules/sheet { Sheet }
-import ../rules/workings { Objection }
 import ../store
 import ../words
 import ./form_dialog { FormDialog }
 import ./liters_field { LitersField }
+import ./outlook { Obstacle, Outlook, attempt }
 import ./recording { confirm_and_record }
 import ./round_draft { RoundDraft }
 import ./round_sheet { LabelWarnings, RoundSheet }
 import ./ticks { Ticks }
-import ./typed { Mistake }
 import ./vessel_field { VesselField }
 import ./when_fields { WhenFields }
 
@@ -39,27 +37,6 @@ pub view RoundDialog() {
   if @opened is some(draft) { <RoundForm key={draft.id} start={draft}/> }
 }
 
-type Outlook = ready(Sheet) | unfinished(Text) | refused(Text)
-
-fn outlook_of(draft: RoundDraft) -> Outlook {
-  :ready(draft.sheet(store.book) catch failure {
-    return match failure {
-      Mistake(mistake) => :unfinished(mistake.message)
-      Objection(objection) => :refused(words.objection(objection))
-      Refusal(refused) => :refused(words.refusal(store.book, refused))
-    }
-  })
-}
-
-fn leftover_remarks(outlook: Outlook, before: Levels?, later: [Entry]) -> List<Text> {
-  (:ready(sheet), some(levels)) = (outlook, before) else return []
-  found = leftovers(levels, sheet.entries, later, store.book.vessels) catch _ {
-    panic("a sheet's entries are possible")
-  }
-
-  found.map(left => words.leftover(left))
-}
-
 table explanation(job: Job) -> Str {
   :fill   => "Each ticked vessel gets all it has room for, until the wine runs out."
   :top_up => "Each ticked vessel ends full. Liters beyond the room in the book are evaporation."
@@ -78,8 +55,7 @@ view RoundForm(start: RoundDraft) {
 
   // Nor is the round worked out again at every key of its note.
   live unnoted = RoundDraft { ..@draft, note: "" }
-  live outlook = outlook_of(@unnoted)
-  live remarks = leftover_remarks(@outlook, @levels, @later)
+  live outlook = Outlook.of(@unnoted, store.book, @levels, @later)
 
   task forget_problem {
     restart on @draft
@@ -91,14 +67,9 @@ view RoundForm(start: RoundDraft) {
     skip if running
 
     match copy @outlook {
-      :unfinished(message) | :refused(message) => @problem = message
-      :ready(_) if not @remarks.is_empty() => @problem = @remarks.first()
-      :ready(shown) => await record(copy @draft, shown) catch failure {
-        @problem = match failure {
-          Mistake(mistake) => mistake.message
-          Objection(objection) => words.objection(objection)
-          Refusal(refused) => words.refusal(store.book, refused)
-        }
+      :blocked(obstacle) => @problem = obstacle.sentence(store.book)
+      :ready(shown) => await attempt(() => record(copy @draft, shown)) catch obstacle {
+        @problem = obstacle.sentence(store.book)
       }
     }
   }
@@ -143,18 +114,10 @@ view RoundForm(start: RoundDraft) {
             {explanation(@draft.job)}
           }
         </p>
-        match @outlook {
-          :ready(sheet) => {
-            if not @remarks.is_empty() {
-              <div class="alert danger leftovers" role="status" tabindex="0">
-                for at, remark in @remarks key at { <p>{remark}</p> }
-              </div>
-            }
-            if @cellar is some(before) { <LabelWarnings before={before} entries={sheet.entries}/> }
-            <RoundSheet sheet={sheet}/>
-          }
-          :unfinished(message) => <p class="empty" role="status">{message}</p>
-          :refused(message) => <p class="alert danger" role="status">{message}</p>
+        if @outlook is :blocked(obstacle) { <ObstacleNotice obstacle={obstacle}/> }
+        if @outlook is :ready(sheet) | :blocked(:leaves_wine(sheet, _)) {
+          if @cellar is some(before) { <LabelWarnings before={before} entries={sheet.entries}/> }
+          <RoundSheet sheet={sheet}/>
         }
       </section>
     </div>
@@ -163,6 +126,18 @@ view RoundForm(start: RoundDraft) {
 
 fn record(draft: RoundDraft, shown: Sheet) {
   await confirm_and_record(draft.timing(), (edit book) => draft.save_in(edit book, shown), close)
+}
+
+view ObstacleNotice(obstacle: Obstacle) {
+  match obstacle {
+    :unfinished(_) => <p class="empty" role="status">{obstacle.sentence(store.book)}</p>
+    :unworkable(_) | :refused(_) => <p class="alert danger" role="status">
+      {obstacle.sentence(store.book)}
+    </p>
+    :leaves_wine(_, found) => <div class="alert danger leftovers" role="status" tabindex="0">
+      for at, left in found key at { <p>{words.leftover(left)}</p> }
+    </div>
+  }
 }
 
 view MainFields(levels: Levels?, edit draft: RoundDraft) {
