@@ -7,9 +7,10 @@ import ./rules/blend { Blend }
 import ./rules/book { Book }
 import ./rules/entry { BottleSize, Entry, Item, Vessel, VesselId }
 import ./rules/history { Place }
-import ./rules/levels { Levels, Refusal }
+import ./rules/levels { Levels }
 import ./rules/mixture { portions }
 import ./rules/origin { Facet, Fruit, Origin }
+import ./rules/refusal { Refusal }
 import ./rules/retirement { Leftover }
 import ./rules/share { Share }
 import ./rules/summary { Summary }

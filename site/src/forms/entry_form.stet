@@ -4,9 +4,10 @@ import text_search
 import widgets/combobox
 import ../language
 import ../rules/entry { BottleSize }
-import ../rules/levels { Levels, Refusal }
+import ../rules/levels { Levels }
 import ../rules/mixture { known_names }
 import ../rules/origin { Facet }
+import ../rules/refusal { Refusal }
 import ../store
 import ../words
 import ./entry_draft { EntryDraft, Kind }

@@ -1,7 +1,8 @@
 // Whether a round can be saved, and if not, why.
 import ../rules/book { Book }
 import ../rules/entry { Entry }
-import ../rules/levels { Levels, Refusal }
+import ../rules/levels { Levels }
+import ../rules/refusal { Refusal }
 import ../rules/retirement { Leftover, leftovers }
 import ../rules/sheet { Sheet }
 import ../rules/workings { Objection }

@@ -9,7 +9,7 @@ import ../rules/sheet { Sheet }
 import ../rules/summary { Summary, ticked_vessel, total_of }
 import ../rules/units { Level }
 import ../rules/whole_rounds { of_round, outside_round }
-import ../rules/workings { Move, Objection, lost_by, topped_up_by, work_out }
+import ../rules/workings { Move, check_main, lost_by, topped_up_by, work_out }
 import ./entry_draft { Kind }
 import ./figure { Figure, Notation }
 import ./timing { Timing }
@@ -130,10 +130,7 @@ pub fn RoundDraft.sheet(self, book: Book) -> Sheet {
   check_unchanged(unless_empty(@original), unless_empty(book.round(@id)), "round")
   date = needed(@date, "Enter the date.")
   main = needed(book.vessels.first_where(vessel => vessel.id == @main), "Choose the main vessel.")
-  if main.last_day is some(last_day) and date > last_day {
-    fail Objection.main_is_retired(main, last_day)
-  }
-
+  check_main(main, date)
   ticked = @ticked(book)
   if ticked.is_empty() { fail Mistake { message: "Tick the vessels to work on." } }
 

@@ -2,7 +2,7 @@ import json
 import random
 import ../rules/book { Records }
 import ../rules/history { History }
-import ../rules/levels { Refusal }
+import ../rules/refusal { Refusal }
 import ../rules/sheet { Outcome }
 import ../rules/units { Liters }
 import ../sample { barrel, keg, sample_book, tank }

@@ -3,7 +3,7 @@ import locale
 import time { Date }
 import ../language
 import ../rules/entry { Vessel, VesselKind }
-import ../rules/levels { Refusal }
+import ../rules/refusal { Refusal }
 import ../rules/spelling { first_taken }
 import ../store
 import ../words

@@ -4,11 +4,11 @@ import time { Date }
 import ./entry { Entry, Vessel, VesselId, are_in_date_order, held_after, through }
 import ./label { Label }
 import ./levels {
-  Levels, Refusal, are_possible, earlier_days_are_possible, makes_sense, never_overdraws,
-  never_overflows,
+  Levels, are_possible, earlier_days_are_possible, makes_sense, never_overdraws, never_overflows,
 }
 import ./origin { Facet }
 import ./placing { all_but, days_are_runs, place_in, round_goes_in, with_added }
+import ./refusal { Refusal }
 import ./respelling { Respelling, changes_nothing, keeps_verdicts, stays_possible }
 import ./retirement { are_retired_empty, check_last_days, check_retired_empty, keeps_last_days }
 import ./whole_rounds { are_rounds_whole, first_broken, of_round, outside_round }

@@ -1,5 +1,5 @@
 import ./helpers { april, barrel, book_of, reserva, syrah, tank, vat }
-import ./levels { Refusal }
+import ./refusal { Refusal }
 import ./units { Volume }
 
 fn pressed_and_racked() -> Book {

@@ -1,6 +1,7 @@
-// How much wine is where. This is the one place that decides whether an entry is possible.
+// How much wine is where, and whether an entry has the wine and the room that it needs.
 import time { Date }
 import ./entry { Entry, Vessel, VesselId, are_in_date_order, gain, held_after, through }
+import ./refusal { Problem, Refusal }
 import ./units { Level, Liters }
 
 pub type Levels {
@@ -11,18 +12,6 @@ pub type Levels {
 }
   // Every liter that was pressed is in a vessel, in bottles or written off as a loss.
   claim @pressed.units == @held.values().sum(level => level.units) + @bottled.units + @lost.units
-
-pub type Problem =
-  | too_little(vessel: VesselId, held: Liters)
-  | too_full(vessel: VesselId, room: Liters)
-  | nothing_to_top_up(vessel: VesselId)
-  | same_vessel
-  // Only a book gives these, since levels know nothing of rounds or last days.
-  | broken_round
-  | after_last_day(vessel: VesselId, last_day: Date)
-  | left_in_retired(vessel: VesselId, held: Liters)
-
-pub data Refusal { entry: Entry, problem: Problem }
 
 pub fn Levels.new() -> Levels { Levels {} }
 

@@ -1,7 +1,8 @@
 // What a vessel's last day asks of a book's entries.
 import time { Date }
 import ./entry { Entry, Vessel, VesselId, are_in_date_order, held_after }
-import ./levels { Levels, Refusal }
+import ./levels { Levels }
+import ./refusal { Refusal }
 import ./units { Level }
 
 // No entry names a vessel after its last day.

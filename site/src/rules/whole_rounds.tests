@@ -2,7 +2,7 @@ import json
 import ./book { Book }
 import ./entry { Round }
 import ./helpers { april, barrel, book_of, syrah, tank, vat }
-import ./levels { Refusal }
+import ./refusal { Refusal }
 import ./units { Volume }
 
 const filling = Round { id: 7, job: :fill, size: 2 }

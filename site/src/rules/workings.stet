@@ -134,6 +134,13 @@ pub spec fn lost_by(moves: [Move]) -> Int {
   moves.sum(move => if move.work is :loss(_) { move.liters.units } else { 0 })
 }
 
+// A ticked vessel that's retired by the round's date is left out, but the main one can't be.
+pub fn check_main(main: Vessel, date: Date) {
+  if main.last_day is some(last_day) and date > last_day {
+    fail Objection.main_is_retired(main, last_day)
+  }
+}
+
 // `total` is the liters used for a top-up, or an emptying's lees. A fill has no use for it.
 pub fn work_out(
   job: Job,

@@ -36,7 +36,8 @@ fn Setting.worked(self, job: Job, total: Int) -> List<(Work, Int)> {
     .map(move => (move.work, move.liters.units))
 }
 
-// The ticket's words, a milliliter at a time. Returns none for a round that's refused.
+// README.md's rules for each job, followed a milliliter at a time. Returns none for a round that's
+// refused.
 fn Setting.modeled(self, job: Job, total: Int) -> List<(Work, Int)>? {
   var held = copy @held, moves = List<(Work, Int)>()
   ids = List.filled_by(held.size - 1, at => at + 1).filter(id => job == :fill or @held[id] > 0)
