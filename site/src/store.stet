@@ -7,7 +7,7 @@ import widgets/toasts
 import ./rules/book { Book }
 import ./rules/history { History }
 import ./rules/judgment { Judgment, judgments_of, to_warn_of }
-import ./rules/spelling { unify_spellings }
+import ./rules/names { unify_spellings }
 import ./sample { sample_book }
 
 const book_key = "cellar-book"

@@ -5,6 +5,7 @@ import test_tabs { BrowserTab, css, open_tab }
 import ./rules/book { Book }
 import ./rules/entry { Entry, Vessel }
 import ./rules/label { Label }
+import ./rules/names { rename }
 import ./sample { sample_book, tank }
 import ./steps { balance, begin_label, fill, plant_book, problem, stored_book, successes }
 
@@ -37,7 +38,7 @@ type Change = respell | correct | delete | delete_earlier | resize | raise_minim
 fn changed_book(change: Change) -> Book {
   var book = sample_book()
   match change {
-    :respell => book.rename(:grape, "Carménère", "Carmenere")
+    :respell => rename(edit book, :grape, "Carménère", "Carmenere")
     :correct => book.put_entry(Entry { ..sample_book().entries[36], liters: 140 }, 1)
     :delete => book.remove_entry(37)
     :delete_earlier => {

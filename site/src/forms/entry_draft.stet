@@ -3,9 +3,8 @@ import time { Date }
 import ../rules/book { Book }
 import ../rules/entry { BottleSize, Bottling, Entry, VesselId, Work }
 import ../rules/levels { Levels, capacity_of }
-import ../rules/mixture { known_names }
+import ../rules/names { is_same_name, known_names, known_spelling, rename }
 import ../rules/origin { Facet, Origin }
-import ../rules/spelling { is_same_name, known_spelling }
 import ../rules/units { Volume, max_volume }
 import ./figure { Figure, Notation }
 import ./timing { Timing }
@@ -120,7 +119,9 @@ pub fn EntryDraft.save_in(self, edit book: Book) {
 // A name has one spelling, so a correction to its accents or capitals has to reach the whole book.
 fn respell(edit book: Book, facet: Facet, name: Str, typed_name: Str) {
   corrected = tidy_name(typed_name) else return
-  if corrected != name and is_same_name(corrected, name) { book.rename(facet, name, corrected) }
+  if corrected != name and is_same_name(corrected, name) {
+    rename(edit book, facet, name, corrected)
+  }
 }
 
 // Fails with the first Mistake. Whether the entry is possible is for the book to say.

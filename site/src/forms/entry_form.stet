@@ -5,7 +5,7 @@ import widgets/combobox
 import ../language
 import ../rules/entry { BottleSize }
 import ../rules/levels { Levels }
-import ../rules/mixture { known_names }
+import ../rules/names { known_names }
 import ../rules/origin { Facet }
 import ../rules/refusal { Refusal }
 import ../store

@@ -4,9 +4,8 @@ import text_search
 import widgets/combobox { MultiSelect, Option }
 import ../rules/book { Book }
 import ../rules/label { Claim, Label }
-import ../rules/mixture { known_names }
+import ../rules/names { known_names, known_spelling }
 import ../rules/origin { Facet, Fruit }
-import ../rules/spelling { known_spelling }
 import ../rules/units { Percent }
 import ../store
 import ./form_dialog { FormDialog }

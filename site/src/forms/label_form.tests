@@ -1,6 +1,7 @@
 import json
 import random
 import test_tabs { BrowserTab, css, open_tab, role }
+import ../rules/names { rename }
 import ../sample { sample_book }
 import ../steps {
   begin_label, fill, open_copy, plant_book, problem, record_pressing, stored_text, warnings,
@@ -145,7 +146,7 @@ const typings: List<(Text, Text)> = [
 
 fn open_with_fields() -> BrowserTab {
   var book = sample_book()
-  for at, name in known_names(sample_book(), :field) { book.rename(:field, name, fields[at]) }
+  for at, name in known_names(sample_book(), :field) { rename(edit book, :field, name, fields[at]) }
   tab = open_tab("/labels")
   plant_book(tab, book)
   tab

@@ -3,8 +3,8 @@ import locale
 import time { Date }
 import ../language
 import ../rules/entry { Vessel, VesselKind }
+import ../rules/names { first_taken }
 import ../rules/refusal { Refusal }
-import ../rules/spelling { first_taken }
 import ../store
 import ../words
 import ./figure { Figure }

@@ -1,5 +1,5 @@
 // Each grape, year and field has one color, wherever it's drawn.
-import ../rules/mixture { pressed_names }
+import ../rules/names { pressed_names }
 import ../rules/origin { Facet }
 import ../store
 

@@ -6,10 +6,8 @@ import ./label { Label }
 import ./levels {
   Levels, are_possible, earlier_days_are_possible, makes_sense, never_overdraws, never_overflows,
 }
-import ./origin { Facet }
 import ./placing { all_but, days_are_runs, place_in, round_goes_in, with_added }
 import ./refusal { Refusal }
-import ./respelling { Respelling, changes_nothing, keeps_verdicts, stays_possible }
 import ./retirement { are_retired_empty, check_last_days, check_retired_empty, keeps_last_days }
 import ./whole_rounds { are_rounds_whole, first_broken, of_round, outside_round }
 
@@ -35,7 +33,7 @@ pub type Book {
 pub fn Book.empty() -> Book { Book { vessels: [], entries: [], labels: [] } }
 
 // A saved book that repeats an id can't be opened again, so no change may make one.
-spec fn Book.has_distinct_ids(self) -> Bool {
+pub spec fn Book.has_distinct_ids(self) -> Bool {
   @entries.all_distinct(entry => entry.id)
     and @vessels.all_distinct(vessel => vessel.id)
     and @labels.all_distinct(label => label.id)
@@ -282,44 +280,6 @@ pub fn Book.put_label(edit self, label: Label) {
   match @labels.find_where(other => other.id == label.id) {
     some(at) => @labels[at] = label
     none => @labels.push(label)
-  }
-}
-
-// Renames a grape or a field in every pressing and every claim.
-pub fn Book.rename(edit self, facet: Facet, name: Str, new_name: Str) {
-  require facet != :year
-  spec change = Respelling { facet, name, new_name }
-  claim succeeds and identical(@vessels, old @vessels)
-  claim if (old self).has_distinct_ids() { @has_distinct_ids() }
-  claim change.turns_entries(old @entries, @entries) and change.turns_labels(old @labels, @labels)
-
-  // Correcting a spelling changes no share and no verdict, in any vessel at any time.
-  claim if change.is_new_to(old @entries, old @labels) {
-    change.keeps_shares(old @entries, @entries)
-      and keeps_verdicts(old @entries, old @labels, @entries, @labels)
-  }
-
-  var records = @records()
-  for edit entry in records.entries {
-    if entry.work is :pressing(origin, into) and origin.name_by(facet) == name {
-      entry.work = :pressing(origin.renamed(facet, new_name), into)
-    }
-  }
-
-  for edit label in records.labels { rename_in(edit label, facet, name, new_name) }
-
-  proof stays_possible(change, @entries, records.entries, @vessels)
-  proof changes_nothing(change, @entries, @labels, records.entries, records.labels)
-  self = Book.of(records)
-}
-
-fn rename_in(edit label: Label, facet: Facet, name: Str, new_name: Str) {
-  claim Respelling { facet, name, new_name }.turns_label(old label, label)
-
-  for edit stated in label.claims {
-    if stated.fruit.facet != facet { continue }
-    stated.fruit.names =
-      stated.fruit.names.map(claimed => if claimed == name { new_name } else { claimed })
   }
 }
 

@@ -1,6 +1,5 @@
 // A blend, added up by grape, by year or by field.
 import ./blend { Blend, Part }
-import ./book { Book }
 import ./origin { Facet, Fruit }
 import ./share { Share }
 
@@ -70,22 +69,4 @@ proof fn names_share_out(parts: [Part], facet: Facet, listed: [Portion]) {
     })
 
   if listed.size > 0 { names_share_out(parts, facet, listed[..listed.size - 1]) }
-}
-
-// Every grape, year or field in the book, in the order that they were first pressed.
-pub fn pressed_names(book: Book, facet: Facet) -> List<Text> {
-  var names = List<Text>()
-  for entry in book.entries {
-    if entry.work is :pressing(origin, _) and not names.has(origin.name_by(facet)) {
-      names.push(origin.name_by(facet))
-    }
-  }
-
-  names
-}
-
-// Those, and then any that only a label names.
-pub fn known_names(book: Book, facet: Facet) -> List<Text> {
-  claims = book.labels.flat_map(label => label.claims).filter(stated => stated.fruit.facet == facet)
-  Set.of(pressed_names(book, facet) + claims.flat_map(stated => stated.fruit.names)).keys()
 }

@@ -2,8 +2,7 @@ import random
 import unicode
 import ./entry { Work }
 import ./helpers { book_of, syrah, tank }
-import ./label { Claim, Label }
-import ./origin { Fruit, Origin }
+import ./label { Claim }
 import ./units { Volume }
 
 test "each grape and field keeps its first spelling, in pressings and in claims" {

@@ -1,11 +1,5 @@
-// What it means to rename a grape or a field throughout a book, and why that changes no wine. Only
-// proofs use this.
-import ./entry { Entry, Vessel, VesselId, are_in_date_order, held_after }
-import ./label { Label }
-import ./levels { are_possible }
-import ./origin { Facet, Fruit, Origin }
-import ./reckoning { fraction_in, is_true_in }
-import ./retirement { are_retired_empty, keeps_last_days }
+// What it means to rename a grape or a field throughout a book, and why that changes no wine.
+part of names
 
 pub spec data Respelling { facet: Facet, name: Str, new_name: Str }
 
