@@ -170,3 +170,23 @@ pub fn Levels.after(entries: [Entry], vessels: [Vessel]) -> Levels {
   for entry in entries { levels.apply(entry, vessels) }
   levels
 }
+
+// The same, starting from these levels.
+pub fn Levels.followed_by(self, entries: [Entry], vessels: [Vessel]) -> Levels {
+  claim if succeeds {
+    every id: VesselId {
+      result.of(id).units == @of(id).units + held_after(entries, id)
+    }
+  }
+
+  var after = copy self
+  for at, entry in entries {
+    invariant every id: VesselId {
+      after.of(id).units == @of(id).units + held_after(entries[..at], id)
+    }
+
+    after.apply(entry, vessels)
+  }
+
+  after
+}

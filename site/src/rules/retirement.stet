@@ -87,15 +87,7 @@ pub fn leftovers(
     }
   }
 
-  var after = copy before
-  for at, entry in entries {
-    invariant every id: VesselId {
-      after.of(id).units == before.of(id).units + held_after(entries[..at], id)
-    }
-
-    after.apply(entry, vessels)
-  }
-
+  after = before.followed_by(entries, vessels)
   var found = List<Leftover>()
   for vessel in vessels {
     last_day = vessel.last_day else continue

@@ -77,15 +77,7 @@ pub fn Sheet.of(
       and every line in result.lines { line.is_true_of(entries, before) }
   }
 
-  var after = copy before
-  for at, entry in entries {
-    invariant every id: VesselId {
-      after.of(id).units == before.of(id).units + held_after(entries[..at], id)
-    }
-
-    after.apply(entry, vessels)
-  }
-
+  after = before.followed_by(entries, vessels)
   lines = ticked.map(vessel => line_for(vessel, entries, after))
   Sheet { job, entries, main: line_for(main, entries, after), lines }
 }
