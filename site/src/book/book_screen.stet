@@ -3,12 +3,10 @@ import icons { Icon }
 import locale
 import extra/data_table { column }
 import widgets/toasts
-import ../forms/entry_draft { EntryDraft }
 import ../forms/entry_form
 import ../forms/round_form
-import ../language
 import ../layout { Layout }
-import ../rules/summary { Summary }
+import ../rules/entry { Item }
 import ../store
 import ../words
 import ./backups { BackupButtons }
@@ -26,12 +24,7 @@ pub view BookScreen() at "/book" in Layout {
     column("note", "Notes", cell_class: "wrap"),
     data_table.actions_column("Changes", width: 96),
   ]
-  live table = data_table.table(
-    @rows,
-    row => if row.is_round { "round-{row.id}" } else { "{row.id}" },
-    @columns,
-    default_sort: "-number",
-  )
+  live table = data_table.table(@rows, row => key_of(row.item), @columns, default_sort: "-number")
 
   <title>"Book · What Is in This Barrel"</title>
   <header>
@@ -53,6 +46,14 @@ pub view BookScreen() at "/book" in Layout {
   </section>
 }
 
+// An entry and a round may have the same id.
+fn key_of(item: Item) -> Text {
+  match item {
+    :entry(id) => "{id}"
+    :round(id) => "round-{id}"
+  }
+}
+
 view BookRow(table: data_table.table<Row>, index: Size, shown: data_table.Row<Row>) {
   var is_open = false
 
@@ -60,24 +61,28 @@ view BookRow(table: data_table.table<Row>, index: Size, shown: data_table.Row<Ro
     view cell(row, field) {
       match field {
         "date" => "{locale.date(row.date)}"
-        "kind" if row.is_round => {
+        "kind" if row.item is :round(_) => {
           <button class="link opener" aria-expanded={@is_open} on.click={@is_open = not @is_open}>
             {row.kind}<Icon name={if @is_open { icons.chevron_down } else { icons.chevron_right }}/>
           </button>
         }
-        "from" if not row.from_stop.is_empty() => <a href="/stops/{row.from_stop}">{row.from}</a>
-        "to" if not row.to_stop.is_empty() => <a href="/stops/{row.to_stop}">{row.to}</a>
+        "from" => <PlaceName name={row.from} stop_id={row.from_stop}/>
+        "to" => if row.to is some(name) { <PlaceName name={name} stop_id={row.to_stop}/> }
         "liters" => "{words.liters(row.liters)}"
         "actions" => <RowButtons row={row}/>
         else => "{table.cell_text(row, field)}"
       }
     }
   </data_table.TableRow>
-  if @is_open {
+  if @is_open and shown.record.item is :round(id) {
     <tr class="opened">
-      <td colspan={table.visible_columns.size}><RoundEntries id={shown.record.id}/></td>
+      <td colspan={table.visible_columns.size}><RoundEntries id={id}/></td>
     </tr>
   }
+}
+
+view PlaceName(name: Str, stop_id: Text?) {
+  if stop_id is some(id) { <a href="/stops/{id}">{name}</a> } else { {name} }
 }
 
 view RoundEntries(id: Int) {
@@ -86,11 +91,11 @@ view RoundEntries(id: Int) {
   <div class="round-entries" role="group" aria-label="The round's entries" tabindex="0">
     <small class="muted">{@rows.size.with_noun("entry", "entries")}</small>
     <ol>
-      for row in @rows key row.id {
+      for row in @rows key key_of(row.item) {
         <li>
           "{row.kind} of {words.liters(row.liters)} from "
-          <a href="/stops/{row.from_stop}">{row.from}</a>
-          if not row.to_stop.is_empty() { " to " <a href="/stops/{row.to_stop}">{row.to}</a> }
+          <PlaceName name={row.from} stop_id={row.from_stop}/>
+          if row.to is some(name) { " to " <PlaceName name={name} stop_id={row.to_stop}/> }
         </li>
       }
     </ol>
@@ -98,40 +103,28 @@ view RoundEntries(id: Int) {
 }
 
 view RowButtons(row: Row) {
-  name = "{if row.is_round { "round" } else { "entry" }} {row.number}"
+  name = "{words.noun(row.item)} {row.number}"
 
   <div class="changes">
-    <button class="ghost icon small" aria-label="Correct {name}" on.click={correct(row)}>
+    <button class="ghost icon small" aria-label="Correct {name}" on.click={correct(row.item)}>
       <Icon name={icons.pencil}/>
     </button>
-    <button class="ghost icon small" aria-label="Delete {name}" on.click={delete(row)}>
+    <button class="ghost icon small" aria-label="Delete {name}" on.click={delete(row.item)}>
       <Icon name={icons.trash_2}/>
     </button>
   </div>
 }
 
-fn correct(row: Row) {
-  if row.is_round {
-    round_form.open_saved(row.id)
-  } else if store.book.entry(row.id) is some(entry) {
-    entry_form.open(EntryDraft.of(entry, language.notation))
+fn correct(item: Item) {
+  match item {
+    :entry(id) => entry_form.open_saved(id)
+    :round(id) => round_form.open_saved(id)
   }
 }
 
-fn delete(row: Row) {
-  id = row.id
-  deleted = if row.is_round {
-    words.round(store.book, Summary.of(store.book.round(id)) else return)
-  } else {
-    words.job(store.book, store.book.entry(id) else return)
-  }
-
-  is_round = row.is_round
-  store.change(book => if is_round {
-    book.remove_round(id)
-  } else {
-    book.remove_entry(id)
-  }) catch refused {
+fn delete(item: Item) {
+  deleted = words.item(store.book, item) else return
+  store.change(book => book.remove(item)) catch refused {
     toasts.show(words.refusal(store.book, refused), kind: :error, duration: 15s)
     return
   }

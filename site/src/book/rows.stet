@@ -4,28 +4,29 @@ import time { Date }
 import ../forms/entry_draft { Kind }
 import ../language
 import ../rules/book { Book }
-import ../rules/entry { Job }
+import ../rules/entry { Item, Job }
 import ../rules/history { Flow, History }
 import ../rules/summary { Summary, round_ending_at }
 import ../rules/units { Liters }
 import ../words
 
-// `number` is the row's place in the book, so sorting by it keeps each day's work in order.
 pub data Row {
-  id: Int,
+  item: Item,
+  // Its place in the book, so sorting by this keeps each day's work in order.
   number: Int,
   date: Date,
   kind: Text,
   from: Text,
-  from_stop: Text,
-  to: Text,
-  to_stop: Text,
+  // A loss goes nowhere.
+  to: Text?,
+  // The stops that those two link to. A round has many, so it links to none.
+  from_stop: Text? = none,
+  to_stop: Text? = none,
   liters: Liters,
   figure: Text,
   note: Text,
-  is_round: Bool = false,
   // All of a round's vessels, for the search to find.
-  vessels: Text = "",
+  vessels: Text? = none,
 }
 
 pub Row is fields.Fields
@@ -53,14 +54,14 @@ pub fn rows_in_round(history: History, id: Int) -> List<Row> {
 fn entry_row(history: History, flow: Flow, number: Int) -> Row {
   (from, to) = (history.stops[flow.from], flow.to.map(at => history.stops[at]))
   Row {
-    id: flow.entry.id,
+    item: :entry(flow.entry.id),
     number,
     date: flow.entry.date,
     kind: Kind.of(flow.entry.work).title,
     from: words.place(from.place),
+    to: to.map(stop => words.place(stop.place)),
     from_stop: from.id,
-    to: to.map(stop => words.place(stop.place)) else "",
-    to_stop: to?.id else "",
+    to_stop: to?.id,
     liters: flow.liters,
     figure: words.figure_in(language.notation, flow.liters),
     note: flow.entry.note,
@@ -78,18 +79,15 @@ fn round_row(book: Book, round: Summary, number: Int) -> Row {
   ticked = words.vessels(book, round.ticked)
   (from, to) = if round.job == :empty { (ticked, main) } else { (main, ticked) }
   Row {
-    id: round.id,
+    item: :round(round.id),
     number,
     date: round.date,
     kind: kind_of(round.job),
     from,
-    from_stop: "",
     to,
-    to_stop: "",
     liters: round.moved,
     figure: words.figure_in(language.notation, round.moved),
     note: round.note,
-    is_round: true,
     vessels: round.ticked.map(id => words.vessel_name(book, id)).join(" "),
   }
 }

@@ -27,6 +27,10 @@ pub fn new_draft(kind: Kind) -> EntryDraft {
 
 pub fn open(draft: EntryDraft) { @opened = draft }
 
+pub fn open_saved(id: Int) {
+  if store.book.entry(id) is some(entry) { open(EntryDraft.of(entry, language.notation)) }
+}
+
 fn close() { @opened = none }
 
 pub view EntryDialog() {

@@ -1,7 +1,7 @@
 // The cellar book, which is all that's saved. Everything else is worked out from it.
 import json { Json }
 import time { Date }
-import ./entry { Entry, Vessel, VesselId, are_in_date_order, held_after, through }
+import ./entry { Entry, Item, Vessel, VesselId, are_in_date_order, held_after, through }
 import ./label { Label }
 import ./levels {
   Levels, are_possible, earlier_days_are_possible, makes_sense, never_overdraws, never_overflows,
@@ -230,6 +230,13 @@ pub fn Book.remove_round(edit self, id: Int) {
   // So `Book.of` leaves their order as it is.
   prove are_in_date_order(entries)
   self = Book.of(Records { ..@records(), entries })
+}
+
+pub fn Book.remove(edit self, item: Item) {
+  match item {
+    :entry(id) => @remove_entry(id)
+    :round(id) => @remove_round(id)
+  }
 }
 
 // Fails if the vessel would be too small for what it has held, or its entries rule out its last
