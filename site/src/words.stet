@@ -50,9 +50,9 @@ pub fn vessel_name(book: Book, id: VesselId) -> Text {
 }
 
 // An entry as a phrase, as in "transfer of 225 L from Tank 1 to Barrel 2".
-pub fn job(book: Book, entry: Entry) -> Text {
-  amount = liters(entry.liters)
-  match entry.work {
+pub fn entry(book: Book, of: Entry) -> Text {
+  amount = liters(of.liters)
+  match of.work {
     :pressing(origin, into) =>
       "pressing of {amount} of {origin.grape} into {vessel_name(book, into)}"
     :transfer(from, into) =>
@@ -83,7 +83,7 @@ pub fn round(book: Book, summary: Summary) -> Text {
 // Returns none if it isn't in the book.
 pub fn item(book: Book, of: Item) -> Text? {
   match of {
-    :entry(id) => job(book, try book.entry(id))
+    :entry(id) => entry(book, try book.entry(id))
     :round(id) => round(book, try Summary.of(book.round(id)))
   }
 }
@@ -145,7 +145,7 @@ pub fn refusal(book: Book, refused: Refusal, own_id: Int? = none) -> Text {
 
   if not is_own {
     day = locale.date(refused.entry.date)
-    "That would make the {job(book, refused.entry)} on {day} impossible. {reason}"
+    "That would make the {entry(book, refused.entry)} on {day} impossible. {reason}"
   } else if refused.problem is :too_full(_, _) and refused.entry.work is :top_up(_, _) {
     "{reason} If some has evaporated, record that as a loss first."
   } else {

@@ -55,7 +55,7 @@ view Balance(levels: Levels) {
 view Timeline(days: List<Date>, edit day: Date?) {
   live last = days.size - 1
   live shown = @day else days[@last]
-  live jobs = store.book.entries.filter(entry => entry.date == @shown)
+  live entries = store.book.entries.filter(entry => entry.date == @shown)
 
   fn go_to(position: Int) {
     @day = if position < @last { days.get(position) } else { none }
@@ -92,9 +92,10 @@ view Timeline(days: List<Date>, edit day: Date?) {
     />
     <p>
       <strong>{locale.date(@shown)}</strong>
-      if @jobs.first() is some(first) {
+      if @entries.first() is some(first) {
         <small>
-          "A {words.job(store.book, first)}" if @jobs.size > 1 { ", and {@jobs.size - 1} more" }
+          "A {words.entry(store.book, first)}"
+          if @entries.size > 1 { ", and {@entries.size - 1} more" }
         </small>
       }
     </p>

@@ -17,7 +17,7 @@ pub view WhenFields(timing: Timing, edit date: Date?, edit turn: Size?) {
           <option value="0">"First"</option>
           for at, other in @others {
             if other.round is none {
-              <option value="{at + 1}">"After the {words.job(store.book, other)}"</option>
+              <option value="{at + 1}">"After the {words.entry(store.book, other)}"</option>
             } else if round_ending_at(@others, at) is some(round) {
               <option value="{at + 1}">"After the {words.round(store.book, round)}"</option>
             }

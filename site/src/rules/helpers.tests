@@ -22,17 +22,17 @@ pub const reserva = Bottling { name: "Reserva", size: :standard }
 pub fn april(day: Int) -> Date { Date.of(2025, 4, day) else panic("April has no such day") }
 
 // Makes one entry a day from April 1, with ids from 101.
-pub fn daily(jobs: [(Work, Volume)]) -> List<Entry> {
-  List.filled_by(jobs.size, i => Entry {
+pub fn daily(works: [(Work, Volume)]) -> List<Entry> {
+  List.filled_by(works.size, i => Entry {
     id: 101 + i,
     date: april(i + 1),
-    work: jobs[i].0,
-    liters: jobs[i].1,
+    work: works[i].0,
+    liters: works[i].1,
   })
 }
 
-pub fn book_of(jobs: [(Work, Volume)]) -> Book {
-  Book.of(Records { vessels, entries: daily(jobs) }) catch _ {
+pub fn book_of(works: [(Work, Volume)]) -> Book {
+  Book.of(Records { vessels, entries: daily(works) }) catch _ {
     panic("the test's entries are impossible")
   }
 }

@@ -2,8 +2,8 @@ import ./entry { Work }
 import ./helpers { barrel, daily, reserva, syrah, tank, vat }
 import ./units { Volume }
 
-fn first_problem(jobs: [(Work, Volume)]) -> Problem? {
-  _ = Levels.after(daily(jobs), helpers.vessels) catch refusal { return refusal.problem }
+fn first_problem(works: [(Work, Volume)]) -> Problem? {
+  _ = Levels.after(daily(works), helpers.vessels) catch refusal { return refusal.problem }
   none
 }
 

@@ -1,5 +1,5 @@
 // What the form shows of a round. It's read from the very entries that would be saved.
-import ./entry { Entry, Job, Vessel, VesselId, held_after }
+import ./entry { Entry, Job, Vessel, held_after }
 import ./levels { Levels }
 import ./summary { lost_in, moved_in }
 import ./units { Level, Liters }

@@ -34,16 +34,16 @@ test "a harvest is found in each place that has some of it" {
 }
 
 type Choice = Int where 0 <= it < 3
-type Job = press_syrah | press_pais | transfer | top_up | lose | bottle
-data Attempt { job: Job, from: Choice, into: Choice, bottles: u8 }
+type Kind = press_syrah | press_pais | transfer | top_up | lose | bottle
+data Attempt { kind: Kind, from: Choice, into: Choice, bottles: u8 }
 
 // Keeps those of the attempts that are possible.
-fn possible_jobs(attempts: [Attempt]) -> List<(Work, Volume)> {
-  var jobs: List<(Work, Volume)> = [(:pressing(syrah, tank), 500), (:pressing(pais, vat), 333.333)]
+fn possible_works(attempts: [Attempt]) -> List<(Work, Volume)> {
+  var works: List<(Work, Volume)> = [(:pressing(syrah, tank), 500), (:pressing(pais, vat), 333.333)]
   for attempt in attempts {
-    if jobs.size == 30 { break }
+    if works.size == 30 { break }
     (from, into) = ([tank, vat, barrel][attempt.from], [tank, vat, barrel][attempt.into])
-    work: Work = match attempt.job {
+    work: Work = match attempt.kind {
       :press_syrah => :pressing(syrah, into)
       :press_pais => :pressing(pais, into)
       :transfer => :transfer(from, into)
@@ -52,17 +52,17 @@ fn possible_jobs(attempts: [Attempt]) -> List<(Work, Volume)> {
       :bottle => :bottling(from, reserva)
     }
 
-    jobs.push((work, Liters.units(750 * (Int(attempt.bottles) + 1))))
-    _ = Levels.after(daily(jobs), helpers.vessels) catch _ { _ = jobs.pop() }
+    works.push((work, Liters.units(750 * (Int(attempt.bottles) + 1))))
+    _ = Levels.after(daily(works), helpers.vessels) catch _ { _ = works.pop() }
   }
 
-  jobs
+  works
 }
 
 test "following a harvest forward agrees with the mixture wherever it ends" (
   attempts: List<Attempt>,
 ) {
-  history = History.of(book_of(possible_jobs(attempts)))
+  history = History.of(book_of(possible_works(attempts)))
   found = whereabouts(history, 0)
   var total = found.lost
   for (at, liters) in found.places {
@@ -75,7 +75,7 @@ test "following a harvest forward agrees with the mixture wherever it ends" (
 }
 
 test "following bottles back agrees with their mixture" (attempts: List<Attempt>) {
-  history = History.of(book_of(possible_jobs(attempts)))
+  history = History.of(book_of(possible_works(attempts)))
   for position, stop in history.stops {
     if stop.place is not :bottles(_) { continue }
     var from_syrah = 0.0
