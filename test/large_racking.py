@@ -3,42 +3,39 @@
 import collections, datetime, json, sys
 
 sys.dont_write_bytecode = True
-from large_book import BEGIN, OPEN_BOOK, drive_page
+from harness.page import drive_page, expect
 
 TANK, TOPPING_TANK, BARRELS = 1, 2, range(101, 301)
 
-DRIVER = OPEN_BOOK + """
-await click("dialog button", "Replace", ".opener");
-await click("nav a", "Cellar", ".bottlings li");
+DRIVER = """
+await openBook(".opener");
+await click("Cellar", "nav a", "Cellar", ".bottlings li");
 const balance = texts(".balance dd");
-await load("/", ".bottlings li");
+await load("reload", "/", ".bottlings li");
 
-await click("header button", "Record", "dialog");
-await click("dialog button", "Loss", "dialog [aria-pressed=true]", "Loss");
+await click("Record", "header button", "Record", "dialog");
+await click("Loss", "dialog button", "Loss", "dialog [aria-pressed=true]", "Loss");
 await type("date", "[type=date]", "2026-06-01", "dialog");
 await type("from", "dialog select", "2", "dialog");
 await type("liters", "dialog [inputmode=decimal]", "1", "dialog");
-await click("dialog button", "Save", ".toast", "Saved the loss of 1 L from Topping tank");
-await click("header button", "Round", ".ticks");
-await click("dialog button", "Cancel", ".vessels");
+await click("save the loss", "dialog button", "Save", ".toast", "Saved the loss of 1 L from Topping tank");
+await click("open a round", "header button", "Round", ".ticks");
+await click("Cancel", "dialog button", "Cancel", ".vessels");
 const topping = texts(".vessels .level")[1];
-await click(".bottlings li:last-child a", "Syrah", ".by-year li");
+await click("the bottling", ".bottlings li:last-child a", "Syrah", ".by-year li");
 const years = texts(".by-year li"), fields = texts(".by-field b");
-const report = { balance, topping, years, fields, milliseconds };
-fetch("/", { method: "POST", body: JSON.stringify(report) });
-</script>"""
+report({ balance, topping, years, fields });
+"""
 
-DOWNLOADER = BEGIN + """
-await click("nav a", "Book", "tbody tr");
-await click("main a", "/download", "main h1", "Download");
-await chooseBook();
-await click("dialog button", "Replace", "[aria-label=Undo]:enabled");
-await load("/download", "main button", "Download");
+DOWNLOADER = """
+await click("Book", "nav a", "Book", "tbody tr");
+await click("/download", "main a", "/download", "main h1", "Download");
+await openCopy("[aria-label=Undo]:enabled");
+await load("reload", "/download", "main button", "Download");
 const file = new Promise(offered => frames[0].URL.createObjectURL = blob => (offered(blob), "#"));
-await click("main button", "Download", "main");
-const copy = await (await file).text();
-fetch("/", { method: "POST", body: JSON.stringify({ copy, milliseconds }) });
-</script>"""
+await click("Download", "main button", "Download", "main");
+report({ copy: await (await file).text() });
+"""
 
 
 def share_out(total, weights):
@@ -140,13 +137,18 @@ def make_tangled_book():
     return {**book, "entries": cellar.entries}
 
 
+def limit_time(timings, steps, most_seconds):
+    for step in steps:
+        slowest = max(milliseconds for name, milliseconds in timings if name == step)
+        if slowest > most_seconds * 1000:
+            sys.exit(f"The step '{step}' took {slowest} ms.")
+
+
 def download(book):
     """Returns the copy that the page gives without working out any mixture."""
-    report = drive_page(DOWNLOADER, book)
-    print(f"A download took these milliseconds: {report['milliseconds']}", flush=True)
-    if max(report["milliseconds"].values()) > 5000:
-        sys.exit("That's too long.")
-    copy = json.loads(report["copy"])
+    seen, timings = drive_page(DOWNLOADER, book)
+    limit_time(timings, [step for step, _ in timings], most_seconds=5)
+    copy = json.loads(seen["copy"])
     for part, records in book.items():
         for record, copied in zip(records, copy[part], strict=True):
             if any(copied[key] != value for key, value in record.items()):
@@ -156,14 +158,9 @@ def download(book):
 
 def check(book, entry_count, most_seconds, **expected):
     assert len(book["entries"]) == entry_count
-    report = drive_page(DRIVER, book)
-    milliseconds = report.pop("milliseconds")
-    print(f"{entry_count} entries took these milliseconds: {milliseconds}", flush=True)
-    if report != expected:
-        sys.exit(f"The page shows {report}, and not {expected}.")
-    for step in ("Replace", "Reload", "Save", "Round"):
-        if milliseconds[step] > most_seconds * 1000:
-            sys.exit(f"{step} took {milliseconds[step]} ms.")
+    seen, timings = drive_page(DRIVER, book)
+    expect(seen, **expected)
+    limit_time(timings, ["open the book", "reload", "save the loss", "open a round"], most_seconds)
 
 
 def main():

@@ -3,40 +3,37 @@
 import datetime, sys
 
 sys.dont_write_bytecode = True
-from large_book import OPEN_BOOK, drive_page
+from harness.page import drive_page, expect
 
 TANK = 1
 VINTAGES = {2015: range(101, 301), 2016: range(301, 501), 2017: range(501, 701)}
 
-DRIVER = OPEN_BOOK + """
-await click("dialog button", "Replace", "tbody tr", "B-600");
-await click("nav a", "Cellar", ".vessels");
+DRIVER = """
+await openBook("tbody tr", "B-600");
+await click("Cellar", "nav a", "Cellar", ".vessels");
 const opened = texts(".vessels strong");
-await click(".retired summary", "Retired vessels (400)", ".retired[open]");
-await click("[aria-label='Edit B-400']", "Edit", "dialog [type=date]");
+await click("the list", ".retired summary", "Retired vessels (400)", ".retired[open]");
+await click("Edit", "[aria-label='Edit B-400']", "Edit", "dialog [type=date]");
 await type("early", "[type=date]", "2015-01-01", "dialog");
-await click("dialog button", "Save", "dialog [role=alert]");
+await click("refusal", "dialog button", "Save", "dialog [role=alert]");
 const refused = texts("dialog [role=alert]");
 await type("clear", "[type=date]", "", "dialog");
-await click("dialog button", "Save", ".retired summary", "(399)");
-milliseconds["bring back"] = milliseconds.Save;
+await click("bring back", "dialog button", "Save", ".retired summary", "(399)");
 const brought_back = texts(".vessels strong");
-await click(".vessels a", "B-400", "h1", "B-400");
-await click("main button", "Edit vessel", "dialog [type=date]");
+await click("the barrel", ".vessels a", "B-400", "h1", "B-400");
+await click("Edit vessel", "main button", "Edit vessel", "dialog [type=date]");
 await type("last day", "[type=date]", "2017-06-30", "dialog");
-await click("dialog button", "Save", "main:not(:has(dialog))");
-milliseconds.retire = milliseconds.Save;
-await click("nav a", "Cellar", ".retired summary", "(400)");
-await click("header button", "Round", ".ticks");
+await click("retire", "dialog button", "Save", "main:not(:has(dialog))");
+await click("Cellar", "nav a", "Cellar", ".retired summary", "(400)");
+await click("open a round", "header button", "Round", ".ticks");
 await type("date", "[type=date]", "2018-12-31", ".ticks");
 await type("main", ".fields:not(:has([type=date])) select", "1", ".tick-count");
-await click("dialog button", "Tick all", ".totals");
+await click("Tick all", "dialog button", "Tick all", ".totals");
 const ticked = texts(".tick-count");
-await click("dialog button", "Save", ".level", "225 L");
+await click("save the round", "dialog button", "Save", ".level", "225 L");
 const levels = texts(".level");
-const report = { opened, refused, brought_back, ticked, levels, milliseconds };
-fetch("/", { method: "POST", body: JSON.stringify(report) });
-</script>"""
+report({ opened, refused, brought_back, ticked, levels });
+"""
 
 
 def name(barrel):
@@ -70,20 +67,16 @@ def make_book():
 
 
 def main():
-    book = make_book()
-    report = drive_page(DRIVER, book)
-    print(f"{len(book['entries'])} entries took these milliseconds: {report.pop('milliseconds')}")
-
+    seen, _ = drive_page(DRIVER, make_book())
     kept = [name(barrel) for barrel in VINTAGES[2017]]
-    for what, expected in dict(
+    expect(
+        seen,
         opened=["Tank", *kept],
         refused=["Its latest entry is on Mar 27, 2017, so its last day can't be before that."],
         brought_back=["Tank", "B-400", *kept],
         ticked=["200 ticked"],
         levels=["7,800 L"] + ["225 L"] * 200,
-    ).items():
-        if report[what] != expected:
-            sys.exit(f"The page has {what} {report[what]}, and not {expected}.")
+    )
 
 
 if __name__ == "__main__":

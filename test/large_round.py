@@ -3,16 +3,16 @@
 import datetime, sys
 
 sys.dont_write_bytecode = True
-from large_book import OPEN_BOOK, drive_page
+from harness.page import drive_page, expect
 
 TANK, TOPPING_TANK, BARRELS = 1, 2, range(101, 301)
 MONTHS = int(sys.argv[1]) if len(sys.argv) > 1 else 12
 
-DRIVER = OPEN_BOOK + """
-await click("dialog button", "Replace", ".opener");
-await click("header button", "Round", ".ticks");
+DRIVER = """
+await openBook(".opener");
+await click("open a round", "header button", "Round", ".ticks");
 await type("date", "[type=date]", "2020-12-31", ".ticks");
-await click("dialog button", "Top up", "dialog [inputmode=decimal]");
+await click("Top up", "dialog button", "Top up", "dialog [inputmode=decimal]");
 await type("main", ".fields:has([inputmode]) select", "2", ".tick-count");
 await type("ticks", "dialog select[aria-label]", "1", ".tick-count", "200 ticked");
 await type("total", "dialog [inputmode=decimal]", "300", ".totals", "300 L");
@@ -27,16 +27,16 @@ for (; lines.size < 200; await pause()) {
   all(".line").at(-1).scrollIntoView();
 }
 const shown = [...lines.values()];
-await click("dialog button", "Save", "tbody tr", "8,000.123 L");
-await click(".opener", "Top-up round", ".round-entries li");
+await click("save the round", "dialog button", "Save", "tbody tr", "8,000.123 L");
+await click("its entries", ".opener", "Top-up round", ".round-entries li");
 const saved = texts(".round-entries li");
-await click("nav a", "Cellar", ".vessels");
-await click("main button", "Add a vessel", "dialog input");
+await click("Cellar", "nav a", "Cellar", ".vessels");
+await click("Add a vessel", "main button", "Add a vessel", "dialog input");
 await type("name", "dialog input", "B-201", "dialog");
 await type("count", "dialog [inputmode=numeric]", "200", "dialog", "counts up");
-await click("dialog button", "Save", ".vessels li", "B-400");
-fetch("/", { method: "POST", body: JSON.stringify({ shown, warned, saved, milliseconds }) });
-</script>"""
+await click("save the vessels", "dialog button", "Save", ".vessels li", "B-400");
+report({ shown, warned, saved });
+"""
 
 
 def make_book():
@@ -70,9 +70,7 @@ def make_book():
 
 
 def main():
-    book = make_book()
-    report = drive_page(DRIVER, book)
-    print(f"{len(book['entries'])} entries took these milliseconds: {report.pop('milliseconds')}")
+    seen, _ = drive_page(DRIVER, make_book())
 
     # Each barrel's share is 40 L, and the first 123 get a spare milliliter.
     names = [f"B-{n:03}" for n in range(1, 201)]
@@ -81,9 +79,7 @@ def main():
     for name, liters in zip(names, shown):
         saved += [f"Loss of {liters} from {name}", f"Top-up of {liters} from Tank 2 to {name}"]
     warned = [f"{', '.join(names)} would no longer hold Syrah."]
-    for what, expected in dict(shown=shown, warned=warned, saved=saved).items():
-        if report[what] != expected:
-            sys.exit(f"The page has {what} {report[what]}, and not {expected}.")
+    expect(seen, shown=shown, warned=warned, saved=saved)
 
 
 if __name__ == "__main__":
