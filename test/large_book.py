@@ -3,6 +3,7 @@
 import collections, datetime, fractions, random, sys
 
 sys.dont_write_bytecode = True
+from harness.books import LITER, BookWriter
 from harness.page import drive_page, expect
 
 TANKS, BARRELS = range(1, 9), range(11, 51)
@@ -18,74 +19,68 @@ report({ fields: texts(".by-field li") });
 """
 
 
-class Cellar:
-    """Writes a book, and keeps each vessel's exact liters from each field."""
-
-    def __init__(self):
-        self.entries, self.day = [], None
-        self.wine = collections.defaultdict(collections.Counter)
-
-    def held(self, vessel):
-        return sum(self.wine[vessel].values())
-
-    def record(self, work, liters):
-        entry = dict(id=len(self.entries), date=str(self.day), work=work, liters=float(liters))
-        self.entries.append(entry)
-
-    def press(self, origin, into, liters):
-        self.record({"pressing": [origin, into]}, liters)
-        self.wine[into][origin["field"]] += fractions.Fraction(liters)
-
-    def draw(self, work, source, liters):
-        self.record(work, liters)
-        part = liters / self.held(source)
-        drawn = {field: amount * part for field, amount in self.wine[source].items()}
-        self.wine[source].subtract(drawn)
-        return drawn
-
-    def move(self, kind, source, into, liters):
-        self.wine[into].update(self.draw({kind: [source, into]}, source, liters))
-
-
-def make_vintage(cellar, year, rng):
+def write_vintage(writer, year, rng):
     """The keg is refilled from the barrels that it tops up, which makes the fractions long."""
-    cellar.day = datetime.date(year, 3, 20)
+    writer.day = datetime.date(year, 3, 20)
     for tank in TANKS:
-        origin = dict(grape=f"Grape {tank % 4}", year=year, field=f"Field {tank}")
-        cellar.press(origin, tank, rng.randrange(1500, 3000))
+        amount = rng.randrange(1500, 3000) * LITER
+        writer.press(f"Grape {tank % 4}", year, f"Field {tank}", tank, amount)
     for barrel in BARRELS:
-        cellar.move("transfer", TANKS[barrel % len(TANKS)], barrel, 225)
+        writer.move("transfer", TANKS[barrel % len(TANKS)], barrel, 225 * LITER)
     for month in range(10):
-        cellar.day += datetime.timedelta(days=30)
-        cellar.move("transfer", BARRELS[month], KEG, 225)
+        writer.day += datetime.timedelta(days=30)
+        writer.move("transfer", BARRELS[month], KEG, 225 * LITER)
         for barrel in BARRELS[month + 1:]:
-            liters = fractions.Fraction(rng.randrange(5, 40), 10)
-            cellar.draw({"loss": barrel}, barrel, liters)
-            cellar.move("top_up", KEG, barrel, liters)
+            amount = rng.randrange(5, 40) * LITER // 10
+            writer.lose(barrel, amount)
+            writer.move("top_up", KEG, barrel, amount)
     for vessel in [*TANKS, *BARRELS[10:]]:
-        cellar.move("transfer", vessel, BLENDING_TANK, cellar.held(vessel))
-    bottling = dict(name=f"Reserva {year}", size="standard", label_id=1)
-    return cellar.draw({"bottling": [BLENDING_TANK, bottling]}, BLENDING_TANK, 12_000)
+        writer.move("transfer", vessel, BLENDING_TANK, writer.held[vessel])
+    writer.bottle(BLENDING_TANK, 12_000 * LITER, name=f"Reserva {year}", label_id=1)
 
 
 def make_book():
-    """Returns the book, and the lines that its last bottling should show."""
-    cellar, rng = Cellar(), random.Random(1)
+    writer, rng = BookWriter(), random.Random(1)
+    for tank in [*TANKS, BLENDING_TANK, KEG]:
+        writer.add_vessel(tank, f"Tank {tank}", "tank", 50_000 * LITER)
+    for barrel in BARRELS:
+        writer.add_vessel(barrel, f"Barrel {barrel}", "barrel", 225 * LITER)
+    writer.add_label(1, "Reserva", 50, "year", ["2026"])
     for year in (2024, 2025, 2026):
-        bottled = make_vintage(cellar, year, rng)
-    vessels = [dict(id=n, name=f"Tank {n}", kind="tank", capacity=50_000) for n in range(1, 11)]
-    vessels += [dict(id=n, name=f"Barrel {n}", kind="barrel", capacity=225) for n in BARRELS]
-    claim = dict(fruit=dict(facet="year", names=["2026"]), minimum=50)
-    labels = [dict(id=1, name="Reserva", claims=[claim])]
-    largest_first = collections.Counter(bottled).most_common()
-    lines = [f"{field} {liters * 10_000 // 12_000 / 100:g}%" for field, liters in largest_first]
-    return dict(vessels=vessels, entries=cellar.entries, labels=labels), lines
+        write_vintage(writer, year, rng)
+    return writer.book()
+
+
+def last_bottled(entries):
+    """A plain model. Returns the exact liters that the last bottling has from each field."""
+    wines = collections.defaultdict(collections.Counter)
+
+    def draw(source, liters):
+        part = liters / wines[source].total()
+        drawn = collections.Counter({field: held * part for field, held in wines[source].items()})
+        wines[source].subtract(drawn)
+        return drawn
+
+    for entry in entries:
+        liters = fractions.Fraction(str(entry["liters"]))
+        match entry["work"]:
+            case {"pressing": [origin, into]}:
+                wines[into][origin["field"]] += liters
+            case {"transfer": [source, into]} | {"top_up": [source, into]}:
+                wines[into].update(draw(source, liters))
+            case {"loss": source}:
+                draw(source, liters)
+            case {"bottling": [source, _]}:
+                bottled = draw(source, liters)
+    return bottled
 
 
 def main():
-    book, expected = make_book()
+    book = make_book()
     seen, _ = drive_page(DRIVER, book)
-    expect(seen, fields=expected)
+    largest_first = last_bottled(book["entries"]).most_common()
+    lines = [f"{field} {liters * 10_000 // 12_000 / 100:g}%" for field, liters in largest_first]
+    expect(seen, fields=lines)
 
 
 if __name__ == "__main__":

@@ -1,8 +1,9 @@
 #!/usr/bin/env python3
 """Times the built page on years of racking 200 barrels, and on downloading a slower book."""
-import collections, datetime, json, sys
+import datetime, json, sys
 
 sys.dont_write_bytecode = True
+from harness.books import LITER, BookWriter
 from harness.page import drive_page, expect
 
 TANK, TOPPING_TANK, BARRELS = 1, 2, range(101, 301)
@@ -18,7 +19,8 @@ await click("Loss", "dialog button", "Loss", "dialog [aria-pressed=true]", "Loss
 await type("date", "[type=date]", "2026-06-01", "dialog");
 await type("from", "dialog select", "2", "dialog");
 await type("liters", "dialog [inputmode=decimal]", "1", "dialog");
-await click("save the loss", "dialog button", "Save", ".toast", "Saved the loss of 1 L from Topping tank");
+const saved = "Saved the loss of 1 L from Topping tank";
+await click("save the loss", "dialog button", "Save", ".toast", saved);
 await click("open a round", "header button", "Round", ".ticks");
 await click("Cancel", "dialog button", "Cancel", ".vessels");
 const topping = texts(".vessels .level")[1];
@@ -44,97 +46,78 @@ def share_out(total, weights):
     return [share + (at < spare) for at, share in enumerate(shares)]
 
 
-class Cellar:
-    """Writes a book, with rounds as the form would work them out. Amounts are in milliliters."""
-
-    def __init__(self, sizes):
-        self.sizes, self.held, self.entries, self.day = sizes, collections.Counter(), [], None
-
-    def record(self, work, amount, source=None, into=None):
-        self.held[source] -= amount
-        self.held[into] += amount
-        entry = dict(id=len(self.entries), date=str(self.day), work=work, liters=amount / 1000)
-        if amount:
-            self.entries.append(entry)
-
-    def move(self, kind, source, into, amount):
-        self.record({kind: [source, into]}, amount, source, into)
-
-    def lose(self, source, amount):
-        self.record({"loss": source}, amount, source)
-
-    def room(self, barrel):
-        return self.sizes[barrel] - self.held[barrel]
-
-    def end_round(self, job, start):
-        for entry in self.entries[start:]:
-            entry["round"] = dict(id=start, job=job, size=len(self.entries) - start)
-
-    def fill(self):
-        start = len(self.entries)
+# These three write a round on all the barrels, as the form would work it out.
+def fill(writer):
+    with writer.round("fill"):
         for barrel in BARRELS:
-            self.move("transfer", TANK, barrel, min(self.held[TANK], self.room(barrel)))
-        self.end_round("fill", start)
-
-    def top_up(self):
-        start, barrels = len(self.entries), [barrel for barrel in BARRELS if self.held[barrel]]
-        evaporated = 500_000 - sum(map(self.room, barrels))
-        for barrel, lost in zip(barrels, share_out(evaporated, [self.sizes[b] for b in barrels])):
-            self.lose(barrel, lost)
-            self.move("top_up", TOPPING_TANK, barrel, self.room(barrel))
-        self.end_round("top_up", start)
-
-    def empty(self):
-        start = len(self.entries)
-        for barrel, lees in zip(BARRELS, share_out(310_000, [self.held[b] for b in BARRELS])):
-            self.lose(barrel, lees)
-            self.move("transfer", barrel, TANK, self.held[barrel])
-        self.end_round("empty", start)
-
-    def make_vintage(self, year, field_count):
-        self.day = datetime.date(year, 4, 10)
-        for field in range(field_count):
-            origin = dict(grape="Syrah", year=year, field=f"Field {field + 1}")
-            self.record({"pressing": [origin, TANK]}, 56_000_000 // field_count, into=TANK)
-        self.fill()
-        self.move("transfer", TANK, TOPPING_TANK, self.held[TANK])
-        for month in range(1, 11):
-            self.day += datetime.timedelta(days=30)
-            self.top_up()
-            if month % 3 == 0:
-                self.empty()
-                self.fill()
-        self.day += datetime.timedelta(days=20)
-        self.empty()
-        self.move("transfer", TANK, TOPPING_TANK, 400_000)
-        bottling = dict(name=f"Syrah {year}", size="standard")
-        self.record({"bottling": [TANK, bottling]}, self.held[TANK] // 750 * 750, TANK)
-        self.lose(TANK, self.held[TANK])
+            writer.move("transfer", TANK, barrel, min(writer.held[TANK], writer.room(barrel)))
 
 
-def make_book(last_year, field_count, larger_barrels):
-    sizes = {n: 228_000 if n in larger_barrels else 225_000 for n in BARRELS}
-    cellar = Cellar(sizes)
-    for year in range(2022, last_year + 1):
-        cellar.make_vintage(year, field_count)
-    tanks = {TANK: "Tank", TOPPING_TANK: "Topping tank"}
-    vessels = [dict(id=n, name=name, kind="tank", capacity=60_000) for n, name in tanks.items()]
-    for n, size in sizes.items():
-        vessels.append(dict(id=n, name=f"B-{n}", kind="barrel", capacity=size // 1000))
-    return dict(vessels=vessels, entries=cellar.entries, labels=[])
+def top_up(writer):
+    barrels = [barrel for barrel in BARRELS if writer.held[barrel]]
+    evaporated = 500 * LITER - sum(map(writer.room, barrels))
+    losses = share_out(evaporated, [writer.capacity[barrel] for barrel in barrels])
+    with writer.round("top_up"):
+        for barrel, lost in zip(barrels, losses):
+            writer.lose(barrel, lost)
+            writer.move("top_up", TOPPING_TANK, barrel, writer.room(barrel))
+
+
+def empty(writer):
+    losses = share_out(310 * LITER, [writer.held[barrel] for barrel in BARRELS])
+    with writer.round("empty"):
+        for barrel, lees in zip(BARRELS, losses):
+            writer.lose(barrel, lees)
+            writer.move("transfer", barrel, TANK, writer.held[barrel])
+
+
+def write_vintage(writer, year, field_count):
+    writer.day = datetime.date(year, 4, 10)
+    for field in range(field_count):
+        writer.press("Syrah", year, f"Field {field + 1}", TANK, 56_000 * LITER // field_count)
+    fill(writer)
+    writer.move("transfer", TANK, TOPPING_TANK, writer.held[TANK])
+    for month in range(1, 11):
+        writer.day += datetime.timedelta(days=30)
+        top_up(writer)
+        if month % 3 == 0:
+            empty(writer)
+            fill(writer)
+    writer.day += datetime.timedelta(days=20)
+    empty(writer)
+    writer.move("transfer", TANK, TOPPING_TANK, 400 * LITER)
+    writer.bottle(TANK, writer.held[TANK] // 750 * 750, name=f"Syrah {year}")
+    writer.lose(TANK, writer.held[TANK])
+
+
+def empty_cellar(larger_barrels=()):
+    writer = BookWriter()
+    writer.add_vessel(TANK, "Tank", "tank", 60_000 * LITER)
+    writer.add_vessel(TOPPING_TANK, "Topping tank", "tank", 60_000 * LITER)
+    for barrel in BARRELS:
+        liters = 228 if barrel in larger_barrels else 225
+        writer.add_vessel(barrel, f"B-{barrel}", "barrel", liters * LITER)
+    return writer
+
+
+def make_racked_book(years, field_count, larger_barrels=()):
+    writer = empty_cellar(larger_barrels)
+    for year in years:
+        write_vintage(writer, year, field_count)
+    return writer.book()
 
 
 def make_tangled_book():
     """Two wines are poured back and forth, so their exact shares would take gigabytes."""
-    book, cellar = make_book(2021, 0, []), Cellar({})
-    cellar.day = datetime.date(2022, 4, 10)
+    writer = empty_cellar()
+    writer.day = datetime.date(2022, 4, 10)
     for field in range(50):
-        origin = dict(grape="Syrah", year=2022, field=f"Field {field + 1}")
-        cellar.record({"pressing": [origin, 1 + field % 2]}, 1_000_000 + field)
+        into = (TANK, TOPPING_TANK)[field % 2]
+        writer.press("Syrah", 2022, f"Field {field + 1}", into, 1000 * LITER + field)
     for pour in range(10_000):
-        cellar.move("transfer", TANK, TOPPING_TANK, 100_000 + pour)
-        cellar.move("transfer", TOPPING_TANK, TANK, 99_999 + pour)
-    return {**book, "entries": cellar.entries}
+        writer.move("transfer", TANK, TOPPING_TANK, 100 * LITER + pour)
+        writer.move("transfer", TOPPING_TANK, TANK, 100 * LITER + pour - 1)
+    return writer.book()
 
 
 def limit_time(timings, steps, most_seconds):
@@ -166,7 +149,7 @@ def check(book, entry_count, most_seconds, **expected):
 def main():
     download(make_tangled_book())
     check(
-        make_book(2024, 8, []),
+        make_racked_book(range(2022, 2025), field_count=8),
         entry_count=19_110,
         most_seconds=5,
         balance=["168,000 L", "19,200 L", "130,844.25 L", "17,955.75 L"],
@@ -175,7 +158,7 @@ def main():
         fields=["12.5%"] * 8,
     )
     check(
-        download(make_book(2025, 20, BARRELS[100:])),
+        download(make_racked_book(range(2022, 2026), field_count=20, larger_barrels=BARRELS[100:])),
         entry_count=25_528,
         most_seconds=10,
         balance=["224,000 L", "24,400 L", "175,623 L", "23,977 L"],

@@ -3,6 +3,7 @@
 import datetime, sys
 
 sys.dont_write_bytecode = True
+from harness.books import LITER, BookWriter
 from harness.page import drive_page, expect
 
 TANK = 1
@@ -42,28 +43,26 @@ def name(barrel):
 
 def make_book():
     """Each vintage has 200 new barrels, which are topped up monthly. Only the last aren't sold."""
-    entries, vessels = [], [dict(id=TANK, name="Tank", kind="tank", capacity=100_000)]
-
-    def record(work, liters, **more):
-        entries.append(dict(id=len(entries), date=str(day), work=work, liters=liters, **more))
-
-    day = datetime.date(2015, 4, 1)
-    record({"pressing": [dict(grape="Syrah", year=2015, field="El Alto"), TANK]}, 60_000)
+    writer = BookWriter()
+    writer.add_vessel(TANK, "Tank", "tank", 100_000 * LITER)
+    writer.day = datetime.date(2015, 4, 1)
+    writer.press("Syrah", 2015, "El Alto", TANK, 60_000 * LITER)
     for year, barrels in VINTAGES.items():
-        day = datetime.date(year, 4, 1)
+        writer.day = datetime.date(year, 4, 1)
         for barrel in barrels:
-            record({"transfer": [TANK, barrel]}, 225)
+            writer.add_vessel(barrel, name(barrel), "barrel", 225 * LITER)
+            writer.move("transfer", TANK, barrel, 225 * LITER)
         for _ in range(12):
-            day += datetime.timedelta(days=30)
-            round = dict(id=len(entries), job="top_up", size=2 * len(barrels))
-            for barrel in barrels:
-                record({"loss": barrel}, 1, round=round)
-                record({"top_up": [TANK, barrel]}, 1, round=round)
-        sold = dict(last_day=str(day)) if year < 2017 else {}
+            writer.day += datetime.timedelta(days=30)
+            with writer.round("top_up"):
+                for barrel in barrels:
+                    writer.lose(barrel, LITER)
+                    writer.move("top_up", TANK, barrel, LITER)
         for barrel in barrels:
-            record({"transfer": [barrel, TANK]}, 225)
-            vessels.append(dict(id=barrel, name=name(barrel), kind="barrel", capacity=225, **sold))
-    return dict(vessels=vessels, entries=entries, labels=[])
+            writer.move("transfer", barrel, TANK, 225 * LITER)
+            if year < 2017:
+                writer.retire(barrel)
+    return writer.book()
 
 
 def main():

@@ -3,6 +3,7 @@
 import datetime, sys
 
 sys.dont_write_bytecode = True
+from harness.books import LITER, BookWriter
 from harness.page import drive_page, expect
 
 TANK, TOPPING_TANK, BARRELS = 1, 2, range(101, 301)
@@ -40,33 +41,32 @@ report({ shown, warned, saved });
 
 
 def make_book():
-    entries, day = [], datetime.date(2015, 4, 1)
-
-    def record(work, liters, **more):
-        entries.append(dict(id=len(entries), date=str(day), work=work, liters=liters, **more))
+    writer = BookWriter()
+    for tank in (TANK, TOPPING_TANK):
+        writer.add_vessel(tank, f"Tank {tank}", "tank", 100_000 * LITER)
+    writer.add_label(1, "Syrah", 90, "grape", ["Syrah"])
 
     def press(grape, into, liters):
-        record({"pressing": [dict(grape=grape, year=2015, field=grape), into]}, liters)
+        writer.press(grape, 2015, field=grape, into=into, amount=liters * LITER)
 
+    writer.day = datetime.date(2015, 4, 1)
     press("Syrah", TANK, 45_000)
     press("Syrah", TOPPING_TANK, 19_001)
     for barrel in BARRELS:
-        record({"transfer": [TANK, barrel]}, 225)
+        writer.add_vessel(barrel, f"B-{barrel - 100:03}", "barrel", 225 * LITER)
+        writer.move("transfer", TANK, barrel, 225 * LITER)
     for month in range(1, MONTHS + 1):
-        day += datetime.timedelta(days=30)
+        writer.day += datetime.timedelta(days=30)
 
         # The topping wine changes each month, which makes the fractions long.
         press(f"Grape {month % 5}", TOPPING_TANK, 300 + month)
-        round = dict(id=month, job="top_up", size=2 * len(BARRELS))
-        for barrel in BARRELS:
-            liters = (1501 + month + (barrel < 150)) / 1000
-            record({"loss": barrel}, liters, round=round)
-            record({"top_up": [TOPPING_TANK, barrel]}, liters, round=round)
+        with writer.round("top_up"):
+            for barrel in BARRELS:
+                amount = 1501 + month + (barrel < 150)
+                writer.lose(barrel, amount)
+                writer.move("top_up", TOPPING_TANK, barrel, amount)
     press("País", TOPPING_TANK, 60_000)
-    vessels = [dict(id=n, name=f"Tank {n}", kind="tank", capacity=100_000) for n in (1, 2)]
-    vessels += [dict(id=n, name=f"B-{n - 100:03}", kind="barrel", capacity=225) for n in BARRELS]
-    claim = dict(fruit=dict(facet="grape", names=["Syrah"]), minimum=90)
-    return dict(vessels=vessels, entries=entries, labels=[dict(id=1, name="Syrah", claims=[claim])])
+    return writer.book()
 
 
 def main():
