@@ -180,13 +180,6 @@ pub fn Levels.followed_by(self, entries: [Entry], vessels: [Vessel]) -> Levels {
   }
 
   var after = copy self
-  for at, entry in entries {
-    invariant every id: VesselId {
-      after.of(id).units == @of(id).units + held_after(entries[..at], id)
-    }
-
-    after.apply(entry, vessels)
-  }
-
+  for entry in entries { after.apply(entry, vessels) }
   after
 }

@@ -167,13 +167,11 @@ proof fn shares_are_kept(
     last = limit - 1
     shares_are_kept(change, was, fruit, now, renamed, last)
     levels_are_kept(change, was, now, last)
-    if was[last].work is :pressing(origin, _) and now[last].work is :pressing(new_origin, _) {
-      fruit_is_kept(change, fruit, origin, renamed, new_origin)
-    }
   }
 }
 
-proof fn fruit_is_kept(
+// Unless either had the new name already, a claim counts a pressing just if it did before.
+pub proof fn fruit_is_kept(
   change: Respelling,
   fruit: Fruit,
   origin: Origin,
