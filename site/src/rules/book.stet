@@ -6,7 +6,7 @@ import ./label { Label }
 import ./levels {
   Levels, are_possible, earlier_days_are_possible, makes_sense, never_overdraws, never_overflows,
 }
-import ./placing { all_but, days_are_runs, place_in, round_goes_in, with_added }
+import ./placing { all_but, days_are_runs, place_in, round_goes_in, with_added, without }
 import ./refusal { Refusal }
 import ./retirement { are_retired_empty, check_last_days, check_retired_empty, keeps_last_days }
 import ./whole_rounds { are_rounds_whole, first_broken, of_round, outside_round }
@@ -233,6 +233,10 @@ pub fn Book.remove_round(edit self, id: Int) {
 }
 
 pub fn Book.remove(edit self, item: Item) {
+  spec rest = without(old @entries, item)
+  claim succeeds == are_allowed(rest, old @vessels)
+  claim if fails { identical(self, old self) } else { identical(@entries, rest) }
+
   match item {
     :entry(id) => @remove_entry(id)
     :round(id) => @remove_round(id)
